@@ -1,0 +1,26 @@
+# Notes
+
+## Open questions about the spec
+- **When does a fetch start?** If the first small write to a block started one, a block that later
+  writes cover would have been fetched for nothing, which the spec forbids. So background fetches
+  start only once patch memory passes a threshold (half the cap, by default), or when the caller
+  polls or flushes. If a block is covered after its fetch has started, the fetch is canceled.
+- **What does "settled first" mean, when fetches finish in any order?** It's taken to be about the
+  layer's choices: the block that it fetches next, and the block that a write waits for when there's
+  no room, is the one holding the most. A smaller block whose old contents have already arrived
+  isn't held back for it.
+- **What counts as patch memory?** The patched bytes and their bookkeeping, since a cap on the bytes
+  alone would be exceeded a hundredfold by scattered one-byte writes. "The most" is measured in the
+  same way.
+- **Which "reads" are in flight during a truncation?** They're taken to be the fetches of blocks. A
+  caller's own read returns only once it has its bytes.
+
+## Rules that must always hold
+1. Every read shows all my earlier writes and truncations, whatever order fetches finish in.
+2. Bytes that I cut off never come back. If the file grows again, they read as zeros.
+3. A block that my writes cover completely is written without starting a fetch.
+4. Patch memory never exceeds its cap.
+5. The block holding the most patch memory is settled first.
+6. A small write doesn't wait for the disk while there's room for its patch.
+7. No write that succeeded is lost, even if the device fails for a while. After a flush, the device
+   holds exactly the file.

@@ -1,0 +1,3 @@
+# patchwork
+
+A file layer that accepts partial-block writes without first reading the block. See SPEC.md.
