@@ -1,0 +1,107 @@
+// The patches of one block: the byte ranges that have been written, and their new contents.
+
+// A position in a block, from its start up to and including its end.
+pub type Offset = Int where 0 <= it < 1 << 32
+
+pub data Range { start: u32, end: u32 }
+
+// What each range adds to a block's patch memory, beyond its bytes.
+pub const range_cost = 8
+
+// The ranges are in order, and no two overlap or touch. Their contents lie end to end in `bytes`,
+// so a block needs two allocations however many patches it has. Neither list keeps spare capacity,
+// since that would be memory which the cap doesn't see.
+pub type Patches { ranges: List<Range> = [], bytes: List<u8> = [] }
+
+// A new range absorbs the ranges at the indexes first..last, and together they become `merged`.
+type Merge { first: Int, last: Int, merged: Range }
+
+fn Range.size(self) -> Int { Int(@end) - Int(@start) }
+
+fn total_size(ranges: [Range]) -> Int { ranges.sum(range => range.size()) }
+
+pub fn Patches.new() -> Patches { Patches {} }
+
+pub fn Patches.is_empty(self) -> Bool { @ranges.is_empty() }
+
+pub fn Patches.memory(self) -> Int { @bytes.size + range_cost * @ranges.size }
+
+// What `memory` would return after start..end was written.
+pub fn Patches.memory_with(self, start: Offset, end: Offset) -> Int {
+  Merge { first, last, merged } = @plan(start, end)
+  growth = merged.size() - total_size(@ranges[first..last])
+  @memory() + growth + range_cost * (1 - (last - first))
+}
+
+// Whether every byte of start..end is patched.
+pub fn Patches.covers(self, start: Int, end: Int) -> Bool {
+  if start >= end { return true }
+  at = @ranges.partition_point(range => range.end < end)
+  @ranges.get(at) is some(range) and range.start <= start
+}
+
+// Whether the block's first `size` bytes would all be patched after start..end was written.
+pub fn Patches.would_cover(self, size: Offset, start: Offset, end: Offset) -> Bool {
+  if @bytes.size + end - start < size { return false }
+  merged = @plan(start, end).merged
+  (merged.start == 0 and merged.end >= size) or @covers(0, size)
+}
+
+// Records a write, merging it with the patches that it overlaps or touches.
+pub fn Patches.add(edit self, start: Offset, piece: [u8]) {
+  require not piece.is_empty(), start + piece.size < 1 << 32
+
+  end = start + piece.size
+  Merge { first, last, merged } = @plan(start, end)
+  at = total_size(@ranges[..first])
+  absorbed = total_size(@ranges[first..last])
+
+  // What lies before the piece stays where it is, and what lies after it moves up.
+  growth = merged.size() - absorbed
+  rest = at + absorbed - (merged.end - end)
+  rest_size = @bytes.size - rest
+  @bytes.reserve_exact(growth)
+  @bytes.grow_by(growth, 0)
+  @bytes.copy_items(rest, rest + growth, rest_size)
+  to = at + start - merged.start
+  @bytes[to..to + piece.size].copy_from(piece)
+
+  if first == last {
+    @ranges.reserve_exact(1)
+    @ranges.insert(first, merged)
+    return
+  }
+
+  @ranges[first] = merged
+  if last > first + 1 {
+    @ranges.remove_range(first + 1, last)
+    @ranges.shrink_to_fit()
+  }
+}
+
+// Lays the patches over `window`, which holds the block's bytes from `start` on.
+pub fn Patches.paint(self, start: Offset, edit window: [u8]) {
+  end = start + window.size
+  first = @ranges.partition_point(range => range.end <= start)
+  var at = total_size(@ranges[..first])
+  for range in @ranges[first..] {
+    if range.start >= end { break }
+    low = max(Int(range.start), start)
+    high = min(Int(range.end), end)
+    from = at + low - range.start
+    window[low - start..high - start].copy_from(@bytes[from..from + high - low])
+    at += range.size()
+  }
+}
+
+fn Patches.plan(self, start: Offset, end: Offset) -> Merge {
+  first = @ranges.partition_point(range => range.end < start)
+  var last = first, merged = Range { start: u32(start), end: u32(end) }
+  while last < @ranges.size and @ranges[last].start <= end {
+    merged.start = min(merged.start, @ranges[last].start)
+    merged.end = max(merged.end, @ranges[last].end)
+    last += 1
+  }
+
+  Merge { first, last, merged }
+}
