@@ -1,0 +1,84 @@
+// The blocks that have patches, with the memory that they hold and its cap. Nothing here touches a
+// device.
+
+import ./patches { Offset, Patches, range_cost }
+import ./ranking { Ranking }
+
+// What each patched block adds to patch memory: its entries in the tables below, with their room to
+// grow, and the allocator's rounding of its two lists.
+pub const block_cost = 256
+
+pub data PatchedBlock {
+  patches: Patches,
+
+  // How many of the block's old bytes still count. Past them, an unpatched byte is zero.
+  kept: Offset,
+}
+
+pub type Backlog {
+  pub readonly cap: Size,
+  pub readonly memory: Size = 0,
+  blocks: Map<Size, PatchedBlock> = Map(),
+
+  // A block's slot is its position in `blocks`, and its weight is its memory.
+  by_memory: Ranking = Ranking.new(),
+}
+
+fn PatchedBlock.memory(self) -> Int { block_cost + @patches.memory() }
+
+// Whether any of start..end can only be learned from the block's old contents.
+pub fn PatchedBlock.needs_old(self, start: Int, end: Int) -> Bool {
+  not @patches.covers(start, min(end, @kept))
+}
+
+pub fn Backlog.new(cap: Size) -> Backlog { Backlog { cap } }
+
+pub fn Backlog.get(self, block: Size) -> read PatchedBlock? { @blocks.get(block) }
+
+// Whether a patch of this size could be held, if nothing else were.
+pub fn Backlog.could_hold(self, size: Size) -> Bool { block_cost + range_cost + size <= @cap }
+
+// Adds a patch, unless that would exceed the cap. `kept` is only used if it's the block's first.
+pub fn Backlog.try_add(edit self, block: Size, kept: Offset, start: Offset, piece: [u8]) -> Bool {
+  require not piece.is_empty(), start + piece.size < 1 << 32
+
+  room = @cap - @memory
+  slot = @blocks.position(block) else {
+    if block_cost + range_cost + piece.size > room { return false }
+    @blocks[block] = PatchedBlock { patches: Patches.new(), kept }
+    @memory += block_cost
+    @blocks.size - 1
+  }
+
+  edit patches = @blocks.value_at(slot).patches
+  before = patches.memory()
+
+  // The exact cost takes a search, so it's only worked out close to the cap.
+  if range_cost + piece.size > room
+      and patches.memory_with(start, start + piece.size) - before > room {
+    return false
+  }
+
+  patches.add(start, piece)
+  @memory += patches.memory() - before
+  @rank(slot)
+  true
+}
+
+// Forgets a block's patches, if it has any.
+pub fn Backlog.remove(edit self, block: Size) {
+  slot = @blocks.position(block) else return
+  @memory -= @blocks.value_at(slot).memory()
+  @blocks.swap_remove(block)
+
+  // The last block has moved into the gap.
+  @rank(slot)
+  @rank(@blocks.size)
+}
+
+// The block that holds the most memory, or none if there are no patches.
+pub fn Backlog.fullest(self) -> Size? { @blocks.key_at(try @by_memory.heaviest()) }
+
+fn Backlog.rank(edit self, slot: Size) {
+  @by_memory.set(slot, if slot < @blocks.size { @blocks.value_at(slot).memory() } else { 0 })
+}
