@@ -1,3 +1,170 @@
-// A file layer that accepts partial-block writes without first reading the block.
+// A file layer that accepts partial-block writes without first reading the block. It holds them as
+// patches until the block's old contents arrive or become unnecessary.
 
 pub module
+
+import ./core/backlog { Backlog }
+import ./core/patches { Offset }
+import ./device { BlockSize, Device }
+
+pub const max_file_size = 1 << 56
+
+pub data Options {
+  // The most patch memory, in bytes. A patched block counts as 256 bytes, plus 8 for each separate
+  // range, plus the bytes in its ranges.
+  cap: Size = 16 << 20,
+}
+
+// The write would have ended past `max_file_size`.
+pub data TooLarge {}
+
+TooLarge is Shown {
+  fn text(self) -> LogLine { "a file can't be larger than 2^56 bytes" }
+}
+
+// To *settle* a block is to store it with its patches applied, and then to forget them. Patches
+// that haven't been settled are lost when a File is dropped, so end with `flush`.
+pub type File<D: Device> {
+  // Use this to look at the device or to pass a simulated disk's time. Don't fetch from it or
+  // change its contents while the File is in use.
+  pub device: D,
+
+  pub readonly size: Size,
+  block_size: BlockSize,
+  backlog: Backlog,
+
+  // Scratch space for one block.
+  buffer: List<u8>,
+}
+
+// The part of a read or a write that lies in one block. It's start..end of that block, and begins
+// at `at` in the caller's bytes.
+type Span { start: Offset, end: Offset, at: Size }
+
+pub fn File.new(take device: D, options: Options = Options {}) -> File<D> {
+  block_size = device.block_size()
+  size = device.size()
+  File {
+    device,
+    size,
+    block_size,
+    backlog: Backlog.new(options.cap),
+    buffer: List.filled(block_size, u8(0)),
+  }
+}
+
+pub fn File.patch_memory(self) -> Size { @backlog.memory }
+
+// Writes `bytes` at `offset`, and grows the file if they end past it. Any gap reads as zeros. It
+// waits for a fetch only if there's no room for a patch.
+pub fn File.write(edit self, offset: Size, bytes: [u8]) fails D.Failure | TooLarge {
+  if bytes.size > max_file_size - offset { fail TooLarge {} }
+  if bytes.is_empty() { return }
+
+  // Covered blocks go first, so that making room for a patch can't fetch one of them.
+  first = offset / @block_size
+  last = (offset + bytes.size - 1) / @block_size
+  is_first_stored = @store_if_covered(first, offset, bytes)
+  for block in first + 1..last { _ = @store_if_covered(block, offset, bytes) }
+  if last > first and not @store_if_covered(last, offset, bytes) { @hold(last, offset, bytes) }
+  if not is_first_stored { @hold(first, offset, bytes) }
+}
+
+// Fills `into` with the bytes from `offset` on, and returns how many there were. That's fewer than
+// `into.size` only at the end of the file. It fetches only blocks whose patches don't have the
+// answer.
+pub fn File.read(edit self, offset: Size, edit into: [u8]) -> Size fails D.Failure {
+  count = min(into.size, @size - offset)
+  if count <= 0 { return 0 }
+
+  for block in offset / @block_size..=(offset + count - 1) / @block_size {
+    Span { start, end, at } = @span(block, offset, count)
+    edit window = into[at..at + end - start]
+    if not @needs_old(block, start, end) {
+      window.fill(0)
+      if @backlog.get(block) is some(patched) { patched.patches.paint(start, edit window) }
+      continue
+    }
+
+    if @backlog.get(block) is none {
+      @device.finish_fetch(@device.start_fetch(block), edit @buffer)
+    } else {
+      @settle(block)
+    }
+
+    window.copy_from(@buffer[start..end])
+  }
+
+  count
+}
+
+// Settles every block, so that the device holds exactly the file.
+pub fn File.flush(edit self) fails D.Failure {
+  while @backlog.fullest() is some(block) { @settle(block) }
+}
+
+// Stores a write's part of one block, if that and the block's patches leave none of it uncovered.
+fn File.store_if_covered(edit self, block: Size, offset: Size, bytes: [u8]) -> Bool {
+  Span { start, end, at } = @span(block, offset, bytes.size)
+  if not @would_cover(block, @block_size, start, end) { return false }
+  @settle_with(block, start, bytes[at..at + end - start])
+  true
+}
+
+// Keeps a write's part of one block as a patch, after making room for it.
+fn File.hold(edit self, block: Size, offset: Size, bytes: [u8]) {
+  Span { start, end, at } = @span(block, offset, bytes.size)
+  piece = bytes[at..at + end - start]
+  if not @backlog.could_hold(piece.size) { return @settle_with(block, start, piece) }
+
+  while not @backlog.try_add(block, @stored_size(block), start, piece) {
+    @settle(@backlog.fullest() else panic("an empty backlog has room for this patch"))
+  }
+
+  @size = max(@size, block * @block_size + end)
+}
+
+fn File.settle(edit self, block: Size) { @settle_with(block, 0, []) }
+
+// Settles a block with `piece` laid over its patches, and leaves its new contents in the buffer. If
+// the device fails, the patches stay as they were.
+fn File.settle_with(edit self, block: Size, start: Offset, piece: [u8]) {
+  end = start + piece.size
+  kept = @backlog.get(block)?.kept else @stored_size(block)
+  if not @would_cover(block, kept, start, end) {
+    @device.finish_fetch(@device.start_fetch(block), edit @buffer)
+  }
+
+  @buffer[kept..].fill(0)
+  if @backlog.get(block) is some(patched) { patched.patches.paint(0, edit @buffer) }
+  @buffer[start..end].copy_from(piece)
+
+  size = max(@size, block * @block_size + end)
+  @device.store(block, @buffer.first_items(size - block * @block_size))
+  @size = size
+  @backlog.remove(block)
+}
+
+// Whether a block's patches and a write to start..end leave none of its first `size` bytes
+// uncovered.
+fn File.would_cover(self, block: Size, size: Offset, start: Offset, end: Offset) -> Bool {
+  if size == 0 or (start == 0 and end >= size) { return true }
+  @backlog.get(block) is some(patched) and patched.patches.would_cover(size, start, end)
+}
+
+// Whether any of start..end of a block can only be learned from the device.
+fn File.needs_old(self, block: Size, start: Offset, end: Offset) -> Bool {
+  patched = @backlog.get(block) else return start < @stored_size(block)
+  patched.needs_old(start, end)
+}
+
+// How many of a block's bytes lie before the device's end.
+fn File.stored_size(self, block: Size) -> Offset {
+  (@device.size() - block * @block_size).clamp(0, @block_size)
+}
+
+fn File.span(self, block: Size, offset: Size, count: Size) -> Span {
+  base = block * @block_size
+  start = max(offset - base, 0)
+  Span { start, end: min(offset + count - base, @block_size), at: base + start - offset }
+}

@@ -1,0 +1,76 @@
+// A device that tests control, which logs what it's asked to do and checks the rules of Device.
+
+import ../device { BlockSize, Device, Ticket }
+import ../patchwork { File, Options }
+
+pub type Event = started(Int) | waited(Int) | canceled(Int) | stored(Int)
+
+pub data Fetch { ticket: Ticket, block: Size, at_start: List<u8> }
+
+pub data Rig {
+  block_size: BlockSize,
+  bytes: List<u8>,
+  events: List<Event> = [],
+  open: List<Fetch> = [],
+  next_ticket: Ticket = 0,
+}
+
+pub fn open(contents: [u8], block_size: BlockSize, options: Options = Options {}) -> File<Rig> {
+  File.new(Rig { block_size, bytes: copy contents }, options)
+}
+
+// Reads part of a file, and shows each zero as _.
+pub fn text_at(edit file: File<Rig>, offset: Size, count: Size) -> Text {
+  var bytes = List.filled(count, u8('?'))
+  bytes.truncate(file.read(offset, edit bytes))
+  bytes.map(byte => if byte == 0 { '_' } else { byte }).utf8_lossy()
+}
+
+fn Rig.block(self, block: Size) -> List<u8> {
+  List.filled_by(@block_size, i => @bytes.get(block * @block_size + i) else 0)
+}
+
+fn Rig.close(edit self, ticket: Ticket) -> Fetch {
+  @open.remove(@open.find_where(fetch => fetch.ticket == ticket) else panic("the fetch isn't open"))
+}
+
+pub Rig is Device {
+  fn block_size(self) -> BlockSize { @block_size }
+
+  fn size(self) -> Size { @bytes.size }
+
+  fn start_fetch(edit self, block: Size) -> Ticket {
+    @next_ticket += 1
+    @events.push(:started(block))
+    @open.push(Fetch { ticket: @next_ticket, block, at_start: @block(block) })
+    @next_ticket
+  }
+
+  fn arrived_fetch(edit self) -> Ticket? { none }
+
+  fn finish_fetch(edit self, ticket: Ticket, edit into: [u8]) {
+    fetch = @close(ticket)
+    @events.push(:waited(fetch.block))
+    into.copy_from(fetch.at_start)
+  }
+
+  fn cancel_fetch(edit self, ticket: Ticket) { @events.push(:canceled(@close(ticket).block)) }
+
+  fn store(edit self, block: Size, contents: [u8]) {
+    start = block * @block_size
+    end = start + contents.size
+    if contents.size != @block_size
+        and not (0 < contents.size < @block_size and end >= @bytes.size) {
+      panic("only the last block may be short")
+    }
+
+    @events.push(:stored(block))
+    @bytes.grow_to(end, 0)
+    @bytes[start..end].copy_from(contents)
+  }
+
+  fn resize(edit self, size: Size) {
+    @bytes.truncate(size)
+    @bytes.grow_to(size, 0)
+  }
+}

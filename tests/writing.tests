@@ -1,0 +1,87 @@
+import ../patchwork { File, Options, TooLarge, max_file_size }
+import ../simulated { SimulatedDisk }
+import ./rig { open, text_at }
+
+test "small writes, and reads of what they wrote, don't touch the device" {
+  var file = open("abcdefghijkl", 4)
+  file.write(1, "XY")
+  file.write(2, "ZZZ")
+  expect text_at(edit file, 1, 4) == "XZZZ"
+  expect file.device.events == []
+}
+
+test "a read that needs a block's old contents settles it" {
+  var file = open("abcdefgh", 4)
+  file.write(5, "X")
+  expect text_at(edit file, 2, 99) == "cdeXgh"
+  expect file.device.bytes == "abcdeXgh".bytes and file.patch_memory() == 0
+}
+
+test "a block that patches cover is written without a fetch" {
+  var file = open("abcdefgh", 4)
+  for offset in [6, 4, 7, 5] { file.write(offset, "{offset}") }
+  expect file.device.events == [:stored(1)]
+  expect file.device.bytes == "abcd4567".bytes and file.patch_memory() == 0
+}
+
+test "so is a short last block" {
+  var file = open("abcdef", 4)
+  file.write(5, "Y")
+  file.write(4, "X")
+  file.flush()
+  expect file.device.events == [:stored(1)] and file.device.bytes == "abcdXY".bytes
+}
+
+test "appending a byte at a time fetches nothing" {
+  var file = open("", 4)
+  for offset in 0..10 { file.write(offset, "{offset}") }
+  file.flush()
+  expect file.device.events == [:stored(0), :stored(1), :stored(2)]
+  expect file.device.bytes == "0123456789".bytes
+}
+
+test "a write with no room waits for the block that holds the most" {
+  var file = open("a".repeat(64), 16, Options { cap: 3 * 264 + 9 })
+  file.write(0, "11")
+  file.write(16, "22222")
+  file.write(32, "33")
+  expect file.device.events == []
+  file.write(48, "4")
+  expect file.device.events == [:started(1), :waited(1), :stored(1)]
+}
+
+test "the patch that completes a block needs no room" {
+  var file = open("abcdefgh", 4, Options { cap: 264 + 3 })
+  file.write(0, "123")
+  file.write(3, "4")
+  expect file.device.events == [:stored(0)]
+}
+
+test "making room for the start of a write doesn't fetch a block that the rest covers" {
+  var file = open("abcdefghijkl", 4, Options { cap: 264 + 3 })
+  file.write(4, "123")
+  file.write(3, "ABCDE")
+  expect file.device.events == [:stored(1)]
+}
+
+test "a patch that's larger than the cap is written through" {
+  var file = open("abcdefgh", 4, Options { cap: 0 })
+  file.write(1, "X")
+  expect file.device.events == [:started(0), :waited(0), :stored(0)]
+  expect file.device.bytes == "aXcdefgh".bytes
+}
+
+test "an empty write doesn't grow the file, and there's nothing to read past its end" {
+  var file = open("ab", 4)
+  file.write(9, "")
+  expect file.size == 2 and text_at(edit file, 2, 1) == "" and text_at(edit file, 9, 1) == ""
+}
+
+test "a file can reach the largest size, and no more" {
+  var file = File.new(SimulatedDisk("", each(1, 3, 4096))), last = [u8(9); 4]
+  expect file.write(max_file_size - 1, "ab") fails TooLarge {}
+  expect file.size == 0
+  file.write(max_file_size - 2, "ab")
+  file.flush()
+  expect file.read(max_file_size - 3, edit last) == 3 and last == [0, 'a', 'b', 9]
+}
