@@ -98,9 +98,24 @@ pub fn File.read(edit self, offset: Size, edit into: [u8]) -> Size fails D.Failu
   count
 }
 
+// Cuts the file short, or extends it with zeros. It never fetches a block or waits for one.
+pub fn File.resize(edit self, size: Size) fails D.Failure {
+  // The device is cut at once, so that it never holds bytes which growth could bring back. It only
+  // grows when a block is stored or the file is flushed, so that the new blocks need no fetch.
+  if size < @device.size() { @device.resize(size) }
+  if size < @size {
+    for block in @backlog.blocks_in(size / @block_size, @size.ceil_div(@block_size)) {
+      @backlog.truncate(block, max(size - block * @block_size, 0))
+    }
+  }
+
+  @size = size
+}
+
 // Settles every block, so that the device holds exactly the file.
 pub fn File.flush(edit self) fails D.Failure {
   while @backlog.fullest() is some(block) { @settle(block) }
+  if @device.size() < @size { @device.resize(@size) }
 }
 
 // Stores a write's part of one block, if that and the block's patches leave none of it uncovered.

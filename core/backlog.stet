@@ -76,6 +76,30 @@ pub fn Backlog.remove(edit self, block: Size) {
   @rank(@blocks.size)
 }
 
+// Drops a block's patches and old bytes from `size` on, and forgets the block if no patch is left.
+pub fn Backlog.truncate(edit self, block: Size, size: Offset) {
+  slot = @blocks.position(block) else return
+  edit patched = @blocks.value_at(slot)
+  before = patched.memory()
+  patched.patches.truncate(size)
+  patched.kept = min(patched.kept, size)
+  @memory -= before - patched.memory()
+  if patched.patches.is_empty() { @remove(block) } else { @rank(slot) }
+}
+
+// The patched blocks among first..end. It looks through that range or the backlog, whichever is
+// smaller.
+pub fn Backlog.blocks_in(self, first: Size, end: Size) -> List<Size> {
+  if end - first > @blocks.size { return @blocks.keys().filter(block => first <= block < end) }
+
+  var found = List<Size>()
+  for block in first..end {
+    if @blocks.has(block) { found.push(block) }
+  }
+
+  found
+}
+
 // The block that holds the most memory, or none if there are no patches.
 pub fn Backlog.fullest(self) -> Size? { @blocks.key_at(try @by_memory.heaviest()) }
 

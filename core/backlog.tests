@@ -14,7 +14,7 @@ type Block = Int where 0 <= it < block_count
 type Start = Int where 0 <= it <= block_size - 4
 type Length = Int where 1 <= it <= 4
 type Cap = Int where 0 <= it <= 1600
-type Step = add(Block, Start, Length) | remove(Block)
+type Step = add(Block, Start, Length) | truncate(Block, Start) | remove(Block)
 
 // The model has a flag for each byte of a block, which says whether it's patched.
 fn model_memory(flags: [Bool]) -> Int {
@@ -33,6 +33,10 @@ test "the backlog agrees with a flag for each byte" (cap: Cap, steps: List<Step>
         fits = patched.sum(flags => model_memory(flags)) <= cap
         expect backlog.try_add(block, block_size, start, List.filled(length, u8(1))) == fits
         if fits { model = patched }
+      }
+      :truncate(block, size) => {
+        backlog.truncate(block, size)
+        model[block][size..].fill(false)
       }
       :remove(block) => {
         backlog.remove(block)

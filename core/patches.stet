@@ -79,6 +79,15 @@ pub fn Patches.add(edit self, start: Offset, piece: [u8]) {
   }
 }
 
+// Drops whatever is patched at `size` or after it.
+pub fn Patches.truncate(edit self, size: Offset) {
+  @ranges.truncate(@ranges.partition_point(range => range.start < size))
+  if edit @ranges.last() is some(range) { range.end = min(range.end, u32(size)) }
+  @bytes.truncate(total_size(@ranges))
+  @ranges.shrink_to_fit()
+  @bytes.shrink_to_fit()
+}
+
 // Lays the patches over `window`, which holds the block's bytes from `start` on.
 pub fn Patches.paint(self, start: Offset, edit window: [u8]) {
   end = start + window.size

@@ -44,7 +44,7 @@ fn expect_same(patches: Patches, model: [u8?]) {
   }
 }
 
-test "patches agree with a slot for each byte" (writes: List<Write>) {
+test "patches agree with a slot for each byte" (writes: List<Write>, cut: Place) {
   var patches = Patches.new(), model = List<u8?>.filled(block_size, none)
   for number, write in writes {
     end = min(write.start + write.length, block_size)
@@ -59,5 +59,8 @@ test "patches agree with a slot for each byte" (writes: List<Write>) {
     patches.add(write.start, piece)
   }
 
+  expect_same(patches, model)
+  patches.truncate(cut)
+  model[cut..].fill(none)
   expect_same(patches, model)
 }

@@ -1,0 +1,37 @@
+import ../patchwork { File, max_file_size }
+import ../simulated { SimulatedDisk }
+import ./rig { open, text_at }
+
+test "neither old bytes nor patches come back when a file is cut and grows again" {
+  var file = open("abcdefghijkl", 4)
+  file.write(5, "XYZ")
+  file.write(9, "Q")
+  file.resize(6)
+  file.resize(12)
+  expect file.device.events == []
+  expect text_at(edit file, 0, 99) == "abcdeX______"
+}
+
+test "cutting off a block's unpatched bytes makes its old contents unnecessary" {
+  var file = open("abcdefgh", 4)
+  file.write(4, "XY")
+  file.resize(6)
+  file.flush()
+  expect file.device.events == [:stored(1)] and file.device.bytes == "abcdXY".bytes
+}
+
+test "growth reads as zeros without a fetch, and reaches the device in a flush" {
+  var file = open("ab", 4)
+  file.resize(9)
+  expect text_at(edit file, 2, 99) == "_______"
+  file.flush()
+  expect file.device.events == [] and file.device.bytes == "ab\0\0\0\0\0\0\0".bytes
+}
+
+test "cutting a huge sparse file doesn't visit each of its blocks" {
+  var file = File.new(SimulatedDisk("abc", 2))
+  file.write(max_file_size - 1, "z")
+  file.resize(1)
+  file.flush()
+  expect file.device.contents() == "a".bytes
+}
