@@ -9,10 +9,19 @@ import ./device { BlockSize, Device }
 
 pub const max_file_size = 1 << 56
 
+pub type QueueDepth = Int where 1 <= it
+
 pub data Options {
   // The most patch memory, in bytes. A patched block counts as 256 bytes, plus 8 for each separate
   // range, plus the bytes in its ranges.
   cap: Size = 16 << 20,
+
+  // Writes start background fetches while patch memory is above this, which is half the cap if it's
+  // none. Until then a block has the chance to be covered, and to need no fetch at all.
+  fetch_above: Size? = none,
+
+  // The most background fetches that are in flight at once.
+  queue_depth: QueueDepth = 32,
 }
 
 // The write would have ended past `max_file_size`.
@@ -31,6 +40,8 @@ pub type File<D: Device> {
 
   pub readonly size: Size,
   block_size: BlockSize,
+  fetch_above: Size,
+  queue_depth: QueueDepth,
   backlog: Backlog,
 
   // Scratch space for one block.
@@ -48,6 +59,8 @@ pub fn File.new(take device: D, options: Options = Options {}) -> File<D> {
     device,
     size,
     block_size,
+    fetch_above: options.fetch_above else (options.cap / 2),
+    queue_depth: options.queue_depth,
     backlog: Backlog.new(options.cap),
     buffer: List.filled(block_size, u8(0)),
   }
@@ -68,6 +81,7 @@ pub fn File.write(edit self, offset: Size, bytes: [u8]) fails D.Failure | TooLar
   for block in first + 1..last { _ = @store_if_covered(block, offset, bytes) }
   if last > first and not @store_if_covered(last, offset, bytes) { @hold(last, offset, bytes) }
   if not is_first_stored { @hold(first, offset, bytes) }
+  @work_in_background(@fetch_above)
 }
 
 // Fills `into` with the bytes from `offset` on, and returns how many there were. That's fewer than
@@ -105,16 +119,26 @@ pub fn File.resize(edit self, size: Size) fails D.Failure {
   if size < @device.size() { @device.resize(size) }
   if size < @size {
     for block in @backlog.blocks_in(size / @block_size, @size.ceil_div(@block_size)) {
-      @backlog.truncate(block, max(size - block * @block_size, 0))
+      unneeded = @backlog.truncate(block, max(size - block * @block_size, 0))
+      if unneeded is some(ticket) { @device.cancel_fetch(ticket) }
     }
   }
 
   @size = size
 }
 
+// Settles the blocks whose old contents have arrived, and starts fetches for the fullest of the
+// rest, however little patch memory is in use. It never waits for a fetch, so call it when you're
+// idle.
+pub fn File.poll(edit self) fails D.Failure { @work_in_background(0) }
+
 // Settles every block, so that the device holds exactly the file.
 pub fn File.flush(edit self) fails D.Failure {
-  while @backlog.fullest() is some(block) { @settle(block) }
+  loop {
+    @poll()
+    @settle(@backlog.fullest() else break)
+  }
+
   if @device.size() < @size { @device.resize(@size) }
 }
 
@@ -133,10 +157,31 @@ fn File.hold(edit self, block: Size, offset: Size, bytes: [u8]) {
   if not @backlog.could_hold(piece.size) { return @settle_with(block, start, piece) }
 
   while not @backlog.try_add(block, @stored_size(block), start, piece) {
-    @settle(@backlog.fullest() else panic("an empty backlog has room for this patch"))
+    victim = @arrived_block() else @backlog.fullest()
+    @settle(victim else panic("an empty backlog has room for this patch"))
   }
 
   @size = max(@size, block * @block_size + end)
+}
+
+// Settles what has arrived, and then moves the fullest blocks along while memory is above `target`.
+fn File.work_in_background(edit self, target: Size) {
+  while @arrived_block() is some(block) { @settle(block) }
+  while @backlog.memory > target and @backlog.fetch_count() < @queue_depth {
+    block = @backlog.fullest_unfetched() else break
+    if @needs_old(block, 0, @block_size) {
+      @backlog.set_fetch(block, @device.start_fetch(block))
+    } else {
+      @settle(block)
+    }
+  }
+}
+
+// A patched block whose old contents have arrived, if there is one.
+fn File.arrived_block(edit self) -> Size? {
+  if @backlog.fetch_count() == 0 { return none }
+  ticket = try @device.arrived_fetch()
+  @backlog.fetched_block(ticket) else panic("the device reported a fetch that the file hasn't open")
 }
 
 fn File.settle(edit self, block: Size) { @settle_with(block, 0, []) }
@@ -146,8 +191,11 @@ fn File.settle(edit self, block: Size) { @settle_with(block, 0, []) }
 fn File.settle_with(edit self, block: Size, start: Offset, piece: [u8]) {
   end = start + piece.size
   kept = @backlog.get(block)?.kept else @stored_size(block)
+  fetch = @backlog.take_fetch(block)
   if not @would_cover(block, kept, start, end) {
-    @device.finish_fetch(@device.start_fetch(block), edit @buffer)
+    @device.finish_fetch(fetch else @device.start_fetch(block), edit @buffer)
+  } else if fetch is some(ticket) {
+    @device.cancel_fetch(ticket)
   }
 
   @buffer[kept..].fill(0)

@@ -1,6 +1,7 @@
 // The blocks that have patches, with the memory that they hold and its cap. Nothing here touches a
 // device.
 
+import ../device { Ticket }
 import ./patches { Offset, Patches, range_cost }
 import ./ranking { Ranking }
 
@@ -11,8 +12,11 @@ pub const block_cost = 256
 pub data PatchedBlock {
   patches: Patches,
 
-  // How many of the block's old bytes still count. Past them, an unpatched byte is zero.
+  // How many of the block's old bytes still count. Past them, an unpatched byte is zero, though a
+  // fetch that began before a truncation may say otherwise.
   kept: Offset,
+
+  fetch: Ticket? = none,
 }
 
 pub type Backlog {
@@ -20,8 +24,13 @@ pub type Backlog {
   pub readonly memory: Size = 0,
   blocks: Map<Size, PatchedBlock> = Map(),
 
-  // A block's slot is its position in `blocks`, and its weight is its memory.
+  // A block's slot is its position in `blocks`, and its weight is its memory. In `unfetched`, a
+  // block whose fetch is open weighs 0.
   by_memory: Ranking = Ranking.new(),
+  unfetched: Ranking = Ranking.new(),
+
+  // The block that each open fetch is for.
+  fetches: Map<Ticket, Size> = Map(),
 }
 
 fn PatchedBlock.memory(self) -> Int { block_cost + @patches.memory() }
@@ -65,9 +74,10 @@ pub fn Backlog.try_add(edit self, block: Size, kept: Offset, start: Offset, piec
   true
 }
 
-// Forgets a block's patches, if it has any.
+// Forgets a block's patches, if it has any. Its fetch has to have been taken.
 pub fn Backlog.remove(edit self, block: Size) {
   slot = @blocks.position(block) else return
+  if @blocks.value_at(slot).fetch is not none { panic("a block's fetch would be left open") }
   @memory -= @blocks.value_at(slot).memory()
   @blocks.swap_remove(block)
 
@@ -77,14 +87,22 @@ pub fn Backlog.remove(edit self, block: Size) {
 }
 
 // Drops a block's patches and old bytes from `size` on, and forgets the block if no patch is left.
-pub fn Backlog.truncate(edit self, block: Size, size: Offset) {
-  slot = @blocks.position(block) else return
+// Then it returns the block's fetch, if it had one, for the caller to cancel.
+pub fn Backlog.truncate(edit self, block: Size, size: Offset) -> Ticket? {
+  slot = try @blocks.position(block)
   edit patched = @blocks.value_at(slot)
   before = patched.memory()
   patched.patches.truncate(size)
   patched.kept = min(patched.kept, size)
   @memory -= before - patched.memory()
-  if patched.patches.is_empty() { @remove(block) } else { @rank(slot) }
+  if not patched.patches.is_empty() {
+    @rank(slot)
+    return none
+  }
+
+  ticket = @take_fetch(block)
+  @remove(block)
+  ticket
 }
 
 // The patched blocks among first..end. It looks through that range or the backlog, whichever is
@@ -103,6 +121,37 @@ pub fn Backlog.blocks_in(self, first: Size, end: Size) -> List<Size> {
 // The block that holds the most memory, or none if there are no patches.
 pub fn Backlog.fullest(self) -> Size? { @blocks.key_at(try @by_memory.heaviest()) }
 
+// The same, among the blocks that have no open fetch.
+pub fn Backlog.fullest_unfetched(self) -> Size? { @blocks.key_at(try @unfetched.heaviest()) }
+
+pub fn Backlog.fetch_count(self) -> Size { @fetches.size }
+
+pub fn Backlog.fetched_block(self, ticket: Ticket) -> Size? { @fetches.get(ticket) }
+
+// Notes that a patched block's old contents are on their way.
+pub fn Backlog.set_fetch(edit self, block: Size, ticket: Ticket) {
+  slot = @blocks.position(block) else panic("only a patched block has its fetch kept")
+  @blocks.value_at(slot).fetch = ticket
+  @fetches[ticket] = block
+  @rank(slot)
+}
+
+// Hands over a block's open fetch, if it has one, for the caller to finish or cancel.
+pub fn Backlog.take_fetch(edit self, block: Size) -> Ticket? {
+  slot = try @blocks.position(block)
+  ticket = try @blocks.value_at(slot).fetch.take()
+  @fetches.swap_remove(ticket)
+  @rank(slot)
+  ticket
+}
+
 fn Backlog.rank(edit self, slot: Size) {
-  @by_memory.set(slot, if slot < @blocks.size { @blocks.value_at(slot).memory() } else { 0 })
+  var memory = 0, is_fetching = false
+  if slot < @blocks.size {
+    memory = @blocks.value_at(slot).memory()
+    is_fetching = @blocks.value_at(slot).fetch is not none
+  }
+
+  @by_memory.set(slot, memory)
+  @unfetched.set(slot, if is_fetching { 0 } else { memory })
 }

@@ -35,7 +35,7 @@ test "the backlog agrees with a flag for each byte" (cap: Cap, steps: List<Step>
         if fits { model = patched }
       }
       :truncate(block, size) => {
-        backlog.truncate(block, size)
+        _ = backlog.truncate(block, size)
         model[block][size..].fill(false)
       }
       :remove(block) => {

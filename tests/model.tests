@@ -9,15 +9,23 @@ type Many = Int where 0 <= it <= 24
 type SmallBlock = Int where 1 <= it <= 9
 type Cap = Int where 0 <= it <= 1500
 
-data Setup { size: Place, block_size: SmallBlock, cap: Cap }
+data Setup { size: Place, block_size: SmallBlock, cap: Cap, fetch_above: Cap?, queue_depth: Few }
 
-type Step = poke(Place, Few) | write(Place, Many) | look(Place, Many) | resize(Place) | flush
+type Step =
+  | poke(Place, Few)
+  | write(Place, Many)
+  | look(Place, Many)
+  | resize(Place)
+  | flush
+  | poll
+  | deliver(Many, Bool)
 
 type Pair { file: File<Rig>, plain: List<u8>, cap: Size, bytes_made: Int = 0 }
 
 fn Pair.new(setup: Setup) -> Pair {
   plain = List.filled_by(setup.size, i => u8(200 + i))
-  Pair { file: open(plain, setup.block_size, Options { cap: setup.cap }), plain, cap: setup.cap }
+  Setup { block_size, cap, fetch_above, queue_depth, .. } = setup
+  Pair { file: open(plain, block_size, Options { cap, fetch_above, queue_depth }), plain, cap }
 }
 
 // The bytes are never zero or an original byte, and seldom repeat, so a misplaced one shows.
@@ -46,6 +54,10 @@ fn Pair.take_step(edit self, step: Step) {
       @file.resize(size)
       @plain.truncate(size)
       @plain.grow_to(size, 0)
+    }
+    :poll => @file.poll()
+    :deliver(pick, is_fresh) => if not @file.device.open.is_empty() {
+      @file.device.deliver(pick % @file.device.open.size, is_fresh)
     }
     :flush => {
       @file.flush()

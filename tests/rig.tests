@@ -5,7 +5,7 @@ import ../patchwork { File, Options }
 
 pub type Event = started(Int) | waited(Int) | canceled(Int) | stored(Int)
 
-pub data Fetch { ticket: Ticket, block: Size, at_start: List<u8> }
+pub data Fetch { ticket: Ticket, block: Size, contents: List<u8>, has_arrived: Bool = false }
 
 pub data Rig {
   block_size: BlockSize,
@@ -26,6 +26,17 @@ pub fn text_at(edit file: File<Rig>, offset: Size, count: Size) -> Text {
   bytes.map(byte => if byte == 0 { '_' } else { byte }).utf8_lossy()
 }
 
+// Lets an open fetch arrive. A fresh one sees its block as it is now, and not as it was at the
+// start.
+pub fn Rig.deliver(edit self, position: Size, is_fresh: Bool = false) {
+  if is_fresh { @open[position].contents = @block(@open[position].block) }
+  @open[position].has_arrived = true
+}
+
+pub fn Rig.deliver_all(edit self) {
+  for position in 0..@open.size { @deliver(position) }
+}
+
 fn Rig.block(self, block: Size) -> List<u8> {
   List.filled_by(@block_size, i => @bytes.get(block * @block_size + i) else 0)
 }
@@ -42,16 +53,16 @@ pub Rig is Device {
   fn start_fetch(edit self, block: Size) -> Ticket {
     @next_ticket += 1
     @events.push(:started(block))
-    @open.push(Fetch { ticket: @next_ticket, block, at_start: @block(block) })
+    @open.push(Fetch { ticket: @next_ticket, block, contents: @block(block) })
     @next_ticket
   }
 
-  fn arrived_fetch(edit self) -> Ticket? { none }
+  fn arrived_fetch(edit self) -> Ticket? { @open.last_where(fetch => fetch.has_arrived)?.ticket }
 
   fn finish_fetch(edit self, ticket: Ticket, edit into: [u8]) {
     fetch = @close(ticket)
-    @events.push(:waited(fetch.block))
-    into.copy_from(fetch.at_start)
+    if not fetch.has_arrived { @events.push(:waited(fetch.block)) }
+    into.copy_from(fetch.contents)
   }
 
   fn cancel_fetch(edit self, ticket: Ticket) { @events.push(:canceled(@close(ticket).block)) }

@@ -2,6 +2,8 @@ import ../patchwork { File, Options, TooLarge, max_file_size }
 import ../simulated { SimulatedDisk }
 import ./rig { open, text_at }
 
+fn without_background(cap: Size) -> Options { Options { cap, fetch_above: cap } }
+
 test "small writes, and reads of what they wrote, don't touch the device" {
   var file = open("abcdefghijkl", 4)
   file.write(1, "XY")
@@ -41,7 +43,7 @@ test "appending a byte at a time fetches nothing" {
 }
 
 test "a write with no room waits for the block that holds the most" {
-  var file = open("a".repeat(64), 16, Options { cap: 3 * 264 + 9 })
+  var file = open("a".repeat(64), 16, without_background(3 * 264 + 9))
   file.write(0, "11")
   file.write(16, "22222")
   file.write(32, "33")
@@ -51,14 +53,14 @@ test "a write with no room waits for the block that holds the most" {
 }
 
 test "the patch that completes a block needs no room" {
-  var file = open("abcdefgh", 4, Options { cap: 264 + 3 })
+  var file = open("abcdefgh", 4, without_background(264 + 3))
   file.write(0, "123")
   file.write(3, "4")
   expect file.device.events == [:stored(0)]
 }
 
 test "making room for the start of a write doesn't fetch a block that the rest covers" {
-  var file = open("abcdefghijkl", 4, Options { cap: 264 + 3 })
+  var file = open("abcdefghijkl", 4, without_background(264 + 3))
   file.write(4, "123")
   file.write(3, "ABCDE")
   expect file.device.events == [:stored(1)]
