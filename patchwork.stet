@@ -5,7 +5,7 @@ pub module
 
 import ./core/backlog { Backlog }
 import ./core/patches { Offset }
-import ./device { BlockSize, Device }
+import ./device { BlockSize, Device, Ticket }
 
 pub const max_file_size = 1 << 56
 
@@ -20,7 +20,7 @@ pub data Options {
   // none. Until then a block has the chance to be covered, and to need no fetch at all.
   fetch_above: Size? = none,
 
-  // The most background fetches that are in flight at once.
+  // The most background fetches that are in flight at once. A read starts at most as many more.
   queue_depth: QueueDepth = 32,
 }
 
@@ -51,6 +51,10 @@ pub type File<D: Device> {
 // The part of a read or a write that lies in one block. It's start..end of that block, and begins
 // at `at` in the caller's bytes.
 type Span { start: Offset, end: Offset, at: Size }
+
+// Where a read gets a span's bytes: from patches and zeros alone, by settling the patched block, or
+// from the read's own fetch of a block that has no patches.
+type Source = memory | settling | fetch(Ticket)
 
 pub fn File.new(take device: D, options: Options = Options {}) -> File<D> {
   block_size = device.block_size()
@@ -91,22 +95,18 @@ pub fn File.read(edit self, offset: Size, edit into: [u8]) -> Size fails D.Failu
   count = min(into.size, @size - offset)
   if count <= 0 { return 0 }
 
-  for block in offset / @block_size..=(offset + count - 1) / @block_size {
-    Span { start, end, at } = @span(block, offset, count)
-    edit window = into[at..at + end - start]
-    if not @needs_old(block, start, end) {
-      window.fill(0)
-      if @backlog.get(block) is some(patched) { patched.patches.paint(start, edit window) }
-      continue
+  // Fetches run ahead of the copying, so that a long read waits for many blocks at once.
+  first = offset / @block_size
+  end = (offset + count).ceil_div(@block_size)
+  var sources = Deque<Source>()
+  for block in first..end {
+    while sources.size < min(@queue_depth, end - block) {
+      ahead = block + sources.size
+      sources.push_back(@start_reading(ahead, @span(ahead, offset, count)))
     }
 
-    if @backlog.get(block) is none {
-      @device.finish_fetch(@device.start_fetch(block), edit @buffer)
-    } else {
-      @settle(block)
-    }
-
-    window.copy_from(@buffer[start..end])
+    source = sources.pop_front() else panic("this block's read has been started")
+    @finish_reading(block, @span(block, offset, count), source, edit into)
   }
 
   count
@@ -140,6 +140,29 @@ pub fn File.flush(edit self) fails D.Failure {
   }
 
   if @device.size() < @size { @device.resize(@size) }
+}
+
+fn File.start_reading(edit self, block: Size, span: Span) -> Source {
+  if not @needs_old(block, span.start, span.end) { return :memory }
+  patched = @backlog.get(block) else return :fetch(@device.start_fetch(block))
+  if patched.fetch is none { @backlog.set_fetch(block, @device.start_fetch(block)) }
+  :settling
+}
+
+fn File.finish_reading(edit self, block: Size, span: Span, source: Source, edit into: [u8]) {
+  Span { start, end, at } = span
+  edit window = into[at..at + end - start]
+  match source {
+    :memory => {
+      window.fill(0)
+      if @backlog.get(block) is some(patched) { patched.patches.paint(start, edit window) }
+      return
+    }
+    :settling => @settle(block)
+    :fetch(ticket) => @device.finish_fetch(ticket, edit @buffer)
+  }
+
+  window.copy_from(@buffer[start..end])
 }
 
 // Stores a write's part of one block, if that and the block's patches leave none of it uncovered.

@@ -84,3 +84,17 @@ test "reads are right for every order of three fetches, with a cut and growth at
 
   expect text_at(edit file, 0, 99) == "XbcdXfghXjkl"[..size] + "_".repeat(12 - size)
 }
+
+test "a long read keeps the queue full" {
+  var file = open("abcdefgh", 2, Options { queue_depth: 2 })
+  file.write(2, "X")
+  expect text_at(edit file, 0, 8) == "abXdefgh"
+  expect file.device.events[..4] == [:started(0), :started(1), :waited(0), :started(2)]
+}
+
+test "a read uses the fetch that's already in flight" {
+  var file = open("abcd", 4, Options { fetch_above: 0 })
+  file.write(1, "X")
+  expect text_at(edit file, 0, 4) == "aXcd"
+  expect file.device.events == [:started(0), :waited(0), :stored(0)]
+}
