@@ -180,8 +180,9 @@ fn File.hold(edit self, block: Size, offset: Size, bytes: [u8]) {
   if not @backlog.could_hold(piece.size) { return @settle_with(block, start, piece) }
 
   while not @backlog.try_add(block, @stored_size(block), start, piece) {
-    victim = @arrived_block() else @backlog.fullest()
-    @settle(victim else panic("an empty backlog has room for this patch"))
+    victim = @arrived_block() else @backlog.fullest() else panic("an empty backlog has room")
+    if victim == block { return @settle_with(block, start, piece) }
+    @settle(victim)
   }
 
   @size = max(@size, block * @block_size + end)

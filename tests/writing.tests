@@ -66,6 +66,13 @@ test "making room for the start of a write doesn't fetch a block that the rest c
   expect file.device.events == [:stored(1)]
 }
 
+test "nor does it fetch a short last block that the write itself covers" {
+  var file = open("abcdef", 4, without_background(264 + 1))
+  file.write(5, "Y")
+  file.write(4, "X")
+  expect file.device.events == [:stored(1)] and file.device.bytes == "abcdXY".bytes
+}
+
 test "a patch that's larger than the cap is written through" {
   var file = open("abcdefgh", 4, Options { cap: 0 })
   file.write(1, "X")
