@@ -33,6 +33,9 @@ TooLarge is Shown {
 
 // To *settle* a block is to store it with its patches applied, and then to forget them. Patches
 // that haven't been settled are lost when a File is dropped, so end with `flush`.
+//
+// If the device fails, the call passes that failure on. No earlier write is lost, and the call can
+// be repeated.
 pub type File<D: Device> {
   // Use this to look at the device or to pass a simulated disk's time. Don't fetch from it or
   // change its contents while the File is in use.
@@ -73,7 +76,8 @@ pub fn File.new(take device: D, options: Options = Options {}) -> File<D> {
 pub fn File.patch_memory(self) -> Size { @backlog.memory }
 
 // Writes `bytes` at `offset`, and grows the file if they end past it. Any gap reads as zeros. It
-// waits for a fetch only if there's no room for a patch.
+// waits for a fetch only if there's no room for a patch. If it fails, each block has either all of
+// its part of the write or none of it.
 pub fn File.write(edit self, offset: Size, bytes: [u8]) fails D.Failure | TooLarge {
   if bytes.size > max_file_size - offset { fail TooLarge {} }
   if bytes.is_empty() { return }
@@ -106,7 +110,13 @@ pub fn File.read(edit self, offset: Size, edit into: [u8]) -> Size fails D.Failu
     }
 
     source = sources.pop_front() else panic("this block's read has been started")
-    @finish_reading(block, @span(block, offset, count), source, edit into)
+    @finish_reading(block, @span(block, offset, count), source, edit into) catch problem {
+      for unread in sources {
+        if unread is :fetch(ticket) { @device.cancel_fetch(ticket) }
+      }
+
+      fail problem
+    }
   }
 
   count

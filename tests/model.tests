@@ -1,7 +1,8 @@
 // Runs generated steps on a File and on a plain list of bytes, and compares the two.
 
+import random
 import ../patchwork { File, Options }
-import ./rig { Rig, open }
+import ./rig { Broken, Rig, open }
 
 type Place = Int where 0 <= it <= 40
 type Few = Int where 1 <= it <= 3
@@ -19,6 +20,7 @@ type Step =
   | flush
   | poll
   | deliver(Many, Bool)
+  | break_after(Few)
 
 type Pair { file: File<Rig>, plain: List<u8>, cap: Size, bytes_made: Int = 0 }
 
@@ -32,11 +34,27 @@ fn Pair.new(setup: Setup) -> Pair {
 fn Pair.write(edit self, offset: Size, count: Size) {
   bytes = List.filled_by(count, i => u8(1 + (@bytes_made + i) % 199))
   @bytes_made += count
-  @file.write(offset, bytes)
-  for i, byte in bytes {
-    @plain.grow_to(offset + i + 1, 0)
-    @plain[offset + i] = byte
+  var is_done = true
+  @file.write(offset, bytes) catch Broken(_) { is_done = false }
+
+  // After a failure, the list takes the parts that the file took. The comparison after each step
+  // then shows that it took nothing of the others.
+  found = @peek()
+  for part in List.filled_by(count, i => i).chunks_by(i => (offset + i) / @file.device.block_size) {
+    if not (is_done or part.all(i => found.get(offset + i) == bytes[i])) { continue }
+    for i in part {
+      @plain.grow_to(offset + i + 1, 0)
+      @plain[offset + i] = bytes[i]
+    }
   }
+}
+
+// Reading settles blocks, so this reads a copy of the file.
+fn Pair.peek(self) -> List<u8> {
+  var twin = copy @file, found = List.filled(@file.size + 1, u8(255))
+  twin.device.fails_after = none
+  found.truncate(twin.read(0, edit found))
+  found
 }
 
 fn Pair.look(edit self, offset: Size, count: Size) {
@@ -45,7 +63,7 @@ fn Pair.look(edit self, offset: Size, count: Size) {
   expect found == @plain[min(offset, @plain.size)..].first_items(count)
 }
 
-fn Pair.take_step(edit self, step: Step) {
+fn Pair.apply(edit self, step: Step) {
   match step {
     :poke(offset, count) => @write(offset, count)
     :write(offset, count) => @write(offset, count)
@@ -59,22 +77,45 @@ fn Pair.take_step(edit self, step: Step) {
     :deliver(pick, is_fresh) => if not @file.device.open.is_empty() {
       @file.device.deliver(pick % @file.device.open.size, is_fresh)
     }
+    :break_after(calls) => @file.device.fails_after = calls - 1
     :flush => {
       @file.flush()
       expect @file.device.bytes == @plain
       expect @file.patch_memory() == 0 and @file.device.open.is_empty()
     }
   }
+}
 
+fn Pair.take_step(edit self, step: Step) {
+  was_breaking = @file.device.fails_after is not none
+  @apply(step) catch Broken(_) { expect was_breaking and @file.device.fails_after is none }
+  expect @peek() == @plain
   expect @file.size == @plain.size and @file.patch_memory() <= @cap
-
-  // Reading settles blocks, so it's a copy that is read after every step.
-  var twin = copy self
-  twin.look(0, @plain.size + 1)
 }
 
 test "a file agrees with a plain list of bytes" (setup: Setup, steps: List<Step>) {
   var pair = Pair(setup)
   for step in steps { pair.take_step(step) }
+  pair.file.device.fails_after = none
+  pair.take_step(:flush)
+}
+
+// Generated lists are short, and seldom leave many fetches open across a cut or a failure.
+test "and does so through a long run that seldom flushes" (setup: Setup, seed: u64) {
+  var pair = Pair(setup), rng = random.new(seed)
+  for _ in 0..150 {
+    place = rng.between(0, 40)
+    pair.take_step(match rng.below(20) {
+      0..=8 => :poke(place, rng.between(1, 3))
+      9 => :write(place, rng.between(0, 24))
+      10 => :look(place, rng.between(0, 24))
+      11..=13 => :resize(place)
+      14..=15 => :poll
+      16..=18 => :deliver(rng.between(0, 24), rng.chance(0.3))
+      else => :break_after(rng.between(1, 3))
+    })
+  }
+
+  pair.file.device.fails_after = none
   pair.take_step(:flush)
 }

@@ -13,7 +13,12 @@ pub data Rig {
   events: List<Event> = [],
   open: List<Fetch> = [],
   next_ticket: Ticket = 0,
+
+  // How many fetches, stores and resizes succeed before one fails.
+  fails_after: Size? = none,
 }
+
+pub data Broken {}
 
 pub fn open(contents: [u8], block_size: BlockSize, options: Options = Options {}) -> File<Rig> {
   File.new(Rig { block_size, bytes: copy contents }, options)
@@ -41,6 +46,12 @@ fn Rig.block(self, block: Size) -> List<u8> {
   List.filled_by(@block_size, i => @bytes.get(block * @block_size + i) else 0)
 }
 
+fn Rig.should_fail(edit self) -> Bool {
+  left = @fails_after else return false
+  @fails_after = Size.of(left - 1)
+  left == 0
+}
+
 fn Rig.close(edit self, ticket: Ticket) -> Fetch {
   @open.remove(@open.find_where(fetch => fetch.ticket == ticket) else panic("the fetch isn't open"))
 }
@@ -59,15 +70,20 @@ pub Rig is Device {
 
   fn arrived_fetch(edit self) -> Ticket? { @open.last_where(fetch => fetch.has_arrived)?.ticket }
 
-  fn finish_fetch(edit self, ticket: Ticket, edit into: [u8]) {
+  fn finish_fetch(edit self, ticket: Ticket, edit into: [u8]) fails Broken {
     fetch = @close(ticket)
     if not fetch.has_arrived { @events.push(:waited(fetch.block)) }
+    if @should_fail() {
+      into.fill(255)
+      fail Broken {}
+    }
+
     into.copy_from(fetch.contents)
   }
 
   fn cancel_fetch(edit self, ticket: Ticket) { @events.push(:canceled(@close(ticket).block)) }
 
-  fn store(edit self, block: Size, contents: [u8]) {
+  fn store(edit self, block: Size, contents: [u8]) fails Broken {
     start = block * @block_size
     end = start + contents.size
     if contents.size != @block_size
@@ -75,12 +91,14 @@ pub Rig is Device {
       panic("only the last block may be short")
     }
 
+    if @should_fail() { fail Broken {} }
     @events.push(:stored(block))
     @bytes.grow_to(end, 0)
     @bytes[start..end].copy_from(contents)
   }
 
-  fn resize(edit self, size: Size) {
+  fn resize(edit self, size: Size) fails Broken {
+    if @should_fail() { fail Broken {} }
     @bytes.truncate(size)
     @bytes.grow_to(size, 0)
   }

@@ -1,0 +1,35 @@
+import ../patchwork { Options }
+import ./rig { Broken, open, text_at }
+
+test "a flush that fails at any point can be repeated, and loses nothing" {
+  var file = open("abcdefgh", 4)
+  file.write(3, "XY")
+  file.resize(13)
+  file.device.fails_after = each(0..5)
+  expect file.flush() fails Broken {}
+  file.flush()
+  expect file.device.bytes == "abcXYfgh\0\0\0\0\0".bytes
+}
+
+test "a read that fails leaves none of its fetches open" {
+  var file = open("abcdefgh", 2)
+  file.device.fails_after = each(0..4)
+  expect text_at(edit file, 0, 8) fails Broken {}
+  expect file.device.open.is_empty()
+}
+
+test "a write that can't make room fails, and keeps the earlier patch" {
+  var file = open("abcdefgh", 4, Options { cap: 265 })
+  file.write(1, "X")
+  file.device.fails_after = each(0, 1)
+  expect file.write(5, "Y") fails Broken {}
+  expect text_at(edit file, 0, 8) == "aXcdefgh"
+}
+
+test "a truncation that fails changes nothing" {
+  var file = open("abcdefgh", 4)
+  file.write(5, "X")
+  file.device.fails_after = 0
+  expect file.resize(2) fails Broken {}
+  expect text_at(edit file, 0, 8) == "abcdeXgh"
+}
