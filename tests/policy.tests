@@ -1,0 +1,90 @@
+// Checks each choice that a File makes about fetching and waiting, against a model that only knows
+// which bytes have been written since their block was last stored.
+
+import random
+import ../patchwork { File, Options }
+import ./rig { Rig, open }
+
+const block_count = 8
+const block_size = 6
+
+type Cap = Int where 270 <= it <= 2400
+type Depth = Int where 1 <= it <= 4
+
+type Watcher { file: File<Rig>, cap: Cap, depth: Depth, written: List<List<Bool>> }
+
+fn memory_of(flags: [Bool]) -> Int {
+  if not flags.has(true) { return 0 }
+  256 + 8 * flags.chunks_by(flag => flag).count(run => run[0]) + flags.count(flag => flag)
+}
+
+fn Watcher.held(self) -> List<Int> { @written.map(flags => memory_of(flags)) }
+
+fn Watcher.write(edit self, block: Size, start: Size, end: Size) {
+  var flags = copy @written[block], is_stored = false
+  flags[start..end].fill(true)
+  @file.write(block * block_size + start, List.filled(end - start, u8(1)))
+  for event in @file.device.events.take() {
+    held = @held()
+    match event {
+      :started(other) | :waited(other) => {
+        expect flags.has(false)
+        expect held.sum() - held[block] + memory_of(flags) > @cap
+        expect held[other] == held.max()
+      }
+      :stored(other) => {
+        @written[other].fill(false)
+        if other == block { is_stored = true }
+      }
+      :canceled(other) => expect other == block and not flags.has(false)
+    }
+  }
+
+  expect is_stored or flags.has(false)
+  if not is_stored { @written[block] = flags }
+}
+
+fn Watcher.poll(edit self) {
+  var fetching = Set.of(@file.device.open.map(fetch => fetch.block))
+  @file.poll()
+  for event in @file.device.events.take() {
+    expect event is :started(_) | :stored(_)
+    if event is :started(block) {
+      held = @held()
+      for other in 0..block_count { expect fetching.has(other) or held[other] <= held[block] }
+      fetching.add(block)
+    } else if event is :stored(block) {
+      @written[block].fill(false)
+      fetching.swap_remove(block)
+    }
+  }
+
+  expect @file.device.open.all(fetch => not fetch.has_arrived)
+  expect @file.device.open.size == min(@depth, @held().count(memory => memory > 0))
+}
+
+test "only a write with no room waits, and always for the fullest block" (
+  cap: Cap,
+  depth: Depth,
+  seed: u64,
+) {
+  // With fetch_above at the cap, any fetch that a write starts is one that it needs for room.
+  options = Options { cap, fetch_above: cap, queue_depth: depth }
+  file = open(".".repeat(block_count * block_size), block_size, options)
+  written = List.filled(block_count, List.filled(block_size, false))
+  var watcher = Watcher { file, cap, depth, written }, rng = random.new(seed)
+  for _ in 0..200 {
+    open_count = watcher.file.device.open.size
+    match rng.below(10) {
+      0 => watcher.poll()
+      1 if open_count > 0 => watcher.file.device.deliver(rng.below(open_count))
+      else => {
+        start = rng.below(block_size)
+        watcher.write(rng.below(block_count), start, min(start + rng.between(1, 3), block_size))
+      }
+    }
+
+    expect watcher.file.patch_memory() == watcher.held().sum()
+    expect watcher.held().sum() <= cap
+  }
+}
