@@ -4,9 +4,20 @@
 // has the greater of nodes 2i and 2i + 1. Node 0 isn't used. Unlike a heap, it never moves a slot,
 // so nothing has to track positions, and most changes stop after a level or two.
 pub type Ranking { nodes: List<Int> }
+  claim @nodes.size >= 2 and @nodes.size % 2 == 0
+  claim every weight in @nodes { weight >= 0 }
+  claim every node in 1..@nodes.size / 2 { has_winner(@nodes, node) }
+
+spec fn has_winner(nodes: [Int], node: Int) -> Bool {
+  0 < node < nodes.size / 2 and nodes[node] == max(nodes[2 * node], nodes[2 * node + 1])
+}
 
 // Every slot weighs 0 until it's set.
-pub fn Ranking.new() -> Ranking { Ranking { nodes: [0, 0] } }
+pub fn Ranking.new() -> Ranking {
+  claim every slot: Size { result.weight(slot) == 0 }
+
+  Ranking { nodes: [0, 0] }
+}
 
 fn Ranking.slot_count(self) -> Int { @nodes.size / 2 }
 
@@ -15,11 +26,20 @@ pub fn Ranking.weight(self, slot: Size) -> Int {
 }
 
 pub fn Ranking.set(edit self, slot: Size, weight: Size) {
+  claim @weight(slot) == weight
+  claim every other: Size { other == slot or @weight(other) == (old self).weight(other) }
+
   if slot >= @slot_count() { @grow(2 * slot) }
 
   var node = @slot_count() + slot
   @nodes[node] = weight
+  spec before = @nodes
   while node > 1 {
+    invariant 1 <= node < @nodes.size and @nodes.size == before.size
+    invariant every i in 0..@nodes.size { @nodes[i] >= 0 }
+    invariant every i in @nodes.size / 2..@nodes.size { @nodes[i] == before[i] }
+    invariant every i in 1..@nodes.size / 2 { i == node / 2 or has_winner(@nodes, i) }
+
     node /= 2
     winner = max(@nodes[2 * node], @nodes[2 * node + 1])
     if @nodes[node] == winner { break }
@@ -29,16 +49,50 @@ pub fn Ranking.set(edit self, slot: Size, weight: Size) {
 
 // Returns a slot that no other outweighs, or none if they all weigh 0.
 pub fn Ranking.heaviest(self) -> Size? {
+  claim if result is some(found) { @weight(found) > 0 }
+  claim every slot: Size {
+    @weight(slot) <= if result is some(found) { @weight(found) } else { 0 }
+  }
+
+  prove every node in 1..@nodes.size { @nodes[node] <= @nodes[1] } by { root_wins(self, node) }
   if @nodes[1] == 0 { return none }
 
   var node = 1
-  while node < @slot_count() { node = 2 * node + Int(@nodes[2 * node] != @nodes[node]) }
+  while node < @slot_count() {
+    invariant 1 <= node < @nodes.size and @nodes[node] == @nodes[1]
+
+    node = 2 * node + Int(@nodes[2 * node] != @nodes[node])
+  }
+
   node - @slot_count()
 }
 
 fn Ranking.grow(edit self, slot_count: Int) {
+  require slot_count >= @slot_count()
+  claim @slot_count() == slot_count
+  claim every slot: Size { @weight(slot) == (old self).weight(slot) }
+
   var nodes = List.filled(2 * slot_count, 0)
   nodes[slot_count..slot_count + @slot_count()].copy_from(@nodes[@slot_count()..])
-  for node in reverse 1..slot_count { nodes[node] = max(nodes[2 * node], nodes[2 * node + 1]) }
+  spec before = nodes
+  for node in reverse 1..slot_count {
+    invariant nodes.size == before.size
+    invariant every i in 0..nodes.size { nodes[i] >= 0 }
+    invariant every i in slot_count..nodes.size { nodes[i] == before[i] }
+    invariant every i in node..slot_count { has_winner(nodes, i) }
+
+    nodes[node] = max(nodes[2 * node], nodes[2 * node + 1])
+  }
+
   @nodes = nodes
+}
+
+proof fn root_wins(ranking: Ranking, node: Int) {
+  require 1 <= node < ranking.nodes.size
+  claim ranking.nodes[node] <= ranking.nodes[1]
+
+  if node > 1 {
+    prove has_winner(ranking.nodes, node / 2)
+    root_wins(ranking, node / 2)
+  }
 }
