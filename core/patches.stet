@@ -12,6 +12,11 @@ pub const range_cost = 8
 // so a block needs two allocations however many patches it has. Neither list keeps spare capacity,
 // since that would be memory which the cap doesn't see.
 pub type Patches { ranges: List<Range> = [], bytes: List<u8> = [] }
+  claim every range in @ranges { range.start < range.end }
+  claim every i in 0..@ranges.size {
+    every j in 0..i { @ranges[j].end < @ranges[i].start }
+  }
+  claim @bytes.size == @ranges.sum(range => range.size())
 
 // A new range absorbs the ranges at the indexes first..last, and together they become `merged`.
 type Merge { first: Int, last: Int, merged: Range }
@@ -50,6 +55,9 @@ pub fn Patches.would_cover(self, size: Offset, start: Offset, end: Offset) -> Bo
 // Records a write, merging it with the patches that it overlaps or touches.
 pub fn Patches.add(edit self, start: Offset, piece: [u8]) {
   require not piece.is_empty(), start + piece.size < 1 << 32
+  claim @memory() == (old self).memory_with(start, start + piece.size)
+  claim @memory() <= (old self).memory() + range_cost + piece.size
+  claim not @is_empty()
 
   end = start + piece.size
   Merge { first, last, merged } = @plan(start, end)
@@ -66,21 +74,46 @@ pub fn Patches.add(edit self, start: Offset, piece: [u8]) {
   to = at + start - merged.start
   @bytes[to..to + piece.size].copy_from(piece)
 
+  spec before = @ranges
+  replace_with_one(edit @ranges, first, last, merged)
+  prove growth >= 0
+  prove before.sum(range => range.size())
+    == before[..first].sum(range => range.size())
+      + absorbed
+      + before[last..].sum(range => range.size())
+  prove before == before[..first] + before[first..last] + before[last..]
+  prove @ranges.sum(range => range.size())
+    == before[..first].sum(range => range.size())
+      + merged.size()
+      + before[last..].sum(range => range.size())
+  prove @bytes.size == @ranges.sum(range => range.size())
+  prove every range in @ranges { range.start < range.end }
+  prove every i in 0..@ranges.size {
+    every j in 0..i { @ranges[j].end < @ranges[i].start }
+  }
+}
+
+fn replace_with_one(edit ranges: List<Range>, first: Int, last: Int, merged: Range) {
+  require 0 <= first <= last <= ranges.size
+  claim ranges == (old ranges)[..first] + [merged] + (old ranges)[last..]
+
   if first == last {
-    @ranges.reserve_exact(1)
-    @ranges.insert(first, merged)
+    ranges.reserve_exact(1)
+    ranges.insert(first, merged)
     return
   }
 
-  @ranges[first] = merged
+  ranges[first] = merged
   if last > first + 1 {
-    @ranges.remove_range(first + 1, last)
-    @ranges.shrink_to_fit()
+    ranges.remove_range(first + 1, last)
+    ranges.shrink_to_fit()
   }
 }
 
 // Drops whatever is patched at `size` or after it.
 pub fn Patches.truncate(edit self, size: Offset) {
+  claim @memory() <= (old self).memory()
+
   @ranges.truncate(@ranges.partition_point(range => range.start < size))
   if edit @ranges.last() is some(range) { range.end = min(range.end, u32(size)) }
   @bytes.truncate(total_size(@ranges))
@@ -104,9 +137,22 @@ pub fn Patches.paint(self, start: Offset, edit window: [u8]) {
 }
 
 fn Patches.plan(self, start: Offset, end: Offset) -> Merge {
+  require start <= end
+  claim 0 <= result.first <= result.last <= @ranges.size
+  claim result.merged.start <= start and end <= result.merged.end
+  claim every i in 0..result.first { @ranges[i].end < result.merged.start }
+  claim every i in result.last..@ranges.size { result.merged.end < @ranges[i].start }
+  claim @ranges[result.first..result.last].sum(range => range.size()) <= result.merged.size()
+  claim result.merged.size()
+    <= end - start + @ranges[result.first..result.last].sum(range => range.size())
+
   first = @ranges.partition_point(range => range.end < start)
   var last = first, merged = Range { start: u32(start), end: u32(end) }
   while last < @ranges.size and @ranges[last].start <= end {
+    invariant last == first
+      or @ranges[first..last].sum(range => range.size()) <= @ranges[last - 1].end - merged.start
+    invariant last == first or @ranges[last - 1].end <= merged.end
+
     merged.start = min(merged.start, @ranges[last].start)
     merged.end = max(merged.end, @ranges[last].end)
     last += 1
