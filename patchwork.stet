@@ -50,6 +50,7 @@ pub type File<D: Device> {
   // Scratch space for one block.
   buffer: List<u8>,
 }
+  claim every pub method { @backlog.cap == old @backlog.cap }
 
 // The part of a read or a write that lies in one block. It's start..end of that block, and begins
 // at `at` in the caller's bytes.
@@ -60,6 +61,8 @@ type Span { start: Offset, end: Offset, at: Size }
 type Source = memory | settling | fetch(Ticket)
 
 pub fn File.new(take device: D, options: Options = Options {}) -> File<D> {
+  claim result.backlog.cap == options.cap
+
   block_size = device.block_size()
   size = device.size()
   File {
@@ -73,7 +76,11 @@ pub fn File.new(take device: D, options: Options = Options {}) -> File<D> {
   }
 }
 
-pub fn File.patch_memory(self) -> Size { @backlog.memory }
+pub fn File.patch_memory(self) -> Size {
+  claim result == @backlog.memory and result <= @backlog.cap
+
+  @backlog.memory
+}
 
 // Writes `bytes` at `offset`, and grows the file if they end past it. Any gap reads as zeros. It
 // waits for a fetch only if there's no room for a patch. If it fails, each block has either all of

@@ -23,15 +23,19 @@ pub type Backlog {
   pub readonly cap: Size,
   pub readonly memory: Size = 0,
   blocks: Map<Size, PatchedBlock> = Map(),
-
-  // A block's slot is its position in `blocks`, and its weight is its memory. In `unfetched`, a
-  // block whose fetch is open weighs 0.
-  by_memory: Ranking = Ranking.new(),
-  unfetched: Ranking = Ranking.new(),
+  order: Order = Order {},
 
   // The block that each open fetch is for.
   fetches: Map<Ticket, Size> = Map(),
 }
+  claim @memory <= @cap
+  claim @memory == @blocks.values().sum(patched => patched.memory())
+  claim every slot: Size { @order.is_current(@blocks, slot) }
+  claim every method { @cap == old @cap }
+
+// A block's slot is its position in the backlog, and its weight is its memory. In `unfetched`, a
+// block whose fetch is open weighs 0.
+type Order { all: Ranking = Ranking.new(), unfetched: Ranking = Ranking.new() }
 
 fn PatchedBlock.memory(self) -> Int { block_cost + @patches.memory() }
 
@@ -70,7 +74,7 @@ pub fn Backlog.try_add(edit self, block: Size, kept: Offset, start: Offset, piec
 
   patches.add(start, piece)
   @memory += patches.memory() - before
-  @rank(slot)
+  @order.update(@blocks, slot)
   true
 }
 
@@ -82,8 +86,8 @@ pub fn Backlog.remove(edit self, block: Size) {
   @blocks.swap_remove(block)
 
   // The last block has moved into the gap.
-  @rank(slot)
-  @rank(@blocks.size)
+  @order.update(@blocks, slot)
+  @order.update(@blocks, @blocks.size)
 }
 
 // Drops a block's patches and old bytes from `size` on, and forgets the block if no patch is left.
@@ -95,10 +99,9 @@ pub fn Backlog.truncate(edit self, block: Size, size: Offset) -> Ticket? {
   patched.patches.truncate(size)
   patched.kept = min(patched.kept, size)
   @memory -= before - patched.memory()
-  if not patched.patches.is_empty() {
-    @rank(slot)
-    return none
-  }
+  is_empty = patched.patches.is_empty()
+  @order.update(@blocks, slot)
+  if not is_empty { return none }
 
   ticket = @take_fetch(block)
   @remove(block)
@@ -119,10 +122,26 @@ pub fn Backlog.blocks_in(self, first: Size, end: Size) -> List<Size> {
 }
 
 // The block that holds the most memory, or none if there are no patches.
-pub fn Backlog.fullest(self) -> Size? { @blocks.key_at(try @by_memory.heaviest()) }
+pub fn Backlog.fullest(self) -> Size? {
+  claim (result is none) == @blocks.is_empty()
+  claim if result is some(block) {
+    @blocks.has(block) and every _, other in @blocks { other.memory() <= @blocks[block].memory() }
+  }
+
+  @blocks.key_at(try @order.all.heaviest())
+}
 
 // The same, among the blocks that have no open fetch.
-pub fn Backlog.fullest_unfetched(self) -> Size? { @blocks.key_at(try @unfetched.heaviest()) }
+pub fn Backlog.fullest_unfetched(self) -> Size? {
+  claim if result is some(block) { @blocks.has(block) and @blocks[block].fetch is none }
+  claim every _, other in @blocks {
+    if other.fetch is none {
+      result is some(block) and other.memory() <= @blocks[block].memory()
+    }
+  }
+
+  @blocks.key_at(try @order.unfetched.heaviest())
+}
 
 pub fn Backlog.fetch_count(self) -> Size { @fetches.size }
 
@@ -133,7 +152,7 @@ pub fn Backlog.set_fetch(edit self, block: Size, ticket: Ticket) {
   slot = @blocks.position(block) else panic("only a patched block has its fetch kept")
   @blocks.value_at(slot).fetch = ticket
   @fetches[ticket] = block
-  @rank(slot)
+  @order.update(@blocks, slot)
 }
 
 // Hands over a block's open fetch, if it has one, for the caller to finish or cancel.
@@ -141,17 +160,35 @@ pub fn Backlog.take_fetch(edit self, block: Size) -> Ticket? {
   slot = try @blocks.position(block)
   ticket = try @blocks.value_at(slot).fetch.take()
   @fetches.swap_remove(ticket)
-  @rank(slot)
+  @order.update(@blocks, slot)
   ticket
 }
 
-fn Backlog.rank(edit self, slot: Size) {
-  var memory = 0, is_fetching = false
-  if slot < @blocks.size {
-    memory = @blocks.value_at(slot).memory()
-    is_fetching = @blocks.value_at(slot).fetch is not none
+// Brings one slot's weights up to date, after its block has changed, moved or gone.
+fn Order.update(edit self, blocks: Map<Size, PatchedBlock>, slot: Size) {
+  claim @is_current(blocks, slot)
+  claim every other: Size {
+    other == slot
+      or (@all.weight(other) == (old @all).weight(other)
+        and @unfetched.weight(other) == (old @unfetched).weight(other))
   }
 
-  @by_memory.set(slot, memory)
+  var memory = 0, is_fetching = false
+  if slot < blocks.size {
+    memory = blocks.value_at(slot).memory()
+    is_fetching = blocks.value_at(slot).fetch is not none
+  }
+
+  @all.set(slot, memory)
   @unfetched.set(slot, if is_fetching { 0 } else { memory })
+}
+
+spec fn Order.is_current(self, blocks: Map<Size, PatchedBlock>, slot: Size) -> Bool {
+  if slot >= blocks.size {
+    return @all.weight(slot) == 0 and @unfetched.weight(slot) == 0
+  }
+
+  patched = blocks.value_at(slot)
+  @all.weight(slot) == patched.memory()
+    and @unfetched.weight(slot) == if patched.fetch is none { patched.memory() } else { 0 }
 }
