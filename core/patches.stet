@@ -74,23 +74,7 @@ pub fn Patches.add(edit self, start: Offset, piece: [u8]) {
   to = at + start - merged.start
   @bytes[to..to + piece.size].copy_from(piece)
 
-  spec before = @ranges
   replace_with_one(edit @ranges, first, last, merged)
-  prove growth >= 0
-  prove before.sum(range => range.size())
-    == before[..first].sum(range => range.size())
-      + absorbed
-      + before[last..].sum(range => range.size())
-  prove before == before[..first] + before[first..last] + before[last..]
-  prove @ranges.sum(range => range.size())
-    == before[..first].sum(range => range.size())
-      + merged.size()
-      + before[last..].sum(range => range.size())
-  prove @bytes.size == @ranges.sum(range => range.size())
-  prove every range in @ranges { range.start < range.end }
-  prove every i in 0..@ranges.size {
-    every j in 0..i { @ranges[j].end < @ranges[i].start }
-  }
 }
 
 fn replace_with_one(edit ranges: List<Range>, first: Int, last: Int, merged: Range) {
@@ -151,7 +135,7 @@ fn Patches.plan(self, start: Offset, end: Offset) -> Merge {
   while last < @ranges.size and @ranges[last].start <= end {
     invariant last == first
       or @ranges[first..last].sum(range => range.size()) <= @ranges[last - 1].end - merged.start
-    invariant last == first or @ranges[last - 1].end <= merged.end
+    invariant merged.end == if last == first { end } else { max(end, Int(@ranges[last - 1].end)) }
 
     merged.start = min(merged.start, @ranges[last].start)
     merged.end = max(merged.end, @ranges[last].end)

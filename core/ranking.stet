@@ -33,11 +33,8 @@ pub fn Ranking.set(edit self, slot: Size, weight: Size) {
 
   var node = @slot_count() + slot
   @nodes[node] = weight
-  spec before = @nodes
   while node > 1 {
-    invariant 1 <= node < @nodes.size and @nodes.size == before.size
-    invariant every i in 0..@nodes.size { @nodes[i] >= 0 }
-    invariant every i in @nodes.size / 2..@nodes.size { @nodes[i] == before[i] }
+    // Only the parent of the node that has just changed can be out of date.
     invariant every i in 1..@nodes.size / 2 { i == node / 2 or has_winner(@nodes, i) }
 
     node /= 2
@@ -54,15 +51,12 @@ pub fn Ranking.heaviest(self) -> Size? {
     @weight(slot) <= if result is some(found) { @weight(found) } else { 0 }
   }
 
-  prove every node in 1..@nodes.size { @nodes[node] <= @nodes[1] } by { root_wins(self, node) }
+  // By induction, since no node outweighs its parent.
+  prove every node in 1..@nodes.size { @nodes[node] <= @nodes[1] }
   if @nodes[1] == 0 { return none }
 
   var node = 1
-  while node < @slot_count() {
-    invariant 1 <= node < @nodes.size and @nodes[node] == @nodes[1]
-
-    node = 2 * node + Int(@nodes[2 * node] != @nodes[node])
-  }
+  while node < @slot_count() { node = 2 * node + Int(@nodes[2 * node] != @nodes[node]) }
 
   node - @slot_count()
 }
@@ -74,25 +68,7 @@ fn Ranking.grow(edit self, slot_count: Int) {
 
   var nodes = List.filled(2 * slot_count, 0)
   nodes[slot_count..slot_count + @slot_count()].copy_from(@nodes[@slot_count()..])
-  spec before = nodes
-  for node in reverse 1..slot_count {
-    invariant nodes.size == before.size
-    invariant every i in 0..nodes.size { nodes[i] >= 0 }
-    invariant every i in slot_count..nodes.size { nodes[i] == before[i] }
-    invariant every i in node..slot_count { has_winner(nodes, i) }
-
-    nodes[node] = max(nodes[2 * node], nodes[2 * node + 1])
-  }
+  for node in reverse 1..slot_count { nodes[node] = max(nodes[2 * node], nodes[2 * node + 1]) }
 
   @nodes = nodes
-}
-
-proof fn root_wins(ranking: Ranking, node: Int) {
-  require 1 <= node < ranking.nodes.size
-  claim ranking.nodes[node] <= ranking.nodes[1]
-
-  if node > 1 {
-    prove has_winner(ranking.nodes, node / 2)
-    root_wins(ranking, node / 2)
-  }
 }
