@@ -24,3 +24,20 @@
 6. A small write doesn't wait for the disk while there's room for its patch.
 7. No write that succeeded is lost, even if the device fails for a while. After a flush, the device
    holds exactly the file.
+
+## Other rules that a user would notice
+- A write that fails may have been made in some of its blocks, each wholly or not at all. It may even
+  have been made in all of them, if what failed was the background work for another block.
+- A block that the device can never fetch keeps its patches, and fails each call that tries to settle
+  it, including a flush, which stops there. Covering the block or cutting it off clears that.
+- A patch that wouldn't fit under the cap even by itself is written through, so a cap of 0 gives plain
+  read-modify-write.
+- A short last block, or one past the old end of the file, keeps its patches until it's full or is
+  chosen to be settled, so that appends need no fetch. If they cover its old bytes, it gets none then.
+- Blocks that hold the same amount are settled in no particular order.
+- Nothing is cached: each read of bytes that aren't patched fetches their block, and settles it if it
+  has patches.
+- A truncation reaches the device at once. Growth reaches it with a stored block or a flush.
+- An empty write doesn't grow the file. A read past the end returns 0.
+- A file holds at most 2^56 bytes, and a write past that fails with `TooLarge`. A block is smaller than
+  4 GiB.
