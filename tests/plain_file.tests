@@ -1,0 +1,223 @@
+// The plain version of File. It keeps a slot for each byte of a patched block, and searches every
+// block for each answer. File has to make exactly the calls on a device that this makes.
+
+import ../device { Device, Ticket }
+import ../patchwork { Options }
+
+type Patched { bytes: List<u8?>, kept: Int, fetch: Ticket? = none, memory: Int = 0 }
+type Source = memory | settling | fetch(Ticket)
+
+pub type PlainFile<D: Device> {
+  pub device: D,
+  pub readonly size: Size,
+  block_size: Int,
+  options: Options,
+  blocks: Map<Int, Patched> = Map(),
+}
+
+fn memory_of(bytes: [u8?]) -> Int {
+  var memory = 0
+  for at, byte in bytes {
+    if byte is not none {
+      memory += if at == 0 or bytes[at - 1] is none { 9 } else { 1 }
+    }
+  }
+
+  if memory == 0 { 0 } else { 256 + memory }
+}
+
+fn Patched.needs_old(self, start: Int, end: Int) -> Bool {
+  start < @kept and @bytes[start..min(end, @kept)].has(none)
+}
+
+pub fn PlainFile.new(take device: D, options: Options) -> PlainFile<D> {
+  size = device.size()
+  block_size = device.block_size()
+  PlainFile { device, size, block_size, options }
+}
+
+pub fn PlainFile.patch_memory(self) -> Int { @blocks.map((_, patched) => patched.memory).sum() }
+
+pub fn PlainFile.write(edit self, offset: Size, bytes: [u8]) {
+  if bytes.is_empty() { return }
+
+  var uncovered = List<Int>()
+  for block in offset / @block_size..(offset + bytes.size).ceil_div(@block_size) {
+    patched = @with_write(block, offset, bytes)
+    if patched.bytes.has(none) { uncovered.push(block) } else { @store(block, patched) }
+  }
+
+  for block in reverse uncovered { @hold(block, offset, bytes) }
+  @work_in_background(@options.fetch_above else (@options.cap / 2))
+}
+
+pub fn PlainFile.read(edit self, offset: Size, edit into: [u8]) -> Size {
+  count = min(into.size, @size - offset)
+  if count <= 0 { return 0 }
+
+  end = (offset + count).ceil_div(@block_size)
+  var sources = List<Source>()
+  for block in offset / @block_size..end {
+    while sources.size < min(@options.queue_depth, end - block) {
+      sources.push(@start_reading(block + sources.size, offset, count))
+    }
+
+    contents = @finish_reading(block, sources.remove(0)) catch problem {
+      for unread in sources {
+        if unread is :fetch(ticket) { @device.cancel_fetch(ticket) }
+      }
+
+      fail problem
+    }
+
+    for at, byte in contents {
+      if 0 <= block * @block_size + at - offset < count {
+        into[block * @block_size + at - offset] = byte
+      }
+    }
+  }
+
+  count
+}
+
+pub fn PlainFile.resize(edit self, size: Size) {
+  if size < @device.size() { @device.resize(size) }
+  if size < @size {
+    first = size / @block_size
+    var cut = @blocks.keys().filter(block => block >= first)
+    if @size.ceil_div(@block_size) - first <= @blocks.size { cut.sort() }
+    for block in cut {
+      edit patched = @blocks[block]
+      left = max(size - block * @block_size, 0)
+      patched.bytes[left..].fill(none)
+      patched.kept = min(patched.kept, left)
+      patched.memory = memory_of(patched.bytes)
+      if patched.memory > 0 { continue }
+      if patched.fetch is some(ticket) { @device.cancel_fetch(ticket) }
+      @blocks.swap_remove(block)
+    }
+  }
+
+  @size = size
+}
+
+pub fn PlainFile.poll(edit self) { @work_in_background(0) }
+
+pub fn PlainFile.flush(edit self) {
+  loop {
+    @poll()
+    @settle(@fullest(_ => true) else break)
+  }
+
+  if @device.size() < @size { @device.resize(@size) }
+}
+
+fn PlainFile.start_reading(edit self, block: Int, offset: Int, count: Int) -> Source {
+  start = offset - block * @block_size
+  if not @get(block).needs_old(max(start, 0), start + count) { return :memory }
+  if not @blocks.has(block) { return :fetch(@device.start_fetch(block)) }
+  if @blocks[block].fetch is none { @blocks[block].fetch = @device.start_fetch(block) }
+  :settling
+}
+
+fn PlainFile.finish_reading(edit self, block: Int, source: Source) -> List<u8> {
+  match source {
+    :memory => @get(block).bytes.map(byte => byte else 0)
+    :settling => @store(block, @get(block))
+    :fetch(ticket) => {
+      var contents = List.filled(@block_size, u8(0))
+      @device.finish_fetch(ticket, edit contents)
+      contents
+    }
+  }
+}
+
+fn PlainFile.hold(edit self, block: Int, offset: Int, bytes: [u8]) {
+  end = min(offset + bytes.size, (block + 1) * @block_size)
+  could_fit = 264 + end - max(offset, block * @block_size) <= @options.cap
+  while could_fit {
+    patched = @with_write(block, offset, bytes)
+    if @patch_memory() - @get(block).memory + patched.memory <= @options.cap {
+      @blocks[block] = patched
+      @size = max(@size, end)
+      return
+    }
+
+    victim = @arrived_block() else @fullest(_ => true) else panic("an empty backlog has room")
+    if victim == block { break }
+    @settle(victim)
+  }
+
+  @store(block, @with_write(block, offset, bytes))
+}
+
+fn PlainFile.work_in_background(edit self, target: Int) {
+  while @arrived_block() is some(block) { @settle(block) }
+  while @patch_memory() > target and @fetch_count() < @options.queue_depth {
+    block = @fullest(patched => patched.fetch is none) else break
+    if @blocks[block].needs_old(0, @block_size) {
+      @blocks[block].fetch = @device.start_fetch(block)
+    } else {
+      @settle(block)
+    }
+  }
+}
+
+fn PlainFile.settle(edit self, block: Int) { @store(block, @get(block)) }
+
+// Returns the block's new contents.
+fn PlainFile.store(edit self, block: Int, patched: Patched) -> ignorable List<u8> {
+  if @blocks.has(block) { @blocks[block].fetch = none }
+
+  var contents = List.filled(@block_size, u8(0)), size = @size
+  if patched.needs_old(0, @block_size) {
+    @device.finish_fetch(patched.fetch else @device.start_fetch(block), edit contents)
+  } else if patched.fetch is some(ticket) {
+    @device.cancel_fetch(ticket)
+  }
+
+  contents[patched.kept..].fill(0)
+  for at, slot in patched.bytes {
+    contents[at] = slot else continue
+    size = max(size, block * @block_size + at + 1)
+  }
+
+  @device.store(block, contents.first_items(size - block * @block_size))
+  @size = size
+  @blocks.swap_remove(block)
+  contents
+}
+
+fn PlainFile.get(self, block: Int) -> Patched {
+  if @blocks.get(block) is some(patched) { return patched }
+  kept = (@device.size() - block * @block_size).clamp(0, @block_size)
+  Patched { bytes: List<u8?>.filled(@block_size, none), kept }
+}
+
+fn PlainFile.with_write(self, block: Int, offset: Int, bytes: [u8]) -> Patched {
+  var patched = @get(block)
+  for at in 0..@block_size {
+    patched.bytes[at] = bytes.get(block * @block_size + at - offset) else continue
+  }
+
+  patched.memory = memory_of(patched.bytes)
+  patched
+}
+
+// Of the blocks that hold the same amount, it's the first in the Map.
+fn PlainFile.fullest(self, is_wanted: fn(Patched) -> Bool) -> Int? {
+  var found: Int? = none, most = 0
+  for block, patched in @blocks {
+    if is_wanted(patched) and patched.memory > most { (found, most) = (block, patched.memory) }
+  }
+
+  found
+}
+
+fn PlainFile.fetch_count(self) -> Int { @blocks.count((_, patched) => patched.fetch is not none) }
+
+fn PlainFile.arrived_block(edit self) -> Int? {
+  if @fetch_count() == 0 { return none }
+  ticket = try @device.arrived_fetch()
+  @blocks.filter((_, patched) => patched.fetch == ticket).key_at(0)
+}

@@ -1,0 +1,179 @@
+// Compares File and SimulatedDisk with their plain versions, call for call.
+
+import random
+import ../device { Ticket }
+import ../patchwork { File, Options }
+import ../simulated { SimulatedDisk, Timing }
+import ./plain_disk { PlainDisk }
+import ./plain_file { PlainFile }
+import ./rig { Broken, Rig }
+
+type Step = write(Size, List<u8>) | look(Size, Size) | resize(Size) | poll | flush
+
+// Makes steps that are mostly small writes, some of which follow on from the one before.
+type Caller { rng: random.Rng, block_size: Int, size: Int, options: Options, cursor: Int = 0 }
+
+fn Caller.new(seed: u64) -> Caller {
+  var rng = random.new(seed)
+  block_size = [1, 5, 16, 32, 33, 64, 100, 128][rng.below(8)]
+  size = block_size * rng.between(1, 24) + rng.below(block_size)
+  options = Options {
+    cap: [0, 280, 1000, 3000, 1 << 20][rng.below(5)] + rng.below(40),
+    fetch_above: if rng.chance(0.5) { none } else { rng.below(3000) },
+    queue_depth: [1, 2, 5, 32][rng.below(4)],
+  }
+
+  Caller { rng, block_size, size, options }
+}
+
+fn Caller.next(edit self) -> Step {
+  place = @rng.below(@size + 2 * @block_size)
+  match @rng.below(100) {
+    0..=54 => @write(place, @rng.between(1, 17))
+    55..=74 => @write(@cursor, @rng.between(1, 17))
+    75..=78 => @write(place, @rng.below(3 * @block_size))
+    79..=85 => :look(place, @rng.below(20))
+    86..=87 => :look(place, @rng.below(@size))
+    88..=91 => :resize(@size - @rng.below(@size) / @rng.between(1, 9))
+    92..=98 => :poll
+    else => :flush
+  }
+}
+
+fn Caller.write(edit self, offset: Size, count: Size) -> Step {
+  @cursor = offset + count
+  :write(offset, @rng.bytes(count))
+}
+
+// Each returns what the step read, or none if the device failed.
+fn File.apply(edit self, step: Step) -> List<u8>? {
+  var found = List<u8>()
+  match step {
+    :write(offset, bytes) => @write(offset, bytes)
+    :look(offset, count) => {
+      found.grow_to(count, 255)
+      found.truncate(@read(offset, edit found))
+    }
+    :resize(size) => @resize(size)
+    :poll => @poll()
+    :flush => @flush()
+  } catch _ {
+    return none
+  }
+
+  found
+}
+
+fn PlainFile.apply(edit self, step: Step) -> List<u8>? {
+  var found = List<u8>()
+  match step {
+    :write(offset, bytes) => @write(offset, bytes)
+    :look(offset, count) => {
+      found.grow_to(count, 255)
+      found.truncate(@read(offset, edit found))
+    }
+    :resize(size) => @resize(size)
+    :poll => @poll()
+    :flush => @flush()
+  } catch _ {
+    return none
+  }
+
+  found
+}
+
+test "a file makes the plain one's calls on a device that fails" (seed: u64) {
+  var caller = Caller(seed), rng = random.stream(seed, 1)
+  rig = Rig { block_size: caller.block_size, bytes: rng.bytes(caller.size) }
+  var file = File.new(rig, caller.options), plain = PlainFile.new(rig, caller.options)
+  for _ in 0..200 {
+    if rng.chance(0.3) and not file.device.open.is_empty() {
+      position = rng.below(file.device.open.size)
+      is_fresh = rng.chance(0.3)
+      file.device.deliver(position, is_fresh)
+      plain.device.deliver(position, is_fresh)
+    }
+
+    if rng.chance(0.05) {
+      file.device.fails_after = rng.below(3)
+      plain.device.fails_after = file.device.fails_after
+    }
+
+    step = caller.next()
+    expect file.apply(step) == plain.apply(step)
+    expect file.device.events.take() == plain.device.events.take()
+    expect file.device.bytes == plain.device.bytes
+    expect file.size == plain.size and file.patch_memory() == plain.patch_memory()
+  }
+}
+
+// With so few different times, many fetches arrive together.
+fn close_timing(seed: u64) -> Timing { Timing { fastest: 2us, slowest: 9us, seed: Int(seed >> 1) } }
+
+test "a file on a simulated disk does what the plain pair does" (seed: u64) {
+  var caller = Caller(seed), rng = random.stream(seed, 1)
+  contents = rng.bytes(caller.size)
+  disk = SimulatedDisk(contents, caller.block_size, close_timing(seed))
+  plain_disk = PlainDisk(contents, caller.block_size, close_timing(seed))
+  var file = File.new(disk, caller.options), plain = PlainFile.new(plain_disk, caller.options)
+  for _ in 0..200 {
+    step = caller.next()
+    expect file.apply(step) == plain.apply(step)
+    expect file.device.usage == plain.device.usage
+    expect file.device.contents() == plain.device.contents()
+    expect file.size == plain.size and file.patch_memory() == plain.patch_memory()
+    time = 1us * rng.below(2)
+    file.device.pass_time(time)
+    plain.device.pass_time(time)
+  }
+}
+
+type SmallBlock = Int where 1 <= it <= 6
+
+// Unlike a File, this stores blocks while they're being fetched, and fetches a block twice at once.
+test "a simulated disk answers as the plain one does" (block_size: SmallBlock, seed: u64) {
+  var rng = random.new(seed), open = List<Ticket>()
+  contents = rng.bytes(rng.below(40))
+  var disk = SimulatedDisk(contents, block_size, close_timing(seed))
+  var plain = PlainDisk(contents, block_size, close_timing(seed))
+  var found = List.filled(block_size, u8(255)), expected = List.filled(block_size, u8(255))
+  eagerness = rng.between(3, 12)
+  for _ in 0..300 {
+    block = rng.below(12)
+    match rng.below(9 + eagerness) {
+      0 | 1 => {
+        bytes = rng.bytes(if rng.chance(0.8) { block_size } else { rng.below(block_size) })
+        disk.store(block, bytes)
+        plain.store(block, bytes)
+      }
+      2 => {
+        size = rng.below(12 * block_size)
+        disk.resize(size)
+        plain.resize(size)
+      }
+      3 => {
+        disk.pass_time(1us)
+        plain.pass_time(1us)
+      }
+      4 if not open.is_empty() => {
+        ticket = open.remove(rng.below(open.size))
+        disk.cancel_fetch(ticket)
+        plain.cancel_fetch(ticket)
+      }
+      5..=8 if not open.is_empty() => {
+        ticket = plain.arrived_fetch() else open[rng.below(open.size)]
+        open.retain(other => other != ticket)
+        disk.finish_fetch(ticket, edit found)
+        plain.finish_fetch(ticket, edit expected)
+      }
+      else => {
+        ticket = plain.start_fetch(block)
+        expect disk.start_fetch(block) == ticket
+        open.push(ticket)
+      }
+    }
+
+    expect found == expected and disk.arrived_fetch() == plain.arrived_fetch()
+    expect disk.usage == plain.usage and disk.contents() == plain.contents()
+  }
+}
