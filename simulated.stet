@@ -4,6 +4,8 @@
 pub module
 
 import random
+import ./core/contents { Contents }
+import ./core/snapshots { Snapshots }
 import ./device { BlockSize, Device, Ticket }
 
 // Each fetch takes between `fastest` and `slowest`, however many are in flight. The same seed gives
@@ -15,8 +17,7 @@ pub data Timing { fastest: Duration = 2ms, slowest: Duration = 8ms, seed: Int = 
 // fetches.
 pub data Usage { fetches: Int = 0, stores: Int = 0, waited: Duration = 0s }
 
-// A fetch sees its block as it was at the start, which is the stalest that a Device allows.
-type Fetch { due: Duration, contents: List<u8> }
+type Fetch { due: Duration, block: Size }
 type Arrival { due: Duration, ticket: Ticket }
 
 pub type SimulatedDisk {
@@ -25,9 +26,10 @@ pub type SimulatedDisk {
   rng: random.Rng,
   pub readonly size: Size = 0,
   pub readonly usage: Usage = Usage {},
+  blocks: Contents,
 
-  // A block that's short or missing is followed by zeros, so a huge file can be sparse.
-  blocks: Map<Int, List<u8>> = Map(),
+  // A fetch sees its block as it was at the start, which is the stalest that a Device allows.
+  snapshots: Snapshots = Snapshots.new(),
 
   now: Duration = 0s,
   open: Map<Ticket, Fetch> = Map(),
@@ -44,12 +46,18 @@ pub fn SimulatedDisk.new(
   block_size: BlockSize = 4096,
   timing: Timing = Timing {},
 ) -> SimulatedDisk {
-  var disk = SimulatedDisk { block_size, timing, rng: random.new(timing.seed), size: contents.size }
-  for block in 0..contents.size.ceil_div(block_size) {
-    disk.blocks[block] = copy contents[block * block_size..].first_items(block_size)
-  }
+  SimulatedDisk.holding(contents, block_size, timing)
+}
 
-  disk
+// The same, but the disk takes the list over, so a large file isn't in memory twice.
+pub fn SimulatedDisk.holding(
+  take contents: List<u8>,
+  block_size: BlockSize = 4096,
+  timing: Timing = Timing {},
+) -> SimulatedDisk {
+  size = contents.size
+  blocks = Contents.new(contents, block_size)
+  SimulatedDisk { block_size, timing, rng: random.new(timing.seed), size, blocks }
 }
 
 // Lets simulated time go by, as it would while the program did other work.
@@ -62,11 +70,7 @@ pub fn SimulatedDisk.pass_time(edit self, time: Duration) {
 // Returns everything that the disk holds, without any simulated wait.
 pub fn SimulatedDisk.contents(self) -> List<u8> {
   var contents = List.filled(@size, u8(0))
-  for block, bytes in @blocks {
-    start = block * @block_size
-    contents[start..start + bytes.size].copy_from(bytes)
-  }
-
+  @blocks.copy_to(edit contents)
   contents
 }
 
@@ -74,6 +78,11 @@ fn SimulatedDisk.close(edit self, ticket: Ticket) -> Fetch {
   fetch = @open.swap_remove(ticket) else panic("the fetch isn't open")
   while @arrivals.peek() is some(next) and not @open.has(next.ticket) { @arrivals.pop(is_sooner) }
   fetch
+}
+
+fn copy_padded(bytes: [u8], edit into: [u8]) {
+  into[..bytes.size].copy_from(bytes)
+  into[bytes.size..].fill(0)
 }
 
 pub SimulatedDisk is Device {
@@ -86,8 +95,8 @@ pub SimulatedDisk is Device {
     @usage.fetches += 1
     micros = @rng.between(@timing.fastest.micros(), @timing.slowest.micros())
     due = @now + 1us * micros
-    contents: List<u8> = if @blocks.get(block) is some(bytes) { bytes } else { [] }
-    @open[ticket] = Fetch { due, contents }
+    @snapshots.open(ticket, block, @blocks)
+    @open[ticket] = Fetch { due, block }
     @arrivals.push(Arrival { due, ticket }, is_sooner)
     ticket
   }
@@ -104,25 +113,30 @@ pub SimulatedDisk is Device {
       @now = fetch.due
     }
 
-    into[..fetch.contents.size].copy_from(fetch.contents)
-    into[fetch.contents.size..].fill(0)
+    snapshot = @snapshots.close(ticket, fetch.block)
+    copy_padded(
+      if snapshot is some(bytes) { bytes[..] } else { @blocks.get(fetch.block) },
+      edit into,
+    )
   }
 
-  fn cancel_fetch(edit self, ticket: Ticket) { _ = @close(ticket) }
+  fn cancel_fetch(edit self, ticket: Ticket) { _ = @snapshots.close(ticket, @close(ticket).block) }
 
   fn store(edit self, block: Size, contents: [u8]) {
     @usage.stores += 1
     @size = max(@size, block * @block_size + contents.size)
-    edit bytes = @blocks.get_or_insert(block, [])
-    bytes.clear()
-    bytes.extend(contents)
+    @snapshots.save(block, @blocks)
+    @blocks.set(block, contents)
   }
 
   fn resize(edit self, size: Size) {
     if size < @size {
       last = size / @block_size
-      @blocks.retain((block, _) => block <= last)
-      if edit @blocks.get(last) is some(bytes) { bytes.truncate(size % @block_size) }
+      for _, fetch in @open {
+        if fetch.block >= last { @snapshots.save(fetch.block, @blocks) }
+      }
+
+      @blocks.truncate(size)
     }
 
     @size = size

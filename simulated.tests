@@ -44,3 +44,16 @@ test "a store past the end leaves a gap of zeros" {
   disk.store(2, "z")
   expect disk.contents() == "a\0\0\0z".bytes
 }
+
+test "each fetch sees its block as it was at the start, wherever the block is" {
+  var disk = SimulatedDisk.holding("abcd", 2)
+  block = each(0, 2, 3, 1 << 50)
+  disk.store(block, "12")
+  first = disk.start_fetch(block)
+  disk.store(block, "34")
+  second = disk.start_fetch(block)
+  disk.store(block, "5")
+  expect finish(edit disk, first) == "12"
+  third = disk.start_fetch(block)
+  expect finish(edit disk, second) == "34" and finish(edit disk, third) == "5\0"
+}

@@ -67,7 +67,7 @@ fn old_results() -> List<u8> {
 }
 
 fn run(label: Str, options: Options) {
-  disk = SimulatedDisk(old_results())
+  disk = SimulatedDisk.holding(old_results())
   var desk = Desk { file: File.new(disk, options) }
   start = Clock.monotonic()
   for number in 1..=update_count {

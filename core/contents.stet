@@ -1,0 +1,70 @@
+// The bytes on a simulated disk.
+
+import ../device { BlockSize }
+
+// The first `run_blocks` blocks lie end to end in `run`, so finding one takes no search. Blocks
+// past a gap are kept apart, so that a huge file can be sparse. A block that's short or missing is
+// followed by zeros.
+pub type Contents {
+  block_size: BlockSize,
+  run: List<u8>,
+  run_blocks: Size,
+  apart: Map<Size, List<u8>> = Map(),
+}
+
+pub fn Contents.new(take bytes: List<u8>, block_size: BlockSize) -> Contents {
+  run_blocks = bytes.size.ceil_div(block_size)
+  Contents { block_size, run: bytes, run_blocks }
+}
+
+pub fn Contents.block_count(self) -> Int { @run_blocks + @apart.size }
+
+// A block's bytes, which may leave out zeros at its end.
+pub fn Contents.get(self, block: Size) -> [u8] {
+  if block < @run_blocks { return @run[block * @block_size..].first_items(@block_size) }
+  if @apart.get(block) is some(bytes) { bytes } else { [] }
+}
+
+pub fn Contents.set(edit self, block: Size, bytes: [u8]) {
+  require bytes.size <= @block_size
+
+  if block > @run_blocks {
+    edit held = @apart.get_or_insert(block, [])
+    held.clear()
+    return held.extend(bytes)
+  }
+
+  start = block * @block_size
+  if block == @run_blocks {
+    @apart.swap_remove(block)
+    @run_blocks += 1
+    @run.grow_to(start, 0)
+    return @run.extend(bytes)
+  }
+
+  @run.grow_to(start + bytes.size, 0)
+  edit held = @run[start..].first_items(@block_size)
+  held[..bytes.size].copy_from(bytes)
+  held[bytes.size..].fill(0)
+}
+
+pub fn Contents.truncate(edit self, size: Size) {
+  last = size / @block_size
+  @apart.retain((block, _) => block <= last)
+  if edit @apart.get(last) is some(bytes) { bytes.truncate(size % @block_size) }
+
+  // After a small cut, the room is kept for the file to grow into.
+  is_large_cut = size < @run.size / 2
+  @run.truncate(size)
+  @run_blocks = @run.size.ceil_div(@block_size)
+  if is_large_cut { @run.shrink_to_fit() }
+}
+
+// Copies everything into `whole`, which has to be zeros to begin with.
+pub fn Contents.copy_to(self, edit whole: [u8]) {
+  whole[..@run.size].copy_from(@run)
+  for block, bytes in @apart {
+    start = block * @block_size
+    whole[start..start + bytes.size].copy_from(bytes)
+  }
+}

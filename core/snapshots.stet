@@ -1,0 +1,48 @@
+// What a simulated disk's open fetches will see, which is each block as it was when its fetch
+// started. A block seldom changes during a fetch, so it's only copied when it's about to.
+
+import ../device { Ticket }
+import ./contents { Contents }
+
+// A block is *lent* to the first fetch that's open on it. Any other fetch of it gets a copy.
+pub type Snapshots {
+  // A bit for each block.
+  lent: List<u64> = [],
+
+  // What lent blocks held before they changed.
+  saved: Map<Size, List<u8>> = Map(),
+
+  copies: Map<Ticket, List<u8>> = Map(),
+}
+
+pub fn Snapshots.new() -> Snapshots { Snapshots {} }
+
+fn bit_of(block: Size) -> u64 { u64(1) << (block % 64) }
+
+fn Snapshots.is_lent(self, block: Size) -> Bool {
+  @lent.get(block / 64) is some(word) and word & bit_of(block) != 0
+}
+
+pub fn Snapshots.open(edit self, ticket: Ticket, block: Size, contents: Contents) {
+  word = block / 64
+
+  // A block that's far out in a sparse file is copied, since the bits would outgrow the file.
+  if word >= @lent.size and word <= contents.block_count() { @lent.grow_to(word + 1, 0) }
+  if word < @lent.size and not @is_lent(block) {
+    @lent[word] |= bit_of(block)
+  } else {
+    @copies[ticket] = contents.get(block)
+  }
+}
+
+// Call this before a block changes.
+pub fn Snapshots.save(edit self, block: Size, contents: Contents) {
+  if @is_lent(block) and not @saved.has(block) { @saved[block] = contents.get(block) }
+}
+
+// Returns the fetch's snapshot, or none if that's what the block holds now.
+pub fn Snapshots.close(edit self, ticket: Ticket, block: Size) -> List<u8>? {
+  if @copies.swap_remove(ticket) is some(bytes) { return bytes }
+  @lent[block / 64] &= ~bit_of(block)
+  @saved.swap_remove(block)
+}
