@@ -38,4 +38,27 @@ pub trait Device: Owned {
 
   // Cuts the device short, or extends it with zeros.
   resize(edit self, size: Size) fails Self.Failure
+
+  // The rest are optional. A device whose blocks are in memory can give its own versions, which do
+  // the same without copying a block. `scratch` is one block long.
+
+  // Finishes a fetch, and shows its block to `look`.
+  finish_and_look(edit self, ticket: Ticket, edit scratch: [u8], look: fn([u8]))
+      fails Self.Failure {
+    @finish_fetch(ticket, edit scratch)
+    look(scratch)
+  }
+
+  // Finishes a fetch of `block`, and stores the whole block as `change` leaves it.
+  finish_and_store(
+    edit self,
+    ticket: Ticket,
+    block: Size,
+    edit scratch: [u8],
+    change: fn(edit [u8]),
+  ) fails Self.Failure {
+    @finish_fetch(ticket, edit scratch)
+    change(edit scratch)
+    @store(block, scratch)
+  }
 }

@@ -173,13 +173,12 @@ fn File.finish_reading(edit self, block: Size, span: Span, source: Source, edit 
     :memory => {
       window.fill(0)
       if @backlog.get(block) is some(patched) { patched.patches.paint(start, edit window) }
-      return
     }
-    :settling => @settle(block)
-    :fetch(ticket) => @device.finish_fetch(ticket, edit @buffer)
+    :settling => @settle_and_look(block, bytes => window.copy_from(bytes[start..end]))
+    :fetch(ticket) => {
+      @device.finish_and_look(ticket, edit @buffer, bytes => window.copy_from(bytes[start..end]))
+    }
   }
-
-  window.copy_from(@buffer[start..end])
 }
 
 // Stores a write's part of one block, if that and the block's patches leave none of it uncovered.
@@ -225,7 +224,26 @@ fn File.arrived_block(edit self) -> Size? {
   @backlog.fetched_block(ticket) else panic("the device reported a fetch that the file hasn't open")
 }
 
-fn File.settle(edit self, block: Size) { @settle_with(block, 0, []) }
+fn File.settle(edit self, block: Size) {
+  @settle_and_look(block, _ => {})
+}
+
+// Settles a patched block, and shows its new contents to `look`.
+fn File.settle_and_look(edit self, block: Size, look: fn([u8])) {
+  if @backlog.get(block)?.kept != @block_size or not @needs_old(block, 0, @block_size) {
+    @settle_with(block, 0, [])
+    return look(@buffer)
+  }
+
+  // Only the patched bytes change, so the device may be able to leave the rest where they are.
+  ticket = @backlog.take_fetch(block) else @device.start_fetch(block)
+  @device.finish_and_store(ticket, block, edit @buffer, (edit bytes) => {
+    if @backlog.get(block) is some(patched) { patched.patches.paint(0, edit bytes) }
+    look(bytes)
+  })
+
+  @backlog.remove(block)
+}
 
 // Settles a block with `piece` laid over its patches, and leaves its new contents in the buffer. If
 // the device fails, the patches stay as they were.

@@ -80,7 +80,20 @@ fn SimulatedDisk.close(edit self, ticket: Ticket) -> Fetch {
   fetch
 }
 
-fn copy_padded(bytes: [u8], edit into: [u8]) {
+// Closes a fetch once it's due, and returns its block. Its snapshot still has to be closed.
+fn SimulatedDisk.wait_for(edit self, ticket: Ticket) -> Size {
+  fetch = @close(ticket)
+  if fetch.due > @now {
+    @usage.waited += fetch.due - @now
+    @now = fetch.due
+  }
+
+  fetch.block
+}
+
+fn SimulatedDisk.copy_fetched(edit self, ticket: Ticket, block: Size, edit into: [u8]) {
+  snapshot = @snapshots.close(ticket, block)
+  bytes = if snapshot is some(saved) { saved[..] } else { @blocks.get(block) }
   into[..bytes.size].copy_from(bytes)
   into[bytes.size..].fill(0)
 }
@@ -107,17 +120,37 @@ pub SimulatedDisk is Device {
   }
 
   fn finish_fetch(edit self, ticket: Ticket, edit into: [u8]) {
-    fetch = @close(ticket)
-    if fetch.due > @now {
-      @usage.waited += fetch.due - @now
-      @now = fetch.due
+    @copy_fetched(ticket, @wait_for(ticket), edit into)
+  }
+
+  fn finish_and_look(edit self, ticket: Ticket, edit scratch: [u8], look: fn([u8])) {
+    block = @wait_for(ticket)
+    if @blocks.whole(block) is some(bytes) and @snapshots.try_close_unchanged(ticket, block) {
+      return look(bytes)
     }
 
-    snapshot = @snapshots.close(ticket, fetch.block)
-    copy_padded(
-      if snapshot is some(bytes) { bytes[..] } else { @blocks.get(fetch.block) },
-      edit into,
-    )
+    @copy_fetched(ticket, block, edit scratch)
+    look(scratch)
+  }
+
+  fn finish_and_store(
+    edit self,
+    ticket: Ticket,
+    block: Size,
+    edit scratch: [u8],
+    change: fn(edit [u8]),
+  ) {
+    fetched = @wait_for(ticket)
+    if fetched == block
+        and edit @blocks.whole(block) is some(bytes)
+        and @snapshots.try_close_unchanged(ticket, block) {
+      @usage.stores += 1
+      return change(edit bytes)
+    }
+
+    @copy_fetched(ticket, fetched, edit scratch)
+    change(edit scratch)
+    @store(block, scratch)
   }
 
   fn cancel_fetch(edit self, ticket: Ticket) { _ = @snapshots.close(ticket, @close(ticket).block) }

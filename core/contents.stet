@@ -25,6 +25,16 @@ pub fn Contents.get(self, block: Size) -> [u8] {
   if @apart.get(block) is some(bytes) { bytes } else { [] }
 }
 
+// A block's bytes, if none of them are left out.
+pub fn Contents.whole(self, block: Size) -> edit [u8]? {
+  if block < @run_blocks {
+    start = block * @block_size
+    return if start + @block_size <= @run.size { @run[start..start + @block_size] } else { none }
+  }
+
+  if @apart.has(block) and @apart[block].size == @block_size { @apart[block][..] } else { none }
+}
+
 pub fn Contents.set(edit self, block: Size, bytes: [u8]) {
   require bytes.size <= @block_size
 

@@ -46,3 +46,12 @@ pub fn Snapshots.close(edit self, ticket: Ticket, block: Size) -> List<u8>? {
   @lent[block / 64] &= ~bit_of(block)
   @saved.swap_remove(block)
 }
+
+// Closes a fetch only if its block is lent to it and hasn't changed. No other fetch depends on that
+// block then, so it may be changed without a call of `save`.
+pub fn Snapshots.try_close_unchanged(edit self, ticket: Ticket, block: Size) -> Bool {
+  if not @copies.is_empty() and @copies.has(ticket) { return false }
+  if not @saved.is_empty() and @saved.has(block) { return false }
+  @lent[block / 64] &= ~bit_of(block)
+  true
+}

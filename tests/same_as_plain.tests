@@ -1,7 +1,7 @@
 // Compares File and SimulatedDisk with their plain versions, call for call.
 
 import random
-import ../device { Ticket }
+import ../device { Device, Ticket }
 import ../patchwork { File, Options }
 import ../simulated { SimulatedDisk, Timing }
 import ./plain_disk { PlainDisk }
@@ -130,9 +130,22 @@ test "a file on a simulated disk does what the plain pair does" (seed: u64) {
 
 type SmallBlock = Int where 1 <= it <= 6
 
+// Finishes a fetch in one of the three ways, and leaves what it saw in `found`.
+fn finish<D: Device>(edit disk: D, ticket: Ticket, way: Int, block: Size, edit found: [u8]) {
+  var scratch = List.filled(found.size, u8(255))
+  match way {
+    0 => disk.finish_fetch(ticket, edit found)
+    1 => disk.finish_and_look(ticket, edit scratch, bytes => found.copy_from(bytes))
+    else => disk.finish_and_store(ticket, block, edit scratch, (edit bytes) => {
+      found.copy_from(bytes)
+      bytes[0] = bytes[0] +% 1
+    })
+  }
+}
+
 // Unlike a File, this stores blocks while they're being fetched, and fetches a block twice at once.
 test "a simulated disk answers as the plain one does" (block_size: SmallBlock, seed: u64) {
-  var rng = random.new(seed), open = List<Ticket>()
+  var rng = random.new(seed), open = Map<Ticket, Size>()
   contents = rng.bytes(rng.below(40))
   var disk = SimulatedDisk(contents, block_size, close_timing(seed))
   var plain = PlainDisk(contents, block_size, close_timing(seed))
@@ -156,20 +169,23 @@ test "a simulated disk answers as the plain one does" (block_size: SmallBlock, s
         plain.pass_time(1us)
       }
       4 if not open.is_empty() => {
-        ticket = open.remove(rng.below(open.size))
+        ticket = open.key_at(rng.below(open.size))
+        open.swap_remove(ticket)
         disk.cancel_fetch(ticket)
         plain.cancel_fetch(ticket)
       }
       5..=8 if not open.is_empty() => {
-        ticket = plain.arrived_fetch() else open[rng.below(open.size)]
-        open.retain(other => other != ticket)
-        disk.finish_fetch(ticket, edit found)
-        plain.finish_fetch(ticket, edit expected)
+        ticket = plain.arrived_fetch() else open.key_at(rng.below(open.size))
+        stored = if rng.chance(0.9) { open[ticket] } else { block }
+        open.swap_remove(ticket)
+        way = rng.below(3)
+        finish(edit disk, ticket, way, stored, edit found)
+        finish(edit plain, ticket, way, stored, edit expected)
       }
       else => {
         ticket = plain.start_fetch(block)
         expect disk.start_fetch(block) == ticket
-        open.push(ticket)
+        open[ticket] = block
       }
     }
 
