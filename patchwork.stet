@@ -77,7 +77,7 @@ pub fn File.new(take device: D, options: Options = Options {}) -> File<D> {
 }
 
 pub fn File.patch_memory(self) -> Size {
-  claim result == @backlog.memory and result <= @backlog.cap
+  tested claim result == @backlog.memory and result <= @backlog.cap
 
   @backlog.memory
 }

@@ -2,8 +2,8 @@
 // device.
 
 import ../device { Ticket }
+import ./order { Order, earlier }
 import ./patches { Offset, Patches, range_cost }
-import ./ranking { Ranking }
 
 // What each patched block adds to patch memory: its entries in the tables below, with their room to
 // grow, and the allocator's rounding of its two lists.
@@ -23,19 +23,17 @@ pub type Backlog {
   pub readonly cap: Size,
   pub readonly memory: Size = 0,
   blocks: Map<Size, PatchedBlock> = Map(),
-  order: Order = Order {},
+
+  // The blocks that have no open fetch, and then those that have one. A block's slot is its
+  // position in `blocks`, and its weight is the memory of its patches.
+  orders: [Order; 2] = [Order.new(), Order.new()],
 
   // The block that each open fetch is for.
   fetches: Map<Ticket, Size> = Map(),
 }
-  claim @memory <= @cap
-  claim @memory == @blocks.values().sum(patched => patched.memory())
-  claim every slot: Size { @order.is_current(@blocks, slot) }
+  tested claim @memory <= @cap
+  tested claim @memory == @blocks.values().sum(patched => patched.memory())
   claim every method { @cap == old @cap }
-
-// A block's slot is its position in the backlog, and its weight is its memory. In `unfetched`, a
-// block whose fetch is open weighs 0.
-type Order { all: Ranking = Ranking.new(), unfetched: Ranking = Ranking.new() }
 
 fn PatchedBlock.memory(self) -> Int { block_cost + @patches.memory() }
 
@@ -74,7 +72,11 @@ pub fn Backlog.try_add(edit self, block: Size, kept: Offset, start: Offset, piec
 
   patches.add(start, piece)
   @memory += patches.memory() - before
-  @order.update(@blocks, slot)
+  if before > 0 {
+    @orders[Int(@blocks.value_at(slot).fetch is not none)].remove(slot, before)
+  }
+
+  @rank(slot)
   true
 }
 
@@ -82,30 +84,34 @@ pub fn Backlog.try_add(edit self, block: Size, kept: Offset, start: Offset, piec
 pub fn Backlog.remove(edit self, block: Size) {
   slot = @blocks.position(block) else return
   if @blocks.value_at(slot).fetch is not none { panic("a block's fetch would be left open") }
+  @unrank(slot)
+  last = @blocks.size - 1
+  if slot < last { @unrank(last) }
   @memory -= @blocks.value_at(slot).memory()
   @blocks.swap_remove(block)
 
   // The last block has moved into the gap.
-  @order.update(@blocks, slot)
-  @order.update(@blocks, @blocks.size)
+  if slot < last { @rank(slot) }
 }
 
 // Drops a block's patches and old bytes from `size` on, and forgets the block if no patch is left.
 // Then it returns the block's fetch, if it had one, for the caller to cancel.
 pub fn Backlog.truncate(edit self, block: Size, size: Offset) -> Ticket? {
   slot = try @blocks.position(block)
+  if not @blocks.value_at(slot).patches.starts_before(size) {
+    ticket = @take_fetch(block)
+    @remove(block)
+    return ticket
+  }
+
+  @unrank(slot)
   edit patched = @blocks.value_at(slot)
   before = patched.memory()
   patched.patches.truncate(size)
   patched.kept = min(patched.kept, size)
   @memory -= before - patched.memory()
-  is_empty = patched.patches.is_empty()
-  @order.update(@blocks, slot)
-  if not is_empty { return none }
-
-  ticket = @take_fetch(block)
-  @remove(block)
-  ticket
+  @rank(slot)
+  none
 }
 
 // The patched blocks among first..end. It looks through that range or the backlog, whichever is
@@ -123,24 +129,24 @@ pub fn Backlog.blocks_in(self, first: Size, end: Size) -> List<Size> {
 
 // The block that holds the most memory, or none if there are no patches.
 pub fn Backlog.fullest(self) -> Size? {
-  claim (result is none) == @blocks.is_empty()
-  claim if result is some(block) {
+  tested claim (result is none) == @blocks.is_empty()
+  tested claim if result is some(block) {
     @blocks.has(block) and every _, other in @blocks { other.memory() <= @blocks[block].memory() }
   }
 
-  @blocks.key_at(try @order.all.heaviest())
+  @blocks.key_at((try earlier(@orders[0].first(), @orders[1].first())).slot)
 }
 
 // The same, among the blocks that have no open fetch.
 pub fn Backlog.fullest_unfetched(self) -> Size? {
-  claim if result is some(block) { @blocks.has(block) and @blocks[block].fetch is none }
-  claim every _, other in @blocks {
+  tested claim if result is some(block) { @blocks.has(block) and @blocks[block].fetch is none }
+  tested claim every _, other in @blocks {
     if other.fetch is none {
       result is some(block) and other.memory() <= @blocks[block].memory()
     }
   }
 
-  @blocks.key_at(try @order.unfetched.heaviest())
+  @blocks.key_at((try @orders[0].first()).slot)
 }
 
 pub fn Backlog.fetch_count(self) -> Size { @fetches.size }
@@ -150,45 +156,30 @@ pub fn Backlog.fetched_block(self, ticket: Ticket) -> Size? { @fetches.get(ticke
 // Notes that a patched block's old contents are on their way.
 pub fn Backlog.set_fetch(edit self, block: Size, ticket: Ticket) {
   slot = @blocks.position(block) else panic("only a patched block has its fetch kept")
+  @unrank(slot)
   @blocks.value_at(slot).fetch = ticket
   @fetches[ticket] = block
-  @order.update(@blocks, slot)
+  @rank(slot)
 }
 
 // Hands over a block's open fetch, if it has one, for the caller to finish or cancel.
 pub fn Backlog.take_fetch(edit self, block: Size) -> Ticket? {
   slot = try @blocks.position(block)
-  ticket = try @blocks.value_at(slot).fetch.take()
+  ticket = try @blocks.value_at(slot).fetch
+  @unrank(slot)
+  @blocks.value_at(slot).fetch = none
   @fetches.swap_remove(ticket)
-  @order.update(@blocks, slot)
+  @rank(slot)
   ticket
 }
 
-// Brings one slot's weights up to date, after its block has changed, moved or gone.
-fn Order.update(edit self, blocks: Map<Size, PatchedBlock>, slot: Size) {
-  claim @is_current(blocks, slot)
-  claim every other: Size {
-    other == slot
-      or (@all.weight(other) == (old @all).weight(other)
-        and @unfetched.weight(other) == (old @unfetched).weight(other))
-  }
-
-  var memory = 0, is_fetching = false
-  if slot < blocks.size {
-    memory = blocks.value_at(slot).memory()
-    is_fetching = blocks.value_at(slot).fetch is not none
-  }
-
-  @all.set(slot, memory)
-  @unfetched.set(slot, if is_fetching { 0 } else { memory })
+// A block is taken out of its order before it changes or moves, and put back afterward.
+fn Backlog.rank(edit self, slot: Size) {
+  patched = @blocks.value_at(slot)
+  @orders[Int(patched.fetch is not none)].add(slot, patched.patches.memory())
 }
 
-spec fn Order.is_current(self, blocks: Map<Size, PatchedBlock>, slot: Size) -> Bool {
-  if slot >= blocks.size {
-    return @all.weight(slot) == 0 and @unfetched.weight(slot) == 0
-  }
-
-  patched = blocks.value_at(slot)
-  @all.weight(slot) == patched.memory()
-    and @unfetched.weight(slot) == if patched.fetch is none { patched.memory() } else { 0 }
+fn Backlog.unrank(edit self, slot: Size) {
+  patched = @blocks.value_at(slot)
+  @orders[Int(patched.fetch is not none)].remove(slot, patched.patches.memory())
 }

@@ -29,6 +29,10 @@ pub fn Patches.new() -> Patches { Patches {} }
 
 pub fn Patches.is_empty(self) -> Bool { @ranges.is_empty() }
 
+pub fn Patches.starts_before(self, offset: Offset) -> Bool {
+  @ranges.first() is some(range) and range.start < offset
+}
+
 pub fn Patches.memory(self) -> Int { @bytes.size + range_cost * @ranges.size }
 
 // What `memory` would return after start..end was written.

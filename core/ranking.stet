@@ -29,7 +29,8 @@ pub fn Ranking.set(edit self, slot: Size, weight: Size) {
   claim @weight(slot) == weight
   claim every other: Size { other == slot or @weight(other) == (old self).weight(other) }
 
-  if slot >= @slot_count() { @grow(2 * slot) }
+  // Doubling keeps the leaves level, and so keeps lower slots to the left.
+  while slot >= @slot_count() { @grow(2 * @slot_count()) }
 
   var node = @slot_count() + slot
   @nodes[node] = weight
@@ -44,7 +45,7 @@ pub fn Ranking.set(edit self, slot: Size, weight: Size) {
   }
 }
 
-// Returns a slot that no other outweighs, or none if they all weigh 0.
+// Returns the lowest slot that no other outweighs, or none if they all weigh 0.
 pub fn Ranking.heaviest(self) -> Size? {
   claim if result is some(found) { @weight(found) > 0 }
   claim every slot: Size {

@@ -19,6 +19,6 @@ test "a ranking agrees with a search of every slot" (steps: List<Step>) {
     }
 
     expect List.filled_by(40, slot => ranking.weight(slot)) == model
-    expect ranking.heaviest().map(slot => model[slot]) == model.filter(weight => weight > 0).max()
+    expect ranking.heaviest() == model.find_where(weight => weight > 0 and weight == model.max())
   }
 }
