@@ -3,7 +3,7 @@
 
 pub module
 
-import ./core/backlog { Backlog }
+import ./core/backlog { Backlog, Slot }
 import ./core/patches { Offset }
 import ./device { BlockSize, Device, Ticket }
 
@@ -161,8 +161,8 @@ pub fn File.flush(edit self) fails D.Failure {
 
 fn File.start_reading(edit self, block: Size, span: Span) -> Source {
   if not @needs_old(block, span.start, span.end) { return :memory }
-  patched = @backlog.get(block) else return :fetch(@device.start_fetch(block))
-  if patched.fetch is none { @backlog.set_fetch(block, @device.start_fetch(block)) }
+  slot = @backlog.find(block) else return :fetch(@device.start_fetch(block))
+  if not @backlog.blocks[slot].is_fetching { @start_fetch(slot) }
   :settling
 }
 
@@ -174,7 +174,10 @@ fn File.finish_reading(edit self, block: Size, span: Span, source: Source, edit 
       window.fill(0)
       if @backlog.get(block) is some(patched) { patched.patches.paint(start, edit window) }
     }
-    :settling => @settle_and_look(block, bytes => window.copy_from(bytes[start..end]))
+    :settling => {
+      slot = @backlog.find(block) else panic("nothing else settles a block during a read")
+      @settle_and_look(slot, bytes => window.copy_from(bytes[start..end]))
+    }
     :fetch(ticket) => {
       @device.finish_and_look(ticket, edit @buffer, bytes => window.copy_from(bytes[start..end]))
     }
@@ -196,8 +199,8 @@ fn File.hold(edit self, block: Size, offset: Size, bytes: [u8]) {
   if not @backlog.could_hold(piece.size) { return @settle_with(block, start, piece) }
 
   while not @backlog.try_add(block, @stored_size(block), start, piece) {
-    victim = @arrived_block() else @backlog.fullest() else panic("an empty backlog has room")
-    if victim == block { return @settle_with(block, start, piece) }
+    victim = @arrived_slot() else @backlog.fullest() else panic("an empty backlog has room")
+    if @backlog.blocks[victim].block == block { return @settle_with(block, start, piece) }
     @settle(victim)
   }
 
@@ -206,51 +209,60 @@ fn File.hold(edit self, block: Size, offset: Size, bytes: [u8]) {
 
 // Settles what has arrived, and then moves the fullest blocks along while memory is above `target`.
 fn File.work_in_background(edit self, target: Size) {
-  while @arrived_block() is some(block) { @settle(block) }
+  while @arrived_slot() is some(slot) { @settle(slot) }
   while @backlog.memory > target and @backlog.fetch_count() < @queue_depth {
-    block = @backlog.fullest_unfetched() else break
-    if @needs_old(block, 0, @block_size) {
-      @backlog.set_fetch(block, @device.start_fetch(block))
-    } else {
-      @settle(block)
-    }
+    slot = @backlog.fullest_unfetched() else break
+    if @backlog.blocks[slot].needs_old(0, @block_size) { @start_fetch(slot) } else { @settle(slot) }
   }
 }
 
-// A patched block whose old contents have arrived, if there is one.
-fn File.arrived_block(edit self) -> Size? {
-  if @backlog.fetch_count() == 0 { return none }
-  ticket = try @device.arrived_fetch()
-  @backlog.fetched_block(ticket) else panic("the device reported a fetch that the file hasn't open")
+fn File.start_fetch(edit self, slot: Slot) {
+  @backlog.set_fetch(slot, @device.start_fetch(@backlog.blocks[slot].block))
 }
 
-fn File.settle(edit self, block: Size) {
-  @settle_and_look(block, _ => {})
+// A patched block whose old contents have arrived, if there is one.
+fn File.arrived_slot(edit self) -> Slot? {
+  if @backlog.fetch_count() == 0 { return none }
+  ticket = try @device.arrived_fetch()
+  @backlog.fetched_slot(ticket) else panic("the device reported a fetch that the file hasn't open")
+}
+
+fn File.settle(edit self, slot: Slot) {
+  @settle_and_look(slot, _ => {})
 }
 
 // Settles a patched block, and shows its new contents to `look`.
-fn File.settle_and_look(edit self, block: Size, look: fn([u8])) {
-  if @backlog.get(block)?.kept != @block_size or not @needs_old(block, 0, @block_size) {
+fn File.settle_and_look(edit self, slot: Slot, look: fn([u8])) {
+  patched = @backlog.blocks[slot]
+  block = patched.block
+  if patched.kept != @block_size or not patched.needs_old(0, @block_size) {
     @settle_with(block, 0, [])
     return look(@buffer)
   }
 
   // Only the patched bytes change, so the device may be able to leave the rest where they are.
-  ticket = @backlog.take_fetch(block) else @device.start_fetch(block)
+  ticket = if patched.is_fetching { patched.ticket } else { @device.start_fetch(block) }
   @device.finish_and_store(ticket, block, edit @buffer, (edit bytes) => {
-    if @backlog.get(block) is some(patched) { patched.patches.paint(0, edit bytes) }
+    patched.patches.paint(0, edit bytes)
     look(bytes)
-  })
+  }) catch problem {
+    _ = @backlog.take_fetch(slot)
+    fail problem
+  }
 
-  @backlog.remove(block)
+  @backlog.remove(slot)
 }
 
 // Settles a block with `piece` laid over its patches, and leaves its new contents in the buffer. If
 // the device fails, the patches stay as they were.
 fn File.settle_with(edit self, block: Size, start: Offset, piece: [u8]) {
   end = start + piece.size
-  kept = @backlog.get(block)?.kept else @stored_size(block)
-  fetch = @backlog.take_fetch(block)
+  found = @backlog.find(block)
+  var kept = @stored_size(block), fetch: Ticket? = none
+  if found is some(slot) {
+    (kept, fetch) = (@backlog.blocks[slot].kept, @backlog.take_fetch(slot))
+  }
+
   if not @would_cover(block, kept, start, end) {
     @device.finish_fetch(fetch else @device.start_fetch(block), edit @buffer)
   } else if fetch is some(ticket) {
@@ -258,13 +270,13 @@ fn File.settle_with(edit self, block: Size, start: Offset, piece: [u8]) {
   }
 
   @buffer[kept..].fill(0)
-  if @backlog.get(block) is some(patched) { patched.patches.paint(0, edit @buffer) }
+  if found is some(slot) { @backlog.blocks[slot].patches.paint(0, edit @buffer) }
   @buffer[start..end].copy_from(piece)
 
   size = max(@size, block * @block_size + end)
   @device.store(block, @buffer.first_items(size - block * @block_size))
   @size = size
-  @backlog.remove(block)
+  if found is some(slot) { @backlog.remove(slot) }
 }
 
 // Whether a block's patches and a write to start..end leave none of its first `size` bytes

@@ -6,6 +6,7 @@ pub module
 import random
 import ./core/contents { Contents }
 import ./core/snapshots { Snapshots }
+import ./core/tickets { Tickets }
 import ./device { BlockSize, Device, Ticket }
 
 // Each fetch takes between `fastest` and `slowest`, however many are in flight. The same seed gives
@@ -32,7 +33,7 @@ pub type SimulatedDisk {
   snapshots: Snapshots = Snapshots.new(),
 
   now: Duration = 0s,
-  open: Map<Ticket, Fetch> = Map(),
+  open: Tickets<Fetch> = Tickets.new(Fetch { due: 0s, block: 0 }),
 
   // A closed fetch stays in here until it comes to the front.
   arrivals: Heap<Arrival> = Heap(),
@@ -75,8 +76,11 @@ pub fn SimulatedDisk.contents(self) -> List<u8> {
 }
 
 fn SimulatedDisk.close(edit self, ticket: Ticket) -> Fetch {
-  fetch = @open.swap_remove(ticket) else panic("the fetch isn't open")
-  while @arrivals.peek() is some(next) and not @open.has(next.ticket) { @arrivals.pop(is_sooner) }
+  fetch = @open.remove(ticket) else panic("the fetch isn't open")
+  while @arrivals.peek() is some(next) and @open.get(next.ticket) is none {
+    @arrivals.pop(is_sooner)
+  }
+
   fetch
 }
 
@@ -109,7 +113,7 @@ pub SimulatedDisk is Device {
     micros = @rng.between(@timing.fastest.micros(), @timing.slowest.micros())
     due = @now + 1us * micros
     @snapshots.open(ticket, block, @blocks)
-    @open[ticket] = Fetch { due, block }
+    @open.add(ticket, Fetch { due, block })
     @arrivals.push(Arrival { due, ticket }, is_sooner)
     ticket
   }
@@ -165,7 +169,7 @@ pub SimulatedDisk is Device {
   fn resize(edit self, size: Size) {
     if size < @size {
       last = size / @block_size
-      for _, fetch in @open {
+      for (_, fetch) in @open.entries() {
         if fetch.block >= last { @snapshots.save(fetch.block, @blocks) }
       }
 

@@ -2,49 +2,61 @@
 // device.
 
 import ../device { Ticket }
+import ./block_index { BlockIndex }
 import ./order { Order, earlier }
 import ./patches { Offset, Patches, range_cost }
+import ./tickets { Tickets }
 
 // What each patched block adds to patch memory: its entries in the tables below, with their room to
 // grow, and the allocator's rounding of its two lists.
 pub const block_cost = 256
 
+// A patched block's position in the backlog. It lasts until any block is removed.
+pub type Slot = Size
+
 pub data PatchedBlock {
+  block: Size,
   patches: Patches,
 
   // How many of the block's old bytes still count. Past them, an unpatched byte is zero, though a
   // fetch that began before a truncation may say otherwise.
-  kept: Offset,
+  kept: u32,
 
-  fetch: Ticket? = none,
+  // These two are smaller than an optional. The ticket means nothing unless `is_fetching`.
+  is_fetching: Bool = false,
+  ticket: Ticket = 0,
 }
 
 pub type Backlog {
   pub readonly cap: Size,
   pub readonly memory: Size = 0,
-  blocks: Map<Size, PatchedBlock> = Map(),
+  pub readonly blocks: List<PatchedBlock> = [],
+  index: BlockIndex = BlockIndex.new(),
 
-  // The blocks that have no open fetch, and then those that have one. A block's slot is its
-  // position in `blocks`, and its weight is the memory of its patches.
+  // The slots that have no open fetch, and then those that have one, by their patches' memory.
   orders: [Order; 2] = [Order.new(), Order.new()],
 
-  // The block that each open fetch is for.
-  fetches: Map<Ticket, Size> = Map(),
+  fetches: Tickets<Slot> = Tickets<Slot>.new(0),
 }
   tested claim @memory <= @cap
-  tested claim @memory == @blocks.values().sum(patched => patched.memory())
+  tested claim @memory == @blocks.sum(patched => patched.memory())
+  tested claim leads(@orders[0], @blocks, false) and leads(@orders[1], @blocks, true)
   claim every method { @cap == old @cap }
 
 fn PatchedBlock.memory(self) -> Int { block_cost + @patches.memory() }
 
 // Whether any of start..end can only be learned from the block's old contents.
 pub fn PatchedBlock.needs_old(self, start: Int, end: Int) -> Bool {
-  not @patches.covers(start, min(end, @kept))
+  not @patches.covers(start, min(end, Int(@kept)))
 }
 
 pub fn Backlog.new(cap: Size) -> Backlog { Backlog { cap } }
 
-pub fn Backlog.get(self, block: Size) -> read PatchedBlock? { @blocks.get(block) }
+pub inline fn Backlog.find(self, block: Size) -> Slot? {
+  @index.find(block, slot => @blocks[slot].block)
+}
+
+pub fn Backlog.get(self, block: Size) -> read PatchedBlock? { @blocks[try @find(block)] }
 
 // Whether a patch of this size could be held, if nothing else were.
 pub fn Backlog.could_hold(self, size: Size) -> Bool { block_cost + range_cost + size <= @cap }
@@ -54,132 +66,162 @@ pub fn Backlog.try_add(edit self, block: Size, kept: Offset, start: Offset, piec
   require not piece.is_empty(), start + piece.size < 1 << 32
 
   room = @cap - @memory
-  slot = @blocks.position(block) else {
+  slot = @find(block) else {
     if block_cost + range_cost + piece.size > room { return false }
-    @blocks[block] = PatchedBlock { patches: Patches.new(), kept }
-    @memory += block_cost
-    @blocks.size - 1
+    var patches = Patches.new()
+    patches.add(start, piece)
+    @insert(PatchedBlock { block, patches, kept: u32(kept) })
+    return true
   }
 
-  edit patches = @blocks.value_at(slot).patches
-  before = patches.memory()
-
   // The exact cost takes a search, so it's only worked out close to the cap.
+  before = @blocks[slot].patches.memory()
   if range_cost + piece.size > room
-      and patches.memory_with(start, start + piece.size) - before > room {
+      and @blocks[slot].patches.memory_with(start, start + piece.size) - before > room {
     return false
   }
 
-  patches.add(start, piece)
-  @memory += patches.memory() - before
-  if before > 0 {
-    @orders[Int(@blocks.value_at(slot).fetch is not none)].remove(slot, before)
-  }
-
-  @rank(slot)
+  @blocks[slot].patches.add(start, piece)
+  @memory += @blocks[slot].patches.memory() - before
+  rerank(edit @orders, slot, @blocks[slot], before)
   true
 }
 
-// Forgets a block's patches, if it has any. Its fetch has to have been taken.
-pub fn Backlog.remove(edit self, block: Size) {
-  slot = @blocks.position(block) else return
-  if @blocks.value_at(slot).fetch is not none { panic("a block's fetch would be left open") }
-  @unrank(slot)
-  last = @blocks.size - 1
-  if slot < last { @unrank(last) }
-  @memory -= @blocks.value_at(slot).memory()
-  @blocks.swap_remove(block)
+inline fn Backlog.insert(edit self, take patched: PatchedBlock) {
+  require patched.memory() <= @cap - @memory, not patched.is_fetching
+
+  slot = @blocks.size
+  block = patched.block
+  weight = patched.patches.memory()
+  @blocks.push(patched)
+  @memory += block_cost + weight
+  @index.add(block, slot, other => @blocks[other].block)
+  @orders[0].add(slot, weight)
+}
+
+// Forgets a block's patches, and its fetch, which the caller has to close.
+pub inline fn Backlog.remove(edit self, slot: Slot) {
+  removed = @blocks.swap_remove(slot)
+  weight = removed.patches.memory()
+  @memory -= block_cost + weight
+  @index.remove(removed.block, slot)
+  @orders[Int(removed.is_fetching)].remove(slot, weight)
+  if removed.is_fetching { @fetches.remove(removed.ticket) }
+
+  last = @blocks.size
+  if slot == last { return }
 
   // The last block has moved into the gap.
-  if slot < last { @rank(slot) }
+  moved = @blocks[slot]
+  moved_weight = moved.patches.memory()
+  edit order = @orders[Int(moved.is_fetching)]
+  order.remove(last, moved_weight)
+  order.add(slot, moved_weight)
+  @index.move(moved.block, last, slot)
+  if moved.is_fetching {
+    @fetches.remove(moved.ticket)
+    @fetches.add(moved.ticket, slot)
+  }
 }
 
 // Drops a block's patches and old bytes from `size` on, and forgets the block if no patch is left.
 // Then it returns the block's fetch, if it had one, for the caller to cancel.
 pub fn Backlog.truncate(edit self, block: Size, size: Offset) -> Ticket? {
-  slot = try @blocks.position(block)
-  if not @blocks.value_at(slot).patches.starts_before(size) {
-    ticket = @take_fetch(block)
-    @remove(block)
+  slot = try @find(block)
+  if not @blocks[slot].patches.starts_before(size) {
+    ticket = @take_fetch(slot)
+    @remove(slot)
     return ticket
   }
 
-  @unrank(slot)
-  edit patched = @blocks.value_at(slot)
-  before = patched.memory()
+  edit patched = @blocks[slot]
+  before = patched.patches.memory()
   patched.patches.truncate(size)
-  patched.kept = min(patched.kept, size)
-  @memory -= before - patched.memory()
-  @rank(slot)
+  patched.kept = min(patched.kept, u32(size))
+  @memory -= before - patched.patches.memory()
+  rerank(edit @orders, slot, @blocks[slot], before)
   none
 }
 
 // The patched blocks among first..end. It looks through that range or the backlog, whichever is
 // smaller.
 pub fn Backlog.blocks_in(self, first: Size, end: Size) -> List<Size> {
-  if end - first > @blocks.size { return @blocks.keys().filter(block => first <= block < end) }
+  if end - first > @blocks.size {
+    return @blocks.map(patched => patched.block).filter(block => first <= block < end)
+  }
 
   var found = List<Size>()
   for block in first..end {
-    if @blocks.has(block) { found.push(block) }
+    if @find(block) is not none { found.push(block) }
   }
 
   found
 }
 
 // The block that holds the most memory, or none if there are no patches.
-pub fn Backlog.fullest(self) -> Size? {
+pub fn Backlog.fullest(self) -> Slot? {
   tested claim (result is none) == @blocks.is_empty()
-  tested claim if result is some(block) {
-    @blocks.has(block) and every _, other in @blocks { other.memory() <= @blocks[block].memory() }
+  tested claim if result is some(slot) {
+    every other in @blocks { other.memory() <= @blocks[slot].memory() }
   }
 
-  @blocks.key_at((try earlier(@orders[0].first(), @orders[1].first())).slot)
+  earlier(@orders[0].first(), @orders[1].first())?.slot
 }
 
 // The same, among the blocks that have no open fetch.
-pub fn Backlog.fullest_unfetched(self) -> Size? {
-  tested claim if result is some(block) { @blocks.has(block) and @blocks[block].fetch is none }
-  tested claim every _, other in @blocks {
-    if other.fetch is none {
-      result is some(block) and other.memory() <= @blocks[block].memory()
-    }
+pub inline fn Backlog.fullest_unfetched(self) -> Slot? {
+  tested claim if result is some(slot) { not @blocks[slot].is_fetching }
+  tested claim every other in @blocks {
+    other.is_fetching or (result is some(slot) and other.memory() <= @blocks[slot].memory())
   }
 
-  @blocks.key_at((try @orders[0].first()).slot)
+  @orders[0].first()?.slot
 }
 
 pub fn Backlog.fetch_count(self) -> Size { @fetches.size }
 
-pub fn Backlog.fetched_block(self, ticket: Ticket) -> Size? { @fetches.get(ticket) }
+pub inline fn Backlog.fetched_slot(self, ticket: Ticket) -> Slot? { @fetches.get(ticket) }
 
-// Notes that a patched block's old contents are on their way.
-pub fn Backlog.set_fetch(edit self, block: Size, ticket: Ticket) {
-  slot = @blocks.position(block) else panic("only a patched block has its fetch kept")
-  @unrank(slot)
-  @blocks.value_at(slot).fetch = ticket
-  @fetches[ticket] = block
-  @rank(slot)
+// Notes that the old contents of a block that had no fetch are on their way.
+pub inline fn Backlog.set_fetch(edit self, slot: Slot, ticket: Ticket) {
+  require slot < @blocks.size, not @blocks[slot].is_fetching
+
+  edit patched = @blocks[slot]
+  patched.is_fetching = true
+  patched.ticket = ticket
+  weight = patched.patches.memory()
+  @fetches.add(ticket, slot)
+  @orders[0].remove(slot, weight)
+  @orders[1].add(slot, weight)
 }
 
 // Hands over a block's open fetch, if it has one, for the caller to finish or cancel.
-pub fn Backlog.take_fetch(edit self, block: Size) -> Ticket? {
-  slot = try @blocks.position(block)
-  ticket = try @blocks.value_at(slot).fetch
-  @unrank(slot)
-  @blocks.value_at(slot).fetch = none
-  @fetches.swap_remove(ticket)
-  @rank(slot)
-  ticket
+pub fn Backlog.take_fetch(edit self, slot: Slot) -> Ticket? {
+  edit patched = @blocks[slot]
+  if not patched.is_fetching { return none }
+
+  patched.is_fetching = false
+  weight = patched.patches.memory()
+  @fetches.remove(patched.ticket)
+  @orders[1].remove(slot, weight)
+  @orders[0].add(slot, weight)
+  patched.ticket
 }
 
-// A block is taken out of its order before it changes or moves, and put back afterward.
-fn Backlog.rank(edit self, slot: Size) {
-  patched = @blocks.value_at(slot)
-  @orders[Int(patched.fetch is not none)].add(slot, patched.patches.memory())
+// Moves a block in its order, after its patches' memory has changed from `before`.
+inline fn rerank(edit orders: [Order; 2], slot: Slot, patched: PatchedBlock, before: Size) {
+  edit order = orders[Int(patched.is_fetching)]
+  order.remove(slot, before)
+  order.add(slot, patched.patches.memory())
 }
 
-fn Backlog.unrank(edit self, slot: Size) {
-  patched = @blocks.value_at(slot)
-  @orders[Int(patched.fetch is not none)].remove(slot, patched.patches.memory())
+// Whether an order's first slot has the fullest of the blocks that are, or aren't, being fetched.
+spec fn leads(order: Order, blocks: [PatchedBlock], is_fetching: Bool) -> Bool {
+  first = order.first() else return blocks.all(other => other.is_fetching != is_fetching)
+  first.slot < blocks.size
+    and blocks[first.slot].is_fetching == is_fetching
+    and blocks[first.slot].patches.memory() == first.weight
+    and blocks.all(
+      other => other.is_fetching != is_fetching or other.patches.memory() <= first.weight
+    )
 }

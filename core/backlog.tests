@@ -39,13 +39,14 @@ test "the backlog agrees with a flag for each byte" (cap: Cap, steps: List<Step>
         model[block][size..].fill(false)
       }
       :remove(block) => {
-        backlog.remove(block)
+        if backlog.find(block) is some(slot) { backlog.remove(slot) }
         model[block].fill(false)
       }
     }
 
     held = model.map(flags => model_memory(flags))
     expect backlog.memory == held.sum()
-    expect backlog.fullest().map(block => held[block]) == held.filter(memory => memory > 0).max()
+    expect backlog.fullest().map(slot => held[backlog.blocks[slot].block])
+      == held.filter(memory => memory > 0).max()
   }
 }
