@@ -243,7 +243,7 @@ fn File.settle_and_look(edit self, slot: Slot, look: fn([u8])) {
   // Only the patched bytes change, so the device may be able to leave the rest where they are.
   ticket = if patched.is_fetching { patched.ticket } else { @device.start_fetch(block) }
   @device.finish_and_store(ticket, block, edit @buffer, (edit bytes) => {
-    patched.patches.paint(0, edit bytes)
+    patched.patches.paint_block(edit bytes)
     look(bytes)
   }) catch problem {
     _ = @backlog.take_fetch(slot)
@@ -270,7 +270,7 @@ fn File.settle_with(edit self, block: Size, start: Offset, piece: [u8]) {
   }
 
   @buffer[kept..].fill(0)
-  if found is some(slot) { @backlog.blocks[slot].patches.paint(0, edit @buffer) }
+  if found is some(slot) { @backlog.blocks[slot].patches.paint_block(edit @buffer) }
   @buffer[start..end].copy_from(piece)
 
   size = max(@size, block * @block_size + end)

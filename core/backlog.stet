@@ -3,8 +3,9 @@
 
 import ../device { Ticket }
 import ./block_index { BlockIndex }
+import ./held { Held }
 import ./order { Order, earlier }
-import ./patches { Offset, Patches, range_cost }
+import ./patches { Offset, range_cost }
 import ./tickets { Tickets }
 
 // What each patched block adds to patch memory: its entries in the tables below, with their room to
@@ -16,7 +17,7 @@ pub type Slot = Size
 
 pub data PatchedBlock {
   block: Size,
-  patches: Patches,
+  patches: Held,
 
   // How many of the block's old bytes still count. Past them, an unpatched byte is zero, though a
   // fetch that began before a truncation may say otherwise.
@@ -68,9 +69,7 @@ pub fn Backlog.try_add(edit self, block: Size, kept: Offset, start: Offset, piec
   room = @cap - @memory
   slot = @find(block) else {
     if block_cost + range_cost + piece.size > room { return false }
-    var patches = Patches.new()
-    patches.add(start, piece)
-    @insert(PatchedBlock { block, patches, kept: u32(kept) })
+    @insert(PatchedBlock { block, patches: Held(start, piece), kept: u32(kept) })
     return true
   }
 

@@ -1,0 +1,88 @@
+// A block's patches, in whichever form suits them.
+
+import ./pair { Pair, is_short, max_size }
+import ./patches { Offset, Patches, range_cost }
+
+// There's always at least one patch.
+pub type Held = pair(Pair) | many(Box<Patches>)
+
+pub fn Held.new(start: Offset, piece: [u8]) -> Held {
+  require not piece.is_empty(), start + piece.size < 1 << 32
+
+  if is_short(start, piece.size) { return :pair(Pair(start, piece)) }
+
+  var patches = Patches.new()
+  patches.add(start, piece)
+  :many(Box.of(patches))
+}
+
+pub inline fn Held.memory(self) -> Size {
+  match self {
+    :pair(pair) => pair.memory()
+    :many(patches) => patches.memory()
+  }
+}
+
+// What `memory` would return after start..end was written.
+pub fn Held.memory_with(self, start: Offset, end: Offset) -> Int {
+  if self is :pair(pair) and is_short(start, end - start) and pair.has_room(start, end) {
+    return pair.memory() + range_cost + end - start
+  }
+
+  @ask(patches => patches.memory_with(start, end))
+}
+
+pub fn Held.starts_before(self, offset: Offset) -> Bool {
+  @ask(patches => patches.starts_before(offset))
+}
+
+// Whether every byte of start..end is patched.
+pub inline fn Held.covers(self, start: Int, end: Int) -> Bool {
+  if self is :pair(_) and end - start > max_size { return false }
+  @ask(patches => patches.covers(start, end))
+}
+
+// Whether the block's first `size` bytes would all be patched after start..end was written.
+pub fn Held.would_cover(self, size: Offset, start: Offset, end: Offset) -> Bool {
+  if @memory() + end - start < size { return false }
+  @ask(patches => patches.would_cover(size, start, end))
+}
+
+pub fn Held.add(edit self, start: Offset, piece: [u8]) {
+  require not piece.is_empty(), start + piece.size < 1 << 32
+
+  if edit self is :pair(pair)
+      and is_short(start, piece.size)
+      and pair.has_room(start, start + piece.size) {
+    return pair.add(start, piece)
+  }
+
+  @change((edit patches) => patches.add(start, piece))
+}
+
+// Drops whatever is patched at `size` or after it, which mustn't be everything.
+pub fn Held.truncate(edit self, size: Offset) { @change((edit patches) => patches.truncate(size)) }
+
+// Lays the patches over `window`, which holds the block's bytes from `start` on.
+pub fn Held.paint(self, start: Offset, edit window: [u8]) {
+  @ask(patches => patches.paint(start, edit window))
+}
+
+pub inline fn Held.paint_block(self, edit block: [u8]) {
+  match self {
+    :pair(pair) => pair.paint(edit block)
+    :many(patches) => patches.paint(0, edit block)
+  }
+}
+
+fn Held.ask<R: Plain>(self, question: fn(Patches) -> R) -> R {
+  match self {
+    :pair(pair) => question(pair.to_patches())
+    :many(patches) => question(patches.value)
+  }
+}
+
+fn Held.change(edit self, action: fn(edit Patches)) {
+  if self is :pair(pair) { self = :many(Box.of(pair.to_patches())) }
+  if edit self is :many(patches) { action(edit patches.value) }
+}

@@ -1,0 +1,89 @@
+// One or two short patches, which is all that most blocks have. They need no allocation or search,
+// and copying them takes almost no branch on their sizes, which would be hard to predict.
+
+import ./patches { Offset, Patches, range_cost }
+
+pub const max_size = 16
+pub const max_start = 0xffff
+
+pub type ShortSize = Int where 1 <= it <= max_size
+pub type ShortStart = Int where 0 <= it <= max_start
+
+// The patches are in either order, and don't overlap or touch. If there's only one, the second is
+// empty, and has the same start.
+pub type Pair { bytes: [[u8; max_size]; 2], starts: [u16; 2], sizes: [u8; 2] }
+
+// Whether a patch is one that a Pair can hold.
+pub fn is_short(start: Offset, size: Size) -> Bool { 1 <= size <= max_size and start <= max_start }
+
+pub inline fn Pair.new(start: ShortStart, piece: [u8]) -> Pair {
+  require 1 <= piece.size <= max_size
+
+  var pair = Pair { bytes: [[0; max_size]; 2], starts: [u16(start); 2], sizes: [u8(piece.size), 0] }
+  copy_short(piece, edit pair.bytes[0])
+  pair
+}
+
+pub inline fn Pair.memory(self) -> Size {
+  range_cost + Int(@sizes[0]) + range_cost * Int(@sizes[1] > 0) + Int(@sizes[1])
+}
+
+pub fn Pair.start(self, which: Int) -> ShortStart { @starts[which] }
+
+// Whether a short patch at start..end can be the second.
+pub inline fn Pair.has_room(self, start: ShortStart, end: Offset) -> Bool {
+  (@sizes[1] == 0) & ((end < @starts[0]) | (start > Int(@starts[0]) + Int(@sizes[0])))
+}
+
+pub inline fn Pair.add(edit self, start: ShortStart, piece: [u8]) {
+  require 1 <= piece.size <= max_size, @has_room(start, start + piece.size)
+
+  @starts[1] = u16(start)
+  @sizes[1] = u8(piece.size)
+  copy_short(piece, edit @bytes[1])
+}
+
+// Lays the patches over a whole block.
+pub inline fn Pair.paint(self, edit block: [u8]) {
+  paint_short(@bytes[0], @sizes[0], edit block[@starts[0]..])
+  paint_short(@bytes[1], @sizes[1], edit block[@starts[1]..])
+}
+
+pub fn Pair.to_patches(self) -> Patches {
+  var patches = Patches.new()
+  for which, size in @sizes {
+    if size > 0 { patches.add(@starts[which], @bytes[which][..size]) }
+  }
+
+  patches
+}
+
+// Four words that may overlap cover any size from 4 to 16, and three bytes any smaller one.
+inline fn copy_short(piece: [u8], edit to: [u8; max_size]) {
+  require 1 <= piece.size <= max_size
+
+  if piece.size < 4 {
+    to[0] = piece[0]
+    to[piece.size / 2] = piece[piece.size / 2]
+    to[piece.size - 1] = piece[piece.size - 1]
+    return
+  }
+
+  last = piece.size - 4
+  to.store_le32(0, piece.load_le32(0))
+  to.store_le32(min(4, last), piece.load_le32(min(4, last)))
+  to.store_le32(min(8, last), piece.load_le32(min(8, last)))
+  to.store_le32(last, piece.load_le32(last))
+}
+
+inline fn paint_short(bytes: [u8; max_size], size: u8, edit to: [u8]) {
+  if to.size < max_size { return to[..size].copy_from(bytes[..size]) }
+
+  var row = [u8(0); max_size]
+  for k in 0..max_size { row[k] = to[k] }
+  for k in 0..max_size {
+    row[k] = if u8(k) < size { bytes[k] } else { row[k] }
+  }
+
+  for k in 0..max_size { to[k] = row[k] }
+}
