@@ -42,6 +42,9 @@ pub trait Device: Owned {
   // The rest are optional. A device whose blocks are in memory can give its own versions, which do
   // the same without copying a block. `scratch` is one block long.
 
+  // A hint that a few bytes at `start` in a block that's being fetched will soon be changed.
+  will_patch(edit self, _block: Size, _start: Size) {}
+
   // Finishes a fetch, and shows its block to `look`.
   finish_and_look(edit self, ticket: Ticket, edit scratch: [u8], look: fn([u8]))
       fails Self.Failure {

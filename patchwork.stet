@@ -3,6 +3,7 @@
 
 pub module
 
+import hint
 import ./core/backlog { Backlog, Slot }
 import ./core/patches { Offset }
 import ./device { BlockSize, Device, Ticket }
@@ -89,6 +90,21 @@ pub fn File.write(edit self, offset: Size, bytes: [u8]) fails D.Failure | TooLar
   if bytes.size > max_file_size - offset { fail TooLarge {} }
   if bytes.is_empty() { return }
 
+  block = offset / @block_size
+  start = offset - block * @block_size
+  if start + bytes.size <= @block_size
+      and @backlog.try_add_quickly(block, @block_size, start, bytes, @stored_size(block)) {
+    @size = max(@size, offset + bytes.size)
+  } else {
+    @write_blocks(offset, bytes)
+  }
+
+  @work_in_background(@fetch_above)
+}
+
+fn File.write_blocks(edit self, offset: Size, bytes: [u8]) {
+  hint.no_inline()
+
   // Covered blocks go first, so that making room for a patch can't fetch one of them.
   first = offset / @block_size
   last = (offset + bytes.size - 1) / @block_size
@@ -96,7 +112,6 @@ pub fn File.write(edit self, offset: Size, bytes: [u8]) fails D.Failure | TooLar
   for block in first + 1..last { _ = @store_if_covered(block, offset, bytes) }
   if last > first and not @store_if_covered(last, offset, bytes) { @hold(last, offset, bytes) }
   if not is_first_stored { @hold(first, offset, bytes) }
-  @work_in_background(@fetch_above)
 }
 
 // Fills `into` with the bytes from `offset` on, and returns how many there were. That's fewer than
@@ -217,7 +232,13 @@ fn File.work_in_background(edit self, target: Size) {
 }
 
 fn File.start_fetch(edit self, slot: Slot) {
-  @backlog.set_fetch(slot, @device.start_fetch(@backlog.blocks[slot].block))
+  patched = @backlog.blocks[slot]
+  if patched.patches is :pair(pair) {
+    @device.will_patch(patched.block, pair.start(0))
+    @device.will_patch(patched.block, pair.start(1))
+  }
+
+  @backlog.set_fetch(slot, @device.start_fetch(patched.block))
 }
 
 // A patched block whose old contents have arrived, if there is one.

@@ -127,6 +127,8 @@ pub SimulatedDisk is Device {
     @copy_fetched(ticket, @wait_for(ticket), edit into)
   }
 
+  fn will_patch(edit self, block: Size, start: Size) { @blocks.prefetch(block, start) }
+
   fn finish_and_look(edit self, ticket: Ticket, edit scratch: [u8], look: fn([u8])) {
     block = @wait_for(ticket)
     if @blocks.whole(block) is some(bytes) and @snapshots.try_close_unchanged(ticket, block) {

@@ -5,6 +5,7 @@ import ../device { Ticket }
 import ./block_index { BlockIndex }
 import ./held { Held }
 import ./order { Order, earlier }
+import ./pair { Pair, is_short }
 import ./patches { Offset, range_cost }
 import ./tickets { Tickets }
 
@@ -83,6 +84,37 @@ pub fn Backlog.try_add(edit self, block: Size, kept: Offset, start: Offset, piec
   @blocks[slot].patches.add(start, piece)
   @memory += @blocks[slot].patches.memory() - before
   rerank(edit @orders, slot, @blocks[slot], before)
+  true
+}
+
+// Adds a patch only in the common cases, where it plainly has room and can't cover its block.
+// `kept` is only used if it's the block's first.
+pub inline fn Backlog.try_add_quickly(
+  edit self,
+  block: Size,
+  block_size: Offset,
+  start: Offset,
+  piece: [u8],
+  kept: Offset,
+) -> Bool {
+  require not piece.is_empty(), start + piece.size <= block_size
+
+  room = @cap - @memory
+  cost = range_cost + piece.size
+  slot = @find(block) else {
+    if block_cost + cost > room or piece.size == block_size or not is_short(start, piece.size) {
+      return false
+    }
+
+    @insert(PatchedBlock { block, patches: :pair(Pair(start, piece)), kept: u32(kept) })
+    return true
+  }
+
+  edit patched = @blocks[slot]
+  before = patched.patches.memory()
+  if cost > room or not patched.patches.try_add_quickly(block_size, start, piece) { return false }
+  @memory += patched.patches.memory() - before
+  rerank(edit @orders, slot, patched, before)
   true
 }
 

@@ -2,6 +2,8 @@
 
 import ../device { BlockSize }
 
+const batch_size = 16
+
 // The first `run_blocks` blocks lie end to end in `run`, so finding one takes no search. Blocks
 // past a gap are kept apart, so that a huge file can be sparse. A block that's short or missing is
 // followed by zeros.
@@ -10,6 +12,10 @@ pub type Contents {
   run: List<u8>,
   run_blocks: Size,
   apart: Map<Size, List<u8>> = Map(),
+
+  // Positions in `run` that are waiting to be prefetched.
+  wanted: [Int; batch_size] = [0; batch_size],
+  wanted_count: Int = 0,
 }
 
 pub fn Contents.new(take bytes: List<u8>, block_size: BlockSize) -> Contents {
@@ -33,6 +39,20 @@ pub fn Contents.whole(self, block: Size) -> edit [u8]? {
   }
 
   if @apart.has(block) and @apart[block].size == @block_size { @apart[block][..] } else { none }
+}
+
+// Asks for 16 bytes of a block to be loaded into the processor's cache, if it's in the run. A
+// prefetch stalls while its page is looked up, so they're issued in batches, whose stalls overlap.
+pub inline fn Contents.prefetch(edit self, block: Size, start: Size) {
+  // Only a block past the run can wrap, and a hint may be wrong.
+  @wanted[@wanted_count] = block *% @block_size +% start
+  @wanted_count = (@wanted_count + 1) % batch_size
+  if @wanted_count > 0 { return }
+
+  for at in @wanted {
+    @run.prefetch(at)
+    @run.prefetch(at +% 15)
+  }
 }
 
 pub fn Contents.set(edit self, block: Size, bytes: [u8]) {

@@ -60,6 +60,28 @@ pub fn Held.add(edit self, start: Offset, piece: [u8]) {
   @change((edit patches) => patches.add(start, piece))
 }
 
+// Adds a patch only if that takes no search, and leaves some of the block uncovered.
+pub inline fn Held.try_add_quickly(
+  edit self,
+  block_size: Offset,
+  start: Offset,
+  piece: [u8],
+) -> Bool {
+  require not piece.is_empty(), start + piece.size <= block_size
+
+  match edit self {
+    :pair(pair) => {
+      if not (is_short(start, piece.size) and pair.has_room(start, start + piece.size)) {
+        return false
+      }
+
+      pair.add(start, piece)
+      true
+    }
+    :many(patches) => patches.try_extend(block_size, start, piece)
+  }
+}
+
 // Drops whatever is patched at `size` or after it, which mustn't be everything.
 pub fn Held.truncate(edit self, size: Offset) { @change((edit patches) => patches.truncate(size)) }
 

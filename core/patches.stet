@@ -9,8 +9,8 @@ pub data Range { start: u32, end: u32 }
 pub const range_cost = 8
 
 // The ranges are in order, and no two overlap or touch. Their contents lie end to end in `bytes`,
-// so a block needs two allocations however many patches it has. Neither list keeps spare capacity,
-// since that would be memory which the cap doesn't see.
+// so a block needs two allocations however many patches it has. Neither list keeps much spare
+// capacity, since that would be memory which the cap doesn't see.
 pub type Patches { ranges: List<Range> = [], bytes: List<u8> = [] }
   claim every range in @ranges { range.start < range.end }
   claim every i in 0..@ranges.size {
@@ -72,13 +72,32 @@ pub fn Patches.add(edit self, start: Offset, piece: [u8]) {
   growth = merged.size() - absorbed
   rest = at + absorbed - (merged.end - end)
   rest_size = @bytes.size - rest
-  @bytes.reserve_exact(growth)
+  reserve(edit @bytes, growth)
   @bytes.grow_by(growth, 0)
   @bytes.copy_items(rest, rest + growth, rest_size)
   to = at + start - merged.start
   @bytes[to..to + piece.size].copy_from(piece)
 
   replace_with_one(edit @ranges, first, last, merged)
+}
+
+// Records a write only if it carries on from the last patch, and ends before `limit`.
+pub fn Patches.try_extend(edit self, limit: Offset, start: Offset, piece: [u8]) -> Bool {
+  claim @memory() == (old self).memory() + if result { piece.size } else { 0 }
+
+  edit last = @ranges.last() else return false
+  if last.end != start or start + piece.size >= limit { return false }
+  last.end = u32(start + piece.size)
+  reserve(edit @bytes, piece.size)
+  @bytes.extend(piece)
+  true
+}
+
+// Makes room for more items. It rounds up by at most a quarter, or by 64 bytes in a short list.
+fn reserve(edit bytes: List<u8>, more: Int) {
+  size = bytes.size + more
+  step = max(64, (1 << size.bit_width()) / 8)
+  bytes.reserve_exact(((size + step - 1) & -step) - bytes.size)
 }
 
 fn replace_with_one(edit ranges: List<Range>, first: Int, last: Int, merged: Range) {
