@@ -72,7 +72,7 @@ pub fn File.new(take device: D, options: Options = Options {}) -> File<D> {
     block_size,
     fetch_above: options.fetch_above else (options.cap / 2),
     queue_depth: options.queue_depth,
-    backlog: Backlog.new(options.cap),
+    backlog: Backlog.new(options.cap, options.queue_depth),
     buffer: List.filled(block_size, u8(0)),
   }
 }

@@ -1,10 +1,11 @@
 // The blocks that have patches, with the memory that they hold and its cap. Nothing here touches a
 // device.
 
+import hint
 import ../device { Ticket }
 import ./block_index { BlockIndex }
 import ./held { Held }
-import ./order { Order, earlier }
+import ./order { Entry, Order, earlier }
 import ./pair { Pair, is_short }
 import ./patches { Offset, range_cost }
 import ./tickets { Tickets }
@@ -35,15 +36,20 @@ pub type Backlog {
   pub readonly blocks: List<PatchedBlock> = [],
   index: BlockIndex = BlockIndex.new(),
 
-  // The slots that have no open fetch, and then those that have one, by their patches' memory.
-  orders: [Order; 2] = [Order.new(), Order.new()],
-
+  orders: Orders,
   fetches: Tickets<Slot> = Tickets<Slot>.new(0),
 }
   tested claim @memory <= @cap
   tested claim @memory == @blocks.sum(patched => patched.memory())
-  tested claim leads(@orders[0], @blocks, false) and leads(@orders[1], @blocks, true)
+  tested claim leads(@orders.unfetched.first(), @blocks, false)
+  tested claim leads(@first_fetching(), @blocks, true)
   claim every method { @cap == old @cap }
+
+// The slots, by their patches' memory. Those with an open fetch only matter when a write has to
+// wait, so unless the queue is deep, it's cheaper to search them then than to keep them in order.
+type Orders { unfetched: Order = Order.new(), fetching: Box<Order>? }
+
+const max_searched_depth = 64
 
 fn PatchedBlock.memory(self) -> Int { block_cost + @patches.memory() }
 
@@ -52,7 +58,11 @@ pub fn PatchedBlock.needs_old(self, start: Int, end: Int) -> Bool {
   not @patches.covers(start, min(end, Int(@kept)))
 }
 
-pub fn Backlog.new(cap: Size) -> Backlog { Backlog { cap } }
+// `queue_depth` is about how many fetches will be open at once. It only affects speed.
+pub fn Backlog.new(cap: Size, queue_depth: Int) -> Backlog {
+  fetching = if queue_depth > max_searched_depth { some(Box.of(Order.new())) } else { none }
+  Backlog { cap, orders: Orders { fetching } }
+}
 
 pub inline fn Backlog.find(self, block: Size) -> Slot? {
   @index.find(block, slot => @blocks[slot].block)
@@ -83,7 +93,7 @@ pub fn Backlog.try_add(edit self, block: Size, kept: Offset, start: Offset, piec
 
   @blocks[slot].patches.add(start, piece)
   @memory += @blocks[slot].patches.memory() - before
-  rerank(edit @orders, slot, @blocks[slot], before)
+  @orders.update(slot, @blocks[slot], before)
   true
 }
 
@@ -114,7 +124,7 @@ pub inline fn Backlog.try_add_quickly(
   before = patched.patches.memory()
   if cost > room or not patched.patches.try_add_quickly(block_size, start, piece) { return false }
   @memory += patched.patches.memory() - before
-  rerank(edit @orders, slot, patched, before)
+  @orders.update(slot, patched, before)
   true
 }
 
@@ -127,7 +137,7 @@ inline fn Backlog.insert(edit self, take patched: PatchedBlock) {
   @blocks.push(patched)
   @memory += block_cost + weight
   @index.add(block, slot, other => @blocks[other].block)
-  @orders[0].add(slot, weight)
+  @orders.add(slot, weight, false)
 }
 
 // Forgets a block's patches, and its fetch, which the caller has to close.
@@ -136,7 +146,7 @@ pub inline fn Backlog.remove(edit self, slot: Slot) {
   weight = removed.patches.memory()
   @memory -= block_cost + weight
   @index.remove(removed.block, slot)
-  @orders[Int(removed.is_fetching)].remove(slot, weight)
+  @orders.remove(slot, weight, removed.is_fetching)
   if removed.is_fetching { @fetches.remove(removed.ticket) }
 
   last = @blocks.size
@@ -145,9 +155,7 @@ pub inline fn Backlog.remove(edit self, slot: Slot) {
   // The last block has moved into the gap.
   moved = @blocks[slot]
   moved_weight = moved.patches.memory()
-  edit order = @orders[Int(moved.is_fetching)]
-  order.remove(last, moved_weight)
-  order.add(slot, moved_weight)
+  @orders.move(last, slot, moved_weight, moved.is_fetching)
   @index.move(moved.block, last, slot)
   if moved.is_fetching {
     @fetches.remove(moved.ticket)
@@ -170,7 +178,7 @@ pub fn Backlog.truncate(edit self, block: Size, size: Offset) -> Ticket? {
   patched.patches.truncate(size)
   patched.kept = min(patched.kept, u32(size))
   @memory -= before - patched.patches.memory()
-  rerank(edit @orders, slot, @blocks[slot], before)
+  @orders.update(slot, @blocks[slot], before)
   none
 }
 
@@ -196,7 +204,18 @@ pub fn Backlog.fullest(self) -> Slot? {
     every other in @blocks { other.memory() <= @blocks[slot].memory() }
   }
 
-  earlier(@orders[0].first(), @orders[1].first())?.slot
+  earlier(@orders.unfetched.first(), @first_fetching())?.slot
+}
+
+fn Backlog.first_fetching(self) -> Entry? {
+  if @orders.fetching is some(order) { return order.first() }
+
+  var first: Entry? = none
+  @fetches.visit((_, slot) => {
+    first = earlier(first, Entry { slot, weight: @blocks[slot].patches.memory() })
+  })
+
+  first
 }
 
 // The same, among the blocks that have no open fetch.
@@ -206,7 +225,7 @@ pub inline fn Backlog.fullest_unfetched(self) -> Slot? {
     other.is_fetching or (result is some(slot) and other.memory() <= @blocks[slot].memory())
   }
 
-  @orders[0].first()?.slot
+  @orders.unfetched.first()?.slot
 }
 
 pub fn Backlog.fetch_count(self) -> Size { @fetches.size }
@@ -222,8 +241,8 @@ pub inline fn Backlog.set_fetch(edit self, slot: Slot, ticket: Ticket) {
   patched.ticket = ticket
   weight = patched.patches.memory()
   @fetches.add(ticket, slot)
-  @orders[0].remove(slot, weight)
-  @orders[1].add(slot, weight)
+  @orders.remove(slot, weight, false)
+  @orders.add(slot, weight, true)
 }
 
 // Hands over a block's open fetch, if it has one, for the caller to finish or cancel.
@@ -234,21 +253,47 @@ pub fn Backlog.take_fetch(edit self, slot: Slot) -> Ticket? {
   patched.is_fetching = false
   weight = patched.patches.memory()
   @fetches.remove(patched.ticket)
-  @orders[1].remove(slot, weight)
-  @orders[0].add(slot, weight)
+  @orders.remove(slot, weight, true)
+  @orders.add(slot, weight, false)
   patched.ticket
 }
 
-// Moves a block in its order, after its patches' memory has changed from `before`.
-inline fn rerank(edit orders: [Order; 2], slot: Slot, patched: PatchedBlock, before: Size) {
-  edit order = orders[Int(patched.is_fetching)]
-  order.remove(slot, before)
-  order.add(slot, patched.patches.memory())
+inline fn Orders.add(edit self, slot: Slot, weight: Size, is_fetching: Bool) {
+  if not is_fetching { return @unfetched.add(slot, weight) }
+  if edit @fetching is some(order) { add_apart(edit order.value, slot, weight) }
 }
 
-// Whether an order's first slot has the fullest of the blocks that are, or aren't, being fetched.
-spec fn leads(order: Order, blocks: [PatchedBlock], is_fetching: Bool) -> Bool {
-  first = order.first() else return blocks.all(other => other.is_fetching != is_fetching)
+inline fn Orders.remove(edit self, slot: Slot, weight: Size, is_fetching: Bool) {
+  if not is_fetching { return @unfetched.remove(slot, weight) }
+  if edit @fetching is some(order) { remove_apart(edit order.value, slot, weight) }
+}
+
+inline fn Orders.move(edit self, from: Slot, to: Slot, weight: Size, is_fetching: Bool) {
+  if not is_fetching { return @unfetched.move(from, to, weight) }
+  @remove(from, weight, true)
+  @add(to, weight, true)
+}
+
+// Call this after a block's patches have changed. They used to hold `before`.
+inline fn Orders.update(edit self, slot: Slot, patched: PatchedBlock, before: Size) {
+  @remove(slot, before, patched.is_fetching)
+  @add(slot, patched.patches.memory(), patched.is_fetching)
+}
+
+// These two keep a deep queue's code out of the hot paths.
+fn add_apart(edit order: Order, slot: Slot, weight: Size) {
+  hint.no_inline()
+  order.add(slot, weight)
+}
+
+fn remove_apart(edit order: Order, slot: Slot, weight: Size) {
+  hint.no_inline()
+  order.remove(slot, weight)
+}
+
+// Whether `entry` is the fullest of the blocks that are, or aren't, being fetched.
+spec fn leads(entry: Entry?, blocks: [PatchedBlock], is_fetching: Bool) -> Bool {
+  first = entry else return blocks.all(other => other.is_fetching != is_fetching)
   first.slot < blocks.size
     and blocks[first.slot].is_fetching == is_fetching
     and blocks[first.slot].patches.memory() == first.weight

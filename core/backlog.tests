@@ -1,5 +1,5 @@
 test "a patch that exactly fills the cap is taken, and then only overwrites are" {
-  var backlog = Backlog.new(block_cost + range_cost + 3)
+  var backlog = Backlog.new(block_cost + range_cost + 3, 1)
   expect backlog.could_hold(3) and not backlog.could_hold(4)
   expect not backlog.try_add(5, 16, 0, "abcd")
   expect backlog.try_add(5, 16, 0, "abc") and backlog.memory == backlog.cap
@@ -24,7 +24,8 @@ fn model_memory(flags: [Bool]) -> Int {
 }
 
 test "the backlog agrees with a flag for each byte" (cap: Cap, steps: List<Step>) {
-  var backlog = Backlog.new(cap), model = List.filled(block_count, List.filled(block_size, false))
+  var backlog = Backlog.new(cap, 1)
+  var model = List.filled(block_count, List.filled(block_size, false))
   for step in steps {
     match step {
       :add(block, start, length) => {

@@ -54,6 +54,20 @@ pub inline fn Order.remove(edit self, slot: Size, weight: Size) {
   _ = flip(edit @weights, weight, is_empty)
 }
 
+// Moves a slot down to one that isn't here.
+pub inline fn Order.move(edit self, from: Size, to: Size, weight: Size) {
+  require to < from
+
+  if not is_light(from, weight) { return @move_heavy(from, to, weight) }
+
+  var is_empty = flip(edit @leaves[64 * (from / 64) + weight], from % 64, true)
+  is_empty = flip(edit @branches[64 * (from / 4096) + weight], from / 64 % 64, is_empty)
+  _ = flip(edit @roots[weight], from / 4096, is_empty)
+  @leaves[64 * (to / 64) + weight] |= u64(1) << (to % 64)
+  @branches[64 * (to / 4096) + weight] |= u64(1) << (to / 64 % 64)
+  @roots[weight] |= u64(1) << (to / 4096)
+}
+
 // Flips a bit if `should_flip`, and returns whether the word is empty.
 inline fn flip(edit word: u64, bit: Int, should_flip: Bool) -> Bool {
   word ^= u64(Int(should_flip)) << bit
@@ -94,6 +108,12 @@ fn Order.remove_heavy(edit self, slot: Size) {
   hint.no_inline()
   if @latest?.slot == slot { @latest = none } else { @ranking.set(slot, 0) }
   @heavy_count -= 1
+}
+
+fn Order.move_heavy(edit self, from: Size, to: Size, weight: Size) {
+  hint.no_inline()
+  @remove_heavy(from)
+  @add(to, weight)
 }
 
 fn Order.grow(edit self, slot: Size) {

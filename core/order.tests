@@ -4,17 +4,25 @@ const weights = [1, 9, 10, light_weights - 1, light_weights, 70, 1 << 40]
 
 type SlotPick = Int where 0 <= it < 11
 type WeightPick = Int where 0 <= it < 7
-type Step = set(SlotPick, WeightPick) | remove(SlotPick) | remove_first
+type Step = set(SlotPick, WeightPick) | remove(SlotPick) | move(SlotPick, SlotPick) | remove_first
 
 test "an order agrees with a search of every slot" (steps: List<Step>) {
   var order = Order.new(), model = Map<Size, Size>()
   for step in steps {
     slot = match step {
-      :set(pick, _) | :remove(pick) => slots[pick]
+      :set(pick, _) | :remove(pick) | :move(pick, _) => slots[pick]
       :remove_first => order.first()?.slot else continue
     }
 
-    if model.swap_remove(slot) is some(weight) { order.remove(slot, weight) }
+    if model.swap_remove(slot) is some(weight) {
+      if step is :move(_, to) and slots[to] < slot and not model.has(slots[to]) {
+        order.move(slot, slots[to], weight)
+        model[slots[to]] = weight
+      } else {
+        order.remove(slot, weight)
+      }
+    }
+
     if step is :set(_, pick) {
       order.add(slot, weights[pick])
       model[slot] = weights[pick]

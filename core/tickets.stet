@@ -50,12 +50,16 @@ pub inline fn Tickets.remove(edit self, ticket: Ticket) -> ignorable V? {
   value
 }
 
-pub fn Tickets.entries(self) -> List<(Ticket, V)> {
-  var entries = @overflow.map((ticket, value) => (ticket, value))
+pub fn Tickets.visit(self, visitor: fn(Ticket, V)) {
+  for ticket, value in @overflow { visitor(ticket, value) }
   for at, cell in @cells {
-    if cell.ticket != ~at { entries.push((cell.ticket, cell.value)) }
+    if cell.ticket != ~at { visitor(cell.ticket, cell.value) }
   }
+}
 
+pub fn Tickets.entries(self) -> List<(Ticket, V)> {
+  var entries = List<(Ticket, V)>()
+  @visit((ticket, value) => entries.push((ticket, value)))
   entries
 }
 

@@ -20,7 +20,7 @@ fn Caller.new(seed: u64) -> Caller {
   options = Options {
     cap: [0, 280, 1000, 3000, 1 << 20][rng.below(5)] + rng.below(40),
     fetch_above: if rng.chance(0.5) { none } else { rng.below(3000) },
-    queue_depth: [1, 2, 5, 32][rng.below(4)],
+    queue_depth: [1, 2, 5, 32, 1000][rng.below(5)],
   }
 
   Caller { rng, block_size, size, options }
