@@ -86,12 +86,11 @@ pub fn File.patch_memory(self) -> Size {
 // Writes `bytes` at `offset`, and grows the file if they end past it. Any gap reads as zeros. It
 // waits for a fetch only if there's no room for a patch. If it fails, each block has either all of
 // its part of the write or none of it.
-pub fn File.write(edit self, offset: Size, bytes: [u8]) fails D.Failure | TooLarge {
+pub simd fn File.write(edit self, offset: Size, bytes: [u8]) fails D.Failure | TooLarge {
   if bytes.size > max_file_size - offset { fail TooLarge {} }
   if bytes.is_empty() { return }
 
-  block = offset / @block_size
-  start = offset - block * @block_size
+  (block, start) = @locate(offset)
   if start + bytes.size <= @block_size
       and @backlog.try_add_quickly(block, @block_size, start, bytes, @stored_size(block)) {
     @size = max(@size, offset + bytes.size)
@@ -162,7 +161,7 @@ pub fn File.resize(edit self, size: Size) fails D.Failure {
 // Settles the blocks whose old contents have arrived, and starts fetches for the fullest of the
 // rest, however little patch memory is in use. It never waits for a fetch, so call it when you're
 // idle.
-pub fn File.poll(edit self) fails D.Failure { @work_in_background(0) }
+pub simd fn File.poll(edit self) fails D.Failure { @work_in_background(0) }
 
 // Settles every block, so that the device holds exactly the file.
 pub fn File.flush(edit self) fails D.Failure {
@@ -223,15 +222,32 @@ fn File.hold(edit self, block: Size, offset: Size, bytes: [u8]) {
 }
 
 // Settles what has arrived, and then moves the fullest blocks along while memory is above `target`.
-fn File.work_in_background(edit self, target: Size) {
-  while @arrived_slot() is some(slot) { @settle(slot) }
-  while @backlog.memory > target and @backlog.fetch_count() < @queue_depth {
+inline fn File.work_in_background(edit self, target: Size) {
+  if @arrived_slot() is some(slot) { @settle_arrived(slot) }
+  if @should_fetch(target) { @start_fetches(target) }
+}
+
+fn File.should_fetch(self, target: Size) -> Bool {
+  (@backlog.memory > target) & (@backlog.fetch_count() < @queue_depth)
+}
+
+// Settles the blocks that have arrived, of which `first` is one.
+simd fn File.settle_arrived(edit self, first: Slot) {
+  var slot = first
+  loop {
+    @settle_and_look(slot, _ => {})
+    slot = @arrived_slot() else break
+  }
+}
+
+simd fn File.start_fetches(edit self, target: Size) {
+  while @should_fetch(target) {
     slot = @backlog.fullest_unfetched() else break
     if @backlog.blocks[slot].needs_old(0, @block_size) { @start_fetch(slot) } else { @settle(slot) }
   }
 }
 
-fn File.start_fetch(edit self, slot: Slot) {
+inline fn File.start_fetch(edit self, slot: Slot) {
   patched = @backlog.blocks[slot]
   if patched.patches is :pair(pair) {
     @device.will_patch(patched.block, pair.start(0))
@@ -242,18 +258,19 @@ fn File.start_fetch(edit self, slot: Slot) {
 }
 
 // A patched block whose old contents have arrived, if there is one.
-fn File.arrived_slot(edit self) -> Slot? {
+inline fn File.arrived_slot(edit self) -> Slot? {
   if @backlog.fetch_count() == 0 { return none }
   ticket = try @device.arrived_fetch()
   @backlog.fetched_slot(ticket) else panic("the device reported a fetch that the file hasn't open")
 }
 
 fn File.settle(edit self, slot: Slot) {
+  hint.no_inline()
   @settle_and_look(slot, _ => {})
 }
 
 // Settles a patched block, and shows its new contents to `look`.
-fn File.settle_and_look(edit self, slot: Slot, look: fn([u8])) {
+inline fn File.settle_and_look(edit self, slot: Slot, look: fn([u8])) {
   patched = @backlog.blocks[slot]
   block = patched.block
   if patched.kept != @block_size or not patched.needs_old(0, @block_size) {
@@ -316,6 +333,12 @@ fn File.needs_old(self, block: Size, start: Offset, end: Offset) -> Bool {
 // How many of a block's bytes lie before the device's end.
 fn File.stored_size(self, block: Size) -> Offset {
   (@device.size() - block * @block_size).clamp(0, @block_size)
+}
+
+// The block that an offset is in, and where. A division would hold up the whole write.
+inline fn File.locate(self, offset: Size) -> (Size, Offset) {
+  if not @block_size.is_power_of_two() { return (offset / @block_size, offset % @block_size) }
+  (offset >> @block_size.trailing_zeros(), offset & (@block_size - 1))
 }
 
 fn File.span(self, block: Size, offset: Size, count: Size) -> Span {

@@ -75,7 +75,7 @@ pub fn SimulatedDisk.contents(self) -> List<u8> {
   contents
 }
 
-fn SimulatedDisk.close(edit self, ticket: Ticket) -> Fetch {
+inline fn SimulatedDisk.close(edit self, ticket: Ticket) -> Fetch {
   fetch = @open.remove(ticket) else panic("the fetch isn't open")
   while @arrivals.peek() is some(next) and @open.get(next.ticket) is none {
     @arrivals.pop(is_sooner)
@@ -85,7 +85,7 @@ fn SimulatedDisk.close(edit self, ticket: Ticket) -> Fetch {
 }
 
 // Closes a fetch once it's due, and returns its block. Its snapshot still has to be closed.
-fn SimulatedDisk.wait_for(edit self, ticket: Ticket) -> Size {
+inline fn SimulatedDisk.wait_for(edit self, ticket: Ticket) -> Size {
   fetch = @close(ticket)
   if fetch.due > @now {
     @usage.waited += fetch.due - @now
@@ -107,7 +107,7 @@ pub SimulatedDisk is Device {
 
   fn size(self) -> Size { @size }
 
-  fn start_fetch(edit self, block: Size) -> Ticket {
+  inline fn start_fetch(edit self, block: Size) -> Ticket {
     ticket = @usage.fetches
     @usage.fetches += 1
     micros = @rng.between(@timing.fastest.micros(), @timing.slowest.micros())
@@ -118,7 +118,7 @@ pub SimulatedDisk is Device {
     ticket
   }
 
-  fn arrived_fetch(edit self) -> Ticket? {
+  inline fn arrived_fetch(edit self) -> Ticket? {
     next = try @arrivals.peek()
     if next.due <= @now { next.ticket } else { none }
   }
@@ -127,7 +127,7 @@ pub SimulatedDisk is Device {
     @copy_fetched(ticket, @wait_for(ticket), edit into)
   }
 
-  fn will_patch(edit self, block: Size, start: Size) { @blocks.prefetch(block, start) }
+  inline fn will_patch(edit self, block: Size, start: Size) { @blocks.prefetch(block, start) }
 
   fn finish_and_look(edit self, ticket: Ticket, edit scratch: [u8], look: fn([u8])) {
     block = @wait_for(ticket)
@@ -139,7 +139,7 @@ pub SimulatedDisk is Device {
     look(scratch)
   }
 
-  fn finish_and_store(
+  inline fn finish_and_store(
     edit self,
     ticket: Ticket,
     block: Size,

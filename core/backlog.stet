@@ -32,7 +32,7 @@ pub data PatchedBlock {
 
 pub type Backlog {
   pub readonly cap: Size,
-  pub readonly memory: Size = 0,
+  pub readonly memory: Int = 0,
   pub readonly blocks: List<PatchedBlock> = [],
   index: BlockIndex = BlockIndex.new(),
 
@@ -142,18 +142,18 @@ inline fn Backlog.insert(edit self, take patched: PatchedBlock) {
 
 // Forgets a block's patches, and its fetch, which the caller has to close.
 pub inline fn Backlog.remove(edit self, slot: Slot) {
-  removed = @blocks.swap_remove(slot)
+  removed = @blocks[slot]
   weight = removed.patches.memory()
   @memory -= block_cost + weight
   @index.remove(removed.block, slot)
   @orders.remove(slot, weight, removed.is_fetching)
   if removed.is_fetching { @fetches.remove(removed.ticket) }
 
+  // The last block moves into the gap.
+  moved = @blocks.pop() else panic("the slot has a block")
   last = @blocks.size
   if slot == last { return }
 
-  // The last block has moved into the gap.
-  moved = @blocks[slot]
   moved_weight = moved.patches.memory()
   @orders.move(last, slot, moved_weight, moved.is_fetching)
   @index.move(moved.block, last, slot)
@@ -161,6 +161,8 @@ pub inline fn Backlog.remove(edit self, slot: Slot) {
     @fetches.remove(moved.ticket)
     @fetches.add(moved.ticket, slot)
   }
+
+  @blocks[slot] = moved
 }
 
 // Drops a block's patches and old bytes from `size` on, and forgets the block if no patch is left.
@@ -228,7 +230,7 @@ pub inline fn Backlog.fullest_unfetched(self) -> Slot? {
   @orders.unfetched.first()?.slot
 }
 
-pub fn Backlog.fetch_count(self) -> Size { @fetches.size }
+pub fn Backlog.fetch_count(self) -> Int { @fetches.size }
 
 pub inline fn Backlog.fetched_slot(self, ticket: Ticket) -> Slot? { @fetches.get(ticket) }
 

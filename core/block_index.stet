@@ -9,6 +9,7 @@ const spread = 16
 // A block is in the cell that its low bits name, or else in `overflow`. A cell holds its slot plus
 // one, or 0 if it's empty.
 pub type BlockIndex { cells: List<u32> = [0], overflow: Map<Size, Size> = Map() }
+  where cells.size >= 1
 
 pub fn BlockIndex.new() -> BlockIndex { BlockIndex {} }
 

@@ -19,9 +19,8 @@ pub fn is_short(start: Offset, size: Size) -> Bool { 1 <= size <= max_size and s
 pub inline fn Pair.new(start: ShortStart, piece: [u8]) -> Pair {
   require 1 <= piece.size <= max_size
 
-  var pair = Pair { bytes: [[0; max_size]; 2], starts: [u16(start); 2], sizes: [u8(piece.size), 0] }
-  copy_short(piece, edit pair.bytes[0])
-  pair
+  bytes = padded(piece)
+  Pair { bytes: [bytes, bytes], starts: [u16(start); 2], sizes: [u8(piece.size), 0] }
 }
 
 pub inline fn Pair.memory(self) -> Size {
@@ -40,7 +39,7 @@ pub inline fn Pair.add(edit self, start: ShortStart, piece: [u8]) {
 
   @starts[1] = u16(start)
   @sizes[1] = u8(piece.size)
-  copy_short(piece, edit @bytes[1])
+  @bytes[1] = padded(piece)
 }
 
 // Lays the patches over a whole block.
@@ -58,22 +57,24 @@ pub fn Pair.to_patches(self) -> Patches {
   patches
 }
 
-// Four words that may overlap cover any size from 4 to 16, and three bytes any smaller one.
-inline fn copy_short(piece: [u8], edit to: [u8; max_size]) {
+// Returns `piece`, followed by bytes that mean nothing.
+inline fn padded(piece: [u8]) -> [u8; max_size] {
   require 1 <= piece.size <= max_size
 
+  var words = [u32(0); 4]
   if piece.size < 4 {
-    to[0] = piece[0]
-    to[piece.size / 2] = piece[piece.size / 2]
-    to[piece.size - 1] = piece[piece.size - 1]
-    return
+    words[0] = u32(piece[0]) | u32(piece[piece.size / 2]) << 8 | u32(piece[piece.size - 1]) << 16
+  } else {
+    // A word that would end past the piece is loaded from its last four bytes, and shifted down.
+    for k in 0..4 {
+      at = min(4 * k, piece.size - 4)
+      words[k] = piece.load_le32(at) >> (8 * (-at & 3))
+    }
   }
 
-  last = piece.size - 4
-  to.store_le32(0, piece.load_le32(0))
-  to.store_le32(min(4, last), piece.load_le32(min(4, last)))
-  to.store_le32(min(8, last), piece.load_le32(min(8, last)))
-  to.store_le32(last, piece.load_le32(last))
+  var bytes = [u8(0); max_size]
+  for k in 0..4 { bytes.store_le32(4 * k, words[k]) }
+  bytes
 }
 
 inline fn paint_short(bytes: [u8; max_size], size: u8, edit to: [u8]) {

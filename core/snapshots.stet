@@ -1,6 +1,7 @@
 // What a simulated disk's open fetches will see, which is each block as it was when its fetch
 // started. A block seldom changes during a fetch, so it's only copied when it's about to.
 
+import hint
 import ../device { Ticket }
 import ./contents { Contents }
 
@@ -23,16 +24,22 @@ fn Snapshots.is_lent(self, block: Size) -> Bool {
   @lent.get(block / 64) is some(word) and word & bit_of(block) != 0
 }
 
-pub fn Snapshots.open(edit self, ticket: Ticket, block: Size, contents: Contents) {
-  word = block / 64
+pub inline fn Snapshots.open(edit self, ticket: Ticket, block: Size, contents: Contents) {
+  if not @try_lend(block) { @open_slowly(ticket, block, contents) }
+}
+
+inline fn Snapshots.try_lend(edit self, block: Size) -> Bool {
+  if block / 64 >= @lent.size or @is_lent(block) { return false }
+  @lent[block / 64] |= bit_of(block)
+  true
+}
+
+fn Snapshots.open_slowly(edit self, ticket: Ticket, block: Size, contents: Contents) {
+  hint.no_inline()
 
   // A block that's far out in a sparse file is copied, since the bits would outgrow the file.
-  if word >= @lent.size and word <= contents.block_count() { @lent.grow_to(word + 1, 0) }
-  if word < @lent.size and not @is_lent(block) {
-    @lent[word] |= bit_of(block)
-  } else {
-    @copies[ticket] = contents.get(block)
-  }
+  if block / 64 <= contents.block_count() { @lent.grow_to(block / 64 + 1, 0) }
+  if not @try_lend(block) { @copies[ticket] = contents.get(block) }
 }
 
 // Call this before a block changes.
@@ -49,9 +56,13 @@ pub fn Snapshots.close(edit self, ticket: Ticket, block: Size) -> List<u8>? {
 
 // Closes a fetch only if its block is lent to it and hasn't changed. No other fetch depends on that
 // block then, so it may be changed without a call of `save`.
-pub fn Snapshots.try_close_unchanged(edit self, ticket: Ticket, block: Size) -> Bool {
-  if not @copies.is_empty() and @copies.has(ticket) { return false }
-  if not @saved.is_empty() and @saved.has(block) { return false }
+pub inline fn Snapshots.try_close_unchanged(edit self, ticket: Ticket, block: Size) -> Bool {
+  if @copies.size + @saved.size > 0 and @has_copy(ticket, block) { return false }
   @lent[block / 64] &= ~bit_of(block)
   true
+}
+
+fn Snapshots.has_copy(self, ticket: Ticket, block: Size) -> Bool {
+  hint.no_inline()
+  @copies.has(ticket) or @saved.has(block)
 }

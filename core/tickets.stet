@@ -12,10 +12,10 @@ type Cell<V> { ticket: Ticket, value: V }
 // A ticket is in the cell that its low bits name, or else in `overflow`. An empty cell has a ticket
 // that belongs in another.
 pub type Tickets<V: Plain> {
-  pub readonly size: Size = 0,
+  pub readonly size: Int = 0,
   cells: List<Cell<V>>,
   overflow: Map<Ticket, V> = Map(),
-}
+} where cells.size >= 2
 
 // `blank` is any value, to fill the empty cells with.
 pub fn Tickets.new(blank: V) -> Tickets<V> { Tickets { cells: empty_cells(2, blank) } }
@@ -28,7 +28,8 @@ inline fn Tickets.home(self, ticket: Ticket) -> Int { ticket & (@cells.size - 1)
 
 pub inline fn Tickets.get(self, ticket: Ticket) -> V? {
   cell = @cells[@home(ticket)]
-  if cell.ticket == ticket { cell.value } else { @overflow.get(ticket) }
+  if cell.ticket == ticket { return cell.value }
+  if @overflow.is_empty() { none } else { @get_overflow(ticket) }
 }
 
 // The ticket mustn't be here already.
@@ -81,6 +82,11 @@ fn Tickets.add_colliding(edit self, ticket: Ticket, value: V) {
   for (key, held) in entries {
     if not @try_place(key, held) { @overflow[key] = held }
   }
+}
+
+fn Tickets.get_overflow(self, ticket: Ticket) -> V? {
+  hint.no_inline()
+  @overflow.get(ticket)
 }
 
 fn Tickets.remove_overflow(edit self, ticket: Ticket) -> V? {
