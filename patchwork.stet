@@ -251,7 +251,7 @@ inline fn File.start_fetch(edit self, slot: Slot) {
   patched = @backlog.blocks[slot]
   if patched.patches is :pair(pair) {
     @device.will_patch(patched.block, pair.start(0))
-    @device.will_patch(patched.block, pair.start(1))
+    if pair.start(1) != pair.start(0) { @device.will_patch(patched.block, pair.start(1)) }
   }
 
   @backlog.set_fetch(slot, @device.start_fetch(patched.block))

@@ -88,6 +88,8 @@ inline fn SimulatedDisk.close(edit self, ticket: Ticket) -> Fetch {
 inline fn SimulatedDisk.wait_for(edit self, ticket: Ticket) -> Size {
   fetch = @close(ticket)
   if fetch.due > @now {
+    // Other fetches arrive during the wait, so their blocks are about to be patched.
+    @blocks.prefetch_now()
     @usage.waited += fetch.due - @now
     @now = fetch.due
   }

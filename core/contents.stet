@@ -46,13 +46,17 @@ pub fn Contents.whole(self, block: Size) -> edit [u8]? {
 pub inline fn Contents.prefetch(edit self, block: Size, start: Size) {
   // Only a block past the run can wrap, and a hint may be wrong.
   @wanted[@wanted_count] = block *% @block_size +% start
-  @wanted_count = (@wanted_count + 1) % batch_size
-  if @wanted_count > 0 { return }
+  @wanted_count += 1
+  if @wanted_count == batch_size { @prefetch_now() }
+}
 
-  for at in @wanted {
+pub fn Contents.prefetch_now(edit self) {
+  for at in @wanted[..@wanted_count] {
     @run.prefetch(at)
     @run.prefetch(at +% 15)
   }
+
+  @wanted_count = 0
 }
 
 pub fn Contents.set(edit self, block: Size, bytes: [u8]) {
