@@ -249,11 +249,7 @@ simd fn File.start_fetches(edit self, target: Size) {
 
 inline fn File.start_fetch(edit self, slot: Slot) {
   patched = @backlog.blocks[slot]
-  if patched.patches is :pair(pair) {
-    @device.will_patch(patched.block, pair.start(0))
-    if pair.start(1) != pair.start(0) { @device.will_patch(patched.block, pair.start(1)) }
-  }
-
+  patched.patches.visit_starts(start => @device.will_patch(patched.block, start))
   @backlog.set_fetch(slot, @device.start_fetch(patched.block))
 }
 

@@ -122,7 +122,8 @@ pub inline fn Backlog.try_add_quickly(
 
   edit patched = @blocks[slot]
   before = patched.patches.memory()
-  if cost > room or not patched.patches.try_add_quickly(block_size, start, piece) { return false }
+  if cost > room or before - range_cost + piece.size >= block_size { return false }
+  patched.patches.add(start, piece)
   @memory += patched.patches.memory() - before
   @orders.update(slot, patched, before)
   true

@@ -1,6 +1,7 @@
 // A block's patches, in whichever form suits them.
 
-import ./pair { Pair, is_short, max_size }
+import hint
+import ./pair { Pair, is_short }
 import ./patches { Offset, Patches, range_cost }
 
 // There's always at least one patch.
@@ -32,14 +33,24 @@ pub fn Held.memory_with(self, start: Offset, end: Offset) -> Int {
   @ask(patches => patches.memory_with(start, end))
 }
 
+// Calls `visitor` with where each patch starts.
+pub inline fn Held.visit_starts(self, visitor: fn(Offset)) {
+  match self {
+    :pair(pair) => pair.visit_starts(visitor)
+    :many(patches) => patches.visit_starts(visitor)
+  }
+}
+
 pub fn Held.starts_before(self, offset: Offset) -> Bool {
   @ask(patches => patches.starts_before(offset))
 }
 
 // Whether every byte of start..end is patched.
 pub inline fn Held.covers(self, start: Int, end: Int) -> Bool {
-  if self is :pair(_) and end - start > max_size { return false }
-  @ask(patches => patches.covers(start, end))
+  match self {
+    :pair(pair) => pair.covers(start, end)
+    :many(patches) => patches.covers(start, end)
+  }
 }
 
 // Whether the block's first `size` bytes would all be patched after start..end was written.
@@ -48,7 +59,7 @@ pub fn Held.would_cover(self, size: Offset, start: Offset, end: Offset) -> Bool 
   @ask(patches => patches.would_cover(size, start, end))
 }
 
-pub fn Held.add(edit self, start: Offset, piece: [u8]) {
+pub inline fn Held.add(edit self, start: Offset, piece: [u8]) {
   require not piece.is_empty(), start + piece.size < 1 << 32
 
   if edit self is :pair(pair)
@@ -57,29 +68,16 @@ pub fn Held.add(edit self, start: Offset, piece: [u8]) {
     return pair.add(start, piece)
   }
 
-  @change((edit patches) => patches.add(start, piece))
+  @add_to_many(start, piece)
 }
 
-// Adds a patch only if that takes no search, and leaves some of the block uncovered.
-pub inline fn Held.try_add_quickly(
-  edit self,
-  block_size: Offset,
-  start: Offset,
-  piece: [u8],
-) -> Bool {
-  require not piece.is_empty(), start + piece.size <= block_size
+fn Held.add_to_many(edit self, start: Offset, piece: [u8]) {
+  require not piece.is_empty(), start + piece.size < 1 << 32
 
-  match edit self {
-    :pair(pair) => {
-      if not (is_short(start, piece.size) and pair.has_room(start, start + piece.size)) {
-        return false
-      }
-
-      pair.add(start, piece)
-      true
-    }
-    :many(patches) => patches.try_extend(block_size, start, piece)
-  }
+  hint.no_inline()
+  @change((edit patches) => {
+    if not patches.try_extend(start, piece) { patches.add(start, piece) }
+  })
 }
 
 // Drops whatever is patched at `size` or after it, which mustn't be everything.
@@ -87,12 +85,15 @@ pub fn Held.truncate(edit self, size: Offset) { @change((edit patches) => patche
 
 // Lays the patches over `window`, which holds the block's bytes from `start` on.
 pub fn Held.paint(self, start: Offset, edit window: [u8]) {
-  @ask(patches => patches.paint(start, edit window))
+  match self {
+    :pair(pair) => pair.paint(start, edit window)
+    :many(patches) => patches.paint(start, edit window)
+  }
 }
 
 pub inline fn Held.paint_block(self, edit block: [u8]) {
   match self {
-    :pair(pair) => pair.paint(edit block)
+    :pair(pair) => pair.paint_block(edit block)
     :many(patches) => patches.paint(0, edit block)
   }
 }

@@ -27,11 +27,24 @@ pub inline fn Pair.memory(self) -> Size {
   range_cost + Int(@sizes[0]) + range_cost * Int(@sizes[1] > 0) + Int(@sizes[1])
 }
 
-pub fn Pair.start(self, which: Int) -> ShortStart { @starts[which] }
+pub inline fn Pair.visit_starts(self, visitor: fn(Offset)) {
+  visitor(@starts[0])
+  if @sizes[1] > 0 { visitor(@starts[1]) }
+}
+
+fn Pair.end(self, which: Int) -> Int { Int(@starts[which]) + Int(@sizes[which]) }
+
+// Whether every byte of start..end is patched.
+pub inline fn Pair.covers(self, start: Int, end: Int) -> Bool {
+  if end - start > max_size { return false }
+  start >= end
+    or (@starts[0] <= start and end <= @end(0))
+    or (@starts[1] <= start and end <= @end(1))
+}
 
 // Whether a short patch at start..end can be the second.
 pub inline fn Pair.has_room(self, start: ShortStart, end: Offset) -> Bool {
-  (@sizes[1] == 0) & ((end < @starts[0]) | (start > Int(@starts[0]) + Int(@sizes[0])))
+  (@sizes[1] == 0) & ((end < @starts[0]) | (start > @end(0)))
 }
 
 pub inline fn Pair.add(edit self, start: ShortStart, piece: [u8]) {
@@ -42,8 +55,17 @@ pub inline fn Pair.add(edit self, start: ShortStart, piece: [u8]) {
   @bytes[1] = padded(piece)
 }
 
-// Lays the patches over a whole block.
-pub inline fn Pair.paint(self, edit block: [u8]) {
+// Lays the patches over `window`, which holds the block's bytes from `start` on.
+pub fn Pair.paint(self, start: Offset, edit window: [u8]) {
+  for which, from in @starts {
+    for at in max(Int(from), start)..min(@end(which), start + window.size) {
+      window[at - start] = @bytes[which][at - from]
+    }
+  }
+}
+
+// The same, for a whole block.
+pub inline fn Pair.paint_block(self, edit block: [u8]) {
   paint_short(@bytes[0], @sizes[0], edit block[@starts[0]..])
   paint_short(@bytes[1], @sizes[1], edit block[@starts[1]..])
 }

@@ -19,8 +19,16 @@ test "a pair holds what Patches would" (first: (Start, ShortSize), second: (Star
   }
 
   var found = [u8(255); block_size], expected = [u8(255); block_size]
-  pair.paint(edit found)
+  pair.paint_block(edit found)
   patches.paint(0, edit expected)
   expect found == expected and pair.memory() == patches.memory()
   expect pair.to_patches().memory() == patches.memory()
+
+  for low in 0..=block_size {
+    for high in low..=min(low + max_size + 1, block_size) {
+      var window = List.filled(high - low, u8(255))
+      pair.paint(low, edit window)
+      expect window == expected[low..high] and pair.covers(low, high) == patches.covers(low, high)
+    }
+  }
 }

@@ -29,6 +29,10 @@ pub fn Patches.new() -> Patches { Patches {} }
 
 pub fn Patches.is_empty(self) -> Bool { @ranges.is_empty() }
 
+pub fn Patches.visit_starts(self, visitor: fn(Offset)) {
+  for range in @ranges { visitor(range.start) }
+}
+
 pub fn Patches.starts_before(self, offset: Offset) -> Bool {
   @ranges.first() is some(range) and range.start < offset
 }
@@ -72,7 +76,7 @@ pub fn Patches.add(edit self, start: Offset, piece: [u8]) {
   growth = merged.size() - absorbed
   rest = at + absorbed - (merged.end - end)
   rest_size = @bytes.size - rest
-  reserve(edit @bytes, growth)
+  reserve(edit @bytes, growth, 32)
   @bytes.grow_by(growth, 0)
   @bytes.copy_items(rest, rest + growth, rest_size)
   to = at + start - merged.start
@@ -81,23 +85,24 @@ pub fn Patches.add(edit self, start: Offset, piece: [u8]) {
   replace_with_one(edit @ranges, first, last, merged)
 }
 
-// Records a write only if it carries on from the last patch, and ends before `limit`.
-pub fn Patches.try_extend(edit self, limit: Offset, start: Offset, piece: [u8]) -> Bool {
+// Records a write only if it carries on from the last patch.
+pub fn Patches.try_extend(edit self, start: Offset, piece: [u8]) -> Bool {
+  require start + piece.size < 1 << 32
   claim @memory() == (old self).memory() + if result { piece.size } else { 0 }
 
   edit last = @ranges.last() else return false
-  if last.end != start or start + piece.size >= limit { return false }
+  if last.end != start { return false }
   last.end = u32(start + piece.size)
-  reserve(edit @bytes, piece.size)
+  reserve(edit @bytes, piece.size, 32)
   @bytes.extend(piece)
   true
 }
 
-// Makes room for more items. It rounds up by at most a quarter, or by 64 bytes in a short list.
-fn reserve(edit bytes: List<u8>, more: Int) {
-  size = bytes.size + more
-  step = max(64, (1 << size.bit_width()) / 8)
-  bytes.reserve_exact(((size + step - 1) & -step) - bytes.size)
+// Makes room for more items. It rounds up by at most a quarter, or by `least_step` in a short list.
+inline fn reserve<T>(edit items: List<T>, more: Size, least_step: Size) {
+  size = items.size + more
+  step = max(least_step, (1 << size.bit_width()) >> 3)
+  items.reserve_exact(((size + step - 1) & -step) - items.size)
 }
 
 fn replace_with_one(edit ranges: List<Range>, first: Int, last: Int, merged: Range) {
@@ -105,7 +110,7 @@ fn replace_with_one(edit ranges: List<Range>, first: Int, last: Int, merged: Ran
   claim ranges == (old ranges)[..first] + [merged] + (old ranges)[last..]
 
   if first == last {
-    ranges.reserve_exact(1)
+    reserve(edit ranges, 1, 4)
     ranges.insert(first, merged)
     return
   }

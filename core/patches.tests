@@ -56,7 +56,7 @@ test "patches agree with a slot for each byte" (writes: List<Write>, cut: Place)
       expect patches.would_cover(size, write.start, end) == is_covered
     }
 
-    if not patches.try_extend(block_size, write.start, piece) { patches.add(write.start, piece) }
+    if not patches.try_extend(write.start, piece) { patches.add(write.start, piece) }
   }
 
   expect_same(patches, model)
