@@ -78,7 +78,7 @@ pub fn File.new(take device: D, options: Options = Options {}) -> File<D> {
 }
 
 pub fn File.patch_memory(self) -> Size {
-  tested claim result == @backlog.memory and result <= @backlog.cap
+  claim result == @backlog.memory and result <= @backlog.cap
 
   @backlog.memory
 }

@@ -39,10 +39,8 @@ pub type Backlog {
   orders: Orders,
   fetches: Tickets<Slot> = Tickets<Slot>.new(0),
 }
-  tested claim @memory <= @cap
-  tested claim @memory == @blocks.sum(patched => patched.memory())
-  tested claim leads(@orders.unfetched.first(), @blocks, false)
-  tested claim leads(@first_fetching(), @blocks, true)
+  claim @memory <= @cap
+  claim @memory == @blocks.sum(patched => patched.memory())
   claim every method { @cap == old @cap }
 
 // The slots, by their patches' memory. Those with an open fetch only matter when a write has to
@@ -54,7 +52,7 @@ const max_searched_depth = 64
 fn PatchedBlock.memory(self) -> Int { block_cost + @patches.memory() }
 
 // Whether any of start..end can only be learned from the block's old contents.
-pub fn PatchedBlock.needs_old(self, start: Int, end: Int) -> Bool {
+pub inline fn PatchedBlock.needs_old(self, start: Int, end: Int) -> Bool {
   not @patches.covers(start, min(end, Int(@kept)))
 }
 
@@ -84,14 +82,8 @@ pub fn Backlog.try_add(edit self, block: Size, kept: Offset, start: Offset, piec
     return true
   }
 
-  // The exact cost takes a search, so it's only worked out close to the cap.
   before = @blocks[slot].patches.memory()
-  if range_cost + piece.size > room
-      and @blocks[slot].patches.memory_with(start, start + piece.size) - before > room {
-    return false
-  }
-
-  @blocks[slot].patches.add(start, piece)
+  if not @blocks[slot].patches.try_add(start, piece, room) { return false }
   @memory += @blocks[slot].patches.memory() - before
   @orders.update(slot, @blocks[slot], before)
   true
@@ -202,11 +194,6 @@ pub fn Backlog.blocks_in(self, first: Size, end: Size) -> List<Size> {
 
 // The block that holds the most memory, or none if there are no patches.
 pub fn Backlog.fullest(self) -> Slot? {
-  tested claim (result is none) == @blocks.is_empty()
-  tested claim if result is some(slot) {
-    every other in @blocks { other.memory() <= @blocks[slot].memory() }
-  }
-
   earlier(@orders.unfetched.first(), @first_fetching())?.slot
 }
 
@@ -222,14 +209,7 @@ fn Backlog.first_fetching(self) -> Entry? {
 }
 
 // The same, among the blocks that have no open fetch.
-pub inline fn Backlog.fullest_unfetched(self) -> Slot? {
-  tested claim if result is some(slot) { not @blocks[slot].is_fetching }
-  tested claim every other in @blocks {
-    other.is_fetching or (result is some(slot) and other.memory() <= @blocks[slot].memory())
-  }
-
-  @orders.unfetched.first()?.slot
-}
+pub inline fn Backlog.fullest_unfetched(self) -> Slot? { @orders.unfetched.first()?.slot }
 
 pub fn Backlog.fetch_count(self) -> Int { @fetches.size }
 
@@ -292,15 +272,4 @@ fn add_apart(edit order: Order, slot: Slot, weight: Size) {
 fn remove_apart(edit order: Order, slot: Slot, weight: Size) {
   hint.no_inline()
   order.remove(slot, weight)
-}
-
-// Whether `entry` is the fullest of the blocks that are, or aren't, being fetched.
-spec fn leads(entry: Entry?, blocks: [PatchedBlock], is_fetching: Bool) -> Bool {
-  first = entry else return blocks.all(other => other.is_fetching != is_fetching)
-  first.slot < blocks.size
-    and blocks[first.slot].is_fetching == is_fetching
-    and blocks[first.slot].patches.memory() == first.weight
-    and blocks.all(
-      other => other.is_fetching != is_fetching or other.patches.memory() <= first.weight
-    )
 }

@@ -14,7 +14,13 @@ type Block = Int where 0 <= it < block_count
 type Start = Int where 0 <= it <= block_size - 4
 type Length = Int where 1 <= it <= 4
 type Cap = Int where 0 <= it <= 1600
-type Step = add(Block, Start, Length) | truncate(Block, Start) | remove(Block)
+
+type Step =
+  | add(Block, Start, Length)
+  | truncate(Block, Start)
+  | remove(Block)
+  | fetch(Block)
+  | take_fetch(Block)
 
 // The model has a flag for each byte of a block, which says whether it's patched.
 fn model_memory(flags: [Bool]) -> Int {
@@ -24,9 +30,10 @@ fn model_memory(flags: [Bool]) -> Int {
 }
 
 test "the backlog agrees with a flag for each byte" (cap: Cap, steps: List<Step>) {
-  var backlog = Backlog.new(cap, 1)
+  var backlog = Backlog.new(cap, each(max_searched_depth, max_searched_depth + 1))
   var model = List.filled(block_count, List.filled(block_size, false))
-  for step in steps {
+  var tickets = Map<Size, Ticket>()
+  for number, step in steps {
     match step {
       :add(block, start, length) => {
         var patched = copy model
@@ -36,18 +43,36 @@ test "the backlog agrees with a flag for each byte" (cap: Cap, steps: List<Step>
         if fits { model = patched }
       }
       :truncate(block, size) => {
-        _ = backlog.truncate(block, size)
         model[block][size..].fill(false)
+        unneeded = if model[block].has(true) { none } else { tickets.swap_remove(block) }
+        expect backlog.truncate(block, size) == unneeded
       }
       :remove(block) => {
         if backlog.find(block) is some(slot) { backlog.remove(slot) }
         model[block].fill(false)
+        tickets.swap_remove(block)
+      }
+      :fetch(block) => if backlog.find(block) is some(slot) and not tickets.has(block) {
+        backlog.set_fetch(slot, number)
+        tickets[block] = number
+      }
+      :take_fetch(block) => if backlog.find(block) is some(slot) {
+        expect backlog.take_fetch(slot) == tickets.swap_remove(block)
       }
     }
 
     held = model.map(flags => model_memory(flags))
-    expect backlog.memory == held.sum()
-    expect backlog.fullest().map(slot => held[backlog.blocks[slot].block])
-      == held.filter(memory => memory > 0).max()
+    expect backlog.memory == held.sum() and backlog.fetch_count() == tickets.size
+    for block, ticket in tickets { expect backlog.fetched_slot(ticket) == backlog.find(block) }
+
+    unfetched =
+      List.filled_by(block_count, block => if tickets.has(block) { 0 } else { held[block] })
+    expect_fullest(backlog, backlog.fullest(), held)
+    expect_fullest(backlog, backlog.fullest_unfetched(), unfetched)
   }
+}
+
+fn expect_fullest(backlog: Backlog, found: Slot?, held: [Int]) {
+  most = held.filter(memory => memory > 0).max()
+  expect found.map(slot => held[backlog.blocks[slot].block]) == most
 }

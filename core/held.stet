@@ -11,10 +11,7 @@ pub fn Held.new(start: Offset, piece: [u8]) -> Held {
   require not piece.is_empty(), start + piece.size < 1 << 32
 
   if is_short(start, piece.size) { return :pair(Pair(start, piece)) }
-
-  var patches = Patches.new()
-  patches.add(start, piece)
-  :many(Box.of(patches))
+  :many(Box.of(Patches.of(start, piece)))
 }
 
 pub inline fn Held.memory(self) -> Size {
@@ -22,15 +19,6 @@ pub inline fn Held.memory(self) -> Size {
     :pair(pair) => pair.memory()
     :many(patches) => patches.memory()
   }
-}
-
-// What `memory` would return after start..end was written.
-pub fn Held.memory_with(self, start: Offset, end: Offset) -> Int {
-  if self is :pair(pair) and is_short(start, end - start) and pair.has_room(start, end) {
-    return pair.memory() + range_cost + end - start
-  }
-
-  @ask(patches => patches.memory_with(start, end))
 }
 
 // Calls `visitor` with where each patch starts.
@@ -62,17 +50,33 @@ pub fn Held.would_cover(self, size: Offset, start: Offset, end: Offset) -> Bool 
 pub inline fn Held.add(edit self, start: Offset, piece: [u8]) {
   require not piece.is_empty(), start + piece.size < 1 << 32
 
-  if edit self is :pair(pair)
-      and is_short(start, piece.size)
-      and pair.has_room(start, start + piece.size) {
-    return pair.add(start, piece)
+  if edit self is :pair(pair) and pair.has_room(start, piece.size) { return pair.add(start, piece) }
+  @add_to_many(start, piece)
+}
+
+// Adds a patch, unless that would add more than `room` to the memory.
+pub fn Held.try_add(edit self, start: Offset, piece: [u8], room: Size) -> Bool {
+  require not piece.is_empty(), start + piece.size < 1 << 32
+  claim @memory() <= (old self).memory() + room
+  claim result or @memory() == (old self).memory()
+
+  if range_cost + piece.size <= room {
+    @add(start, piece)
+    return true
   }
 
-  @add_to_many(start, piece)
+  // The exact cost takes a search, so it's only worked out close to the cap.
+  if self is :pair(pair) and pair.has_room(start, piece.size) { return false }
+  @change((edit patches) => {
+    fits = patches.memory_with(start, start + piece.size) - patches.memory() <= room
+    if fits { patches.add(start, piece) }
+    fits
+  })
 }
 
 fn Held.add_to_many(edit self, start: Offset, piece: [u8]) {
   require not piece.is_empty(), start + piece.size < 1 << 32
+  claim @memory() <= (old self).memory() + range_cost + piece.size
 
   hint.no_inline()
   @change((edit patches) => {
@@ -105,7 +109,7 @@ fn Held.ask<R: Plain>(self, question: fn(Patches) -> R) -> R {
   }
 }
 
-fn Held.change(edit self, action: fn(edit Patches)) {
+fn Held.change<R: Plain>(edit self, action: fn(edit Patches) -> R) -> R {
   if self is :pair(pair) { self = :many(Box.of(pair.to_patches())) }
-  if edit self is :many(patches) { action(edit patches.value) }
+  if edit self is :many(patches) { action(edit patches.value) } else { panic("it was just made") }
 }

@@ -6,12 +6,13 @@ import ./patches { Offset, Patches, range_cost }
 pub const max_size = 16
 pub const max_start = 0xffff
 
-pub type ShortSize = Int where 1 <= it <= max_size
 pub type ShortStart = Int where 0 <= it <= max_start
 
 // The patches are in either order, and don't overlap or touch. If there's only one, the second is
 // empty, and has the same start.
 pub type Pair { bytes: [[u8; max_size]; 2], starts: [u16; 2], sizes: [u8; 2] }
+  claim 1 <= @sizes[0] <= max_size and @sizes[1] <= max_size
+  claim @sizes[1] == 0 or @starts[0] + @sizes[0] < @starts[1] or @starts[1] + @sizes[1] < @starts[0]
 
 // Whether a patch is one that a Pair can hold.
 pub fn is_short(start: Offset, size: Size) -> Bool { 1 <= size <= max_size and start <= max_start }
@@ -32,6 +33,8 @@ pub inline fn Pair.visit_starts(self, visitor: fn(Offset)) {
   if @sizes[1] > 0 { visitor(@starts[1]) }
 }
 
+fn Pair.piece(self, which: Int) -> [u8] { @bytes[which][..@sizes[which]] }
+
 fn Pair.end(self, which: Int) -> Int { Int(@starts[which]) + Int(@sizes[which]) }
 
 // Whether every byte of start..end is patched.
@@ -42,13 +45,13 @@ pub inline fn Pair.covers(self, start: Int, end: Int) -> Bool {
     or (@starts[1] <= start and end <= @end(1))
 }
 
-// Whether a short patch at start..end can be the second.
-pub inline fn Pair.has_room(self, start: ShortStart, end: Offset) -> Bool {
-  (@sizes[1] == 0) & ((end < @starts[0]) | (start > @end(0)))
+// Whether a patch can be the second.
+pub inline fn Pair.has_room(self, start: Offset, size: Size) -> Bool {
+  is_short(start, size) and ((@sizes[1] == 0) & ((start + size < @starts[0]) | (start > @end(0))))
 }
 
 pub inline fn Pair.add(edit self, start: ShortStart, piece: [u8]) {
-  require 1 <= piece.size <= max_size, @has_room(start, start + piece.size)
+  require @has_room(start, piece.size)
 
   @starts[1] = u16(start)
   @sizes[1] = u8(piece.size)
@@ -71,12 +74,12 @@ pub inline fn Pair.paint_block(self, edit block: [u8]) {
 }
 
 pub fn Pair.to_patches(self) -> Patches {
-  var patches = Patches.new()
-  for which, size in @sizes {
-    if size > 0 { patches.add(@starts[which], @bytes[which][..size]) }
-  }
+  claim result.memory() == @memory()
 
-  patches
+  if @sizes[1] == 0 { return Patches.of(@starts[0], @piece(0)) }
+
+  first = Int(@starts[1] < @starts[0])
+  Patches.of_two(@starts[first], @piece(first), @starts[1 - first], @piece(1 - first))
 }
 
 // Returns `piece`, followed by bytes that mean nothing.

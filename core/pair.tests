@@ -1,5 +1,6 @@
 const block_size = 40
 
+type ShortSize = Int where 1 <= it <= max_size
 type Start = Int where 0 <= it < block_size
 
 test "a pair holds what Patches would" (first: (Start, ShortSize), second: (Start, ShortSize)) {
@@ -11,11 +12,11 @@ test "a pair holds what Patches would" (first: (Start, ShortSize), second: (Star
   other = List.filled_by(min(second.1, block_size - second.0), i => u8(101 + i))
   end = second.0 + other.size
   is_apart = patches.memory_with(second.0, end) == patches.memory() + range_cost + other.size
-  expect pair.has_room(second.0, end) == is_apart
+  expect pair.has_room(second.0, other.size) == is_apart
   if is_apart {
     pair.add(second.0, other)
     patches.add(second.0, other)
-    expect not pair.has_room(each(0..block_size), block_size)
+    for start in 0..block_size { expect not pair.has_room(start, 1) }
   }
 
   var found = [u8(255); block_size], expected = [u8(255); block_size]

@@ -27,6 +27,37 @@ fn total_size(ranges: [Range]) -> Int { ranges.sum(range => range.size()) }
 
 pub fn Patches.new() -> Patches { Patches {} }
 
+pub fn Patches.of(start: Offset, piece: [u8]) -> Patches {
+  require not piece.is_empty(), start + piece.size < 1 << 32
+  claim result.memory() == range_cost + piece.size
+
+  var patches = Patches.new()
+  patches.append(start, piece)
+  patches
+}
+
+pub fn Patches.of_two(start: Offset, piece: [u8], next_start: Offset, next: [u8]) -> Patches {
+  require not piece.is_empty(), not next.is_empty()
+  require start + piece.size < next_start, next_start + next.size < 1 << 32
+  claim result.memory() == 2 * range_cost + piece.size + next.size
+
+  var patches = Patches.new()
+  patches.append(start, piece)
+  patches.append(next_start, next)
+  patches
+}
+
+// Adds a patch that lies past all the others.
+fn Patches.append(edit self, start: Offset, piece: [u8]) {
+  require not piece.is_empty(), start + piece.size < 1 << 32
+  require @ranges.last() is not some(last) or last.end < start
+
+  reserve(edit @ranges, 1, 4)
+  reserve(edit @bytes, piece.size, 32)
+  @ranges.push(Range { start: u32(start), end: u32(start + piece.size) })
+  @bytes.extend(piece)
+}
+
 pub fn Patches.is_empty(self) -> Bool { @ranges.is_empty() }
 
 pub fn Patches.visit_starts(self, visitor: fn(Offset)) {
@@ -88,7 +119,11 @@ pub fn Patches.add(edit self, start: Offset, piece: [u8]) {
 // Records a write only if it carries on from the last patch.
 pub fn Patches.try_extend(edit self, start: Offset, piece: [u8]) -> Bool {
   require start + piece.size < 1 << 32
-  claim @memory() == (old self).memory() + if result { piece.size } else { 0 }
+  claim if result {
+    @memory() == (old self).memory() + piece.size
+  } else {
+    identical(self, old self)
+  }
 
   edit last = @ranges.last() else return false
   if last.end != start { return false }
