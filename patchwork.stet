@@ -3,7 +3,6 @@
 
 pub module
 
-import hint
 import ./core/backlog { Backlog, Slot }
 import ./core/patches { Offset }
 import ./device { BlockSize, Device, Ticket }
@@ -102,8 +101,6 @@ pub simd fn File.write(edit self, offset: Size, bytes: [u8]) fails D.Failure | T
 }
 
 fn File.write_blocks(edit self, offset: Size, bytes: [u8]) {
-  hint.no_inline()
-
   // Covered blocks go first, so that making room for a patch can't fetch one of them.
   first = offset / @block_size
   last = (offset + bytes.size - 1) / @block_size
@@ -261,7 +258,6 @@ inline fn File.arrived_slot(edit self) -> Slot? {
 }
 
 fn File.settle(edit self, slot: Slot) {
-  hint.no_inline()
   @settle_and_look(slot, _ => {})
 }
 

@@ -1,7 +1,6 @@
 // The blocks that have patches, with the memory that they hold and its cap. Nothing here touches a
 // device.
 
-import hint
 import ../device { Ticket }
 import ./block_index { BlockIndex }
 import ./held { Held }
@@ -264,12 +263,6 @@ inline fn Orders.update(edit self, slot: Slot, patched: PatchedBlock, before: Si
 }
 
 // These two keep a deep queue's code out of the hot paths.
-fn add_apart(edit order: Order, slot: Slot, weight: Size) {
-  hint.no_inline()
-  order.add(slot, weight)
-}
+fn add_apart(edit order: Order, slot: Slot, weight: Size) { order.add(slot, weight) }
 
-fn remove_apart(edit order: Order, slot: Slot, weight: Size) {
-  hint.no_inline()
-  order.remove(slot, weight)
-}
+fn remove_apart(edit order: Order, slot: Slot, weight: Size) { order.remove(slot, weight) }

@@ -1,8 +1,6 @@
 // Finds a block's slot, which is its position in someone else's list. A call that needs to know is
 // given a function that returns the block in a slot, so a cell only takes four bytes.
 
-import hint
-
 // The most cells for each slot, past which a collision doesn't add any.
 const spread = 16
 
@@ -59,7 +57,6 @@ inline fn BlockIndex.try_place(edit self, block: Size, slot: Size) -> Bool {
 }
 
 fn BlockIndex.add_colliding(edit self, block: Size, last: Size, block_at: fn(Size) -> Size) {
-  hint.no_inline()
   if @cells.size >= spread * last { return @set_overflow(block, last) }
 
   words = 2 * @used.size
@@ -69,17 +66,8 @@ fn BlockIndex.add_colliding(edit self, block: Size, last: Size, block_at: fn(Siz
   }
 }
 
-fn BlockIndex.get_overflow(self, block: Size) -> Size? {
-  hint.no_inline()
-  @overflow.get(block)
-}
+fn BlockIndex.get_overflow(self, block: Size) -> Size? { @overflow.get(block) }
 
-fn BlockIndex.set_overflow(edit self, block: Size, slot: Size) {
-  hint.no_inline()
-  @overflow[block] = slot
-}
+fn BlockIndex.set_overflow(edit self, block: Size, slot: Size) { @overflow[block] = slot }
 
-fn BlockIndex.remove_overflow(edit self, block: Size) {
-  hint.no_inline()
-  @overflow.swap_remove(block)
-}
+fn BlockIndex.remove_overflow(edit self, block: Size) { @overflow.swap_remove(block) }

@@ -1,6 +1,5 @@
 // A block's patches, in whichever form suits them.
 
-import hint
 import ./pair { Pair, is_short }
 import ./patches { Offset, Patches, range_cost }
 
@@ -78,7 +77,6 @@ fn Held.add_to_many(edit self, start: Offset, piece: [u8]) {
   require not piece.is_empty(), start + piece.size < 1 << 32
   claim @memory() <= (old self).memory() + range_cost + piece.size
 
-  hint.no_inline()
   @change((edit patches) => {
     if not patches.try_extend(start, piece) { patches.add(start, piece) }
   })

@@ -1,7 +1,6 @@
 // Finds the heaviest of some numbered slots, and the lowest of those that weigh the same. Most are
 // light, and for those no call has a loop or a branch that depends on the other slots.
 
-import hint
 import ./ranking { Ranking }
 
 const light_weights = 64
@@ -88,7 +87,6 @@ inline fn Order.first_light(self) -> Entry? {
 }
 
 fn Order.first_with_heavy(self) -> Entry? {
-  hint.no_inline()
   ranked = @ranking.heaviest().map(slot => Entry { slot, weight: @ranking.weight(slot) })
   earlier(earlier(@latest, ranked), @first_light())
 }
@@ -98,26 +96,22 @@ pub fn earlier(a: Entry?, b: Entry?) -> Entry? {
 }
 
 fn Order.add_heavy(edit self, slot: Size, weight: Size) {
-  hint.no_inline()
   if @latest is some(entry) { @ranking.set(entry.slot, entry.weight) }
   @latest = Entry { slot, weight }
   @heavy_count += 1
 }
 
 fn Order.remove_heavy(edit self, slot: Size) {
-  hint.no_inline()
   if @latest?.slot == slot { @latest = none } else { @ranking.set(slot, 0) }
   @heavy_count -= 1
 }
 
 fn Order.move_heavy(edit self, from: Size, to: Size, weight: Size) {
-  hint.no_inline()
   @remove_heavy(from)
   @add(to, weight)
 }
 
 fn Order.grow(edit self, slot: Size) {
-  hint.no_inline()
   @leaves.grow_to(64 * (slot / 64 + 1), 0)
   @branches.grow_to(64 * (slot / 4096 + 1), 0)
 }

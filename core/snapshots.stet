@@ -1,7 +1,6 @@
 // What a simulated disk's open fetches will see, which is each block as it was when its fetch
 // started. A block seldom changes during a fetch, so it's only copied when it's about to.
 
-import hint
 import ../device { Ticket }
 import ./contents { Contents }
 
@@ -35,8 +34,6 @@ inline fn Snapshots.try_lend(edit self, block: Size) -> Bool {
 }
 
 fn Snapshots.open_slowly(edit self, ticket: Ticket, block: Size, contents: Contents) {
-  hint.no_inline()
-
   // A block that's far out in a sparse file is copied, since the bits would outgrow the file.
   if block / 64 <= contents.block_count() { @lent.grow_to(block / 64 + 1, 0) }
   if not @try_lend(block) { @copies[ticket] = contents.get(block) }
@@ -63,6 +60,5 @@ pub inline fn Snapshots.try_close_unchanged(edit self, ticket: Ticket, block: Si
 }
 
 fn Snapshots.has_copy(self, ticket: Ticket, block: Size) -> Bool {
-  hint.no_inline()
   @copies.has(ticket) or @saved.has(block)
 }

@@ -1,7 +1,6 @@
 // A map from a device's tickets to values. Devices mostly count their tickets up, so the few that
 // are open at once seldom have the same low bits, and need no hashing.
 
-import hint
 import ../device { Ticket }
 
 // The most cells for each ticket, past which a collision doesn't add any.
@@ -72,7 +71,6 @@ inline fn Tickets.try_place(edit self, ticket: Ticket, value: V) -> Bool {
 }
 
 fn Tickets.add_colliding(edit self, ticket: Ticket, value: V) {
-  hint.no_inline()
   @overflow[ticket] = value
   if @cells.size >= spread * @size { return }
 
@@ -84,12 +82,6 @@ fn Tickets.add_colliding(edit self, ticket: Ticket, value: V) {
   }
 }
 
-fn Tickets.get_overflow(self, ticket: Ticket) -> V? {
-  hint.no_inline()
-  @overflow.get(ticket)
-}
+fn Tickets.get_overflow(self, ticket: Ticket) -> V? { @overflow.get(ticket) }
 
-fn Tickets.remove_overflow(edit self, ticket: Ticket) -> V? {
-  hint.no_inline()
-  @overflow.swap_remove(ticket)
-}
+fn Tickets.remove_overflow(edit self, ticket: Ticket) -> V? { @overflow.swap_remove(ticket) }
