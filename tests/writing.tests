@@ -94,3 +94,24 @@ test "a file can reach the largest size, and no more" {
   file.flush()
   expect file.read(max_file_size - 3, edit last) == 3 and last == [0, 'a', 'b', 9]
 }
+
+test "short patches land in the right place on each side of 64 KiB into a large block" {
+  var file = File.new(SimulatedDisk(".".repeat(70_000), 70_000))
+  var plain = List.filled(70_000, u8('.'))
+  for offset in [each(0, 65_535, 65_536), each(1, 65_530, 65_540, 69_997)] {
+    file.write(offset, "XYZ")
+    plain[offset..offset + 3].copy_from("XYZ")
+  }
+
+  file.flush()
+  expect file.device.contents() == plain
+}
+
+test "blocks that are far apart, and whose numbers end in the same bits, keep their own patches" {
+  var file = File.new(SimulatedDisk("", 64), Options { cap: 20 * 265 }), found = [u8(0); 2]
+  for number in 1..=100 { file.write(number << 40, [u8(number)]) }
+  for number in 1..=100 { file.write((number << 40) + 1, [u8(2 * number)]) }
+  for number in 1..=100 {
+    expect file.read(number << 40, edit found) == 2 and found == [u8(number), u8(2 * number)]
+  }
+}

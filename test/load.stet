@@ -1,10 +1,9 @@
 // Times a graphics desk's day on a 256 MiB results file, with the default options and then with a
-// cap of 1 MiB. The disk's usage, and a checksum of what was read and left on the disk, go to
-// standard output, so that two builds can be compared. The times go to standard error.
+// cap of 1 MiB, and checks that it did exactly what the untuned package did.
 
 import patchwork { File, Options }
 import random
-import patchwork/simulated { SimulatedDisk }
+import patchwork/simulated { SimulatedDisk, Usage }
 
 const file_size = 256 << 20
 const record_size = 128
@@ -14,6 +13,10 @@ const update_count = 10_000_000
 const section_size = 256 << 10
 const tail_size = 1 << 20
 const report_size = 1 << 20
+
+const default_usage = Usage { fetches: 5_193_216, stores: 5_110_487, waited: 1_011_641_057us }
+const small_cap_usage = Usage { fetches: 9_520_742, stores: 9_342_473, waited: 1_006_086_511us }
+const expected_checksum: u64 = 0xc3a2_1852_141b_2409
 
 type Desk {
   file: File<SimulatedDisk>,
@@ -66,7 +69,8 @@ fn old_results() -> List<u8> {
   bytes
 }
 
-fn run(label: Str, options: Options) {
+// Returns whether the disk's usage, what was read and what was left on the disk are as expected.
+fn run(label: Str, options: Options, expected: Usage) -> Bool {
   disk = SimulatedDisk.holding(old_results())
   var desk = Desk { file: File.new(disk, options) }
   start = Clock.monotonic()
@@ -80,14 +84,15 @@ fn run(label: Str, options: Options) {
   desk.file.flush()
   time = Clock.monotonic() - start
   usage = desk.file.device.usage
-  Log.line("{label} took {time.ms()} ms")
-  Console.print("{label}: {usage.fetches} fetches, {usage.stores} stores, waited {usage.waited}")
+  Console.print("{label}: {time.ms()} ms, {usage.fetches} fetches, {usage.stores} stores")
 
   for offset in 0..file_size by report_size { desk.read(offset, report_size) }
-  Console.print("{label}: checksum {desk.checksum.hex(16)}")
+  usage == expected and desk.checksum == expected_checksum
 }
 
-fn main() {
-  run("default options", Options {})
-  run("1 MiB cap", Options { cap: 1 << 20 })
+fn main() -> u8 {
+  is_same = run("default options", Options {}, default_usage)
+    and run("1 MiB cap", Options { cap: 1 << 20 }, small_cap_usage)
+  if not is_same { Log.line("the file or the disk's usage has changed") }
+  if is_same { 0 } else { 1 }
 }
