@@ -35,6 +35,7 @@ pub trait Device: Owned {
   // Replaces a block, and grows the device if that ends past its size. `contents` is shorter than a
   // block only if the file ends there.
   store(edit self, block: Size, contents: [u8]) fails Self.Failure
+    require contents.size <= @block_size()
 
   // Cuts the device short, or extends it with zeros.
   resize(edit self, size: Size) fails Self.Failure
