@@ -258,8 +258,10 @@ inline fn Orders.move(edit self, from: Slot, to: Slot, weight: Size, is_fetching
 
 // Call this after a block's patches have changed. They used to hold `before`.
 inline fn Orders.update(edit self, slot: Slot, patched: PatchedBlock, before: Size) {
-  @remove(slot, before, patched.is_fetching)
-  @add(slot, patched.patches.memory(), patched.is_fetching)
+  weight = patched.patches.memory()
+  if not patched.is_fetching { return @unfetched.update(slot, before, weight) }
+  @remove(slot, before, true)
+  @add(slot, weight, true)
 }
 
 // These two keep a deep queue's code out of the hot paths.

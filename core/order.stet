@@ -53,6 +53,16 @@ pub inline fn Order.remove(edit self, slot: Size, weight: Size) {
   _ = flip(edit @weights, weight, is_empty)
 }
 
+// Changes a slot's weight from `before`.
+pub inline fn Order.update(edit self, slot: Size, before: Size, weight: Size) {
+  if not is_light(slot, before) and not is_light(slot, weight) {
+    return @update_heavy(slot, weight)
+  }
+
+  @remove(slot, before)
+  @add(slot, weight)
+}
+
 // Moves a slot down to one that isn't here.
 pub inline fn Order.move(edit self, from: Size, to: Size, weight: Size) {
   require to < from
@@ -104,6 +114,10 @@ fn Order.add_heavy(edit self, slot: Size, weight: Size) {
 fn Order.remove_heavy(edit self, slot: Size) {
   if @latest?.slot == slot { @latest = none } else { @ranking.set(slot, 0) }
   @heavy_count -= 1
+}
+
+fn Order.update_heavy(edit self, slot: Size, weight: Size) {
+  if @latest?.slot == slot { @latest = Entry { slot, weight } } else { @ranking.set(slot, weight) }
 }
 
 fn Order.move_heavy(edit self, from: Size, to: Size, weight: Size) {

@@ -18,15 +18,16 @@ test "an order agrees with a search of every slot" (steps: List<Step>) {
       if step is :move(_, to) and slots[to] < slot and not model.has(slots[to]) {
         order.move(slot, slots[to], weight)
         model[slots[to]] = weight
+      } else if step is :set(_, pick) {
+        order.update(slot, weight, weights[pick])
       } else {
         order.remove(slot, weight)
       }
+    } else if step is :set(_, pick) {
+      order.add(slot, weights[pick])
     }
 
-    if step is :set(_, pick) {
-      order.add(slot, weights[pick])
-      model[slot] = weights[pick]
-    }
+    if step is :set(_, pick) { model[slot] = weights[pick] }
 
     entries = model.map((key, weight) => Entry { slot: key, weight })
     expect order.first() == entries.sorted_by(entry => (-entry.weight, entry.slot)).first()
