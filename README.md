@@ -44,8 +44,12 @@ fn main() {
 
 There are no threads: fetches run in the device, and the file picks them up during your calls.
 `SimulatedDisk` is a disk in memory whose fetches take 2 to 8 ms of simulated time and finish out of
-order. For other storage, implement the trait `Device` in device.stet. If a device fails, the call
-passes the failure on, no earlier write is lost, and the call can be repeated.
+order. It copies the contents that it's given, so for a large file, hand it the list instead, with
+`SimulatedDisk.holding(bytes)`.
+
+For other storage, implement the trait `Device` in device.stet. Its last three members are optional,
+and let a device in memory be patched and read without copying whole blocks. If a device fails, the
+call passes the failure on, no earlier write is lost, and the call can be repeated.
 
 ## Demo
 demo/main.stet makes 50,000 four-byte updates to a results file, one each millisecond. Build it with
@@ -57,21 +61,30 @@ demo/main.stet makes 50,000 four-byte updates to a results file, one each millis
     All three files are the same.
 
 ## Speed and memory
-test/large.stet makes five million four-byte writes to a 256 MiB file of 4 KiB blocks. In an optimized
-build, with the simulated disk's copying included, a write took about 40 ns in order, 150 ns at random
-within 2 MiB, and 750 ns at random over the whole file. A write's time grows with its block's
-patches, so very large blocks are slower.
+test/load.stet makes 10 million updates of 1 to 16 bytes to a 256 MiB file of 4 KiB blocks, among
+reads, polls, rewritten sections and truncations. Build it with `stet build test/load.stet -o tmp/load`.
+These times include the simulated disk's work, and varied by a third on a shared machine:
 
-The cap is on patch memory as it's counted above. The allocator keeps some freed memory, so with the
-cap full, a whole process measured between 0.6 and 1.6 times the cap. One block of scratch space and
-the device's own buffers aren't counted.
+| Options | Time | Fetches |
+|-|-|-|
+| The defaults | 1.2 s | 5.2 million |
+| A cap of 1 MiB | 1.0 s | 9.5 million |
+
+The process peaked at 266 MiB, of which 256 are the disk.
+
+test/large.stet makes five million four-byte writes to such a file. A write took about 13 ns in order,
+140 ns at random within 2 MiB, and 450 ns at random over the whole file. It's quickest while a block
+has at most two patches of up to 16 bytes. Past that, a write's time grows with its block's patches,
+so very large blocks are slower.
+
+The cap is on patch memory as it's counted above. The real size depends on the patches' shapes, and
+with the cap full, a whole process measured between 0.5 and 1.25 times the cap. One block of scratch
+space and the device's own buffers aren't counted.
 
 ## What's proved
 - Patch memory never exceeds the cap that the file was made with, and it's the sum of what each
   patched block holds. That a block is counted as the table above says is only tested.
 - A block's patches never overlap or touch.
-- The search for the fullest block returns one that no other exceeds, and so does the search among
-  the blocks that aren't being fetched. That the file acts on those answers is only tested.
 
 ## What's only tested
 Generated runs compare the file with a plain list of bytes after every step, while fetches arrive in
@@ -79,8 +92,12 @@ any order, stale or fresh, and the device fails now and then. A second model che
 fetch or wait. With the examples beside them, these test that:
 - every read shows all earlier writes and truncations, and bytes that were cut off never come back
 - a covered block is written without a fetch
+- the searches for the fullest block are right, among all blocks and among those not being fetched
 - a write waits only when there's no room, and then for the fullest block
 - a failure loses no earlier write, and a flush leaves the device equal to the file.
+
+Plain, slow versions of the file and the simulated disk are kept in tests/. Generated runs check that
+the real ones give the same answers, with the same fetches, stores and waits.
 
 Indexes and arithmetic that the compiler hasn't proved safe are checked at run time, and so is that a
 device reports only fetches that the file has open.

@@ -10,7 +10,7 @@ import ./patches { Offset, range_cost }
 import ./tickets { Tickets }
 
 // What each patched block adds to patch memory: its entries in the tables below, with their room to
-// grow, and the allocator's rounding of its two lists.
+// grow, and the allocator's rounding if its patches need lists.
 pub const block_cost = 256
 
 // A patched block's position in the backlog. It lasts until any block is removed.
