@@ -16,16 +16,16 @@ type Layout = adjacent | every_1024th | scattered | colliding
 // just doubled.
 table Shape           | mib: Int | layout: Layout | count: Int | size: Int | most: Int {
   tiny                | 72       | :adjacent      | 1          | 1         | 55
-  tiny_scattered      | 72       | :scattered     | 1          | 1         | 105
-  small               | 72       | :adjacent      | 1          | 17        | 90
-  small_strided       | 72       | :every_1024th  | 1          | 17        | 160
-  small_scattered     | 72       | :scattered     | 1          | 17        | 145
-  small_colliding     | 72       | :colliding     | 1          | 17        | 125
-  several             | 84       | :scattered     | 5          | 7         | 135
+  tiny_scattered      | 72       | :scattered     | 1          | 1         | 65
+  small               | 72       | :adjacent      | 1          | 17        | 95
+  small_strided       | 72       | :every_1024th  | 1          | 17        | 95
+  small_scattered     | 72       | :scattered     | 1          | 17        | 105
+  small_colliding     | 72       | :colliding     | 1          | 17        | 120
+  several             | 84       | :scattered     | 5          | 7         | 110
   dozens              | 64       | :adjacent      | 33         | 8         | 115
   hundreds            | 64       | :adjacent      | 200        | 16        | 135
   half_blocks         | 64       | :adjacent      | 1          | 2049      | 125
-  small_then_hundreds | 72       | :adjacent      | 200        | 16        | 220
+  small_then_hundreds | 72       | :adjacent      | 200        | 16        | 180
 }
 
 // A huge file of zeros that forgets what's stored, so that it takes no memory itself.
@@ -67,7 +67,7 @@ fn fill(edit file: File<Sink>, shape: Shape, cap: Size) {
         :adjacent => number
         :every_1024th => 1024 * number
         :scattered => rng.below(block_count)
-        :colliding => number * (1 << 24)
+        :colliding => number << 25
       }
 
       file.write(block * block_size + patch * (shape.size + 1), piece)

@@ -1,11 +1,14 @@
 // Finds a block's slot, which is its position in someone else's list. A call that needs to know is
 // given a function that returns the block in a slot, so a cell only takes four bytes.
 
-// The most cells for each slot, past which a collision doesn't add any.
-const spread = 16
+// The most cells for each slot, past which a collision doesn't add any. A large table gets fewer,
+// so that it fits in what a block is counted as.
+fn spread(cell_count: Size) -> Int {
+  if cell_count < 1 << 16 { 16 } else { 4 }
+}
 
-// A block's slot is in the cell that its low bits name, or else in `overflow`. Each cell has a bit
-// in `used`, which is small enough to stay in the processor's cache when the cells don't.
+// A block's slot is in its home cell, or else in `overflow`. Each cell has a bit in `used`, which
+// is small enough to stay in the processor's cache when the cells don't.
 pub type BlockIndex {
   cells: List<u32> = List.filled(64, u32(0)),
   used: List<u64> = [0],
@@ -14,7 +17,10 @@ pub type BlockIndex {
 
 pub fn BlockIndex.new() -> BlockIndex { BlockIndex {} }
 
-inline fn BlockIndex.home(self, block: Size) -> Size { block & (@cells.size - 1) }
+// The higher bits are folded in, so that blocks at a regular stride don't all collide.
+inline fn BlockIndex.home(self, block: Size) -> Size {
+  (block ^ (block >> @cells.size.trailing_zeros())) & (@cells.size - 1)
+}
 
 inline fn BlockIndex.is_used(self, cell: Size) -> Bool {
   (@used[cell / 64] >> (cell % 64)) & 1 != 0
@@ -57,7 +63,7 @@ inline fn BlockIndex.try_place(edit self, block: Size, slot: Size) -> Bool {
 }
 
 fn BlockIndex.add_colliding(edit self, block: Size, last: Size, block_at: fn(Size) -> Size) {
-  if @cells.size >= spread * last { return @set_overflow(block, last) }
+  if @cells.size >= spread(@cells.size) * last { return @set_overflow(block, last) }
 
   words = 2 * @used.size
   self = BlockIndex { cells: List.filled(64 * words, u32(0)), used: List.filled(words, u64(0)) }

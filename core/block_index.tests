@@ -1,4 +1,4 @@
-// A block that's far away has the same low bits as many others.
+// A block that's far away has the same home cell as many others.
 test "an index agrees with a search of the list" (steps: List<(u8, Bool)>) {
   var index = BlockIndex.new(), blocks = List<Size>()
   for (number, is_far) in steps {
