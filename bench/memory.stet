@@ -22,10 +22,10 @@ table Shape           | mib: Int | layout: Layout | count: Int | size: Int | mos
   small_scattered     | 72       | :scattered     | 1          | 17        | 105
   small_colliding     | 72       | :colliding     | 1          | 17        | 120
   several             | 84       | :scattered     | 5          | 7         | 110
-  dozens              | 64       | :adjacent      | 33         | 8         | 115
-  hundreds            | 64       | :adjacent      | 200        | 16        | 135
-  half_blocks         | 64       | :adjacent      | 1          | 2049      | 125
-  small_then_hundreds | 72       | :adjacent      | 200        | 16        | 180
+  dozens              | 64       | :adjacent      | 33         | 8         | 105
+  hundreds            | 64       | :adjacent      | 200        | 16        | 122
+  half_blocks         | 64       | :adjacent      | 1          | 2049      | 110
+  small_then_hundreds | 72       | :adjacent      | 200        | 16        | 172
 }
 
 // A huge file of zeros that forgets what's stored, so that it takes no memory itself.

@@ -133,10 +133,10 @@ pub fn Patches.try_extend(edit self, start: Offset, piece: [u8]) -> Bool {
   true
 }
 
-// Makes room for more items. It rounds up by at most a quarter, or by `least_step` in a short list.
+// Makes room for more items. It rounds up by at most 1/16, or by `least_step` in a short list.
 inline fn reserve<T>(edit items: List<T>, more: Size, least_step: Size) {
   size = items.size + more
-  step = max(least_step, (1 << size.bit_width()) >> 3)
+  step = max(least_step, (1 << size.bit_width()) >> 5)
   items.reserve_exact(((size + step - 1) & -step) - items.size)
 }
 
