@@ -1,5 +1,7 @@
 // The patches of one block: the byte ranges that have been written, and their new contents.
 
+part proofs/patches
+
 // A position in a block, from its start up to and including its end.
 pub type Offset = Int where 0 <= it < 1 << 32
 
@@ -25,11 +27,38 @@ fn Range.size(self) -> Int { Int(@end) - Int(@start) }
 
 fn total_size(ranges: [Range]) -> Int { ranges.sum(range => range.size()) }
 
-pub fn Patches.new() -> Patches { Patches {} }
+// What has been written at `at`, if anything.
+pub spec fn Patches.byte(self, at: Int) -> u8? { byte_in(@ranges, @bytes, at) }
+
+spec fn byte_in(ranges: [Range], bytes: [u8], at: Int) -> u8? {
+  opaque
+
+  i = try ranges.find_where(range => range.start <= at < range.end)
+  bytes.get(place(ranges, i) + at - ranges[i].start)
+}
+
+// Where the contents of the range at index `i` begin in `bytes`.
+spec fn place(ranges: [Range], i: Int) -> Int {
+  opaque
+
+  ranges[..i.clamp(0, ranges.size)].sum(range => range.size())
+}
+
+// What's at `at` once `piece` has been written at `start`, if `before` was there.
+pub spec fn written(start: Int, piece: [u8], at: Int, before: u8?) -> u8? {
+  if start <= at < start + piece.size { piece[at - start] } else { before }
+}
+
+pub fn Patches.new() -> Patches {
+  claim every at: Int { result.byte(at) is none }
+
+  Patches {}
+}
 
 pub fn Patches.of(start: Offset, piece: [u8]) -> Patches {
   require not piece.is_empty(), start + piece.size < 1 << 32
   claim result.memory() == range_cost + piece.size
+  claim every at: Int { result.byte(at) == written(start, piece, at, none) }
 
   var patches = Patches.new()
   patches.append(start, piece)
@@ -40,6 +69,9 @@ pub fn Patches.of_two(start: Offset, piece: [u8], next_start: Offset, next: [u8]
   require not piece.is_empty(), not next.is_empty()
   require start + piece.size < next_start, next_start + next.size < 1 << 32
   claim result.memory() == 2 * range_cost + piece.size + next.size
+  claim every at: Int {
+    result.byte(at) == written(next_start, next, at, written(start, piece, at, none))
+  }
 
   var patches = Patches.new()
   patches.append(start, piece)
@@ -51,11 +83,14 @@ pub fn Patches.of_two(start: Offset, piece: [u8], next_start: Offset, next: [u8]
 fn Patches.append(edit self, start: Offset, piece: [u8]) {
   require not piece.is_empty(), start + piece.size < 1 << 32
   require @ranges.last() is not some(last) or last.end < start
+  claim every at: Int { @byte(at) == written(start, piece, at, (old self).byte(at)) }
 
+  spec before = self
   reserve(edit @ranges, 1, 4)
   reserve(edit @bytes, piece.size, 32)
   @ranges.push(Range { start: u32(start), end: u32(start + piece.size) })
   @bytes.extend(piece)
+  proof splice_writes(before, self, before.ranges.size, before.ranges.size, start, piece)
 }
 
 pub fn Patches.is_empty(self) -> Bool { @ranges.is_empty() }
@@ -65,6 +100,10 @@ pub fn Patches.visit_starts(self, visitor: fn(Offset)) {
 }
 
 pub fn Patches.starts_before(self, offset: Offset) -> Bool {
+  claim result == any at in 0..offset { @byte(at) is not none }
+
+  proof holds_its_ranges(self)
+  prove if @ranges.first() is some(range) { @byte(range.start) is not none }
   @ranges.first() is some(range) and range.start < offset
 }
 
@@ -79,15 +118,25 @@ pub fn Patches.memory_with(self, start: Offset, end: Offset) -> Int {
 
 // Whether every byte of start..end is patched.
 pub fn Patches.covers(self, start: Int, end: Int) -> Bool {
+  claim result == every at in start..end { @byte(at) is not none }
+
   if start >= end { return true }
   at = @ranges.partition_point(range => range.end < end)
+  proof covered_by_one_range(self, start, end)
   @ranges.get(at) is some(range) and range.start <= start
 }
 
 // Whether the block's first `size` bytes would all be patched after start..end was written.
 pub fn Patches.would_cover(self, size: Offset, start: Offset, end: Offset) -> Bool {
+  require start <= end
+  claim result == every at in 0..size { start <= at < end or @byte(at) is not none }
+
+  proof too_few_to_cover(self, size, start, end)
   if @bytes.size + end - start < size { return false }
   merged = @plan(start, end).merged
+  proof holds_its_ranges(self)
+  prove merged.start == 0 or @byte(merged.start - 1) is none
+  prove @byte(merged.end) is none
   (merged.start == 0 and merged.end >= size) or @covers(0, size)
 }
 
@@ -97,7 +146,9 @@ pub fn Patches.add(edit self, start: Offset, piece: [u8]) {
   claim @memory() == (old self).memory_with(start, start + piece.size)
   claim @memory() <= (old self).memory() + range_cost + piece.size
   claim not @is_empty()
+  claim every at: Int { @byte(at) == written(start, piece, at, (old self).byte(at)) }
 
+  spec before = self
   end = start + piece.size
   Merge { first, last, merged } = @plan(start, end)
   at = total_size(@ranges[..first])
@@ -114,6 +165,7 @@ pub fn Patches.add(edit self, start: Offset, piece: [u8]) {
   @bytes[to..to + piece.size].copy_from(piece)
 
   replace_with_one(edit @ranges, first, last, merged)
+  proof splice_writes(before, self, first, last, start, piece)
 }
 
 // Records a write only if it carries on from the last patch.
@@ -125,11 +177,18 @@ pub fn Patches.try_extend(edit self, start: Offset, piece: [u8]) -> Bool {
     identical(self, old self)
   }
 
+  claim result == ((old @ranges).last()?.end == start)
+  claim if result {
+    every at: Int { @byte(at) == written(start, piece, at, (old self).byte(at)) }
+  }
+
+  spec before = self
   edit last = @ranges.last() else return false
   if last.end != start { return false }
   last.end = u32(start + piece.size)
   reserve(edit @bytes, piece.size, 32)
   @bytes.extend(piece)
+  proof splice_writes(before, self, @ranges.size - 1, @ranges.size, start, piece)
   true
 }
 
@@ -160,20 +219,39 @@ fn replace_with_one(edit ranges: List<Range>, first: Int, last: Int, merged: Ran
 // Drops whatever is patched at `size` or after it.
 pub fn Patches.truncate(edit self, size: Offset) {
   claim @memory() <= (old self).memory()
+  claim every at: Int {
+    @byte(at) == if at < size { (old self).byte(at) } else { none }
+  }
 
+  spec before = self
   @ranges.truncate(@ranges.partition_point(range => range.start < size))
   if edit @ranges.last() is some(range) { range.end = min(range.end, u32(size)) }
   @bytes.truncate(total_size(@ranges))
   @ranges.shrink_to_fit()
   @bytes.shrink_to_fit()
+  proof prefix_is_cut(before, self, size)
 }
 
 // Lays the patches over `window`, which holds the block's bytes from `start` on.
 pub fn Patches.paint(self, start: Offset, edit window: [u8]) {
+  claim every i in 0..window.size { window[i] == (@byte(start + i) else (old window)[i]) }
+
   end = start + window.size
   first = @ranges.partition_point(range => range.end <= start)
   var at = total_size(@ranges[..first])
-  for range in @ranges[first..] {
+  proof holds_its_ranges(self)
+  proof places_add_up(@ranges)
+  for done, range in @ranges[first..] {
+    invariant at == place(@ranges, first + done)
+    invariant every i in 0..window.size {
+      window[i]
+        == if done > 0 and start + i < @ranges[first + done - 1].end {
+          @byte(start + i) else (old window)[i]
+        } else {
+          (old window)[i]
+        }
+    }
+
     if range.start >= end { break }
     low = max(Int(range.start), start)
     high = min(Int(range.end), end)
@@ -183,10 +261,31 @@ pub fn Patches.paint(self, start: Offset, edit window: [u8]) {
   }
 }
 
+// Whether the ranges at first..last all meet start..end, and `merged` is their union with it.
+spec fn is_merge(
+  ranges: [Range],
+  first: Int,
+  last: Int,
+  merged: Range,
+  start: Int,
+  end: Int,
+) -> Bool {
+  0 <= first <= last <= ranges.size
+    and if first == last {
+      merged.start == start and merged.end == end
+    } else {
+      start <= ranges[first].end
+        and ranges[last - 1].start <= end
+        and merged.start == min(start, Int(ranges[first].start))
+        and merged.end == max(end, Int(ranges[last - 1].end))
+    }
+}
+
 fn Patches.plan(self, start: Offset, end: Offset) -> Merge {
   require start <= end
   claim 0 <= result.first <= result.last <= @ranges.size
   claim result.merged.start <= start and end <= result.merged.end
+  claim is_merge(@ranges, result.first, result.last, result.merged, start, end)
   claim every i in 0..result.first { @ranges[i].end < result.merged.start }
   claim every i in result.last..@ranges.size { result.merged.end < @ranges[i].start }
   claim @ranges[result.first..result.last].sum(range => range.size()) <= result.merged.size()

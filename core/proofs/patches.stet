@@ -1,0 +1,169 @@
+// The lemmas that say which bytes a block's patches hold.
+
+part of patches
+
+proof fn places_add_up(ranges: [Range]) {
+  require every range in ranges { range.start < range.end }
+  claim place(ranges, 0) == 0
+  claim place(ranges, ranges.size) == ranges.sum(range => range.size())
+  claim every i in 0..ranges.size { place(ranges, i + 1) == place(ranges, i) + ranges[i].size() }
+  claim every j in 0..=ranges.size {
+    every i in 0..=j { place(ranges, i) <= place(ranges, j) }
+  }
+}
+
+// A byte is patched just if it's in a range, and then it's at that range's place.
+proof fn holds_its_ranges(patches: Patches) {
+  spec ranges = patches.ranges
+
+  claim every i in 0..ranges.size {
+    every at in Int(ranges[i].start)..Int(ranges[i].end) {
+      0 <= place(ranges, i) + at - ranges[i].start < patches.bytes.size
+        and patches.byte(at) == patches.bytes[place(ranges, i) + at - ranges[i].start]
+    }
+  }
+
+  claim every at: Int {
+    patches.byte(at) is none or any i in 0..ranges.size { ranges[i].start <= at < ranges[i].end }
+  }
+
+  places_add_up(ranges)
+}
+
+// Ranges never touch, so a run of patched bytes lies in just one.
+proof fn covered_by_one_range(patches: Patches, start: Int, end: Int) {
+  require start < end
+  claim (every at in start..end { patches.byte(at) is not none })
+    == any range in patches.ranges { range.start <= start and end <= range.end }
+
+  holds_its_ranges(patches)
+  if patches.ranges.first_where(range => range.start <= start < range.end) is some(range) {
+    prove patches.byte(range.end) is none
+  } else {
+    prove patches.byte(start) is none
+  }
+}
+
+proof fn too_few_to_cover(patches: Patches, size: Offset, start: Offset, end: Offset) {
+  require start <= end
+  claim if every at in 0..size { start <= at < end or patches.byte(at) is not none } {
+    patches.bytes.size + end - start >= size
+  }
+
+  if every at in 0..size { start <= at < end or patches.byte(at) is not none } {
+    places_add_up(patches.ranges)
+    holds_its_ranges(patches)
+    if start > 0 and size > 0 { covered_by_one_range(patches, 0, min(start, size)) }
+    if end < size { covered_by_one_range(patches, end, size) }
+  }
+}
+
+// Replacing the ranges that a piece meets by their union, and splicing it into the bytes, writes
+// it.
+proof fn splice_writes(
+  before: Patches,
+  after: Patches,
+  first: Int,
+  last: Int,
+  start: Offset,
+  piece: [u8],
+) {
+  spec end = start + piece.size
+  spec merged = after.ranges[first]
+  spec to = place(before.ranges, first) + start - merged.start
+  spec rest = place(before.ranges, last) - (merged.end - end)
+
+  require 0 <= first < after.ranges.size
+  require is_merge(before.ranges, first, last, merged, start, end)
+  require after.ranges == before.ranges[..first] + [merged] + before.ranges[last..]
+  require 0 <= to <= before.bytes.size, 0 <= rest <= before.bytes.size
+  require after.bytes == before.bytes[..to] + piece + before.bytes[rest..]
+
+  claim every at: Int { after.byte(at) == written(start, piece, at, before.byte(at)) } by {
+    splice_writes_at(before, after, first, last, start, piece, at)
+  }
+}
+
+proof fn splice_writes_at(
+  before: Patches,
+  after: Patches,
+  first: Int,
+  last: Int,
+  start: Offset,
+  piece: [u8],
+  at: Int,
+) {
+  spec end = start + piece.size
+  spec merged = after.ranges[first]
+  spec to = place(before.ranges, first) + start - merged.start
+  spec rest = place(before.ranges, last) - (merged.end - end)
+
+  require 0 <= first < after.ranges.size
+  require is_merge(before.ranges, first, last, merged, start, end)
+  require after.ranges == before.ranges[..first] + [merged] + before.ranges[last..]
+  require 0 <= to <= before.bytes.size, 0 <= rest <= before.bytes.size
+  require after.bytes == before.bytes[..to] + piece + before.bytes[rest..]
+
+  claim after.byte(at) == written(start, piece, at, before.byte(at))
+
+  places_add_up(before.ranges)
+  places_add_up(after.ranges)
+  prove every i in 0..first + 1 { place(after.ranges, i) == place(before.ranges, i) }
+  prove every i in last..before.ranges.size + 1 {
+    place(after.ranges, i - last + first + 1) == place(before.ranges, i) + to + piece.size - rest
+  }
+
+  if after.ranges.find_where(range => range.start <= at < range.end) is some(i) {
+    byte_is_at(after, i, at)
+    if i < first { byte_is_at(before, i, at) }
+    if i > first { byte_is_at(before, i - first - 1 + last, at) }
+    if i == first and at < start { byte_is_at(before, first, at) }
+    if i == first and at >= end { byte_is_at(before, last - 1, at) }
+  } else {
+    prove after.byte(at) is none
+    if before.ranges.find_where(range => range.start <= at < range.end) is some(i) {
+      prove i >= first or after.ranges[i] == before.ranges[i]
+      prove i < last or after.ranges[i - last + first + 1] == before.ranges[i]
+    }
+
+    prove before.byte(at) is none
+  }
+}
+
+proof fn byte_is_at(patches: Patches, i: Int, at: Int) {
+  spec from = place(patches.ranges, i) + at - patches.ranges[i].start
+
+  require 0 <= i < patches.ranges.size, patches.ranges[i].start <= at < patches.ranges[i].end
+
+  claim 0 <= from < place(patches.ranges, i + 1) <= patches.bytes.size
+  claim patches.byte(at) == patches.bytes[from]
+
+  places_add_up(patches.ranges)
+}
+
+proof fn prefix_is_cut(before: Patches, after: Patches, size: Offset) {
+  require after.ranges.size <= before.ranges.size, after.bytes.is_prefix_of(before.bytes)
+  require every i in 0..after.ranges.size {
+    after.ranges[i].start == before.ranges[i].start
+      and after.ranges[i].end == min(Int(before.ranges[i].end), size)
+  }
+
+  require every i in after.ranges.size..before.ranges.size { before.ranges[i].start >= size }
+  claim every at: Int {
+    after.byte(at) == if at < size { before.byte(at) } else { none }
+  }
+
+  places_add_up(before.ranges)
+  places_add_up(after.ranges)
+  prove every i in 0..after.ranges.size { place(after.ranges, i) == place(before.ranges, i) }
+  prove every at: Int {
+    after.byte(at) == if at < size { before.byte(at) } else { none }
+  } by {
+    if after.ranges.find_where(range => range.start <= at < range.end) is some(i) {
+      byte_is_at(after, i, at)
+      byte_is_at(before, i, at)
+    } else {
+      prove after.byte(at) is none
+    }
+  }
+}
