@@ -1,13 +1,23 @@
 // A block's patches, in whichever form suits them.
 
 import ./pair { Pair, is_short }
-import ./patches { Offset, Patches, range_cost }
+import ./patches { Offset, Patches, range_cost, too_few_bytes, written }
 
 // There's always at least one patch.
 pub type Held = pair(Pair) | many(Box<Patches>)
 
+// What has been written at `at`, if anything.
+pub spec fn Held.byte(self, at: Int) -> u8? {
+  match self {
+    :pair(pair) => pair.byte(at)
+    :many(patches) => patches.byte(at)
+  }
+}
+
 pub fn Held.new(start: Offset, piece: [u8]) -> Held {
   require not piece.is_empty(), start + piece.size < 1 << 32
+  claim result.memory() == range_cost + piece.size
+  claim every at: Int { result.byte(at) == written(start, piece, at, none) }
 
   if is_short(start, piece.size) { return :pair(Pair(start, piece)) }
   :many(Box.of(Patches.of(start, piece)))
@@ -29,11 +39,15 @@ pub inline fn Held.visit_starts(self, visitor: fn(Offset)) {
 }
 
 pub fn Held.starts_before(self, offset: Offset) -> Bool {
+  claim result == any at in 0..offset { @byte(at) is not none }
+
   @ask(patches => patches.starts_before(offset))
 }
 
 // Whether every byte of start..end is patched.
 pub inline fn Held.covers(self, start: Int, end: Int) -> Bool {
+  claim result == every at in start..end { @byte(at) is not none }
+
   match self {
     :pair(pair) => pair.covers(start, end)
     :many(patches) => patches.covers(start, end)
@@ -42,12 +56,19 @@ pub inline fn Held.covers(self, start: Int, end: Int) -> Bool {
 
 // Whether the block's first `size` bytes would all be patched after start..end was written.
 pub fn Held.would_cover(self, size: Offset, start: Offset, end: Offset) -> Bool {
+  require start <= end
+  claim result == every at in 0..size { start <= at < end or @byte(at) is not none }
+
+  proof too_few_to_cover(self, size, start, end)
+
   if @memory() + end - start < size { return false }
   @ask(patches => patches.would_cover(size, start, end))
 }
 
 pub inline fn Held.add(edit self, start: Offset, piece: [u8]) {
   require not piece.is_empty(), start + piece.size < 1 << 32
+  claim 0 < @memory() <= (old self).memory() + range_cost + piece.size
+  claim every at: Int { @byte(at) == written(start, piece, at, (old self).byte(at)) }
 
   if edit self is :pair(pair) and pair.has_room(start, piece.size) { return pair.add(start, piece) }
   @add_to_many(start, piece)
@@ -58,6 +79,12 @@ pub fn Held.try_add(edit self, start: Offset, piece: [u8], room: Size) -> Bool {
   require not piece.is_empty(), start + piece.size < 1 << 32
   claim @memory() <= (old self).memory() + room
   claim result or @memory() == (old self).memory()
+  claim if range_cost + piece.size <= room { result }
+  claim if result { @memory() > 0 }
+  claim every at: Int {
+    @byte(at)
+      == if result { written(start, piece, at, (old self).byte(at)) } else { (old self).byte(at) }
+  }
 
   if range_cost + piece.size <= room {
     @add(start, piece)
@@ -75,7 +102,8 @@ pub fn Held.try_add(edit self, start: Offset, piece: [u8], room: Size) -> Bool {
 
 fn Held.add_to_many(edit self, start: Offset, piece: [u8]) {
   require not piece.is_empty(), start + piece.size < 1 << 32
-  claim @memory() <= (old self).memory() + range_cost + piece.size
+  claim 0 < @memory() <= (old self).memory() + range_cost + piece.size
+  claim every at: Int { @byte(at) == written(start, piece, at, (old self).byte(at)) }
 
   @change((edit patches) => {
     if not patches.try_extend(start, piece) { patches.add(start, piece) }
@@ -83,10 +111,20 @@ fn Held.add_to_many(edit self, start: Offset, piece: [u8]) {
 }
 
 // Drops whatever is patched at `size` or after it, which mustn't be everything.
-pub fn Held.truncate(edit self, size: Offset) { @change((edit patches) => patches.truncate(size)) }
+pub fn Held.truncate(edit self, size: Offset) {
+  claim @memory() <= (old self).memory()
+  claim if (old self).starts_before(size) { @memory() > 0 }
+  claim every at: Int {
+    @byte(at) == if at < size { (old self).byte(at) } else { none }
+  }
+
+  @change((edit patches) => patches.truncate(size))
+}
 
 // Lays the patches over `window`, which holds the block's bytes from `start` on.
 pub fn Held.paint(self, start: Offset, edit window: [u8]) {
+  claim every i in 0..window.size { window[i] == (@byte(start + i) else (old window)[i]) }
+
   match self {
     :pair(pair) => pair.paint(start, edit window)
     :many(patches) => patches.paint(start, edit window)
@@ -94,6 +132,8 @@ pub fn Held.paint(self, start: Offset, edit window: [u8]) {
 }
 
 pub inline fn Held.paint_block(self, edit block: [u8]) {
+  claim every at in 0..block.size { block[at] == (@byte(at) else (old block)[at]) }
+
   match self {
     :pair(pair) => pair.paint_block(edit block)
     :many(patches) => patches.paint(0, edit block)
@@ -110,4 +150,15 @@ fn Held.ask<R: Plain>(self, question: fn(Patches) -> R) -> R {
 fn Held.change<R: Plain>(edit self, action: fn(edit Patches) -> R) -> R {
   if self is :pair(pair) { self = :many(Box.of(pair.to_patches())) }
   if edit self is :many(patches) { action(edit patches.value) } else { panic("it was just made") }
+}
+
+// It takes at least as much memory to hold some bytes as there are of them.
+pub proof fn too_few_to_cover(held: Held, size: Offset, start: Offset, end: Offset) {
+  require start <= end
+  claim if every at in 0..size { start <= at < end or held.byte(at) is not none } {
+    held.memory() - range_cost + end - start >= size or (held.memory() == 0 and end - start >= size)
+  }
+
+  if held is :many(patches) { too_few_bytes(patches.value, size, start, end) }
+  if held is :pair(pair) { too_few_bytes(pair.to_patches(), size, start, end) }
 }

@@ -1,7 +1,7 @@
 // One or two short patches, which is all that most blocks have. They need no allocation or search,
 // and copying them takes almost no branch on their sizes, which would be hard to predict.
 
-import ./patches { Offset, Patches, range_cost }
+import ./patches { Offset, Patches, range_cost, written }
 
 pub const max_size = 16
 pub const max_start = 0xffff
@@ -14,11 +14,19 @@ pub type Pair { bytes: [[u8; max_size]; 2], starts: [u16; 2], sizes: [u8; 2] }
   claim 1 <= @sizes[0] <= max_size and @sizes[1] <= max_size
   claim @sizes[1] == 0 or @starts[0] + @sizes[0] < @starts[1] or @starts[1] + @sizes[1] < @starts[0]
 
+// What has been written at `at`, if anything.
+pub spec fn Pair.byte(self, at: Int) -> u8? {
+  if @starts[0] <= at < @starts[0] + @sizes[0] { return @bytes[0][at - @starts[0]] }
+  if @starts[1] <= at < @starts[1] + @sizes[1] { @bytes[1][at - @starts[1]] } else { none }
+}
+
 // Whether a patch is one that a Pair can hold.
 pub fn is_short(start: Offset, size: Size) -> Bool { 1 <= size <= max_size and start <= max_start }
 
 pub inline fn Pair.new(start: ShortStart, piece: [u8]) -> Pair {
   require 1 <= piece.size <= max_size
+  claim result.memory() == range_cost + piece.size
+  claim every at: Int { result.byte(at) == written(start, piece, at, none) }
 
   bytes = padded(piece)
   Pair { bytes: [bytes, bytes], starts: [u16(start); 2], sizes: [u8(piece.size), 0] }
@@ -39,6 +47,12 @@ fn Pair.end(self, which: Int) -> Int { Int(@starts[which]) + Int(@sizes[which]) 
 
 // Whether every byte of start..end is patched.
 pub inline fn Pair.covers(self, start: Int, end: Int) -> Bool {
+  claim result == every at in start..end { @byte(at) is not none }
+
+  prove @byte(@end(0)) is none and (@sizes[1] == 0 or @byte(@end(1)) is none)
+  prove (@byte(start) is not none)
+    == (@starts[0] <= start < @end(0) or @starts[1] <= start < @end(1))
+
   if end - start > max_size { return false }
   start >= end
     or (@starts[0] <= start and end <= @end(0))
@@ -52,6 +66,8 @@ pub inline fn Pair.has_room(self, start: Offset, size: Size) -> Bool {
 
 pub inline fn Pair.add(edit self, start: ShortStart, piece: [u8]) {
   require @has_room(start, piece.size)
+  claim @memory() == (old self).memory() + range_cost + piece.size
+  claim every at: Int { @byte(at) == written(start, piece, at, (old self).byte(at)) }
 
   @starts[1] = u16(start)
   @sizes[1] = u8(piece.size)
@@ -60,8 +76,24 @@ pub inline fn Pair.add(edit self, start: ShortStart, piece: [u8]) {
 
 // Lays the patches over `window`, which holds the block's bytes from `start` on.
 pub fn Pair.paint(self, start: Offset, edit window: [u8]) {
+  claim every i in 0..window.size { window[i] == (@byte(start + i) else (old window)[i]) }
+
   for which, from in @starts {
+    invariant every i in 0..window.size {
+      window[i]
+        == if which == 2 or (which == 1 and @starts[0] <= start + i < @end(0)) {
+          @byte(start + i) else (old window)[i]
+        } else {
+          (old window)[i]
+        }
+    }
+
+    spec before = window
     for at in max(Int(from), start)..min(@end(which), start + window.size) {
+      invariant every i in 0..window.size {
+        window[i] == if from <= start + i < at { @byte(start + i) else 0 } else { before[i] }
+      }
+
       window[at - start] = @bytes[which][at - from]
     }
   }
@@ -69,12 +101,15 @@ pub fn Pair.paint(self, start: Offset, edit window: [u8]) {
 
 // The same, for a whole block.
 pub inline fn Pair.paint_block(self, edit block: [u8]) {
+  claim every at in 0..block.size { block[at] == (@byte(at) else (old block)[at]) }
+
   paint_short(@bytes[0], @sizes[0], edit block[@starts[0]..])
   paint_short(@bytes[1], @sizes[1], edit block[@starts[1]..])
 }
 
 pub fn Pair.to_patches(self) -> Patches {
   claim result.memory() == @memory()
+  claim every at: Int { result.byte(at) == @byte(at) }
 
   if @sizes[1] == 0 { return Patches.of(@starts[0], @piece(0)) }
 
@@ -85,6 +120,7 @@ pub fn Pair.to_patches(self) -> Patches {
 // Returns `piece`, followed by bytes that mean nothing.
 inline fn padded(piece: [u8]) -> [u8; max_size] {
   require 1 <= piece.size <= max_size
+  claim every i in 0..piece.size { result[i] == piece[i] }
 
   var words = [u32(0); 4]
   if piece.size < 4 {
@@ -103,6 +139,12 @@ inline fn padded(piece: [u8]) -> [u8; max_size] {
 }
 
 inline fn paint_short(bytes: [u8; max_size], size: u8, edit to: [u8]) {
+  proved require size <= max_size
+  claim size <= to.size
+  claim every i in 0..to.size {
+    to[i] == if i < size { bytes[i] } else { (old to)[i] }
+  }
+
   if to.size < max_size { return to[..size].copy_from(bytes[..size]) }
 
   var row = [u8(0); max_size]

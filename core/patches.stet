@@ -109,6 +109,8 @@ pub fn Patches.starts_before(self, offset: Offset) -> Bool {
 
 pub fn Patches.memory(self) -> Int { @bytes.size + range_cost * @ranges.size }
 
+pub spec fn Patches.byte_count(self) -> Int { @bytes.size }
+
 // What `memory` would return after start..end was written.
 pub fn Patches.memory_with(self, start: Offset, end: Offset) -> Int {
   Merge { first, last, merged } = @plan(start, end)
@@ -131,7 +133,7 @@ pub fn Patches.would_cover(self, size: Offset, start: Offset, end: Offset) -> Bo
   require start <= end
   claim result == every at in 0..size { start <= at < end or @byte(at) is not none }
 
-  proof too_few_to_cover(self, size, start, end)
+  proof too_few_bytes(self, size, start, end)
   if @bytes.size + end - start < size { return false }
   merged = @plan(start, end).merged
   proof holds_its_ranges(self)

@@ -44,10 +44,11 @@ proof fn covered_by_one_range(patches: Patches, start: Int, end: Int) {
   }
 }
 
-proof fn too_few_to_cover(patches: Patches, size: Offset, start: Offset, end: Offset) {
+// Covering some bytes takes at least that many.
+pub proof fn too_few_bytes(patches: Patches, size: Offset, start: Offset, end: Offset) {
   require start <= end
   claim if every at in 0..size { start <= at < end or patches.byte(at) is not none } {
-    patches.bytes.size + end - start >= size
+    patches.byte_count() + end - start >= size
   }
 
   if every at in 0..size { start <= at < end or patches.byte(at) is not none } {
