@@ -200,9 +200,10 @@ fn Backlog.first_fetching(self) -> Entry? {
   if @orders.fetching is some(order) { return order.first() }
 
   var first: Entry? = none
-  @fetches.visit((_, slot) => {
+  for position in 0..@fetches.position_count() {
+    (_, slot) = @fetches.at(position) else continue
     first = earlier(first, Entry { slot, weight: @blocks[slot].patches.memory() })
-  })
+  }
 
   first
 }
@@ -265,6 +266,24 @@ inline fn Orders.update(edit self, slot: Slot, patched: PatchedBlock, before: Si
 }
 
 // These two keep a deep queue's code out of the hot paths.
-fn add_apart(edit order: Order, slot: Slot, weight: Size) { order.add(slot, weight) }
+fn add_apart(edit order: Order, slot: Slot, weight: Size) {
+  proved require weight > 0 and order.lacks(slot)
+  claim every s: Size {
+    every w: Size {
+      order.has(s, w) == ((s == slot and w == weight) or (old order).has(s, w))
+    }
+  }
 
-fn remove_apart(edit order: Order, slot: Slot, weight: Size) { order.remove(slot, weight) }
+  order.add(slot, weight)
+}
+
+fn remove_apart(edit order: Order, slot: Slot, weight: Size) {
+  proved require order.has(slot, weight)
+  claim every s: Size {
+    every w: Size {
+      order.has(s, w) == (not (s == slot and w == weight) and (old order).has(s, w))
+    }
+  }
+
+  order.remove(slot, weight)
+}
