@@ -3,10 +3,10 @@
 
 import ../device { Ticket }
 import ./block_index { BlockIndex }
-import ./held { Held }
+import ./held { Held, too_few_to_cover }
 import ./order { Entry, Order, earlier }
 import ./pair { Pair, is_short }
-import ./patches { Offset, range_cost }
+import ./patches { Offset, range_cost, written }
 import ./tickets { Tickets }
 
 // What each patched block adds to patch memory: its entries in the tables below, with their room to
@@ -40,7 +40,97 @@ pub type Backlog {
 }
   claim @memory <= @cap
   claim @memory == @blocks.sum(patched => patched.memory())
+  claim every patched in @blocks { patched.patches.memory() > 0 }
+  claim is_indexed(@blocks, @index)
+  claim has_fetches(@blocks, @fetches)
+  claim is_ordered(@blocks, @orders.unfetched, false)
+  claim @orders.fetching is not some(order) or is_ordered(@blocks, order.value, true)
   claim every method { @cap == old @cap }
+
+// The index has each block at its slot, and has nothing else. So no block has two slots.
+spec fn is_indexed(blocks: [PatchedBlock], index: BlockIndex) -> Bool {
+  (every slot, patched in blocks { index.slot(patched.block) == slot }) and every block: Size {
+    index.slot(block) is not some(slot) or (slot < blocks.size and blocks[slot].block == block)
+  }
+}
+
+// Each open fetch's ticket leads to its block, and there are no other tickets.
+spec fn has_fetches(blocks: [PatchedBlock], fetches: Tickets<Slot>) -> Bool {
+  (every slot, patched in blocks {
+    not patched.is_fetching or fetches.get(patched.ticket) == slot
+  })
+    and every ticket: Ticket {
+      fetches.get(ticket) is not some(slot)
+        or (slot < blocks.size and blocks[slot].fetch() == ticket)
+    }
+}
+
+// The order has just the blocks with a fetch, or just those without, each by its patches' memory.
+spec fn is_ordered(blocks: [PatchedBlock], order: Order, is_fetching: Bool) -> Bool {
+  every slot: Size {
+    every weight: Size {
+      order.has(slot, weight)
+        == (slot < blocks.size
+          and blocks[slot].is_fetching == is_fetching
+          and weight == blocks[slot].patches.memory())
+    }
+  }
+}
+
+// A block's entry, if it has patches.
+pub spec fn Backlog.entry(self, block: Size) -> PatchedBlock? {
+  claim result is not some(patched) or patched.block == block
+
+  @blocks[try @index.slot(block)]
+}
+
+// What has been written at `at` in a block, if anything.
+pub spec fn Backlog.byte(self, block: Size, at: Int) -> u8? { (try @entry(block)).patches.byte(at) }
+
+// Whether no block but this one has changed.
+pub spec fn Backlog.differs_only_in(self, before: Backlog, block: Size) -> Bool {
+  every other: Size {
+    other == block or identical(@entry(other), before.entry(other))
+  }
+}
+
+// Whether this is `before` with one more patch. `kept` only counts if it's the block's first.
+pub spec fn Backlog.is_patched(
+  self,
+  before: Backlog,
+  block: Size,
+  kept: Int,
+  start: Int,
+  piece: [u8],
+) -> Bool {
+  @differs_only_in(before, block)
+    and @entry(block) is some(patched)
+    and patched.kept == (if before.entry(block) is some(was) { Int(was.kept) } else { kept })
+    and patched.fetch() == (if before.entry(block) is some(was) { was.fetch() } else { none })
+    and every at: Int {
+      patched.patches.byte(at) == written(start, piece, at, before.byte(block, at))
+    }
+}
+
+pub spec fn Backlog.is_fullest(self, slot: Slot) -> Bool {
+  slot < @blocks.size and every other in @blocks { other.memory() <= @blocks[slot].memory() }
+}
+
+pub spec fn Backlog.is_fullest_unfetched(self, slot: Slot) -> Bool {
+  slot < @blocks.size and not @blocks[slot].is_fetching and every other in @blocks {
+    other.is_fetching or other.memory() <= @blocks[slot].memory()
+  }
+}
+
+// A block has only one entry, and that's the one which is found for it.
+pub proof fn has_one_entry(backlog: Backlog, slot: Slot) {
+  require slot < backlog.blocks.size
+  claim if backlog.find(backlog.blocks[slot].block) returns found { found == slot }
+  claim identical(backlog.entry(backlog.blocks[slot].block), backlog.blocks[slot])
+  claim every other, patched in backlog.blocks {
+    other == slot or patched.block != backlog.blocks[slot].block
+  }
+}
 
 // The slots, by their patches' memory. Those with an open fetch only matter when a write has to
 // wait, so unless the queue is deep, it's cheaper to search them then than to keep them in order.
@@ -50,22 +140,39 @@ const max_searched_depth = 64
 
 fn PatchedBlock.memory(self) -> Int { block_cost + @patches.memory() }
 
+pub spec fn PatchedBlock.fetch(self) -> Ticket? {
+  if @is_fetching { @ticket } else { none }
+}
+
 // Whether any of start..end can only be learned from the block's old contents.
 pub inline fn PatchedBlock.needs_old(self, start: Int, end: Int) -> Bool {
+  claim result == any at in start..min(end, Int(@kept)) { @patches.byte(at) is none }
+
   not @patches.covers(start, min(end, Int(@kept)))
 }
 
 // `queue_depth` is about how many fetches will be open at once. It only affects speed.
 pub fn Backlog.new(cap: Size, queue_depth: Int) -> Backlog {
+  claim result.cap == cap
+  claim every block: Size { result.entry(block) is none }
+
   fetching = if queue_depth > max_searched_depth { some(Box.of(Order.new())) } else { none }
   Backlog { cap, orders: Orders { fetching } }
 }
 
 pub inline fn Backlog.find(self, block: Size) -> Slot? {
+  claim (result is none) == (@entry(block) is none)
+  claim result is not some(slot)
+    or (slot < @blocks.size and identical(@entry(block), @blocks[slot]))
+
   @index.find(block, slot => @blocks[slot].block)
 }
 
-pub fn Backlog.get(self, block: Size) -> read PatchedBlock? { @blocks[try @find(block)] }
+pub fn Backlog.get(self, block: Size) -> read PatchedBlock? {
+  claim identical(result, @entry(block))
+
+  @blocks[try @find(block)]
+}
 
 // Whether a patch of this size could be held, if nothing else were.
 pub fn Backlog.could_hold(self, size: Size) -> Bool { block_cost + range_cost + size <= @cap }
@@ -73,6 +180,14 @@ pub fn Backlog.could_hold(self, size: Size) -> Bool { block_cost + range_cost + 
 // Adds a patch, unless that would exceed the cap. `kept` is only used if it's the block's first.
 pub fn Backlog.try_add(edit self, block: Size, kept: Offset, start: Offset, piece: [u8]) -> Bool {
   require not piece.is_empty(), start + piece.size < 1 << 32
+  claim if result {
+    @is_patched(old self, block, kept, start, piece)
+  } else {
+    @is_patched(old self, block, kept, start, []) or identical(self, old self)
+  }
+
+  claim if (old self).entry(block) is none { result or identical(self, old self) }
+  claim result or old @memory + block_cost + range_cost + piece.size > @cap
 
   room = @cap - @memory
   slot = @find(block) else {
@@ -99,6 +214,15 @@ pub inline fn Backlog.try_add_quickly(
   kept: Offset,
 ) -> Bool {
   require not piece.is_empty(), start + piece.size <= block_size
+  claim if result {
+    @is_patched(old self, block, kept, start, piece)
+  } else {
+    identical(self, old self)
+  }
+
+  claim if result {
+    any at in 0..block_size { @byte(block, at) is none }
+  }
 
   room = @cap - @memory
   cost = range_cost + piece.size
@@ -108,12 +232,14 @@ pub inline fn Backlog.try_add_quickly(
     }
 
     @insert(PatchedBlock { block, patches: :pair(Pair(start, piece)), kept: u32(kept) })
+    prove @byte(block, if start > 0 { 0 } else { piece.size }) is none
     return true
   }
 
   edit patched = @blocks[slot]
   before = patched.patches.memory()
   if cost > room or before - range_cost + piece.size >= block_size { return false }
+  proof too_few_to_cover(patched.patches, block_size, start, start + piece.size)
   patched.patches.add(start, piece)
   @memory += patched.patches.memory() - before
   @orders.update(slot, patched, before)
@@ -122,6 +248,8 @@ pub inline fn Backlog.try_add_quickly(
 
 inline fn Backlog.insert(edit self, take patched: PatchedBlock) {
   require patched.memory() <= @cap - @memory, not patched.is_fetching
+  proved require @entry(patched.block) is none and patched.patches.memory() > 0
+  claim identical(@entry(patched.block), patched) and @differs_only_in(old self, patched.block)
 
   slot = @blocks.size
   block = patched.block
@@ -134,6 +262,10 @@ inline fn Backlog.insert(edit self, take patched: PatchedBlock) {
 
 // Forgets a block's patches, and its fetch, which the caller has to close.
 pub inline fn Backlog.remove(edit self, slot: Slot) {
+  require slot < @blocks.size
+  claim @entry(old @blocks[slot].block) is none
+    and @differs_only_in(old self, old @blocks[slot].block)
+
   removed = @blocks[slot]
   weight = removed.patches.memory()
   @memory -= block_cost + weight
@@ -160,6 +292,20 @@ pub inline fn Backlog.remove(edit self, slot: Slot) {
 // Drops a block's patches and old bytes from `size` on, and forgets the block if no patch is left.
 // Then it returns the block's fetch, if it had one, for the caller to cancel.
 pub fn Backlog.truncate(edit self, block: Size, size: Offset) -> Ticket? {
+  claim @differs_only_in(old self, block)
+  claim every at: Int {
+    @byte(block, at) == if at < size { (old self).byte(block, at) } else { none }
+  }
+
+  claim if @entry(block) is some(patched) {
+    result is none
+      and (old self).entry(block) is some(was)
+      and patched.kept == min(Int(was.kept), size)
+      and patched.fetch() == was.fetch()
+  } else {
+    result == if (old self).entry(block) is some(was) { was.fetch() } else { none }
+  }
+
   slot = try @find(block)
   if not @blocks[slot].patches.starts_before(size) {
     ticket = @take_fetch(slot)
@@ -179,6 +325,10 @@ pub fn Backlog.truncate(edit self, block: Size, size: Offset) -> Ticket? {
 // The patched blocks among first..end. It looks through that range or the backlog, whichever is
 // smaller.
 pub fn Backlog.blocks_in(self, first: Size, end: Size) -> List<Size> {
+  claim every block: Size {
+    result.has(block) == (first <= block < end and @entry(block) is not none)
+  }
+
   if end - first > @blocks.size {
     return @blocks.map(patched => patched.block).filter(block => first <= block < end)
   }
@@ -193,14 +343,28 @@ pub fn Backlog.blocks_in(self, first: Size, end: Size) -> List<Size> {
 
 // The block that holds the most memory, or none if there are no patches.
 pub fn Backlog.fullest(self) -> Slot? {
+  claim if result is some(slot) { @is_fullest(slot) } else { @blocks.is_empty() }
+
   earlier(@orders.unfetched.first(), @first_fetching())?.slot
 }
 
 fn Backlog.first_fetching(self) -> Entry? {
+  claim result is not some(entry)
+    or (entry.slot < @blocks.size and entry.weight == @blocks[entry.slot].patches.memory())
+  claim every patched in @blocks {
+    not patched.is_fetching or (result is some(entry) and patched.patches.memory() <= entry.weight)
+  }
+
   if @orders.fetching is some(order) { return order.first() }
 
   var first: Entry? = none
   for position in 0..@fetches.position_count() {
+    invariant every patched in @blocks {
+      not patched.is_fetching
+        or @fetches.position(patched.ticket) >= position
+        or (first is some(entry) and patched.patches.memory() <= entry.weight)
+    }
+
     (_, slot) = @fetches.at(position) else continue
     first = earlier(first, Entry { slot, weight: @blocks[slot].patches.memory() })
   }
@@ -209,15 +373,36 @@ fn Backlog.first_fetching(self) -> Entry? {
 }
 
 // The same, among the blocks that have no open fetch.
-pub inline fn Backlog.fullest_unfetched(self) -> Slot? { @orders.unfetched.first()?.slot }
+pub inline fn Backlog.fullest_unfetched(self) -> Slot? {
+  claim if result is some(slot) {
+    @is_fullest_unfetched(slot)
+  } else {
+    every patched in @blocks { patched.is_fetching }
+  }
+
+  @orders.unfetched.first()?.slot
+}
 
 pub fn Backlog.fetch_count(self) -> Int { @fetches.size }
 
-pub inline fn Backlog.fetched_slot(self, ticket: Ticket) -> Slot? { @fetches.get(ticket) }
+pub inline fn Backlog.fetched_slot(self, ticket: Ticket) -> Slot? {
+  claim every slot, patched in @blocks { (result == slot) == (patched.fetch() == ticket) }
+  claim result is not some(slot) or slot < @blocks.size
+
+  @fetches.get(ticket)
+}
 
 // Notes that the old contents of a block that had no fetch are on their way.
 pub inline fn Backlog.set_fetch(edit self, slot: Slot, ticket: Ticket) {
   require slot < @blocks.size, not @blocks[slot].is_fetching
+  claim identical(@blocks, (old @blocks).with_item_at(slot, PatchedBlock {
+    ..old @blocks[slot],
+    is_fetching: true,
+    ticket,
+  }))
+
+  claim identical(@entry(@blocks[slot].block), @blocks[slot])
+    and @differs_only_in(old self, @blocks[slot].block)
 
   edit patched = @blocks[slot]
   patched.is_fetching = true
@@ -230,6 +415,16 @@ pub inline fn Backlog.set_fetch(edit self, slot: Slot, ticket: Ticket) {
 
 // Hands over a block's open fetch, if it has one, for the caller to finish or cancel.
 pub fn Backlog.take_fetch(edit self, slot: Slot) -> Ticket? {
+  require slot < @blocks.size
+  claim result == (old @blocks[slot]).fetch()
+  claim identical(@blocks, (old @blocks).with_item_at(slot, PatchedBlock {
+    ..old @blocks[slot],
+    is_fetching: false,
+  }))
+
+  claim identical(@entry(@blocks[slot].block), @blocks[slot])
+    and @differs_only_in(old self, @blocks[slot].block)
+
   edit patched = @blocks[slot]
   if not patched.is_fetching { return none }
 
