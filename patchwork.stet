@@ -50,7 +50,9 @@ pub type File<D: Device> {
   // Scratch space for one block.
   buffer: List<u8>,
 }
-  claim every pub method { @backlog.cap == old @backlog.cap }
+  claim every method {
+    @backlog.cap == old @backlog.cap and @block_size == old @block_size
+  }
 
 // The part of a read or a write that lies in one block. It's start..end of that block, and begins
 // at `at` in the caller's bytes.
@@ -86,6 +88,15 @@ pub fn File.patch_memory(self) -> Size {
 // waits for a fetch only if there's no room for a patch. If it fails, each block has either all of
 // its part of the write or none of it.
 pub simd fn File.write(edit self, offset: Size, bytes: [u8]) fails D.Failure | TooLarge {
+  // Of the other blocks, it fetches or settles the fullest first.
+  claim if succeeds {
+    @backlog.took_fullest(
+      old @backlog,
+      offset / @block_size,
+      (offset + bytes.size - 1) / @block_size + 1,
+    )
+  }
+
   if bytes.size > max_file_size - offset { fail TooLarge {} }
   if bytes.is_empty() { return }
 
@@ -101,11 +112,25 @@ pub simd fn File.write(edit self, offset: Size, bytes: [u8]) fails D.Failure | T
 }
 
 fn File.write_blocks(edit self, offset: Size, bytes: [u8]) {
+  proved require not bytes.is_empty()
+  claim if succeeds {
+    @backlog.took_fullest(
+      old @backlog,
+      offset / @block_size,
+      (offset + bytes.size - 1) / @block_size + 1,
+    )
+  }
+
   // Covered blocks go first, so that making room for a patch can't fetch one of them.
   first = offset / @block_size
   last = (offset + bytes.size - 1) / @block_size
   is_first_stored = @store_if_covered(first, offset, bytes)
-  for block in first + 1..last { _ = @store_if_covered(block, offset, bytes) }
+  for block in first + 1..last {
+    invariant @backlog.took_fullest(old @backlog, first, last + 1)
+
+    _ = @store_if_covered(block, offset, bytes)
+  }
+
   if last > first and not @store_if_covered(last, offset, bytes) { @hold(last, offset, bytes) }
   if not is_first_stored { @hold(first, offset, bytes) }
 }
@@ -158,7 +183,15 @@ pub fn File.resize(edit self, size: Size) fails D.Failure {
 // Settles the blocks whose old contents have arrived, and starts fetches for the fullest of the
 // rest, however little patch memory is in use. It never waits for a fetch, so call it when you're
 // idle.
-pub simd fn File.poll(edit self) fails D.Failure { @work_in_background(0) }
+pub simd fn File.poll(edit self) fails D.Failure {
+  // It takes the fullest blocks first, until the queue is full or no block is waiting.
+  claim if succeeds { @backlog.took_fullest(old @backlog, 0, 0) }
+  claim if succeeds {
+    @backlog.fetch_count() >= @queue_depth or every block: Size { @backlog.waiting(block) == 0 }
+  }
+
+  @work_in_background(0)
+}
 
 // Settles every block, so that the device holds exactly the file.
 pub fn File.flush(edit self) fails D.Failure {
@@ -197,6 +230,8 @@ fn File.finish_reading(edit self, block: Size, span: Span, source: Source, edit 
 
 // Stores a write's part of one block, if that and the block's patches leave none of it uncovered.
 fn File.store_if_covered(edit self, block: Size, offset: Size, bytes: [u8]) -> Bool {
+  claim @backlog.differs_only_in(old @backlog, block)
+
   Span { start, end, at } = @span(block, offset, bytes.size)
   if not @would_cover(block, @block_size, start, end) { return false }
   @settle_with(block, start, bytes[at..at + end - start])
@@ -205,14 +240,23 @@ fn File.store_if_covered(edit self, block: Size, offset: Size, bytes: [u8]) -> B
 
 // Keeps a write's part of one block as a patch, after making room for it.
 fn File.hold(edit self, block: Size, offset: Size, bytes: [u8]) {
+  claim if succeeds { @backlog.took_fullest(old @backlog, block, block + 1) }
+
   Span { start, end, at } = @span(block, offset, bytes.size)
   piece = bytes[at..at + end - start]
   if not @backlog.could_hold(piece.size) { return @settle_with(block, start, piece) }
 
   while not @backlog.try_add(block, @stored_size(block), start, piece) {
-    victim = @arrived_slot() else @backlog.fullest() else panic("an empty backlog has room")
+    invariant @backlog.took_fullest(old @backlog, block, block + 1)
+
+    arrived = @arrived_slot()
+    victim = arrived else @backlog.fullest() else panic("an empty backlog has room")
     if @backlog.blocks[victim].block == block { return @settle_with(block, start, piece) }
-    @settle(victim)
+    if arrived is none {
+      @settle(victim)
+    } else {
+      @settle_and_look(victim, _ => {})
+    }
   }
 
   @size = max(@size, block * @block_size + end)
@@ -220,6 +264,11 @@ fn File.hold(edit self, block: Size, offset: Size, bytes: [u8]) {
 
 // Settles what has arrived, and then moves the fullest blocks along while memory is above `target`.
 inline fn File.work_in_background(edit self, target: Size) {
+  claim if succeeds { @backlog.took_fullest(old @backlog, 0, 0) }
+  claim if succeeds {
+    not @should_fetch(target) or every block: Size { @backlog.waiting(block) == 0 }
+  }
+
   if @arrived_slot() is some(slot) { @settle_arrived(slot) }
   if @should_fetch(target) { @start_fetches(target) }
 }
@@ -230,15 +279,30 @@ fn File.should_fetch(self, target: Size) -> Bool {
 
 // Settles the blocks that have arrived, of which `first` is one.
 simd fn File.settle_arrived(edit self, first: Slot) {
+  proved require first < @backlog.blocks.size and @backlog.blocks[first].is_fetching
+  claim if succeeds {
+    every block: Size { @backlog.waiting(block) == (old @backlog).waiting(block) }
+  }
+
   var slot = first
   loop {
+    invariant slot < @backlog.blocks.size and @backlog.blocks[slot].is_fetching
+    invariant every block: Size { @backlog.waiting(block) == (old @backlog).waiting(block) }
+
     @settle_and_look(slot, _ => {})
     slot = @arrived_slot() else break
   }
 }
 
 simd fn File.start_fetches(edit self, target: Size) {
+  claim if succeeds { @backlog.took_fullest(old @backlog, 0, 0) }
+  claim if succeeds {
+    not @should_fetch(target) or every block: Size { @backlog.waiting(block) == 0 }
+  }
+
   while @should_fetch(target) {
+    invariant @backlog.took_fullest(old @backlog, 0, 0)
+
     slot = @backlog.fullest_unfetched() else break
     if @backlog.blocks[slot].needs_old(0, @block_size) { @start_fetch(slot) } else { @settle(slot) }
   }
@@ -252,17 +316,31 @@ inline fn File.start_fetch(edit self, slot: Slot) {
 
 // A patched block whose old contents have arrived, if there is one.
 inline fn File.arrived_slot(edit self) -> Slot? {
+  claim result is not some(slot)
+    or (slot < @backlog.blocks.size and @backlog.blocks[slot].is_fetching)
+  claim identical(@backlog, old @backlog)
+
   if @backlog.fetch_count() == 0 { return none }
   ticket = try @device.arrived_fetch()
   @backlog.fetched_slot(ticket) else panic("the device reported a fetch that the file hasn't open")
 }
 
+// Settles a block that may not have arrived. Only the fullest is ever waited for.
 fn File.settle(edit self, slot: Slot) {
+  proved require slot < @backlog.blocks.size
+  proved require @backlog.is_fullest(slot) or not @backlog.blocks[slot].needs_old(0, @block_size)
+  claim @backlog.differs_only_in(old @backlog, old @backlog.blocks[slot].block)
+  claim if succeeds { @backlog.entry(old @backlog.blocks[slot].block) is none }
+
   @settle_and_look(slot, _ => {})
 }
 
 // Settles a patched block, and shows its new contents to `look`.
 inline fn File.settle_and_look(edit self, slot: Slot, look: fn([u8])) {
+  proved require slot < @backlog.blocks.size
+  claim @backlog.differs_only_in(old @backlog, old @backlog.blocks[slot].block)
+  claim if succeeds { @backlog.entry(old @backlog.blocks[slot].block) is none }
+
   patched = @backlog.blocks[slot]
   block = patched.block
   if patched.kept != @block_size or not patched.needs_old(0, @block_size) {
@@ -286,6 +364,9 @@ inline fn File.settle_and_look(edit self, slot: Slot, look: fn([u8])) {
 // Settles a block with `piece` laid over its patches, and leaves its new contents in the buffer. If
 // the device fails, the patches stay as they were.
 fn File.settle_with(edit self, block: Size, start: Offset, piece: [u8]) {
+  claim @backlog.differs_only_in(old @backlog, block)
+  claim if succeeds { @backlog.entry(block) is none }
+
   end = start + piece.size
   found = @backlog.find(block)
   var kept = @stored_size(block), fetch: Ticket? = none

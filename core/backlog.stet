@@ -122,6 +122,23 @@ pub spec fn Backlog.is_fullest_unfetched(self, slot: Slot) -> Bool {
   }
 }
 
+// A block's patch memory if it's waiting its turn, which is to say that it has no fetch, or else 0.
+pub spec fn Backlog.waiting(self, block: Size) -> Int {
+  if @entry(block) is some(patched) and not patched.is_fetching { patched.memory() } else { 0 }
+}
+
+// Whether each block that has stopped waiting held at least as much as any that still waits, and
+// the others are as they were. It leaves out the blocks in first..end, which are being written.
+pub spec fn Backlog.took_fullest(self, before: Backlog, first: Int, end: Int) -> Bool {
+  every taken: Size {
+    first <= taken < end
+      or @waiting(taken) == before.waiting(taken)
+      or (@waiting(taken) == 0 and every left: Size {
+        first <= left < end or @waiting(left) <= before.waiting(taken)
+      })
+  }
+}
+
 // A block has only one entry, and that's the one which is found for it.
 pub proof fn has_one_entry(backlog: Backlog, slot: Slot) {
   require slot < backlog.blocks.size
@@ -344,6 +361,9 @@ pub fn Backlog.blocks_in(self, first: Size, end: Size) -> List<Size> {
 // The block that holds the most memory, or none if there are no patches.
 pub fn Backlog.fullest(self) -> Slot? {
   claim if result is some(slot) { @is_fullest(slot) } else { @blocks.is_empty() }
+  claim every block: Size {
+    @entry(block) is none or (result is some(slot) and @waiting(block) <= @blocks[slot].memory())
+  }
 
   earlier(@orders.unfetched.first(), @first_fetching())?.slot
 }
@@ -417,6 +437,7 @@ pub inline fn Backlog.set_fetch(edit self, slot: Slot, ticket: Ticket) {
 pub fn Backlog.take_fetch(edit self, slot: Slot) -> Ticket? {
   require slot < @blocks.size
   claim result == (old @blocks[slot]).fetch()
+  claim result is not none or identical(self, old self)
   claim identical(@blocks, (old @blocks).with_item_at(slot, PatchedBlock {
     ..old @blocks[slot],
     is_fetching: false,
