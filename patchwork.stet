@@ -220,11 +220,9 @@ fn File.finish_reading(edit self, block: Size, span: Span, source: Source, edit 
     }
     :settling => {
       slot = @backlog.find(block) else panic("nothing else settles a block during a read")
-      @settle_and_look(slot, bytes => window.copy_from(bytes[start..end]))
+      @settle_and_copy(slot, start, edit window)
     }
-    :fetch(ticket) => {
-      @device.finish_and_look(ticket, edit @buffer, bytes => window.copy_from(bytes[start..end]))
-    }
+    :fetch(ticket) => @device.finish_and_copy(ticket, edit @buffer, start, edit window)
   }
 }
 
@@ -252,11 +250,7 @@ fn File.hold(edit self, block: Size, offset: Size, bytes: [u8]) {
     arrived = @arrived_slot()
     victim = arrived else @backlog.fullest() else panic("an empty backlog has room")
     if @backlog.blocks[victim].block == block { return @settle_with(block, start, piece) }
-    if arrived is none {
-      @settle(victim)
-    } else {
-      @settle_and_look(victim, _ => {})
-    }
+    if arrived is none { @settle(victim) } else { @store_patched(victim) }
   }
 
   @size = max(@size, block * @block_size + end)
@@ -289,7 +283,7 @@ simd fn File.settle_arrived(edit self, first: Slot) {
     invariant slot < @backlog.blocks.size and @backlog.blocks[slot].is_fetching
     invariant every block: Size { @backlog.waiting(block) == (old @backlog).waiting(block) }
 
-    @settle_and_look(slot, _ => {})
+    @store_patched(slot)
     slot = @arrived_slot() else break
   }
 }
@@ -332,11 +326,20 @@ fn File.settle(edit self, slot: Slot) {
   claim @backlog.differs_only_in(old @backlog, old @backlog.blocks[slot].block)
   claim if succeeds { @backlog.entry(old @backlog.blocks[slot].block) is none }
 
-  @settle_and_look(slot, _ => {})
+  @store_patched(slot)
 }
 
-// Settles a patched block, and shows its new contents to `look`.
-inline fn File.settle_and_look(edit self, slot: Slot, look: fn([u8])) {
+inline fn File.store_patched(edit self, slot: Slot) {
+  proved require slot < @backlog.blocks.size
+  claim @backlog.differs_only_in(old @backlog, old @backlog.blocks[slot].block)
+  claim if succeeds { @backlog.entry(old @backlog.blocks[slot].block) is none }
+
+  var nothing = [u8(0); 0]
+  @settle_and_copy(slot, 0, edit nothing)
+}
+
+// Settles a patched block, and fills `window` with its new bytes from `start` on.
+inline fn File.settle_and_copy(edit self, slot: Slot, start: Offset, edit window: [u8]) {
   proved require slot < @backlog.blocks.size
   claim @backlog.differs_only_in(old @backlog, old @backlog.blocks[slot].block)
   claim if succeeds { @backlog.entry(old @backlog.blocks[slot].block) is none }
@@ -345,15 +348,19 @@ inline fn File.settle_and_look(edit self, slot: Slot, look: fn([u8])) {
   block = patched.block
   if patched.kept != @block_size or not patched.needs_old(0, @block_size) {
     @settle_with(block, 0, [])
-    return look(@buffer)
+    return window.copy_from(@buffer[start..start + window.size])
   }
 
   // Only the patched bytes change, so the device may be able to leave the rest where they are.
   ticket = if patched.is_fetching { patched.ticket } else { @device.start_fetch(block) }
-  @device.finish_and_store(ticket, block, edit @buffer, (edit bytes) => {
-    patched.patches.paint_block(edit bytes)
-    look(bytes)
-  }) catch problem {
+  @device.finish_and_patch(
+    ticket,
+    block,
+    edit @buffer,
+    patched.patches,
+    start,
+    edit window,
+  ) catch problem {
     _ = @backlog.take_fetch(slot)
     fail problem
   }
@@ -410,6 +417,9 @@ fn File.stored_size(self, block: Size) -> Offset {
 
 // The block that an offset is in, and where. A division would hold up the whole write.
 inline fn File.locate(self, offset: Size) -> (Size, Offset) {
+  claim result.0 == offset / @block_size and result.0 * @block_size + result.1 == offset
+  claim result.1 < @block_size
+
   if not @block_size.is_power_of_two() { return (offset / @block_size, offset % @block_size) }
   (offset >> @block_size.trailing_zeros(), offset & (@block_size - 1))
 }

@@ -7,7 +7,7 @@ import random
 import ./core/contents { Contents }
 import ./core/snapshots { Snapshots }
 import ./core/tickets { Tickets }
-import ./device { BlockSize, Device, Ticket }
+import ./device { BlockSize, Device, Shape, Ticket }
 
 // Each fetch takes between `fastest` and `slowest`, however many are in flight. The same seed gives
 // the same times. Stores and resizes take no time, as if the disk had a write cache.
@@ -37,7 +37,15 @@ pub type SimulatedDisk {
 
   // A closed fetch stays in here until it comes to the front.
   arrivals: Heap<Arrival> = Heap(),
+
+  // The block of each fetch that has been started.
+  fetched: ProofOnly<List<Size>> = proof_only([]),
 }
+  claim @blocks.block_size == @block_size and @blocks.ends_by(@size)
+  claim @fetched.size == @usage.fetches
+  claim every ticket: Ticket {
+    ticket < @usage.fetches or (@open.get(ticket) is none and not @snapshots.copies.has(ticket))
+  }
 
 fn is_sooner(a: Arrival, b: Arrival) -> Bool { a.due < b.due }
 
@@ -47,6 +55,13 @@ pub fn SimulatedDisk.new(
   block_size: BlockSize = 4096,
   timing: Timing = Timing {},
 ) -> SimulatedDisk {
+  claim result.is_modeled() and result.shape() == Shape { block_size, size: contents.size }
+  claim every block: Size {
+    every at in 0..block_size {
+      result.stored_byte(block, at) == (contents.get(block * block_size + at) else 0)
+    }
+  }
+
   SimulatedDisk.holding(contents, block_size, timing)
 }
 
@@ -56,6 +71,13 @@ pub fn SimulatedDisk.holding(
   block_size: BlockSize = 4096,
   timing: Timing = Timing {},
 ) -> SimulatedDisk {
+  claim result.is_modeled() and result.shape() == Shape { block_size, size: contents.size }
+  claim every block: Size {
+    every at in 0..block_size {
+      result.stored_byte(block, at) == (contents.get(block * block_size + at) else 0)
+    }
+  }
+
   size = contents.size
   blocks = Contents.new(contents, block_size)
   SimulatedDisk { block_size, timing, rng: random.new(timing.seed), size, blocks }
@@ -64,6 +86,7 @@ pub fn SimulatedDisk.holding(
 // Lets simulated time go by, as it would while the program did other work.
 pub fn SimulatedDisk.pass_time(edit self, time: Duration) {
   require time >= 0s
+  claim @is_as_before(old self, none)
 
   @now += time
 }
@@ -76,6 +99,12 @@ pub fn SimulatedDisk.contents(self) -> List<u8> {
 }
 
 inline fn SimulatedDisk.close(edit self, ticket: Ticket) -> Fetch {
+  claim identical(result, (old @open).get(ticket))
+  claim identical(self, SimulatedDisk { ..old self, open: @open, arrivals: @arrivals })
+  claim every other: Ticket {
+    identical(@open.get(other), if other == ticket { none } else { (old @open).get(other) })
+  }
+
   fetch = @open.remove(ticket) else panic("the fetch isn't open")
   while @arrivals.peek() is some(next) and @open.get(next.ticket) is none {
     @arrivals.pop(is_sooner)
@@ -86,6 +115,9 @@ inline fn SimulatedDisk.close(edit self, ticket: Ticket) -> Fetch {
 
 // Closes a fetch once it's due, and returns its block. Its snapshot still has to be closed.
 inline fn SimulatedDisk.wait_for(edit self, ticket: Ticket) -> Size {
+  claim result == (old self).fetched_block(ticket)
+  claim @is_as_before(old self, ticket) and identical(@snapshots, old @snapshots)
+
   fetch = @close(ticket)
   if fetch.due > @now {
     // Other fetches arrive during the wait, so their blocks are about to be patched.
@@ -98,6 +130,18 @@ inline fn SimulatedDisk.wait_for(edit self, ticket: Ticket) -> Size {
 }
 
 fn SimulatedDisk.copy_fetched(edit self, ticket: Ticket, block: Size, edit into: [u8]) {
+  claim @keeps_bytes(old self) and @keeps_fetches(old self, ticket) and @starts_no_fetch(old self)
+  claim if into.size == @block_size {
+    every at in 0..@block_size {
+      into[at]
+        == if (old @snapshots).of(ticket, block) is some(bytes) {
+          bytes.get(at) else 0
+        } else {
+          @blocks.byte(block, at)
+        }
+    }
+  }
+
   snapshot = @snapshots.close(ticket, block)
   bytes = if snapshot is some(saved) { saved[..] } else { @blocks.get(block) }
   into[..bytes.size].copy_from(bytes)
@@ -105,6 +149,20 @@ fn SimulatedDisk.copy_fetched(edit self, ticket: Ticket, block: Size, edit into:
 }
 
 pub SimulatedDisk is Device {
+  spec fn modeled_shape(self) -> Shape? { Shape { block_size: @block_size, size: @size } }
+
+  spec fn stored_byte(self, block: Size, at: Int) -> u8 { @blocks.byte(block, at) }
+
+  spec fn fetched_block(self, ticket: Ticket) -> Size? { @open.get(ticket)?.block }
+
+  spec fn is_current(self, ticket: Ticket, at: Int) -> Bool {
+    block = @open.get(ticket)?.block else return false
+    @snapshots.of(ticket, block) is not some(bytes)
+      or (bytes.get(at) else 0) == @blocks.byte(block, at)
+  }
+
+  spec fn times_fetched(self, block: Size) -> Int { @fetched.count_of(block) }
+
   fn block_size(self) -> BlockSize { @block_size }
 
   fn size(self) -> Size { @size }
@@ -112,6 +170,7 @@ pub SimulatedDisk is Device {
   inline fn start_fetch(edit self, block: Size) -> Ticket {
     ticket = @usage.fetches
     @usage.fetches += 1
+    @fetched = proof_only(@fetched + [block])
     micros = @rng.between(@timing.fastest.micros(), @timing.slowest.micros())
     due = @now + 1us * micros
     @snapshots.open(ticket, block, @blocks)
@@ -149,11 +208,24 @@ pub SimulatedDisk is Device {
     change: fn(edit [u8]),
   ) {
     fetched = @wait_for(ticket)
+    spec before = @blocks
     if fetched == block
         and edit @blocks.whole(block) is some(bytes)
         and @snapshots.try_close_unchanged(ticket, block) {
       @usage.stores += 1
-      return change(edit bytes)
+      prove bytes.size == @block_size
+        and every at in 0..@block_size { bytes[at] == before.byte(block, at) }
+      change(edit bytes)
+      spec changed = bytes
+      prove every at in 0..@block_size { @blocks.byte(block, at) == changed[at] }
+      prove every other: Size {
+        every at in 0..@block_size {
+          other == block or @blocks.byte(other, at) == before.byte(other, at)
+        }
+      }
+
+      prove @keeps_other_blocks(old self, block, @block_size) and @keeps_fetches(old self, ticket)
+      return
     }
 
     @copy_fetched(ticket, fetched, edit scratch)
@@ -174,6 +246,8 @@ pub SimulatedDisk is Device {
     if size < @size {
       last = size / @block_size
       for (_, fetch) in @open.entries() {
+        invariant @is_as_before(old self, none)
+
         if fetch.block >= last { @snapshots.save(fetch.block, @blocks) }
       }
 

@@ -8,7 +8,7 @@ const batch_size = 16
 // past a gap are kept apart, so that a huge file can be sparse. A block that's short or missing is
 // followed by zeros.
 pub type Contents {
-  block_size: BlockSize,
+  pub readonly block_size: BlockSize,
   run: List<u8>,
   run_blocks: Size,
   apart: Map<Size, List<u8>> = Map(),
@@ -17,8 +17,34 @@ pub type Contents {
   wanted: [Int; batch_size] = [0; batch_size],
   wanted_count: Int = 0,
 }
+  claim @run.size <= @run_blocks * @block_size
+  claim every block, bytes in @apart { block >= @run_blocks and bytes.size <= @block_size }
+  claim every method except [whole] { @block_size == old @block_size }
+
+pub spec fn Contents.byte(self, block: Size, at: Int) -> u8 {
+  if block < @run_blocks { return @run.get(block * @block_size + at) else 0 }
+  if @apart.get(block) is some(bytes) { bytes.get(at) else 0 } else { 0 }
+}
+
+// Whether nothing is held past `size`.
+pub spec fn Contents.ends_by(self, size: Int) -> Bool {
+  @run.size <= size and every block, bytes in @apart { block * @block_size + bytes.size <= size }
+}
+
+pub spec fn Contents.is_same_as(self, other: Contents) -> Bool {
+  every block: Size {
+    every at in 0..@block_size { @byte(block, at) == other.byte(block, at) }
+  }
+}
 
 pub fn Contents.new(take bytes: List<u8>, block_size: BlockSize) -> Contents {
+  claim result.block_size == block_size
+  claim every block: Size {
+    every at in 0..block_size {
+      result.byte(block, at) == (bytes.get(block * block_size + at) else 0)
+    }
+  }
+
   run_blocks = bytes.size.ceil_div(block_size)
   Contents { block_size, run: bytes, run_blocks }
 }
@@ -27,6 +53,9 @@ pub fn Contents.block_count(self) -> Int { @run_blocks + @apart.size }
 
 // A block's bytes, which may leave out zeros at its end.
 pub fn Contents.get(self, block: Size) -> [u8] {
+  claim result.size <= @block_size
+  claim every at in 0..@block_size { (result.get(at) else 0) == @byte(block, at) }
+
   if block < @run_blocks { return @run[block * @block_size..].first_items(@block_size) }
   if @apart.get(block) is some(bytes) { bytes } else { [] }
 }
@@ -44,6 +73,8 @@ pub fn Contents.whole(self, block: Size) -> edit [u8]? {
 // Asks for 16 bytes of a block to be loaded into the processor's cache, if it's in the run. A
 // prefetch stalls while its page is looked up, so they're issued in batches, whose stalls overlap.
 pub inline fn Contents.prefetch(edit self, block: Size, start: Size) {
+  claim @is_same_as(old self)
+
   // Only a block past the run can wrap, and a hint may be wrong.
   @wanted[@wanted_count] = block *% @block_size +% start
   @wanted_count += 1
@@ -51,6 +82,8 @@ pub inline fn Contents.prefetch(edit self, block: Size, start: Size) {
 }
 
 pub fn Contents.prefetch_now(edit self) {
+  claim @is_same_as(old self)
+
   for at in @wanted[..@wanted_count] {
     @run.prefetch(at)
     @run.prefetch(at +% 15)
@@ -61,6 +94,16 @@ pub fn Contents.prefetch_now(edit self) {
 
 pub fn Contents.set(edit self, block: Size, bytes: [u8]) {
   require bytes.size <= @block_size
+  claim every size: Size {
+    if (old self).ends_by(size) and block * @block_size + bytes.size <= size { @ends_by(size) }
+  }
+
+  claim every other: Size {
+    every at in 0..@block_size {
+      @byte(other, at)
+        == if other == block { bytes.get(at) else 0 } else { (old self).byte(other, at) }
+    }
+  }
 
   if block > @run_blocks {
     edit held = @apart.get_or_insert(block, [])
@@ -83,6 +126,15 @@ pub fn Contents.set(edit self, block: Size, bytes: [u8]) {
 }
 
 pub fn Contents.truncate(edit self, size: Size) {
+  claim @ends_by(size)
+
+  claim every block: Size {
+    every at in 0..@block_size {
+      @byte(block, at)
+        == if block * @block_size + at < size { (old self).byte(block, at) } else { 0 }
+    }
+  }
+
   last = size / @block_size
   @apart.retain((block, _) => block <= last)
   if edit @apart.get(last) is some(bytes) { bytes.truncate(size % @block_size) }

@@ -1,5 +1,6 @@
 // A block's patches, in whichever form suits them.
 
+import ../device { Overlay }
 import ./pair { Pair, is_short }
 import ./patches { Offset, Patches, range_cost, too_few_bytes, written }
 
@@ -138,6 +139,12 @@ pub inline fn Held.paint_block(self, edit block: [u8]) {
     :pair(pair) => pair.paint_block(edit block)
     :many(patches) => patches.paint(0, edit block)
   }
+}
+
+pub Held is Overlay {
+  spec fn new_byte(self, at: Int) -> u8? { @byte(at) }
+
+  inline fn lay_over(self, edit block: [u8]) { @paint_block(edit block) }
 }
 
 fn Held.ask<R: Plain>(self, question: fn(Patches) -> R) -> R {

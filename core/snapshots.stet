@@ -12,7 +12,16 @@ pub type Snapshots {
   // What lent blocks held before they changed.
   saved: Map<Size, List<u8>> = Map(),
 
-  copies: Map<Ticket, List<u8>> = Map(),
+  pub readonly copies: Map<Ticket, List<u8>> = Map(),
+}
+  claim every block, _ in @saved {
+    block / 64 < @lent.size and has_bit(@lent[block / 64], block % 64)
+  }
+
+// A fetch's snapshot, or none if it will see what its block holds when it finishes.
+pub spec fn Snapshots.of(self, ticket: Ticket, block: Size) -> [u8]? {
+  if @copies.get(ticket) is some(bytes) { return bytes }
+  if @saved.get(block) is some(bytes) { bytes } else { none }
 }
 
 pub fn Snapshots.new() -> Snapshots { Snapshots {} }
