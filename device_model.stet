@@ -53,11 +53,13 @@ pub spec fn Device.keeps_fetches(self, before: Self, closed: Ticket?) -> Bool {
 }
 
 pub spec fn Device.keeps_bytes(self, before: Self) -> Bool {
-  @modeled_shape() == before.modeled_shape() and every block: Size {
-    every at in 0..before.shape().block_size {
-      @stored_byte(block, at) == before.stored_byte(block, at)
+  (@is_modeled() or not before.is_modeled())
+    and @modeled_shape() == before.modeled_shape()
+    and every block: Size {
+      every at in 0..before.shape().block_size {
+        @stored_byte(block, at) == before.stored_byte(block, at)
+      }
     }
-  }
 }
 
 pub spec fn Device.starts_no_fetch(self, before: Self) -> Bool {
@@ -82,7 +84,8 @@ pub spec fn Device.has_started(self, before: Self, ticket: Ticket, block: Size) 
 // Whether the device has grown to hold `count` bytes of a block, and the others are as they were.
 pub spec fn Device.keeps_other_blocks(self, before: Self, block: Size, count: Int) -> Bool {
   Shape { block_size, size } = before.shape()
-  @modeled_shape() == Shape { block_size, size: max(size, block * block_size + count) }
+  (@is_modeled() or not before.is_modeled())
+    and @modeled_shape() == Shape { block_size, size: max(size, block * block_size + count) }
     and @starts_no_fetch(before)
     and every other: Size {
       every at in 0..block_size {
@@ -115,7 +118,8 @@ pub spec fn Device.has_patched(
 
 pub spec fn Device.has_resized(self, before: Self, size: Size) -> Bool {
   block_size = before.shape().block_size
-  @modeled_shape() == Shape { block_size, size }
+  @is_modeled()
+    and @modeled_shape() == Shape { block_size, size }
     and @keeps_fetches(before, none)
     and @starts_no_fetch(before)
     and every block: Size {
@@ -123,5 +127,22 @@ pub spec fn Device.has_resized(self, before: Self, size: Size) -> Bool {
         @stored_byte(block, at)
           == if block * block_size + at < size { before.stored_byte(block, at) } else { 0 }
       }
+    }
+}
+
+// Whether the other blocks are as they were, along with their fetches.
+pub spec fn Device.changes_only(self, before: Self, block: Size) -> Bool {
+  block_size = before.shape().block_size
+  (every other: Size {
+    other == block
+      or (@times_fetched(other) == before.times_fetched(other)
+        and every at in 0..block_size { @stored_byte(other, at) == before.stored_byte(other, at) })
+  })
+    and every ticket: Ticket {
+      before.fetched_block(ticket) is not some(other)
+        or other == block
+        or (@fetched_block(ticket) == other and every at in 0..block_size {
+          @is_current(ticket, at) or not before.is_current(ticket, at)
+        })
     }
 }

@@ -3,7 +3,9 @@
 
 pub module
 
-import ./core/backlog { Backlog, Slot }
+part file_model, proofs/file
+
+import ./core/backlog { Backlog, Slot, has_one_entry }
 import ./core/patches { Offset }
 import ./device { BlockSize, Device, Ticket }
 
@@ -63,6 +65,15 @@ type Span { start: Offset, end: Offset, at: Size }
 type Source = memory | settling | fetch(Ticket)
 
 pub fn File.new(take device: D, options: Options = Options {}) -> File<D> {
+  claim if device.is_modeled() {
+    result.is_sound() and result.size == device.shape().size and every offset: Size {
+      result.byte(offset) == device.stored_byte(
+        offset / device.shape().block_size,
+        offset % device.shape().block_size,
+      )
+    }
+  }
+
   claim result.backlog.cap == options.cap
 
   block_size = device.block_size()
@@ -88,6 +99,29 @@ pub fn File.patch_memory(self) -> Size {
 // waits for a fetch only if there's no room for a patch. If it fails, each block has either all of
 // its part of the write or none of it.
 pub simd fn File.write(edit self, offset: Size, bytes: [u8]) fails D.Failure | TooLarge {
+  claim if (old self).is_sound() {
+    @is_sound()
+      and if succeeds {
+        @size == (if bytes.is_empty() { old @size } else { max(old @size, offset + bytes.size) })
+          and every at: Size {
+            @byte(at) == (bytes.get(at - offset) else (old self).byte(at))
+          }
+      } else {
+        @size >= old @size and every block: Size {
+          @keeps(old self, block) or @has_write(old self, block, offset, bytes)
+        }
+      }
+  }
+
+  // A block that it covers is stored, and isn't fetched.
+  claim if (old self).is_sound() {
+    every block: Size {
+      not (old self).is_covered(block, offset, bytes.size)
+        or (@device.times_fetched(block) == (old @device).times_fetched(block)
+          and (fails or @backlog.entry(block) is none))
+    }
+  }
+
   // Of the other blocks, it fetches or settles the fullest first.
   claim if succeeds {
     @backlog.took_fullest(
@@ -108,11 +142,36 @@ pub simd fn File.write(edit self, offset: Size, bytes: [u8]) fails D.Failure | T
     @write_blocks(offset, bytes)
   }
 
+  prove if (old self).is_sound() {
+    @is_sound() and every other: Size { @has_write(old self, other, offset, bytes) }
+  }
+
   @work_in_background(@fetch_above)
+  proof if (old self).is_sound() { is_written_throughout(self, old self, offset, bytes) }
 }
 
 fn File.write_blocks(edit self, offset: Size, bytes: [u8]) {
   proved require not bytes.is_empty()
+  claim if (old self).is_sound() {
+    @is_sound()
+      and if succeeds {
+        @size == max(old @size, offset + bytes.size)
+          and every block: Size { @has_write(old self, block, offset, bytes) }
+      } else {
+        @size >= old @size and every block: Size {
+          @keeps(old self, block) or @has_write(old self, block, offset, bytes)
+        }
+      }
+  }
+
+  claim if (old self).is_sound() {
+    every block: Size {
+      not (old self).is_covered(block, offset, bytes.size)
+        or (@device.times_fetched(block) == (old @device).times_fetched(block)
+          and (fails or @backlog.entry(block) is none))
+    }
+  }
+
   claim if succeeds {
     @backlog.took_fullest(
       old @backlog,
@@ -127,6 +186,20 @@ fn File.write_blocks(edit self, offset: Size, bytes: [u8]) {
   is_first_stored = @store_if_covered(first, offset, bytes)
   for block in first + 1..last {
     invariant @backlog.took_fullest(old @backlog, first, last + 1)
+    invariant if (old self).is_sound() {
+      @is_sound()
+        and old @size <= @size <= max(old @size, offset + bytes.size)
+        and (not is_first_stored or @size >= min(offset + bytes.size, (first + 1) * @block_size))
+        and @device.starts_no_fetch(old @device)
+        and every other: Size {
+          if first < other < block or (other == first and is_first_stored) {
+            @has_write(old self, other, offset, bytes) and @backlog.entry(other) is none
+          } else {
+            @keeps(old self, other)
+              and identical(@backlog.entry(other), (old @backlog).entry(other))
+          }
+        }
+    }
 
     _ = @store_if_covered(block, offset, bytes)
   }
@@ -139,6 +212,14 @@ fn File.write_blocks(edit self, offset: Size, bytes: [u8]) {
 // `into.size` only at the end of the file. It fetches only blocks whose patches don't have the
 // answer.
 pub fn File.read(edit self, offset: Size, edit into: [u8]) -> Size fails D.Failure {
+  claim if (old self).is_sound() { @is_same_as(old self) }
+  claim if succeeds { result == (old @size - offset).clamp(0, into.size) }
+  claim if (old self).is_sound() {
+    fails or every i in 0..into.size {
+      into[i] == if i < result { (old self).byte(offset + i) } else { (old into)[i] }
+    }
+  }
+
   count = min(into.size, @size - offset)
   if count <= 0 { return 0 }
 
@@ -147,14 +228,57 @@ pub fn File.read(edit self, offset: Size, edit into: [u8]) -> Size fails D.Failu
   end = (offset + count).ceil_div(@block_size)
   var sources = Deque<Source>()
   for block in first..end {
+    invariant sources.size <= end - block
+    invariant if (old self).is_sound() {
+      @is_same_as(old self) and every i, source in sources.items() {
+        @is_ready(
+          block + i,
+          offset - (block + i) * @block_size,
+          offset + count - (block + i) * @block_size,
+          source,
+        )
+      }
+    }
+
+    invariant if (old self).is_sound() {
+      every i in 0..into.size {
+        into[i]
+          == if i < count and offset + i < block * @block_size {
+            (old self).byte(offset + i)
+          } else {
+            (old into)[i]
+          }
+      }
+    }
+
     while sources.size < min(@queue_depth, end - block) {
+      invariant sources.size <= end - block
+      invariant if (old self).is_sound() {
+        @is_same_as(old self) and every i, source in sources.items() {
+          @is_ready(
+            block + i,
+            offset - (block + i) * @block_size,
+            offset + count - (block + i) * @block_size,
+            source,
+          )
+        }
+      }
+
       ahead = block + sources.size
       sources.push_back(@start_reading(ahead, @span(ahead, offset, count)))
     }
 
     source = sources.pop_front() else panic("this block's read has been started")
     @finish_reading(block, @span(block, offset, count), source, edit into) catch problem {
-      for unread in sources {
+      for done, unread in sources {
+        invariant if (old self).is_sound() {
+          @is_same_as(old self) and every i in done..sources.size {
+            sources.items()[i] is not :fetch(ticket)
+              or (@backlog.entry(block + 1 + i) is none
+                and @device.fetched_block(ticket) == block + 1 + i)
+          }
+        }
+
         if unread is :fetch(ticket) { @device.cancel_fetch(ticket) }
       }
 
@@ -167,11 +291,31 @@ pub fn File.read(edit self, offset: Size, edit into: [u8]) -> Size fails D.Failu
 
 // Cuts the file short, or extends it with zeros. It never fetches a block or waits for one.
 pub fn File.resize(edit self, size: Size) fails D.Failure {
+  claim if (old self).is_sound() {
+    if fails {
+      @is_same_as(old self)
+    } else {
+      @is_sound() and @size == size and every at: Size {
+        @byte(at) == if at < min(size, old @size) { (old self).byte(at) } else { 0 }
+      }
+    }
+  }
+
+  claim if (old self).is_sound() { @device.starts_no_fetch(old @device) }
+
   // The device is cut at once, so that it never holds bytes which growth could bring back. It only
   // grows when a block is stored or the file is flushed, so that the new blocks need no fetch.
   if size < @device.size() { @device.resize(size) }
   if size < @size {
-    for block in @backlog.blocks_in(size / @block_size, @size.ceil_div(@block_size)) {
+    spec device = @device
+    cut = @backlog.blocks_in(size / @block_size, @size.ceil_div(@block_size))
+    for done, block in cut {
+      invariant if (old self).is_sound() {
+        @device.keeps_bytes(device)
+          and @device.starts_no_fetch(device)
+          and every other: Size { @is_cut(old self, other, size, cut[..done].has(other)) }
+      }
+
       unneeded = @backlog.truncate(block, max(size - block * @block_size, 0))
       if unneeded is some(ticket) { @device.cancel_fetch(ticket) }
     }
@@ -184,6 +328,8 @@ pub fn File.resize(edit self, size: Size) fails D.Failure {
 // rest, however little patch memory is in use. It never waits for a fetch, so call it when you're
 // idle.
 pub simd fn File.poll(edit self) fails D.Failure {
+  claim if (old self).is_sound() { @is_same_as(old self) }
+
   // It takes the fullest blocks first, until the queue is full or no block is waiting.
   claim if succeeds { @backlog.took_fullest(old @backlog, 0, 0) }
   claim if succeeds {
@@ -195,7 +341,17 @@ pub simd fn File.poll(edit self) fails D.Failure {
 
 // Settles every block, so that the device holds exactly the file.
 pub fn File.flush(edit self) fails D.Failure {
+  claim if (old self).is_sound() { @is_same_as(old self) }
+  claim if (old self).is_sound() {
+    fails
+      or (@backlog.memory == 0 and @device.shape().size == @size and every at: Size {
+        @device.stored_byte(at / @block_size, at % @block_size) == (old self).byte(at)
+      })
+  }
+
   loop {
+    invariant if (old self).is_sound() { @is_same_as(old self) }
+
     @poll()
     @settle(@backlog.fullest() else break)
   }
@@ -204,6 +360,13 @@ pub fn File.flush(edit self) fails D.Failure {
 }
 
 fn File.start_reading(edit self, block: Size, span: Span) -> Source {
+  proved require span.end <= @block_size
+  claim if (old self).is_sound() {
+    @is_same_as(old self)
+      and @changes_only(old self, block)
+      and @is_ready(block, span.start, span.end, result)
+  }
+
   if not @needs_old(block, span.start, span.end) { return :memory }
   slot = @backlog.find(block) else return :fetch(@device.start_fetch(block))
   if not @backlog.blocks[slot].is_fetching { @start_fetch(slot) }
@@ -211,6 +374,20 @@ fn File.start_reading(edit self, block: Size, span: Span) -> Source {
 }
 
 fn File.finish_reading(edit self, block: Size, span: Span, source: Source, edit into: [u8]) {
+  proved require span.end <= @block_size
+  claim if (old self).is_sound() and (old self).is_ready(block, span.start, span.end, source) {
+    @is_same_as(old self)
+      and @changes_only(old self, block)
+      and (fails or every i in 0..into.size {
+        into[i]
+          == if span.at <= i < span.at + span.end - span.start {
+            (old self).byte_in(block, span.start + i - span.at)
+          } else {
+            (old into)[i]
+          }
+      })
+  }
+
   Span { start, end, at } = span
   edit window = into[at..at + end - start]
   match source {
@@ -228,6 +405,21 @@ fn File.finish_reading(edit self, block: Size, span: Span, source: Source, edit 
 
 // Stores a write's part of one block, if that and the block's patches leave none of it uncovered.
 fn File.store_if_covered(edit self, block: Size, offset: Size, bytes: [u8]) -> Bool {
+  proved require not bytes.is_empty() and -bytes.size < offset - block * @block_size < @block_size
+  claim if succeeds { result == (old self).is_covered(block, offset, bytes.size) }
+  claim if (old self).is_sound() {
+    @changes_only(old self, block)
+      and @device.starts_no_fetch(old @device)
+      and if succeeds and result {
+        @has_write(old self, block, offset, bytes)
+          and @backlog.entry(block) is none
+          and @size == max(old @size, min(offset + bytes.size, (block + 1) * @block_size))
+      } else {
+        @keeps(old self, block) and @size == old @size
+      }
+  }
+
+  claim if succeeds and not result { identical(self, old self) }
   claim @backlog.differs_only_in(old @backlog, block)
 
   Span { start, end, at } = @span(block, offset, bytes.size)
@@ -238,26 +430,67 @@ fn File.store_if_covered(edit self, block: Size, offset: Size, bytes: [u8]) -> B
 
 // Keeps a write's part of one block as a patch, after making room for it.
 fn File.hold(edit self, block: Size, offset: Size, bytes: [u8]) {
+  proved require not bytes.is_empty() and -bytes.size < offset - block * @block_size < @block_size
+  claim if (old self).is_sound() {
+    @is_sound()
+      and (every other: Size {
+        other == block or (@keeps(old self, other) and @leaves_alone(old self, other))
+      })
+      and if succeeds {
+        @has_write(old self, block, offset, bytes)
+          and @size == max(old @size, min(offset + bytes.size, (block + 1) * @block_size))
+      } else {
+        @keeps(old self, block) and @size == old @size
+      }
+  }
+
   claim if succeeds { @backlog.took_fullest(old @backlog, block, block + 1) }
 
   Span { start, end, at } = @span(block, offset, bytes.size)
   piece = bytes[at..at + end - start]
   if not @backlog.could_hold(piece.size) { return @settle_with(block, start, piece) }
 
-  while not @backlog.try_add(block, @stored_size(block), start, piece) {
+  while not @try_hold(block, start, piece) {
     invariant @backlog.took_fullest(old @backlog, block, block + 1)
+    invariant if (old self).is_sound() { @only_settles(old self) }
 
     arrived = @arrived_slot()
     victim = arrived else @backlog.fullest() else panic("an empty backlog has room")
     if @backlog.blocks[victim].block == block { return @settle_with(block, start, piece) }
     if arrived is none { @settle(victim) } else { @store_patched(victim) }
   }
+}
 
-  @size = max(@size, block * @block_size + end)
+// Keeps a piece as a patch, if there's room.
+inline fn File.try_hold(edit self, block: Size, start: Offset, piece: [u8]) -> Bool {
+  proved require not piece.is_empty() and start + piece.size <= @block_size
+  claim @backlog.differs_only_in(old @backlog, block)
+  claim @size
+    == if result { max(old @size, block * @block_size + start + piece.size) } else { old @size }
+  claim if (old self).is_sound() {
+    @changes_only(old self, block)
+      and if result {
+        @has_write(old self, block, block * @block_size + start, piece)
+      } else {
+        @only_settles(old self)
+      }
+  }
+
+  prove not @is_sound() or @is_sound_at(block)
+  is_held = @backlog.try_add(block, @stored_size(block), start, piece)
+  if is_held { @size = max(@size, block * @block_size + start + piece.size) }
+  proof if (old self).is_sound() {
+    prove @device.changes_only(old @device, block)
+    prove @is_sound_at(block)
+    stays_sound(self, old self, block)
+  }
+
+  is_held
 }
 
 // Settles what has arrived, and then moves the fullest blocks along while memory is above `target`.
 inline fn File.work_in_background(edit self, target: Size) {
+  claim if (old self).is_sound() { @only_settles(old self) }
   claim if succeeds { @backlog.took_fullest(old @backlog, 0, 0) }
   claim if succeeds {
     not @should_fetch(target) or every block: Size { @backlog.waiting(block) == 0 }
@@ -274,6 +507,7 @@ fn File.should_fetch(self, target: Size) -> Bool {
 // Settles the blocks that have arrived, of which `first` is one.
 simd fn File.settle_arrived(edit self, first: Slot) {
   proved require first < @backlog.blocks.size and @backlog.blocks[first].is_fetching
+  claim if (old self).is_sound() { @only_settles(old self) }
   claim if succeeds {
     every block: Size { @backlog.waiting(block) == (old @backlog).waiting(block) }
   }
@@ -281,6 +515,7 @@ simd fn File.settle_arrived(edit self, first: Slot) {
   var slot = first
   loop {
     invariant slot < @backlog.blocks.size and @backlog.blocks[slot].is_fetching
+    invariant if (old self).is_sound() { @only_settles(old self) }
     invariant every block: Size { @backlog.waiting(block) == (old @backlog).waiting(block) }
 
     @store_patched(slot)
@@ -289,6 +524,7 @@ simd fn File.settle_arrived(edit self, first: Slot) {
 }
 
 simd fn File.start_fetches(edit self, target: Size) {
+  claim if (old self).is_sound() { @only_settles(old self) }
   claim if succeeds { @backlog.took_fullest(old @backlog, 0, 0) }
   claim if succeeds {
     not @should_fetch(target) or every block: Size { @backlog.waiting(block) == 0 }
@@ -296,6 +532,7 @@ simd fn File.start_fetches(edit self, target: Size) {
 
   while @should_fetch(target) {
     invariant @backlog.took_fullest(old @backlog, 0, 0)
+    invariant if (old self).is_sound() { @only_settles(old self) }
 
     slot = @backlog.fullest_unfetched() else break
     if @backlog.blocks[slot].needs_old(0, @block_size) { @start_fetch(slot) } else { @settle(slot) }
@@ -303,13 +540,34 @@ simd fn File.start_fetches(edit self, target: Size) {
 }
 
 inline fn File.start_fetch(edit self, slot: Slot) {
+  proved require slot < @backlog.blocks.size
+  claim @backlog.differs_only_in(old @backlog, old @backlog.blocks[slot].block)
+    and @backlog.waiting(old @backlog.blocks[slot].block) == 0
+  claim if (old self).is_sound() {
+    @only_settles(old self) and @changes_only(old self, old @backlog.blocks[slot].block)
+  }
+
   patched = @backlog.blocks[slot]
-  patched.patches.visit_starts(start => @device.will_patch(patched.block, start))
+  proof has_one_entry(@backlog, slot)
+  prove not @is_sound() or @is_sound_at(patched.block)
+  patched.patches.visit_starts(start => {
+    invariant if (old @device).is_modeled() { @device.is_as_before(old @device, none) }
+
+    @device.will_patch(patched.block, start)
+  })
+
   @backlog.set_fetch(slot, @device.start_fetch(patched.block))
+  proof if (old self).is_sound() {
+    prove @device.changes_only(old @device, old @backlog.blocks[slot].block)
+    prove @is_sound_at(old @backlog.blocks[slot].block)
+    stays_sound(self, old self, old @backlog.blocks[slot].block)
+    is_settling(self, old self, old @backlog.blocks[slot].block)
+  }
 }
 
 // A patched block whose old contents have arrived, if there is one.
 inline fn File.arrived_slot(edit self) -> Slot? {
+  claim if (old self).is_sound() { @only_settles(old self) }
   claim result is not some(slot)
     or (slot < @backlog.blocks.size and @backlog.blocks[slot].is_fetching)
   claim identical(@backlog, old @backlog)
@@ -323,6 +581,7 @@ inline fn File.arrived_slot(edit self) -> Slot? {
 fn File.settle(edit self, slot: Slot) {
   proved require slot < @backlog.blocks.size
   proved require @backlog.is_fullest(slot) or not @backlog.blocks[slot].needs_old(0, @block_size)
+  claim if (old self).is_sound() { @only_settles(old self) }
   claim @backlog.differs_only_in(old @backlog, old @backlog.blocks[slot].block)
   claim if succeeds { @backlog.entry(old @backlog.blocks[slot].block) is none }
 
@@ -331,6 +590,7 @@ fn File.settle(edit self, slot: Slot) {
 
 inline fn File.store_patched(edit self, slot: Slot) {
   proved require slot < @backlog.blocks.size
+  claim if (old self).is_sound() { @only_settles(old self) }
   claim @backlog.differs_only_in(old @backlog, old @backlog.blocks[slot].block)
   claim if succeeds { @backlog.entry(old @backlog.blocks[slot].block) is none }
 
@@ -341,13 +601,24 @@ inline fn File.store_patched(edit self, slot: Slot) {
 // Settles a patched block, and fills `window` with its new bytes from `start` on.
 inline fn File.settle_and_copy(edit self, slot: Slot, start: Offset, edit window: [u8]) {
   proved require slot < @backlog.blocks.size
+  claim if (old self).is_sound() {
+    @only_settles(old self)
+      and @changes_only(old self, old @backlog.blocks[slot].block)
+      and (fails or every i in 0..window.size {
+        window[i] == (old self).byte_in(old @backlog.blocks[slot].block, start + i)
+      })
+  }
+
   claim @backlog.differs_only_in(old @backlog, old @backlog.blocks[slot].block)
   claim if succeeds { @backlog.entry(old @backlog.blocks[slot].block) is none }
 
   patched = @backlog.blocks[slot]
   block = patched.block
+  proof has_one_entry(@backlog, slot)
+  prove not @is_sound() or @is_sound_at(block)
   if patched.kept != @block_size or not patched.needs_old(0, @block_size) {
     @settle_with(block, 0, [])
+    proof if (old self).is_sound() { is_settling(self, old self, block) }
     return window.copy_from(@buffer[start..start + window.size])
   }
 
@@ -362,27 +633,125 @@ inline fn File.settle_and_copy(edit self, slot: Slot, start: Offset, edit window
     edit window,
   ) catch problem {
     _ = @backlog.take_fetch(slot)
+    proof if (old self).is_sound() {
+      prove @device.changes_only(old @device, block)
+      prove @is_sound_at(block)
+      stays_sound(self, old self, block)
+      is_settling(self, old self, block)
+    }
+
     fail problem
   }
 
   @backlog.remove(slot)
+  proof if (old self).is_sound() {
+    prove @device.changes_only(old @device, block)
+    prove @is_sound_at(block)
+    stays_sound(self, old self, block)
+    is_settling(self, old self, block)
+  }
 }
 
 // Settles a block with `piece` laid over its patches, and leaves its new contents in the buffer. If
 // the device fails, the patches stay as they were.
 fn File.settle_with(edit self, block: Size, start: Offset, piece: [u8]) {
+  proved require start + piece.size <= @block_size
+  proved require not piece.is_empty() or (start == 0 and @backlog.entry(block) is not none)
+  claim if (old self).is_sound() {
+    @changes_only(old self, block)
+      and if succeeds {
+        @has_write(old self, block, block * @block_size + start, piece)
+          and @size == max(old @size, block * @block_size + start + piece.size)
+          and every at in 0..@block_size { @buffer[at] == @byte_in(block, at) }
+      } else {
+        @keeps(old self, block) and @size == old @size
+      }
+  }
+
+  claim if (old self).is_sound()
+      and (old @backlog).covers_with(block, @block_size, start, start + piece.size) {
+    @device.starts_no_fetch(old @device)
+  }
+
   claim @backlog.differs_only_in(old @backlog, block)
   claim if succeeds { @backlog.entry(block) is none }
 
-  end = start + piece.size
   found = @backlog.find(block)
+  @assemble(block, found, start, piece)
+
+  spec middle = self
+  size = max(@size, block * @block_size + start + piece.size)
+  contents = @buffer.first_items(size - block * @block_size)
+  proof if (old self).is_sound() {
+    prove @is_sound_at(block) and @device.can_store(block, contents.size)
+    prove every at in 0..@block_size { (contents.get(at) else 0) == @buffer[at] }
+  }
+
+  @device.store(block, contents) catch problem {
+    proof if (old self).is_sound() {
+      prove @device.changes_only(middle.device, block)
+      prove @is_sound_at(block)
+      stays_sound(self, middle, block)
+      changes_add_up(self, middle, old self, block)
+    }
+
+    fail problem
+  }
+
+  @size = size
+  if found is some(slot) { @backlog.remove(slot) }
+  proof if (old self).is_sound() {
+    prove @device.changes_only(middle.device, block)
+    prove @is_sound_at(block)
+    stays_sound(self, middle, block)
+    changes_add_up(self, middle, old self, block)
+  }
+}
+
+// Fills the buffer with a block as it would be after a write of `piece`, and closes its fetch.
+inline fn File.assemble(edit self, block: Size, found: Slot?, start: Offset, piece: [u8]) {
+  proved require start + piece.size <= @block_size and @backlog.is_at(block, found)
+  claim @backlog.differs_only_in(old @backlog, block)
+    and @backlog.is_at(block, found)
+    and @size == old @size
+  claim if (old self).is_sound() {
+    @changes_only(old self, block)
+      and @keeps(old self, block)
+      and (@backlog.entry(block) is not some(patched) or not patched.is_fetching)
+  }
+
+  claim if (old self).is_sound() and succeeds {
+    every at in 0..@block_size {
+      @buffer[at] == (piece.get(at - start) else @byte_in(block, at))
+    }
+  }
+
+  claim if (old self).is_sound()
+      and (old @backlog).covers_with(block, @block_size, start, start + piece.size) {
+    @device.starts_no_fetch(old @device)
+  }
+
+  end = start + piece.size
   var kept = @stored_size(block), fetch: Ticket? = none
+  prove not @is_sound() or @is_sound_at(block)
   if found is some(slot) {
     (kept, fetch) = (@backlog.blocks[slot].kept, @backlog.take_fetch(slot))
   }
 
   if not @would_cover(block, kept, start, end) {
-    @device.finish_fetch(fetch else @device.start_fetch(block), edit @buffer)
+    @device.finish_fetch(fetch else @device.start_fetch(block), edit @buffer) catch problem {
+      proof if (old self).is_sound() {
+        prove @device.changes_only(old @device, block)
+        prove @is_sound_at(block)
+        stays_sound(self, old self, block)
+      }
+
+      fail problem
+    }
+
+    prove if (old self).is_sound() {
+      every at in 0..kept { @buffer[at] == @device.stored_byte(block, at) }
+    }
   } else if fetch is some(ticket) {
     @device.cancel_fetch(ticket)
   }
@@ -390,16 +759,19 @@ fn File.settle_with(edit self, block: Size, start: Offset, piece: [u8]) {
   @buffer[kept..].fill(0)
   if found is some(slot) { @backlog.blocks[slot].patches.paint_block(edit @buffer) }
   @buffer[start..end].copy_from(piece)
-
-  size = max(@size, block * @block_size + end)
-  @device.store(block, @buffer.first_items(size - block * @block_size))
-  @size = size
-  if found is some(slot) { @backlog.remove(slot) }
+  proof if (old self).is_sound() {
+    prove @device.changes_only(old @device, block)
+    prove @is_sound_at(block)
+    stays_sound(self, old self, block)
+  }
 }
 
 // Whether a block's patches and a write to start..end leave none of its first `size` bytes
 // uncovered.
 fn File.would_cover(self, block: Size, size: Offset, start: Offset, end: Offset) -> Bool {
+  require start <= end
+  claim result == @backlog.covers_with(block, size, start, end)
+
   if size == 0 or (start == 0 and end >= size) { return true }
   @backlog.get(block) is some(patched) and patched.patches.would_cover(size, start, end)
 }
@@ -412,6 +784,12 @@ fn File.needs_old(self, block: Size, start: Offset, end: Offset) -> Bool {
 
 // How many of a block's bytes lie before the device's end.
 fn File.stored_size(self, block: Size) -> Offset {
+  claim result <= @block_size
+  claim if @is_sound() { result == 0 or block * @block_size + result <= @size }
+  claim if @is_sound() {
+    every at in result..@block_size { @device.stored_byte(block, at) == 0 }
+  }
+
   (@device.size() - block * @block_size).clamp(0, @block_size)
 }
 

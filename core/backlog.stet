@@ -84,8 +84,22 @@ pub spec fn Backlog.entry(self, block: Size) -> PatchedBlock? {
   @blocks[try @index.slot(block)]
 }
 
+// Whether `found` is the block's slot, or is none because it has no patches.
+pub spec fn Backlog.is_at(self, block: Size, found: Slot?) -> Bool {
+  if found is some(slot) {
+    slot < @blocks.size and identical(@entry(block), @blocks[slot])
+  } else {
+    @entry(block) is none
+  }
+}
+
 // What has been written at `at` in a block, if anything.
 pub spec fn Backlog.byte(self, block: Size, at: Int) -> u8? { (try @entry(block)).patches.byte(at) }
+
+// Whether a block's patches and a write to start..end leave none of its first `size` bytes bare.
+pub spec fn Backlog.covers_with(self, block: Size, size: Int, start: Int, end: Int) -> Bool {
+  every at in 0..size { start <= at < end or @byte(block, at) is not none }
+}
 
 // Whether no block but this one has changed.
 pub spec fn Backlog.differs_only_in(self, before: Backlog, block: Size) -> Bool {
@@ -178,9 +192,7 @@ pub fn Backlog.new(cap: Size, queue_depth: Int) -> Backlog {
 }
 
 pub inline fn Backlog.find(self, block: Size) -> Slot? {
-  claim (result is none) == (@entry(block) is none)
-  claim result is not some(slot)
-    or (slot < @blocks.size and identical(@entry(block), @blocks[slot]))
+  claim @is_at(block, result)
 
   @index.find(block, slot => @blocks[slot].block)
 }
@@ -316,6 +328,7 @@ pub fn Backlog.truncate(edit self, block: Size, size: Offset) -> Ticket? {
 
   claim if @entry(block) is some(patched) {
     result is none
+      and size > 0
       and (old self).entry(block) is some(was)
       and patched.kept == min(Int(was.kept), size)
       and patched.fetch() == was.fetch()
