@@ -108,3 +108,10 @@ spec fn File.is_cut(self, before: File<D>, block: Size, size: Int, is_done: Bool
         and (not patched.is_fetching
           or @device.is_all_current(patched.ticket, block, min(Int(was.kept), left)))))
 }
+
+// A caller may do anything to the device that leaves it as it was, such as letting time pass.
+pub proof fn outlasts_waiting<D: Device>(file: File<D>, before: File<D>) {
+  require before.is_sound(), file.device.is_as_before(before.device, none)
+  require identical(file, File { ..before, device: file.device })
+  claim file.is_same_as(before)
+}

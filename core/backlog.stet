@@ -427,7 +427,7 @@ pub inline fn Backlog.fetched_slot(self, ticket: Ticket) -> Slot? {
 
 // Notes that the old contents of a block that had no fetch are on their way.
 pub inline fn Backlog.set_fetch(edit self, slot: Slot, ticket: Ticket) {
-  require slot < @blocks.size, not @blocks[slot].is_fetching
+  require slot < @blocks.size, not @blocks[slot].is_fetching, @fetches.get(ticket) is none
   claim identical(@blocks, (old @blocks).with_item_at(slot, PatchedBlock {
     ..old @blocks[slot],
     is_fetching: true,

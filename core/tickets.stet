@@ -50,7 +50,7 @@ pub inline fn Tickets.get(self, ticket: Ticket) -> V? {
 }
 
 pub inline fn Tickets.add(edit self, ticket: Ticket, value: V) {
-  require @get(ticket) is none
+  proved require @get(ticket) is none
   claim every other: Ticket {
     identical(@get(other), if other == ticket { value } else { (old self).get(other) })
   }
