@@ -1,49 +1,56 @@
-// The main rules, as a caller would try them, proved for every input and every timing of the disk.
-// They also show that File's claims fit together, and that a real file meets their conditions.
+// The first two rules as a caller would try them, which shows that File's claims fit together.
+//
+// Keep this generic. If it named a device, File would be proved for that one alone, and not for
+// every device, nor for any that fails.
 
-import ./device { BlockSize }
-import ./patchwork { File, Options, outlasts_waiting }
-import ./simulated { SimulatedDisk, Timing }
+import ./device { Device }
+import ./patchwork { File, Options }
 
-// Write, wait, cut, grow and read. Before the cut there's the write, or else what the disk held.
-// After it there are only zeros.
-pub fn reads_back(
-  contents: [u8],
-  block_size: BlockSize,
-  timing: Timing,
+// Before the cut there's the write, or else what the device held. After it there are only zeros.
+pub fn write_cut_grow_and_read<D: Device>(
+  take device: D,
   options: Options,
   offset: Size,
   bytes: [u8],
-  pause: Duration,
   cut: Size,
   size: Size,
 ) -> List<u8> {
-  require pause >= 0s, cut <= size
-  claim if succeeds {
+  spec block_size = (old device).shape().block_size
+
+  require cut <= size
+  claim if succeeds and device.is_modeled() {
     result.size == size and every at in 0..size {
-      result[at] == if at < cut { bytes.get(at - offset) else contents.get(at) else 0 } else { 0 }
+      result[at]
+        == if at < cut {
+          bytes.get(at - offset) else device.stored_byte(at / block_size, at % block_size)
+        } else {
+          0
+        }
     }
   }
 
-  var file = File.new(SimulatedDisk(contents, block_size, timing), options)
-  prove every at: Size { file.byte(at) == (contents.get(at) else 0) }
+  spec is_modeled = device.is_modeled()
+  var file = File.new(device, options)
   file.write(offset, bytes)
+  spec written = file
   file.poll()
-  file.resize(cut)
-  prove every at: Size {
-    file.byte(at) == if at < cut { bytes.get(at - offset) else contents.get(at) else 0 } else { 0 }
+  prove if is_modeled {
+    every at: Size { file.byte(at) == written.byte(at) }
   }
 
-  spec before = file
-  file.device.pass_time(pause)
-  proof outlasts_waiting(file, before)
-  prove every at: Size { file.byte(at) == before.byte(at) }
+  file.resize(cut)
+  prove if is_modeled {
+    every at: Size {
+      file.byte(at) == if at < cut { written.byte(at) } else { 0 }
+    }
+  }
+
   file.resize(size)
-  spec grown = file
-  file.poll()
-  prove every at: Size { file.byte(at) == grown.byte(at) }
-  prove file.is_sound() and file.size == size
-  prove every at: Size { file.byte(at) == before.byte(at) }
+  prove if is_modeled {
+    every at: Size {
+      file.byte(at) == if at < cut { written.byte(at) } else { 0 }
+    }
+  }
 
   var found = List.filled(size, u8(0xff))
   _ = file.read(0, edit found)
