@@ -350,8 +350,6 @@ pub fn File.flush(edit self) fails D.Failure {
   }
 
   loop {
-    invariant if (old self).is_sound() { @is_same_as(old self) }
-
     @poll()
     @settle(@backlog.fullest() else break)
   }

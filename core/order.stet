@@ -219,7 +219,6 @@ proof fn light_slot_shows(order: Order, slot: Size, weight: Size) {
 
   if order.has_light(slot, weight) {
     prove has_bit(word_at(order.branches, slot / 64 / 64, weight), slot / 64 % 64)
-    prove has_bit(order.roots[weight], slot / 64 / 64)
   }
 }
 

@@ -50,8 +50,6 @@ pub inline fn Pair.covers(self, start: Int, end: Int) -> Bool {
   claim result == every at in start..end { @byte(at) is not none }
 
   prove @byte(@end(0)) is none and (@sizes[1] == 0 or @byte(@end(1)) is none)
-  prove (@byte(start) is not none)
-    == (@starts[0] <= start < @end(0) or @starts[1] <= start < @end(1))
 
   if end - start > max_size { return false }
   start >= end
@@ -79,21 +77,7 @@ pub fn Pair.paint(self, start: Offset, edit window: [u8]) {
   claim every i in 0..window.size { window[i] == (@byte(start + i) else (old window)[i]) }
 
   for which, from in @starts {
-    invariant every i in 0..window.size {
-      window[i]
-        == if which == 2 or (which == 1 and @starts[0] <= start + i < @end(0)) {
-          @byte(start + i) else (old window)[i]
-        } else {
-          (old window)[i]
-        }
-    }
-
-    spec before = window
     for at in max(Int(from), start)..min(@end(which), start + window.size) {
-      invariant every i in 0..window.size {
-        window[i] == if from <= start + i < at { @byte(start + i) else 0 } else { before[i] }
-      }
-
       window[at - start] = @bytes[which][at - from]
     }
   }

@@ -103,7 +103,6 @@ pub fn Patches.starts_before(self, offset: Offset) -> Bool {
   claim result == any at in 0..offset { @byte(at) is not none }
 
   proof holds_its_ranges(self)
-  prove if @ranges.first() is some(range) { @byte(range.start) is not none }
   @ranges.first() is some(range) and range.start < offset
 }
 
@@ -299,7 +298,6 @@ fn Patches.plan(self, start: Offset, end: Offset) -> Merge {
   while last < @ranges.size and @ranges[last].start <= end {
     invariant last == first
       or @ranges[first..last].sum(range => range.size()) <= @ranges[last - 1].end - merged.start
-    invariant merged.end == if last == first { end } else { max(end, Int(@ranges[last - 1].end)) }
 
     merged.start = min(merged.start, @ranges[last].start)
     merged.end = max(merged.end, @ranges[last].end)

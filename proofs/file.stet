@@ -10,8 +10,6 @@ proof fn stays_sound<D: Device>(file: File<D>, before: File<D>, block: Size) {
   require file.backlog.differs_only_in(before.backlog, block)
   require file.device.changes_only(before.device, block), file.is_sound_at(block)
   claim file.changes_only(before, block)
-
-  prove every other: Size { file.is_sound_at(other) } by { prove before.is_sound_at(other) }
 }
 
 // Fetching or settling a patched block changes none of the file's bytes.

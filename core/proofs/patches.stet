@@ -26,8 +26,6 @@ proof fn holds_its_ranges(patches: Patches) {
   claim every at: Int {
     patches.byte(at) is none or any i in 0..ranges.size { ranges[i].start <= at < ranges[i].end }
   }
-
-  places_add_up(ranges)
 }
 
 // Ranges never touch, so a run of patched bytes lies in just one.
@@ -36,11 +34,8 @@ proof fn covered_by_one_range(patches: Patches, start: Int, end: Int) {
   claim (every at in start..end { patches.byte(at) is not none })
     == any range in patches.ranges { range.start <= start and end <= range.end }
 
-  holds_its_ranges(patches)
   if patches.ranges.first_where(range => range.start <= start < range.end) is some(range) {
     prove patches.byte(range.end) is none
-  } else {
-    prove patches.byte(start) is none
   }
 }
 
@@ -52,8 +47,6 @@ pub proof fn too_few_bytes(patches: Patches, size: Offset, start: Offset, end: O
   }
 
   if every at in 0..size { start <= at < end or patches.byte(at) is not none } {
-    places_add_up(patches.ranges)
-    holds_its_ranges(patches)
     if start > 0 and size > 0 { covered_by_one_range(patches, 0, min(start, size)) }
     if end < size { covered_by_one_range(patches, end, size) }
   }
@@ -113,33 +106,6 @@ proof fn splice_writes_at(
   prove every i in last..before.ranges.size + 1 {
     place(after.ranges, i - last + first + 1) == place(before.ranges, i) + to + piece.size - rest
   }
-
-  if after.ranges.find_where(range => range.start <= at < range.end) is some(i) {
-    byte_is_at(after, i, at)
-    if i < first { byte_is_at(before, i, at) }
-    if i > first { byte_is_at(before, i - first - 1 + last, at) }
-    if i == first and at < start { byte_is_at(before, first, at) }
-    if i == first and at >= end { byte_is_at(before, last - 1, at) }
-  } else {
-    prove after.byte(at) is none
-    if before.ranges.find_where(range => range.start <= at < range.end) is some(i) {
-      prove i >= first or after.ranges[i] == before.ranges[i]
-      prove i < last or after.ranges[i - last + first + 1] == before.ranges[i]
-    }
-
-    prove before.byte(at) is none
-  }
-}
-
-proof fn byte_is_at(patches: Patches, i: Int, at: Int) {
-  spec from = place(patches.ranges, i) + at - patches.ranges[i].start
-
-  require 0 <= i < patches.ranges.size, patches.ranges[i].start <= at < patches.ranges[i].end
-
-  claim 0 <= from < place(patches.ranges, i + 1) <= patches.bytes.size
-  claim patches.byte(at) == patches.bytes[from]
-
-  places_add_up(patches.ranges)
 }
 
 proof fn prefix_is_cut(before: Patches, after: Patches, size: Offset) {
@@ -154,17 +120,8 @@ proof fn prefix_is_cut(before: Patches, after: Patches, size: Offset) {
     after.byte(at) == if at < size { before.byte(at) } else { none }
   }
 
-  places_add_up(before.ranges)
-  places_add_up(after.ranges)
   prove every i in 0..after.ranges.size { place(after.ranges, i) == place(before.ranges, i) }
   prove every at: Int {
     after.byte(at) == if at < size { before.byte(at) } else { none }
-  } by {
-    if after.ranges.find_where(range => range.start <= at < range.end) is some(i) {
-      byte_is_at(after, i, at)
-      byte_is_at(before, i, at)
-    } else {
-      prove after.byte(at) is none
-    }
   }
 }
