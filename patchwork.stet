@@ -113,6 +113,8 @@ pub simd fn File.write(edit self, offset: Size, bytes: [u8]) fails D.Failure | T
       }
   }
 
+  claim (fails TooLarge) == (offset + bytes.size > max_file_size)
+
   // A block that it covers is stored, and isn't fetched.
   claim if (old self).is_sound() {
     every block: Size {
@@ -586,6 +588,7 @@ fn File.settle(edit self, slot: Slot) {
   @store_patched(slot)
 }
 
+// Settles a block whose new contents nobody has to see.
 inline fn File.store_patched(edit self, slot: Slot) {
   proved require slot < @backlog.blocks.size
   claim if (old self).is_sound() { @only_settles(old self) }

@@ -209,6 +209,8 @@ pub fn Backlog.could_hold(self, size: Size) -> Bool { block_cost + range_cost + 
 // Adds a patch, unless that would exceed the cap. `kept` is only used if it's the block's first.
 pub fn Backlog.try_add(edit self, block: Size, kept: Offset, start: Offset, piece: [u8]) -> Bool {
   require not piece.is_empty(), start + piece.size < 1 << 32
+
+  // A refusal may change the form that the block's patches are in, but not their bytes.
   claim if result {
     @is_patched(old self, block, kept, start, piece)
   } else {

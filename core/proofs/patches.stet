@@ -73,41 +73,19 @@ proof fn splice_writes(
   require 0 <= to <= before.bytes.size, 0 <= rest <= before.bytes.size
   require after.bytes == before.bytes[..to] + piece + before.bytes[rest..]
 
-  claim every at: Int { after.byte(at) == written(start, piece, at, before.byte(at)) } by {
-    splice_writes_at(before, after, first, last, start, piece, at)
-  }
-}
-
-proof fn splice_writes_at(
-  before: Patches,
-  after: Patches,
-  first: Int,
-  last: Int,
-  start: Offset,
-  piece: [u8],
-  at: Int,
-) {
-  spec end = start + piece.size
-  spec merged = after.ranges[first]
-  spec to = place(before.ranges, first) + start - merged.start
-  spec rest = place(before.ranges, last) - (merged.end - end)
-
-  require 0 <= first < after.ranges.size
-  require is_merge(before.ranges, first, last, merged, start, end)
-  require after.ranges == before.ranges[..first] + [merged] + before.ranges[last..]
-  require 0 <= to <= before.bytes.size, 0 <= rest <= before.bytes.size
-  require after.bytes == before.bytes[..to] + piece + before.bytes[rest..]
-
-  claim after.byte(at) == written(start, piece, at, before.byte(at))
+  claim every at: Int { after.byte(at) == written(start, piece, at, before.byte(at)) }
 
   places_add_up(before.ranges)
   places_add_up(after.ranges)
+
+  // The earlier ranges keep their places, and the later ones all move by the same amount.
   prove every i in 0..first + 1 { place(after.ranges, i) == place(before.ranges, i) }
   prove every i in last..before.ranges.size + 1 {
     place(after.ranges, i - last + first + 1) == place(before.ranges, i) + to + piece.size - rest
   }
 }
 
+// Cutting the ranges at `size`, and keeping the bytes that they still need, truncates the patches.
 proof fn prefix_is_cut(before: Patches, after: Patches, size: Offset) {
   require after.ranges.size <= before.ranges.size, after.bytes.is_prefix_of(before.bytes)
   require every i in 0..after.ranges.size {
@@ -121,7 +99,4 @@ proof fn prefix_is_cut(before: Patches, after: Patches, size: Offset) {
   }
 
   prove every i in 0..after.ranges.size { place(after.ranges, i) == place(before.ranges, i) }
-  prove every at: Int {
-    after.byte(at) == if at < size { before.byte(at) } else { none }
-  }
 }
