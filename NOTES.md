@@ -12,6 +12,10 @@
 - **What counts as patch memory?** The patched bytes and their bookkeeping, since a cap on the bytes
   alone would be exceeded a hundredfold by scattered one-byte writes. "The most" is measured in the
   same way.
+- **Does the cap have to bound the process's real memory?** It's taken to bound the counted memory. The
+  real size is near the cap for one shape of patches, and well above it if the shape changes, as
+  README.md shows. To bound it too, blocks would have to count for more, which would change how many
+  fit and when they're fetched.
 - **Which "reads" are in flight during a truncation?** They're taken to be the fetches of blocks. A
   caller's own read returns only once it has its bytes.
 

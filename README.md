@@ -47,9 +47,10 @@ There are no threads: fetches run in the device, and the file picks them up duri
 order. It copies the contents that it's given, so for a large file, hand it the list instead, with
 `SimulatedDisk.holding(bytes)`.
 
-For other storage, implement the trait `Device` in device.stet. Its last three members are optional,
-and let a device in memory be patched and read without copying whole blocks. If a device fails, the
-call passes the failure on, no earlier write is lost, and the call can be repeated.
+For other storage, implement the trait `Device` in device.stet. The members after `resize` are optional.
+Three of them let a device in memory be patched and read without copying whole blocks, and the spec
+members let you prove that yours keeps the trait's rules. If a device fails, the call passes the
+failure on, no earlier write is lost, and the call can be repeated.
 
 ## Demo
 demo/main.stet makes 50,000 four-byte updates to a results file, one each millisecond. Build it with
@@ -77,27 +78,66 @@ test/large.stet makes five million four-byte writes to such a file. A write took
 has at most two patches of up to 16 bytes. Past that, a write's time grows with its block's patches,
 so very large blocks are slower.
 
-The cap is on patch memory as it's counted above. The real size depends on the patches' shapes, and
-with the cap full, a whole process measured between 0.5 and 1.25 times the cap. One block of scratch
-space and the device's own buffers aren't counted.
+The cap is on patch memory as it's counted above, and **the real size can be larger**. test/memory.sh
+fills a cap of 64 to 84 MiB with eleven shapes of patches, and fails if the process grows by much more
+than this:
+
+| Patches in each 4 KiB block | Growth, as a multiple of the cap |
+|-|-|
+| One of a single byte | 0.45 to 0.6 |
+| One of 17 bytes, in adjacent, strided or scattered blocks | 0.85 to 0.95 |
+| The same, in blocks that were chosen to collide in the index | 1.1 |
+| From 5 to 33 short ones, or one of half the block | 0.95 to 1.05 |
+| 200 of 16 bytes | 1.2 |
+| One of 17 bytes, then a flush, and then 200 of 16 bytes | 1.65 |
+
+The last is high because the tables keep their size, and the allocator keeps what was freed. One block
+of scratch space and the device's own buffers aren't counted.
 
 ## What's proved
+These hold on any device:
 - Patch memory never exceeds the cap that the file was made with, and it's the sum of what each
-  patched block holds. That a block is counted as the table above says is only tested.
-- A block's patches never overlap or touch.
+  patched block holds.
+- A block has one entry, which the index finds, and its patches never overlap or touch.
+- The search for the fullest block gives one that no other outweighs, and gives none only if there are
+  no patches. So does the search among the blocks with no fetch. The orders that they use always agree
+  with the blocks.
+- When a `write` or a `poll` that succeeds fetches or settles a block that had no fetch, that block held
+  at least as much as any that's left without one. This leaves out the blocks that are being written.
+
+These hold on a device that keeps the rules in device.stet, whatever order its fetches finish in,
+whether they're stale or fresh, and whenever it fails. `SimulatedDisk` is proved to keep them. Your own
+device is taken on trust, unless you give its spec members and prove it. They also suppose that you
+don't change `file.device` yourself, except to pass time.
+- A read gives exactly the bytes that all earlier writes and truncations left, and changes none. Bytes
+  that were cut off read as zeros if the file grows again.
+- A write that covers a block, by itself or with the block's patches, starts no fetch for it, and has
+  stored it if it succeeds. A `resize` starts no fetch at all.
+- A call that fails loses no earlier write. A failed write has been made wholly or not at all in each
+  block, and any other failed call leaves the file's bytes and size as they were.
+- After a flush, no patches are left, and the device has exactly the file's size and bytes.
+
+file_model.stet and device_model.stet define the words that those claims use. The proofs are about
+calls that return or fail, and don't show that a call ends or never panics.
 
 ## What's only tested
+- That a block's memory is counted as the table of options says, and how real memory compares.
+- That a write waits only when there's no room, and that `poll` and `resize` never wait.
+- That the block which a write or a flush waits for is the fullest. `File.settle` is proved to be given
+  only the fullest or a block that needs no fetch, but no claim makes every wait go through it.
+- That a flush fetches the fullest blocks first, when fetches start, and how many are open at once.
+- That a read fetches only what it needs, and that fetches which aren't needed are canceled.
+- The simulated disk's timing, its counts of stores and waits, its `contents()`, and that its fetches are
+  as stale as they may be.
+
 Generated runs compare the file with a plain list of bytes after every step, while fetches arrive in
 any order, stale or fresh, and the device fails now and then. A second model checks each choice to
-fetch or wait. With the examples beside them, these test that:
-- every read shows all earlier writes and truncations, and bytes that were cut off never come back
-- a covered block is written without a fetch
-- the searches for the fullest block are right, among all blocks and among those not being fetched
-- a write waits only when there's no room, and then for the fullest block
-- a failure loses no earlier write, and a flush leaves the device equal to the file.
+fetch or wait. tests/crowded.tests checks reads, memory and the choice of blocks with thousands of
+patched blocks, up to 2,000 open fetches, and blocks and tickets that collide, among truncations and
+failures. Two of its runs have over a quarter of a million patched blocks.
 
 Plain, slow versions of the file and the simulated disk are kept in tests/. Generated runs check that
 the real ones give the same answers, with the same fetches, stores and waits.
 
-Indexes and arithmetic that the compiler hasn't proved safe are checked at run time, and so is that a
-device reports only fetches that the file has open.
+Indexes and arithmetic that the compiler hasn't proved safe are checked at run time. So is that a device
+reports only fetches that the file has open, and doesn't give two patched blocks the same ticket.
