@@ -37,11 +37,11 @@ pub trait Device: Owned {
     claim @modeled_shape() is not some(shape) or result == shape.size
 
   // Starts reading a block, without waiting for it.
-  start_fetch(edit self, block: Size) -> Ticket
+  inline start_fetch(edit self, block: Size) -> Ticket
     claim if (old self).is_modeled() { @has_started(old self, result, block) }
 
   // Returns an open fetch that `finish_fetch` wouldn't have to wait for, if there is one.
-  arrived_fetch(edit self) -> Ticket?
+  inline arrived_fetch(edit self) -> Ticket?
     claim if (old self).is_modeled() { @is_as_before(old self, none) }
 
   // Waits for a fetch, and fills `into`, which is one block long. Even a failure closes the fetch.
