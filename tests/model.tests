@@ -1,6 +1,7 @@
 // Runs generated steps on a File and on a plain list of bytes, and compares the two.
 
 import random
+import ../device { Ticket }
 import ../patchwork { File, Options }
 import ./rig { Broken, Rig, open }
 
@@ -21,13 +22,35 @@ type Step =
   | poll
   | deliver(Many, Bool)
   | break_after(Few)
+  | reopen
 
-type Pair { file: File<Rig>, plain: List<u8>, cap: Size, bytes_made: Int = 0 }
+type Pair {
+  file: File<Rig>,
+  plain: List<u8>,
+  options: Options,
+  bytes_made: Int = 0,
+
+  // The tickets up to this one were given out before the file was opened.
+  last_inherited: Ticket = 0,
+}
 
 fn Pair.new(setup: Setup) -> Pair {
   plain = List.filled_by(setup.size, i => u8(200 + i))
   Setup { block_size, cap, fetch_above, queue_depth, .. } = setup
-  Pair { file: open(plain, block_size, Options { cap, fetch_above, queue_depth }), plain, cap }
+  options = Options { cap, fetch_above, queue_depth }
+  Pair { file: open(plain, block_size, options), plain, options }
+}
+
+// How many of the device's open fetches this file started.
+fn Pair.open_count(self) -> Int {
+  @file.device.open.count(fetch => fetch.ticket > @last_inherited)
+}
+
+// Drops the file, and opens another on the device as it was left.
+fn Pair.reopen(edit self) {
+  @plain = @file.device.bytes
+  @last_inherited = @file.device.next_ticket
+  @file = File.new(@file.device, @options)
 }
 
 // The bytes are never zero or an original byte, and seldom repeat, so a misplaced one shows.
@@ -78,10 +101,11 @@ fn Pair.apply(edit self, step: Step) {
       @file.device.deliver(pick % @file.device.open.size, is_fresh)
     }
     :break_after(calls) => @file.device.fails_after = calls - 1
+    :reopen => @reopen()
     :flush => {
       @file.flush()
       expect @file.device.bytes == @plain
-      expect @file.patch_memory() == 0 and @file.device.open.is_empty()
+      expect @file.patch_memory() == 0 and @open_count() == 0
     }
   }
 }
@@ -90,7 +114,7 @@ fn Pair.take_step(edit self, step: Step) {
   was_breaking = @file.device.fails_after is not none
   @apply(step) catch Broken(_) { expect was_breaking and @file.device.fails_after is none }
   expect @peek() == @plain
-  expect @file.size == @plain.size and @file.patch_memory() <= @cap
+  expect @file.size == @plain.size and @file.patch_memory() <= @options.cap
 }
 
 test "a file agrees with a plain list of bytes" (setup: Setup, steps: List<Step>) {
@@ -105,14 +129,15 @@ test "and does so through a long run that seldom flushes" (setup: Setup, seed: u
   var pair = Pair(setup), rng = random.new(seed)
   for _ in 0..150 {
     place = rng.between(0, 40)
-    pair.take_step(match rng.below(20) {
+    pair.take_step(match rng.below(21) {
       0..=8 => :poke(place, rng.between(1, 3))
       9 => :write(place, rng.between(0, 24))
       10 => :look(place, rng.between(0, 24))
       11..=13 => :resize(place)
       14..=15 => :poll
       16..=18 => :deliver(rng.between(0, 24), rng.chance(0.3))
-      else => :break_after(rng.between(1, 3))
+      19 => :break_after(rng.between(1, 3))
+      else => :reopen
     })
   }
 
