@@ -43,6 +43,8 @@
 - Nothing is cached: each read of bytes that aren't patched fetches their block, and settles it if it
   has patches.
 - A truncation reaches the device at once. Growth reaches it with a stored block or a flush.
+- A new file can be opened on the device of one that was dropped. It holds what was stored there, and
+  cancels the old file's fetches as it comes across them.
 - An empty write doesn't grow the file. A read past the end returns 0.
 - A file holds at most 2^56 bytes, and a write past that fails with `TooLarge`. A block is smaller than
   4 GiB.

@@ -140,4 +140,4 @@ Plain, slow versions of the file and the simulated disk are kept in tests/. Gene
 the real ones give the same answers, with the same fetches, stores and waits.
 
 Indexes and arithmetic that the compiler hasn't proved safe are checked at run time. So is that a device
-reports only fetches that the file has open, and doesn't give two patched blocks the same ticket.
+doesn't give two patched blocks the same ticket, and that `SimulatedDisk` reports only open fetches.

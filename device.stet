@@ -42,7 +42,10 @@ pub trait Device: Owned {
 
   // Returns an open fetch that `finish_fetch` wouldn't have to wait for, if there is one.
   inline arrived_fetch(edit self) -> Ticket?
-    claim if (old self).is_modeled() { @is_as_before(old self, none) }
+    claim if (old self).is_modeled() {
+      @is_as_before(old self, none)
+        and (result is not some(ticket) or @fetched_block(ticket) is not none)
+    }
 
   // Waits for a fetch, and fills `into`, which is one block long. Even a failure closes the fetch.
   finish_fetch(edit self, ticket: Ticket, edit into: [u8]) fails Self.Failure

@@ -64,6 +64,7 @@ type Span { start: Offset, end: Offset, at: Size }
 // from the read's own fetch of a block that has no patches.
 type Source = memory | settling | fetch(Ticket)
 
+// The device may come from a file that was dropped, and still have that file's fetches open.
 pub fn File.new(take device: D, options: Options = Options {}) -> File<D> {
   claim if device.is_modeled() {
     result.is_sound() and result.size == device.shape().size and every offset: Size {
@@ -574,7 +575,34 @@ inline fn File.arrived_slot(edit self) -> Slot? {
 
   if @backlog.fetch_count() == 0 { return none }
   ticket = try @device.arrived_fetch()
-  @backlog.fetched_slot(ticket) else panic("the device reported a fetch that the file hasn't open")
+  @backlog.fetched_slot(ticket) else @skip_inherited(ticket)
+}
+
+// Cancels fetches that were left open on the device before this file had it, of which `first` is
+// one, until it finds a patched block that has arrived.
+fn File.skip_inherited(edit self, first: Ticket) -> Slot? {
+  proved require every patched in @backlog.blocks { patched.fetch() != first }
+  claim if (old self).is_sound() and (old @device).fetched_block(first) is not none {
+    @only_settles(old self)
+  }
+
+  claim result is not some(slot)
+    or (slot < @backlog.blocks.size and @backlog.blocks[slot].is_fetching)
+  claim identical(@backlog, old @backlog)
+
+  var ticket = first
+  loop {
+    invariant every patched in @backlog.blocks { patched.fetch() != ticket }
+    invariant if (old self).is_sound() and (old @device).fetched_block(first) is not none {
+      @only_settles(old self) and @device.fetched_block(ticket) is not none
+    }
+
+    @device.cancel_fetch(ticket)
+    next = try @device.arrived_fetch()
+    if next == ticket { panic("the device reported a fetch that was canceled") }
+    if @backlog.fetched_slot(next) is some(slot) { return slot }
+    ticket = next
+  }
 }
 
 // Settles a block that may not have arrived. Only the fullest is ever waited for.

@@ -181,7 +181,9 @@ pub SimulatedDisk is Device {
 
   inline fn arrived_fetch(edit self) -> Ticket? {
     next = try @arrivals.peek()
-    if next.due <= @now { next.ticket } else { none }
+    if next.due > @now { return none }
+    if @open.get(next.ticket) is none { panic("a closed fetch is never left at the front") }
+    next.ticket
   }
 
   fn finish_fetch(edit self, ticket: Ticket, edit into: [u8]) {
