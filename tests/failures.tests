@@ -18,6 +18,17 @@ test "a read that fails leaves none of its fetches open" {
   expect file.device.open.is_empty()
 }
 
+test "nor those that it started for patched blocks, though it leaves the background's" {
+  var file = open("abcdefgh", 2, Options { queue_depth: 4 })
+  file.write(4, "X")
+  file.poll()
+  for offset in [0, 2, 6] { file.write(offset, "Y") }
+  file.device.fails_after = each(0..4)
+  expect text_at(edit file, 0, 8) fails Broken {}
+  expect file.device.open.map(fetch => fetch.block) == [2]
+  expect text_at(edit file, 0, 8) == "YbYdXfYh"
+}
+
 test "a write that can't make room fails, and keeps the earlier patch" {
   var file = open("abcdefgh", 4, Options { cap: 265 })
   file.write(1, "X")
