@@ -221,7 +221,7 @@ fn run(setup: Setup, block_size: Int, block_count: Int, step_count: Int) -> (Int
 
     expect crowd.file.size == crowd.plain.size
     expect crowd.file.patch_memory() == crowd.memory and crowd.memory <= cap
-    expect crowd.file.device.open.size <= setup.queue.depth + 100
+    expect crowd.file.device.open.size <= setup.queue.depth
     most = (max(most.0, crowd.patched.size), max(most.1, crowd.file.device.open.size))
   }
 

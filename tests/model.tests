@@ -112,7 +112,13 @@ fn Pair.apply(edit self, step: Step) {
 
 fn Pair.take_step(edit self, step: Step) {
   was_breaking = @file.device.fails_after is not none
+  @file.device.most_open = 0
+  inherited = @file.device.open.size - @open_count()
   @apply(step) catch Broken(_) { expect was_breaking and @file.device.fails_after is none }
+
+  // However a call ends, it leaves no more than the queue's depth, and never has twice that.
+  expect @open_count() <= @options.queue_depth
+  expect @file.device.most_open - inherited <= 2 * @options.queue_depth
   expect @peek() == @plain
   expect @file.size == @plain.size and @file.patch_memory() <= @options.cap
 }

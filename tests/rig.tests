@@ -14,6 +14,9 @@ pub data Rig {
   open: List<Fetch> = [],
   next_ticket: Ticket = 0,
 
+  // The most fetches that have been open at once.
+  most_open: Size = 0,
+
   // How many fetches, stores and resizes succeed before one fails.
   fails_after: Size? = none,
 }
@@ -65,6 +68,7 @@ pub Rig is Device {
     @next_ticket += 1
     @events.push(:started(block))
     @open.push(Fetch { ticket: @next_ticket, block, contents: @block(block) })
+    @most_open = max(@most_open, @open.size)
     @next_ticket
   }
 
