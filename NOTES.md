@@ -32,7 +32,7 @@
 ## Other rules that a user would notice
 - A write that fails may have been made in some of its blocks, each wholly or not at all. It may even
   have been made in all of them, if what failed was the background work for another block.
-- A read that fails may have filled part of its buffer.
+- A read that fails may have filled part of its buffer. It cancels the fetches that it started.
 - A block that the device can never fetch keeps its patches, and fails each call that tries to settle
   it, including a flush, which stops there. Covering the block or cutting it off clears that.
 - A patch that wouldn't fit under the cap even by itself is written through, so a cap of 0 gives plain

@@ -88,10 +88,16 @@ spec fn File.is_ready(self, block: Size, start: Int, end: Int, source: Source) -
     :memory => every at in max(start, 0)..min(end, @block_size) {
       @backlog.byte(block, at) is not none or @device.stored_byte(block, at) == 0
     }
-    :settling => true
+    :background | :settling => true
     :fetch(ticket) =>
       @backlog.entry(block) is none and @device.is_all_current(ticket, block, @block_size)
   }
+}
+
+// Whether a read's own fetch of a block with no patches, if that's its source, is still open.
+spec fn File.can_abandon(self, block: Size, source: Source) -> Bool {
+  source is not :fetch(ticket)
+    or (@backlog.entry(block) is none and @device.fetched_block(ticket) == block)
 }
 
 // Whether a block is as it should be partway through a truncation to `size`.

@@ -60,9 +60,10 @@ pub type File<D: Device> {
 // at `at` in the caller's bytes.
 type Span { start: Offset, end: Offset, at: Size }
 
-// Where a read gets a span's bytes: from patches and zeros alone, by settling the patched block, or
-// from the read's own fetch of a block that has no patches.
-type Source = memory | settling | fetch(Ticket)
+// Where a read gets a span's bytes: from patches and zeros alone, by settling a patched block that
+// the background was fetching or that the read fetches, or from the read's own fetch of a block
+// that has no patches.
+type Source = memory | background | settling | fetch(Ticket)
 
 // The device may come from a file that was dropped, and still have that file's fetches open.
 pub fn File.new(take device: D, options: Options = Options {}) -> File<D> {
@@ -275,14 +276,11 @@ pub fn File.read(edit self, offset: Size, edit into: [u8]) -> Size fails D.Failu
     @finish_reading(block, @span(block, offset, count), source, edit into) catch problem {
       for done, unread in sources {
         invariant if (old self).is_sound() {
-          @is_same_as(old self) and every i in done..sources.size {
-            sources.items()[i] is not :fetch(ticket)
-              or (@backlog.entry(block + 1 + i) is none
-                and @device.fetched_block(ticket) == block + 1 + i)
-          }
+          @is_same_as(old self)
+            and every i in done..sources.size { @can_abandon(block + 1 + i, sources.items()[i]) }
         }
 
-        if unread is :fetch(ticket) { @device.cancel_fetch(ticket) }
+        @abandon_reading(block + 1 + done, unread)
       }
 
       fail problem
@@ -370,8 +368,25 @@ fn File.start_reading(edit self, block: Size, span: Span) -> Source {
 
   if not @needs_old(block, span.start, span.end) { return :memory }
   slot = @backlog.find(block) else return :fetch(@device.start_fetch(block))
-  if not @backlog.blocks[slot].is_fetching { @start_fetch(slot) }
+  if @backlog.blocks[slot].is_fetching { return :background }
+  @start_fetch(slot)
   :settling
+}
+
+// Cancels the fetch that `start_reading` started for a block, if it started one.
+fn File.abandon_reading(edit self, block: Size, source: Source) {
+  claim if (old self).is_sound() and (old self).can_abandon(block, source) {
+    @is_same_as(old self) and @changes_only(old self, block)
+  }
+
+  match source {
+    :memory | :background => {}
+    :settling => {
+      slot = @backlog.find(block) else panic("nothing else settles a block during a read")
+      @device.cancel_fetch(@backlog.take_fetch(slot) else panic("or closes its fetch"))
+    }
+    :fetch(ticket) => @device.cancel_fetch(ticket)
+  }
 }
 
 fn File.finish_reading(edit self, block: Size, span: Span, source: Source, edit into: [u8]) {
@@ -396,7 +411,7 @@ fn File.finish_reading(edit self, block: Size, span: Span, source: Source, edit 
       window.fill(0)
       if @backlog.get(block) is some(patched) { patched.patches.paint(start, edit window) }
     }
-    :settling => {
+    :background | :settling => {
       slot = @backlog.find(block) else panic("nothing else settles a block during a read")
       @settle_and_copy(slot, start, edit window)
     }

@@ -56,6 +56,7 @@ pub fn PlainFile.read(edit self, offset: Size, edit into: [u8]) -> Size {
   if count <= 0 { return 0 }
 
   end = (offset + count).ceil_div(@block_size)
+  in_background = @blocks.filter((_, patched) => patched.fetch is not none).keys()
   var sources = List<Source>()
   for block in offset / @block_size..end {
     while sources.size < min(@options.queue_depth, end - block) {
@@ -63,8 +64,12 @@ pub fn PlainFile.read(edit self, offset: Size, edit into: [u8]) -> Size {
     }
 
     contents = @finish_reading(block, sources.remove(0)) catch problem {
-      for unread in sources {
+      for done, unread in sources {
+        other = block + 1 + done
         if unread is :fetch(ticket) { @device.cancel_fetch(ticket) }
+        if unread is :settling and not in_background.has(other) {
+          @device.cancel_fetch(@blocks[other].fetch.take() else panic("the read started it"))
+        }
       }
 
       fail problem
