@@ -35,3 +35,11 @@ test "cutting a huge sparse file doesn't visit each of its blocks" {
   file.flush()
   expect file.device.contents() == "a".bytes
 }
+
+test "a file whose header was written last can be cut a block at a time, in good time" {
+  var file = File.new(SimulatedDisk("", 1))
+  for offset in 1..300_000 { file.write(offset, ".") }
+  file.write(0, "H")
+  while file.size > 2 { file.resize(file.size - 1) }
+  expect file.device.contents() == "H.".bytes
+}
