@@ -1,4 +1,5 @@
-import ../patchwork { File, max_file_size }
+import random
+import ../patchwork { File, Options, max_file_size }
 import ../simulated { SimulatedDisk }
 import ./rig { open, text_at }
 
@@ -42,4 +43,31 @@ test "a file whose header was written last can be cut a block at a time, in good
   file.write(0, "H")
   while file.size > 2 { file.resize(file.size - 1) }
   expect file.device.contents() == "H.".bytes
+}
+
+type Filling = forward | backward | shuffled | with_gaps
+
+// If a cut visited all of the blocks or the patches that it keeps, this would run out of steps.
+test "a small cut is cheap, however the file was filled and whether or not it was flushed" {
+  count = 300_000
+  filling = each(Filling.all)
+  var blocks = List.filled_by(count, i => if filling == :with_gaps { 3 * i } else { i })
+  var rng = random.new(1)
+  if filling == :backward { blocks.reverse() }
+  if filling == :shuffled { rng.shuffle(edit blocks) }
+
+  var file = File.new(SimulatedDisk("", 2), Options { cap: 1 << 30 })
+  for block in blocks { file.write(2 * block, "x") }
+  if each(false, true) { file.flush() }
+
+  // Each turn cuts off a little more, appends a block, and cuts that off too.
+  for block in blocks.sorted()[1..].reversed() {
+    file.resize(2 * block)
+    file.write(file.size, "yz")
+    file.resize(2 * block)
+  }
+
+  file.resize(2)
+  file.flush()
+  expect file.device.contents() == "x\0".bytes
 }
