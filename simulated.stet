@@ -253,7 +253,7 @@ pub SimulatedDisk is Device {
         if fetch.block >= last { @snapshots.save(fetch.block, @blocks) }
       }
 
-      @blocks.truncate(size)
+      @blocks.truncate(size, @size)
     }
 
     @size = size

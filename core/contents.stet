@@ -125,7 +125,9 @@ pub fn Contents.set(edit self, block: Size, bytes: [u8]) {
   held[bytes.size..].fill(0)
 }
 
-pub fn Contents.truncate(edit self, size: Size) {
+// Drops the bytes from `size` up to `end`, past which there are none.
+pub fn Contents.truncate(edit self, size: Size, end: Size) {
+  proved require @ends_by(end)
   claim @ends_by(size)
 
   claim every block: Size {
@@ -136,7 +138,7 @@ pub fn Contents.truncate(edit self, size: Size) {
   }
 
   last = size / @block_size
-  @apart.retain((block, _) => block <= last)
+  @drop_apart(last, end / @block_size)
   if edit @apart.get(last) is some(bytes) { bytes.truncate(size % @block_size) }
 
   // After a small cut, the room is kept for the file to grow into.
@@ -144,6 +146,25 @@ pub fn Contents.truncate(edit self, size: Size) {
   @run.truncate(size)
   @run_blocks = @run.size.ceil_div(@block_size)
   if is_large_cut { @run.shrink_to_fit() }
+}
+
+// Drops the blocks after `last` that are kept apart, none of which is past `highest`. It looks
+// through that range or all of those blocks, whichever is smaller.
+fn Contents.drop_apart(edit self, last: Size, highest: Size) {
+  proved require every block, _ in @apart { block <= highest }
+  claim identical(self, Contents { ..old self, apart: @apart })
+  claim every block: Size {
+    identical(@apart.get(block), if block <= last { (old @apart).get(block) } else { none })
+  }
+
+  if highest - last > @apart.size { return @apart.retain((block, _) => block <= last) }
+  for cut in last + 1..highest + 1 {
+    invariant every block: Size {
+      identical(@apart.get(block), if last < block < cut { none } else { (old @apart).get(block) })
+    }
+
+    @apart.swap_remove(cut)
+  }
 }
 
 // Copies everything into `whole`, which has to be zeros to begin with.
