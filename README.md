@@ -114,7 +114,8 @@ don't change `file.device` yourself, except to pass time.
 - A write that covers a block, by itself or with the block's patches, starts no fetch for it, and has
   stored it if it succeeds. A `resize` starts no fetch at all.
 - A call that fails loses no earlier write. A failed write has been made wholly or not at all in each
-  block, and any other failed call leaves the file's bytes and size as they were.
+  block, and hasn't grown the file past the write's end. Any other failed call leaves the file's bytes
+  and size as they were.
 - After a flush, no patches are left, and the device has exactly the file's size and bytes.
 
 file_model.stet and device_model.stet define the words that those claims use. The proofs are about

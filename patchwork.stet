@@ -109,7 +109,7 @@ pub simd fn File.write(edit self, offset: Size, bytes: [u8]) fails D.Failure | T
             @byte(at) == (bytes.get(at - offset) else (old self).byte(at))
           }
       } else {
-        @size >= old @size and every block: Size {
+        old @size <= @size <= max(old @size, offset + bytes.size) and every block: Size {
           @keeps(old self, block) or @has_write(old self, block, offset, bytes)
         }
       }
@@ -162,7 +162,7 @@ fn File.write_blocks(edit self, offset: Size, bytes: [u8]) {
         @size == max(old @size, offset + bytes.size)
           and every block: Size { @has_write(old self, block, offset, bytes) }
       } else {
-        @size >= old @size and every block: Size {
+        old @size <= @size <= max(old @size, offset + bytes.size) and every block: Size {
           @keeps(old self, block) or @has_write(old self, block, offset, bytes)
         }
       }
