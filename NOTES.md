@@ -1,6 +1,10 @@
 # Notes
 
 ## Open questions about the spec
+- **Should one block that can never be fetched hold up all the others?** It does, since the fullest is
+  always settled first. If that block is the fullest, a flush stops at it with healthy blocks unstored,
+  and writes that need room fail. Covering the block or cutting it off clears that. The alternative is
+  to pass over it and report it afterward, but then a flush on a dead device would try every block.
 - **When does a fetch start?** If the first small write to a block started one, a block that later
   writes cover would have been fetched for nothing, which the spec forbids. So background fetches
   start only once patch memory passes a threshold (half the cap, by default), or when the caller
@@ -13,9 +17,9 @@
   alone would be exceeded a hundredfold by scattered one-byte writes. "The most" is measured in the
   same way.
 - **Does the cap have to bound the process's real memory?** It's taken to bound the counted memory. The
-  real size is near the cap for one shape of patches, and well above it if the shape changes, as
-  README.md shows. To bound it too, blocks would have to count for more, which would change how many
-  fit and when they're fetched.
+  real size is near the cap for one shape of patches, and can be several times it if their sizes keep
+  changing, as README.md shows. Counting blocks for more wouldn't bound it. The patches would need
+  memory of their own, in pieces of one size.
 - **Which "reads" are in flight during a truncation?** They're taken to be the fetches of blocks. A
   caller's own read returns only once it has its bytes.
 
@@ -34,11 +38,14 @@
   have been made in all of them, if what failed was the background work for another block.
 - A read that fails may have filled part of its buffer. It cancels the fetches that it started.
 - A block that the device can never fetch keeps its patches, and fails each call that tries to settle
-  it, including a flush, which stops there. Covering the block or cutting it off clears that.
+  it.
 - A patch that wouldn't fit under the cap even by itself is written through, so a cap of 0 gives plain
   read-modify-write.
-- A short last block, or one past the old end of the file, keeps its patches until it's full or is
-  chosen to be settled, so that appends need no fetch. If they cover its old bytes, it gets none then.
+- A short last block, or one past the device's end, keeps its patches until it's full or is chosen to
+  be settled, so that appends need no fetch. If they cover its old bytes, it gets none then, and one
+  that's in flight isn't waited for.
+- Everything before the device's end counts as old bytes. So a gap is fetched like any other block once
+  a later one is stored, even by the same write, and so is a short last block that a poll has stored.
 - Blocks that hold the same amount are settled in no particular order.
 - Nothing is cached: each read of bytes that aren't patched fetches their block, and settles it if it
   has patches.

@@ -76,7 +76,9 @@ The process peaked at 266 MiB, of which 256 are the disk.
 test/large.stet makes five million four-byte writes to such a file. A write took about 13 ns in order,
 140 ns at random within 2 MiB, and 450 ns at random over the whole file. It's quickest while a block
 has at most two patches of up to 16 bytes. Past that, a write's time grows with its block's patches,
-so very large blocks are slower.
+so very large blocks are slower. A million four-byte writes, eight bytes apart, took 0.08 s with 4 KiB
+blocks, 0.4 s with 64 KiB and 6 s with 1 MiB. A truncation's time grows with the number of blocks that
+it cuts off.
 
 The cap is on patch memory as it's counted above, and **the real size can be larger**. test/memory.sh
 fills a cap of 64 to 84 MiB with eleven shapes of patches, and fails if the process grows by much more
@@ -91,8 +93,16 @@ than this:
 | 200 of 16 bytes | 1.2 |
 | One of 17 bytes, then a flush, and then 200 of 16 bytes | 1.65 |
 
-The last is high because the tables keep their size, and the allocator keeps what was freed. One block
-of scratch space and the device's own buffers aren't counted.
+The last is high because the tables keep their size, and the allocator keeps what was freed. **It isn't
+the worst case, and no bound is known.** These were measured by hand, with the default cap:
+
+| Writes | Growth, as a multiple of the cap |
+|-|-|
+| 1 to 16 bytes, at random within 31 MiB | 1.4 |
+| One a block, shrinking from 4 KB to 33 bytes as the run goes on | 2.2 |
+| One a block, growing likewise, while 49 blocks in 50 are then covered | 4.5 |
+
+One block of scratch space and the device's own buffers aren't counted.
 
 ## What's proved
 These hold on any device:
@@ -132,10 +142,11 @@ calls that return or fail, and don't show that a call ends or never panics.
   as stale as they may be.
 
 Generated runs compare the file with a plain list of bytes after every step, while fetches arrive in
-any order, stale or fresh, and the device fails now and then. A second model checks each choice to
-fetch or wait. tests/crowded.tests checks reads, memory and the choice of blocks with thousands of
-patched blocks, up to 2,000 open fetches, and blocks and tickets that collide, among truncations and
-failures. Two of its runs have over a quarter of a million patched blocks.
+any order, stale or fresh, the device fails now and then, and the file is dropped and reopened. They
+also count the open fetches. A second model checks each choice to fetch or wait. tests/crowded.tests
+checks reads, memory and the choice of blocks with thousands of patched blocks, up to 2,000 open
+fetches, and blocks and tickets that collide, among truncations and failures. Two of its runs have over
+a quarter of a million patched blocks.
 
 Plain, slow versions of the file and the simulated disk are kept in tests/. Generated runs check that
 the real ones give the same answers, with the same fetches, stores and waits.
