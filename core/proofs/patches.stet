@@ -98,5 +98,6 @@ proof fn prefix_is_cut(before: Patches, after: Patches, size: Offset) {
     after.byte(at) == if at < size { before.byte(at) } else { none }
   }
 
+  // The ranges that are left keep their places in the bytes.
   prove every i in 0..after.ranges.size { place(after.ranges, i) == place(before.ranges, i) }
 }
