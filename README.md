@@ -77,8 +77,8 @@ test/large.stet makes five million four-byte writes to such a file. A write took
 140 ns at random within 2 MiB, and 450 ns at random over the whole file. It's quickest while a block
 has at most two patches of up to 16 bytes. Past that, a write's time grows with its block's patches,
 so very large blocks are slower. A million four-byte writes, eight bytes apart, took 0.08 s with 4 KiB
-blocks, 0.4 s with 64 KiB and 6 s with 1 MiB. A truncation's time grows with the number of blocks that
-it cuts off.
+blocks, 0.4 s with 64 KiB and 6 s with 1 MiB. A truncation's time grows at most with the number of blocks
+that it cuts off.
 
 The cap is on patch memory as it's counted above, and **the real size can be larger**. test/memory.sh
 fills a cap of 64 to 84 MiB with eleven shapes of patches, and fails if the process grows by much more

@@ -383,7 +383,7 @@ fn File.abandon_reading(edit self, block: Size, source: Source) {
     :memory | :background => {}
     :settling => {
       slot = @backlog.find(block) else panic("nothing else settles a block during a read")
-      @device.cancel_fetch(@backlog.take_fetch(slot) else panic("or closes its fetch"))
+      @device.cancel_fetch(@backlog.take_fetch(slot) else panic("the read's fetch is still open"))
     }
     :fetch(ticket) => @device.cancel_fetch(ticket)
   }

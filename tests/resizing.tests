@@ -37,6 +37,16 @@ test "cutting a huge sparse file doesn't visit each of its blocks" {
   expect file.device.contents() == "a".bytes
 }
 
+test "the last byte can be cut from a disk of the largest size" {
+  var file = File.new(SimulatedDisk("", each(1, 2, 3))), last = [u8(9); 2]
+  file.write(max_file_size - 2, "yz")
+  file.flush()
+  file.resize(max_file_size - 1)
+  file.resize(max_file_size)
+  file.flush()
+  expect file.read(max_file_size - 2, edit last) == 2 and last == ['y', 0]
+}
+
 test "a file whose header was written last can be cut a block at a time, in good time" {
   var file = File.new(SimulatedDisk("", 1))
   for offset in 1..300_000 { file.write(offset, ".") }
