@@ -37,7 +37,8 @@ TooLarge is Shown {
 // that haven't been settled are lost when a File is dropped, so end with `flush`.
 //
 // If the device fails, the call passes that failure on. No earlier write is lost, and the call can
-// be repeated.
+// be repeated. A patched block that it fails to fetch or store is *marked*, for as long as that
+// block has patches.
 pub type File<D: Device> {
   // Use this to look at the device or to pass a simulated disk's time. Don't fetch from it or
   // change its contents while the File is in use.
@@ -95,6 +96,13 @@ pub fn File.patch_memory(self) -> Size {
   claim result == @backlog.memory and result <= @backlog.cap
 
   @backlog.memory
+}
+
+// The numbers of the marked blocks, in rising order. It doesn't touch the device.
+pub fn File.marked_blocks(self) -> List<Size> {
+  claim result.is_sorted() and every block: Size { result.has(block) == @backlog.is_marked(block) }
+
+  @backlog.marked_blocks()
 }
 
 // Writes `bytes` at `offset`, and grows the file if they end past it. Any gap reads as zeros. It
@@ -676,7 +684,7 @@ inline fn File.settle_and_copy(edit self, slot: Slot, start: Offset, edit window
     start,
     edit window,
   ) catch problem {
-    _ = @backlog.take_fetch(slot)
+    @backlog.mark(slot)
     proof if (old self).is_sound() {
       prove @device.changes_only(old @device, block)
       prove @is_sound_at(block)
@@ -697,7 +705,7 @@ inline fn File.settle_and_copy(edit self, slot: Slot, start: Offset, edit window
 }
 
 // Settles a block with `piece` laid over its patches, and leaves its new contents in the buffer. If
-// the device fails, the patches stay as they were.
+// the device fails, the patches stay as they were, and the block is marked.
 fn File.settle_with(edit self, block: Size, start: Offset, piece: [u8]) {
   proved require start + piece.size <= @block_size
   proved require not piece.is_empty() or (start == 0 and @backlog.entry(block) is not none)
@@ -732,6 +740,7 @@ fn File.settle_with(edit self, block: Size, start: Offset, piece: [u8]) {
   }
 
   @device.store(block, contents) catch problem {
+    if found is some(slot) { @backlog.mark(slot) }
     proof if (old self).is_sound() {
       prove @device.changes_only(middle.device, block)
       prove @is_sound_at(block)
@@ -784,6 +793,7 @@ inline fn File.assemble(edit self, block: Size, found: Slot?, start: Offset, pie
 
   if not @would_cover(block, kept, start, end) {
     @device.finish_fetch(fetch else @device.start_fetch(block), edit @buffer) catch problem {
+      if found is some(slot) { @backlog.mark(slot) }
       proof if (old self).is_sound() {
         prove @device.changes_only(old @device, block)
         prove @is_sound_at(block)

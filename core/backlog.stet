@@ -16,6 +16,9 @@ pub const block_cost = 256
 // A patched block's position in the backlog. It lasts until any block is removed.
 pub type Slot = Size
 
+// A block is marked once the device has failed to fetch or store it.
+pub type Standing = unmarked | marked
+
 pub data PatchedBlock {
   block: Size,
   patches: Held,
@@ -23,6 +26,8 @@ pub data PatchedBlock {
   // How many of the block's old bytes still count. Past them, an unpatched byte is zero, though a
   // fetch that began before a truncation may say otherwise.
   kept: u32,
+
+  standing: Standing = :unmarked,
 
   // These two are smaller than an optional. The ticket means nothing unless `is_fetching`.
   is_fetching: Bool = false,
@@ -101,6 +106,10 @@ pub spec fn Backlog.covers_with(self, block: Size, size: Int, start: Int, end: I
   every at in 0..size { start <= at < end or @byte(block, at) is not none }
 }
 
+pub spec fn Backlog.is_marked(self, block: Size) -> Bool {
+  @entry(block) is some(patched) and patched.is_marked()
+}
+
 // Whether no block but this one has changed.
 pub spec fn Backlog.differs_only_in(self, before: Backlog, block: Size) -> Bool {
   every other: Size {
@@ -121,6 +130,7 @@ pub spec fn Backlog.is_patched(
     and @entry(block) is some(patched)
     and patched.kept == (if before.entry(block) is some(was) { Int(was.kept) } else { kept })
     and patched.fetch() == (if before.entry(block) is some(was) { was.fetch() } else { none })
+    and patched.standing == (before.entry(block)?.standing else :unmarked)
     and every at: Int {
       patched.patches.byte(at) == written(start, piece, at, before.byte(block, at))
     }
@@ -174,6 +184,8 @@ fn PatchedBlock.memory(self) -> Int { block_cost + @patches.memory() }
 pub spec fn PatchedBlock.fetch(self) -> Ticket? {
   if @is_fetching { @ticket } else { none }
 }
+
+pub fn PatchedBlock.is_marked(self) -> Bool { @standing != :unmarked }
 
 // Whether any of start..end can only be learned from the block's old contents.
 pub inline fn PatchedBlock.needs_old(self, start: Int, end: Int) -> Bool {
@@ -334,6 +346,7 @@ pub fn Backlog.truncate(edit self, block: Size, size: Offset) -> Ticket? {
       and (old self).entry(block) is some(was)
       and patched.kept == min(Int(was.kept), size)
       and patched.fetch() == was.fetch()
+      and patched.standing == was.standing
   } else {
     result == if (old self).entry(block) is some(was) { was.fetch() } else { none }
   }
@@ -370,6 +383,19 @@ pub fn Backlog.blocks_in(self, first: Size, end: Size) -> List<Size> {
     if @find(block) is not none { found.push(block) }
   }
 
+  found
+}
+
+// The marked blocks, in rising order.
+pub fn Backlog.marked_blocks(self) -> List<Size> {
+  claim result.is_sorted() and every block: Size { result.has(block) == @is_marked(block) }
+
+  var found = List<Size>()
+  for patched in @blocks {
+    if patched.is_marked() { found.push(patched.block) }
+  }
+
+  found.sort()
   found
 }
 
@@ -470,6 +496,22 @@ pub fn Backlog.take_fetch(edit self, slot: Slot) -> Ticket? {
   @orders.remove(slot, weight, true)
   @orders.add(slot, weight, false)
   patched.ticket
+}
+
+// Notes that the device failed on a block, which closed any fetch that it had.
+pub fn Backlog.mark(edit self, slot: Slot) {
+  require slot < @blocks.size
+  claim identical(@blocks, (old @blocks).with_item_at(slot, PatchedBlock {
+    ..old @blocks[slot],
+    standing: :marked,
+    is_fetching: false,
+  }))
+
+  claim identical(@entry(@blocks[slot].block), @blocks[slot])
+    and @differs_only_in(old self, @blocks[slot].block)
+
+  _ = @take_fetch(slot)
+  @blocks[slot].standing = :marked
 }
 
 inline fn Orders.add(edit self, slot: Slot, weight: Size, is_fetching: Bool) {

@@ -79,7 +79,7 @@ fn Crowd.set_fetching(edit self, block: Size, is_fetching: Bool) {
 
 // Follows what a call asked of the device. Unless it was a read, each block that it fetched or
 // waited for has to be the fullest.
-fn Crowd.follow(edit self, has_failed: Bool, is_read: Bool = false) {
+fn Crowd.follow(edit self, is_read: Bool = false) {
   for event in @file.device.events.take() {
     match event {
       :started(block) => if @patched.get(block) is some(patched) {
@@ -90,18 +90,8 @@ fn Crowd.follow(edit self, has_failed: Bool, is_read: Bool = false) {
       :waited(block) => if @patched.get(block) is some(patched) {
         expect is_read or not @all.has_more_than(patched.memory)
       }
-      :canceled(block) => @set_fetching(block, false)
+      :canceled(block) | :failed(block) => @set_fetching(block, false)
       :stored(block) => @forget(block)
-    }
-  }
-
-  // A failure closes a fetch, and leaves its block patched.
-  if has_failed {
-    open = Set.of(@file.device.open.map((_, fetch) => fetch.block))
-    for block in @patched
-        .filter((key, patched) => patched.is_fetching and not open.has(key))
-        .keys() {
-      @set_fetching(block, false)
     }
   }
 }
@@ -109,11 +99,11 @@ fn Crowd.follow(edit self, has_failed: Bool, is_read: Bool = false) {
 // Makes a call, and repeats it if it fails.
 fn Crowd.call(edit self, is_read: Bool, action: fn(edit File<SparseRig>) fails Broken) {
   action(edit @file) catch _ {
-    @follow(true, is_read)
+    @follow(is_read)
     action(edit @file)
   }
 
-  @follow(false, is_read)
+  @follow(is_read)
 }
 
 // The written block is left out of the comparisons, since its memory changes during the call.
@@ -142,7 +132,7 @@ fn Crowd.write(edit self, block: Size, start: Size, piece: [u8]) {
       is_fetching = @file.device.open.any((_, fetch) => fetch.block == block)
     }
 
-    @follow(has_failed)
+    @follow()
     if not has_failed { break }
   }
 

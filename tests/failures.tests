@@ -6,7 +6,7 @@ test "a flush that fails at any point can be repeated, and loses nothing" {
   file.write(3, "XY")
   file.resize(13)
   file.device.fails_after = each(0..5)
-  expect file.flush() fails Broken {}
+  expect file.flush() fails Broken { .. }
   file.flush()
   expect file.device.bytes == "abcXYfgh\0\0\0\0\0".bytes
 }
@@ -14,7 +14,7 @@ test "a flush that fails at any point can be repeated, and loses nothing" {
 test "a read that fails leaves none of its fetches open" {
   var file = open("abcdefgh", 2)
   file.device.fails_after = each(0..4)
-  expect text_at(edit file, 0, 8) fails Broken {}
+  expect text_at(edit file, 0, 8) fails Broken { .. }
   expect file.device.open.is_empty()
 }
 
@@ -24,7 +24,7 @@ test "nor those that it started for patched blocks, though it leaves the backgro
   file.poll()
   for offset in [0, 2, 6] { file.write(offset, "Y") }
   file.device.fails_after = each(0..4)
-  expect text_at(edit file, 0, 8) fails Broken {}
+  expect text_at(edit file, 0, 8) fails Broken { .. }
   expect file.device.open.map(fetch => fetch.block) == [2]
   expect text_at(edit file, 0, 8) == "YbYdXfYh"
 }
@@ -33,7 +33,7 @@ test "a write that can't make room fails, and keeps the earlier patch" {
   var file = open("abcdefgh", 4, Options { cap: 265 })
   file.write(1, "X")
   file.device.fails_after = each(0, 1)
-  expect file.write(5, "Y") fails Broken {}
+  expect file.write(5, "Y") fails Broken { .. }
   expect text_at(edit file, 0, 8) == "aXcdefgh"
 }
 
@@ -41,6 +41,6 @@ test "a truncation that fails changes nothing" {
   var file = open("abcdefgh", 4)
   file.write(5, "X")
   file.device.fails_after = 0
-  expect file.resize(2) fails Broken {}
+  expect file.resize(2) fails Broken { .. }
   expect text_at(edit file, 0, 8) == "abcdeXgh"
 }

@@ -4,7 +4,14 @@
 import ../device { Device, Ticket }
 import ../patchwork { Options }
 
-type Patched { bytes: List<u8?>, kept: Int, fetch: Ticket? = none, memory: Int = 0 }
+type Patched {
+  bytes: List<u8?>,
+  kept: Int,
+  fetch: Ticket? = none,
+  memory: Int = 0,
+  is_marked: Bool = false,
+}
+
 type Source = memory | settling | fetch(Ticket)
 
 pub type PlainFile<D: Device> {
@@ -37,6 +44,10 @@ pub fn PlainFile.new(take device: D, options: Options) -> PlainFile<D> {
 }
 
 pub fn PlainFile.patch_memory(self) -> Int { @blocks.map((_, patched) => patched.memory).sum() }
+
+pub fn PlainFile.marked_blocks(self) -> List<Int> {
+  @blocks.filter((_, patched) => patched.is_marked).keys().sorted()
+}
 
 pub fn PlainFile.write(edit self, offset: Size, bytes: [u8]) {
   if bytes.is_empty() { return }
@@ -172,6 +183,13 @@ fn PlainFile.settle(edit self, block: Int) { @store(block, @get(block)) }
 
 // Returns the block's new contents.
 fn PlainFile.store(edit self, block: Int, patched: Patched) -> ignorable List<u8> {
+  @fetch_and_store(block, patched) catch problem {
+    if @blocks.has(block) { @blocks[block].is_marked = true }
+    fail problem
+  }
+}
+
+fn PlainFile.fetch_and_store(edit self, block: Int, patched: Patched) -> List<u8> {
   if @blocks.has(block) { @blocks[block].fetch = none }
 
   var contents = List.filled(@block_size, u8(0)), size = @size

@@ -37,6 +37,7 @@ fn Watcher.write(edit self, block: Size, start: Size, end: Size) {
         if other == block { is_stored = true }
       }
       :canceled(other) => expect other == block and not flags.has(false)
+      :failed(_) => panic("this device doesn't fail")
     }
   }
 

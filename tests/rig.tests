@@ -3,7 +3,7 @@
 import ../device { BlockSize, Device, Ticket }
 import ../patchwork { File, Options }
 
-pub type Event = started(Int) | waited(Int) | canceled(Int) | stored(Int)
+pub type Event = started(Int) | waited(Int) | canceled(Int) | stored(Int) | failed(Int)
 
 pub data Fetch { ticket: Ticket, block: Size, contents: List<u8>, has_arrived: Bool = false }
 
@@ -19,9 +19,14 @@ pub data Rig {
 
   // How many fetches, stores and resizes succeed before one fails.
   fails_after: Size? = none,
+
+  // The blocks that can't be fetched, and those that can't be stored.
+  unreadable: Set<Size> = Set(),
+  unwritable: Set<Size> = Set(),
 }
 
-pub data Broken {}
+// It has no block if a resize failed.
+pub data Broken { block: Size? = none }
 
 pub fn open(contents: [u8], block_size: BlockSize, options: Options = Options {}) -> File<Rig> {
   File.new(Rig { block_size, bytes: copy contents }, options)
@@ -77,9 +82,10 @@ pub Rig is Device {
   fn finish_fetch(edit self, ticket: Ticket, edit into: [u8]) fails Broken {
     fetch = @close(ticket)
     if not fetch.has_arrived { @events.push(:waited(fetch.block)) }
-    if @should_fail() {
+    if @should_fail() or @unreadable.has(fetch.block) {
       into.fill(255)
-      fail Broken {}
+      @events.push(:failed(fetch.block))
+      fail Broken { block: fetch.block }
     }
 
     into.copy_from(fetch.contents)
@@ -95,7 +101,11 @@ pub Rig is Device {
       panic("only the last block may be short")
     }
 
-    if @should_fail() { fail Broken {} }
+    if @should_fail() or @unwritable.has(block) {
+      @events.push(:failed(block))
+      fail Broken { block }
+    }
+
     @events.push(:stored(block))
     @bytes.grow_to(end, 0)
     @bytes[start..end].copy_from(contents)

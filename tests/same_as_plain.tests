@@ -103,6 +103,7 @@ test "a file makes the plain one's calls on a device that fails" (seed: u64) {
     expect file.apply(step) == plain.apply(step)
     expect file.device.events.take() == plain.device.events.take()
     expect file.device.bytes == plain.device.bytes
+    expect file.marked_blocks() == plain.marked_blocks()
     expect file.size == plain.size and file.patch_memory() == plain.patch_memory()
   }
 }

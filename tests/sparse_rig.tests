@@ -56,10 +56,12 @@ pub fn SparseRig.deliver(edit self, position: Size, is_fresh: Bool) {
   @arrived.add(ticket)
 }
 
-fn SparseRig.may_fail(edit self) {
+fn SparseRig.may_fail(edit self, block: Size?) {
   left = @fails_after else return
   @fails_after = Size.of(left - 1)
-  if left == 0 { fail Broken {} }
+  if left > 0 { return }
+  if block is some(number) { @events.push(:failed(number)) }
+  fail Broken { block }
 }
 
 fn SparseRig.close(edit self, ticket: Ticket) -> Fetch {
@@ -88,7 +90,7 @@ pub SparseRig is Device {
     fetch = @close(ticket)
     if not fetch.has_arrived { @events.push(:waited(fetch.block)) }
     into.fill(255)
-    @may_fail()
+    @may_fail(fetch.block)
     into.copy_from(fetch.contents)
   }
 
@@ -99,13 +101,13 @@ pub SparseRig is Device {
       panic("only the last block may be short")
     }
 
-    @may_fail()
+    @may_fail(block)
     @events.push(:stored(block))
     @bytes.write(block, 0, contents)
   }
 
   fn resize(edit self, size: Size) fails Broken {
-    @may_fail()
+    @may_fail(none)
     @bytes.resize(size)
   }
 }
