@@ -38,7 +38,8 @@ TooLarge is Shown {
 //
 // If the device fails, the call passes that failure on. No earlier write is lost, and the call can
 // be repeated. A patched block that it fails to fetch or store is *marked*, for as long as that
-// block has patches.
+// block has patches. Blocks are fetched and waited for in order: the fullest first, but with the
+// marked ones after all the others.
 pub type File<D: Device> {
   // Use this to look at the device or to pass a simulated disk's time. Don't fetch from it or
   // change its contents while the File is in use.
@@ -134,9 +135,9 @@ pub simd fn File.write(edit self, offset: Size, bytes: [u8]) fails D.Failure | T
     }
   }
 
-  // Of the other blocks, it fetches or settles the fullest first.
+  // Of the other blocks, it fetches or settles the fullest first, and marked ones last.
   claim if succeeds {
-    @backlog.took_fullest(
+    @backlog.took_in_order(
       old @backlog,
       offset / @block_size,
       (offset + bytes.size - 1) / @block_size + 1,
@@ -185,7 +186,7 @@ fn File.write_blocks(edit self, offset: Size, bytes: [u8]) {
   }
 
   claim if succeeds {
-    @backlog.took_fullest(
+    @backlog.took_in_order(
       old @backlog,
       offset / @block_size,
       (offset + bytes.size - 1) / @block_size + 1,
@@ -197,7 +198,7 @@ fn File.write_blocks(edit self, offset: Size, bytes: [u8]) {
   last = (offset + bytes.size - 1) / @block_size
   is_first_stored = @store_if_covered(first, offset, bytes)
   for block in first + 1..last {
-    invariant @backlog.took_fullest(old @backlog, first, last + 1)
+    invariant @backlog.took_in_order(old @backlog, first, last + 1)
     invariant if (old self).is_sound() {
       @is_sound()
         and old @size <= @size <= max(old @size, offset + bytes.size)
@@ -333,14 +334,13 @@ pub fn File.resize(edit self, size: Size) fails D.Failure {
   @size = size
 }
 
-// Settles the blocks whose old contents have arrived, and starts fetches for the fullest of the
-// rest, however little patch memory is in use. It never waits for a fetch, so call it when you're
-// idle.
+// Settles the blocks whose old contents have arrived, and starts fetches for the next of the rest,
+// however little patch memory is in use. It never waits for a fetch, so call it when you're idle.
 pub simd fn File.poll(edit self) fails D.Failure {
   claim if (old self).is_sound() { @is_same_as(old self) }
 
-  // It takes the fullest blocks first, until the queue is full or no block is waiting.
-  claim if succeeds { @backlog.took_fullest(old @backlog, 0, 0) }
+  // It takes the blocks in order, until the queue is full or no block is waiting.
+  claim if succeeds { @backlog.took_in_order(old @backlog, 0, 0) }
   claim if succeeds {
     @backlog.fetch_count() >= @queue_depth or every block: Size { @backlog.waiting(block) == 0 }
   }
@@ -360,7 +360,7 @@ pub fn File.flush(edit self) fails D.Failure {
 
   loop {
     @poll()
-    @settle(@backlog.fullest() else break)
+    @settle(@backlog.next() else break)
   }
 
   if @device.size() < @size { @device.resize(@size) }
@@ -468,18 +468,18 @@ fn File.hold(edit self, block: Size, offset: Size, bytes: [u8]) {
       }
   }
 
-  claim if succeeds { @backlog.took_fullest(old @backlog, block, block + 1) }
+  claim if succeeds { @backlog.took_in_order(old @backlog, block, block + 1) }
 
   Span { start, end, at } = @span(block, offset, bytes.size)
   piece = bytes[at..at + end - start]
   if not @backlog.could_hold(piece.size) { return @settle_with(block, start, piece) }
 
   while not @try_hold(block, start, piece) {
-    invariant @backlog.took_fullest(old @backlog, block, block + 1)
+    invariant @backlog.took_in_order(old @backlog, block, block + 1)
     invariant if (old self).is_sound() { @only_settles(old self) }
 
     arrived = @arrived_slot()
-    victim = arrived else @backlog.fullest() else panic("an empty backlog has room")
+    victim = arrived else @backlog.next() else panic("an empty backlog has room")
     if @backlog.blocks[victim].block == block { return @settle_with(block, start, piece) }
     if arrived is none { @settle(victim) } else { @store_patched(victim) }
   }
@@ -512,10 +512,10 @@ inline fn File.try_hold(edit self, block: Size, start: Offset, piece: [u8]) -> B
   is_held
 }
 
-// Settles what has arrived, and then moves the fullest blocks along while memory is above `target`.
+// Settles what has arrived, and then moves the next blocks along while memory is above `target`.
 inline fn File.work_in_background(edit self, target: Size) {
   claim if (old self).is_sound() { @only_settles(old self) }
-  claim if succeeds { @backlog.took_fullest(old @backlog, 0, 0) }
+  claim if succeeds { @backlog.took_in_order(old @backlog, 0, 0) }
   claim if succeeds {
     not @should_fetch(target) or every block: Size { @backlog.waiting(block) == 0 }
   }
@@ -549,16 +549,16 @@ simd fn File.settle_arrived(edit self, first: Slot) {
 
 simd fn File.start_fetches(edit self, target: Size) {
   claim if (old self).is_sound() { @only_settles(old self) }
-  claim if succeeds { @backlog.took_fullest(old @backlog, 0, 0) }
+  claim if succeeds { @backlog.took_in_order(old @backlog, 0, 0) }
   claim if succeeds {
     not @should_fetch(target) or every block: Size { @backlog.waiting(block) == 0 }
   }
 
   while @should_fetch(target) {
-    invariant @backlog.took_fullest(old @backlog, 0, 0)
+    invariant @backlog.took_in_order(old @backlog, 0, 0)
     invariant if (old self).is_sound() { @only_settles(old self) }
 
-    slot = @backlog.fullest_unfetched() else break
+    slot = @backlog.next_unfetched() else break
     if @backlog.blocks[slot].needs_old(0, @block_size) { @start_fetch(slot) } else { @settle(slot) }
   }
 }
@@ -628,10 +628,10 @@ fn File.skip_inherited(edit self, first: Ticket) -> Slot? {
   }
 }
 
-// Settles a block that may not have arrived. Only the fullest is ever waited for.
+// Settles a block that may not have arrived. Only the next in order is ever waited for.
 fn File.settle(edit self, slot: Slot) {
   proved require slot < @backlog.blocks.size
-  proved require @backlog.is_fullest(slot) or not @backlog.blocks[slot].needs_old(0, @block_size)
+  proved require @backlog.is_next(slot) or not @backlog.blocks[slot].needs_old(0, @block_size)
   claim if (old self).is_sound() { @only_settles(old self) }
   claim @backlog.differs_only_in(old @backlog, old @backlog.blocks[slot].block)
   claim if succeeds { @backlog.entry(old @backlog.blocks[slot].block) is none }

@@ -4,9 +4,10 @@
 import ../device { Ticket }
 import ./block_index { BlockIndex }
 import ./held { Held, too_few_to_cover }
-import ./order { Entry, Order, earlier }
+import ./order { Entry, Order, earlier, heaviest_entry }
 import ./pair { Pair, is_short }
 import ./patches { Offset, range_cost, written }
+import ./ranking { Ranking }
 import ./tickets { Tickets }
 
 // What each patched block adds to patch memory: its entries in the tables below, with their room to
@@ -48,8 +49,10 @@ pub type Backlog {
   claim every patched in @blocks { patched.patches.memory() > 0 }
   claim is_indexed(@blocks, @index)
   claim has_fetches(@blocks, @fetches)
-  claim is_ordered(@blocks, @orders.unfetched, false)
-  claim @orders.fetching is not some(order) or is_ordered(@blocks, order.value, true)
+  claim is_ordered(@blocks, @orders.unfetched, :unfetched)
+  claim @orders.fetching is not some(order) or is_ordered(@blocks, order.value, :fetching)
+  claim is_ranked(@blocks, @orders.marked_unfetched, :marked_unfetched)
+  claim is_ranked(@blocks, @orders.marked_fetching, :marked_fetching)
   claim every method { @cap == old @cap }
 
 // The index has each block at its slot, and has nothing else. So no block has two slots.
@@ -70,15 +73,27 @@ spec fn has_fetches(blocks: [PatchedBlock], fetches: Tickets<Slot>) -> Bool {
     }
 }
 
-// The order has just the blocks with a fetch, or just those without, each by its patches' memory.
-spec fn is_ordered(blocks: [PatchedBlock], order: Order, is_fetching: Bool) -> Bool {
+// The order has just the blocks of one group, each by its patches' memory.
+spec fn is_ordered(blocks: [PatchedBlock], order: Order, group: Group) -> Bool {
   every slot: Size {
     every weight: Size {
       order.has(slot, weight)
         == (slot < blocks.size
-          and blocks[slot].is_fetching == is_fetching
+          and blocks[slot].group() == group
           and weight == blocks[slot].patches.memory())
     }
+  }
+}
+
+// The same, for a ranking.
+spec fn is_ranked(blocks: [PatchedBlock], ranking: Ranking, group: Group) -> Bool {
+  every slot: Size {
+    ranking.weight(slot)
+      == if slot < blocks.size and blocks[slot].group() == group {
+        blocks[slot].patches.memory()
+      } else {
+        0
+      }
   }
 }
 
@@ -136,24 +151,29 @@ pub spec fn Backlog.is_patched(
     }
 }
 
-pub spec fn Backlog.is_fullest(self, slot: Slot) -> Bool {
-  slot < @blocks.size and every other in @blocks { other.memory() <= @blocks[slot].memory() }
+// A block with a higher priority is chosen first. The bonus is more than any block can hold.
+pub spec fn PatchedBlock.priority(self) -> Int {
+  block_cost + @patches.memory() + if @is_marked() { 0 } else { 1 << 57 }
 }
 
-pub spec fn Backlog.is_fullest_unfetched(self, slot: Slot) -> Bool {
+pub spec fn Backlog.is_next(self, slot: Slot) -> Bool {
+  slot < @blocks.size and every other in @blocks { other.priority() <= @blocks[slot].priority() }
+}
+
+pub spec fn Backlog.is_next_unfetched(self, slot: Slot) -> Bool {
   slot < @blocks.size and not @blocks[slot].is_fetching and every other in @blocks {
-    other.is_fetching or other.memory() <= @blocks[slot].memory()
+    other.is_fetching or other.priority() <= @blocks[slot].priority()
   }
 }
 
-// A block's patch memory if it's waiting its turn, which is to say that it has no fetch, or else 0.
+// A block's priority if it's waiting its turn, which is to say that it has no fetch, or else 0.
 pub spec fn Backlog.waiting(self, block: Size) -> Int {
-  if @entry(block) is some(patched) and not patched.is_fetching { patched.memory() } else { 0 }
+  if @entry(block) is some(patched) and not patched.is_fetching { patched.priority() } else { 0 }
 }
 
-// Whether each block that has stopped waiting held at least as much as any that still waits, and
+// Whether each block that has stopped waiting had as high a priority as any that still waits, and
 // the others are as they were. It leaves out the blocks in first..end, which are being written.
-pub spec fn Backlog.took_fullest(self, before: Backlog, first: Int, end: Int) -> Bool {
+pub spec fn Backlog.took_in_order(self, before: Backlog, first: Int, end: Int) -> Bool {
   every taken: Size {
     first <= taken < end
       or @waiting(taken) == before.waiting(taken)
@@ -173,9 +193,16 @@ pub proof fn has_one_entry(backlog: Backlog, slot: Slot) {
   }
 }
 
-// The slots, by their patches' memory. Those with an open fetch only matter when a write has to
-// wait, so unless the queue is deep, it's cheaper to search them then than to keep them in order.
-type Orders { unfetched: Order = Order.new(), fetching: Box<Order>? }
+type Group = unfetched | fetching | marked_unfetched | marked_fetching
+
+// Each group's slots, by their patches' memory. The group `fetching` only matters when a write has
+// to wait, so unless the queue is deep, it's cheaper to search it then than to keep it in order.
+type Orders {
+  unfetched: Order = Order.new(),
+  fetching: Box<Order>?,
+  marked_unfetched: Ranking = Ranking.new(),
+  marked_fetching: Ranking = Ranking.new(),
+}
 
 const max_searched_depth = 64
 
@@ -186,6 +213,13 @@ pub spec fn PatchedBlock.fetch(self) -> Ticket? {
 }
 
 pub fn PatchedBlock.is_marked(self) -> Bool { @standing != :unmarked }
+
+inline fn PatchedBlock.group(self) -> Group {
+  match @standing {
+    :unmarked => if @is_fetching { :fetching } else { :unfetched }
+    :marked => if @is_fetching { :marked_fetching } else { :marked_unfetched }
+  }
+}
 
 // Whether any of start..end can only be learned from the block's old contents.
 pub inline fn PatchedBlock.needs_old(self, start: Int, end: Int) -> Bool {
@@ -292,6 +326,7 @@ pub inline fn Backlog.try_add_quickly(
 inline fn Backlog.insert(edit self, take patched: PatchedBlock) {
   require patched.memory() <= @cap - @memory, not patched.is_fetching
   proved require @entry(patched.block) is none and patched.patches.memory() > 0
+  proved require not patched.is_marked()
   claim identical(@entry(patched.block), patched) and @differs_only_in(old self, patched.block)
 
   slot = @blocks.size
@@ -300,7 +335,7 @@ inline fn Backlog.insert(edit self, take patched: PatchedBlock) {
   @blocks.push(patched)
   @memory += block_cost + weight
   @index.add(block, slot, other => @blocks[other].block)
-  @orders.add(slot, weight, false)
+  @orders.add(slot, weight, :unfetched)
 }
 
 // Forgets a block's patches, and its fetch, which the caller has to close.
@@ -313,7 +348,7 @@ pub inline fn Backlog.remove(edit self, slot: Slot) {
   weight = removed.patches.memory()
   @memory -= block_cost + weight
   @index.remove(removed.block, slot)
-  @orders.remove(slot, weight, removed.is_fetching)
+  @orders.remove(slot, weight, removed.group())
   if removed.is_fetching { @fetches.remove(removed.ticket) }
 
   // The last block moves into the gap.
@@ -322,7 +357,7 @@ pub inline fn Backlog.remove(edit self, slot: Slot) {
   if slot == last { return }
 
   moved_weight = moved.patches.memory()
-  @orders.move(last, slot, moved_weight, moved.is_fetching)
+  @orders.move(last, slot, moved_weight, moved.group())
   @index.move(moved.block, last, slot)
   if moved.is_fetching {
     @fetches.remove(moved.ticket)
@@ -399,21 +434,26 @@ pub fn Backlog.marked_blocks(self) -> List<Size> {
   found
 }
 
-// The block that holds the most memory, or none if there are no patches.
-pub fn Backlog.fullest(self) -> Slot? {
-  claim if result is some(slot) { @is_fullest(slot) } else { @blocks.is_empty() }
+// The fullest unmarked block, or else the fullest marked one, or none if there are no patches.
+pub fn Backlog.next(self) -> Slot? {
+  claim if result is some(slot) { @is_next(slot) } else { @blocks.is_empty() }
   claim every block: Size {
-    @entry(block) is none or (result is some(slot) and @waiting(block) <= @blocks[slot].memory())
+    @entry(block) is none or (result is some(slot) and @waiting(block) <= @blocks[slot].priority())
   }
 
-  earlier(@orders.unfetched.first(), @first_fetching())?.slot
+  if earlier(@orders.unfetched.first(), @first_fetching()) is some(entry) { return entry.slot }
+  earlier(heaviest_entry(@orders.marked_unfetched), heaviest_entry(@orders.marked_fetching))?.slot
 }
 
+// The fullest unmarked block that has an open fetch.
 fn Backlog.first_fetching(self) -> Entry? {
   claim result is not some(entry)
-    or (entry.slot < @blocks.size and entry.weight == @blocks[entry.slot].patches.memory())
+    or (entry.slot < @blocks.size
+      and not @blocks[entry.slot].is_marked()
+      and entry.weight == @blocks[entry.slot].patches.memory())
   claim every patched in @blocks {
-    not patched.is_fetching or (result is some(entry) and patched.patches.memory() <= entry.weight)
+    patched.group() != :fetching
+      or (result is some(entry) and patched.patches.memory() <= entry.weight)
   }
 
   if @orders.fetching is some(order) { return order.first() }
@@ -421,27 +461,28 @@ fn Backlog.first_fetching(self) -> Entry? {
   var first: Entry? = none
   for position in 0..@fetches.position_count() {
     invariant every patched in @blocks {
-      not patched.is_fetching
+      patched.group() != :fetching
         or @fetches.position(patched.ticket) >= position
         or (first is some(entry) and patched.patches.memory() <= entry.weight)
     }
 
     (_, slot) = @fetches.at(position) else continue
+    if @blocks[slot].is_marked() { continue }
     first = earlier(first, Entry { slot, weight: @blocks[slot].patches.memory() })
   }
 
   first
 }
 
-// The same, among the blocks that have no open fetch.
-pub inline fn Backlog.fullest_unfetched(self) -> Slot? {
+// The same as `next`, among the blocks that have no open fetch.
+pub inline fn Backlog.next_unfetched(self) -> Slot? {
   claim if result is some(slot) {
-    @is_fullest_unfetched(slot)
+    @is_next_unfetched(slot)
   } else {
     every patched in @blocks { patched.is_fetching }
   }
 
-  @orders.unfetched.first()?.slot
+  @orders.unfetched.first()?.slot else @orders.marked_unfetched.heaviest()
 }
 
 pub fn Backlog.fetch_count(self) -> Int { @fetches.size }
@@ -466,12 +507,11 @@ pub inline fn Backlog.set_fetch(edit self, slot: Slot, ticket: Ticket) {
     and @differs_only_in(old self, @blocks[slot].block)
 
   edit patched = @blocks[slot]
+  before = patched.group()
   patched.is_fetching = true
   patched.ticket = ticket
-  weight = patched.patches.memory()
   @fetches.add(ticket, slot)
-  @orders.remove(slot, weight, false)
-  @orders.add(slot, weight, true)
+  @orders.regroup(slot, patched, before)
 }
 
 // Hands over a block's open fetch, if it has one, for the caller to finish or cancel.
@@ -490,11 +530,10 @@ pub fn Backlog.take_fetch(edit self, slot: Slot) -> Ticket? {
   edit patched = @blocks[slot]
   if not patched.is_fetching { return none }
 
+  before = patched.group()
   patched.is_fetching = false
-  weight = patched.patches.memory()
   @fetches.remove(patched.ticket)
-  @orders.remove(slot, weight, true)
-  @orders.add(slot, weight, false)
+  @orders.regroup(slot, patched, before)
   patched.ticket
 }
 
@@ -511,31 +550,50 @@ pub fn Backlog.mark(edit self, slot: Slot) {
     and @differs_only_in(old self, @blocks[slot].block)
 
   _ = @take_fetch(slot)
-  @blocks[slot].standing = :marked
+  edit patched = @blocks[slot]
+  before = patched.group()
+  patched.standing = :marked
+  @orders.regroup(slot, patched, before)
 }
 
-inline fn Orders.add(edit self, slot: Slot, weight: Size, is_fetching: Bool) {
-  if not is_fetching { return @unfetched.add(slot, weight) }
-  if edit @fetching is some(order) { add_apart(edit order.value, slot, weight) }
+inline fn Orders.add(edit self, slot: Slot, weight: Size, group: Group) {
+  match group {
+    :unfetched => @unfetched.add(slot, weight)
+    :fetching => if edit @fetching is some(order) { add_apart(edit order.value, slot, weight) }
+    :marked_unfetched => @marked_unfetched.set(slot, weight)
+    :marked_fetching => @marked_fetching.set(slot, weight)
+  }
 }
 
-inline fn Orders.remove(edit self, slot: Slot, weight: Size, is_fetching: Bool) {
-  if not is_fetching { return @unfetched.remove(slot, weight) }
-  if edit @fetching is some(order) { remove_apart(edit order.value, slot, weight) }
+inline fn Orders.remove(edit self, slot: Slot, weight: Size, group: Group) {
+  match group {
+    :unfetched => @unfetched.remove(slot, weight)
+    :fetching => if edit @fetching is some(order) { remove_apart(edit order.value, slot, weight) }
+    :marked_unfetched => @marked_unfetched.set(slot, 0)
+    :marked_fetching => @marked_fetching.set(slot, 0)
+  }
 }
 
-inline fn Orders.move(edit self, from: Slot, to: Slot, weight: Size, is_fetching: Bool) {
-  if not is_fetching { return @unfetched.move(from, to, weight) }
-  @remove(from, weight, true)
-  @add(to, weight, true)
+inline fn Orders.move(edit self, from: Slot, to: Slot, weight: Size, group: Group) {
+  if group == :unfetched { return @unfetched.move(from, to, weight) }
+  @remove(from, weight, group)
+  @add(to, weight, group)
 }
 
 // Call this after a block's patches have changed. They used to hold `before`.
 inline fn Orders.update(edit self, slot: Slot, patched: PatchedBlock, before: Size) {
   weight = patched.patches.memory()
-  if not patched.is_fetching { return @unfetched.update(slot, before, weight) }
-  @remove(slot, before, true)
-  @add(slot, weight, true)
+  group = patched.group()
+  if group == :unfetched { return @unfetched.update(slot, before, weight) }
+  @remove(slot, before, group)
+  @add(slot, weight, group)
+}
+
+// Call this after a block's group has changed from `before`.
+inline fn Orders.regroup(edit self, slot: Slot, patched: PatchedBlock, before: Group) {
+  weight = patched.patches.memory()
+  @remove(slot, weight, before)
+  @add(slot, weight, patched.group())
 }
 
 // These two keep a deep queue's code out of the hot paths.

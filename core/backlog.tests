@@ -21,6 +21,7 @@ type Step =
   | remove(Block)
   | fetch(Block)
   | take_fetch(Block)
+  | mark(Block)
 
 // The model has a flag for each byte of a block, which says whether it's patched.
 fn model_memory(flags: [Bool]) -> Int {
@@ -32,7 +33,7 @@ fn model_memory(flags: [Bool]) -> Int {
 test "the backlog agrees with a flag for each byte" (cap: Cap, steps: List<Step>) {
   var backlog = Backlog.new(cap, each(max_searched_depth, max_searched_depth + 1))
   var model = List.filled(block_count, List.filled(block_size, false))
-  var tickets = Map<Size, Ticket>()
+  var tickets = Map<Size, Ticket>(), marked = Set<Size>()
   for number, step in steps {
     match step {
       :add(block, start, length) => {
@@ -59,20 +60,29 @@ test "the backlog agrees with a flag for each byte" (cap: Cap, steps: List<Step>
       :take_fetch(block) => if backlog.find(block) is some(slot) {
         expect backlog.take_fetch(slot) == tickets.swap_remove(block)
       }
+      :mark(block) => if backlog.find(block) is some(slot) {
+        backlog.mark(slot)
+        tickets.swap_remove(block)
+        marked.add(block)
+      }
     }
 
     held = model.map(flags => model_memory(flags))
+    marked.retain(block => held[block] > 0)
+    expect backlog.marked_blocks() == marked.keys().sorted()
     expect backlog.memory == held.sum() and backlog.fetch_count() == tickets.size
     for block, ticket in tickets { expect backlog.fetched_slot(ticket) == backlog.find(block) }
 
-    unfetched =
-      List.filled_by(block_count, block => if tickets.has(block) { 0 } else { held[block] })
-    expect_fullest(backlog, backlog.fullest(), held)
-    expect_fullest(backlog, backlog.fullest_unfetched(), unfetched)
+    ranks = List.filled_by(block_count, block => (not marked.has(block), held[block]))
+    patched = List.filled_by(block_count, block => block).filter(block => held[block] > 0)
+    expect_best(backlog, backlog.next(), ranks, patched)
+    unfetched = patched.filter(block => not tickets.has(block))
+    expect_best(backlog, backlog.next_unfetched(), ranks, unfetched)
   }
 }
 
-fn expect_fullest(backlog: Backlog, found: Slot?, held: [Int]) {
-  most = held.filter(memory => memory > 0).max()
-  expect found.map(slot => held[backlog.blocks[slot].block]) == most
+fn expect_best(backlog: Backlog, found: Slot?, ranks: [(Bool, Int)], candidates: [Int]) {
+  chosen = found.map(slot => backlog.blocks[slot].block)
+  expect chosen is not some(block) or candidates.has(block)
+  expect chosen.map(block => ranks[block]) == candidates.map(block => ranks[block]).sorted().last()
 }

@@ -225,8 +225,11 @@ proof fn light_slot_shows(order: Order, slot: Size, weight: Size) {
 fn Order.first_with_heavy(self) -> Entry? {
   claim @is_heaviest(result)
 
-  ranked = @ranking.heaviest().map(slot => Entry { slot, weight: @ranking.weight(slot) })
-  earlier(earlier(@latest, ranked), @first_light())
+  earlier(earlier(@latest, heaviest_entry(@ranking)), @first_light())
+}
+
+pub fn heaviest_entry(ranking: Ranking) -> Entry? {
+  ranking.heaviest().map(slot => Entry { slot, weight: ranking.weight(slot) })
 }
 
 pub fn earlier(a: Entry?, b: Entry?) -> Entry? {

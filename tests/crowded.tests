@@ -25,17 +25,22 @@ data Setup {
 }
 
 // Which of a block's bytes have been written since it was last stored.
-type Patched { flags: List<Bool>, memory: Int, is_fetching: Bool = false }
+type Patched { flags: List<Bool>, memory: Int, is_fetching: Bool, is_marked: Bool }
 
-// How many blocks hold each amount of memory.
-type Tally { counts: Map<Int, Int> = Map() }
+// A block with a higher rank is chosen first. It's whether the block is unmarked, and its memory.
+type Rank = (Bool, Int)
 
-fn Tally.add(edit self, memory: Int, count: Int) {
-  @counts.get_or_insert(memory, 0) += count
-  if @counts[memory] == 0 { @counts.swap_remove(memory) }
+fn Patched.rank(self) -> Rank { (not @is_marked, @memory) }
+
+// How many blocks have each rank.
+type Tally { counts: Map<Rank, Int> = Map() }
+
+fn Tally.add(edit self, rank: Rank, count: Int) {
+  @counts.get_or_insert(rank, 0) += count
+  if @counts[rank] == 0 { @counts.swap_remove(rank) }
 }
 
-fn Tally.has_more_than(self, memory: Int) -> Bool { @counts.any((held, _) => held > memory) }
+fn Tally.has_more_than(self, rank: Rank) -> Bool { @counts.any((other, _) => other > rank) }
 
 type Crowd {
   file: File<SparseRig>,
@@ -49,8 +54,8 @@ type Crowd {
 
 fn Crowd.count(edit self, patched: Patched, count: Int) {
   @memory += count * patched.memory
-  @all.add(patched.memory, count)
-  if not patched.is_fetching { @unfetched.add(patched.memory, count) }
+  @all.add(patched.rank(), count)
+  if not patched.is_fetching { @unfetched.add(patched.rank(), count) }
 }
 
 fn Crowd.forget(edit self, block: Size) -> ignorable Patched? {
@@ -59,7 +64,7 @@ fn Crowd.forget(edit self, block: Size) -> ignorable Patched? {
   patched
 }
 
-fn Crowd.note(edit self, block: Size, take flags: List<Bool>, is_fetching: Bool) {
+fn Crowd.note(edit self, block: Size, take flags: List<Bool>, is_fetching: Bool, is_marked: Bool) {
   var memory = 256
   for at, flag in flags {
     if flag {
@@ -68,29 +73,32 @@ fn Crowd.note(edit self, block: Size, take flags: List<Bool>, is_fetching: Bool)
   }
 
   if memory == 256 { return }
-  patched = Patched { flags, memory, is_fetching }
+  patched = Patched { flags, memory, is_fetching, is_marked }
   @count(patched, 1)
   @patched[block] = patched
 }
 
 fn Crowd.set_fetching(edit self, block: Size, is_fetching: Bool) {
-  if @forget(block) is some(patched) { @note(block, patched.flags, is_fetching) }
+  if @forget(block) is some(patched) { @note(block, patched.flags, is_fetching, patched.is_marked) }
 }
 
 // Follows what a call asked of the device. Unless it was a read, each block that it fetched or
-// waited for has to be the fullest.
+// waited for has to have the highest rank.
 fn Crowd.follow(edit self, is_read: Bool = false) {
   for event in @file.device.events.take() {
     match event {
       :started(block) => if @patched.get(block) is some(patched) {
         expect not patched.is_fetching
-        expect is_read or not @unfetched.has_more_than(patched.memory)
+        expect is_read or not @unfetched.has_more_than(patched.rank())
         @set_fetching(block, true)
       }
       :waited(block) => if @patched.get(block) is some(patched) {
-        expect is_read or not @all.has_more_than(patched.memory)
+        expect is_read or not @all.has_more_than(patched.rank())
       }
-      :canceled(block) | :failed(block) => @set_fetching(block, false)
+      :canceled(block) => @set_fetching(block, false)
+      :failed(block) => if @forget(block) is some(patched) {
+        @note(block, patched.flags, false, true)
+      }
       :stored(block) => @forget(block)
     }
   }
@@ -110,33 +118,33 @@ fn Crowd.call(edit self, is_read: Bool, action: fn(edit File<SparseRig>) fails B
 fn Crowd.write(edit self, block: Size, start: Size, piece: [u8]) {
   before = @forget(block)
   var flags = copy before?.flags else List.filled(@plain.block_size, false)
-  var is_fetching = before?.is_fetching else false
+  var is_fetching = before?.is_fetching else false, is_marked = before?.is_marked else false
   for _ in 0..2 {
     flags[start..start + piece.size].fill(true)
     var has_failed = false
     @file.write(block * @plain.block_size + start, piece) catch Broken(_) { has_failed = true }
 
     events = @file.device.events
-    if events.has(:started(block)) {
-      expect flags.has(false)
-      is_fetching = true
-    }
-
+    expect flags.has(false) or not events.has(:started(block))
     expect has_failed or flags.has(false) or events.has(:stored(block))
-    if events.has(:stored(block)) {
-      flags.fill(false)
-      is_fetching = false
+    for event in events {
+      if event == :started(block) { is_fetching = true }
+      if event == :failed(block) {
+        (is_fetching, is_marked) = (false, not has_failed or before is not none)
+      }
+
+      if event == :stored(block) {
+        flags.fill(false)
+        (is_fetching, is_marked) = (false, false)
+      }
     }
 
-    if has_failed {
-      is_fetching = @file.device.open.any((_, fetch) => fetch.block == block)
-    }
-
+    if has_failed { is_marked = @file.marked_blocks().has(block) }
     @follow()
     if not has_failed { break }
   }
 
-  @note(block, flags, is_fetching)
+  @note(block, flags, is_fetching, is_marked)
   @plain.write(block, start, piece)
 }
 
@@ -157,9 +165,9 @@ fn Crowd.resize(edit self, size: Size) {
   @call(false, (edit file) => file.resize(size))
   @plain.resize(size)
   for block in @patched.keys().filter(block => block >= size / @plain.block_size) {
-    Patched { flags, is_fetching, .. } = @forget(block) else panic("it's a key")
+    Patched { flags, is_fetching, is_marked, .. } = @forget(block) else panic("it's a key")
     left = max(size - block * @plain.block_size, 0)
-    @note(block, List.filled_by(flags.size, at => flags[at] and at < left), is_fetching)
+    @note(block, List.filled_by(flags.size, at => flags[at] and at < left), is_fetching, is_marked)
   }
 }
 
@@ -215,6 +223,8 @@ fn run(setup: Setup, block_size: Int, block_count: Int, step_count: Int) -> (Int
     most = (max(most.0, crowd.patched.size), max(most.1, crowd.file.device.open.size))
   }
 
+  expect crowd.file.marked_blocks()
+    == crowd.patched.filter((_, patched) => patched.is_marked).keys().sorted()
   crowd.file.device.fails_after = rng.below(block_count)
   crowd.call(false, (edit file) => file.flush())
   stored = crowd.file.device.bytes

@@ -56,3 +56,14 @@ test "marks are listed in rising order, and last as long as their blocks have pa
   file.write(12, "Z")
   expect file.marked_blocks() == [0, 2]
 }
+
+test "a marked block is settled after the others, though it's the fullest" {
+  var file = open(".".repeat(2000 * 4096), 4096, Options { queue_depth: 1 })
+  for i, size in [12, 8, 4] { file.write(4096 * (i + 1), "X".repeat(size)) }
+  file.device.fails_after = 0
+  expect text_at(edit file, 4096, 4096) fails Broken { block: 1 }
+  expect file.marked_blocks() == [1]
+  file.flush()
+  expect file.device.events.filter(event => event is :stored(_))
+    == [:stored(2), :stored(3), :stored(1)]
+}

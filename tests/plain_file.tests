@@ -122,7 +122,7 @@ pub fn PlainFile.poll(edit self) { @work_in_background(0) }
 pub fn PlainFile.flush(edit self) {
   loop {
     @poll()
-    @settle(@fullest(_ => true) else break)
+    @settle(@next(_ => true) else break)
   }
 
   if @device.size() < @size { @device.resize(@size) }
@@ -159,7 +159,7 @@ fn PlainFile.hold(edit self, block: Int, offset: Int, bytes: [u8]) {
       return
     }
 
-    victim = @arrived_block() else @fullest(_ => true) else panic("an empty backlog has room")
+    victim = @arrived_block() else @next(_ => true) else panic("an empty backlog has room")
     if victim == block { break }
     @settle(victim)
   }
@@ -170,7 +170,7 @@ fn PlainFile.hold(edit self, block: Int, offset: Int, bytes: [u8]) {
 fn PlainFile.work_in_background(edit self, target: Int) {
   while @arrived_block() is some(block) { @settle(block) }
   while @patch_memory() > target and @fetch_count() < @options.queue_depth {
-    block = @fullest(patched => patched.fetch is none) else break
+    block = @next(patched => patched.fetch is none) else break
     if @blocks[block].needs_old(0, @block_size) {
       @blocks[block].fetch = @device.start_fetch(block)
     } else {
@@ -225,6 +225,10 @@ fn PlainFile.with_write(self, block: Int, offset: Int, bytes: [u8]) -> Patched {
 
   patched.memory = memory_of(patched.bytes)
   patched
+}
+
+fn PlainFile.next(self, is_wanted: fn(Patched) -> Bool) -> Int? {
+  @fullest(patched => is_wanted(patched) and not patched.is_marked) else @fullest(is_wanted)
 }
 
 // Of the blocks that hold the same amount, it's the first in the Map.
