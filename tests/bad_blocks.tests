@@ -1,0 +1,70 @@
+// A desk's file of 4 KiB blocks, on a device that fails on some of them.
+
+import ../patchwork { File, Options }
+import ./rig { Broken, Rig, open, text_at }
+
+const block_size = 4096
+
+fn results(options: Options = Options {}) -> File<Rig> {
+  open(".".repeat(2000 * block_size), block_size, options)
+}
+
+// Block 7 gets 8 bytes, and the other blocks from 0 to 99 get 4.
+fn with_100_patches(options: Options = Options {}) -> File<Rig> {
+  var file = results(options)
+  for block in 0..100 {
+    file.write(block * block_size, if block == 7 { "12345678" } else { "1234" })
+  }
+
+  file
+}
+
+fn holds(device: Rig, block: Size, text: Str) -> Bool {
+  device.bytes[block * block_size..].starts_with(text)
+}
+
+test "a flush stores the other blocks, and keeps the bad one until the device is repaired" {
+  var file = with_100_patches()
+  if each(false, true) { file.device.unreadable.add(7) } else { file.device.unwritable.add(7) }
+  expect file.patch_memory() == 26_804
+  expect file.flush() fails Broken { block: 7 }
+  expect file.device.events.count(event => event is :stored(_)) == 99
+  expect file.device.events.count(event => event == :started(7)) == 1
+  for block in 0..100 {
+    expect holds(file.device, block, if block == 7 { "...." } else { "1234." })
+  }
+
+  expect file.patch_memory() == 272 and file.marked_blocks() == [7]
+  expect text_at(edit file, 7 * block_size, 8) == "12345678"
+
+  (file.device.unreadable, file.device.unwritable) = (Set(), Set())
+  file.flush()
+  expect file.marked_blocks() == [] and holds(file.device, 7, "12345678.")
+}
+
+test "a flush that fails still gives the device the file's size" {
+  var file = open(".".repeat(2 * block_size), block_size)
+  file.device.unreadable.add(0)
+  file.write(0, "1234")
+  file.resize(20_000)
+  expect file.flush() fails Broken { block: 0 }
+  expect file.device.size() == 20_000 and file.marked_blocks() == [0]
+}
+
+// Blocks 7, 8 and 9 have patches and fetches that have arrived, but that of block 7 has failed.
+fn with_three_arrivals() -> File<Rig> {
+  var file = results()
+  file.device.unreadable.add(7)
+  for block in 7..=9 { file.write(block * block_size, "1234") }
+  file.poll()
+  file.device.open.rotate_left(each(0..3))
+  file.device.deliver_all()
+  file
+}
+
+test "a poll stores the other blocks that have arrived, and then fails" {
+  var file = with_three_arrivals()
+  expect file.poll() fails Broken { block: 7 }
+  expect holds(file.device, 8, "1234.") and holds(file.device, 9, "1234.")
+  expect file.marked_blocks() == [7]
+}
