@@ -37,7 +37,7 @@ test "a flush stores the other blocks, and keeps the bad one until the device is
   expect file.patch_memory() == 272 and file.marked_blocks() == [7]
   expect text_at(edit file, 7 * block_size, 8) == "12345678"
 
-  (file.device.unreadable, file.device.unwritable) = (Set(), Set())
+  file.device.repair()
   file.flush()
   expect file.marked_blocks() == [] and holds(file.device, 7, "12345678.")
 }

@@ -13,6 +13,9 @@ type Cap = Int where 0 <= it <= 1500
 
 data Setup { size: Place, block_size: SmallBlock, cap: Cap, fetch_above: Cap?, queue_depth: Few }
 
+// Each lasts until the device is repaired.
+type Fault = unreadable | unwritable | outage | full
+
 type Step =
   | poke(Place, Few)
   | write(Place, Many)
@@ -22,6 +25,8 @@ type Step =
   | poll
   | deliver(Many, Bool)
   | break_after(Few)
+  | spoil(Place, Fault)
+  | repair
   | reopen
 
 type Pair {
@@ -75,7 +80,7 @@ fn Pair.write(edit self, offset: Size, count: Size) {
 // Reading settles blocks, so this reads a copy of the file.
 fn Pair.peek(self) -> List<u8> {
   var twin = copy @file, found = List.filled(@file.size + 1, u8(255))
-  twin.device.fails_after = none
+  twin.device.repair()
   found.truncate(twin.read(0, edit found))
   found
 }
@@ -84,6 +89,62 @@ fn Pair.look(edit self, offset: Size, count: Size) {
   var found = List.filled(count, u8(255))
   found.truncate(@file.read(offset, edit found))
   expect found == @plain[min(offset, @plain.size)..].first_items(count)
+}
+
+// The first two faults affect the block that holds `offset`, and the others affect every block.
+fn Pair.spoil(edit self, offset: Size, fault: Fault) {
+  edit device = @file.device
+  match fault {
+    :unreadable => { device.unreadable.add(offset / device.block_size) }
+    :unwritable => { device.unwritable.add(offset / device.block_size) }
+    :outage => for block in 0..=64 { device.unreadable.add(block) }
+    :full => for block in 0..=64 { device.unwritable.add(block) }
+  }
+}
+
+// The blocks on which the device has failed during this step, in order.
+fn Pair.failed_blocks(self) -> List<Size> {
+  @file.device.events.filter_map(event => if event is :failed(block) { Size(block) } else { none })
+}
+
+fn Pair.poll(edit self) {
+  var reported: Broken? = none
+  @file.poll() catch problem { reported = problem }
+  expect reported == @failed_blocks().first().map(block => Broken { block })
+  expect @file.device.open.all(fetch => not fetch.has_arrived or fetch.ticket <= @last_inherited)
+  expect not @file.device.events.any(event => event is :waited(_))
+}
+
+fn Pair.flush(edit self) {
+  was_breaking = @file.device.fails_after is not none
+  var reported: Broken? = none
+  @file.flush() catch problem { reported = problem }
+  failed = @failed_blocks()
+  device = @file.device
+
+  // Only a failed resize can leave the device short. The first failure is the one that's reported.
+  is_short = device.bytes.size != @plain.size
+  expect not is_short or (was_breaking and device.fails_after is none)
+  expect reported
+    == if is_short or failed != [] { some(Broken { block: failed.first() }) } else { none }
+  expect device.bytes.size <= @plain.size and @open_count() == 0
+  for at, byte in @plain {
+    expect (device.bytes.get(at) else 0) == byte or failed.has(at / device.block_size)
+  }
+
+  // Each block was tried once, and those that failed are marked.
+  expect device.events.all(event => device.events.count(other => other == event) == 1)
+  expect @file.marked_blocks() == failed.sorted()
+  expect (@file.patch_memory() == 0) == failed.is_empty()
+
+  // They're also the only ones that still have patches.
+  var twin = copy @file
+  twin.device.repair()
+  twin.device.events.clear()
+  twin.flush()
+  stored =
+    twin.device.events.filter_map(event => if event is :stored(block) { block } else { none })
+  expect stored.sorted() == failed.sorted() and twin.device.bytes == @plain
 }
 
 fn Pair.apply(edit self, step: Step) {
@@ -96,25 +157,30 @@ fn Pair.apply(edit self, step: Step) {
       @plain.truncate(size)
       @plain.grow_to(size, 0)
     }
-    :poll => @file.poll()
+    :poll => @poll()
     :deliver(pick, is_fresh) => if not @file.device.open.is_empty() {
       @file.device.deliver(pick % @file.device.open.size, is_fresh)
     }
     :break_after(calls) => @file.device.fails_after = calls - 1
+    :spoil(offset, fault) => @spoil(offset, fault)
+    :repair => @file.device.repair()
     :reopen => @reopen()
-    :flush => {
-      @file.flush()
-      expect @file.device.bytes == @plain
-      expect @file.patch_memory() == 0 and @open_count() == 0
-    }
+    :flush => @flush()
   }
 }
 
 fn Pair.take_step(edit self, step: Step) {
   was_breaking = @file.device.fails_after is not none
   @file.device.most_open = 0
+  @file.device.events.clear()
   inherited = @file.device.open.size - @open_count()
-  @apply(step) catch Broken(_) { expect was_breaking and @file.device.fails_after is none }
+  @apply(step) catch Broken(problem) {
+    if problem.block is some(block) {
+      expect @failed_blocks() == [block]
+    } else {
+      expect was_breaking and @file.device.fails_after is none
+    }
+  }
 
   // However a call ends, it leaves no more than the queue's depth, and never has twice that.
   expect @open_count() <= @options.queue_depth
@@ -123,11 +189,15 @@ fn Pair.take_step(edit self, step: Step) {
   expect @file.size == @plain.size and @file.patch_memory() <= @options.cap
 }
 
+fn Pair.finish(edit self) {
+  for step in [Step.flush, :repair, :flush] { @take_step(step) }
+  expect @file.device.bytes == @plain and @file.patch_memory() == 0
+}
+
 test "a file agrees with a plain list of bytes" (setup: Setup, steps: List<Step>) {
   var pair = Pair(setup)
   for step in steps { pair.take_step(step) }
-  pair.file.device.fails_after = none
-  pair.take_step(:flush)
+  pair.finish()
 }
 
 // Generated lists are short, and seldom leave many fetches open across a cut or a failure.
@@ -135,7 +205,7 @@ test "and does so through a long run that seldom flushes" (setup: Setup, seed: u
   var pair = Pair(setup), rng = random.new(seed)
   for _ in 0..150 {
     place = rng.between(0, 40)
-    pair.take_step(match rng.below(21) {
+    pair.take_step(match rng.below(23) {
       0..=8 => :poke(place, rng.between(1, 3))
       9 => :write(place, rng.between(0, 24))
       10 => :look(place, rng.between(0, 24))
@@ -143,10 +213,11 @@ test "and does so through a long run that seldom flushes" (setup: Setup, seed: u
       14..=15 => :poll
       16..=18 => :deliver(rng.between(0, 24), rng.chance(0.3))
       19 => :break_after(rng.between(1, 3))
+      20 => :spoil(place, Fault.all[rng.below(Fault.all.size)])
+      21 => :repair
       else => :reopen
     })
   }
 
-  pair.file.device.fails_after = none
-  pair.take_step(:flush)
+  pair.finish()
 }
