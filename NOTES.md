@@ -1,7 +1,13 @@
 # Notes
 
 ## Open questions about the spec
-None.
+- **Should a call choose a block again once it has failed in that call?** It doesn't, though that block
+  may be the fullest of the marked ones. Otherwise a poll would never end at a block that needs no fetch
+  and can't be stored, and with a queue's depth of 1, one bad block would keep the other marked ones
+  from recovering.
+- **Should marked blocks take turns?** They don't, since the fullest is first. So if at least twice
+  `queue_depth` blocks stay bad and are the fullest, polls may never reach the other marked blocks. A
+  flush does.
 
 ## Rules that must always hold
 1. Every read shows all my earlier writes and truncations, whatever order fetches finish in.

@@ -39,7 +39,7 @@ TooLarge is Shown {
 // If the device fails, the call passes that failure on. No earlier write is lost, and the call can
 // be repeated. A patched block that it fails to fetch or store is *marked*, for as long as that
 // block has patches. Blocks are fetched and waited for in order: the fullest first, but with the
-// marked ones after all the others.
+// marked ones after all the others. One that fails is passed over for the rest of that call.
 pub type File<D: Device> {
   // Use this to look at the device or to pass a simulated disk's time. Don't fetch from it or
   // change its contents while the File is in use.
@@ -147,6 +147,7 @@ pub simd fn File.write(edit self, offset: Size, bytes: [u8]) fails D.Failure | T
   if bytes.size > max_file_size - offset { fail TooLarge {} }
   if bytes.is_empty() { return }
 
+  @backlog.readmit()
   (block, start) = @locate(offset)
   if start + bytes.size <= @block_size
       and @backlog.try_add_quickly(block, @block_size, start, bytes, @stored_size(block)) {
@@ -159,7 +160,9 @@ pub simd fn File.write(edit self, offset: Size, bytes: [u8]) fails D.Failure | T
     @is_sound() and every other: Size { @has_write(old self, other, offset, bytes) }
   }
 
-  @work_in_background(@fetch_above)
+  var failure: D.Failure? = none
+  @work_in_background(@fetch_above, edit failure)
+  if take failure is some(problem) { fail problem }
   proof if (old self).is_sound() { is_written_throughout(self, old self, offset, bytes) }
 }
 
@@ -336,6 +339,7 @@ pub fn File.resize(edit self, size: Size) fails D.Failure {
 
 // Settles the blocks whose old contents have arrived, and starts fetches for the next of the rest,
 // however little patch memory is in use. It never waits for a fetch, so call it when you're idle.
+// If the device fails, it does the rest of its work, and then passes on the first failure.
 pub simd fn File.poll(edit self) fails D.Failure {
   claim if (old self).is_sound() { @is_same_as(old self) }
 
@@ -345,10 +349,14 @@ pub simd fn File.poll(edit self) fails D.Failure {
     @backlog.fetch_count() >= @queue_depth or every block: Size { @backlog.waiting(block) == 0 }
   }
 
-  @work_in_background(0)
+  var failure: D.Failure? = none
+  @backlog.readmit()
+  @work_in_background(0, edit failure)
+  if take failure is some(problem) { fail problem }
 }
 
-// Settles every block, so that the device holds exactly the file.
+// Settles every block, so that the device holds exactly the file. If the device fails, it still
+// tries each block once and gives the device the file's size, and then passes on the first failure.
 pub fn File.flush(edit self) fails D.Failure {
   claim if (old self).is_sound() { @is_same_as(old self) }
   claim if (old self).is_sound() {
@@ -358,12 +366,18 @@ pub fn File.flush(edit self) fails D.Failure {
       })
   }
 
+  var failure: D.Failure? = none
+  @backlog.readmit()
   loop {
-    @poll()
-    @settle(@backlog.next() else break)
+    @work_in_background(0, edit failure)
+    @settle(@backlog.next() else break, edit failure)
   }
 
-  if @device.size() < @size { @device.resize(@size) }
+  if @device.size() < @size {
+    @device.resize(@size) catch problem { fail failure else problem }
+  }
+
+  if take failure is some(problem) { fail problem }
 }
 
 fn File.start_reading(edit self, block: Size, span: Span) -> Source {
@@ -481,7 +495,14 @@ fn File.hold(edit self, block: Size, offset: Size, bytes: [u8]) {
     arrived = @arrived_slot()
     victim = arrived else @backlog.next() else panic("an empty backlog has room")
     if @backlog.blocks[victim].block == block { return @settle_with(block, start, piece) }
-    if arrived is none { @settle(victim) } else { @store_patched(victim) }
+    var failure: D.Failure? = none
+    if arrived is none {
+      @settle(victim, edit failure)
+    } else {
+      @store_patched(victim, edit failure)
+    }
+
+    if take failure is some(problem) { fail problem }
   }
 }
 
@@ -513,15 +534,15 @@ inline fn File.try_hold(edit self, block: Size, start: Offset, piece: [u8]) -> B
 }
 
 // Settles what has arrived, and then moves the next blocks along while memory is above `target`.
-inline fn File.work_in_background(edit self, target: Size) {
+inline fn File.work_in_background(edit self, target: Size, edit failure: D.Failure?) {
   claim if (old self).is_sound() { @only_settles(old self) }
   claim if succeeds { @backlog.took_in_order(old @backlog, 0, 0) }
   claim if succeeds {
     not @should_fetch(target) or every block: Size { @backlog.waiting(block) == 0 }
   }
 
-  if @arrived_slot() is some(slot) { @settle_arrived(slot) }
-  if @should_fetch(target) { @start_fetches(target) }
+  if @arrived_slot() is some(slot) { @settle_arrived(slot, edit failure) }
+  if @should_fetch(target) { @start_fetches(target, edit failure) }
 }
 
 fn File.should_fetch(self, target: Size) -> Bool {
@@ -529,7 +550,7 @@ fn File.should_fetch(self, target: Size) -> Bool {
 }
 
 // Settles the blocks that have arrived, of which `first` is one.
-simd fn File.settle_arrived(edit self, first: Slot) {
+simd fn File.settle_arrived(edit self, first: Slot, edit failure: D.Failure?) {
   proved require first < @backlog.blocks.size and @backlog.blocks[first].is_fetching
   claim if (old self).is_sound() { @only_settles(old self) }
   claim if succeeds {
@@ -542,12 +563,12 @@ simd fn File.settle_arrived(edit self, first: Slot) {
     invariant if (old self).is_sound() { @only_settles(old self) }
     invariant every block: Size { @backlog.waiting(block) == (old @backlog).waiting(block) }
 
-    @store_patched(slot)
+    @store_patched(slot, edit failure)
     slot = @arrived_slot() else break
   }
 }
 
-simd fn File.start_fetches(edit self, target: Size) {
+simd fn File.start_fetches(edit self, target: Size, edit failure: D.Failure?) {
   claim if (old self).is_sound() { @only_settles(old self) }
   claim if succeeds { @backlog.took_in_order(old @backlog, 0, 0) }
   claim if succeeds {
@@ -559,7 +580,11 @@ simd fn File.start_fetches(edit self, target: Size) {
     invariant if (old self).is_sound() { @only_settles(old self) }
 
     slot = @backlog.next_unfetched() else break
-    if @backlog.blocks[slot].needs_old(0, @block_size) { @start_fetch(slot) } else { @settle(slot) }
+    if @backlog.blocks[slot].needs_old(0, @block_size) {
+      @start_fetch(slot)
+    } else {
+      @settle(slot, edit failure)
+    }
   }
 }
 
@@ -629,25 +654,28 @@ fn File.skip_inherited(edit self, first: Ticket) -> Slot? {
 }
 
 // Settles a block that may not have arrived. Only the next in order is ever waited for.
-fn File.settle(edit self, slot: Slot) {
+fn File.settle(edit self, slot: Slot, edit failure: D.Failure?) {
   proved require slot < @backlog.blocks.size
   proved require @backlog.is_next(slot) or not @backlog.blocks[slot].needs_old(0, @block_size)
   claim if (old self).is_sound() { @only_settles(old self) }
   claim @backlog.differs_only_in(old @backlog, old @backlog.blocks[slot].block)
-  claim if succeeds { @backlog.entry(old @backlog.blocks[slot].block) is none }
+  claim @backlog.is_done_with(old @backlog.blocks[slot].block)
 
-  @store_patched(slot)
+  @store_patched(slot, edit failure)
 }
 
-// Settles a block whose new contents nobody has to see.
-inline fn File.store_patched(edit self, slot: Slot) {
+// Settles a block whose new contents nobody has to see. If the device fails, the block is marked,
+// and the failure is left in `failure` unless that already has one.
+inline fn File.store_patched(edit self, slot: Slot, edit failure: D.Failure?) {
   proved require slot < @backlog.blocks.size
   claim if (old self).is_sound() { @only_settles(old self) }
   claim @backlog.differs_only_in(old @backlog, old @backlog.blocks[slot].block)
-  claim if succeeds { @backlog.entry(old @backlog.blocks[slot].block) is none }
+  claim @backlog.is_done_with(old @backlog.blocks[slot].block)
 
   var nothing = [u8(0); 0]
-  @settle_and_copy(slot, 0, edit nothing)
+  @settle_and_copy(slot, 0, edit nothing) catch problem {
+    if failure is none { failure = problem }
+  }
 }
 
 // Settles a patched block, and fills `window` with its new bytes from `start` on.

@@ -17,8 +17,9 @@ pub const block_cost = 256
 // A patched block's position in the backlog. It lasts until any block is removed.
 pub type Slot = Size
 
-// A block is marked once the device has failed to fetch or store it.
-pub type Standing = unmarked | marked
+// A block is marked once the device has failed to fetch or store it. At first it's also passed
+// over, so that it isn't chosen again until `readmit` is called.
+pub type Standing = unmarked | marked | passed_over
 
 pub data PatchedBlock {
   block: Size,
@@ -53,6 +54,7 @@ pub type Backlog {
   claim @orders.fetching is not some(order) or is_ordered(@blocks, order.value, :fetching)
   claim is_ranked(@blocks, @orders.marked_unfetched, :marked_unfetched)
   claim is_ranked(@blocks, @orders.marked_fetching, :marked_fetching)
+  claim is_ranked(@blocks, @orders.passed_over, :passed_over)
   claim every method { @cap == old @cap }
 
 // The index has each block at its slot, and has nothing else. So no block has two slots.
@@ -125,6 +127,15 @@ pub spec fn Backlog.is_marked(self, block: Size) -> Bool {
   @entry(block) is some(patched) and patched.is_marked()
 }
 
+pub spec fn Backlog.is_passed_over(self, block: Size) -> Bool {
+  @entry(block)?.standing == :passed_over
+}
+
+// Whether a block has no patches, or won't be chosen again for now.
+pub spec fn Backlog.is_done_with(self, block: Size) -> Bool {
+  @entry(block) is none or @is_passed_over(block)
+}
+
 // Whether no block but this one has changed.
 pub spec fn Backlog.differs_only_in(self, before: Backlog, block: Size) -> Bool {
   every other: Size {
@@ -156,19 +167,23 @@ pub spec fn PatchedBlock.priority(self) -> Int {
   block_cost + @patches.memory() + if @is_marked() { 0 } else { 1 << 57 }
 }
 
-pub spec fn Backlog.is_next(self, slot: Slot) -> Bool {
-  slot < @blocks.size and every other in @blocks { other.priority() <= @blocks[slot].priority() }
-}
+pub spec fn PatchedBlock.is_waiting(self) -> Bool { not @is_fetching and @standing != :passed_over }
 
-pub spec fn Backlog.is_next_unfetched(self, slot: Slot) -> Bool {
-  slot < @blocks.size and not @blocks[slot].is_fetching and every other in @blocks {
-    other.is_fetching or other.priority() <= @blocks[slot].priority()
+pub spec fn Backlog.is_next(self, slot: Slot) -> Bool {
+  slot < @blocks.size and @blocks[slot].standing != :passed_over and every other in @blocks {
+    other.standing == :passed_over or other.priority() <= @blocks[slot].priority()
   }
 }
 
-// A block's priority if it's waiting its turn, which is to say that it has no fetch, or else 0.
+pub spec fn Backlog.is_next_unfetched(self, slot: Slot) -> Bool {
+  slot < @blocks.size and @blocks[slot].is_waiting() and every other in @blocks {
+    not other.is_waiting() or other.priority() <= @blocks[slot].priority()
+  }
+}
+
+// A block's priority if it's waiting its turn, or else 0.
 pub spec fn Backlog.waiting(self, block: Size) -> Int {
-  if @entry(block) is some(patched) and not patched.is_fetching { patched.priority() } else { 0 }
+  if @entry(block) is some(patched) and patched.is_waiting() { patched.priority() } else { 0 }
 }
 
 // Whether each block that has stopped waiting had as high a priority as any that still waits, and
@@ -193,7 +208,7 @@ pub proof fn has_one_entry(backlog: Backlog, slot: Slot) {
   }
 }
 
-type Group = unfetched | fetching | marked_unfetched | marked_fetching
+type Group = unfetched | fetching | marked_unfetched | marked_fetching | passed_over
 
 // Each group's slots, by their patches' memory. The group `fetching` only matters when a write has
 // to wait, so unless the queue is deep, it's cheaper to search it then than to keep it in order.
@@ -202,6 +217,7 @@ type Orders {
   fetching: Box<Order>?,
   marked_unfetched: Ranking = Ranking.new(),
   marked_fetching: Ranking = Ranking.new(),
+  passed_over: Ranking = Ranking.new(),
 }
 
 const max_searched_depth = 64
@@ -218,6 +234,7 @@ inline fn PatchedBlock.group(self) -> Group {
   match @standing {
     :unmarked => if @is_fetching { :fetching } else { :unfetched }
     :marked => if @is_fetching { :marked_fetching } else { :marked_unfetched }
+    :passed_over => :passed_over
   }
 }
 
@@ -434,11 +451,18 @@ pub fn Backlog.marked_blocks(self) -> List<Size> {
   found
 }
 
-// The fullest unmarked block, or else the fullest marked one, or none if there are no patches.
+// The fullest unmarked block, or else the fullest marked one that isn't passed over.
 pub fn Backlog.next(self) -> Slot? {
-  claim if result is some(slot) { @is_next(slot) } else { @blocks.is_empty() }
+  claim if result is some(slot) {
+    @is_next(slot)
+  } else {
+    every patched in @blocks { patched.standing == :passed_over }
+  }
+
   claim every block: Size {
-    @entry(block) is none or (result is some(slot) and @waiting(block) <= @blocks[slot].priority())
+    @entry(block) is none
+      or @is_passed_over(block)
+      or (result is some(slot) and @waiting(block) <= @blocks[slot].priority())
   }
 
   if earlier(@orders.unfetched.first(), @first_fetching()) is some(entry) { return entry.slot }
@@ -449,7 +473,7 @@ pub fn Backlog.next(self) -> Slot? {
 fn Backlog.first_fetching(self) -> Entry? {
   claim result is not some(entry)
     or (entry.slot < @blocks.size
-      and not @blocks[entry.slot].is_marked()
+      and @blocks[entry.slot].standing == :unmarked
       and entry.weight == @blocks[entry.slot].patches.memory())
   claim every patched in @blocks {
     patched.group() != :fetching
@@ -479,7 +503,7 @@ pub inline fn Backlog.next_unfetched(self) -> Slot? {
   claim if result is some(slot) {
     @is_next_unfetched(slot)
   } else {
-    every patched in @blocks { patched.is_fetching }
+    every patched in @blocks { not patched.is_waiting() }
   }
 
   @orders.unfetched.first()?.slot else @orders.marked_unfetched.heaviest()
@@ -537,12 +561,12 @@ pub fn Backlog.take_fetch(edit self, slot: Slot) -> Ticket? {
   patched.ticket
 }
 
-// Notes that the device failed on a block, which closed any fetch that it had.
+// Marks a block and passes it over. The failure has closed any fetch that it had.
 pub fn Backlog.mark(edit self, slot: Slot) {
   require slot < @blocks.size
   claim identical(@blocks, (old @blocks).with_item_at(slot, PatchedBlock {
     ..old @blocks[slot],
-    standing: :marked,
+    standing: :passed_over,
     is_fetching: false,
   }))
 
@@ -552,8 +576,21 @@ pub fn Backlog.mark(edit self, slot: Slot) {
   _ = @take_fetch(slot)
   edit patched = @blocks[slot]
   before = patched.group()
-  patched.standing = :marked
+  patched.standing = :passed_over
   @orders.regroup(slot, patched, before)
+}
+
+// Lets the blocks that were passed over be chosen again.
+pub inline fn Backlog.readmit(edit self) {
+  if @orders.passed_over.heaviest() is not none { @readmit_all() }
+}
+
+fn Backlog.readmit_all(edit self) {
+  while @orders.passed_over.heaviest() is some(slot) {
+    edit patched = @blocks[slot]
+    patched.standing = :marked
+    @orders.regroup(slot, patched, :passed_over)
+  }
 }
 
 inline fn Orders.add(edit self, slot: Slot, weight: Size, group: Group) {
@@ -562,6 +599,7 @@ inline fn Orders.add(edit self, slot: Slot, weight: Size, group: Group) {
     :fetching => if edit @fetching is some(order) { add_apart(edit order.value, slot, weight) }
     :marked_unfetched => @marked_unfetched.set(slot, weight)
     :marked_fetching => @marked_fetching.set(slot, weight)
+    :passed_over => @passed_over.set(slot, weight)
   }
 }
 
@@ -571,6 +609,7 @@ inline fn Orders.remove(edit self, slot: Slot, weight: Size, group: Group) {
     :fetching => if edit @fetching is some(order) { remove_apart(edit order.value, slot, weight) }
     :marked_unfetched => @marked_unfetched.set(slot, 0)
     :marked_fetching => @marked_fetching.set(slot, 0)
+    :passed_over => @passed_over.set(slot, 0)
   }
 }
 

@@ -22,6 +22,7 @@ type Step =
   | fetch(Block)
   | take_fetch(Block)
   | mark(Block)
+  | readmit
 
 // The model has a flag for each byte of a block, which says whether it's patched.
 fn model_memory(flags: [Bool]) -> Int {
@@ -33,7 +34,7 @@ fn model_memory(flags: [Bool]) -> Int {
 test "the backlog agrees with a flag for each byte" (cap: Cap, steps: List<Step>) {
   var backlog = Backlog.new(cap, each(max_searched_depth, max_searched_depth + 1))
   var model = List.filled(block_count, List.filled(block_size, false))
-  var tickets = Map<Size, Ticket>(), marked = Set<Size>()
+  var tickets = Map<Size, Ticket>(), marked = Set<Size>(), passed_over = Set<Size>()
   for number, step in steps {
     match step {
       :add(block, start, length) => {
@@ -64,17 +65,25 @@ test "the backlog agrees with a flag for each byte" (cap: Cap, steps: List<Step>
         backlog.mark(slot)
         tickets.swap_remove(block)
         marked.add(block)
+        passed_over.add(block)
+      }
+      :readmit => {
+        backlog.readmit()
+        passed_over.clear()
       }
     }
 
     held = model.map(flags => model_memory(flags))
     marked.retain(block => held[block] > 0)
+    passed_over.retain(block => held[block] > 0)
     expect backlog.marked_blocks() == marked.keys().sorted()
     expect backlog.memory == held.sum() and backlog.fetch_count() == tickets.size
     for block, ticket in tickets { expect backlog.fetched_slot(ticket) == backlog.find(block) }
 
     ranks = List.filled_by(block_count, block => (not marked.has(block), held[block]))
-    patched = List.filled_by(block_count, block => block).filter(block => held[block] > 0)
+    patched = List
+      .filled_by(block_count, block => block)
+      .filter(block => held[block] > 0 and not passed_over.has(block))
     expect_best(backlog, backlog.next(), ranks, patched)
     unfetched = patched.filter(block => not tickets.has(block))
     expect_best(backlog, backlog.next_unfetched(), ranks, unfetched)

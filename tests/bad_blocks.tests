@@ -68,3 +68,53 @@ test "a poll stores the other blocks that have arrived, and then fails" {
   expect holds(file.device, 8, "1234.") and holds(file.device, 9, "1234.")
   expect file.marked_blocks() == [7]
 }
+
+test "covering a bad block or cutting it off clears its mark, with no fetch" {
+  var file = with_100_patches()
+  file.device.unreadable.add(7)
+  expect file.flush() fails Broken { block: 7 }
+  file.device.events.clear()
+  match each(0..3) {
+    0 => file.write(7 * block_size, "x".repeat(block_size))
+    1 => file.resize(28_672)
+    else => {
+      file.resize(28_676)
+      expect file.marked_blocks() == [7]
+      file.flush()
+      expect holds(file.device, 7, "1234")
+    }
+  }
+
+  expect file.marked_blocks() == [] and file.patch_memory() == 0
+  expect not file.device.events.any(event => event is :started(_))
+}
+
+fn poll_or_flush(edit file: File<Rig>, is_flush: Bool) {
+  if is_flush { file.flush() } else { file.poll() }
+}
+
+test "a poll or a flush tries a block that needs no fetch once, and goes on to the next" {
+  var file = open("", 8, Options { queue_depth: 1 })
+  file.device.unwritable = Set.of([0, 1, 2])
+  for block, text in ["aaa", "bb", "c"] { file.write(8 * block, text) }
+  is_flush = each(false, true)
+  expect poll_or_flush(edit file, is_flush) fails Broken { block: 0 }
+  expect file.device.events.take() == [:failed(0), :failed(1), :failed(2)]
+
+  file.device.unwritable = Set.of([0])
+  expect poll_or_flush(edit file, is_flush) fails Broken { block: 0 }
+  expect file.device.events == [:failed(0), :stored(1), :stored(2)]
+}
+
+test "after an outage, polls get past a block that stays bad, even one fetch at a time" {
+  var file = with_100_patches(Options { queue_depth: 1 })
+  for block in 0..100 { file.device.unreadable.add(block) }
+  expect file.flush() fails Broken { block: 7 }
+  file.device.unreadable = Set.of([7])
+  for _ in 0..200 {
+    file.poll() catch problem { expect problem.block == 7 }
+    file.device.deliver_all()
+  }
+
+  expect file.marked_blocks() == [7] and file.patch_memory() == 272
+}

@@ -85,6 +85,8 @@ fn Crowd.set_fetching(edit self, block: Size, is_fetching: Bool) {
 // Follows what a call asked of the device. Unless it was a read, each block that it fetched or
 // waited for has to have the highest rank.
 fn Crowd.follow(edit self, is_read: Bool = false) {
+  // A block that fails is left out of the comparisons for the rest of the call.
+  var failed = List<(Size, List<Bool>)>()
   for event in @file.device.events.take() {
     match event {
       :started(block) => if @patched.get(block) is some(patched) {
@@ -96,12 +98,12 @@ fn Crowd.follow(edit self, is_read: Bool = false) {
         expect is_read or not @all.has_more_than(patched.rank())
       }
       :canceled(block) => @set_fetching(block, false)
-      :failed(block) => if @forget(block) is some(patched) {
-        @note(block, patched.flags, false, true)
-      }
+      :failed(block) => if @forget(block) is some(patched) { failed.push((block, patched.flags)) }
       :stored(block) => @forget(block)
     }
   }
+
+  for (block, flags) in failed { @note(block, flags, false, true) }
 }
 
 // Makes a call, and repeats it if it fails.

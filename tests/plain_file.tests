@@ -20,6 +20,9 @@ pub type PlainFile<D: Device> {
   block_size: Int,
   options: Options,
   blocks: Map<Int, Patched> = Map(),
+
+  // The blocks on which the device has failed during this call.
+  failed: Set<Int> = Set(),
 }
 
 fn memory_of(bytes: [u8?]) -> Int {
@@ -52,6 +55,7 @@ pub fn PlainFile.marked_blocks(self) -> List<Int> {
 pub fn PlainFile.write(edit self, offset: Size, bytes: [u8]) {
   if bytes.is_empty() { return }
 
+  @failed.clear()
   var uncovered = List<Int>()
   for block in offset / @block_size..(offset + bytes.size).ceil_div(@block_size) {
     patched = @with_write(block, offset, bytes)
@@ -117,14 +121,35 @@ pub fn PlainFile.resize(edit self, size: Size) {
   @size = size
 }
 
-pub fn PlainFile.poll(edit self) { @work_in_background(0) }
+pub fn PlainFile.poll(edit self) {
+  @failed.clear()
+  @work_in_background(0)
+}
 
 pub fn PlainFile.flush(edit self) {
-  loop {
-    @poll()
-    @settle(@next(_ => true) else break)
+  @failed.clear()
+  @settle_all() catch problem {
+    @grow_device() catch _ {}
+    fail problem
   }
 
+  @grow_device()
+}
+
+// After a failure, this and `work_in_background` do the rest of their work, and then pass it on.
+fn PlainFile.settle_all(edit self) fails D.Failure {
+  {
+    loop {
+      @work_in_background(0)
+      @settle(@next(_ => true) else break)
+    }
+  } catch problem {
+    @settle_all() catch _ {}
+    fail problem
+  }
+}
+
+fn PlainFile.grow_device(edit self) {
   if @device.size() < @size { @device.resize(@size) }
 }
 
@@ -167,7 +192,14 @@ fn PlainFile.hold(edit self, block: Int, offset: Int, bytes: [u8]) {
   @store(block, @with_write(block, offset, bytes))
 }
 
-fn PlainFile.work_in_background(edit self, target: Int) {
+fn PlainFile.work_in_background(edit self, target: Int) fails D.Failure {
+  @work_until_failure(target) catch problem {
+    @work_in_background(target) catch _ {}
+    fail problem
+  }
+}
+
+fn PlainFile.work_until_failure(edit self, target: Int) {
   while @arrived_block() is some(block) { @settle(block) }
   while @patch_memory() > target and @fetch_count() < @options.queue_depth {
     block = @next(patched => patched.fetch is none) else break
@@ -185,6 +217,7 @@ fn PlainFile.settle(edit self, block: Int) { @store(block, @get(block)) }
 fn PlainFile.store(edit self, block: Int, patched: Patched) -> ignorable List<u8> {
   @fetch_and_store(block, patched) catch problem {
     if @blocks.has(block) { @blocks[block].is_marked = true }
+    @failed.add(block)
     fail problem
   }
 }
@@ -235,6 +268,7 @@ fn PlainFile.next(self, is_wanted: fn(Patched) -> Bool) -> Int? {
 fn PlainFile.fullest(self, is_wanted: fn(Patched) -> Bool) -> Int? {
   var found: Int? = none, most = 0
   for block, patched in @blocks {
+    if @failed.has(block) { continue }
     if is_wanted(patched) and patched.memory > most { (found, most) = (block, patched.memory) }
   }
 

@@ -50,7 +50,9 @@ pub fn Rig.deliver_all(edit self) {
   for position in 0..@open.size { @deliver(position) }
 }
 
-pub fn Rig.repair(edit self) { (@fails_after, @unreadable, @unwritable) = (none, Set(), Set()) }
+pub fn Rig.repair(edit self) {
+  (@fails_after, @unreadable, @unwritable) = (none, Set(), Set())
+}
 
 fn Rig.block(self, block: Size) -> List<u8> {
   List.filled_by(@block_size, i => @bytes.get(block * @block_size + i) else 0)

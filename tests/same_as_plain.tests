@@ -94,10 +94,23 @@ test "a file makes the plain one's calls on a device that fails" (seed: u64) {
       plain.device.deliver(position, is_fresh)
     }
 
-    if rng.chance(0.05) {
-      file.device.fails_after = rng.below(3)
-      plain.device.fails_after = file.device.fails_after
+    if rng.chance(0.05) { file.device.fails_after = rng.below(3) }
+
+    // Now and then a run of blocks goes bad, or the device is repaired.
+    if rng.chance(0.04) {
+      first = rng.below(24)
+      bad = List.filled_by([1, 1, 2, 30][rng.below(4)], i => Size(first + i))
+      if rng.chance(0.5) {
+        file.device.unreadable.extend(bad)
+      } else {
+        file.device.unwritable.extend(bad)
+      }
     }
+
+    if rng.chance(0.03) { file.device.repair() }
+    plain.device.fails_after = file.device.fails_after
+    plain.device.unreadable = file.device.unreadable
+    plain.device.unwritable = file.device.unwritable
 
     step = caller.next()
     expect file.apply(step) == plain.apply(step)
