@@ -1,6 +1,9 @@
 // A desk's file of 4 KiB blocks, on a device that fails on some of them.
 
+import random
 import ../patchwork { File, Options }
+import ../simulated { SimulatedDisk }
+import ./faulty_disk { FaultyDisk }
 import ./rig { Broken, Rig, open, text_at }
 
 const block_size = 4096
@@ -117,4 +120,76 @@ test "after an outage, polls get past a block that stays bad, even one fetch at 
   }
 
   expect file.marked_blocks() == [7] and file.patch_memory() == 272
+}
+
+test "a write stores the blocks that have arrived, and only marks the one that failed" {
+  var file = with_three_arrivals()
+  file.write(20 * block_size, "1234")
+  expect holds(file.device, 8, "1234.") and holds(file.device, 9, "1234.")
+  expect file.marked_blocks() == [7]
+}
+
+test "a write that waits for a bad block is written through, and later ones pass that block over" {
+  var file = with_100_patches(Options { cap: 26_804, fetch_above: 26_804 })
+  file.device.unreadable.add(7)
+  file.write(100 * block_size, "1234")
+  expect file.device.events
+    == [:started(7), :waited(7), :failed(7), :started(100), :waited(100), :stored(100)]
+  for block in 101..200 { file.write(block * block_size, "1234") }
+  expect file.device.events.count(event => event == :started(7)) == 1
+  expect file.device.events.count(event => event is :stored(_)) == 100
+  expect file.patch_memory() == 26_804
+}
+
+test "a dead device costs a write two fetches and a flush one a block, and polls then recover" {
+  device = FaultyDisk { disk: SimulatedDisk(".".repeat(2000 * block_size)) }
+  var file = File.new(device, Options { cap: 268_000, fetch_above: 268_000 })
+  var plain = List.filled(2000 * block_size, u8('.'))
+  for block in 0..1000 {
+    file.write(block * block_size, "1234")
+    plain[block * block_size..][..4].copy_from("1234")
+  }
+
+  file.device.is_dead = true
+  expect file.write(1000 * block_size, "1234") fails Broken { block: 1000 }
+  expect file.device.disk.usage.fetches == 2 and file.marked_blocks().size == 1
+  expect file.flush() fails Broken { .. }
+  expect file.device.disk.usage.fetches == 1002
+  expect file.marked_blocks() == List.filled_by(1000, block => Size(block))
+
+  file.device.is_dead = false
+  for _ in 0..=Int(1000).ceil_div(Options {}.queue_depth) {
+    file.poll()
+    file.device.disk.pass_time(10ms)
+  }
+
+  expect file.patch_memory() == 0 and file.device.disk.contents() == plain
+}
+
+test "among 100,000 random updates, only those to the bad block can fail or be left unstored" {
+  var plain = List.filled(1024 * block_size, u8('.')), rng = random.new(1)
+  device = FaultyDisk { disk: SimulatedDisk(plain), unreadable: 7 }
+  var file = File.new(device, Options { cap: 64 << 10 })
+  for number in 0..100_000 {
+    offset = 4 * rng.below(plain.size / 4)
+    bytes = u32(number).le_bytes()
+    file.device.disk.pass_time(1ms)
+    file.write(offset, bytes) catch _ {
+      expect offset / block_size == 7
+      continue
+    }
+
+    plain[offset..offset + 4].copy_from(bytes)
+    expect file.patch_memory() <= 64 << 10
+  }
+
+  expect file.flush() fails Broken { block: 7 }
+  stored = file.device.disk.contents()
+  expect stored[..7 * block_size] == plain[..7 * block_size]
+  expect stored[8 * block_size..] == plain[8 * block_size..]
+  expect file.marked_blocks() == [7]
+
+  file.device.unreadable = none
+  file.flush()
+  expect file.device.disk.contents() == plain
 }
