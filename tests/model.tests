@@ -63,7 +63,23 @@ fn Pair.write(edit self, offset: Size, count: Size) {
   bytes = List.filled_by(count, i => u8(1 + (@bytes_made + i) % 199))
   @bytes_made += count
   var is_done = true
-  @file.write(offset, bytes) catch Broken(_) { is_done = false }
+  first = offset / @file.device.block_size
+  last = (offset + count - 1) / @file.device.block_size
+  @file.write(offset, bytes) catch Broken(problem) {
+    // It fails only on one of its own blocks, and as the last thing that it does.
+    expect problem.block is some(block)
+      and first <= block <= last
+      and @file.device.events.last() == :failed(block)
+    is_done = false
+  }
+
+  // Once a wait for another block has failed, a write to one block waits for no more.
+  events = @file.device.events
+  for at, event in events {
+    if first == last and event is :waited(block) and events.get(at + 1) == :failed(block) {
+      expect events[at + 1..].all(later => later is not :waited(other) or other == first)
+    }
+  }
 
   // After a failure, the list takes the parts that the file took. The comparison after each step
   // then shows that it took nothing of the others.
