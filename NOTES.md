@@ -5,9 +5,15 @@
   may be the fullest of the marked ones. Otherwise a poll would never end at a block that needs no fetch
   and can't be stored, and with a queue's depth of 1, one bad block would keep the other marked ones
   from recovering.
-- **Should marked blocks take turns?** They don't, since the fullest is first. So if at least twice
+- **Should marked blocks take turns?** They don't, since the fullest is first. So if more than
   `queue_depth` blocks stay bad and are the fullest, polls may never reach the other marked blocks. A
   flush does.
+- **Does "it waits for no other" cover the whole write, or one part?** It's taken to be the part in one
+  block. A write across two blocks may wait for room for each, so that it can still patch a bad one.
+- **When can't a write be made?** When the device fails on a part that has to be stored: one that covers
+  its block, that's written through, or that has no room while its own block is the next to wait for. It
+  isn't held as a patch instead. A fetch that has arrived and fails is background work, even if a write
+  that needs room comes across it.
 
 ## Rules that must always hold
 1. Every read shows all my earlier writes and truncations, whatever order fetches finish in.

@@ -36,10 +36,10 @@ TooLarge is Shown {
 // To *settle* a block is to store it with its patches applied, and then to forget them. Patches
 // that haven't been settled are lost when a File is dropped, so end with `flush`.
 //
-// If the device fails, the call passes that failure on. No earlier write is lost, and the call can
-// be repeated. A patched block that it fails to fetch or store is *marked*, for as long as that
-// block has patches. Blocks are fetched and waited for in order: the fullest first, but with the
-// marked ones after all the others. One that fails is passed over for the rest of that call.
+// If the device fails, no earlier write is lost, and the call can be repeated. A patched block that
+// it fails to fetch or store is *marked*, for as long as that block has patches. Blocks are fetched
+// and waited for in order: the fullest first, but with the marked ones after all the others. One
+// that fails is passed over for the rest of that call.
 pub type File<D: Device> {
   // Use this to look at the device or to pass a simulated disk's time. Don't fetch from it or
   // change its contents while the File is in use.
@@ -107,8 +107,9 @@ pub fn File.marked_blocks(self) -> List<Size> {
 }
 
 // Writes `bytes` at `offset`, and grows the file if they end past it. Any gap reads as zeros. It
-// waits for a fetch only if there's no room for a patch. If it fails, each block has either all of
-// its part of the write or none of it.
+// waits for a fetch only if there's no room for a patch. It fails only if it's too large, or if the
+// device fails on one of its own blocks. Then each block has either all of its part of the write or
+// none of it.
 pub simd fn File.write(edit self, offset: Size, bytes: [u8]) fails D.Failure | TooLarge {
   claim if (old self).is_sound() {
     @is_sound()
@@ -160,9 +161,9 @@ pub simd fn File.write(edit self, offset: Size, bytes: [u8]) fails D.Failure | T
     @is_sound() and every other: Size { @has_write(old self, other, offset, bytes) }
   }
 
+  // The write has been made, so a failure now only marks its block.
   var failure: D.Failure? = none
   @work_in_background(@fetch_above, edit failure)
-  if take failure is some(problem) { fail problem }
   proof if (old self).is_sound() { is_written_throughout(self, old self, offset, bytes) }
 }
 
@@ -466,7 +467,8 @@ fn File.store_if_covered(edit self, block: Size, offset: Size, bytes: [u8]) -> B
   true
 }
 
-// Keeps a write's part of one block as a patch, after making room for it.
+// Keeps a write's part of one block as a patch, after making room for it. It's written through if
+// it could never fit, or if the block that it waits for is its own or fails.
 fn File.hold(edit self, block: Size, offset: Size, bytes: [u8]) {
   proved require not bytes.is_empty() and -bytes.size < offset - block * @block_size < @block_size
   claim if (old self).is_sound() {
@@ -486,24 +488,30 @@ fn File.hold(edit self, block: Size, offset: Size, bytes: [u8]) {
 
   Span { start, end, at } = @span(block, offset, bytes.size)
   piece = bytes[at..at + end - start]
-  if not @backlog.could_hold(piece.size) { return @settle_with(block, start, piece) }
-
-  while not @try_hold(block, start, piece) {
+  while @backlog.could_hold(piece.size) {
     invariant @backlog.took_in_order(old @backlog, block, block + 1)
     invariant if (old self).is_sound() { @only_settles(old self) }
 
-    arrived = @arrived_slot()
-    victim = arrived else @backlog.next() else panic("an empty backlog has room")
-    if @backlog.blocks[victim].block == block { return @settle_with(block, start, piece) }
+    if @try_hold(block, start, piece) { return }
+
+    // A block that has arrived is background work, so if it fails, there may still be room.
     var failure: D.Failure? = none
-    if arrived is none {
-      @settle(victim, edit failure)
-    } else {
-      @store_patched(victim, edit failure)
+    if @arrived_slot() is some(slot) {
+      if @backlog.blocks[slot].block != block {
+        @store_patched(slot, edit failure)
+        continue
+      }
+
+      return @settle_with(block, start, piece) catch _ { continue }
     }
 
-    if take failure is some(problem) { fail problem }
+    victim = @backlog.next() else break
+    if @backlog.blocks[victim].block == block { break }
+    @settle(victim, edit failure)
+    if failure is not none { break }
   }
+
+  @settle_with(block, start, piece)
 }
 
 // Keeps a piece as a patch, if there's room.

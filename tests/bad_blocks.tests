@@ -170,12 +170,13 @@ test "among 100,000 random updates, only those to the bad block can fail or be l
   var plain = List.filled(1024 * block_size, u8('.')), rng = random.new(1)
   device = FaultyDisk { disk: SimulatedDisk(plain), unreadable: 7 }
   var file = File.new(device, Options { cap: 64 << 10 })
+  var refused = Set<Int>()
   for number in 0..100_000 {
     offset = 4 * rng.below(plain.size / 4)
     bytes = u32(number).le_bytes()
     file.device.disk.pass_time(1ms)
     file.write(offset, bytes) catch _ {
-      expect offset / block_size == 7
+      refused.add(offset / block_size)
       continue
     }
 
@@ -183,6 +184,7 @@ test "among 100,000 random updates, only those to the bad block can fail or be l
     expect file.patch_memory() <= 64 << 10
   }
 
+  expect refused.all(block => block == 7)
   expect file.flush() fails Broken { block: 7 }
   stored = file.device.disk.contents()
   expect stored[..7 * block_size] == plain[..7 * block_size]

@@ -141,7 +141,6 @@ fn Crowd.write(edit self, block: Size, start: Size, piece: [u8]) {
       }
     }
 
-    if has_failed { is_marked = @file.marked_blocks().has(block) }
     @follow()
     if not has_failed { break }
   }

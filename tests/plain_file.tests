@@ -63,7 +63,7 @@ pub fn PlainFile.write(edit self, offset: Size, bytes: [u8]) {
   }
 
   for block in reverse uncovered { @hold(block, offset, bytes) }
-  @work_in_background(@options.fetch_above else (@options.cap / 2))
+  @work_in_background(@options.fetch_above else (@options.cap / 2)) catch _ {}
 }
 
 pub fn PlainFile.read(edit self, offset: Size, edit into: [u8]) -> Size {
@@ -184,9 +184,14 @@ fn PlainFile.hold(edit self, block: Int, offset: Int, bytes: [u8]) {
       return
     }
 
-    victim = @arrived_block() else @next(_ => true) else panic("an empty backlog has room")
-    if victim == block { break }
-    @settle(victim)
+    if @arrived_block() is some(arrived) {
+      @store(arrived, if arrived == block { patched } else { @get(arrived) }) catch _ { continue }
+      if arrived == block { return }
+    } else {
+      victim = @next(_ => true) else break
+      if victim == block { break }
+      @settle(victim) catch _ { break }
+    }
   }
 
   @store(block, @with_write(block, offset, bytes))
