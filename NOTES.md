@@ -48,6 +48,9 @@
 - If a write needs room and the block that it waits for fails, it waits for no other: that part of it is
   written through.
 - A write that fails may have been made in some of its blocks, each wholly or not at all.
+- A marked block that needs no fetch is retried by storing it. A write's background work stops once more
+  than `queue_depth` of those retries have failed, so that a full device doesn't make each write try them
+  all.
 - A poll that meets a failure does the rest of its work, and then passes on the first one.
 - A flush tries every patched block once, gives the device the file's size, and then passes on the first
   failure.

@@ -5,7 +5,7 @@ pub module
 
 part file_model, proofs/file
 
-import ./core/backlog { Backlog, Slot, has_one_entry }
+import ./core/backlog { Backlog, PatchedBlock, Slot, has_one_entry }
 import ./core/patches { Offset }
 import ./device { BlockSize, Device, Ticket }
 
@@ -161,9 +161,10 @@ pub simd fn File.write(edit self, offset: Size, bytes: [u8]) fails D.Failure | T
     @is_sound() and every other: Size { @has_write(old self, other, offset, bytes) }
   }
 
-  // The write has been made, so a failure now only marks its block.
+  // The write has been made, so a failure now only marks its block. On a full device it
+  // mustn't retry every marked block.
   var failure: D.Failure? = none
-  @work_in_background(@fetch_above, edit failure)
+  @work_in_background(@fetch_above, @queue_depth, edit failure)
   proof if (old self).is_sound() { is_written_throughout(self, old self, offset, bytes) }
 }
 
@@ -352,7 +353,7 @@ pub simd fn File.poll(edit self) fails D.Failure {
 
   var failure: D.Failure? = none
   @backlog.readmit()
-  @work_in_background(0, edit failure)
+  @work_in_background(0, none, edit failure)
   if take failure is some(problem) { fail problem }
 }
 
@@ -370,7 +371,7 @@ pub fn File.flush(edit self) fails D.Failure {
   var failure: D.Failure? = none
   @backlog.readmit()
   loop {
-    @work_in_background(0, edit failure)
+    @work_in_background(0, none, edit failure)
     @settle(@backlog.next() else break, edit failure)
   }
 
@@ -542,7 +543,13 @@ inline fn File.try_hold(edit self, block: Size, start: Offset, piece: [u8]) -> B
 }
 
 // Settles what has arrived, and then moves the next blocks along while memory is above `target`.
-inline fn File.work_in_background(edit self, target: Size, edit failure: D.Failure?) {
+// It gives up on the marked ones once more than `patience` of them have failed to be stored.
+inline fn File.work_in_background(
+  edit self,
+  target: Size,
+  patience: Int?,
+  edit failure: D.Failure?,
+) {
   claim if (old self).is_sound() { @only_settles(old self) }
   claim if succeeds { @backlog.took_in_order(old @backlog, 0, 0) }
   claim if succeeds {
@@ -550,7 +557,7 @@ inline fn File.work_in_background(edit self, target: Size, edit failure: D.Failu
   }
 
   if @arrived_slot() is some(slot) { @settle_arrived(slot, edit failure) }
-  if @should_fetch(target) { @start_fetches(target, edit failure) }
+  if @should_fetch(target) { @start_fetches(target, patience, edit failure) }
 }
 
 fn File.should_fetch(self, target: Size) -> Bool {
@@ -576,13 +583,14 @@ simd fn File.settle_arrived(edit self, first: Slot, edit failure: D.Failure?) {
   }
 }
 
-simd fn File.start_fetches(edit self, target: Size, edit failure: D.Failure?) {
+simd fn File.start_fetches(edit self, target: Size, patience: Int?, edit failure: D.Failure?) {
   claim if (old self).is_sound() { @only_settles(old self) }
   claim if succeeds { @backlog.took_in_order(old @backlog, 0, 0) }
   claim if succeeds {
     not @should_fetch(target) or every block: Size { @backlog.waiting(block) == 0 }
   }
 
+  var failed_retries = 0
   while @should_fetch(target) {
     invariant @backlog.took_in_order(old @backlog, 0, 0)
     invariant if (old self).is_sound() { @only_settles(old self) }
@@ -590,8 +598,14 @@ simd fn File.start_fetches(edit self, target: Size, edit failure: D.Failure?) {
     slot = @backlog.next_unfetched() else break
     if @backlog.blocks[slot].needs_old(0, @block_size) {
       @start_fetch(slot)
-    } else {
-      @settle(slot, edit failure)
+      continue
+    }
+
+    PatchedBlock { block, standing, .. } = @backlog.blocks[slot]
+    @settle(slot, edit failure)
+    if standing == :marked and @backlog.find(block) is not none {
+      failed_retries += 1
+      if patience is some(most) and failed_retries > most { break }
     }
   }
 }

@@ -195,3 +195,18 @@ test "among 100,000 random updates, only those to the bad block can fail or be l
   file.flush()
   expect file.device.disk.contents() == plain
 }
+
+test "on a full device, a write doesn't retry every marked block, though a poll does" {
+  var file = open("", 8, Options { fetch_above: 0, queue_depth: 2 })
+  for block in 0..100 { file.device.unwritable.add(block) }
+  for block in 0..100 {
+    file.write(8 * block, "x")
+    expect file.device.events.take().size == min(block + 1, 4)
+  }
+
+  expect file.poll() fails Broken { .. }
+  expect file.device.events.size == 100
+  file.device.unwritable = Set.of([0, 1])
+  file.write(0, "y")
+  expect file.marked_blocks() == [0, 1]
+}

@@ -23,6 +23,10 @@ pub type PlainFile<D: Device> {
 
   // The blocks on which the device has failed during this call.
   failed: Set<Int> = Set(),
+
+  // How many of those were marked already, and were chosen by background work with no need to
+  // fetch.
+  failed_retries: Int = 0,
 }
 
 fn memory_of(bytes: [u8?]) -> Int {
@@ -56,6 +60,7 @@ pub fn PlainFile.write(edit self, offset: Size, bytes: [u8]) {
   if bytes.is_empty() { return }
 
   @failed.clear()
+  @failed_retries = 0
   var uncovered = List<Int>()
   for block in offset / @block_size..(offset + bytes.size).ceil_div(@block_size) {
     patched = @with_write(block, offset, bytes)
@@ -63,7 +68,7 @@ pub fn PlainFile.write(edit self, offset: Size, bytes: [u8]) {
   }
 
   for block in reverse uncovered { @hold(block, offset, bytes) }
-  @work_in_background(@options.fetch_above else (@options.cap / 2)) catch _ {}
+  @work_in_background(@options.fetch_above else (@options.cap / 2), is_write: true) catch _ {}
 }
 
 pub fn PlainFile.read(edit self, offset: Size, edit into: [u8]) -> Size {
@@ -197,21 +202,26 @@ fn PlainFile.hold(edit self, block: Int, offset: Int, bytes: [u8]) {
   @store(block, @with_write(block, offset, bytes))
 }
 
-fn PlainFile.work_in_background(edit self, target: Int) fails D.Failure {
-  @work_until_failure(target) catch problem {
-    @work_in_background(target) catch _ {}
+fn PlainFile.work_in_background(edit self, target: Int, is_write: Bool = false) fails D.Failure {
+  @work_until_failure(target, is_write) catch problem {
+    @work_in_background(target, is_write) catch _ {}
     fail problem
   }
 }
 
-fn PlainFile.work_until_failure(edit self, target: Int) {
+fn PlainFile.work_until_failure(edit self, target: Int, is_write: Bool) {
   while @arrived_block() is some(block) { @settle(block) }
   while @patch_memory() > target and @fetch_count() < @options.queue_depth {
+    if is_write and @failed_retries > @options.queue_depth { break }
     block = @next(patched => patched.fetch is none) else break
     if @blocks[block].needs_old(0, @block_size) {
       @blocks[block].fetch = @device.start_fetch(block)
     } else {
-      @settle(block)
+      was_marked = @blocks[block].is_marked
+      @settle(block) catch problem {
+        if was_marked { @failed_retries += 1 }
+        fail problem
+      }
     }
   }
 }
