@@ -65,6 +65,11 @@ spec fn File.only_settles(self, before: File<D>) -> Bool {
   @is_same_as(before) and every block: Size { @leaves_alone(before, block) }
 }
 
+// Whether there's a failure to pass on, if any block has been passed over.
+spec fn File.reports(self, failure: D.Failure?) -> Bool {
+  failure is not none or @backlog.passes_over_none()
+}
+
 // Whether the file is sound, and nothing has changed for any other block.
 spec fn File.changes_only(self, before: File<D>, block: Size) -> Bool {
   @is_sound()

@@ -5,7 +5,7 @@ pub module
 
 part file_model, proofs/file
 
-import ./core/backlog { Backlog, PatchedBlock, Slot, has_one_entry }
+import ./core/backlog { Backlog, PatchedBlock, Slot, has_one_entry, is_empty_if_all_done }
 import ./core/patches { Offset }
 import ./device { BlockSize, Device, Ticket }
 
@@ -138,7 +138,7 @@ pub simd fn File.write(edit self, offset: Size, bytes: [u8]) fails D.Failure | T
 
   // Of the other blocks, it fetches or settles the fullest first, and marked ones last.
   claim if succeeds {
-    @backlog.took_in_order(
+    @backlog.took_turns(
       old @backlog,
       offset / @block_size,
       (offset + bytes.size - 1) / @block_size + 1,
@@ -146,9 +146,9 @@ pub simd fn File.write(edit self, offset: Size, bytes: [u8]) fails D.Failure | T
   }
 
   if bytes.size > max_file_size - offset { fail TooLarge {} }
+  @begin_call()
   if bytes.is_empty() { return }
 
-  @backlog.readmit()
   (block, start) = @locate(offset)
   if start + bytes.size <= @block_size
       and @backlog.try_add_quickly(block, @block_size, start, bytes, @stored_size(block)) {
@@ -346,13 +346,12 @@ pub simd fn File.poll(edit self) fails D.Failure {
   claim if (old self).is_sound() { @is_same_as(old self) }
 
   // It takes the blocks in order, until the queue is full or no block is waiting.
-  claim if succeeds { @backlog.took_in_order(old @backlog, 0, 0) }
-  claim if succeeds {
-    @backlog.fetch_count() >= @queue_depth or every block: Size { @backlog.waiting(block) == 0 }
-  }
+  claim @backlog.took_turns(old @backlog, 0, 0)
+  claim @backlog.fetch_count() >= @queue_depth or every block: Size { @backlog.waiting(block) == 0 }
+  claim fails or @backlog.passes_over_none()
 
   var failure: D.Failure? = none
-  @backlog.readmit()
+  @begin_call()
   @work_in_background(0, none, edit failure)
   if take failure is some(problem) { fail problem }
 }
@@ -368,18 +367,48 @@ pub fn File.flush(edit self) fails D.Failure {
       })
   }
 
+  // Even if it fails, the blocks that it didn't store are the marked ones.
+  claim every block: Size {
+    (@backlog.entry(block) is not none) == @backlog.is_marked(block)
+  }
+
+  claim if (old self).is_sound() {
+    every at: Size {
+      @backlog.is_marked(at / @block_size)
+        or @device.stored_byte(at / @block_size, at % @block_size) == (old self).byte(at)
+    }
+  }
+
   var failure: D.Failure? = none
-  @backlog.readmit()
+  @begin_call()
   loop {
+    invariant if (old self).is_sound() { @is_same_as(old self) }
+    invariant @reports(failure)
+
     @work_in_background(0, none, edit failure)
     @settle(@backlog.next() else break, edit failure)
   }
 
+  proof if failure is none { is_empty_if_all_done(@backlog) }
   if @device.size() < @size {
     @device.resize(@size) catch problem { fail failure else problem }
   }
 
   if take failure is some(problem) { fail problem }
+}
+
+// Gives the blocks that failed in earlier calls their turn again.
+inline fn File.begin_call(edit self) {
+  claim identical(self, File { ..old self, backlog: @backlog }) and @backlog.readmits(old @backlog)
+  claim @backlog.passes_over_none()
+  claim every block: Size { @backlog.waiting(block) == (old @backlog).turn(block) }
+  claim every block: Size {
+    every at: Int { @backlog.byte(block, at) == (old @backlog).byte(block, at) }
+  }
+
+  claim if (old self).is_sound() { @only_settles(old self) }
+
+  @backlog.readmit()
 }
 
 fn File.start_reading(edit self, block: Size, span: Span) -> Source {
@@ -551,8 +580,9 @@ inline fn File.work_in_background(
   edit failure: D.Failure?,
 ) {
   claim if (old self).is_sound() { @only_settles(old self) }
-  claim if succeeds { @backlog.took_in_order(old @backlog, 0, 0) }
-  claim if succeeds {
+  claim if (old self).reports(old failure) { @reports(failure) }
+  claim @backlog.took_in_order(old @backlog, 0, 0)
+  claim if patience is none {
     not @should_fetch(target) or every block: Size { @backlog.waiting(block) == 0 }
   }
 
@@ -568,14 +598,14 @@ fn File.should_fetch(self, target: Size) -> Bool {
 simd fn File.settle_arrived(edit self, first: Slot, edit failure: D.Failure?) {
   proved require first < @backlog.blocks.size and @backlog.blocks[first].is_fetching
   claim if (old self).is_sound() { @only_settles(old self) }
-  claim if succeeds {
-    every block: Size { @backlog.waiting(block) == (old @backlog).waiting(block) }
-  }
+  claim if (old self).reports(old failure) { @reports(failure) }
+  claim every block: Size { @backlog.waiting(block) == (old @backlog).waiting(block) }
 
   var slot = first
   loop {
     invariant slot < @backlog.blocks.size and @backlog.blocks[slot].is_fetching
     invariant if (old self).is_sound() { @only_settles(old self) }
+    invariant if (old self).reports(old failure) { @reports(failure) }
     invariant every block: Size { @backlog.waiting(block) == (old @backlog).waiting(block) }
 
     @store_patched(slot, edit failure)
@@ -585,14 +615,16 @@ simd fn File.settle_arrived(edit self, first: Slot, edit failure: D.Failure?) {
 
 simd fn File.start_fetches(edit self, target: Size, patience: Int?, edit failure: D.Failure?) {
   claim if (old self).is_sound() { @only_settles(old self) }
-  claim if succeeds { @backlog.took_in_order(old @backlog, 0, 0) }
-  claim if succeeds {
+  claim if (old self).reports(old failure) { @reports(failure) }
+  claim @backlog.took_in_order(old @backlog, 0, 0)
+  claim if patience is none {
     not @should_fetch(target) or every block: Size { @backlog.waiting(block) == 0 }
   }
 
   var failed_retries = 0
   while @should_fetch(target) {
     invariant @backlog.took_in_order(old @backlog, 0, 0)
+    invariant if (old self).reports(old failure) { @reports(failure) }
     invariant if (old self).is_sound() { @only_settles(old self) }
 
     slot = @backlog.next_unfetched() else break
@@ -614,6 +646,7 @@ inline fn File.start_fetch(edit self, slot: Slot) {
   proved require slot < @backlog.blocks.size
   claim @backlog.differs_only_in(old @backlog, old @backlog.blocks[slot].block)
     and @backlog.waiting(old @backlog.blocks[slot].block) == 0
+  claim if (old @backlog).passes_over_none() { @backlog.passes_over_none() }
   claim if (old self).is_sound() {
     @only_settles(old self) and @changes_only(old self, old @backlog.blocks[slot].block)
   }
@@ -682,6 +715,7 @@ fn File.settle(edit self, slot: Slot, edit failure: D.Failure?) {
   claim if (old self).is_sound() { @only_settles(old self) }
   claim @backlog.differs_only_in(old @backlog, old @backlog.blocks[slot].block)
   claim @backlog.is_done_with(old @backlog.blocks[slot].block)
+  claim if (old self).reports(old failure) { @reports(failure) }
 
   @store_patched(slot, edit failure)
 }
@@ -693,6 +727,7 @@ inline fn File.store_patched(edit self, slot: Slot, edit failure: D.Failure?) {
   claim if (old self).is_sound() { @only_settles(old self) }
   claim @backlog.differs_only_in(old @backlog, old @backlog.blocks[slot].block)
   claim @backlog.is_done_with(old @backlog.blocks[slot].block)
+  claim if (old self).reports(old failure) { @reports(failure) }
 
   var nothing = [u8(0); 0]
   @settle_and_copy(slot, 0, edit nothing) catch problem {
@@ -713,6 +748,7 @@ inline fn File.settle_and_copy(edit self, slot: Slot, start: Offset, edit window
 
   claim @backlog.differs_only_in(old @backlog, old @backlog.blocks[slot].block)
   claim if succeeds { @backlog.entry(old @backlog.blocks[slot].block) is none }
+  claim @backlog.is_done_with(old @backlog.blocks[slot].block)
 
   patched = @backlog.blocks[slot]
   block = patched.block
@@ -777,6 +813,7 @@ fn File.settle_with(edit self, block: Size, start: Offset, piece: [u8]) {
 
   claim @backlog.differs_only_in(old @backlog, block)
   claim if succeeds { @backlog.entry(block) is none }
+  claim @backlog.is_done_with(block)
 
   found = @backlog.find(block)
   @assemble(block, found, start, piece)
@@ -817,6 +854,7 @@ inline fn File.assemble(edit self, block: Size, found: Slot?, start: Offset, pie
   claim @backlog.differs_only_in(old @backlog, block)
     and @backlog.is_at(block, found)
     and @size == old @size
+  claim succeeds or @backlog.is_done_with(block)
   claim if (old self).is_sound() {
     @changes_only(old self, block)
       and @keeps(old self, block)

@@ -198,6 +198,40 @@ pub spec fn Backlog.took_in_order(self, before: Backlog, first: Int, end: Int) -
   }
 }
 
+// What `waiting` gives for a block after `readmit`.
+pub spec fn Backlog.turn(self, block: Size) -> Int {
+  if @entry(block) is some(patched) and not patched.is_fetching { patched.priority() } else { 0 }
+}
+
+// The same as `took_in_order`, for a call that begins with `readmit`.
+pub spec fn Backlog.took_turns(self, before: Backlog, first: Int, end: Int) -> Bool {
+  every taken: Size {
+    first <= taken < end
+      or @waiting(taken) == before.turn(taken)
+      or (@waiting(taken) == 0
+        and every left: Size { first <= left < end or @waiting(left) <= before.turn(taken) })
+  }
+}
+
+spec fn PatchedBlock.readmitted(self) -> PatchedBlock {
+  PatchedBlock { ..self, standing: if @is_marked() { :marked } else { :unmarked } }
+}
+
+// Whether this is `before`, except that no block is passed over.
+pub spec fn Backlog.readmits(self, before: Backlog) -> Bool {
+  every block: Size {
+    if before.entry(block) is some(was) {
+      identical(@entry(block), was.readmitted())
+    } else {
+      @entry(block) is none
+    }
+  }
+}
+
+pub spec fn Backlog.passes_over_none(self) -> Bool {
+  every block: Size { not @is_passed_over(block) }
+}
+
 // A block has only one entry, and that's the one which is found for it.
 pub proof fn has_one_entry(backlog: Backlog, slot: Slot) {
   require slot < backlog.blocks.size
@@ -205,6 +239,18 @@ pub proof fn has_one_entry(backlog: Backlog, slot: Slot) {
   claim identical(backlog.entry(backlog.blocks[slot].block), backlog.blocks[slot])
   claim every other, patched in backlog.blocks {
     other == slot or patched.block != backlog.blocks[slot].block
+  }
+}
+
+// If no block can be chosen and none is passed over, there are no patches.
+pub proof fn is_empty_if_all_done(backlog: Backlog) {
+  require backlog.passes_over_none()
+  require every patched in backlog.blocks { patched.standing == :passed_over }
+  claim backlog.memory == 0 and every block: Size { backlog.entry(block) is none }
+
+  if not backlog.blocks.is_empty() {
+    has_one_entry(backlog, 0)
+    prove backlog.is_passed_over(backlog.blocks[0].block)
   }
 }
 
@@ -443,7 +489,12 @@ pub fn Backlog.marked_blocks(self) -> List<Size> {
   claim result.is_sorted() and every block: Size { result.has(block) == @is_marked(block) }
 
   var found = List<Size>()
-  for patched in @blocks {
+  for done, patched in @blocks {
+    invariant every block: Size {
+      found.has(block)
+        == (@index.slot(block) is some(slot) and slot < done and @blocks[slot].is_marked())
+    }
+
     if patched.is_marked() { found.push(patched.block) }
   }
 
@@ -506,7 +557,21 @@ pub inline fn Backlog.next_unfetched(self) -> Slot? {
     every patched in @blocks { not patched.is_waiting() }
   }
 
-  @orders.unfetched.first()?.slot else @orders.marked_unfetched.heaviest()
+  entry = @orders.unfetched.first() else {
+    prove every slot, patched in @blocks {
+      patched.group() != :unfetched or @orders.unfetched.has(slot, patched.patches.memory())
+    }
+
+    return @orders.marked_unfetched.heaviest()
+  }
+
+  prove every slot, patched in @blocks {
+    patched.group() != :unfetched or @orders.unfetched.has(slot, patched.patches.memory())
+  }
+
+  prove @blocks[entry.slot].group() == :unfetched
+  prove every patched in @blocks { patched.patches.memory() <= 1 << 56 }
+  entry.slot
 }
 
 pub fn Backlog.fetch_count(self) -> Int { @fetches.size }
@@ -582,11 +647,20 @@ pub fn Backlog.mark(edit self, slot: Slot) {
 
 // Lets the blocks that were passed over be chosen again.
 pub inline fn Backlog.readmit(edit self) {
+  claim @readmits(old self)
+
   if @orders.passed_over.heaviest() is not none { @readmit_all() }
 }
 
 fn Backlog.readmit_all(edit self) {
+  claim @readmits(old self)
+
   while @orders.passed_over.heaviest() is some(slot) {
+    invariant identical(@index, old @index) and @blocks.size == old @blocks.size
+    invariant every at, was in old @blocks {
+      identical(@blocks[at], was) or identical(@blocks[at], was.readmitted())
+    }
+
     edit patched = @blocks[slot]
     patched.standing = :marked
     @orders.regroup(slot, patched, :passed_over)
