@@ -50,7 +50,8 @@ pub trait Device: Owned {
   // Waits for a fetch, and fills `into`, which is one block long. Even a failure closes the fetch.
   finish_fetch(edit self, ticket: Ticket, edit into: [u8]) fails Self.Failure
     claim if (old self).can_finish(ticket, into.size) {
-      @is_as_before(old self, ticket) and (fails or (old self).shows(ticket, 0, into))
+      @is_as_before(old self, ticket)
+        and if fails { (old self).may_fail_on(ticket) } else { (old self).shows(ticket, 0, into) }
     }
 
   cancel_fetch(edit self, ticket: Ticket)
@@ -63,7 +64,11 @@ pub trait Device: Owned {
   store(edit self, block: Size, contents: [u8]) fails Self.Failure
     require contents.size <= @block_size()
     claim if (old self).can_store(block, contents.size) {
-      if fails { @is_as_before(old self, none) } else { @has_stored(old self, block, contents) }
+      if fails {
+        @is_as_before(old self, none) and Self.may_fail(block)
+      } else {
+        @has_stored(old self, block, contents)
+      }
     }
 
   // Cuts the device short, or extends it with zeros.
@@ -133,7 +138,7 @@ pub trait Device: Owned {
     claim if (old self).can_finish(ticket, scratch.size)
         and (old self).is_all_current(ticket, block, scratch.size) {
       if fails {
-        @is_as_before(old self, ticket)
+        @is_as_before(old self, ticket) and Self.may_fail(block)
       } else {
         @has_patched(old self, ticket, block, patches) and every i in 0..window.size {
           start + i < scratch.size and window[i] == @stored_byte(block, start + i)
@@ -161,4 +166,8 @@ pub trait Device: Owned {
   spec is_current(self, _ticket: Ticket, _at: Int) -> Bool { false }
 
   spec times_fetched(self, _block: Size) -> Int { 0 }
+
+  // Whether a fetch or a store of this block can ever fail. File is proved for any such set of bad
+  // blocks, so there's no need to replace this.
+  spec may_fail(_block: Size) -> Bool { true }
 }

@@ -19,6 +19,10 @@ pub spec fn Device.can_finish(self, ticket: Ticket, size: Int) -> Bool {
   @is_modeled() and @fetched_block(ticket) is not none and size == @shape().block_size
 }
 
+pub spec fn Device.may_fail_on(self, ticket: Ticket) -> Bool {
+  @fetched_block(ticket) is some(block) and Self.may_fail(block)
+}
+
 pub spec fn Device.can_store(self, block: Size, size: Int) -> Bool {
   @is_modeled()
     and (size == @shape().block_size or block * @shape().block_size + size >= @shape().size)

@@ -22,7 +22,7 @@ pub spec fn File.is_sound(self) -> Bool {
 }
 
 // A block's patches lie within it and within the file. The device has zeros past the bytes that it
-// keeps, and its fetch will get those bytes right.
+// keeps, and its fetch will get those bytes right. It's only marked if it's a bad block.
 spec fn File.is_sound_at(self, block: Size) -> Bool {
   @backlog.entry(block) is not some(patched)
     or (patched.kept <= @block_size
@@ -32,6 +32,7 @@ spec fn File.is_sound_at(self, block: Size) -> Bool {
           or (0 <= at < @block_size and block * @block_size + at < @size)
       })
       and (every at in Int(patched.kept)..@block_size { @device.stored_byte(block, at) == 0 })
+      and (not patched.is_marked() or D.may_fail(block))
       and (not patched.is_fetching or @device.is_all_current(patched.ticket, block, patched.kept)))
 }
 
@@ -87,6 +88,13 @@ spec fn File.is_covered(self, block: Size, offset: Int, count: Int) -> Bool {
     and @backlog.covers_with(block, @block_size, start, start + count)
 }
 
+// Whether a write of `count` bytes at `offset` touches a block on which the device may fail.
+spec fn File.touches_bad_block(self, offset: Int, count: Int) -> Bool {
+  count > 0 and any block: Size {
+    -count < offset - block * @block_size < @block_size and D.may_fail(block)
+  }
+}
+
 // Whether a read can get its part of a block from `source`.
 spec fn File.is_ready(self, block: Size, start: Int, end: Int, source: Source) -> Bool {
   match source {
@@ -115,6 +123,7 @@ spec fn File.is_cut(self, before: File<D>, block: Size, size: Int, is_done: Bool
     and (@backlog.entry(block) is not some(patched)
       or (before.backlog.entry(block) is some(was)
         and (left > 0 or not is_done)
+        and patched.standing == was.standing
         and patched.kept == (if is_done { min(Int(was.kept), left) } else { Int(was.kept) })
         and (not patched.is_fetching
           or @device.is_all_current(patched.ticket, block, min(Int(was.kept), left)))))

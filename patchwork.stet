@@ -127,6 +127,11 @@ pub simd fn File.write(edit self, offset: Size, bytes: [u8]) fails D.Failure | T
 
   claim (fails TooLarge) == (offset + bytes.size > max_file_size)
 
+  // A bad block never makes a write to other blocks fail.
+  claim if (old self).is_sound() and offset + bytes.size <= max_file_size {
+    succeeds or @touches_bad_block(offset, bytes.size)
+  }
+
   // A block that it covers is stored, and isn't fetched.
   claim if (old self).is_sound() {
     every block: Size {
@@ -197,6 +202,8 @@ fn File.write_blocks(edit self, offset: Size, bytes: [u8]) {
       (offset + bytes.size - 1) / @block_size + 1,
     )
   }
+
+  claim if (old self).is_sound() { succeeds or @touches_bad_block(offset, bytes.size) }
 
   // Covered blocks go first, so that making room for a patch can't fetch one of them.
   first = offset / @block_size
@@ -367,9 +374,13 @@ pub fn File.flush(edit self) fails D.Failure {
       })
   }
 
-  // Even if it fails, the blocks that it didn't store are the marked ones.
+  // Even if it fails, the blocks that it didn't store are the marked ones, and they're all bad.
   claim every block: Size {
     (@backlog.entry(block) is not none) == @backlog.is_marked(block)
+  }
+
+  claim if (old self).is_sound() {
+    every block: Size { not @backlog.is_marked(block) or D.may_fail(block) }
   }
 
   claim if (old self).is_sound() {
@@ -488,6 +499,7 @@ fn File.store_if_covered(edit self, block: Size, offset: Size, bytes: [u8]) -> B
       }
   }
 
+  claim if (old self).is_sound() { succeeds or D.may_fail(block) }
   claim if succeeds and not result { identical(self, old self) }
   claim @backlog.differs_only_in(old @backlog, block)
 
@@ -514,6 +526,7 @@ fn File.hold(edit self, block: Size, offset: Size, bytes: [u8]) {
       }
   }
 
+  claim if (old self).is_sound() { succeeds or D.may_fail(block) }
   claim if succeeds { @backlog.took_in_order(old @backlog, block, block + 1) }
 
   Span { start, end, at } = @span(block, offset, bytes.size)
@@ -814,6 +827,7 @@ fn File.settle_with(edit self, block: Size, start: Offset, piece: [u8]) {
   claim @backlog.differs_only_in(old @backlog, block)
   claim if succeeds { @backlog.entry(block) is none }
   claim @backlog.is_done_with(block)
+  claim if (old self).is_sound() { succeeds or D.may_fail(block) }
 
   found = @backlog.find(block)
   @assemble(block, found, start, piece)
@@ -855,6 +869,7 @@ inline fn File.assemble(edit self, block: Size, found: Slot?, start: Offset, pie
     and @backlog.is_at(block, found)
     and @size == old @size
   claim succeeds or @backlog.is_done_with(block)
+  claim if (old self).is_sound() { succeeds or D.may_fail(block) }
   claim if (old self).is_sound() {
     @changes_only(old self, block)
       and @keeps(old self, block)
