@@ -34,6 +34,7 @@ fn main() {
 | `resize(size)` | Truncates, or extends with zeros | Never |
 | `poll()` | Settles blocks that have arrived, and starts more fetches. Call it when idle | Never |
 | `flush()` | Settles everything, so that the device holds exactly the file | If any block needs one |
+| `marked_blocks()` | The numbers of the marked blocks (see below), in rising order | Never |
 | `size`, `patch_memory()` | The file's size, and the patch memory in use | Never |
 
 | Option | Default | Meaning |
@@ -49,8 +50,25 @@ order. It copies the contents that it's given, so for a large file, hand it the 
 
 For other storage, implement the trait `Device` in device.stet. The members after `resize` are optional.
 Three of them let a device in memory be patched and read without copying whole blocks, and the spec
-members let you prove that yours keeps the trait's rules. If a device fails, the call passes the
-failure on, no earlier write is lost, and the call can be repeated.
+members let you prove that yours keeps the trait's rules.
+
+## When the device fails
+No earlier write is lost, and the call can be repeated. A patched block that the device fails to fetch
+or store is *marked*. It keeps its patches, which show in reads and count toward the cap, until it's
+stored or they're all cut off. Marked blocks are fetched and waited for after all the others, so one bad
+block doesn't hold up the rest, and the file recovers from an outage without a flush. A block that
+fails is also *passed over* for the rest of that call.
+
+| Call | What it does about a failure |
+|-|-|
+| `write` | Fails only if one of its own blocks has to be stored and can't be. If the block that it waits for to make room fails, that part of the write is written through. Background work that fails just marks its block |
+| `poll` | Does the rest of its work, and then passes on the first failure |
+| `flush` | Tries every patched block once, gives the device the file's size, and then passes on the first failure |
+| `read`, `resize` | Passes it on at once |
+
+So a write that succeeds doesn't mean that the device is well. After a flush fails, `marked_blocks()`
+says which blocks aren't safe, and all the others are stored. If the device refused to grow, it's also
+short of the file's size, and then no block need be marked.
 
 ## Demo
 demo/main.stet makes 50,000 four-byte updates to a results file, one each millisecond. Build it with
@@ -80,6 +98,10 @@ so very large blocks are slower. A million four-byte writes, eight bytes apart, 
 blocks, 0.4 s with 64 KiB and 6 s with 1 MiB. A truncation's time grows at most with the number of blocks
 that it cuts off.
 
+test/outage.stet makes 100,000 writes to 60,000 blocks while the device is down. They took 0.2 to 0.7 s,
+and a flush that marked every block took under 0.1 s. During an outage the queue is kept full of retries,
+so a deep one costs more: with a `queue_depth` of 50,000, those writes took two minutes.
+
 The cap is on patch memory as it's counted above, and **the real size can be larger**. test/memory.sh
 fills a cap of 64 to 84 MiB with eleven shapes of patches, and fails if the process grows by much more
 than this:
@@ -102,6 +124,9 @@ the worst case, and no bound is known.** These were measured by hand, with the d
 | One a block, shrinking from 4 KB to 33 bytes as the run goes on | 2.2 |
 | One a block, growing likewise, while 49 blocks in 50 are then covered | 4.5 |
 
+Marked blocks need tables of their own. With every block marked, the first ten of memory.sh's shapes grew
+by up to 0.4 of the cap more, and the highest was 1.45. That was measured by hand too.
+
 One block of scratch space and the device's own buffers aren't counted.
 
 ## What's proved
@@ -109,11 +134,14 @@ These hold on any device:
 - Patch memory never exceeds the cap that the file was made with, and it's the sum of what each
   patched block holds.
 - A block has one entry, which the index finds, and its patches never overlap or touch.
-- The search for the fullest block gives one that no other outweighs, and gives none only if there are
-  no patches. So does the search among the blocks with no fetch. The orders that they use always agree
-  with the blocks.
-- When a `write` or a `poll` that succeeds fetches or settles a block that had no fetch, that block held
-  at least as much as any that's left without one. This leaves out the blocks that are being written.
+- The search for the next block gives the fullest unmarked one, or else the fullest marked one, leaving
+  out those that are passed over. It gives none only if there are no others. So does the search among
+  the blocks with no fetch. The orders that they use always agree with the blocks.
+- When a `poll`, or a `write` that succeeds, fetches or settles a block that had no fetch, none that's
+  left without one came before it in that order. This leaves out the blocks that are being written, and
+  those that are passed over.
+- `marked_blocks()` lists just the marked blocks, in order. After any flush, they're exactly the blocks
+  that still have patches.
 
 These hold on a device that keeps the rules in device.stet, whatever order its fetches finish in,
 whether they're stale or fresh, and whenever it fails. `SimulatedDisk` is proved to keep them. Your own
@@ -126,7 +154,10 @@ don't change `file.device` yourself, except to pass time.
 - A call that fails loses no earlier write. A failed write has been made wholly or not at all in each
   block, and hasn't grown the file past the write's end. Any other failed call leaves the file's bytes
   and size as they were.
-- After a flush, no patches are left, and the device has exactly the file's size and bytes.
+- After a flush that succeeds, no patches are left, and the device has exactly the file's size and bytes.
+  After any flush, it has the file's bytes in every block that isn't marked.
+- If the device only ever fails on certain blocks, no other block is marked, so any flush stores all the
+  others. And a write that touches none of them succeeds, unless it's too large.
 
 file_model.stet and device_model.stet define the words that those claims use. The proofs are about
 calls that return or fail, and don't show that a call ends or never panics.
@@ -134,19 +165,24 @@ calls that return or fail, and don't show that a call ends or never panics.
 ## What's only tested
 - That a block's memory is counted as the table of options says, and how real memory compares.
 - That a write waits only when there's no room, and that `poll` and `resize` never wait.
-- That the block which a write or a flush waits for is the fullest. `File.settle` is proved to be given
-  only the fullest or a block that needs no fetch, but no claim makes every wait go through it.
+- That the block which a write or a flush waits for is the next in order. `File.settle` is proved to be
+  given only that one or a block that needs no fetch, but no claim makes every wait go through it.
 - That a flush fetches the fullest blocks first, when fetches start, and how many are open at once.
+- That each failure marks its block, that the mark lasts as long as the patches, and that a block which
+  has failed before but works now is stored by a flush, can be written, and recovers by polls.
+- That a block is passed over only in the call in which it failed.
+- That every call ends, that a flush tries each block once and gives the size even if it fails, that the
+  first failure is the one passed on, and that a write waits for no other block after one has failed.
 - That a read fetches only what it needs, and that fetches which aren't needed are canceled.
 - The simulated disk's timing, its counts of stores and waits, its `contents()`, and that its fetches are
   as stale as they may be.
 
-Generated runs compare the file with a plain list of bytes after every step, while fetches arrive in
-any order, stale or fresh, the device fails now and then, and the file is dropped and reopened. They
-also count the open fetches. A second model checks each choice to fetch or wait. tests/crowded.tests
-checks reads, memory and the choice of blocks with thousands of patched blocks, up to 2,000 open
-fetches, and blocks and tickets that collide, among truncations and failures. Two of its runs have over
-a quarter of a million patched blocks.
+Generated runs compare the file with a plain list of bytes after every step, while fetches arrive in any
+order, stale or fresh, the device fails now and then, blocks go bad until they're repaired, and the file
+is dropped and reopened. They also count the open fetches. A second model checks each choice to fetch or
+wait. tests/crowded.tests checks reads, memory and the choice of blocks with thousands of patched
+blocks, up to 2,000 open fetches, and blocks and tickets that collide, among truncations and failures.
+Two of its runs have over a quarter of a million patched blocks.
 
 Plain, slow versions of the file and the simulated disk are kept in tests/. Generated runs check that
 the real ones give the same answers, with the same fetches, stores and waits.

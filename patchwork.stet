@@ -166,8 +166,8 @@ pub simd fn File.write(edit self, offset: Size, bytes: [u8]) fails D.Failure | T
     @is_sound() and every other: Size { @has_write(old self, other, offset, bytes) }
   }
 
-  // The write has been made, so a failure now only marks its block. On a full device it
-  // mustn't retry every marked block.
+  // The write has been made, so a failure now only marks its block. Its patience is limited, or on
+  // a full device every write would retry every marked block.
   var failure: D.Failure? = none
   @work_in_background(@fetch_above, @queue_depth, edit failure)
   proof if (old self).is_sound() { is_written_throughout(self, old self, offset, bytes) }
@@ -585,7 +585,7 @@ inline fn File.try_hold(edit self, block: Size, start: Offset, piece: [u8]) -> B
 }
 
 // Settles what has arrived, and then moves the next blocks along while memory is above `target`.
-// It gives up on the marked ones once more than `patience` of them have failed to be stored.
+// It gives up on the marked ones once more than `patience` of those have failed to be stored.
 inline fn File.work_in_background(
   edit self,
   target: Size,
