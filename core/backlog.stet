@@ -248,10 +248,7 @@ pub proof fn is_empty_if_all_done(backlog: Backlog) {
   require every patched in backlog.blocks { patched.standing == :passed_over }
   claim backlog.memory == 0 and every block: Size { backlog.entry(block) is none }
 
-  if not backlog.blocks.is_empty() {
-    has_one_entry(backlog, 0)
-    prove backlog.is_passed_over(backlog.blocks[0].block)
-  }
+  if not backlog.blocks.is_empty() { has_one_entry(backlog, 0) }
 }
 
 type Group = unfetched | fetching | marked_unfetched | marked_fetching | passed_over
@@ -557,21 +554,11 @@ pub inline fn Backlog.next_unfetched(self) -> Slot? {
     every patched in @blocks { not patched.is_waiting() }
   }
 
-  entry = @orders.unfetched.first() else {
-    prove every slot, patched in @blocks {
-      patched.group() != :unfetched or @orders.unfetched.has(slot, patched.patches.memory())
-    }
-
-    return @orders.marked_unfetched.heaviest()
-  }
-
   prove every slot, patched in @blocks {
     patched.group() != :unfetched or @orders.unfetched.has(slot, patched.patches.memory())
   }
 
-  prove @blocks[entry.slot].group() == :unfetched
-  prove every patched in @blocks { patched.patches.memory() <= 1 << 56 }
-  entry.slot
+  @orders.unfetched.first()?.slot else @orders.marked_unfetched.heaviest()
 }
 
 pub fn Backlog.fetch_count(self) -> Int { @fetches.size }
