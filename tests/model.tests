@@ -148,8 +148,10 @@ fn Pair.flush(edit self) {
     expect (device.bytes.get(at) else 0) == byte or failed.has(at / device.block_size)
   }
 
-  // Each block was tried once, and those that failed are marked.
-  expect device.events.all(event => device.events.count(other => other == event) == 1)
+  // Each block was tried once, and those that failed are marked. Dropped files may have left
+  // several fetches of one block to cancel.
+  tries = device.events.filter(event => event is not :canceled(_))
+  expect tries.all(event => tries.count(other => other == event) == 1)
   expect @file.marked_blocks() == failed.sorted()
   expect (@file.patch_memory() == 0) == failed.is_empty()
 
