@@ -1,19 +1,18 @@
 # Notes
 
 ## Open questions about the spec
-- **Should a call choose a block again once it has failed in that call?** It doesn't, though that block
-  may be the fullest of the marked ones. Otherwise a poll would never end at a block that needs no fetch
-  and can't be stored, and with a queue's depth of 1, one bad block would keep the other marked ones
-  from recovering.
-- **Should marked blocks take turns?** They don't, since the fullest is first. So if more than
-  `queue_depth` blocks stay bad and are the fullest, polls may never reach the other marked blocks. A
-  flush does.
-- **Does "it waits for no other" cover the whole write, or one part?** It's taken to be the part in one
-  block. A write across two blocks may wait for room for each, so that it can still patch a bad one.
-- **When can't a write be made?** When the device fails on a part that has to be stored: one that covers
-  its block, that's written through, or that has no room while its own block is the next to wait for. It
-  isn't held as a patch instead. A fetch that has arrived and fails is background work, even if a write
-  that needs room comes across it.
+- **Does a read that spans more blocks than the limit keep an asked-for block that it picks up?** Such a
+  read "adds none", but "whichever call picks up an asked-for block keeps it". It's kept, since the fetch
+  was the ask's, and the next poll would have kept it anyway.
+- **Is an ask that spans more blocks than the limit a use of them?** It isn't, whatever it answers, just
+  as such a read isn't.
+- **Which are "one call's blocks"?** Those in the range of a read or an ask. Other blocks that a call
+  picks up become kept in the order that they're picked up. They push out one of an ask's own blocks only
+  if nothing else is kept.
+- **May the ask that picks up a failed fetch start it again?** It does if the block has no patches. A
+  patched block is passed over until the next call, as in any other.
+- **What if a write is written through, and the ask's fetch that it shares fails?** For a block with no
+  patches, that "fails only a read", so the write tries once with a fetch of its own.
 
 ## Rules that must always hold
 1. Every read shows all my earlier writes and truncations, whatever order fetches finish in.
@@ -29,10 +28,15 @@
    my writes, and the blocks that still have patches are exactly the marked ones.
 9. A bad block never makes a write to other blocks fail.
 10. Every call ends, however the device fails.
+11. Copies never change my data: reads give the same bytes, and a successful flush leaves the same file,
+    whatever was kept or asked for.
+12. No more blocks are kept than the limit, and none is fetched while it's kept.
+13. If an ask answers *ready*, a read of that range straight afterwards succeeds with no fetch or wait.
 
 ## Other rules that a user would notice
 - Background fetches start only once patch memory passes a threshold, or when the caller polls or
   flushes. If a block is covered after its fetch has started, the fetch is canceled.
+- A write's background work fills the queue, unless the bound on its retries (below) stops it.
 - "Settled first" is about the file's choices: the block that it fetches next, and the block that it
   waits for. One whose old contents have already arrived isn't held back for another.
 - Patch memory is the patched bytes and their bookkeeping, and "the most" is measured in the same way.
@@ -44,9 +48,15 @@
   patches and takes more as usual. The mark goes only when the block is stored or its patches are all
   cut off.
 - A write fails only if it's too large, or if the device fails on one of its own blocks so that it can't
-  be made. Background work that fails just marks its block.
+  be made. That's a part that has to be stored: one that covers its block, that's written through, or
+  that has no room while its own block is the next to wait for. It isn't held as a patch instead.
+- Background work that fails just marks its block. A fetch that has arrived and fails is background work,
+  even if a write that needs room comes across it.
+- A block that fails isn't chosen again in the same call, even if it's the fullest of the marked ones.
+- Marked blocks don't take turns. So if more than `queue_depth` blocks stay bad and are the fullest, polls
+  may never reach the other marked blocks. A flush does.
 - If a write needs room and the block that it waits for fails, it waits for no other: that part of it is
-  written through.
+  written through. This holds for each block, so a write across two blocks may wait once for each.
 - A write that fails may have been made in some of its blocks, each wholly or not at all.
 - A marked block that needs no fetch is retried by storing it. A write's background work stops once more
   than `queue_depth` of those retries have failed, so that a full device doesn't make each write try them
@@ -54,7 +64,8 @@
 - A poll that meets a failure does the rest of its work, and then passes on the first one.
 - A flush tries every patched block once, gives the device the file's size, and then passes on the first
   failure.
-- A read that fails may have filled part of its buffer. It cancels the fetches that it started.
+- A read that fails may have filled part of its buffer. It cancels the fetches that it started, and
+  still counts as a use of all its blocks that are kept.
 - A patch that wouldn't fit under the cap even by itself is written through, so a cap of 0 gives plain
   read-modify-write.
 - A short last block, or one past the device's end, keeps its patches until it's full or is chosen to
@@ -63,8 +74,27 @@
 - Everything before the device's end counts as old bytes. So a gap is fetched like any other block once
   a later one is stored, even by the same write, and so is a short last block that a poll has stored.
 - Blocks that hold the same amount are settled in no particular order.
-- Nothing is cached: each read of bytes that aren't patched fetches their block, and settles it if it
+- A read of old bytes that aren't patched fetches their block unless it's kept, and then settles it if it
   has patches.
+- A block becomes kept when it's fetched for a read or an ask, and not when it's fetched only to be settled
+  or written through. Reading a kept block shows its patches, and neither fetches nor stores it.
+- A write to a kept block is a patch, counted and settled in the usual order, but with no fetch. The block
+  stays kept, as it does when a write covers it.
+- With no room for another copy, the block that has gone longest unused loses its copy, but never its
+  patches. The uses are being read, being asked for and becoming kept. One call's blocks don't push each
+  other out, and are used in rising order.
+- A read that spans more blocks than the limit takes bytes from the copies, but adds none of its own and
+  counts as no use.
+- A truncation drops the copies, and cancels the asks, of the blocks that it cuts off wholly.
+- An ask never waits or fails, and ignores what lies past the file's end. It picks up what has arrived, and
+  then answers *ready*, *too large* or *not yet*, whichever applies first. For the last, it starts the
+  missing fetches, lowest block first, while fewer than `queue_depth` of asks' fetches are open.
+- Reads, asks and settling share a block's open fetch. It counts toward the queue of whichever started it,
+  so asks and background work never take each other's room.
+- Whichever call picks up an asked-for block keeps it, and settles it if it has patches. If a write covers
+  it first, the fetch is canceled and it isn't kept. A flush waits for no block that has no patches.
+- A failed fetch or store makes no new copy and drops none. For a block with no patches, a failed fetch
+  fails only a read that takes it up, and a later ask tries again.
 - A truncation reaches the device at once. Growth reaches it with a stored block or a flush.
 - A new file can be opened on the device of one that was dropped. It holds what was stored there, and
   cancels the old file's fetches as it comes across them.
