@@ -1,0 +1,56 @@
+fn with_blocks(limit: Size, blocks: [Size]) -> Copies {
+  var copies = Copies.new(limit)
+  for block in blocks { copies.set(block, "abcd") }
+  copies
+}
+
+test "the copy that has gone longest unused goes first, and replacing one isn't a use" {
+  var copies = with_blocks(3, [5, 1, 3])
+  copies.begin_use(5, 6)
+  copies.end_use()
+  copies.set(1, "wxyz")
+  expect copies.get(1) == "wxyz".bytes
+  copies.set(7, "abcd")
+  expect copies.blocks() == [3, 5, 7]
+}
+
+test "blocks in use don't push each other out, and are then used in rising order" {
+  var copies = with_blocks(2, [3, 9])
+  copies.begin_use(2, 4)
+  copies.set(2, "abcd")
+  copies.end_use()
+  expect copies.blocks() == [2, 3]
+  copies.set(9, "abcd")
+  expect copies.blocks() == [3, 9]
+}
+
+test "another block pushes out one that's in use only if they all are" {
+  var copies = with_blocks(2, [3, 2])
+  copies.begin_use(2, 4)
+  copies.set(8, "abcd")
+  expect copies.blocks() == [3, 8]
+  copies.set(9, "abcd")
+  expect copies.blocks() == [3, 9]
+}
+
+test "more blocks than the limit are never in use" {
+  var copies = with_blocks(2, [1, 9])
+  copies.begin_use(0, 3)
+  expect not copies.is_in_use(1)
+  copies.end_use()
+  copies.set(5, "abcd")
+  expect copies.blocks() == [5, 9]
+}
+
+test "a truncation leaves zeros, or makes room" {
+  var copies = with_blocks(3, [1, 9, 2])
+  expect copies.blocks_in(2, each(3, 9)) == [2]
+  copies.truncate(1, 1)
+  copies.truncate(2, 0)
+  copies.set(0, "abcd")
+  expect copies.blocks() == [0, 1, 9] and copies.get(1) == "a\0\0\0".bytes
+}
+
+test "the largest limit takes no memory in advance" {
+  expect with_blocks(1 << 56, [1]).blocks() == [1]
+}
