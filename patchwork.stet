@@ -6,6 +6,7 @@ pub module
 part file_model, proofs/file
 
 import ./core/backlog { Backlog, PatchedBlock, Slot, has_one_entry, is_empty_if_all_done }
+import ./core/copies { Copies }
 import ./core/patches { Offset }
 import ./device { BlockSize, Device, Ticket }
 
@@ -24,6 +25,10 @@ pub data Options {
 
   // The most background fetches that are in flight at once. A read starts at most as many more.
   queue_depth: QueueDepth = 32,
+
+  // The most blocks that the file keeps copies of. Copies aren't patch memory, and take memory only
+  // as they're made.
+  keep_limit: Size = 0,
 }
 
 // The write would have ended past `max_file_size`.
@@ -40,6 +45,8 @@ TooLarge is Shown {
 // it fails to fetch or store is *marked*, for as long as that block has patches. Blocks are fetched
 // and waited for in order: the fullest first, but with the marked ones after all the others. One
 // that fails is passed over for the rest of that call.
+//
+// A block that's *kept* has a copy of what the device holds for it, which stands in for a fetch.
 pub type File<D: Device> {
   // Use this to look at the device or to pass a simulated disk's time. Don't fetch from it or
   // change its contents while the File is in use.
@@ -50,6 +57,7 @@ pub type File<D: Device> {
   fetch_above: Size,
   queue_depth: QueueDepth,
   backlog: Backlog,
+  copies: Copies,
 
   // Scratch space for one block.
   buffer: List<u8>,
@@ -62,10 +70,10 @@ pub type File<D: Device> {
 // at `at` in the caller's bytes.
 type Span { start: Offset, end: Offset, at: Size }
 
-// Where a read gets a span's bytes: from patches and zeros alone, by settling a patched block that
-// the background was fetching or that the read fetches, or from the read's own fetch of a block
-// that has no patches.
-type Source = memory | background | settling | fetch(Ticket)
+// Where a read gets a span's bytes: from patches and zeros alone, from patches and a copy, by
+// settling a patched block that the background was fetching or that the read fetches, or from the
+// read's own fetch of a block that has no patches.
+type Source = memory | kept | background | settling | fetch(Ticket)
 
 // The device may come from a file that was dropped, and still have that file's fetches open.
 pub fn File.new(take device: D, options: Options = Options {}) -> File<D> {
@@ -89,6 +97,7 @@ pub fn File.new(take device: D, options: Options = Options {}) -> File<D> {
     fetch_above: options.fetch_above else (options.cap / 2),
     queue_depth: options.queue_depth,
     backlog: Backlog.new(options.cap, options.queue_depth),
+    copies: Copies.new(options.keep_limit),
     buffer: List.filled(block_size, u8(0)),
   }
 }
@@ -105,6 +114,9 @@ pub fn File.marked_blocks(self) -> List<Size> {
 
   @backlog.marked_blocks()
 }
+
+// The numbers of the kept blocks, in rising order. It doesn't touch the device.
+pub fn File.kept_blocks(self) -> List<Size> { @copies.blocks() }
 
 // Writes `bytes` at `offset`, and grows the file if they end past it. Any gap reads as zeros. It
 // waits for a fetch only if there's no room for a patch. It fails only if it's too large, or if the
@@ -234,8 +246,8 @@ fn File.write_blocks(edit self, offset: Size, bytes: [u8]) {
 }
 
 // Fills `into` with the bytes from `offset` on, and returns how many there were. That's fewer than
-// `into.size` only at the end of the file. It fetches only blocks whose patches don't have the
-// answer.
+// `into.size` only at the end of the file. It fetches only blocks that aren't kept and whose
+// patches don't have the answer. It then keeps them, unless it spans more blocks than the limit.
 pub fn File.read(edit self, offset: Size, edit into: [u8]) -> Size fails D.Failure {
   claim if (old self).is_sound() { @is_same_as(old self) }
   claim if succeeds { result == (old @size - offset).clamp(0, into.size) }
@@ -252,6 +264,7 @@ pub fn File.read(edit self, offset: Size, edit into: [u8]) -> Size fails D.Failu
   first = offset / @block_size
   end = (offset + count).ceil_div(@block_size)
   var sources = Deque<Source>()
+  @copies.begin_use(first, end)
   for block in first..end {
     invariant sources.size <= end - block
     invariant if (old self).is_sound() {
@@ -304,10 +317,12 @@ pub fn File.read(edit self, offset: Size, edit into: [u8]) -> Size fails D.Failu
         @abandon_reading(block + 1 + done, unread)
       }
 
+      @copies.end_use()
       fail problem
     }
   }
 
+  @copies.end_use()
   count
 }
 
@@ -340,6 +355,10 @@ pub fn File.resize(edit self, size: Size) fails D.Failure {
 
       unneeded = @backlog.truncate(block, max(size - block * @block_size, 0))
       if unneeded is some(ticket) { @device.cancel_fetch(ticket) }
+    }
+
+    for block in @copies.blocks_in(size / @block_size, @size.ceil_div(@block_size)) {
+      @copies.truncate(block, max(size - block * @block_size, 0))
     }
   }
 
@@ -431,6 +450,7 @@ fn File.start_reading(edit self, block: Size, span: Span) -> Source {
   }
 
   if not @needs_old(block, span.start, span.end) { return :memory }
+  if @copies.has(block) { return :kept }
   slot = @backlog.find(block) else return :fetch(@device.start_fetch(block))
   if @backlog.blocks[slot].is_fetching { return :background }
   @start_fetch(slot)
@@ -444,7 +464,7 @@ fn File.abandon_reading(edit self, block: Size, source: Source) {
   }
 
   match source {
-    :memory | :background => {}
+    :memory | :kept | :background => {}
     :settling => {
       slot = @backlog.find(block) else panic("nothing else settles a block during a read")
       @device.cancel_fetch(@backlog.take_fetch(slot) else panic("the read's fetch is still open"))
@@ -475,9 +495,19 @@ fn File.finish_reading(edit self, block: Size, span: Span, source: Source, edit 
       window.fill(0)
       if @backlog.get(block) is some(patched) { patched.patches.paint(start, edit window) }
     }
+    :kept => {
+      contents = @copies.get(block) else panic("a read doesn't push out its own blocks")
+      window.copy_from(contents[start..end])
+      if @backlog.get(block) is some(patched) { patched.patches.paint(start, edit window) }
+    }
     :background | :settling => {
       slot = @backlog.find(block) else panic("nothing else settles a block during a read")
       @settle_and_copy(slot, start, edit window)
+    }
+    :fetch(ticket) if @copies.is_in_use(block) => {
+      @device.finish_fetch(ticket, edit @buffer)
+      @copies.set(block, @buffer)
+      window.copy_from(@buffer[start..end])
     }
     :fetch(ticket) => @device.finish_and_copy(ticket, edit @buffer, start, edit window)
   }
@@ -641,7 +671,7 @@ simd fn File.start_fetches(edit self, target: Size, patience: Int?, edit failure
     invariant if (old self).is_sound() { @only_settles(old self) }
 
     slot = @backlog.next_unfetched() else break
-    if @backlog.blocks[slot].needs_old(0, @block_size) {
+    if @needs_fetch(slot) {
       @start_fetch(slot)
       continue
     }
@@ -724,7 +754,7 @@ fn File.skip_inherited(edit self, first: Ticket) -> Slot? {
 // Settles a block that may not have arrived. Only the next in order is ever waited for.
 fn File.settle(edit self, slot: Slot, edit failure: D.Failure?) {
   proved require slot < @backlog.blocks.size
-  proved require @backlog.is_next(slot) or not @backlog.blocks[slot].needs_old(0, @block_size)
+  proved require @backlog.is_next(slot) or not @needs_fetch(slot)
   claim if (old self).is_sound() { @only_settles(old self) }
   claim @backlog.differs_only_in(old @backlog, old @backlog.blocks[slot].block)
   claim @backlog.is_done_with(old @backlog.blocks[slot].block)
@@ -767,7 +797,7 @@ inline fn File.settle_and_copy(edit self, slot: Slot, start: Offset, edit window
   block = patched.block
   proof has_one_entry(@backlog, slot)
   prove not @is_sound() or @is_sound_at(block)
-  if patched.kept != @block_size or not patched.needs_old(0, @block_size) {
+  if patched.kept != @block_size or not patched.needs_old(0, @block_size) or @copies.wants(block) {
     @settle_with(block, 0, [])
     proof if (old self).is_sound() { is_settling(self, old self, block) }
     return window.copy_from(@buffer[start..start + window.size])
@@ -803,8 +833,9 @@ inline fn File.settle_and_copy(edit self, slot: Slot, start: Offset, edit window
   }
 }
 
-// Settles a block with `piece` laid over its patches, and leaves its new contents in the buffer. If
-// the device fails, the patches stay as they were, and the block is marked.
+// Settles a block with `piece` laid over its patches, and leaves its new contents in the buffer,
+// and in its copy if it's to have one. If the device fails, the patches and the copies stay as they
+// were, and the block is marked.
 fn File.settle_with(edit self, block: Size, start: Offset, piece: [u8]) {
   proved require start + piece.size <= @block_size
   proved require not piece.is_empty() or (start == 0 and @backlog.entry(block) is not none)
@@ -854,6 +885,7 @@ fn File.settle_with(edit self, block: Size, start: Offset, piece: [u8]) {
 
   @size = size
   if found is some(slot) { @backlog.remove(slot) }
+  if @copies.wants(block) { @copies.set(block, @buffer) }
   proof if (old self).is_sound() {
     prove @device.changes_only(middle.device, block)
     prove @is_sound_at(block)
@@ -894,7 +926,11 @@ inline fn File.assemble(edit self, block: Size, found: Slot?, start: Offset, pie
     (kept, fetch) = (@backlog.blocks[slot].kept, @backlog.take_fetch(slot))
   }
 
-  if not @would_cover(block, kept, start, end) {
+  if @would_cover(block, kept, start, end) {
+    if fetch is some(ticket) { @device.cancel_fetch(ticket) }
+  } else if @copies.get(block) is some(contents) {
+    @buffer.copy_from(contents)
+  } else {
     @device.finish_fetch(fetch else @device.start_fetch(block), edit @buffer) catch problem {
       if found is some(slot) { @backlog.mark(slot) }
       proof if (old self).is_sound() {
@@ -909,8 +945,6 @@ inline fn File.assemble(edit self, block: Size, found: Slot?, start: Offset, pie
     prove if (old self).is_sound() {
       every at in 0..kept { @buffer[at] == @device.stored_byte(block, at) }
     }
-  } else if fetch is some(ticket) {
-    @device.cancel_fetch(ticket)
   }
 
   @buffer[kept..].fill(0)
@@ -937,6 +971,12 @@ fn File.would_cover(self, block: Size, size: Offset, start: Offset, end: Offset)
 fn File.needs_old(self, block: Size, start: Offset, end: Offset) -> Bool {
   patched = @backlog.get(block) else return start < @stored_size(block)
   patched.needs_old(start, end)
+}
+
+// Whether a patched block has to be fetched before it can be settled.
+inline fn File.needs_fetch(self, slot: Slot) -> Bool {
+  patched = @backlog.blocks[slot]
+  patched.needs_old(0, @block_size) and not @copies.has(patched.block)
 }
 
 // How many of a block's bytes lie before the device's end.

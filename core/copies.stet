@@ -31,6 +31,9 @@ pub fn Copies.begin_use(edit self, first: Size, end: Size) {
 
 pub inline fn Copies.is_in_use(self, block: Size) -> Bool { @first <= block < @end }
 
+// Whether a block's contents should be given to `set`, if they're fetched or stored.
+pub inline fn Copies.wants(self, block: Size) -> Bool { @is_in_use(block) or @has(block) }
+
 // Counts the kept blocks that were in use as used just now, in rising order.
 pub fn Copies.end_use(edit self) {
   for block in @first..@end {
