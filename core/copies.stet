@@ -47,7 +47,11 @@ pub fn Copies.end_use(edit self) {
 pub fn Copies.set(edit self, block: Size, contents: [u8]) {
   require @limit > 0
 
-  if edit @bytes.get(block) is some(held) { return held.copy_from(contents) }
+  if edit @bytes.get(block) is some(held) {
+    held.clear()
+    return held.extend(contents)
+  }
+
   if @bytes.size == @limit { @push_out() }
   @bytes[block] = contents
   if not @is_in_use(block) { _ = @order.put(block, (), 0) }

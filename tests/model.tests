@@ -10,8 +10,16 @@ type Few = Int where 1 <= it <= 3
 type Many = Int where 0 <= it <= 24
 type SmallBlock = Int where 1 <= it <= 9
 type Cap = Int where 0 <= it <= 1500
+type Limit = Int where 0 <= it <= 6
 
-data Setup { size: Place, block_size: SmallBlock, cap: Cap, fetch_above: Cap?, queue_depth: Few }
+data Setup {
+  size: Place,
+  block_size: SmallBlock,
+  cap: Cap,
+  fetch_above: Cap?,
+  queue_depth: Few,
+  keep_limit: Limit,
+}
 
 // Each lasts until the device is repaired.
 type Fault = unreadable | unwritable | outage | full
@@ -41,8 +49,8 @@ type Pair {
 
 fn Pair.new(setup: Setup) -> Pair {
   plain = List.filled_by(setup.size, i => u8(200 + i))
-  Setup { block_size, cap, fetch_above, queue_depth, .. } = setup
-  options = Options { cap, fetch_above, queue_depth }
+  Setup { block_size, cap, fetch_above, queue_depth, keep_limit, .. } = setup
+  options = Options { cap, fetch_above, queue_depth, keep_limit }
   Pair { file: open(plain, block_size, options), plain, options }
 }
 
@@ -192,6 +200,7 @@ fn Pair.take_step(edit self, step: Step) {
   @file.device.most_open = 0
   @file.device.events.clear()
   inherited = @file.device.open.size - @open_count()
+  was_kept = @file.kept_blocks()
   @apply(step) catch Broken(problem) {
     if problem.block is some(block) {
       expect @failed_blocks() == [block]
@@ -203,6 +212,16 @@ fn Pair.take_step(edit self, step: Step) {
   // However a call ends, it leaves no more than the queue's depth, and never has twice that.
   expect @open_count() <= @options.queue_depth
   expect @file.device.most_open - inherited <= 2 * @options.queue_depth
+
+  // A block that stays kept isn't fetched, and none is kept while this file is fetching it.
+  kept = @file.kept_blocks()
+  expect kept.size <= @options.keep_limit
+  for block in kept {
+    expect block * @file.device.block_size < @plain.size
+    expect not (was_kept.has(block) and @file.device.events.has(:started(block)))
+    expect @file.device.open.all(fetch => fetch.block != block or fetch.ticket <= @last_inherited)
+  }
+
   expect @peek() == @plain
   expect @file.size == @plain.size and @file.patch_memory() <= @options.cap
 }

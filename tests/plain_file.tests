@@ -12,7 +12,7 @@ type Patched {
   is_marked: Bool = false,
 }
 
-type Source = memory | settling | fetch(Ticket)
+type Source = memory | kept | settling | fetch(Ticket)
 
 pub type PlainFile<D: Device> {
   pub device: D,
@@ -20,6 +20,13 @@ pub type PlainFile<D: Device> {
   block_size: Int,
   options: Options,
   blocks: Map<Int, Patched> = Map(),
+
+  // The kept blocks' copies, and their numbers, with the one that was used last at the end.
+  copies: Map<Int, List<u8>> = Map(),
+  used: List<Int> = [],
+
+  // The blocks of this read, or none if it spans more than the limit.
+  own: List<Int> = [],
 
   // The blocks on which the device has failed during this call.
   failed: Set<Int> = Set(),
@@ -56,6 +63,8 @@ pub fn PlainFile.marked_blocks(self) -> List<Int> {
   @blocks.filter((_, patched) => patched.is_marked).keys().sorted()
 }
 
+pub fn PlainFile.kept_blocks(self) -> List<Int> { @used.sorted() }
+
 pub fn PlainFile.write(edit self, offset: Size, bytes: [u8]) {
   if bytes.is_empty() { return }
 
@@ -76,6 +85,7 @@ pub fn PlainFile.read(edit self, offset: Size, edit into: [u8]) -> Size {
   if count <= 0 { return 0 }
 
   end = (offset + count).ceil_div(@block_size)
+  @begin_use(offset / @block_size, end)
   in_background = @blocks.filter((_, patched) => patched.fetch is not none).keys()
   var sources = List<Source>()
   for block in offset / @block_size..end {
@@ -92,6 +102,7 @@ pub fn PlainFile.read(edit self, offset: Size, edit into: [u8]) -> Size {
         }
       }
 
+      @end_use()
       fail problem
     }
 
@@ -102,6 +113,7 @@ pub fn PlainFile.read(edit self, offset: Size, edit into: [u8]) -> Size {
     }
   }
 
+  @end_use()
   count
 }
 
@@ -121,6 +133,10 @@ pub fn PlainFile.resize(edit self, size: Size) {
       if patched.fetch is some(ticket) { @device.cancel_fetch(ticket) }
       @blocks.swap_remove(block)
     }
+
+    @used.retain(block => block * @block_size < size)
+    @copies.retain((block, _) => block * @block_size < size)
+    if edit @copies.get(first) is some(contents) { contents[size % @block_size..].fill(0) }
   }
 
   @size = size
@@ -158,9 +174,34 @@ fn PlainFile.grow_device(edit self) {
   if @device.size() < @size { @device.resize(@size) }
 }
 
+fn PlainFile.begin_use(edit self, first: Int, end: Int) {
+  if end - first <= @options.keep_limit { @own = List.filled_by(end - first, i => first + i) }
+}
+
+fn PlainFile.end_use(edit self) {
+  for block in @own.take() {
+    if @used.find(block) is some(at) { @used.push(@used.remove(at)) }
+  }
+}
+
+fn PlainFile.keep(edit self, block: Int, contents: [u8]) {
+  if not @used.has(block) {
+    if @used.size == @options.keep_limit {
+      oldest = @used.first_where(other => not @own.has(other)) else @own[0]
+      @used.retain(other => other != oldest)
+      @copies.swap_remove(oldest)
+    }
+
+    @used.push(block)
+  }
+
+  @copies[block] = contents
+}
+
 fn PlainFile.start_reading(edit self, block: Int, offset: Int, count: Int) -> Source {
   start = offset - block * @block_size
   if not @get(block).needs_old(max(start, 0), start + count) { return :memory }
+  if @copies.has(block) { return :kept }
   if not @blocks.has(block) { return :fetch(@device.start_fetch(block)) }
   if @blocks[block].fetch is none { @blocks[block].fetch = @device.start_fetch(block) }
   :settling
@@ -169,10 +210,12 @@ fn PlainFile.start_reading(edit self, block: Int, offset: Int, count: Int) -> So
 fn PlainFile.finish_reading(edit self, block: Int, source: Source) -> List<u8> {
   match source {
     :memory => @get(block).bytes.map(byte => byte else 0)
+    :kept => List.filled_by(@block_size, at => @get(block).bytes[at] else @copies[block][at])
     :settling => @store(block, @get(block))
     :fetch(ticket) => {
       var contents = List.filled(@block_size, u8(0))
       @device.finish_fetch(ticket, edit contents)
+      if @own.has(block) { @keep(block, contents) }
       contents
     }
   }
@@ -214,7 +257,7 @@ fn PlainFile.work_until_failure(edit self, target: Int, is_write: Bool) {
   while @patch_memory() > target and @fetch_count() < @options.queue_depth {
     if is_write and @failed_retries > @options.queue_depth { break }
     block = @next(patched => patched.fetch is none) else break
-    if @blocks[block].needs_old(0, @block_size) {
+    if @blocks[block].needs_old(0, @block_size) and not @copies.has(block) {
       @blocks[block].fetch = @device.start_fetch(block)
     } else {
       was_marked = @blocks[block].is_marked
@@ -241,7 +284,9 @@ fn PlainFile.fetch_and_store(edit self, block: Int, patched: Patched) -> List<u8
   if @blocks.has(block) { @blocks[block].fetch = none }
 
   var contents = List.filled(@block_size, u8(0)), size = @size
-  if patched.needs_old(0, @block_size) {
+  if @copies.has(block) {
+    contents = @copies[block]
+  } else if patched.needs_old(0, @block_size) {
     @device.finish_fetch(patched.fetch else @device.start_fetch(block), edit contents)
   } else if patched.fetch is some(ticket) {
     @device.cancel_fetch(ticket)
@@ -256,6 +301,7 @@ fn PlainFile.fetch_and_store(edit self, block: Int, patched: Patched) -> List<u8
   @device.store(block, contents.first_items(size - block * @block_size))
   @size = size
   @blocks.swap_remove(block)
+  if @copies.has(block) or @own.has(block) { @keep(block, contents) }
   contents
 }
 

@@ -21,6 +21,7 @@ fn Caller.new(seed: u64) -> Caller {
     cap: [0, 280, 1000, 3000, 1 << 20][rng.below(5)] + rng.below(40),
     fetch_above: if rng.chance(0.5) { none } else { rng.below(3000) },
     queue_depth: [1, 2, 5, 32, 1000][rng.below(5)],
+    keep_limit: [0, 0, 1, 2, 3, 6, 100][rng.below(7)],
   }
 
   Caller { rng, block_size, size, options }
@@ -117,6 +118,7 @@ test "a file makes the plain one's calls on a device that fails" (seed: u64) {
     expect file.device.events.take() == plain.device.events.take()
     expect file.device.bytes == plain.device.bytes
     expect file.marked_blocks() == plain.marked_blocks()
+    expect file.kept_blocks() == plain.kept_blocks()
     expect file.size == plain.size and file.patch_memory() == plain.patch_memory()
   }
 }
