@@ -1,6 +1,7 @@
 // The copies of the kept blocks, and which of them goes next. Nothing here touches a device.
 
 import lru { Lru }
+import ./block_maps { blocks_in }
 
 pub type Copies {
   pub readonly limit: Size,
@@ -26,7 +27,7 @@ pub fn Copies.blocks(self) -> List<Size> { @bytes.keys().sorted() }
 pub fn Copies.begin_use(edit self, first: Size, end: Size) {
   if end - first > @limit { return }
   (@first, @end) = (first, end)
-  for block in first..end { @order.remove(block) }
+  for block in @blocks_in(first, end) { @order.remove(block) }
 }
 
 pub inline fn Copies.is_in_use(self, block: Size) -> Bool { @first <= block < @end }
@@ -36,10 +37,7 @@ pub inline fn Copies.wants(self, block: Size) -> Bool { @is_in_use(block) or @ha
 
 // Counts the kept blocks that were in use as used just now, in rising order.
 pub fn Copies.end_use(edit self) {
-  for block in @first..@end {
-    if @has(block) { _ = @order.put(block, (), 0) }
-  }
-
+  for block in @blocks_in(@first, @end) { _ = @order.put(block, (), 0) }
   (@first, @end) = (0, 0)
 }
 
@@ -68,17 +66,8 @@ fn Copies.drop(edit self, block: Size) {
   @order.remove(block)
 }
 
-// The kept blocks among first..end. It looks through that range or the copies, whichever is
-// smaller.
 pub fn Copies.blocks_in(self, first: Size, end: Size) -> List<Size> {
-  if end - first > @bytes.size { return @bytes.keys().filter(block => first <= block < end) }
-
-  var found = List<Size>()
-  for block in first..end {
-    if @has(block) { found.push(block) }
-  }
-
-  found
+  blocks_in(@bytes, first, end)
 }
 
 // Fills a block's copy with zeros from `size` on, or drops it if that's all of it.

@@ -51,6 +51,9 @@ test "a truncation leaves zeros, or makes room" {
   expect copies.blocks() == [0, 1, 9] and copies.get(1) == "a\0\0\0".bytes
 }
 
-test "the largest limit takes no memory in advance" {
-  expect with_blocks(1 << 56, [1]).blocks() == [1]
+test "the largest limit takes no memory in advance, and the largest range takes no time" {
+  var copies = with_blocks(1 << 56, [1])
+  copies.begin_use(0, 1 << 56)
+  copies.end_use()
+  expect copies.blocks() == [1]
 }
