@@ -101,7 +101,7 @@ spec fn File.is_ready(self, block: Size, start: Int, end: Int, source: Source) -
     :memory => every at in max(start, 0)..min(end, @block_size) {
       @backlog.byte(block, at) is not none or @device.stored_byte(block, at) == 0
     }
-    :kept | :background | :settling => true
+    :kept | :background | :settling | :asked => true
     :fetch(ticket) =>
       @backlog.entry(block) is none and @device.is_all_current(ticket, block, @block_size)
   }

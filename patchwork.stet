@@ -5,6 +5,7 @@ pub module
 
 part file_model, proofs/file
 
+import ./core/asks { Ask, Asks }
 import ./core/backlog { Backlog, PatchedBlock, Slot, has_one_entry, is_empty_if_all_done }
 import ./core/copies { Copies }
 import ./core/patches { Offset }
@@ -23,13 +24,17 @@ pub data Options {
   // none. Until then a block has the chance to be covered, and to need no fetch at all.
   fetch_above: Size? = none,
 
-  // The most background fetches that are in flight at once. A read starts at most as many more.
+  // The most background fetches that are in flight at once. Asks may have as many more open, and so
+  // may a read.
   queue_depth: QueueDepth = 32,
 
   // The most blocks that the file keeps copies of. Copies aren't patch memory, and take memory only
   // as they're made.
   keep_limit: Size = 0,
 }
+
+// The answer to `File.ask`.
+pub type Readiness = ready | too_large | not_yet
 
 // The write would have ended past `max_file_size`.
 pub data TooLarge {}
@@ -58,6 +63,7 @@ pub type File<D: Device> {
   queue_depth: QueueDepth,
   backlog: Backlog,
   copies: Copies,
+  asks: Asks = Asks.new(),
 
   // Scratch space for one block.
   buffer: List<u8>,
@@ -71,9 +77,9 @@ pub type File<D: Device> {
 type Span { start: Offset, end: Offset, at: Size }
 
 // Where a read gets a span's bytes: from patches and zeros alone, from patches and a copy, by
-// settling a patched block that the background was fetching or that the read fetches, or from the
-// read's own fetch of a block that has no patches.
-type Source = memory | kept | background | settling | fetch(Ticket)
+// settling a patched block that was being fetched already or that the read fetches, or from an
+// ask's or the read's own fetch of a block that has no patches.
+type Source = memory | kept | background | settling | asked | fetch(Ticket)
 
 // The device may come from a file that was dropped, and still have that file's fetches open.
 pub fn File.new(take device: D, options: Options = Options {}) -> File<D> {
@@ -168,6 +174,7 @@ pub simd fn File.write(edit self, offset: Size, bytes: [u8]) fails D.Failure | T
 
   (block, start) = @locate(offset)
   if start + bytes.size <= @block_size
+      and not @asks.has(block)
       and @backlog.try_add_quickly(block, @block_size, start, bytes, @stored_size(block)) {
     @size = max(@size, offset + bytes.size)
   } else {
@@ -306,8 +313,11 @@ pub fn File.read(edit self, offset: Size, edit into: [u8]) -> Size fails D.Failu
       sources.push_back(@start_reading(ahead, @span(ahead, offset, count)))
     }
 
-    source = sources.pop_front() else panic("this block's read has been started")
-    @finish_reading(block, @span(block, offset, count), source, edit into) catch problem {
+    // In a read that spans more than the limit, an asked-for block may have pushed this one out.
+    span = @span(block, offset, count)
+    var source = sources.pop_front() else panic("this block's read has been started")
+    if source is :kept and not @copies.has(block) { source = @start_reading(block, span) }
+    @finish_reading(block, span, source, edit into) catch problem {
       for done, unread in sources {
         invariant if (old self).is_sound() {
           @is_same_as(old self)
@@ -324,6 +334,72 @@ pub fn File.read(edit self, offset: Size, edit into: [u8]) -> Size fails D.Failu
 
   @copies.end_use()
   count
+}
+
+// Picks up the fetches that have arrived, and says whether `count` bytes at `offset` could be read
+// with no fetch. If not, it starts the missing fetches, as far as the queue's depth allows, unless
+// the range spans more blocks than the limit. It ignores what lies past the file's end, and never
+// waits or fails. So a bad block is never ready: read it to learn why.
+pub fn File.ask(edit self, offset: Size, count: Size) -> Readiness {
+  size = (@size - offset).clamp(0, count)
+  first = offset / @block_size
+  end = if size == 0 { first } else { (offset + size).ceil_div(@block_size) }
+
+  var failure: D.Failure? = none
+  @begin_call()
+  @copies.begin_use(first, end)
+  if @arrived_slot() is some(slot) { @settle_arrived(slot, edit failure) }
+  @copies.end_use()
+
+  missing = @first_missing(first, end, offset, size) else return :ready
+  if end - first > @copies.limit { return :too_large }
+  @ask_for(missing, end, offset, size)
+  :not_yet
+}
+
+// The lowest of first..end that a read of `count` bytes at `offset` would need a fetch for.
+fn File.first_missing(self, first: Size, end: Size, offset: Size, count: Size) -> Size? {
+  // Nothing past the device's end is fetched, however far the file goes on.
+  for block in first..min(end, @device.size().ceil_div(@block_size)) {
+    if @is_missing(block, @span(block, offset, count)) { return block }
+  }
+
+  none
+}
+
+// Asks for the blocks among first..end that a read of `count` bytes at `offset` would need a fetch
+// for. Those that the background is fetching need no room in the queue.
+fn File.ask_for(edit self, first: Size, end: Size, offset: Size, count: Size) {
+  for block in @backlog.blocks_in(first, end) {
+    if @backlog.get(block) is some(patched)
+        and patched.is_fetching
+        and not @asks.has(block)
+        and @is_missing(block, @span(block, offset, count)) {
+      ask = Ask { ticket: patched.ticket, kept: patched.kept, is_own: false, is_patched: true }
+      @asks.add(block, ask)
+    }
+  }
+
+  var from = first
+  while @asks.own_count < @queue_depth {
+    block = @first_missing(from, end, offset, count) else break
+    if not @asks.has(block) { @start_asking(block) }
+    from = block + 1
+  }
+}
+
+// Starts an ask's fetch of a block, unless it has one open or has just failed.
+fn File.start_asking(edit self, block: Size) {
+  slot = @backlog.find(block) else {
+    kept = @stored_size(block)
+    ticket = @device.start_fetch(block)
+    return @asks.add(block, Ask { ticket, kept, is_own: true, is_patched: false })
+  }
+
+  if not @backlog.blocks[slot].is_waiting() { return }
+  @start_fetch(slot)
+  PatchedBlock { ticket, kept, .. } = @backlog.blocks[slot]
+  @asks.add(block, Ask { ticket, kept, is_own: true, is_patched: true })
 }
 
 // Cuts the file short, or extends it with zeros. It never fetches a block or waits for one.
@@ -354,7 +430,11 @@ pub fn File.resize(edit self, size: Size) fails D.Failure {
       }
 
       unneeded = @backlog.truncate(block, max(size - block * @block_size, 0))
-      if unneeded is some(ticket) { @device.cancel_fetch(ticket) }
+      if unneeded is some(ticket) and not @asks.has(block) { @device.cancel_fetch(ticket) }
+    }
+
+    for block in @asks.blocks_in(size / @block_size, @size.ceil_div(@block_size)) {
+      @cut_ask(block, max(size - block * @block_size, 0))
     }
 
     for block in @copies.blocks_in(size / @block_size, @size.ceil_div(@block_size)) {
@@ -365,6 +445,14 @@ pub fn File.resize(edit self, size: Size) fails D.Failure {
   @size = size
 }
 
+// Cancels an ask's fetch if none of its block is left, and otherwise notes how much of it is.
+fn File.cut_ask(edit self, block: Size, left: Offset) {
+  ask = @asks.remove(block) else panic("the block has been asked for")
+  if left == 0 { return @device.cancel_fetch(ask.ticket) }
+  is_patched = @backlog.find(block) is not none
+  @asks.add(block, Ask { ..ask, kept: min(ask.kept, left), is_patched })
+}
+
 // Settles the blocks whose old contents have arrived, and starts fetches for the next of the rest,
 // however little patch memory is in use. It never waits for a fetch, so call it when you're idle.
 // If the device fails, it does the rest of its work, and then passes on the first failure.
@@ -373,7 +461,7 @@ pub simd fn File.poll(edit self) fails D.Failure {
 
   // It takes the blocks in order, until the queue is full or no block is waiting.
   claim @backlog.took_turns(old @backlog, 0, 0)
-  claim @backlog.fetch_count() >= @queue_depth or every block: Size { @backlog.waiting(block) == 0 }
+  claim @background_count() >= @queue_depth or every block: Size { @backlog.waiting(block) == 0 }
   claim fails or @backlog.passes_over_none()
 
   var failure: D.Failure? = none
@@ -451,7 +539,10 @@ fn File.start_reading(edit self, block: Size, span: Span) -> Source {
 
   if not @needs_old(block, span.start, span.end) { return :memory }
   if @copies.has(block) { return :kept }
-  slot = @backlog.find(block) else return :fetch(@device.start_fetch(block))
+  slot = @backlog.find(block) else {
+    return if @asks.has(block) { :asked } else { :fetch(@device.start_fetch(block)) }
+  }
+
   if @backlog.blocks[slot].is_fetching { return :background }
   @start_fetch(slot)
   :settling
@@ -464,7 +555,7 @@ fn File.abandon_reading(edit self, block: Size, source: Source) {
   }
 
   match source {
-    :memory | :kept | :background => {}
+    :memory | :kept | :background | :asked => {}
     :settling => {
       slot = @backlog.find(block) else panic("nothing else settles a block during a read")
       @device.cancel_fetch(@backlog.take_fetch(slot) else panic("the read's fetch is still open"))
@@ -496,7 +587,7 @@ fn File.finish_reading(edit self, block: Size, span: Span, source: Source, edit 
       if @backlog.get(block) is some(patched) { patched.patches.paint(start, edit window) }
     }
     :kept => {
-      contents = @copies.get(block) else panic("a read doesn't push out its own blocks")
+      contents = @copies.get(block) else panic("the block is still kept")
       window.copy_from(contents[start..end])
       if @backlog.get(block) is some(patched) { patched.patches.paint(start, edit window) }
     }
@@ -504,13 +595,30 @@ fn File.finish_reading(edit self, block: Size, span: Span, source: Source, edit 
       slot = @backlog.find(block) else panic("nothing else settles a block during a read")
       @settle_and_copy(slot, start, edit window)
     }
+    :asked => {
+      @pick_up(block)
+      window.copy_from(@buffer[start..end])
+    }
     :fetch(ticket) if @copies.is_in_use(block) => {
-      @device.finish_fetch(ticket, edit @buffer)
-      @copies.set(block, @buffer)
+      @keep_fetched(block, ticket, @block_size)
       window.copy_from(@buffer[start..end])
     }
     :fetch(ticket) => @device.finish_and_copy(ticket, edit @buffer, start, edit window)
   }
+}
+
+// Finishes the fetch of an asked-for block that has no patches.
+fn File.pick_up(edit self, block: Size) {
+  ask = @asks.remove(block) else panic("the block has been asked for")
+  @keep_fetched(block, ask.ticket, ask.kept)
+}
+
+// Finishes a fetch of a block that has no patches, of which `kept` bytes still count. It leaves the
+// block in the buffer, and keeps it.
+fn File.keep_fetched(edit self, block: Size, ticket: Ticket, kept: Offset) {
+  @device.finish_fetch(ticket, edit @buffer)
+  @buffer[kept..].fill(0)
+  @copies.set(block, @buffer)
 }
 
 // Stores a write's part of one block, if that and the block's patches leave none of it uncovered.
@@ -603,8 +711,17 @@ inline fn File.try_hold(edit self, block: Size, start: Offset, piece: [u8]) -> B
   }
 
   prove not @is_sound() or @is_sound_at(block)
-  is_held = @backlog.try_add(block, @stored_size(block), start, piece)
+  ask = @asks.get(block)
+  is_held = @backlog.try_add(block, ask?.kept else @stored_size(block), start, piece)
   if is_held { @size = max(@size, block * @block_size + start + piece.size) }
+
+  // An ask's fetch now serves to settle the block too.
+  if is_held and ask is some(shared) and not shared.is_patched {
+    @backlog.set_fetch(@backlog.find(block) else panic("it has a patch"), shared.ticket)
+    _ = @asks.remove(block)
+    @asks.add(block, Ask { ..shared, is_patched: true })
+  }
+
   proof if (old self).is_sound() {
     prove @device.changes_only(old @device, block)
     prove @is_sound_at(block)
@@ -634,7 +751,12 @@ inline fn File.work_in_background(
 }
 
 fn File.should_fetch(self, target: Size) -> Bool {
-  (@backlog.memory > target) & (@backlog.fetch_count() < @queue_depth)
+  (@backlog.memory > target) & (@background_count() < @queue_depth)
+}
+
+// How many fetches are open, apart from those that asks started.
+fn File.background_count(self) -> Int {
+  @backlog.fetch_count() + @asks.unpatched_count - @asks.own_count
 }
 
 // Settles the blocks that have arrived, of which `first` is one.
@@ -712,21 +834,23 @@ inline fn File.start_fetch(edit self, slot: Slot) {
   }
 }
 
-// A patched block whose old contents have arrived, if there is one.
+// A patched block whose old contents have arrived, if there is one. Asked-for blocks with no
+// patches are picked up on the way.
 inline fn File.arrived_slot(edit self) -> Slot? {
   claim if (old self).is_sound() { @only_settles(old self) }
   claim result is not some(slot)
     or (slot < @backlog.blocks.size and @backlog.blocks[slot].is_fetching)
   claim identical(@backlog, old @backlog)
 
-  if @backlog.fetch_count() == 0 { return none }
+  if @backlog.fetch_count() == 0 and @asks.is_empty() { return none }
   ticket = try @device.arrived_fetch()
-  @backlog.fetched_slot(ticket) else @skip_inherited(ticket)
+  @backlog.fetched_slot(ticket) else @skip_unpatched(ticket)
 }
 
-// Cancels fetches that were left open on the device before this file had it, of which `first` is
-// one, until it finds a patched block that has arrived.
-fn File.skip_inherited(edit self, first: Ticket) -> Slot? {
+// Closes the fetches that have arrived for no patched block, of which `first` is one, until it
+// finds a patched block that has arrived. If one isn't an ask's, it was left open on the device
+// before this file had it.
+fn File.skip_unpatched(edit self, first: Ticket) -> Slot? {
   proved require every patched in @backlog.blocks { patched.fetch() != first }
   claim if (old self).is_sound() and (old @device).fetched_block(first) is not none {
     @only_settles(old self)
@@ -743,9 +867,15 @@ fn File.skip_inherited(edit self, first: Ticket) -> Slot? {
       @only_settles(old self) and @device.fetched_block(ticket) is not none
     }
 
-    @device.cancel_fetch(ticket)
+    // If an ask's fetch has failed, a later ask tries again.
+    if @asks.fetched_block(ticket) is some(block) {
+      @pick_up(block) catch _ {}
+    } else {
+      @device.cancel_fetch(ticket)
+    }
+
     next = try @device.arrived_fetch()
-    if next == ticket { panic("the device reported a fetch that was canceled") }
+    if next == ticket { panic("the device reported a fetch that was closed") }
     if @backlog.fetched_slot(next) is some(slot) { return slot }
     ticket = next
   }
@@ -797,7 +927,10 @@ inline fn File.settle_and_copy(edit self, slot: Slot, start: Offset, edit window
   block = patched.block
   proof has_one_entry(@backlog, slot)
   prove not @is_sound() or @is_sound_at(block)
-  if patched.kept != @block_size or not patched.needs_old(0, @block_size) or @copies.wants(block) {
+  if patched.kept != @block_size
+      or not patched.needs_old(0, @block_size)
+      or @copies.wants(block)
+      or @asks.has(block) {
     @settle_with(block, 0, [])
     proof if (old self).is_sound() { is_settling(self, old self, block) }
     return window.copy_from(@buffer[start..start + window.size])
@@ -860,6 +993,9 @@ fn File.settle_with(edit self, block: Size, start: Offset, piece: [u8]) {
   claim @backlog.is_done_with(block)
   claim if (old self).is_sound() { succeeds or D.may_fail(block) }
 
+  // A write that covers an asked-for block cancels its fetch, so that block isn't kept.
+  should_keep = @copies.wants(block)
+    or (@asks.has(block) and not @would_cover(block, @block_size, start, start + piece.size))
   found = @backlog.find(block)
   @assemble(block, found, start, piece)
 
@@ -885,7 +1021,7 @@ fn File.settle_with(edit self, block: Size, start: Offset, piece: [u8]) {
 
   @size = size
   if found is some(slot) { @backlog.remove(slot) }
-  if @copies.wants(block) { @copies.set(block, @buffer) }
+  if should_keep { @copies.set(block, @buffer) }
   proof if (old self).is_sound() {
     prove @device.changes_only(middle.device, block)
     prove @is_sound_at(block)
@@ -922,6 +1058,7 @@ inline fn File.assemble(edit self, block: Size, found: Slot?, start: Offset, pie
   end = start + piece.size
   var kept = @stored_size(block), fetch: Ticket? = none
   prove not @is_sound() or @is_sound_at(block)
+  if @asks.remove(block) is some(ask) { (kept, fetch) = (ask.kept, ask.ticket) }
   if found is some(slot) {
     (kept, fetch) = (@backlog.blocks[slot].kept, @backlog.take_fetch(slot))
   }
@@ -931,7 +1068,7 @@ inline fn File.assemble(edit self, block: Size, found: Slot?, start: Offset, pie
   } else if @copies.get(block) is some(contents) {
     @buffer.copy_from(contents)
   } else {
-    @device.finish_fetch(fetch else @device.start_fetch(block), edit @buffer) catch problem {
+    @fetch_old(block, fetch, is_patched: found is not none) catch problem {
       if found is some(slot) { @backlog.mark(slot) }
       proof if (old self).is_sound() {
         prove @device.changes_only(old @device, block)
@@ -957,6 +1094,19 @@ inline fn File.assemble(edit self, block: Size, found: Slot?, start: Offset, pie
   }
 }
 
+// Fills the buffer with a block's old contents, from its open fetch if it has one. For a block with
+// no patches that's an ask's, whose failure mustn't fail a write.
+fn File.fetch_old(edit self, block: Size, fetch: Ticket?, is_patched: Bool) {
+  if fetch is some(ticket) {
+    return @device.finish_fetch(ticket, edit @buffer) catch problem {
+      if is_patched { fail problem }
+      @device.finish_fetch(@device.start_fetch(block), edit @buffer)
+    }
+  }
+
+  @device.finish_fetch(@device.start_fetch(block), edit @buffer)
+}
+
 // Whether a block's patches and a write to start..end leave none of its first `size` bytes
 // uncovered.
 fn File.would_cover(self, block: Size, size: Offset, start: Offset, end: Offset) -> Bool {
@@ -969,8 +1119,13 @@ fn File.would_cover(self, block: Size, size: Offset, start: Offset, end: Offset)
 
 // Whether any of start..end of a block can only be learned from the device.
 fn File.needs_old(self, block: Size, start: Offset, end: Offset) -> Bool {
-  patched = @backlog.get(block) else return start < @stored_size(block)
-  patched.needs_old(start, end)
+  start < @stored_size(block)
+    and (@backlog.get(block) is not some(patched) or patched.needs_old(start, end))
+}
+
+// Whether a read of a span would need a fetch.
+fn File.is_missing(self, block: Size, span: Span) -> Bool {
+  @needs_old(block, span.start, span.end) and not @copies.has(block)
 }
 
 // Whether a patched block has to be fetched before it can be settled.

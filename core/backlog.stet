@@ -167,7 +167,7 @@ pub spec fn PatchedBlock.priority(self) -> Int {
   block_cost + @patches.memory() + if @is_marked() { 0 } else { 1 << 57 }
 }
 
-pub spec fn PatchedBlock.is_waiting(self) -> Bool { not @is_fetching and @standing != :passed_over }
+pub fn PatchedBlock.is_waiting(self) -> Bool { not @is_fetching and @standing != :passed_over }
 
 pub spec fn Backlog.is_next(self, slot: Slot) -> Bool {
   slot < @blocks.size and @blocks[slot].standing != :passed_over and every other in @blocks {
