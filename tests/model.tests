@@ -28,6 +28,7 @@ type Step =
   | poke(Place, Few)
   | write(Place, Many)
   | look(Place, Many)
+  | ask(Place, Many)
   | resize(Place)
   | flush
   | poll
@@ -42,6 +43,9 @@ type Pair {
   plain: List<u8>,
   options: Options,
   bytes_made: Int = 0,
+
+  // The blocks of the asks that have been answered `not_yet`.
+  asked: Set<Int> = Set(),
 
   // The tickets up to this one were given out before the file was opened.
   last_inherited: Ticket = 0,
@@ -115,6 +119,39 @@ fn Pair.look(edit self, offset: Size, count: Size) {
   expect found == @plain[min(offset, @plain.size)..].first_items(count)
 }
 
+// The answer is `ready` just when a read straight afterwards has no need of the device.
+fn Pair.ask(edit self, offset: Size, count: Size) {
+  answer = @file.ask(offset, count)
+  events = @file.device.events
+  expect not events.any(event => event is :waited(_))
+  expect answer == :not_yet or not events.any(event => event is :started(_))
+  expect @file.device.open.all(fetch => not fetch.has_arrived or fetch.ticket <= @last_inherited)
+
+  var twin = copy @file, found = List.filled(count, u8(255))
+  twin.device.events.clear()
+  _ = twin.read(offset, edit found) catch _ {}
+  expect (answer == :ready) == twin.device.events.is_empty()
+
+  block_size = @file.device.block_size
+  spanned = min(offset + count, @plain.size).ceil_div(block_size) - offset / block_size
+  expect answer == :ready or (answer == :too_large) == (spanned > @options.keep_limit)
+  if answer == :not_yet {
+    @asked.extend(List.filled_by(spanned, i => offset / block_size + i))
+  }
+}
+
+// The blocks that have patches, in order, which are those that a flush stores.
+fn Pair.patched_blocks(self) -> List<Size> {
+  var twin = copy @file
+  twin.device.repair()
+  twin.device.events.clear()
+  twin.flush()
+  expect twin.device.bytes == @plain
+  twin.device.events
+    .filter_map(event => if event is :stored(block) { Size(block) } else { none })
+    .sorted()
+}
+
 // The first two faults affect the block that holds `offset`, and the others affect every block.
 fn Pair.spoil(edit self, offset: Size, fault: Fault) {
   edit device = @file.device
@@ -132,26 +169,36 @@ fn Pair.failed_blocks(self) -> List<Size> {
 }
 
 fn Pair.poll(edit self) {
+  patched = @patched_blocks()
   var reported: Broken? = none
   @file.poll() catch problem { reported = problem }
-  expect reported == @failed_blocks().first().map(block => Broken { block })
+  expect reported
+    == @failed_blocks().first_where(block => patched.has(block)).map(block => Broken { block })
   expect @file.device.open.all(fetch => not fetch.has_arrived or fetch.ticket <= @last_inherited)
   expect not @file.device.events.any(event => event is :waited(_))
 }
 
 fn Pair.flush(edit self) {
   was_breaking = @file.device.fails_after is not none
+  patched = @patched_blocks()
   var reported: Broken? = none
   @file.flush() catch problem { reported = problem }
-  failed = @failed_blocks()
+  failed = @failed_blocks().filter(block => patched.has(block))
   device = @file.device
+
+  // It waits for no block that has no patches, and leaves only the fetches of such blocks open.
+  expect device.events.all(event => event is not :waited(block) or patched.has(block))
+  for fetch in device.open {
+    expect fetch.ticket <= @last_inherited
+      or (@asked.has(fetch.block) and not patched.has(fetch.block))
+  }
 
   // Only a failed resize can leave the device short. The first failure is the one that's reported.
   is_short = device.bytes.size != @plain.size
   expect not is_short or (was_breaking and device.fails_after is none)
   expect reported
     == if is_short or failed != [] { some(Broken { block: failed.first() }) } else { none }
-  expect device.bytes.size <= @plain.size and @open_count() == 0
+  expect device.bytes.size <= @plain.size
   for at, byte in @plain {
     expect (device.bytes.get(at) else 0) == byte or failed.has(at / device.block_size)
   }
@@ -164,13 +211,7 @@ fn Pair.flush(edit self) {
   expect (@file.patch_memory() == 0) == failed.is_empty()
 
   // They're also the only ones that still have patches.
-  var twin = copy @file
-  twin.device.repair()
-  twin.device.events.clear()
-  twin.flush()
-  stored =
-    twin.device.events.filter_map(event => if event is :stored(block) { block } else { none })
-  expect stored.sorted() == failed.sorted() and twin.device.bytes == @plain
+  expect @patched_blocks() == failed.sorted()
 }
 
 fn Pair.apply(edit self, step: Step) {
@@ -178,6 +219,7 @@ fn Pair.apply(edit self, step: Step) {
     :poke(offset, count) => @write(offset, count)
     :write(offset, count) => @write(offset, count)
     :look(offset, count) => @look(offset, count)
+    :ask(offset, count) => @ask(offset, count)
     :resize(size) => {
       @file.resize(size)
       @plain.truncate(size)
@@ -209,9 +251,11 @@ fn Pair.take_step(edit self, step: Step) {
     }
   }
 
-  // However a call ends, it leaves no more than the queue's depth, and never has twice that.
-  expect @open_count() <= @options.queue_depth
-  expect @file.device.most_open - inherited <= 2 * @options.queue_depth
+  // However a call ends, it leaves no more than the queue's depth, and never has more than twice
+  // that. Asks add as many again.
+  most = @options.queue_depth * if @asked.is_empty() { 1 } else { 2 }
+  expect @open_count() <= most
+  expect @file.device.most_open - inherited <= most + @options.queue_depth
 
   // A block that stays kept isn't fetched, and none is kept while this file is fetching it.
   kept = @file.kept_blocks()
@@ -240,9 +284,9 @@ test "a file agrees with a plain list of bytes" (setup: Setup, steps: List<Step>
 // Generated lists are short, and seldom leave many fetches open across a cut or a failure.
 test "and does so through a long run that seldom flushes" (setup: Setup, seed: u64) {
   var pair = Pair(setup), rng = random.new(seed)
-  for _ in 0..150 {
+  for _ in 0..170 {
     place = rng.between(0, 40)
-    pair.take_step(match rng.below(23) {
+    pair.take_step(match rng.below(26) {
       0..=8 => :poke(place, rng.between(1, 3))
       9 => :write(place, rng.between(0, 24))
       10 => :look(place, rng.between(0, 24))
@@ -252,6 +296,7 @@ test "and does so through a long run that seldom flushes" (setup: Setup, seed: u
       19 => :break_after(rng.between(1, 3))
       20 => :spoil(place, Fault.all[rng.below(Fault.all.size)])
       21 => :repair
+      22..=24 => :ask(place, rng.between(0, 12))
       else => :reopen
     })
   }

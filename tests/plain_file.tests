@@ -2,7 +2,7 @@
 // block for each answer. File has to make exactly the calls on a device that this makes.
 
 import ../device { Device, Ticket }
-import ../patchwork { Options }
+import ../patchwork { Options, Readiness }
 
 type Patched {
   bytes: List<u8?>,
@@ -12,7 +12,10 @@ type Patched {
   is_marked: Bool = false,
 }
 
-type Source = memory | kept | settling | fetch(Ticket)
+// A block that has been asked for, while its fetch is open.
+type Asked { ticket: Ticket, kept: Int, is_own: Bool }
+
+type Source = memory | kept | settling | asked | fetch(Ticket)
 
 pub type PlainFile<D: Device> {
   pub device: D,
@@ -25,8 +28,10 @@ pub type PlainFile<D: Device> {
   copies: Map<Int, List<u8>> = Map(),
   used: List<Int> = [],
 
-  // The blocks of this read, or none if it spans more than the limit.
+  // The blocks of this read or ask, or none if it spans more than the limit.
   own: List<Int> = [],
+
+  asked: Map<Int, Asked> = Map(),
 
   // The blocks on which the device has failed during this call.
   failed: Set<Int> = Set(),
@@ -93,7 +98,9 @@ pub fn PlainFile.read(edit self, offset: Size, edit into: [u8]) -> Size {
       sources.push(@start_reading(block + sources.size, offset, count))
     }
 
-    contents = @finish_reading(block, sources.remove(0)) catch problem {
+    var source = sources.remove(0)
+    if source is :kept { source = @start_reading(block, offset, count) }
+    contents = @finish_reading(block, source) catch problem {
       for done, unread in sources {
         other = block + 1 + done
         if unread is :fetch(ticket) { @device.cancel_fetch(ticket) }
@@ -117,6 +124,38 @@ pub fn PlainFile.read(edit self, offset: Size, edit into: [u8]) -> Size {
   count
 }
 
+pub fn PlainFile.ask(edit self, offset: Size, count: Size) -> Readiness {
+  size = min(count, @size - offset)
+  first = offset / @block_size
+  end = if size > 0 { (offset + size).ceil_div(@block_size) } else { first }
+  @failed.clear()
+  @begin_use(first, end)
+  while @arrived_block() is some(block) {
+    @settle(block) catch _ {}
+  }
+
+  @end_use()
+
+  missing = List
+    .filled_by(end - first, i => first + i)
+    .filter(block => @needs_old(block, offset, size) and not @copies.has(block))
+  if missing.is_empty() { return :ready }
+  if end - first > @options.keep_limit { return :too_large }
+  for block in missing {
+    if @asked.has(block) or @failed.has(block) { continue }
+    Patched { fetch, kept, .. } = @get(block)
+    if fetch is some(ticket) {
+      @asked[block] = Asked { ticket, kept, is_own: false }
+    } else if @asked.count((_, asked) => asked.is_own) < @options.queue_depth {
+      ticket = @device.start_fetch(block)
+      @asked[block] = Asked { ticket, kept, is_own: true }
+      if @blocks.has(block) { @blocks[block].fetch = ticket }
+    }
+  }
+
+  :not_yet
+}
+
 pub fn PlainFile.resize(edit self, size: Size) {
   if size < @device.size() { @device.resize(size) }
   if size < @size {
@@ -130,8 +169,15 @@ pub fn PlainFile.resize(edit self, size: Size) {
       patched.kept = min(patched.kept, left)
       patched.memory = memory_of(patched.bytes)
       if patched.memory > 0 { continue }
-      if patched.fetch is some(ticket) { @device.cancel_fetch(ticket) }
+      if patched.fetch is some(ticket) and not @asked.has(block) { @device.cancel_fetch(ticket) }
       @blocks.swap_remove(block)
+    }
+
+    for block in @asked.keys().sorted() {
+      @asked[block].kept = min(@asked[block].kept, size - block * @block_size)
+      if @asked[block].kept > 0 { continue }
+      @device.cancel_fetch(@asked[block].ticket)
+      @asked.swap_remove(block)
     }
 
     @used.retain(block => block * @block_size < size)
@@ -198,10 +244,26 @@ fn PlainFile.keep(edit self, block: Int, contents: [u8]) {
   @copies[block] = contents
 }
 
-fn PlainFile.start_reading(edit self, block: Int, offset: Int, count: Int) -> Source {
+// Whether a block's part of a range has old bytes that no patch covers.
+fn PlainFile.needs_old(self, block: Int, offset: Int, count: Int) -> Bool {
   start = offset - block * @block_size
-  if not @get(block).needs_old(max(start, 0), start + count) { return :memory }
+  if not @blocks.has(block) { return max(offset, block * @block_size) < @device.size() }
+  @blocks[block].needs_old(max(start, 0), start + count)
+}
+
+fn PlainFile.pick_up(edit self, block: Int) -> ignorable List<u8> {
+  asked = @asked.swap_remove(block) else panic("it was asked for")
+  var contents = List.filled(@block_size, u8(0))
+  @device.finish_fetch(asked.ticket, edit contents)
+  contents[asked.kept..].fill(0)
+  @keep(block, contents)
+  contents
+}
+
+fn PlainFile.start_reading(edit self, block: Int, offset: Int, count: Int) -> Source {
+  if not @needs_old(block, offset, count) { return :memory }
   if @copies.has(block) { return :kept }
+  if not @blocks.has(block) and @asked.has(block) { return :asked }
   if not @blocks.has(block) { return :fetch(@device.start_fetch(block)) }
   if @blocks[block].fetch is none { @blocks[block].fetch = @device.start_fetch(block) }
   :settling
@@ -212,6 +274,7 @@ fn PlainFile.finish_reading(edit self, block: Int, source: Source) -> List<u8> {
     :memory => @get(block).bytes.map(byte => byte else 0)
     :kept => List.filled_by(@block_size, at => @get(block).bytes[at] else @copies[block][at])
     :settling => @store(block, @get(block))
+    :asked => @pick_up(block)
     :fetch(ticket) => {
       var contents = List.filled(@block_size, u8(0))
       @device.finish_fetch(ticket, edit contents)
@@ -282,12 +345,19 @@ fn PlainFile.store(edit self, block: Int, patched: Patched) -> ignorable List<u8
 
 fn PlainFile.fetch_and_store(edit self, block: Int, patched: Patched) -> List<u8> {
   if @blocks.has(block) { @blocks[block].fetch = none }
+  was_asked = @asked.swap_remove(block) is not none
 
   var contents = List.filled(@block_size, u8(0)), size = @size
   if @copies.has(block) {
     contents = @copies[block]
   } else if patched.needs_old(0, @block_size) {
-    @device.finish_fetch(patched.fetch else @device.start_fetch(block), edit contents)
+    @device.finish_fetch(
+      patched.fetch else @device.start_fetch(block),
+      edit contents,
+    ) catch problem {
+      if not was_asked or @blocks.has(block) { fail problem }
+      @device.finish_fetch(@device.start_fetch(block), edit contents)
+    }
   } else if patched.fetch is some(ticket) {
     @device.cancel_fetch(ticket)
   }
@@ -301,14 +371,18 @@ fn PlainFile.fetch_and_store(edit self, block: Int, patched: Patched) -> List<u8
   @device.store(block, contents.first_items(size - block * @block_size))
   @size = size
   @blocks.swap_remove(block)
-  if @copies.has(block) or @own.has(block) { @keep(block, contents) }
+  if @copies.has(block) or @own.has(block) or (was_asked and patched.bytes.has(none)) {
+    @keep(block, contents)
+  }
+
   contents
 }
 
 fn PlainFile.get(self, block: Int) -> Patched {
   if @blocks.get(block) is some(patched) { return patched }
-  kept = (@device.size() - block * @block_size).clamp(0, @block_size)
-  Patched { bytes: List<u8?>.filled(@block_size, none), kept }
+  asked = @asked.get(block)
+  kept = asked?.kept else (@device.size() - block * @block_size).clamp(0, @block_size)
+  Patched { bytes: List<u8?>.filled(@block_size, none), kept, fetch: asked?.ticket }
 }
 
 fn PlainFile.with_write(self, block: Int, offset: Int, bytes: [u8]) -> Patched {
@@ -336,10 +410,18 @@ fn PlainFile.fullest(self, is_wanted: fn(Patched) -> Bool) -> Int? {
   found
 }
 
-fn PlainFile.fetch_count(self) -> Int { @blocks.count((_, patched) => patched.fetch is not none) }
+// How many of the open fetches the background started.
+fn PlainFile.fetch_count(self) -> Int {
+  @blocks.count((block, patched) => patched.fetch is not none and not @asked.has(block))
+    + @asked.count((_, asked) => not asked.is_own)
+}
 
+// It picks up the asked-for blocks that have no patches on the way.
 fn PlainFile.arrived_block(edit self) -> Int? {
-  if @fetch_count() == 0 { return none }
-  ticket = try @device.arrived_fetch()
-  @blocks.filter((_, patched) => patched.fetch == ticket).key_at(0)
+  loop {
+    ticket = try @device.arrived_fetch()
+    patched = @blocks.filter((_, patched) => patched.fetch == ticket)
+    if not patched.is_empty() { return patched.key_at(0) }
+    @pick_up(@asked.filter((_, asked) => asked.ticket == ticket).key_at(0)) catch _ {}
+  }
 }

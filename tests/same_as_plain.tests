@@ -8,7 +8,7 @@ import ./plain_disk { PlainDisk }
 import ./plain_file { PlainFile }
 import ./rig { Broken, Rig }
 
-type Step = write(Size, List<u8>) | look(Size, Size) | resize(Size) | poll | flush
+type Step = write(Size, List<u8>) | look(Size, Size) | ask(Size, Size) | resize(Size) | poll | flush
 
 // Makes steps that are mostly small writes, some of which follow on from the one before.
 type Caller { rng: random.Rng, block_size: Int, size: Int, options: Options, cursor: Int = 0 }
@@ -29,7 +29,7 @@ fn Caller.new(seed: u64) -> Caller {
 
 fn Caller.next(edit self) -> Step {
   place = @rng.below(@size + 2 * @block_size)
-  match @rng.below(100) {
+  match @rng.below(120) {
     0..=54 => @write(place, @rng.between(1, 17))
     55..=74 => @write(@cursor, @rng.between(1, 17))
     75..=78 => @write(place, @rng.below(3 * @block_size))
@@ -37,6 +37,8 @@ fn Caller.next(edit self) -> Step {
     86..=87 => :look(place, @rng.below(@size))
     88..=91 => :resize(@size - @rng.below(@size) / @rng.between(1, 9))
     92..=98 => :poll
+    99..=110 => :ask(place, @rng.below(20))
+    111..=118 => :ask(place, @rng.below(7 * @block_size))
     else => :flush
   }
 }
@@ -46,7 +48,7 @@ fn Caller.write(edit self, offset: Size, count: Size) -> Step {
   :write(offset, @rng.bytes(count))
 }
 
-// Each returns what the step read, or none if the device failed.
+// Each returns what the step read or was answered, or none if the device failed.
 fn File.apply(edit self, step: Step) -> List<u8>? {
   var found = List<u8>()
   match step {
@@ -55,6 +57,7 @@ fn File.apply(edit self, step: Step) -> List<u8>? {
       found.grow_to(count, 255)
       found.truncate(@read(offset, edit found))
     }
+    :ask(offset, count) => found.extend(@ask(offset, count).name)
     :resize(size) => @resize(size)
     :poll => @poll()
     :flush => @flush()
@@ -73,6 +76,7 @@ fn PlainFile.apply(edit self, step: Step) -> List<u8>? {
       found.grow_to(count, 255)
       found.truncate(@read(offset, edit found))
     }
+    :ask(offset, count) => found.extend(@ask(offset, count).name)
     :resize(size) => @resize(size)
     :poll => @poll()
     :flush => @flush()
@@ -87,7 +91,7 @@ test "a file makes the plain one's calls on a device that fails" (seed: u64) {
   var caller = Caller(seed), rng = random.stream(seed, 1)
   rig = Rig { block_size: caller.block_size, bytes: rng.bytes(caller.size) }
   var file = File.new(rig, caller.options), plain = PlainFile.new(rig, caller.options)
-  for _ in 0..200 {
+  for _ in 0..240 {
     if rng.chance(0.3) and not file.device.open.is_empty() {
       position = rng.below(file.device.open.size)
       is_fresh = rng.chance(0.3)
@@ -132,7 +136,7 @@ test "a file on a simulated disk does what the plain pair does" (seed: u64) {
   disk = SimulatedDisk(contents, caller.block_size, close_timing(seed))
   plain_disk = PlainDisk(contents, caller.block_size, close_timing(seed))
   var file = File.new(disk, caller.options), plain = PlainFile.new(plain_disk, caller.options)
-  for _ in 0..200 {
+  for _ in 0..240 {
     step = caller.next()
     expect file.apply(step) == plain.apply(step)
     expect file.device.usage == plain.device.usage
