@@ -715,13 +715,7 @@ inline fn File.try_hold(edit self, block: Size, start: Offset, piece: [u8]) -> B
   is_held = @backlog.try_add(block, ask?.kept else @stored_size(block), start, piece)
   if is_held { @size = max(@size, block * @block_size + start + piece.size) }
 
-  // An ask's fetch now serves to settle the block too.
-  if is_held and ask is some(shared) and not shared.is_patched {
-    @backlog.set_fetch(@backlog.find(block) else panic("it has a patch"), shared.ticket)
-    _ = @asks.remove(block)
-    @asks.add(block, Ask { ..shared, is_patched: true })
-  }
-
+  if is_held and ask is some(shared) and not shared.is_patched { @share_fetch(block) }
   proof if (old self).is_sound() {
     prove @device.changes_only(old @device, block)
     prove @is_sound_at(block)
@@ -729,6 +723,13 @@ inline fn File.try_hold(edit self, block: Size, start: Offset, piece: [u8]) -> B
   }
 
   is_held
+}
+
+// Lets an ask's fetch serve to settle its block, which has just been given its first patch.
+fn File.share_fetch(edit self, block: Size) {
+  ask = @asks.remove(block) else panic("the block has been asked for")
+  @backlog.set_fetch(@backlog.find(block) else panic("the block has a patch"), ask.ticket)
+  @asks.add(block, Ask { ..ask, is_patched: true })
 }
 
 // Settles what has arrived, and then moves the next blocks along while memory is above `target`.
@@ -751,7 +752,7 @@ inline fn File.work_in_background(
 }
 
 fn File.should_fetch(self, target: Size) -> Bool {
-  (@backlog.memory > target) & (@background_count() < @queue_depth)
+  @backlog.memory > target and @background_count() < @queue_depth
 }
 
 // How many fetches are open, apart from those that asks started.
@@ -929,8 +930,7 @@ inline fn File.settle_and_copy(edit self, slot: Slot, start: Offset, edit window
   prove not @is_sound() or @is_sound_at(block)
   if patched.kept != @block_size
       or not patched.needs_old(0, @block_size)
-      or @copies.wants(block)
-      or @asks.has(block) {
+      or (@copies.limit > 0 and (@copies.wants(block) or @asks.has(block))) {
     @settle_with(block, 0, [])
     proof if (old self).is_sound() { is_settling(self, old self, block) }
     return window.copy_from(@buffer[start..start + window.size])

@@ -30,7 +30,9 @@ pub inline fn Asks.is_empty(self) -> Bool { @by_block.is_empty() }
 
 pub inline fn Asks.has(self, block: Size) -> Bool { not @is_empty() and @by_block.has(block) }
 
-pub fn Asks.get(self, block: Size) -> Ask? { @by_block.get(block) }
+pub inline fn Asks.get(self, block: Size) -> Ask? {
+  if @is_empty() { none } else { @by_block.get(block) }
+}
 
 pub fn Asks.fetched_block(self, ticket: Ticket) -> Size? { @by_ticket.get(ticket) }
 

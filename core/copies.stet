@@ -37,6 +37,7 @@ pub inline fn Copies.wants(self, block: Size) -> Bool { @is_in_use(block) or @ha
 
 // Counts the kept blocks that were in use as used just now, in rising order.
 pub fn Copies.end_use(edit self) {
+  if @first == @end { return }
   for block in @blocks_in(@first, @end) { _ = @order.put(block, (), 0) }
   (@first, @end) = (0, 0)
 }
