@@ -13,18 +13,46 @@ pub type Copies {
   first: Size = 0,
   end: Size = 0,
 }
+  claim @bytes.size <= @limit and @end - @first <= @limit
+  claim lru.is_well_formed(@order) and every entry in @order.entries { @bytes.has(entry.key) }
+  claim every method { @limit == old @limit }
 
-pub fn Copies.new(limit: Size) -> Copies { Copies { limit, order: Lru.new(limit, 0) } }
+// Whether a block's copy is as it was, or there's still none.
+pub spec fn Copies.agrees_on(self, before: Copies, block: Size) -> Bool {
+  identical(@bytes.get(block), before.bytes.get(block))
+}
+
+pub spec fn Copies.is_same_as(self, before: Copies) -> Bool { identical(@bytes, before.bytes) }
+
+// Whether every other block's copy is as it was, or has gone.
+pub spec fn Copies.sets_only(self, before: Copies, block: Size) -> Bool {
+  every other: Size {
+    other == block or not @has(other) or @agrees_on(before, other)
+  }
+}
+
+pub fn Copies.new(limit: Size) -> Copies {
+  claim result.limit == limit and every block: Size { not result.has(block) }
+
+  Copies { limit, order: Lru.new(limit, 0) }
+}
 
 pub inline fn Copies.has(self, block: Size) -> Bool { not @bytes.is_empty() and @bytes.has(block) }
 
 pub fn Copies.get(self, block: Size) -> [u8]? { (try @bytes.get(block))[..] }
 
 // The kept blocks, in rising order.
-pub fn Copies.blocks(self) -> List<Size> { @bytes.keys().sorted() }
+pub fn Copies.blocks(self) -> List<Size> {
+  claim result.size <= @limit
+  claim result.is_sorted() and every block: Size { result.has(block) == @has(block) }
+
+  @bytes.keys().sorted()
+}
 
 // Puts first..end in use until `end_use`, unless that's more blocks than the limit.
 pub fn Copies.begin_use(edit self, first: Size, end: Size) {
+  claim @is_same_as(old self)
+
   if end - first > @limit { return }
   (@first, @end) = (first, end)
   for block in @blocks_in(first, end) { @order.remove(block) }
@@ -37,6 +65,8 @@ pub inline fn Copies.wants(self, block: Size) -> Bool { @is_in_use(block) or @ha
 
 // Counts the kept blocks that were in use as used just now, in rising order.
 pub fn Copies.end_use(edit self) {
+  claim @is_same_as(old self)
+
   if @first == @end { return }
   for block in @blocks_in(@first, @end) { _ = @order.put(block, (), 0) }
   (@first, @end) = (0, 0)
@@ -45,6 +75,7 @@ pub fn Copies.end_use(edit self) {
 // Replaces a block's copy, which isn't a use, or else makes one.
 pub fn Copies.set(edit self, block: Size, contents: [u8]) {
   require @limit > 0
+  claim @get(block) == contents and @sets_only(old self, block)
 
   if edit @bytes.get(block) is some(held) {
     held.clear()
@@ -58,6 +89,10 @@ pub fn Copies.set(edit self, block: Size, contents: [u8]) {
 
 // Drops the copy that has gone longest unused. If they're all in use, that's the lowest.
 fn Copies.push_out(edit self) {
+  proved require not @bytes.is_empty()
+  claim @bytes.size < old @bytes.size
+  claim every block: Size { not @has(block) or @agrees_on(old self, block) }
+
   oldest = @order.pop_oldest().map(((block, _)) => block) else @bytes.keys().min()
   @drop(oldest else panic("there's a copy"))
 }
@@ -68,11 +103,22 @@ fn Copies.drop(edit self, block: Size) {
 }
 
 pub fn Copies.blocks_in(self, first: Size, end: Size) -> List<Size> {
+  claim every block: Size { result.has(block) == (first <= block < end and @has(block)) }
+
   blocks_in(@bytes, first, end)
 }
 
 // Fills a block's copy with zeros from `size` on, or drops it if that's all of it.
 pub fn Copies.truncate(edit self, block: Size, size: Size) {
+  claim every other: Size { other == block or @agrees_on(old self, other) }
+  claim @get(block) is not some(held)
+    or (size > 0
+      and (old self).get(block) is some(was)
+      and held.size == was.size
+      and every at in 0..held.size {
+        held[at] == if at < size { was[at] } else { 0 }
+      })
+
   if size == 0 { return @drop(block) }
   if edit @bytes.get(block) is some(held) { held[size..].fill(0) }
 }
