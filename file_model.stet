@@ -21,9 +21,13 @@ pub spec fn File.is_sound(self) -> Bool {
     and every block: Size { @is_sound_at(block) }
 }
 
+spec fn File.is_sound_at(self, block: Size) -> Bool {
+  @has_sound_patches(block) and @has_sound_copy(block) and @has_sound_ask(block)
+}
+
 // A block's patches lie within it and within the file. The device has zeros past the bytes that it
 // keeps, and its fetch will get those bytes right. It's only marked if it's a bad block.
-spec fn File.is_sound_at(self, block: Size) -> Bool {
+spec fn File.has_sound_patches(self, block: Size) -> Bool {
   @backlog.entry(block) is not some(patched)
     or (patched.kept <= @block_size
       and block * @block_size + max(Int(patched.kept), 1) <= @size
@@ -34,6 +38,28 @@ spec fn File.is_sound_at(self, block: Size) -> Bool {
       and (every at in Int(patched.kept)..@block_size { @device.stored_byte(block, at) == 0 })
       and (not patched.is_marked() or D.may_fail(block))
       and (not patched.is_fetching or @device.is_all_current(patched.ticket, block, patched.kept)))
+}
+
+// A kept block is in the file, has no open fetch, and its copy is just what the device holds.
+spec fn File.has_sound_copy(self, block: Size) -> Bool {
+  @copies.get(block) is not some(contents)
+    or (block * @block_size < @size
+      and @asks.get(block) is none
+      and (@backlog.entry(block) is not some(patched) or not patched.is_fetching)
+      and contents.size == @block_size
+      and every at in 0..@block_size { contents[at] == @device.stored_byte(block, at) })
+}
+
+// An ask's fetch will get right the bytes that still count, and the block's patches share it.
+spec fn File.has_sound_ask(self, block: Size) -> Bool {
+  @asks.get(block) is not some(ask)
+    or (@copies.limit > 0
+      and ask.kept <= @block_size
+      and block * @block_size + max(ask.kept, 1) <= @size
+      and (every at in ask.kept..@block_size { @device.stored_byte(block, at) == 0 })
+      and @device.is_all_current(ask.ticket, block, ask.kept)
+      and ask.is_patched == (@backlog.entry(block) is not none)
+      and (@backlog.entry(block) is not some(patched) or patched.fetch() == ask.ticket))
 }
 
 // Whether a block holds what it did before.
@@ -66,15 +92,31 @@ spec fn File.only_settles(self, before: File<D>) -> Bool {
   @is_same_as(before) and every block: Size { @leaves_alone(before, block) }
 }
 
+// Whether all that has happened is that fetches were started or shared.
+spec fn File.only_asks(self, before: File<D>) -> Bool {
+  @is_same_as(before)
+    and @copies.is_same_as(before.copies)
+    and @device.shape() == before.device.shape()
+    and every block: Size {
+      before.backlog.entry(block) is not some(was)
+        or (@backlog.entry(block) is some(patched)
+          and patched.kept == was.kept
+          and identical(patched.patches, was.patches))
+    }
+}
+
 // Whether there's a failure to pass on, if any block has been passed over.
 spec fn File.reports(self, failure: D.Failure?) -> Bool {
   failure is not none or @backlog.passes_over_none()
 }
 
-// Whether the file is sound, and nothing has changed for any other block.
+// Whether the file is sound, and nothing has changed for any other block, except that it may have
+// lost its copy.
 spec fn File.changes_only(self, before: File<D>, block: Size) -> Bool {
   @is_sound()
     and @backlog.differs_only_in(before.backlog, block)
+    and @copies.sets_only(before.copies, block)
+    and @asks.differs_only_in(before.asks, block)
     and @device.changes_only(before.device, block)
     and every other: Size { other == block or @keeps(before, other) }
 }
@@ -95,22 +137,63 @@ spec fn File.touches_bad_block(self, offset: Int, count: Int) -> Bool {
   }
 }
 
+// Whether a block isn't kept, and its part of a range has old bytes that no patch covers.
+spec fn File.lacks(self, block: Size, offset: Int, count: Int) -> Bool {
+  start = max(offset - block * @block_size, 0)
+  end = min(offset + count - block * @block_size, @block_size)
+  not @copies.has(block)
+    and start < min(@device.shape().size - block * @block_size, @block_size)
+    and (@backlog.entry(block) is not some(patched)
+      or any at in start..min(end, Int(patched.kept)) { patched.patches.byte(at) is none })
+}
+
+// Whether a read of `count` bytes at `offset` would need no fetch.
+pub spec fn File.can_read_at_once(self, offset: Size, count: Size) -> Bool {
+  size = min(count, @size - offset)
+  size <= 0 or every block in offset / @block_size..(offset + size).ceil_div(@block_size) {
+    not @lacks(block, offset, size)
+  }
+}
+
+// Whether a read can get its part of a block from `source` without the device.
+spec fn File.is_at_hand(self, block: Size, source: Source) -> Bool {
+  source is :memory or (source is :kept and @copies.has(block))
+}
+
 // Whether a read can get its part of a block from `source`.
 spec fn File.is_ready(self, block: Size, start: Int, end: Int, source: Source) -> Bool {
   match source {
     :memory => every at in max(start, 0)..min(end, @block_size) {
       @backlog.byte(block, at) is not none or @device.stored_byte(block, at) == 0
     }
-    :kept | :background | :settling | :asked => true
-    :fetch(ticket) =>
-      @backlog.entry(block) is none and @device.is_all_current(ticket, block, @block_size)
+    :kept | :background => true
+    :settling => @asks.get(block) is none
+    :asked => @backlog.entry(block) is none
+    :fetch(ticket) => @is_bare(block) and @device.is_all_current(ticket, block, @block_size)
   }
 }
 
-// Whether a read's own fetch of a block with no patches, if that's its source, is still open.
+// Whether a block has no patches, no copy and no ask.
+spec fn File.is_bare(self, block: Size) -> Bool {
+  @backlog.entry(block) is none and not @copies.has(block) and @asks.get(block) is none
+}
+
+// Whether a fetch will give all that a bare block's copy needs, which is its first `kept` bytes.
+spec fn File.can_keep(self, block: Size, ticket: Ticket, kept: Int) -> Bool {
+  @is_sound()
+    and @is_bare(block)
+    and block * @block_size < @size
+    and @device.is_all_current(ticket, block, kept)
+    and every at in kept..@block_size { @device.stored_byte(block, at) == 0 }
+}
+
+// Whether a read's own fetch of a block, if that's its source, is still open and is no ask's.
 spec fn File.can_abandon(self, block: Size, source: Source) -> Bool {
-  source is not :fetch(ticket)
-    or (@backlog.entry(block) is none and @device.fetched_block(ticket) == block)
+  match source {
+    :memory | :kept | :background | :asked => true
+    :settling => @asks.get(block) is none
+    :fetch(ticket) => @is_bare(block) and @device.fetched_block(ticket) == block
+  }
 }
 
 // Whether a block is as it should be partway through a truncation to `size`.
@@ -124,9 +207,58 @@ spec fn File.is_cut(self, before: File<D>, block: Size, size: Int, is_done: Bool
       or (before.backlog.entry(block) is some(was)
         and (left > 0 or not is_done)
         and patched.standing == was.standing
+        and patched.fetch() == was.fetch()
         and patched.kept == (if is_done { min(Int(was.kept), left) } else { Int(was.kept) })
         and (not patched.is_fetching
           or @device.is_all_current(patched.ticket, block, min(Int(was.kept), left)))))
+}
+
+// Whether a block's ask, if it has one, will get right the bytes that a truncation to `size`
+// leaves.
+spec fn File.has_open_ask(self, block: Size, size: Int) -> Bool {
+  @asks.get(block) is not some(ask)
+    or @device.is_all_current(ask.ticket, block, min(ask.kept, size - block * @block_size))
+}
+
+// Whether a block's ask is ready to be cut, now that its patches have been.
+spec fn File.can_cut_ask(self, block: Size, size: Int) -> Bool {
+  @has_open_ask(block, size)
+    and (@asks.get(block) is not some(ask)
+      or (block * @block_size < @size
+        and ask.kept <= @block_size
+        and (block >= size / @block_size or ask.is_patched == (@backlog.entry(block) is not none))))
+}
+
+// Whether a block's ask is as it should be partway through a truncation to `size`, and its other
+// fetches are as they were.
+spec fn File.has_cut_ask(self, before: File<D>, block: Size, size: Int, is_done: Bool) -> Bool {
+  left = size - block * @block_size
+  (if before.asks.get(block) is some(was) and not (is_done and left <= 0) {
+    @asks.get(block) is some(ask)
+      and ask.ticket == was.ticket
+      and ask.kept == (if is_done { min(was.kept, left) } else { was.kept })
+      and ask.is_patched == if is_done { @backlog.entry(block) is not none } else { was.is_patched }
+  } else {
+    @asks.get(block) is none
+  })
+    and ((is_done and left <= 0) or every ticket: Ticket {
+      before.device.fetched_block(ticket) != block
+        or (@device.fetched_block(ticket) == block and every at in 0..@device.shape().block_size {
+          @device.is_current(ticket, at) or not before.device.is_current(ticket, at)
+        })
+    })
+}
+
+// Whether a block's copy, if it still has one, is as a truncation to `size` should leave it.
+spec fn File.has_cut_copy(self, before: File<D>, block: Size, size: Int) -> Bool {
+  left = size - block * @block_size
+  @copies.get(block) is not some(contents)
+    or (left > 0
+      and before.copies.get(block) is some(was)
+      and contents.size == was.size
+      and every at in 0..min(was.size, @block_size) {
+        contents[at] == if at < left { was[at] } else { 0 }
+      })
 }
 
 // A caller may do anything to the device that leaves it as it was, such as letting time pass.

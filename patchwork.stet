@@ -69,7 +69,9 @@ pub type File<D: Device> {
   buffer: List<u8>,
 }
   claim every method {
-    @backlog.cap == old @backlog.cap and @block_size == old @block_size
+    @backlog.cap == old @backlog.cap
+      and @block_size == old @block_size
+      and @copies.limit == old @copies.limit
   }
 
 // The part of a read or a write that lies in one block. It's start..end of that block, and begins
@@ -92,7 +94,7 @@ pub fn File.new(take device: D, options: Options = Options {}) -> File<D> {
     }
   }
 
-  claim result.backlog.cap == options.cap
+  claim result.backlog.cap == options.cap and result.copies.limit == options.keep_limit
 
   block_size = device.block_size()
   size = device.size()
@@ -122,7 +124,12 @@ pub fn File.marked_blocks(self) -> List<Size> {
 }
 
 // The numbers of the kept blocks, in rising order. It doesn't touch the device.
-pub fn File.kept_blocks(self) -> List<Size> { @copies.blocks() }
+pub fn File.kept_blocks(self) -> List<Size> {
+  claim result.size <= @copies.limit
+  claim result.is_sorted() and every block: Size { result.has(block) == @copies.has(block) }
+
+  @copies.blocks()
+}
 
 // Writes `bytes` at `offset`, and grows the file if they end past it. Any gap reads as zeros. It
 // waits for a fetch only if there's no room for a patch. It fails only if it's too large, or if the
@@ -264,16 +271,54 @@ pub fn File.read(edit self, offset: Size, edit into: [u8]) -> Size fails D.Failu
     }
   }
 
+  claim if (old self).is_sound() and (old self).can_read_at_once(offset, into.size) {
+    succeeds and identical(@device, old @device)
+  }
+
   count = min(into.size, @size - offset)
   if count <= 0 { return 0 }
+
+  @copies.begin_use(offset / @block_size, (offset + count).ceil_div(@block_size))
+  proof outlasts_use(self, old self)
+  spec begun = self
+  @read_blocks(offset, count, edit into) catch problem {
+    spec ended = self
+    @copies.end_use()
+    proof outlasts_use(self, ended)
+    fail problem
+  }
+
+  spec ended = self
+  @copies.end_use()
+  proof outlasts_use(self, ended)
+  count
+}
+
+fn File.read_blocks(edit self, offset: Size, count: Size, edit into: [u8]) {
+  proved require 0 < count <= min(into.size, @size - offset)
+  claim if (old self).is_sound() { @is_same_as(old self) }
+  claim if (old self).is_sound() {
+    fails or every i in 0..into.size {
+      into[i] == if i < count { (old self).byte(offset + i) } else { (old into)[i] }
+    }
+  }
+
+  claim if (old self).is_sound() and (old self).can_read_at_once(offset, count) {
+    succeeds and identical(self, old self)
+  }
 
   // Fetches run ahead of the copying, so that a long read waits for many blocks at once.
   first = offset / @block_size
   end = (offset + count).ceil_div(@block_size)
   var sources = Deque<Source>()
-  @copies.begin_use(first, end)
+  spec is_at_once = @is_sound() and @can_read_at_once(offset, count)
   for block in first..end {
     invariant sources.size <= end - block
+    invariant if is_at_once {
+      identical(self, old self)
+        and every i, source in sources.items() { @is_at_hand(block + i, source) }
+    }
+
     invariant if (old self).is_sound() {
       @is_same_as(old self) and every i, source in sources.items() {
         @is_ready(
@@ -298,6 +343,11 @@ pub fn File.read(edit self, offset: Size, edit into: [u8]) -> Size fails D.Failu
 
     while sources.size < min(@queue_depth, end - block) {
       invariant sources.size <= end - block
+      invariant if is_at_once {
+        identical(self, old self)
+          and every i, source in sources.items() { @is_at_hand(block + i, source) }
+      }
+
       invariant if (old self).is_sound() {
         @is_same_as(old self) and every i, source in sources.items() {
           @is_ready(
@@ -310,14 +360,16 @@ pub fn File.read(edit self, offset: Size, edit into: [u8]) -> Size fails D.Failu
       }
 
       ahead = block + sources.size
-      sources.push_back(@start_reading(ahead, @span(ahead, offset, count)))
+      prove if is_at_once { not (old self).lacks(ahead, offset, count) }
+      span = @span(ahead, offset, count)
+      prove if is_at_once { not @is_missing(ahead, span) }
+      sources.push_back(@start_reading(ahead, span))
     }
 
-    // In a read that spans more than the limit, an asked-for block may have pushed this one out.
-    span = @span(block, offset, count)
-    var source = sources.pop_front() else panic("this block's read has been started")
-    if source is :kept and not @copies.has(block) { source = @start_reading(block, span) }
-    @finish_reading(block, span, source, edit into) catch problem {
+    source = sources.pop_front() else panic("this block's read has been started")
+    prove block * @block_size < offset + count
+    @read_block(block, @span(block, offset, count), source, edit into) catch problem {
+      prove not is_at_once
       for done, unread in sources {
         invariant if (old self).is_sound() {
           @is_same_as(old self)
@@ -327,13 +379,9 @@ pub fn File.read(edit self, offset: Size, edit into: [u8]) -> Size fails D.Failu
         @abandon_reading(block + 1 + done, unread)
       }
 
-      @copies.end_use()
       fail problem
     }
   }
-
-  @copies.end_use()
-  count
 }
 
 // Picks up the fetches that have arrived, and says whether `count` bytes at `offset` could be read
@@ -341,26 +389,53 @@ pub fn File.read(edit self, offset: Size, edit into: [u8]) -> Size fails D.Failu
 // the range spans more blocks than the limit. It ignores what lies past the file's end, and never
 // waits or fails. So a bad block is never ready: read it to learn why.
 pub fn File.ask(edit self, offset: Size, count: Size) -> Readiness {
+  claim if (old self).is_sound() { @is_same_as(old self) }
+  claim if (old self).is_sound() { (result == :ready) == @can_read_at_once(offset, count) }
+
   size = (@size - offset).clamp(0, count)
   first = offset / @block_size
   end = if size == 0 { first } else { (offset + size).ceil_div(@block_size) }
 
-  var failure: D.Failure? = none
-  @begin_call()
-  @copies.begin_use(first, end)
-  if @arrived_slot() is some(slot) { @settle_arrived(slot, edit failure) }
-  @copies.end_use()
-
+  @pick_up_arrived(first, end)
   missing = @first_missing(first, end, offset, size) else return :ready
   if end - first > @copies.limit { return :too_large }
   @ask_for(missing, end, offset, size)
   :not_yet
 }
 
+// Picks up what has arrived, for an ask of first..end. A failure only marks its block.
+fn File.pick_up_arrived(edit self, first: Size, end: Size) {
+  claim if (old self).is_sound() { @is_same_as(old self) }
+
+  @begin_call()
+  spec readmitted = self
+  @copies.begin_use(first, end)
+  proof outlasts_use(self, readmitted)
+  prove if (old self).is_sound() { @is_same_as(old self) }
+
+  var failure: D.Failure? = none
+  if @arrived_slot() is some(slot) { @settle_arrived(slot, edit failure) }
+  prove if (old self).is_sound() { @is_same_as(old self) }
+  spec ended = self
+  @copies.end_use()
+  proof outlasts_use(self, ended)
+}
+
 // The lowest of first..end that a read of `count` bytes at `offset` would need a fetch for.
 fn File.first_missing(self, first: Size, end: Size, offset: Size, count: Size) -> Size? {
+  claim result is not some(block) or (first <= block < end and not @copies.has(block))
+  claim if @is_sound() { result is not some(block) or block * @block_size < @size }
+  claim if @is_sound() {
+    (result is not some(block) or @lacks(block, offset, count))
+      and every block in first..(result else end) { not @lacks(block, offset, count) }
+  }
+
   // Nothing past the device's end is fetched, however far the file goes on.
   for block in first..min(end, @device.size().ceil_div(@block_size)) {
+    invariant if @is_sound() {
+      every other in first..block { not @lacks(other, offset, count) }
+    }
+
     if @is_missing(block, @span(block, offset, count)) { return block }
   }
 
@@ -370,7 +445,12 @@ fn File.first_missing(self, first: Size, end: Size, offset: Size, count: Size) -
 // Asks for the blocks among first..end that a read of `count` bytes at `offset` would need a fetch
 // for. Those that the background is fetching need no room in the queue.
 fn File.ask_for(edit self, first: Size, end: Size, offset: Size, count: Size) {
+  proved require @copies.limit > 0
+  claim if (old self).is_sound() { @only_asks(old self) }
+
   for block in @backlog.blocks_in(first, end) {
+    invariant if (old self).is_sound() { @only_asks(old self) }
+
     if @backlog.get(block) is some(patched)
         and patched.is_fetching
         and not @asks.has(block)
@@ -382,6 +462,8 @@ fn File.ask_for(edit self, first: Size, end: Size, offset: Size, count: Size) {
 
   var from = first
   while @asks.own_count < @queue_depth {
+    invariant if (old self).is_sound() { @only_asks(old self) }
+
     block = @first_missing(from, end, offset, count) else break
     if not @asks.has(block) { @start_asking(block) }
     from = block + 1
@@ -390,16 +472,33 @@ fn File.ask_for(edit self, first: Size, end: Size, offset: Size, count: Size) {
 
 // Starts an ask's fetch of a block, unless it has one open or has just failed.
 fn File.start_asking(edit self, block: Size) {
+  proved require @copies.limit > 0 and not @copies.has(block) and not @asks.has(block)
+  claim if (old self).is_sound() and block * @block_size < old @size { @only_asks(old self) }
+
   slot = @backlog.find(block) else {
     kept = @stored_size(block)
-    ticket = @device.start_fetch(block)
-    return @asks.add(block, Ask { ticket, kept, is_own: true, is_patched: false })
+    ticket = @fetch(block)
+    @asks.add(block, Ask { ticket, kept, is_own: true, is_patched: false })
+    proof if (old self).is_sound() and block * @block_size < old @size {
+      prove @device.changes_only(old @device, block)
+      prove @is_sound_at(block)
+      stays_same(self, old self, block)
+    }
+
+    return
   }
 
   if not @backlog.blocks[slot].is_waiting() { return }
   @start_fetch(slot)
   PatchedBlock { ticket, kept, .. } = @backlog.blocks[slot]
+  spec started = self
+  prove not @is_sound() or @is_sound_at(block)
   @asks.add(block, Ask { ticket, kept, is_own: true, is_patched: true })
+  proof if (old self).is_sound() {
+    prove @device.changes_only(started.device, block)
+    prove @is_sound_at(block)
+    stays_same(self, started, block)
+  }
 }
 
 // Cuts the file short, or extends it with zeros. It never fetches a block or waits for one.
@@ -429,28 +528,127 @@ pub fn File.resize(edit self, size: Size) fails D.Failure {
           and every other: Size { @is_cut(old self, other, size, cut[..done].has(other)) }
       }
 
+      invariant if (old self).is_sound() {
+        every other: Size { @has_open_ask(other, size) }
+      }
+
+      invariant every other in 0..size / @block_size {
+        identical(@backlog.entry(other), (old @backlog).entry(other))
+      }
+
       unneeded = @backlog.truncate(block, max(size - block * @block_size, 0))
       if unneeded is some(ticket) and not @asks.has(block) { @device.cancel_fetch(ticket) }
     }
 
-    for block in @asks.blocks_in(size / @block_size, @size.ceil_div(@block_size)) {
-      @cut_ask(block, max(size - block * @block_size, 0))
+    prove if (old self).is_sound() {
+      every block: Size { @is_cut(old self, block, size, true) }
     }
 
-    for block in @copies.blocks_in(size / @block_size, @size.ceil_div(@block_size)) {
-      @copies.truncate(block, max(size - block * @block_size, 0))
+    prove if (old self).is_sound() {
+      every block: Size { @can_cut_ask(block, size) }
+    } by {
+      prove every block: Size { @can_cut_ask(block, size) } by {
+        prove (old self).is_sound_at(block)
+      }
     }
+
+    spec without_patches = self
+    @cut_asks(size)
+    spec without_asks = self
+    @cut_copies(size)
+    @size = size
+    proof if (old self).is_sound() {
+      prove every block: Size { @is_sound_at(block) } by {
+        prove (old self).is_sound_at(block)
+        prove without_patches.is_cut(old self, block, size, true)
+        prove without_asks.has_cut_ask(without_patches, block, size, true)
+        prove every at in 0..@block_size {
+          @device.stored_byte(block, at)
+            == if block * @block_size + at < size {
+              (old @device).stored_byte(block, at)
+            } else {
+              0
+            }
+        }
+
+        prove @has_sound_patches(block)
+        prove @has_sound_copy(block)
+        prove @has_sound_ask(block)
+      }
+
+      prove every at: Size {
+        @byte(at) == if at < size { (old self).byte(at) } else { 0 }
+      } by {
+        prove without_patches.is_cut(old self, at / @block_size, size, true)
+        prove @device.stored_byte(at / @block_size, at % @block_size)
+          == if at < size {
+            (old @device).stored_byte(at / @block_size, at % @block_size)
+          } else {
+            0
+          }
+      }
+    }
+
+    return
   }
 
   @size = size
 }
 
-// Cancels an ask's fetch if none of its block is left, and otherwise notes how much of it is.
-fn File.cut_ask(edit self, block: Size, left: Offset) {
-  ask = @asks.remove(block) else panic("the block has been asked for")
-  if left == 0 { return @device.cancel_fetch(ask.ticket) }
-  is_patched = @backlog.find(block) is not none
-  @asks.add(block, Ask { ..ask, kept: min(ask.kept, left), is_patched })
+// Cancels the asks' fetches of the blocks that a truncation cuts off wholly, and notes how much is
+// left of the block that it cuts through. The patches have been cut already.
+fn File.cut_asks(edit self, size: Size) {
+  spec can_cut = (old @device).is_modeled()
+    and every block: Size { (old self).can_cut_ask(block, size) }
+
+  proved require size < @size
+  claim identical(self, File { ..old self, device: @device, asks: @asks })
+  claim if can_cut {
+    @device.keeps_bytes(old @device)
+      and @device.starts_no_fetch(old @device)
+      and every block: Size { @has_cut_ask(old self, block, size, true) }
+  }
+
+  cut = @asks.blocks_in(size / @block_size, @size.ceil_div(@block_size))
+  for done, block in cut {
+    invariant if can_cut {
+      @device.keeps_bytes(old @device)
+        and @device.starts_no_fetch(old @device)
+        and every other: Size { @has_cut_ask(old self, other, size, cut[..done].has(other)) }
+    }
+
+    ask = @asks.remove(block) else panic("the block has been asked for")
+    left = max(size - block * @block_size, 0)
+    if left == 0 {
+      @device.cancel_fetch(ask.ticket)
+    } else {
+      is_patched = @backlog.find(block) is not none
+      @asks.add(block, Ask { ..ask, kept: min(ask.kept, left), is_patched })
+    }
+  }
+}
+
+fn File.cut_copies(edit self, size: Size) {
+  proved require size < @size
+  claim identical(self, File { ..old self, copies: @copies })
+  claim every block: Size {
+    block * @block_size >= @size or @has_cut_copy(old self, block, size)
+  }
+
+  claim every block: Size { (old @copies).has(block) or not @copies.has(block) }
+
+  cut = @copies.blocks_in(size / @block_size, @size.ceil_div(@block_size))
+  for done, block in cut {
+    invariant every other: Size {
+      if cut[..done].has(other) {
+        @has_cut_copy(old self, other, size)
+      } else {
+        @copies.agrees_on(old @copies, other)
+      }
+    }
+
+    @copies.truncate(block, max(size - block * @block_size, 0))
+  }
 }
 
 // Settles the blocks whose old contents have arrived, and starts fetches for the next of the rest,
@@ -537,13 +735,26 @@ fn File.start_reading(edit self, block: Size, span: Span) -> Source {
       and @is_ready(block, span.start, span.end, result)
   }
 
+  claim if not (old self).is_missing(block, span) {
+    identical(self, old self) and @is_at_hand(block, result)
+  }
+
   if not @needs_old(block, span.start, span.end) { return :memory }
   if @copies.has(block) { return :kept }
   slot = @backlog.find(block) else {
-    return if @asks.has(block) { :asked } else { :fetch(@device.start_fetch(block)) }
+    if @asks.has(block) { return :asked }
+    ticket = @fetch(block)
+    proof if (old self).is_sound() {
+      prove @device.changes_only(old @device, block)
+      prove @is_sound_at(block)
+      stays_same(self, old self, block)
+    }
+
+    return :fetch(ticket)
   }
 
   if @backlog.blocks[slot].is_fetching { return :background }
+  prove not @is_sound() or @is_sound_at(block)
   @start_fetch(slot)
   :settling
 }
@@ -554,6 +765,7 @@ fn File.abandon_reading(edit self, block: Size, source: Source) {
     @is_same_as(old self) and @changes_only(old self, block)
   }
 
+  prove not @is_sound() or @is_sound_at(block)
   match source {
     :memory | :kept | :background | :asked => {}
     :settling => {
@@ -562,11 +774,21 @@ fn File.abandon_reading(edit self, block: Size, source: Source) {
     }
     :fetch(ticket) => @device.cancel_fetch(ticket)
   }
+
+  proof if (old self).is_sound() and (old self).can_abandon(block, source) {
+    prove @device.changes_only(old @device, block)
+    prove @is_sound_at(block)
+    stays_same(self, old self, block)
+  }
 }
 
-fn File.finish_reading(edit self, block: Size, span: Span, source: Source, edit into: [u8]) {
+// In a read that spans more than the limit, an asked-for block may have pushed out a copy since it
+// was chosen as a source. Then that block's read starts again.
+fn File.read_block(edit self, block: Size, span: Span, source: Source, edit into: [u8]) {
   proved require span.end <= @block_size
-  claim if (old self).is_sound() and (old self).is_ready(block, span.start, span.end, source) {
+  claim if (old self).is_sound()
+      and block * @block_size < old @size
+      and (old self).is_ready(block, span.start, span.end, source) {
     @is_same_as(old self)
       and @changes_only(old self, block)
       and (fails or every i in 0..into.size {
@@ -579,7 +801,48 @@ fn File.finish_reading(edit self, block: Size, span: Span, source: Source, edit 
       })
   }
 
+  claim if (old self).is_at_hand(block, source) { succeeds and identical(self, old self) }
+
+  if source is not :kept or @copies.has(block) {
+    return @finish_reading(block, span, source, edit into)
+  }
+
+  restarted = @start_reading(block, span)
+  spec middle = self
+  @finish_reading(block, span, restarted, edit into) catch problem {
+    proof if (old self).is_sound() and block * @block_size < old @size {
+      changes_add_up(self, middle, old self, block)
+    }
+
+    fail problem
+  }
+
+  proof if (old self).is_sound() and block * @block_size < old @size {
+    changes_add_up(self, middle, old self, block)
+  }
+}
+
+fn File.finish_reading(edit self, block: Size, span: Span, source: Source, edit into: [u8]) {
+  proved require span.end <= @block_size
+  claim if (old self).is_sound()
+      and block * @block_size < old @size
+      and (old self).is_ready(block, span.start, span.end, source) {
+    @is_same_as(old self)
+      and @changes_only(old self, block)
+      and (fails or every i in 0..into.size {
+        into[i]
+          == if span.at <= i < span.at + span.end - span.start {
+            (old self).byte_in(block, span.start + i - span.at)
+          } else {
+            (old into)[i]
+          }
+      })
+  }
+
+  claim if (old self).is_at_hand(block, source) { succeeds and identical(self, old self) }
+
   Span { start, end, at } = span
+  prove not @is_sound() or @is_sound_at(block)
   edit window = into[at..at + end - start]
   match source {
     :memory => {
@@ -603,22 +866,74 @@ fn File.finish_reading(edit self, block: Size, span: Span, source: Source, edit 
       @keep_fetched(block, ticket, @block_size)
       window.copy_from(@buffer[start..end])
     }
-    :fetch(ticket) => @device.finish_and_copy(ticket, edit @buffer, start, edit window)
+    :fetch(ticket) => {
+      spec is_ready = @is_sound() and @is_ready(block, start, end, source)
+      @device.finish_and_copy(ticket, edit @buffer, start, edit window) catch problem {
+        proof if is_ready {
+          prove @device.changes_only(old @device, block)
+          prove @is_sound_at(block)
+          stays_same(self, old self, block)
+        }
+
+        fail problem
+      }
+
+      proof if is_ready {
+        prove @device.changes_only(old @device, block)
+        prove @is_sound_at(block)
+        stays_same(self, old self, block)
+      }
+    }
   }
 }
 
 // Finishes the fetch of an asked-for block that has no patches.
 fn File.pick_up(edit self, block: Size) {
+  claim identical(@backlog, old @backlog) and @size == old @size
+  claim if (old self).is_sound() and (old @backlog).entry(block) is none {
+    @only_settles(old self)
+      and @changes_only(old self, block)
+      and (fails or every at in 0..@block_size { @buffer[at] == @byte_in(block, at) })
+  }
+
+  prove not @is_sound() or @is_sound_at(block)
   ask = @asks.remove(block) else panic("the block has been asked for")
+  proof if (old self).is_sound() and (old @backlog).entry(block) is none {
+    prove @device.changes_only(old @device, block)
+    prove @is_sound_at(block)
+    stays_same(self, old self, block)
+  }
+
   @keep_fetched(block, ask.ticket, ask.kept)
 }
 
 // Finishes a fetch of a block that has no patches, of which `kept` bytes still count. It leaves the
 // block in the buffer, and keeps it.
 fn File.keep_fetched(edit self, block: Size, ticket: Ticket, kept: Offset) {
-  @device.finish_fetch(ticket, edit @buffer)
+  claim identical(@backlog, old @backlog) and @size == old @size
+  claim if (old self).can_keep(block, ticket, kept) {
+    @only_settles(old self)
+      and @changes_only(old self, block)
+      and (fails or every at in 0..@block_size { @buffer[at] == @byte_in(block, at) })
+  }
+
+  @device.finish_fetch(ticket, edit @buffer) catch problem {
+    proof if (old self).can_keep(block, ticket, kept) {
+      prove @device.changes_only(old @device, block)
+      prove @is_sound_at(block)
+      stays_same(self, old self, block)
+    }
+
+    fail problem
+  }
+
   @buffer[kept..].fill(0)
   @copies.set(block, @buffer)
+  proof if (old self).can_keep(block, ticket, kept) {
+    prove @device.changes_only(old @device, block)
+    prove @is_sound_at(block)
+    stays_sound(self, old self, block)
+  }
 }
 
 // Stores a write's part of one block, if that and the block's patches leave none of it uncovered.
@@ -727,6 +1042,17 @@ inline fn File.try_hold(edit self, block: Size, start: Offset, piece: [u8]) -> B
 
 // Lets an ask's fetch serve to settle its block, which has just been given its first patch.
 fn File.share_fetch(edit self, block: Size) {
+  claim identical(self, File { ..old self, backlog: @backlog, asks: @asks })
+  claim @backlog.differs_only_in(old @backlog, block) and @asks.differs_only_in(old @asks, block)
+  claim (old @asks).get(block) is some(ask)
+    and @asks.get(block) == Ask { ..ask, is_patched: true }
+    and (old @backlog).entry(block) is some(was)
+    and identical(@backlog.entry(block), PatchedBlock {
+      ..was,
+      is_fetching: true,
+      ticket: ask.ticket,
+    })
+
   ask = @asks.remove(block) else panic("the block has been asked for")
   @backlog.set_fetch(@backlog.find(block) else panic("the block has a patch"), ask.ticket)
   @asks.add(block, Ask { ..ask, is_patched: true })
@@ -809,10 +1135,11 @@ simd fn File.start_fetches(edit self, target: Size, patience: Int?, edit failure
 }
 
 inline fn File.start_fetch(edit self, slot: Slot) {
-  proved require slot < @backlog.blocks.size
+  proved require slot < @backlog.blocks.size and not @copies.has(@backlog.blocks[slot].block)
   claim @backlog.differs_only_in(old @backlog, old @backlog.blocks[slot].block)
     and @backlog.waiting(old @backlog.blocks[slot].block) == 0
   claim if (old @backlog).passes_over_none() { @backlog.passes_over_none() }
+  claim if (old self).is_sound() { @only_asks(old self) }
   claim if (old self).is_sound() {
     @only_settles(old self) and @changes_only(old self, old @backlog.blocks[slot].block)
   }
@@ -826,7 +1153,7 @@ inline fn File.start_fetch(edit self, slot: Slot) {
     @device.will_patch(patched.block, start)
   })
 
-  @backlog.set_fetch(slot, @device.start_fetch(patched.block))
+  @backlog.set_fetch(slot, @fetch(patched.block))
   proof if (old self).is_sound() {
     prove @device.changes_only(old @device, old @backlog.blocks[slot].block)
     prove @is_sound_at(old @backlog.blocks[slot].block)
@@ -868,18 +1195,33 @@ fn File.skip_unpatched(edit self, first: Ticket) -> Slot? {
       @only_settles(old self) and @device.fetched_block(ticket) is not none
     }
 
-    // If an ask's fetch has failed, a later ask tries again.
-    if @asks.fetched_block(ticket) is some(block) {
-      @pick_up(block) catch _ {}
-    } else {
-      @device.cancel_fetch(ticket)
-    }
-
+    @close_unpatched(ticket)
     next = try @device.arrived_fetch()
     if next == ticket { panic("the device reported a fetch that was closed") }
     if @backlog.fetched_slot(next) is some(slot) { return slot }
     ticket = next
   }
+}
+
+// If an ask's fetch has failed, a later ask tries again.
+fn File.close_unpatched(edit self, ticket: Ticket) {
+  proved require every patched in @backlog.blocks { patched.fetch() != ticket }
+  claim identical(@backlog, old @backlog)
+  claim if (old self).is_sound() and (old @device).fetched_block(ticket) is not none {
+    @only_settles(old self)
+  }
+
+  block = @asks.fetched_block(ticket) else {
+    @device.cancel_fetch(ticket)
+    proof if (old self).is_sound() and (old @device).fetched_block(ticket) is not none {
+      prove every other: Size { @is_sound_at(other) } by { prove (old self).is_sound_at(other) }
+    }
+
+    return
+  }
+
+  prove not @is_sound() or @is_sound_at(block)
+  @pick_up(block) catch _ {}
 }
 
 // Settles a block that may not have arrived. Only the next in order is ever waited for.
@@ -937,7 +1279,7 @@ inline fn File.settle_and_copy(edit self, slot: Slot, start: Offset, edit window
   }
 
   // Only the patched bytes change, so the device may be able to leave the rest where they are.
-  ticket = if patched.is_fetching { patched.ticket } else { @device.start_fetch(block) }
+  ticket = if patched.is_fetching { patched.ticket } else { @fetch(block) }
   @device.finish_and_patch(
     ticket,
     block,
@@ -1042,6 +1384,7 @@ inline fn File.assemble(edit self, block: Size, found: Slot?, start: Offset, pie
     @changes_only(old self, block)
       and @keeps(old self, block)
       and (@backlog.entry(block) is not some(patched) or not patched.is_fetching)
+      and @asks.get(block) is none
   }
 
   claim if (old self).is_sound() and succeeds {
@@ -1097,14 +1440,41 @@ inline fn File.assemble(edit self, block: Size, found: Slot?, start: Offset, pie
 // Fills the buffer with a block's old contents, from its open fetch if it has one. For a block with
 // no patches that's an ask's, whose failure mustn't fail a write.
 fn File.fetch_old(edit self, block: Size, fetch: Ticket?, is_patched: Bool) {
+  spec can_fetch = (old @device).is_modeled()
+    and (old @buffer).size == (old @device).shape().block_size
+    and (fetch is not some(ticket) or (old @device).fetched_block(ticket) == block)
+
+  proved require not @copies.has(block)
+  claim identical(self, File { ..old self, device: @device, buffer: @buffer })
+  claim @buffer.size == old @buffer.size
+  claim if can_fetch {
+    @device.keeps_bytes(old @device)
+      and @device.changes_only(old @device, block)
+      and if fails {
+        D.may_fail(block)
+      } else {
+        every at in 0..@buffer.size {
+          (fetch is some(ticket) and not (old @device).is_current(ticket, at))
+            or @buffer[at] == @device.stored_byte(block, at)
+        }
+      }
+  }
+
   if fetch is some(ticket) {
     return @device.finish_fetch(ticket, edit @buffer) catch problem {
       if is_patched { fail problem }
-      @device.finish_fetch(@device.start_fetch(block), edit @buffer)
+      @device.finish_fetch(@fetch(block), edit @buffer)
     }
   }
 
-  @device.finish_fetch(@device.start_fetch(block), edit @buffer)
+  @device.finish_fetch(@fetch(block), edit @buffer)
+}
+
+// Every fetch starts here, so that no block is fetched while it's kept.
+inline fn File.fetch(edit self, block: Size) -> Ticket {
+  proved require not @copies.has(block)
+
+  @device.start_fetch(block)
 }
 
 // Whether a block's patches and a write to start..end leave none of its first `size` bytes

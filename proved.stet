@@ -1,4 +1,4 @@
-// The first two rules as a caller would try them, which shows that File's claims fit together.
+// Some of the rules as a caller would try them, which shows that File's claims fit together.
 //
 // Keep this generic. If it named a device, File would be proved for that one alone, and not for
 // every device, nor for any that fails.
@@ -55,4 +55,18 @@ pub fn write_cut_grow_and_read<D: Device>(
   var found = List.filled(size, u8(0xff))
   _ = file.read(0, edit found)
   found
+}
+
+// A range that's ready can be read straight afterwards, and the device sees nothing of it.
+pub fn ask_and_read<D: Device>(edit file: File<D>, offset: Size, edit into: [u8]) -> Bool {
+  claim if (old file).is_sound() { succeeds and file.is_same_as(old file) }
+
+  spec is_sound = file.is_sound()
+  if file.ask(offset, into.size) != :ready { return false }
+  spec asked = file
+  _ = file.read(offset, edit into)
+
+  // So it neither started a fetch nor waited for one.
+  prove if is_sound { identical(file.device, asked.device) }
+  true
 }

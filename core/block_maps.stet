@@ -7,6 +7,8 @@ pub fn blocks_in<V>(map: Map<Size, V>, first: Size, end: Size) -> List<Size> {
     result.has(block) == (first <= block < end and map.has(block))
   }
 
+  claim every at, block in result { not result[..at].has(block) }
+
   if end - first > map.size {
     return map.keys().filter(block => first <= block < end).sorted()
   }

@@ -8,8 +8,33 @@ proof fn stays_sound<D: Device>(file: File<D>, before: File<D>, block: Size) {
   require file.buffer.size == file.block_size, file.device.is_modeled()
   require file.device.shape().block_size == file.block_size, file.device.shape().size <= file.size
   require file.backlog.differs_only_in(before.backlog, block)
+  require file.copies.sets_only(before.copies, block), file.copies.limit == before.copies.limit
+  require file.asks.differs_only_in(before.asks, block)
   require file.device.changes_only(before.device, block), file.is_sound_at(block)
   claim file.changes_only(before, block)
+}
+
+// If it also leaves that block's bytes as they were, it leaves the whole file so.
+proof fn stays_same<D: Device>(file: File<D>, before: File<D>, block: Size) {
+  require before.is_sound(), file.block_size == before.block_size, file.size == before.size
+  require file.buffer.size == file.block_size, file.device.is_modeled()
+  require file.device.shape().block_size == file.block_size, file.device.shape().size <= file.size
+  require file.backlog.differs_only_in(before.backlog, block)
+  require file.copies.sets_only(before.copies, block), file.copies.limit == before.copies.limit
+  require file.asks.differs_only_in(before.asks, block)
+  require file.device.changes_only(before.device, block), file.is_sound_at(block)
+  require file.keeps(before, block)
+  claim file.changes_only(before, block) and file.is_same_as(before)
+  claim if file.leaves_alone(before, block) { file.only_settles(before) }
+
+  stays_sound(file, before, block)
+}
+
+// Which copy goes next makes no difference to the file's bytes, or to what a read would fetch.
+proof fn outlasts_use<D: Device>(file: File<D>, before: File<D>) {
+  require identical(file, File { ..before, copies: file.copies })
+  require file.copies.is_same_as(before.copies), file.copies.limit == before.copies.limit
+  claim if before.is_sound() { file.is_same_as(before) }
 }
 
 // Fetching or settling a patched block changes none of the file's bytes.
