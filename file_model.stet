@@ -110,6 +110,56 @@ spec fn File.reports(self, failure: D.Failure?) -> Bool {
   failure is not none or @backlog.passes_over_none()
 }
 
+// Whether background work has no more to start: memory is down to `target`, the queue is full, or
+// no block is waiting.
+spec fn File.has_filled_queue(self, target: Size) -> Bool {
+  not @should_fetch(target) or every block: Size { @backlog.waiting(block) == 0 }
+}
+
+// Whether more than `patience` different blocks have been retried, and have failed in this call.
+spec fn File.has_given_up(self, patience: Int) -> Bool {
+  @failed_retries.size > patience and @lists_failures()
+}
+
+spec fn File.lists_failures(self) -> Bool {
+  every at, block in @failed_retries {
+    @backlog.is_passed_over(block) and every earlier in 0..at { @failed_retries[earlier] != block }
+  }
+}
+
+// Whether those blocks were marked already in `before`, and could be chosen.
+spec fn File.retried_from(self, before: Backlog) -> Bool {
+  every block in @failed_retries { before.entry(block)?.standing == :marked }
+}
+
+// Whether none of them needs a fetch, so that it was their stores that failed.
+spec fn File.retried_only_stores(self) -> Bool {
+  every block in @failed_retries { @has_old_bytes(block) }
+}
+
+spec fn File.has_old_bytes(self, block: Size) -> Bool {
+  @copies.has(block)
+    or (@backlog.entry(block) is some(patched)
+      and every at in 0..min(@block_size, Int(patched.kept)) {
+        patched.patches.byte(at) is not none
+      })
+}
+
+// Whether the file is sound, and no read or ask is under way.
+pub spec fn File.is_idle(self) -> Bool { @is_sound() and @copies.has_none_in_use() }
+
+// Whether settling a block has left the same blocks kept, unless a read or an ask was after it. If
+// it has failed, the block's patches are as they were.
+spec fn File.keeps_no_more(self, before: File<D>, block: Size) -> Bool {
+  (before.copies.is_in_use(block)
+      or before.asks.has(block)
+      or every other: Size { @copies.has(other) == before.copies.has(other) })
+    and (@backlog.entry(block) is not some(patched)
+      or (before.backlog.entry(block) is some(was)
+        and patched.kept == was.kept
+        and identical(patched.patches, was.patches)))
+}
+
 // Whether the file is sound, and nothing has changed for any other block, except that it may have
 // lost its copy.
 spec fn File.changes_only(self, before: File<D>, block: Size) -> Bool {

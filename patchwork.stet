@@ -67,11 +67,17 @@ pub type File<D: Device> {
 
   // Scratch space for one block.
   buffer: List<u8>,
+
+  // The blocks that background work last retried in vain.
+  failed_retries: ProofOnly<List<Size>> = proof_only([]),
 }
   claim every method {
     @backlog.cap == old @backlog.cap
       and @block_size == old @block_size
       and @copies.limit == old @copies.limit
+  }
+  claim every pub method {
+    if (old @copies).has_none_in_use() { @copies.has_none_in_use() }
   }
 
 // The part of a read or a write that lies in one block. It's start..end of that block, and begins
@@ -94,6 +100,7 @@ pub fn File.new(take device: D, options: Options = Options {}) -> File<D> {
     }
   }
 
+  claim result.copies.has_none_in_use()
   claim result.backlog.cap == options.cap and result.copies.limit == options.keep_limit
 
   block_size = device.block_size()
@@ -175,6 +182,17 @@ pub simd fn File.write(edit self, offset: Size, bytes: [u8]) fails D.Failure | T
     )
   }
 
+  // Its background work fills the queue, unless the bound on its retries stops it.
+  claim if succeeds and not bytes.is_empty() {
+    @has_filled_queue(@fetch_above)
+      or (@has_given_up(@queue_depth)
+        and every block in @failed_retries { (old @backlog).is_marked(block) })
+  }
+
+  claim if (old self).is_idle() and succeeds and not bytes.is_empty() {
+    @has_filled_queue(@fetch_above) or @retried_only_stores()
+  }
+
   if bytes.size > max_file_size - offset { fail TooLarge {} }
   @begin_call()
   if bytes.is_empty() { return }
@@ -201,6 +219,7 @@ pub simd fn File.write(edit self, offset: Size, bytes: [u8]) fails D.Failure | T
 
 fn File.write_blocks(edit self, offset: Size, bytes: [u8]) {
   proved require not bytes.is_empty()
+  claim @backlog.readmits_none(old @backlog)
   claim if (old self).is_sound() {
     @is_sound()
       and if succeeds {
@@ -237,6 +256,7 @@ fn File.write_blocks(edit self, offset: Size, bytes: [u8]) {
   is_first_stored = @store_if_covered(first, offset, bytes)
   for block in first + 1..last {
     invariant @backlog.took_in_order(old @backlog, first, last + 1)
+    invariant @backlog.readmits_none(old @backlog)
     invariant if (old self).is_sound() {
       @is_sound()
         and old @size <= @size <= max(old @size, offset + bytes.size)
@@ -954,6 +974,7 @@ fn File.store_if_covered(edit self, block: Size, offset: Size, bytes: [u8]) -> B
 
   claim if (old self).is_sound() { succeeds or D.may_fail(block) }
   claim if succeeds and not result { identical(self, old self) }
+  claim @backlog.readmits_none(old @backlog)
   claim @backlog.differs_only_in(old @backlog, block)
 
   Span { start, end, at } = @span(block, offset, bytes.size)
@@ -981,11 +1002,13 @@ fn File.hold(edit self, block: Size, offset: Size, bytes: [u8]) {
 
   claim if (old self).is_sound() { succeeds or D.may_fail(block) }
   claim if succeeds { @backlog.took_in_order(old @backlog, block, block + 1) }
+  claim @backlog.readmits_none(old @backlog)
 
   Span { start, end, at } = @span(block, offset, bytes.size)
   piece = bytes[at..at + end - start]
   while @backlog.could_hold(piece.size) {
     invariant @backlog.took_in_order(old @backlog, block, block + 1)
+    invariant @backlog.readmits_none(old @backlog)
     invariant if (old self).is_sound() { @only_settles(old self) }
 
     if @try_hold(block, start, piece) { return }
@@ -1013,6 +1036,7 @@ fn File.hold(edit self, block: Size, offset: Size, bytes: [u8]) {
 // Keeps a piece as a patch, if there's room.
 inline fn File.try_hold(edit self, block: Size, start: Offset, piece: [u8]) -> Bool {
   proved require not piece.is_empty() and start + piece.size <= @block_size
+  claim @backlog.readmits_none(old @backlog)
   claim @backlog.differs_only_in(old @backlog, block)
   claim @size
     == if result { max(old @size, block * @block_size + start + piece.size) } else { old @size }
@@ -1069,9 +1093,9 @@ inline fn File.work_in_background(
   claim if (old self).is_sound() { @only_settles(old self) }
   claim if (old self).reports(old failure) { @reports(failure) }
   claim @backlog.took_in_order(old @backlog, 0, 0)
-  claim if patience is none {
-    not @should_fetch(target) or every block: Size { @backlog.waiting(block) == 0 }
-  }
+  claim @has_filled_queue(target)
+    or (patience is some(most) and @has_given_up(most) and @retried_from(old @backlog))
+  claim if (old self).is_idle() { @has_filled_queue(target) or @retried_only_stores() }
 
   if @arrived_slot() is some(slot) { @settle_arrived(slot, edit failure) }
   if @should_fetch(target) { @start_fetches(target, patience, edit failure) }
@@ -1092,6 +1116,7 @@ simd fn File.settle_arrived(edit self, first: Slot, edit failure: D.Failure?) {
   claim if (old self).is_sound() { @only_settles(old self) }
   claim if (old self).reports(old failure) { @reports(failure) }
   claim every block: Size { @backlog.waiting(block) == (old @backlog).waiting(block) }
+  claim @backlog.readmits_none(old @backlog)
 
   var slot = first
   loop {
@@ -1099,6 +1124,7 @@ simd fn File.settle_arrived(edit self, first: Slot, edit failure: D.Failure?) {
     invariant if (old self).is_sound() { @only_settles(old self) }
     invariant if (old self).reports(old failure) { @reports(failure) }
     invariant every block: Size { @backlog.waiting(block) == (old @backlog).waiting(block) }
+    invariant @backlog.readmits_none(old @backlog)
 
     @store_patched(slot, edit failure)
     slot = @arrived_slot() else break
@@ -1109,12 +1135,19 @@ simd fn File.start_fetches(edit self, target: Size, patience: Int?, edit failure
   claim if (old self).is_sound() { @only_settles(old self) }
   claim if (old self).reports(old failure) { @reports(failure) }
   claim @backlog.took_in_order(old @backlog, 0, 0)
-  claim if patience is none {
-    not @should_fetch(target) or every block: Size { @backlog.waiting(block) == 0 }
-  }
+  claim @has_filled_queue(target)
+    or (patience is some(most) and @has_given_up(most) and @retried_from(old @backlog))
+  claim if (old self).is_idle() { @has_filled_queue(target) or @retried_only_stores() }
 
   var failed_retries = 0
+  @failed_retries = proof_only([])
+  proof outlasts_noting(self, old self)
   while @should_fetch(target) {
+    invariant @failed_retries.size == failed_retries
+      and @lists_failures()
+      and @retried_from(old @backlog)
+    invariant if (old self).is_idle() { @retried_only_stores() }
+    invariant @backlog.readmits_none(old @backlog)
     invariant @backlog.took_in_order(old @backlog, 0, 0)
     invariant if (old self).reports(old failure) { @reports(failure) }
     invariant if (old self).is_sound() { @only_settles(old self) }
@@ -1126,9 +1159,18 @@ simd fn File.start_fetches(edit self, target: Size, patience: Int?, edit failure
     }
 
     PatchedBlock { block, standing, .. } = @backlog.blocks[slot]
+    proof has_one_entry(@backlog, slot)
+    prove not @is_sound() or @is_sound_at(block)
+    prove @has_old_bytes(block)
     @settle(slot, edit failure)
+    prove @backlog.took_in_order(old @backlog, 0, 0)
+    prove if (old self).is_sound() { @only_settles(old self) }
+    prove if (old self).is_idle() { @retried_only_stores() }
+    spec settled = self
     if standing == :marked and @backlog.find(block) is not none {
       failed_retries += 1
+      @failed_retries = proof_only(@failed_retries + [block])
+      proof outlasts_noting(self, settled)
       if patience is some(most) and failed_retries > most { break }
     }
   }
@@ -1231,6 +1273,7 @@ fn File.settle(edit self, slot: Slot, edit failure: D.Failure?) {
   claim if (old self).is_sound() { @only_settles(old self) }
   claim @backlog.differs_only_in(old @backlog, old @backlog.blocks[slot].block)
   claim @backlog.is_done_with(old @backlog.blocks[slot].block)
+  claim @keeps_no_more(old self, old @backlog.blocks[slot].block)
   claim if (old self).reports(old failure) { @reports(failure) }
 
   @store_patched(slot, edit failure)
@@ -1243,6 +1286,7 @@ inline fn File.store_patched(edit self, slot: Slot, edit failure: D.Failure?) {
   claim if (old self).is_sound() { @only_settles(old self) }
   claim @backlog.differs_only_in(old @backlog, old @backlog.blocks[slot].block)
   claim @backlog.is_done_with(old @backlog.blocks[slot].block)
+  claim @keeps_no_more(old self, old @backlog.blocks[slot].block)
   claim if (old self).reports(old failure) { @reports(failure) }
 
   var nothing = [u8(0); 0]
@@ -1265,6 +1309,7 @@ inline fn File.settle_and_copy(edit self, slot: Slot, start: Offset, edit window
   claim @backlog.differs_only_in(old @backlog, old @backlog.blocks[slot].block)
   claim if succeeds { @backlog.entry(old @backlog.blocks[slot].block) is none }
   claim @backlog.is_done_with(old @backlog.blocks[slot].block)
+  claim @keeps_no_more(old self, old @backlog.blocks[slot].block)
 
   patched = @backlog.blocks[slot]
   block = patched.block
@@ -1333,6 +1378,7 @@ fn File.settle_with(edit self, block: Size, start: Offset, piece: [u8]) {
   claim @backlog.differs_only_in(old @backlog, block)
   claim if succeeds { @backlog.entry(block) is none }
   claim @backlog.is_done_with(block)
+  claim @keeps_no_more(old self, block)
   claim if (old self).is_sound() { succeeds or D.may_fail(block) }
 
   // A write that covers an asked-for block cancels its fetch, so that block isn't kept.
@@ -1379,6 +1425,7 @@ inline fn File.assemble(edit self, block: Size, found: Slot?, start: Offset, pie
     and @backlog.is_at(block, found)
     and @size == old @size
   claim succeeds or @backlog.is_done_with(block)
+  claim @keeps_no_more(old self, block)
   claim if (old self).is_sound() { succeeds or D.may_fail(block) }
   claim if (old self).is_sound() {
     @changes_only(old self, block)

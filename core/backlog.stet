@@ -232,6 +232,13 @@ pub spec fn Backlog.passes_over_none(self) -> Bool {
   every block: Size { not @is_passed_over(block) }
 }
 
+// Whether each marked block that can be chosen was so before. One that fails is passed over.
+pub spec fn Backlog.readmits_none(self, before: Backlog) -> Bool {
+  every block: Size {
+    @entry(block)?.standing != :marked or before.entry(block)?.standing == :marked
+  }
+}
+
 // A block has only one entry, and that's the one which is found for it.
 pub proof fn has_one_entry(backlog: Backlog, slot: Slot) {
   require slot < backlog.blocks.size

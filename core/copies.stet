@@ -31,7 +31,10 @@ pub spec fn Copies.sets_only(self, before: Copies, block: Size) -> Bool {
   }
 }
 
+pub spec fn Copies.has_none_in_use(self) -> Bool { @first == @end }
+
 pub fn Copies.new(limit: Size) -> Copies {
+  claim result.has_none_in_use()
   claim result.limit == limit and every block: Size { not result.has(block) }
 
   Copies { limit, order: Lru.new(limit, 0) }
@@ -65,7 +68,7 @@ pub inline fn Copies.wants(self, block: Size) -> Bool { @is_in_use(block) or @ha
 
 // Counts the kept blocks that were in use as used just now, in rising order.
 pub fn Copies.end_use(edit self) {
-  claim @is_same_as(old self)
+  claim @is_same_as(old self) and @has_none_in_use()
 
   if @first == @end { return }
   for block in @blocks_in(@first, @end) { _ = @order.put(block, (), 0) }
@@ -76,6 +79,9 @@ pub fn Copies.end_use(edit self) {
 pub fn Copies.set(edit self, block: Size, contents: [u8]) {
   require @limit > 0
   claim @get(block) == contents and @sets_only(old self, block)
+  claim if (old self).has(block) {
+    every other: Size { @has(other) == (old self).has(other) }
+  }
 
   if edit @bytes.get(block) is some(held) {
     held.clear()

@@ -37,6 +37,12 @@ proof fn outlasts_use<D: Device>(file: File<D>, before: File<D>) {
   claim if before.is_sound() { file.is_same_as(before) }
 }
 
+// Nor does the list of failed retries.
+proof fn outlasts_noting<D: Device>(file: File<D>, before: File<D>) {
+  require identical(file, File { ..before, failed_retries: file.failed_retries })
+  claim if before.is_sound() { file.only_settles(before) }
+}
+
 // Fetching or settling a patched block changes none of the file's bytes.
 proof fn is_settling<D: Device>(file: File<D>, before: File<D>, block: Size) {
   require file.changes_only(before, block), file.keeps(before, block), file.size == before.size
