@@ -116,26 +116,27 @@ spec fn File.has_filled_queue(self, target: Size) -> Bool {
   not @should_fetch(target) or every block: Size { @backlog.waiting(block) == 0 }
 }
 
-// Whether more than `patience` different blocks have been retried, and have failed in this call.
-spec fn File.has_given_up(self, patience: Int) -> Bool {
-  @failed_retries.size > patience and @lists_failures()
-}
-
-spec fn File.lists_failures(self) -> Bool {
-  every at, block in @failed_retries {
-    @backlog.is_passed_over(block) and every earlier in 0..at { @failed_retries[earlier] != block }
+// Whether `retried` lists different blocks, each of which has failed in this call. If `is_idle`,
+// none of them needs a fetch, so it was their stores that failed.
+spec fn File.lists_failures(self, retried: [Size], is_idle: Bool) -> Bool {
+  every at, block in retried {
+    @backlog.is_passed_over(block)
+      and (not is_idle or @has_old_bytes(block))
+      and every earlier in 0..at { retried[earlier] != block }
   }
 }
 
-// Whether those blocks were marked already in `before`, and could be chosen.
-spec fn File.retried_from(self, before: Backlog) -> Bool {
-  every block in @failed_retries { before.entry(block)?.standing == :marked }
+// Whether more than `patience` blocks that were marked in `before`, and not passed over, have been
+// retried in vain.
+spec fn File.has_given_up(self, before: Backlog, patience: Int, is_idle: Bool) -> Bool {
+  any retried: Blocks {
+    retried.numbers.size > patience
+      and @lists_failures(retried.numbers, is_idle)
+      and every block in retried.numbers { before.entry(block)?.standing == :marked }
+  }
 }
 
-// Whether none of them needs a fetch, so that it was their stores that failed.
-spec fn File.retried_only_stores(self) -> Bool {
-  every block in @failed_retries { @has_old_bytes(block) }
-}
+spec data Blocks { numbers: List<Size> }
 
 spec fn File.has_old_bytes(self, block: Size) -> Bool {
   @copies.has(block)

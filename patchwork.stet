@@ -67,9 +67,6 @@ pub type File<D: Device> {
 
   // Scratch space for one block.
   buffer: List<u8>,
-
-  // The blocks that background work last retried in vain.
-  failed_retries: ProofOnly<List<Size>> = proof_only([]),
 }
   claim every method {
     @backlog.cap == old @backlog.cap
@@ -184,13 +181,11 @@ pub simd fn File.write(edit self, offset: Size, bytes: [u8]) fails D.Failure | T
 
   // Its background work fills the queue, unless the bound on its retries stops it.
   claim if succeeds and not bytes.is_empty() {
-    @has_filled_queue(@fetch_above)
-      or (@has_given_up(@queue_depth)
-        and every block in @failed_retries { (old @backlog).is_marked(block) })
-  }
-
-  claim if (old self).is_idle() and succeeds and not bytes.is_empty() {
-    @has_filled_queue(@fetch_above) or @retried_only_stores()
+    @has_filled_queue(@fetch_above) or any retried: Blocks {
+      retried.numbers.size > @queue_depth
+        and @lists_failures(retried.numbers, (old self).is_idle())
+        and every block in retried.numbers { (old @backlog).is_marked(block) }
+    }
   }
 
   if bytes.size > max_file_size - offset { fail TooLarge {} }
@@ -1094,8 +1089,7 @@ inline fn File.work_in_background(
   claim if (old self).reports(old failure) { @reports(failure) }
   claim @backlog.took_in_order(old @backlog, 0, 0)
   claim @has_filled_queue(target)
-    or (patience is some(most) and @has_given_up(most) and @retried_from(old @backlog))
-  claim if (old self).is_idle() { @has_filled_queue(target) or @retried_only_stores() }
+    or (patience is some(most) and @has_given_up(old @backlog, most, (old self).is_idle()))
 
   if @arrived_slot() is some(slot) { @settle_arrived(slot, edit failure) }
   if @should_fetch(target) { @start_fetches(target, patience, edit failure) }
@@ -1136,17 +1130,14 @@ simd fn File.start_fetches(edit self, target: Size, patience: Int?, edit failure
   claim if (old self).reports(old failure) { @reports(failure) }
   claim @backlog.took_in_order(old @backlog, 0, 0)
   claim @has_filled_queue(target)
-    or (patience is some(most) and @has_given_up(most) and @retried_from(old @backlog))
-  claim if (old self).is_idle() { @has_filled_queue(target) or @retried_only_stores() }
+    or (patience is some(most) and @has_given_up(old @backlog, most, (old self).is_idle()))
 
   var failed_retries = 0
-  @failed_retries = proof_only([])
-  proof outlasts_noting(self, old self)
+  spec var retried = Blocks { numbers: [] }
   while @should_fetch(target) {
-    invariant @failed_retries.size == failed_retries
-      and @lists_failures()
-      and @retried_from(old @backlog)
-    invariant if (old self).is_idle() { @retried_only_stores() }
+    invariant retried.numbers.size == failed_retries
+      and @lists_failures(retried.numbers, (old self).is_idle())
+    invariant every block in retried.numbers { (old @backlog).entry(block)?.standing == :marked }
     invariant @backlog.readmits_none(old @backlog)
     invariant @backlog.took_in_order(old @backlog, 0, 0)
     invariant if (old self).reports(old failure) { @reports(failure) }
@@ -1165,13 +1156,14 @@ simd fn File.start_fetches(edit self, target: Size, patience: Int?, edit failure
     @settle(slot, edit failure)
     prove @backlog.took_in_order(old @backlog, 0, 0)
     prove if (old self).is_sound() { @only_settles(old self) }
-    prove if (old self).is_idle() { @retried_only_stores() }
-    spec settled = self
+    prove @lists_failures(retried.numbers, (old self).is_idle())
     if standing == :marked and @backlog.find(block) is not none {
       failed_retries += 1
-      @failed_retries = proof_only(@failed_retries + [block])
-      proof outlasts_noting(self, settled)
-      if patience is some(most) and failed_retries > most { break }
+      spec retried = Blocks { numbers: retried.numbers + [block] }
+      if patience is some(most) and failed_retries > most {
+        proof gives_up(self, old @backlog, retried, most, (old self).is_idle())
+        break
+      }
     }
   }
 }

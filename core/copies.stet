@@ -79,9 +79,6 @@ pub fn Copies.end_use(edit self) {
 pub fn Copies.set(edit self, block: Size, contents: [u8]) {
   require @limit > 0
   claim @get(block) == contents and @sets_only(old self, block)
-  claim if (old self).has(block) {
-    every other: Size { @has(other) == (old self).has(other) }
-  }
 
   if edit @bytes.get(block) is some(held) {
     held.clear()

@@ -37,12 +37,6 @@ proof fn outlasts_use<D: Device>(file: File<D>, before: File<D>) {
   claim if before.is_sound() { file.is_same_as(before) }
 }
 
-// Nor does the list of failed retries.
-proof fn outlasts_noting<D: Device>(file: File<D>, before: File<D>) {
-  require identical(file, File { ..before, failed_retries: file.failed_retries })
-  claim if before.is_sound() { file.only_settles(before) }
-}
-
 // Fetching or settling a patched block changes none of the file's bytes.
 proof fn is_settling<D: Device>(file: File<D>, before: File<D>, block: Size) {
   require file.changes_only(before, block), file.keeps(before, block), file.size == before.size
@@ -69,4 +63,16 @@ proof fn is_written_throughout<D: Device>(
   } by {
     prove file.has_write(before, at / file.block_size, offset, bytes)
   }
+}
+
+proof fn gives_up<D: Device>(
+  file: File<D>,
+  before: Backlog,
+  retried: Blocks,
+  patience: Int,
+  is_idle: Bool,
+) {
+  require retried.numbers.size > patience, file.lists_failures(retried.numbers, is_idle)
+  require every block in retried.numbers { before.entry(block)?.standing == :marked }
+  claim file.has_given_up(before, patience, is_idle)
 }
