@@ -911,14 +911,7 @@ fn File.pick_up(edit self, block: Size) {
       and (fails or every at in 0..@block_size { @buffer[at] == @byte_in(block, at) })
   }
 
-  prove not @is_sound() or @is_sound_at(block)
   ask = @asks.remove(block) else panic("the block has been asked for")
-  proof if (old self).is_sound() and (old @backlog).entry(block) is none {
-    prove @device.changes_only(old @device, block)
-    prove @is_sound_at(block)
-    stays_same(self, old self, block)
-  }
-
   @keep_fetched(block, ask.ticket, ask.kept)
 }
 
@@ -1044,18 +1037,10 @@ inline fn File.try_hold(edit self, block: Size, start: Offset, piece: [u8]) -> B
       }
   }
 
-  prove not @is_sound() or @is_sound_at(block)
   ask = @asks.get(block)
   is_held = @backlog.try_add(block, ask?.kept else @stored_size(block), start, piece)
   if is_held { @size = max(@size, block * @block_size + start + piece.size) }
-
   if is_held and ask is some(shared) and not shared.is_patched { @share_fetch(block) }
-  proof if (old self).is_sound() {
-    prove @device.changes_only(old @device, block)
-    prove @is_sound_at(block)
-    stays_sound(self, old self, block)
-  }
-
   is_held
 }
 

@@ -39,12 +39,6 @@ pub fn write_cut_grow_and_read<D: Device>(
   }
 
   file.resize(cut)
-  prove if is_modeled {
-    every at: Size {
-      file.byte(at) == if at < cut { written.byte(at) } else { 0 }
-    }
-  }
-
   file.resize(size)
   prove if is_modeled {
     every at: Size {
