@@ -93,6 +93,8 @@
   so asks and background work never take each other's room.
 - Whichever call picks up an asked-for block keeps it, and settles it if it has patches. If a write covers
   it first, the fetch is canceled and it isn't kept. A flush waits for no block that has no patches.
+- A block that the background is fetching counts as asked for once an ask needs its old bytes, or if it's
+  in the range of the ask that picks it up.
 - A failed fetch or store makes no new copy and drops none. For a block with no patches, a failed fetch
   fails only a read that takes it up, and a later ask tries again.
 - A truncation reaches the device at once. Growth reaches it with a stored block or a flush.

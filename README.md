@@ -3,7 +3,8 @@
 A file layer that accepts small writes without first reading their blocks. It holds each write as a
 patch, merges patches that overlap, and fetches the old blocks in the background. A block that's
 completely covered is stored with no fetch. Patch memory has a cap, and the block that holds the most
-is *settled* (stored with its patches applied) first.
+is *settled* (stored with its patches applied) first. It can also keep copies of the blocks that you
+read, and fetch those that you ask for ahead of time.
 
 Add it with `stet add DIR desk/patchwork`, where DIR is this folder.
 
@@ -30,18 +31,21 @@ fn main() {
 | Call | What it does | Waits for a fetch |
 |-|-|-|
 | `write(offset, bytes)` | Writes, and grows the file if need be | Only if there's no room for a patch |
-| `read(offset, edit into)` | Returns how many bytes it read | Only for old bytes that no patch covers |
+| `read(offset, edit into)` | Returns how many bytes it read | Only for old bytes that no patch covers, in a block that isn't kept |
+| `ask(offset, count)` | Says whether a read would need a fetch, and starts those that it would (see below) | Never |
 | `resize(size)` | Truncates, or extends with zeros | Never |
 | `poll()` | Settles blocks that have arrived, and starts more fetches. Call it when idle | Never |
 | `flush()` | Settles everything, so that the device holds exactly the file | If any block needs one |
 | `marked_blocks()` | The numbers of the marked blocks (see below), in rising order | Never |
+| `kept_blocks()` | The numbers of the kept blocks, in rising order | Never |
 | `size`, `patch_memory()` | The file's size, and the patch memory in use | Never |
 
 | Option | Default | Meaning |
 |-|-|-|
 | `cap` | 16 MiB | The most patch memory. A patched block counts as 256 bytes, plus 8 for each separate range, plus its patched bytes |
 | `fetch_above` | half the cap | Writes start background fetches while patch memory is above this |
-| `queue_depth` | 32 | The most background fetches in flight. A read starts at most as many more |
+| `queue_depth` | 32 | The most background fetches in flight. Asks may have as many more open, and so may a read |
+| `keep_limit` | 0 | The most blocks that are kept |
 
 There are no threads: fetches run in the device, and the file picks them up during your calls.
 `SimulatedDisk` is a disk in memory whose fetches take 2 to 8 ms of simulated time and finish out of
@@ -51,6 +55,45 @@ order. It copies the contents that it's given, so for a large file, hand it the 
 For other storage, implement the trait `Device` in device.stet. The members after `resize` are optional.
 Three of them let a device in memory be patched and read without copying whole blocks, and the spec
 members let you prove that yours keeps the trait's rules.
+
+## Keeping blocks, and asking ahead
+With a `keep_limit`, a block that's fetched for a read or an ask is *kept*: the file has a copy of it, so
+reading it, settling it and writing it through need no fetch. Writes to it are still patches. When there's
+no room for another copy, the block that has gone longest without being read or asked for loses its copy.
+A read that spans more blocks than the limit uses the copies but makes none of its own, so reading the
+whole file doesn't push out the busy blocks.
+
+```stet
+import desk/patchwork { File, Options }
+import desk/patchwork/simulated { SimulatedDisk }
+
+fn main() {
+  disk = SimulatedDisk("North 1250 South 0980 West 0000", block_size: 8)
+  var file = File.new(disk, Options { keep_limit: 64 })
+
+  // Both fetches run at once, while the program does something else.
+  for offset in [0, 17] { _ = file.ask(offset, 4) }
+  file.device.pass_time(10ms)
+
+  var count = [u8(0); 4]
+  if file.ask(17, 4) == :ready {
+    _ = file.read(17, edit count)  // This can't wait or fail.
+    Console.print(count[..].utf8_lossy())  // 0980
+  }
+}
+```
+
+`ask` ignores what lies past the file's end. It picks up the fetches that have arrived, and then gives the
+first of these answers that applies:
+
+| Answer | Meaning |
+|-|-|
+| `:ready` | A read of that range, straight afterwards, needs no fetch |
+| `:too_large` | The range spans more blocks than the limit. Nothing is started |
+| `:not_yet` | It has started the missing fetches, lowest block first, until asks have `queue_depth` open. Ask again later, or just read, which shares those fetches |
+
+An ask never fails, so **a bad block is never ready. Read it to learn why.** Don't ask in a loop that only
+ends at `:ready`.
 
 ## When the device fails
 No earlier write is lost, and the call can be repeated. A patched block that the device fails to fetch
@@ -65,6 +108,10 @@ fails is also *passed over* for the rest of that call.
 | `poll` | Does the rest of its work, and then passes on the first failure |
 | `flush` | Tries every patched block once, gives the device the file's size, and then passes on the first failure |
 | `read`, `resize` | Passes it on at once |
+| `ask` | Never fails. A patched block is marked, and a later ask tries again |
+
+A failed fetch or store makes no new copy and drops none. If an ask's fetch fails for a block with no
+patches, nothing is marked, and only a read that takes up that fetch fails.
 
 So a write that succeeds doesn't mean that the device is well. After a flush fails, `marked_blocks()`
 says which blocks aren't safe, and all the others are stored. If the device refused to grow, it's also
@@ -102,6 +149,11 @@ test/outage.stet makes 100,000 writes to 60,000 blocks while the device is down.
 and a flush that marked every block took under 0.1 s. During an outage the queue is kept full of retries,
 so a deep one costs more: with a `queue_depth` of 50,000, those writes took two minutes.
 
+test/reading.stet adds to two million counts at random in a 256 MiB file, which took 2.5 s with every block
+kept. It then draws 10,000 frames of 30 records that it asked for, in 0.3 s and with no waits. An ask's
+time grows with the kept and patched blocks in its range: asking for all 65,536 blocks until they were
+ready took about 2,000 asks and 4 s.
+
 The cap is on patch memory as it's counted above, and **the real size can be larger**. test/memory.sh
 fills a cap of 64 to 84 MiB with eleven shapes of patches, and fails if the process grows by much more
 than this:
@@ -127,7 +179,8 @@ the worst case, and no bound is known.** These were measured by hand, with the d
 Marked blocks need tables of their own. With every block marked, the first ten of memory.sh's shapes grew
 by up to 0.4 of the cap more, and the highest was 1.45. That was measured by hand too.
 
-One block of scratch space and the device's own buffers aren't counted.
+One block of scratch space and the device's own buffers aren't counted. Nor are the copies, each of which
+takes a whole block and an entry in two tables, from when it's made.
 
 ## What's proved
 These hold on any device:
@@ -142,13 +195,24 @@ These hold on any device:
   those that are passed over.
 - `marked_blocks()` lists just the marked blocks, in order. After any flush, they're exactly the blocks
   that still have patches.
+- A poll leaves the background's queue full, or no block waiting for its turn. So does a write that isn't
+  empty and succeeds, if memory is still above `fetch_above`, unless more than `queue_depth` blocks that
+  were marked already have failed again in it. Counting the fetches in that queue is only tested.
+- No more blocks are kept than the limit, and `kept_blocks()` lists just those, in order.
+- `File.fetch` is never given a kept block. Every fetch starts there, though no claim says so.
 
 These hold on a device that keeps the rules in device.stet, whatever order its fetches finish in,
 whether they're stale or fresh, and whenever it fails. `SimulatedDisk` is proved to keep them. Your own
 device is taken on trust, unless you give its spec members and prove it. They also suppose that you
 don't change `file.device` yourself, except to pass time.
 - A read gives exactly the bytes that all earlier writes and truncations left, and changes none. Bytes
-  that were cut off read as zeros if the file grows again.
+  that were cut off read as zeros if the file grows again. This and all that follows hold whatever was
+  kept or asked for, and an ask changes no bytes.
+- An ask answers `:ready` just when each block in its range is kept or has no old bytes there that its
+  patches leave bare. A read of that range then succeeds, and leaves the device exactly as it was.
+- Between calls, each copy is just what the device holds for its block, and neither an ask nor the
+  background is fetching that block. A block that's cut off wholly has no copy.
+- If a write's background work stops early, as above, the blocks that failed again needed no fetch.
 - A write that covers a block, by itself or with the block's patches, starts no fetch for it, and has
   stored it if it succeeds. A `resize` starts no fetch at all.
 - A call that fails loses no earlier write. A failed write has been made wholly or not at all in each
@@ -164,7 +228,7 @@ calls that return or fail, and don't show that a call ends or never panics.
 
 ## What's only tested
 - That a block's memory is counted as the table of options says, and how real memory compares.
-- That a write waits only when there's no room, and that `poll` and `resize` never wait.
+- That a write waits only when there's no room, and that `poll`, `resize` and `ask` never wait.
 - That the block which a write or a flush waits for is the next in order. `File.settle` is proved to be
   given only that one or a block that needs no fetch, but no claim makes every wait go through it.
 - That a flush fetches the fullest blocks first, when fetches start, and how many are open at once.
@@ -174,18 +238,22 @@ calls that return or fail, and don't show that a call ends or never panics.
 - That every call ends, that a flush tries each block once and gives the size even if it fails, that the
   first failure is the one passed on, and that a write waits for no other block after one has failed.
 - That a read fetches only what it needs, and that fetches which aren't needed are canceled.
+- Which blocks become kept and which lose their copies, and that a failure makes and drops none.
+- When an ask is `:too_large`, which fetches it starts, that they're shared, and that a flush doesn't wait
+  for them.
 - The simulated disk's timing, its counts of stores and waits, its `contents()`, and that its fetches are
   as stale as they may be.
 
-Generated runs compare the file with a plain list of bytes after every step, while fetches arrive in any
-order, stale or fresh, the device fails now and then, blocks go bad until they're repaired, and the file
-is dropped and reopened. They also count the open fetches. A second model checks each choice to fetch or
-wait. tests/crowded.tests checks reads, memory and the choice of blocks with thousands of patched
-blocks, up to 2,000 open fetches, and blocks and tickets that collide, among truncations and failures.
-Two of its runs have over a quarter of a million patched blocks.
+Generated runs compare the file with a plain list of bytes after every step, while blocks are kept and
+asked for, fetches arrive in any order, stale or fresh, the device fails now and then, blocks go bad
+until they're repaired, and the file is dropped and reopened. They also count the open fetches. A second
+model checks each choice to fetch or wait. tests/crowded.tests checks reads, memory and the choice of
+blocks with thousands of patched blocks, up to 2,000 open fetches, and blocks and tickets that collide,
+among truncations and failures. Two of its runs have over a quarter of a million patched blocks.
 
 Plain, slow versions of the file and the simulated disk are kept in tests/. Generated runs check that
 the real ones give the same answers, with the same fetches, stores and waits.
 
 Indexes and arithmetic that the compiler hasn't proved safe are checked at run time. So is that a device
-doesn't give two patched blocks the same ticket, and that `SimulatedDisk` reports only open fetches.
+doesn't give two patched blocks, or two asked-for ones, the same ticket, and that `SimulatedDisk` reports
+only open fetches.
