@@ -113,7 +113,9 @@ spec fn File.reports(self, failure: D.Failure?) -> Bool {
 // Whether background work has no more to start: memory is down to `target`, the queue is full, or
 // no block is waiting.
 spec fn File.has_filled_queue(self, target: Size) -> Bool {
-  not @should_fetch(target) or every block: Size { @backlog.waiting(block) == 0 }
+  @backlog.memory <= target
+    or @background_count() >= @queue_depth
+    or every block: Size { @backlog.waiting(block) == 0 }
 }
 
 // Whether `retried` lists different blocks, each of which has failed in this call. If `is_idle`,
