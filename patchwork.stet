@@ -1172,8 +1172,12 @@ inline fn File.start_fetch(edit self, slot: Slot) {
     @device.will_patch(patched.block, start)
   })
 
+  spec hinted = @device
   @backlog.set_fetch(slot, @fetch(patched.block))
   proof if (old self).is_sound() {
+    // The hints changed nothing, so only the fetch did.
+    prove hinted.changes_only(old @device, old @backlog.blocks[slot].block)
+    prove @device.changes_only(hinted, old @backlog.blocks[slot].block)
     prove @device.changes_only(old @device, old @backlog.blocks[slot].block)
     prove @is_sound_at(old @backlog.blocks[slot].block)
     stays_sound(self, old self, old @backlog.blocks[slot].block)
