@@ -1,18 +1,12 @@
 # Notes
 
 ## Open questions about the spec
-- **Does a read that spans more blocks than the limit keep an asked-for block that it picks up?** Such a
-  read "adds none", but "whichever call picks up an asked-for block keeps it". It's kept, since the fetch
-  was the ask's, and the next poll would have kept it anyway.
-- **Is an ask that spans more blocks than the limit a use of them?** It isn't, whatever it answers, just
-  as such a read isn't.
-- **Which are "one call's blocks"?** Those in the range of a read or an ask. Other blocks that a call
-  picks up become kept in the order that they're picked up. They push out one of an ask's own blocks only
-  if nothing else is kept.
-- **May the ask that picks up a failed fetch start it again?** It does if the block has no patches. A
-  patched block is passed over until the next call, as in any other.
-- **What if a write is written through, and the ask's fetch that it shares fails?** For a block with no
-  patches, that "fails only a read", so the write tries once with a fetch of its own.
+- **What if the blocks that fail hold more than a new cap?** The ticket says that the call "sets the cap,
+  and then passes on the first failure". Here that would put patch memory over its cap (rule 4), unless
+  writes were dropped (rule 7). So it settles all the other blocks, **leaves the cap and the threshold as
+  they were**, and passes on the first failure. Reading the cap back tells the two outcomes apart.
+- **Does lowering the cap settle blocks that have arrived, once patch memory is within it?** It does, as a
+  flush would, since that takes no new fetch and no wait. If one of them fails, so does the call.
 
 ## Rules that must always hold
 1. Every read shows all my earlier writes and truncations, whatever order fetches finish in.
@@ -32,10 +26,14 @@
     whatever was kept or asked for.
 12. No more blocks are kept than the limit, and none is fetched while it's kept.
 13. If an ask answers *ready*, a read of that range straight afterwards succeeds with no fetch or wait.
+14. Setting a cap that patch memory is already within succeeds, and doesn't touch the device.
+15. A file whose cap is set before any other call behaves just like one that was opened with that cap.
 
 ## Other rules that a user would notice
-- Background fetches start only once patch memory passes a threshold, or when the caller polls or
-  flushes. If a block is covered after its fetch has started, the fetch is canceled.
+- Background fetches start only once patch memory passes a threshold, or when the caller polls,
+  flushes or sets a cap below patch memory. If a block is covered after its fetch has started, the fetch
+  is canceled.
+- A threshold that was left at its default is half of whichever cap is in force. One that was given stays.
 - A write's background work fills the queue, unless the bound on its retries (below) stops it.
 - "Settled first" is about the file's choices: the block that it fetches next, and the block that it
   waits for. One whose old contents have already arrived isn't held back for another.
@@ -64,6 +62,9 @@
 - A poll that meets a failure does the rest of its work, and then passes on the first one.
 - A flush tries every patched block once, gives the device the file's size, and then passes on the first
   failure.
+- Setting a cap below patch memory settles blocks as a flush does, kept and asked-for ones too. Once patch
+  memory is within the new cap, it starts no more fetches and waits for none, and the open ones carry on
+  in the background. It passes over the blocks that fail, sets the cap, and passes on the first failure.
 - A read that fails may have filled part of its buffer. It cancels the fetches that it started, and
   still counts as a use of all its blocks that are kept.
 - A patch that wouldn't fit under the cap even by itself is written through, so a cap of 0 gives plain
@@ -83,8 +84,11 @@
 - With no room for another copy, the block that has gone longest unused loses its copy, but never its
   patches. The uses are being read, being asked for and becoming kept. One call's blocks don't push each
   other out, and are used in rising order.
+- One call's blocks are those in the range of a read or an ask. Others that it picks up become kept in the
+  order that they're picked up, and push out one of an ask's own blocks only if nothing else is kept.
 - A read that spans more blocks than the limit takes bytes from the copies, but adds none of its own and
-  counts as no use.
+  counts as no use. It does keep an asked-for block that it picks up.
+- An ask that spans more blocks than the limit counts as no use, whatever it answers.
 - A truncation drops the copies, and cancels the asks, of the blocks that it cuts off wholly.
 - An ask never waits or fails, and ignores what lies past the file's end. It picks up what has arrived, and
   then answers *ready*, *too large* or *not yet*, whichever applies first. For the last, it starts the
@@ -97,6 +101,10 @@
   in the range of the ask that picks it up.
 - A failed fetch or store makes no new copy and drops none. For a block with no patches, a failed fetch
   fails only a read that takes it up, and a later ask tries again.
+- The ask that picks up a failed fetch may start it again if the block has no patches. A patched block is
+  passed over until the next call.
+- If a write to a block with no patches is written through, and the ask's fetch that it shares fails, it
+  tries once with a fetch of its own. The block is kept if that fetch and the store succeed.
 - A truncation reaches the device at once. Growth reaches it with a stored block or a flush.
 - A new file can be opened on the device of one that was dropped. It holds what was stored there, and
   cancels the old file's fetches as it comes across them.
