@@ -17,11 +17,11 @@ pub type QueueDepth = Int where 1 <= it
 
 pub data Options {
   // The most patch memory, in bytes. A patched block counts as 256 bytes, plus 8 for each separate
-  // range, plus the bytes in its ranges.
+  // range, plus the bytes in its ranges. `File.set_cap` changes it.
   cap: Size = 16 << 20,
 
-  // Writes start background fetches while patch memory is above this, which is half the cap if it's
-  // none. Until then a block has the chance to be covered, and to need no fetch at all.
+  // Writes start background fetches while patch memory is above this, which is half the cap in
+  // force if it's none. Until then a block has the chance to be covered, and to need no fetch.
   fetch_above: Size? = none,
 
   // The most background fetches that are in flight at once. Asks may have as many more open, and so
@@ -60,6 +60,10 @@ pub type File<D: Device> {
   pub readonly size: Size,
   block_size: BlockSize,
   fetch_above: Size,
+
+  // The option that `fetch_above` came from, which is needed again when the cap changes.
+  given_fetch_above: Size?,
+
   queue_depth: QueueDepth,
   backlog: Backlog,
   copies: Copies,
@@ -69,10 +73,9 @@ pub type File<D: Device> {
   buffer: List<u8>,
 }
   claim every method {
-    @backlog.cap == old @backlog.cap
-      and @block_size == old @block_size
-      and @copies.limit == old @copies.limit
+    @block_size == old @block_size and @copies.limit == old @copies.limit
   }
+  claim every method except [set_cap] { @backlog.cap == old @backlog.cap }
   claim every pub method {
     if (old @copies).has_none_in_use() { @copies.has_none_in_use() }
   }
@@ -106,13 +109,19 @@ pub fn File.new(take device: D, options: Options = Options {}) -> File<D> {
     device,
     size,
     block_size,
-    fetch_above: options.fetch_above else (options.cap / 2),
+    fetch_above: threshold(options.fetch_above, options.cap),
+    given_fetch_above: options.fetch_above,
     queue_depth: options.queue_depth,
     backlog: Backlog.new(options.cap, options.queue_depth),
     copies: Copies.new(options.keep_limit),
     buffer: List.filled(block_size, u8(0)),
   }
 }
+
+fn threshold(given: Size?, cap: Size) -> Size { given else (cap / 2) }
+
+// The cap that's in force.
+pub fn File.cap(self) -> Size { @backlog.cap }
 
 pub fn File.patch_memory(self) -> Size {
   claim result == @backlog.memory and result <= @backlog.cap
@@ -711,21 +720,47 @@ pub fn File.flush(edit self) fails D.Failure {
   }
 
   var failure: D.Failure? = none
-  @begin_call()
-  loop {
-    invariant if (old self).is_sound() { @is_same_as(old self) }
-    invariant @reports(failure)
-
-    @work_in_background(0, none, edit failure)
-    @settle(@backlog.next() else break, edit failure)
-  }
-
+  @settle_down_to(0, edit failure)
   proof if failure is none { is_empty_if_all_done(@backlog) }
   if @device.size() < @size {
     @device.resize(@size) catch problem { fail failure else problem }
   }
 
   if take failure is some(problem) { fail problem }
+}
+
+// Changes the cap. If patch memory is above the new one, it first settles blocks as a flush does,
+// until it's within it, and leaves any other fetches to the background. If the device fails, it
+// goes on with the other blocks, sets the cap, and then passes on the first failure. But if the
+// blocks that failed hold more than the new cap, the old one stays, since their patches have to.
+pub fn File.set_cap(edit self, cap: Size) fails D.Failure {
+  var failure: D.Failure? = none
+  if @backlog.memory > cap { @settle_down_to(cap, edit failure) }
+  if @backlog.memory <= cap {
+    @backlog.set_cap(cap)
+    @fetch_above = threshold(@given_fetch_above, cap)
+  }
+
+  if take failure is some(problem) { fail problem }
+}
+
+// Begins a call, and settles blocks until memory is down to `target`, or all that are left have
+// failed in it.
+fn File.settle_down_to(edit self, target: Size, edit failure: D.Failure?) {
+  claim if (old self).is_sound() { @is_same_as(old self) }
+  claim @reports(failure)
+  claim @backlog.memory <= target
+    or every patched in @backlog.blocks { patched.standing == :passed_over }
+
+  @begin_call()
+  loop {
+    invariant if (old self).is_sound() { @is_same_as(old self) }
+    invariant @reports(failure)
+
+    @work_in_background(target, none, edit failure)
+    if @backlog.memory <= target { break }
+    @settle(@backlog.next() else break, edit failure)
+  }
 }
 
 // Gives the blocks that failed in earlier calls their turn again.

@@ -55,7 +55,7 @@ pub type Backlog {
   claim is_ranked(@blocks, @orders.marked_unfetched, :marked_unfetched)
   claim is_ranked(@blocks, @orders.marked_fetching, :marked_fetching)
   claim is_ranked(@blocks, @orders.passed_over, :passed_over)
-  claim every method { @cap == old @cap }
+  claim every method except [set_cap] { @cap == old @cap }
 
 // The index has each block at its slot, and has nothing else. So no block has two slots.
 spec fn is_indexed(blocks: [PatchedBlock], index: BlockIndex) -> Bool {
@@ -302,6 +302,12 @@ pub fn Backlog.new(cap: Size, queue_depth: Int) -> Backlog {
 
   fetching = if queue_depth > max_searched_depth { some(Box.of(Order.new())) } else { none }
   Backlog { cap, orders: Orders { fetching } }
+}
+
+pub fn Backlog.set_cap(edit self, cap: Size) {
+  proved require @memory <= cap
+
+  @cap = cap
 }
 
 pub inline fn Backlog.find(self, block: Size) -> Slot? {
