@@ -30,6 +30,7 @@ type Step =
   | look(Place, Many)
   | ask(Place, Many)
   | resize(Place)
+  | set_cap(Cap)
   | flush
   | poll
   | deliver(Many, Bool)
@@ -214,6 +215,33 @@ fn Pair.flush(edit self) {
   expect @patched_blocks() == failed.sorted()
 }
 
+fn Pair.set_cap(edit self, cap: Cap) {
+  was_within = @file.patch_memory() <= cap
+  patched = @patched_blocks()
+  old_size = @file.device.bytes.size
+  var reported: Broken? = none
+  @file.set_cap(cap) catch problem { reported = problem }
+  failed = @failed_blocks().filter(block => patched.has(block))
+  device = @file.device
+
+  expect not was_within or device.events == []
+  expect reported == failed.first().map(block => Broken { block })
+  expect device.events.all(event => event is not :waited(block) or patched.has(block))
+  tries = device.events.filter(event => event is not :canceled(_))
+  expect tries.all(event => tries.count(other => other == event) == 1)
+
+  // The device grows only to the end of a block that's stored.
+  expect device.bytes.size == old_size
+    or tries.has(:stored((device.bytes.size - 1) / device.block_size))
+
+  // The cap is set, unless nothing is left but the blocks that failed, and they hold too much.
+  if @file.patch_memory() <= cap {
+    @options.cap = cap
+  } else {
+    expect @patched_blocks() == failed.sorted() and @file.marked_blocks() == failed.sorted()
+  }
+}
+
 fn Pair.apply(edit self, step: Step) {
   match step {
     :poke(offset, count) => @write(offset, count)
@@ -225,6 +253,7 @@ fn Pair.apply(edit self, step: Step) {
       @plain.truncate(size)
       @plain.grow_to(size, 0)
     }
+    :set_cap(cap) => @set_cap(cap)
     :poll => @poll()
     :deliver(pick, is_fresh) => if not @file.device.open.is_empty() {
       @file.device.deliver(pick % @file.device.open.size, is_fresh)
@@ -266,7 +295,7 @@ fn Pair.take_step(edit self, step: Step) {
     expect @file.device.open.all(fetch => fetch.block != block or fetch.ticket <= @last_inherited)
   }
 
-  expect @peek() == @plain
+  expect @peek() == @plain and @file.cap() == @options.cap
   expect @file.size == @plain.size and @file.patch_memory() <= @options.cap
 }
 
@@ -286,7 +315,7 @@ test "and does so through a long run that seldom flushes" (setup: Setup, seed: u
   var pair = Pair(setup), rng = random.new(seed)
   for _ in 0..170 {
     place = rng.between(0, 40)
-    pair.take_step(match rng.below(26) {
+    pair.take_step(match rng.below(27) {
       0..=8 => :poke(place, rng.between(1, 3))
       9 => :write(place, rng.between(0, 24))
       10 => :look(place, rng.between(0, 24))
@@ -297,6 +326,7 @@ test "and does so through a long run that seldom flushes" (setup: Setup, seed: u
       20 => :spoil(place, Fault.all[rng.below(Fault.all.size)])
       21 => :repair
       22..=24 => :ask(place, rng.between(0, 12))
+      25 => :set_cap(rng.between(0, 1500))
       else => :reopen
     })
   }

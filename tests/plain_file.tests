@@ -62,6 +62,8 @@ pub fn PlainFile.new(take device: D, options: Options) -> PlainFile<D> {
   PlainFile { device, size, block_size, options }
 }
 
+pub fn PlainFile.cap(self) -> Size { @options.cap }
+
 pub fn PlainFile.patch_memory(self) -> Int { @blocks.map((_, patched) => patched.memory).sum() }
 
 pub fn PlainFile.marked_blocks(self) -> List<Int> {
@@ -203,7 +205,33 @@ pub fn PlainFile.flush(edit self) {
   @grow_device()
 }
 
-// After a failure, this and `work_in_background` do the rest of their work, and then pass it on.
+pub fn PlainFile.set_cap(edit self, cap: Size) {
+  @failed.clear()
+  if @patch_memory() > cap {
+    @shrink_to(cap) catch problem {
+      if @patch_memory() <= cap { @options.cap = cap }
+      fail problem
+    }
+  }
+
+  @options.cap = cap
+}
+
+fn PlainFile.shrink_to(edit self, cap: Size) fails D.Failure {
+  {
+    @work_in_background(cap)
+    while @patch_memory() > cap {
+      @settle(@next(_ => true) else break)
+      @work_in_background(cap)
+    }
+  } catch problem {
+    @shrink_to(cap) catch _ {}
+    fail problem
+  }
+}
+
+// After a failure, this, `shrink_to` and `work_in_background` do the rest of their work, and then
+// pass it on.
 fn PlainFile.settle_all(edit self) fails D.Failure {
   {
     loop {

@@ -64,13 +64,42 @@ fn Watcher.poll(edit self) {
   expect @file.device.open.size == min(@depth, @held().count(memory => memory > 0))
 }
 
+// It starts a fetch or waits for one only while memory is above the new cap, and the fullest first.
+fn Watcher.set_cap(edit self, cap: Cap) {
+  var fetching = Set.of(@file.device.open.map(fetch => fetch.block))
+  @file.set_cap(cap)
+  for event in @file.device.events.take() {
+    held = @held()
+    match event {
+      :started(block) => {
+        expect held.sum() > cap
+        for other in 0..block_count { expect fetching.has(other) or held[other] <= held[block] }
+        fetching.add(block)
+      }
+      :waited(block) => {
+        expect held.sum() > cap and held[block] == held.max()
+        expect fetching.size >= min(@depth, held.count(memory => memory > 0))
+      }
+      :stored(block) => {
+        @written[block].fill(false)
+        fetching.swap_remove(block)
+      }
+      :canceled(_) | :failed(_) => panic("every fetch is still needed, and none fails")
+    }
+  }
+
+  @cap = cap
+}
+
 test "only a write with no room waits, and always for the fullest block" (
   cap: Cap,
   depth: Depth,
   seed: u64,
 ) {
-  // With fetch_above at the cap, any fetch that a write starts is one that it needs for room.
-  options = Options { cap, fetch_above: cap, queue_depth: depth }
+  // With fetch_above at the highest cap, any fetch that a write starts is one that it needs for
+  // room.
+  does_set_cap = each(false, true)
+  options = Options { cap, fetch_above: if does_set_cap { 2400 } else { cap }, queue_depth: depth }
   file = open(".".repeat(block_count * block_size), block_size, options)
   written = List.filled(block_count, List.filled(block_size, false))
   var watcher = Watcher { file, cap, depth, written }, rng = random.new(seed)
@@ -79,6 +108,7 @@ test "only a write with no room waits, and always for the fullest block" (
     match rng.below(10) {
       0 => watcher.poll()
       1 if open_count > 0 => watcher.file.device.deliver(rng.below(open_count))
+      2 if does_set_cap => watcher.set_cap(rng.between(270, 2400))
       else => {
         start = rng.below(block_size)
         watcher.write(rng.below(block_count), start, min(start + rng.between(1, 3), block_size))
@@ -86,6 +116,6 @@ test "only a write with no room waits, and always for the fullest block" (
     }
 
     expect watcher.file.patch_memory() == watcher.held().sum()
-    expect watcher.held().sum() <= cap
+    expect watcher.held().sum() <= watcher.cap
   }
 }

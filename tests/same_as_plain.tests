@@ -8,26 +8,45 @@ import ./plain_disk { PlainDisk }
 import ./plain_file { PlainFile }
 import ./rig { Broken, Rig }
 
-type Step = write(Size, List<u8>) | look(Size, Size) | ask(Size, Size) | resize(Size) | poll | flush
+type Step =
+  | write(Size, List<u8>)
+  | look(Size, Size)
+  | ask(Size, Size)
+  | resize(Size)
+  | set_cap(Size)
+  | poll
+  | flush
 
 // Makes steps that are mostly small writes, some of which follow on from the one before.
-type Caller { rng: random.Rng, block_size: Int, size: Int, options: Options, cursor: Int = 0 }
+type Caller {
+  rng: random.Rng,
+  block_size: Int,
+  size: Int,
+  options: Options,
+  does_set_cap: Bool,
+  cursor: Int = 0,
+}
 
-fn Caller.new(seed: u64) -> Caller {
+fn any_cap(edit rng: random.Rng) -> Size {
+  [0, 280, 1000, 3000, 1 << 20][rng.below(5)] + rng.below(40)
+}
+
+fn Caller.new(seed: u64, does_set_cap: Bool) -> Caller {
   var rng = random.new(seed)
   block_size = [1, 5, 16, 32, 33, 64, 100, 128][rng.below(8)]
   size = block_size * rng.between(1, 24) + rng.below(block_size)
   options = Options {
-    cap: [0, 280, 1000, 3000, 1 << 20][rng.below(5)] + rng.below(40),
+    cap: any_cap(edit rng),
     fetch_above: if rng.chance(0.5) { none } else { rng.below(3000) },
     queue_depth: [1, 2, 5, 32, 1000][rng.below(5)],
     keep_limit: [0, 0, 1, 2, 3, 6, 100][rng.below(7)],
   }
 
-  Caller { rng, block_size, size, options }
+  Caller { rng, block_size, size, options, does_set_cap }
 }
 
 fn Caller.next(edit self) -> Step {
+  if @does_set_cap and @rng.chance(0.06) { return :set_cap(any_cap(edit @rng)) }
   place = @rng.below(@size + 2 * @block_size)
   match @rng.below(120) {
     0..=54 => @write(place, @rng.between(1, 17))
@@ -59,6 +78,7 @@ fn File.apply(edit self, step: Step) -> List<u8>? {
     }
     :ask(offset, count) => found.extend(@ask(offset, count).name)
     :resize(size) => @resize(size)
+    :set_cap(cap) => @set_cap(cap)
     :poll => @poll()
     :flush => @flush()
   } catch _ {
@@ -78,6 +98,7 @@ fn PlainFile.apply(edit self, step: Step) -> List<u8>? {
     }
     :ask(offset, count) => found.extend(@ask(offset, count).name)
     :resize(size) => @resize(size)
+    :set_cap(cap) => @set_cap(cap)
     :poll => @poll()
     :flush => @flush()
   } catch _ {
@@ -88,7 +109,7 @@ fn PlainFile.apply(edit self, step: Step) -> List<u8>? {
 }
 
 test "a file makes the plain one's calls on a device that fails" (seed: u64) {
-  var caller = Caller(seed), rng = random.stream(seed, 1)
+  var caller = Caller(seed, each(false, true)), rng = random.stream(seed, 1)
   rig = Rig { block_size: caller.block_size, bytes: rng.bytes(caller.size) }
   var file = File.new(rig, caller.options), plain = PlainFile.new(rig, caller.options)
   for _ in 0..240 {
@@ -122,8 +143,24 @@ test "a file makes the plain one's calls on a device that fails" (seed: u64) {
     expect file.device.events.take() == plain.device.events.take()
     expect file.device.bytes == plain.device.bytes
     expect file.marked_blocks() == plain.marked_blocks()
-    expect file.kept_blocks() == plain.kept_blocks()
+    expect file.kept_blocks() == plain.kept_blocks() and file.cap() == plain.cap()
     expect file.size == plain.size and file.patch_memory() == plain.patch_memory()
+  }
+}
+
+test "a cap that's set before any other call is as if the file was opened with it" (
+  first_cap: Size,
+  seed: u64,
+) {
+  var caller = Caller(seed, true), rng = random.stream(seed, 1)
+  rig = Rig { block_size: caller.block_size, bytes: rng.bytes(caller.size) }
+  var opened = File.new(rig, caller.options)
+  var file = File.new(rig, Options { ..caller.options, cap: first_cap })
+  file.set_cap(caller.options.cap)
+  for _ in 0..120 {
+    step = caller.next()
+    expect file.apply(step) == opened.apply(step) and file.device == opened.device
+    expect file.cap() == opened.cap() and file.patch_memory() == opened.patch_memory()
   }
 }
 
@@ -131,7 +168,7 @@ test "a file makes the plain one's calls on a device that fails" (seed: u64) {
 fn close_timing(seed: u64) -> Timing { Timing { fastest: 2us, slowest: 9us, seed: Int(seed >> 1) } }
 
 test "a file on a simulated disk does what the plain pair does" (seed: u64) {
-  var caller = Caller(seed), rng = random.stream(seed, 1)
+  var caller = Caller(seed, each(false, true)), rng = random.stream(seed, 1)
   contents = rng.bytes(caller.size)
   disk = SimulatedDisk(contents, caller.block_size, close_timing(seed))
   plain_disk = PlainDisk(contents, caller.block_size, close_timing(seed))
