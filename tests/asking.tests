@@ -103,6 +103,15 @@ test "a write that's written through shares an ask's fetch, but not its failure"
   expect file.device.bytes == "aXcd".bytes and file.kept_blocks() == [0]
 }
 
+test "and its block isn't kept if the write's own fetch or its store fails too" {
+  var file = open("abcd", 4, Options { keep_limit: 1, cap: 0 })
+  expect file.ask(0, 4) == :not_yet
+  file.device.fails_after = 0
+  if each(false, true) { file.device.unreadable.add(0) } else { file.device.unwritable.add(0) }
+  expect file.write(1, "X") fails Broken { block: 0 }
+  expect take_fetched(edit file) == [0, 0] and file.kept_blocks() == []
+}
+
 test "asks and the background each have their own queue, and share their fetches" {
   var file = open(".".repeat(24), 4, Options { keep_limit: 6, queue_depth: 1 })
   for block, text in ["aaa", "bb", "c"] { file.write(4 * block, text) }
