@@ -75,7 +75,10 @@ pub type File<D: Device> {
   claim every method {
     @block_size == old @block_size and @copies.limit == old @copies.limit
   }
-  claim every method except [set_cap] { @backlog.cap == old @backlog.cap }
+  claim every method except [set_cap] {
+    @backlog.cap == old @backlog.cap and @fetch_above == old @fetch_above
+  }
+  claim every method { @given_fetch_above == old @given_fetch_above }
   claim every pub method {
     if (old @copies).has_none_in_use() { @copies.has_none_in_use() }
   }
@@ -102,6 +105,8 @@ pub fn File.new(take device: D, options: Options = Options {}) -> File<D> {
 
   claim result.copies.has_none_in_use()
   claim result.backlog.cap == options.cap and result.copies.limit == options.keep_limit
+  claim result.given_fetch_above == options.fetch_above
+    and result.fetch_above == (options.fetch_above else (options.cap / 2))
 
   block_size = device.block_size()
   size = device.size()
@@ -124,7 +129,7 @@ fn threshold(given: Size?, cap: Size) -> Size { given else (cap / 2) }
 pub fn File.cap(self) -> Size { @backlog.cap }
 
 pub fn File.patch_memory(self) -> Size {
-  claim result == @backlog.memory and result <= @backlog.cap
+  claim result == @backlog.memory and result <= @backlog.cap and result <= @cap()
 
   @backlog.memory
 }
@@ -734,8 +739,28 @@ pub fn File.flush(edit self) fails D.Failure {
 // goes on with the other blocks, sets the cap, and then passes on the first failure. But if the
 // blocks that failed hold more than the new cap, the old one stays, since their patches have to.
 pub fn File.set_cap(edit self, cap: Size) fails D.Failure {
+  claim if (old self).is_sound() { @is_same_as(old self) }
+
+  // A cap that patch memory is already within is just set.
+  claim if old @backlog.memory <= cap {
+    succeeds and identical(@device, old @device) and @backlog.memory == old @backlog.memory
+  }
+
+  claim if @backlog.memory <= cap {
+    @cap() == cap and @fetch_above == (@given_fetch_above else (cap / 2))
+  } else {
+    fails and @cap() == (old self).cap() and @fetch_above == old @fetch_above
+  }
+
+  // Nothing but bad blocks can keep the cap from being set.
+  claim @backlog.memory <= cap or every block: Size {
+    @backlog.entry(block) is none
+      or (@backlog.is_marked(block) and (not (old self).is_sound() or D.may_fail(block)))
+  }
+
   var failure: D.Failure? = none
   if @backlog.memory > cap { @settle_down_to(cap, edit failure) }
+  proof if failure is none and @backlog.memory > cap { is_empty_if_all_done(@backlog) }
   if @backlog.memory <= cap {
     @backlog.set_cap(cap)
     @fetch_above = threshold(@given_fetch_above, cap)

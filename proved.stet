@@ -64,3 +64,13 @@ pub fn ask_and_read<D: Device>(edit file: File<D>, offset: Size, edit into: [u8]
   prove if is_sound { identical(file.device, asked.device) }
   true
 }
+
+// Setting the cap first gives the very file that opening it with that cap does, so no later call
+// can tell the two apart.
+pub fn open_and_set_cap<D: Device + Copy>(take device: D, options: Options, cap: Size) -> File<D> {
+  claim succeeds and identical(result, File.new(device, Options { ..options, cap }))
+
+  var file = File.new(device, options)
+  file.set_cap(cap)
+  file
+}

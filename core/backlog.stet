@@ -306,6 +306,7 @@ pub fn Backlog.new(cap: Size, queue_depth: Int) -> Backlog {
 
 pub fn Backlog.set_cap(edit self, cap: Size) {
   proved require @memory <= cap
+  claim identical(self, Backlog { ..old self, cap })
 
   @cap = cap
 }
