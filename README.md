@@ -36,14 +36,15 @@ fn main() {
 | `resize(size)` | Truncates, or extends with zeros | Never |
 | `poll()` | Settles blocks that have arrived, and starts more fetches. Call it when idle | Never |
 | `flush()` | Settles everything, so that the device holds exactly the file | If any block needs one |
+| `set_cap(cap)` | Changes the cap, after settling enough blocks to be within it (see below) | Only while patch memory is above the new cap |
 | `marked_blocks()` | The numbers of the marked blocks (see below), in rising order | Never |
 | `kept_blocks()` | The numbers of the kept blocks, in rising order | Never |
-| `size`, `patch_memory()` | The file's size, and the patch memory in use | Never |
+| `size`, `patch_memory()`, `cap()` | The file's size, the patch memory in use, and the cap in force | Never |
 
 | Option | Default | Meaning |
 |-|-|-|
 | `cap` | 16 MiB | The most patch memory. A patched block counts as 256 bytes, plus 8 for each separate range, plus its patched bytes |
-| `fetch_above` | half the cap | Writes start background fetches while patch memory is above this |
+| `fetch_above` | half the cap in force | Writes start background fetches while patch memory is above this |
 | `queue_depth` | 32 | The most background fetches in flight. Asks may have as many more open, and so may a read |
 | `keep_limit` | 0 | The most blocks that are kept |
 
@@ -95,6 +96,32 @@ first of these answers that applies:
 An ask never fails, so **a bad block is never ready. Read it to learn why.** Don't ask in a loop that only
 ends at `:ready`.
 
+## Changing the cap
+`set_cap` takes any size that the option does. If patch memory is already within it, the call just sets it.
+Otherwise it settles blocks as a flush does, until patch memory is within the new cap. From then on it starts
+no fetch and waits for none, and those that are open carry on in the background. Kept blocks stay as they
+would in a flush, and the device grows only with the blocks that are stored. A `fetch_above` that you gave
+stays as it is, even if it's above the new cap.
+
+```stet
+import desk/patchwork { File, Options }
+import desk/patchwork/simulated { SimulatedDisk }
+
+fn main() {
+  disk = SimulatedDisk("North 0000 South 0000 West 0000", block_size: 8)
+  var file = File.new(disk, Options { cap: 1 << 30 })
+  file.write(0, "NORTH")
+  file.write(17, "0980")
+
+  file.set_cap(300)  // Only the fuller block is settled.
+  Console.print("{file.patch_memory()} of {file.cap()}")  // 268 of 300
+  file.flush()
+}
+```
+
+Patch memory never exceeds the cap, and no write is dropped. So **if the blocks that fail hold more than the
+new cap, the old cap stays.** After a failure, `cap()` says which is in force.
+
 ## When the device fails
 No earlier write is lost, and the call can be repeated. A patched block that the device fails to fetch
 or store is *marked*. It keeps its patches, which show in reads and count toward the cap, until it's
@@ -107,6 +134,7 @@ fails is also *passed over* for the rest of that call.
 | `write` | Fails only if one of its own blocks has to be stored and can't be. If the block that it waits for to make room fails, that part of the write is written through. Background work that fails just marks its block |
 | `poll` | Does the rest of its work, and then passes on the first failure |
 | `flush` | Tries every patched block once, gives the device the file's size, and then passes on the first failure |
+| `set_cap` | Goes on with the other blocks, sets the cap unless the failed ones hold more than that, and then passes on the first failure |
 | `read`, `resize` | Passes it on at once |
 | `ask` | Never fails. A patched block is marked, and a later ask tries again |
 
@@ -154,6 +182,9 @@ kept. It then draws 10,000 frames of 30 records that it asked for, in 0.3 s and 
 time grows with the kept and patched blocks in its range: asking for all 65,536 blocks until they were
 ready took about 2,000 asks and 4 s.
 
+test/capping.stet patches every block of a 256 MiB file, and then halves the cap until nothing is left, which
+took under 0.3 s in all.
+
 The cap is on patch memory as it's counted above, and **the real size can be larger**. test/memory.sh
 fills a cap of 64 to 84 MiB with eleven shapes of patches, and fails if the process grows by much more
 than this:
@@ -179,13 +210,30 @@ the worst case, and no bound is known.** These were measured by hand, with the d
 Marked blocks need tables of their own. With every block marked, the first ten of memory.sh's shapes grew
 by up to 0.4 of the cap more, and the highest was 1.45. That was measured by hand too.
 
+**Lowering the cap may give little real memory back,** for the same reasons: the tables keep their size, and
+the allocator keeps much of what was freed. These were measured by hand, going from a full cap of 64 to 84 MiB
+to one of 1 MiB:
+
+| Patches in each 4 KiB block | The process, before | After |
+|-|-|-|
+| One of a single byte | 32 MiB | 32 MiB |
+| One of 17 bytes | 60 MiB | 60 MiB |
+| 5 of 7 bytes | 90 MiB | 51 MiB |
+| 200 of 16 bytes | 76 MiB | 50 MiB |
+| One of half the block | 68 MiB | 6 MiB |
+
 One block of scratch space and the device's own buffers aren't counted. Nor are the copies, each of which
 takes a whole block and an entry in two tables, from when it's made.
 
 ## What's proved
 These hold on any device:
-- Patch memory never exceeds the cap that the file was made with, and it's the sum of what each
-  patched block holds.
+- Patch memory never exceeds the cap in force, and it's the sum of what each patched block holds.
+- Only `set_cap` changes the cap or the threshold. If patch memory ends within the new cap, that's the cap,
+  and the threshold is half of it unless you gave one. Otherwise the call fails, both stay as they were, and
+  every block that still has patches is marked.
+- Setting a cap that patch memory is already within succeeds, and leaves the device exactly as it was.
+- Setting the cap straight after opening gives the very file that opening with that cap does. To compare
+  the two, this proof supposes a device that can be copied.
 - A block has one entry, which the index finds, and its patches never overlap or touch.
 - The search for the next block gives the fullest unmarked one, or else the fullest marked one, leaving
   out those that are passed over. It gives none only if there are no others. So does the search among
@@ -207,7 +255,7 @@ device is taken on trust, unless you give its spec members and prove it. They al
 don't change `file.device` yourself, except to pass time.
 - A read gives exactly the bytes that all earlier writes and truncations left, and changes none. Bytes
   that were cut off read as zeros if the file grows again. This and all that follows hold whatever was
-  kept or asked for, and an ask changes no bytes.
+  kept or asked for, and neither an ask nor `set_cap` changes any bytes.
 - An ask answers `:ready` just when each block in its range is kept or has no old bytes there that its
   patches leave bare. A read of that range then succeeds, and leaves the device exactly as it was.
 - Between calls, each copy is just what the device holds for its block, and neither an ask nor the
@@ -221,7 +269,8 @@ don't change `file.device` yourself, except to pass time.
 - After a flush that succeeds, no patches are left, and the device has exactly the file's size and bytes.
   After any flush, it has the file's bytes in every block that isn't marked.
 - If the device only ever fails on certain blocks, no other block is marked, so any flush stores all the
-  others. And a write that touches none of them succeeds, unless it's too large.
+  others. And a write that touches none of them succeeds, unless it's too large. Only their patches can
+  keep a cap from being set.
 
 file_model.stet and device_model.stet define the words that those claims use. The proofs are about
 calls that return or fail, and don't show that a call ends or never panics.
@@ -232,6 +281,8 @@ calls that return or fail, and don't show that a call ends or never panics.
 - That the block which a write or a flush waits for is the next in order. `File.settle` is proved to be
   given only that one or a block that needs no fetch, but no claim makes every wait go through it.
 - That a flush fetches the fullest blocks first, when fetches start, and how many are open at once.
+- That `set_cap` takes blocks in a flush's order and with as many fetches, that it starts and waits for none
+  once it's within the cap, that it grows the device only by storing, and that it passes on the first failure.
 - That each failure marks its block, that the mark lasts as long as the patches, and that a block which
   has failed before but works now is stored by a flush, can be written, and recovers by polls.
 - That a block is passed over only in the call in which it failed.
@@ -246,10 +297,11 @@ calls that return or fail, and don't show that a call ends or never panics.
 
 Generated runs compare the file with a plain list of bytes after every step, while blocks are kept and
 asked for, fetches arrive in any order, stale or fresh, the device fails now and then, blocks go bad
-until they're repaired, and the file is dropped and reopened. They also count the open fetches. A second
-model checks each choice to fetch or wait. tests/crowded.tests checks reads, memory and the choice of
-blocks with thousands of patched blocks, up to 2,000 open fetches, and blocks and tickets that collide,
-among truncations and failures. Two of its runs have over a quarter of a million patched blocks.
+until they're repaired, the cap is changed, and the file is dropped and reopened. They also count the
+open fetches. A second model checks each choice to fetch or wait. tests/crowded.tests checks reads,
+memory and the choice of blocks with thousands of patched blocks, up to 2,000 open fetches, and blocks
+and tickets that collide, among truncations and failures. Two of its runs have over a quarter of a
+million patched blocks.
 
 Plain, slow versions of the file and the simulated disk are kept in tests/. Generated runs check that
 the real ones give the same answers, with the same fetches, stores and waits.
