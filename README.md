@@ -226,61 +226,67 @@ One block of scratch space and the device's own buffers aren't counted. Nor are 
 takes a whole block and an entry in two tables, from when it's made.
 
 ## What's proved
-These hold on any device:
-- Patch memory never exceeds the cap in force, and it's the sum of what each patched block holds.
-- Only `set_cap` changes the cap or the threshold. If patch memory ends within the new cap, that's the cap,
-  and the threshold is half of it unless you gave one. Otherwise the call fails, both stay as they were, and
-  every block that still has patches is marked.
-- Setting a cap that patch memory is already within succeeds, and leaves the device exactly as it was.
-- Setting the cap straight after opening gives the very file that opening with that cap does. To compare
-  the two, this proof supposes a device that can be copied.
-- A block has one entry, which the index finds, and its patches never overlap or touch.
-- The search for the next block gives the fullest unmarked one, or else the fullest marked one, leaving
-  out those that are passed over. It gives none only if there are no others. So does the search among
-  the blocks with no fetch. The orders that they use always agree with the blocks.
-- When a `poll`, or a `write` that succeeds, fetches or settles a block that had no fetch, none that's
-  left without one came before it in that order. This leaves out the blocks that are being written, and
-  those that are passed over.
-- `marked_blocks()` lists just the marked blocks, in order. After any flush, they're exactly the blocks
-  that still have patches.
-- A poll leaves the background's queue full, or no block waiting for its turn. So does a write that isn't
-  empty and succeeds, if memory is still above `fetch_above`, unless more than `queue_depth` blocks that
-  were marked already have failed again in it. Counting the fetches in that queue is only tested.
-- No more blocks are kept than the limit, and `kept_blocks()` lists just those, in order.
-- `File.fetch` is never given a kept block. Every fetch starts there, though no claim says so.
+The proofs are about calls that return or fail. They don't show that a call ends or never panics.
+file_model.stet and device_model.stet define the words that the claims use.
 
-These hold on a device that keeps the rules in device.stet, whatever order its fetches finish in,
-whether they're stale or fresh, and whenever it fails. `SimulatedDisk` is proved to keep them. Your own
-device is taken on trust, unless you give its spec members and prove it. They also suppose that you
-don't change `file.device` yourself, except to pass time.
-- A read gives exactly the bytes that all earlier writes and truncations left, and changes none. Bytes
-  that were cut off read as zeros if the file grows again. This and all that follows hold whatever was
-  kept or asked for, and neither an ask nor `set_cap` changes any bytes.
-- An ask answers `:ready` just when each block in its range is kept or has no old bytes there that its
-  patches leave bare. A read of that range then succeeds, and leaves the device exactly as it was.
+### Your data
+These hold whatever was kept or asked for, whatever order fetches finish in, and whenever the device fails.
+They suppose two things:
+- The device keeps the rules in device.stet. One is that **a store or resize that fails changes nothing**,
+  so a half-written block isn't covered. `SimulatedDisk` is proved to keep those rules. Your own device is
+  taken on trust, unless you give its spec members and prove it.
+- You don't change `file.device` yourself, except to pass time.
+
+Given those:
+- A read gives exactly the bytes that all earlier writes and truncations left. Bytes that were cut off read
+  as zeros if the file grows again. No call but `write` and `resize` changes the file's bytes or size.
+- A call that fails loses no earlier write. A failed write has been made wholly or not at all in each
+  block, and may have grown the file, though not past the write's end. A failed `resize` changes nothing.
+- After a flush that succeeds, no patches are left, and the device has exactly the file's size and bytes.
+  After one that fails, it has the file's bytes in every block that isn't marked, but it may be too short.
+- If the device only ever fails on certain blocks, no other block is marked, so any flush stores all the
+  others. A write that touches none of them succeeds, unless it's too large. Only their patches can keep a
+  cap from being set.
+- A write that covers a full-sized block, by itself or with the block's patches, starts no fetch for it,
+  and has stored it if it succeeds. A short last block isn't stored at once, even if you write all of it.
+- A `resize` starts no fetch.
+- An ask answers `:ready` just when a read of its range would need no fetch. That read, made straight
+  afterwards, succeeds and leaves the device exactly as it was.
 - Between calls, each copy is just what the device holds for its block, and neither an ask nor the
   background is fetching that block. A block that's cut off wholly has no copy.
-- If a write's background work stops early, as above, the blocks that failed again needed no fetch.
-- A write that covers a block, by itself or with the block's patches, starts no fetch for it, and has
-  stored it if it succeeds. A `resize` starts no fetch at all.
-- A call that fails loses no earlier write. A failed write has been made wholly or not at all in each
-  block, and hasn't grown the file past the write's end. Any other failed call leaves the file's bytes
-  and size as they were.
-- After a flush that succeeds, no patches are left, and the device has exactly the file's size and bytes.
-  After any flush, it has the file's bytes in every block that isn't marked.
-- If the device only ever fails on certain blocks, no other block is marked, so any flush stores all the
-  others. And a write that touches none of them succeeds, unless it's too large. Only their patches can
-  keep a cap from being set.
 
-file_model.stet and device_model.stet define the words that those claims use. The proofs are about
-calls that return or fail, and don't show that a call ends or never panics.
+### The cap, the order and the lists
+These hold on any device, except where one says otherwise.
+- Patch memory never exceeds the cap in force. That's the sum of what the patched blocks are counted as,
+  and not the process's real memory.
+- Only `set_cap` changes the cap or the threshold (`fetch_above`). If it gets patch memory within the new
+  cap, it sets that cap, and the threshold is half of it unless you gave one. If it can't, it fails, both
+  stay as they were, and every block that still has patches is marked.
+- Setting a cap that patch memory is already within succeeds, and leaves the device exactly as it was.
+- Setting the cap straight after opening gives the same file as opening with that cap. To compare the two,
+  this proof supposes a device that can be copied.
+- A block's patches are always merged, so that no two overlap or touch.
+- A `poll`, or a `write` that succeeds, takes up the blocks that aren't being fetched yet in order: the
+  fullest first, with marked blocks after all the others. This leaves out the write's own blocks, and those
+  that have failed in that call.
+- A poll leaves the background's queue full, or no block waiting for its turn. So does a write of some bytes
+  that succeeds and leaves patch memory above the threshold. But a write may stop early, once more than
+  `queue_depth` marked blocks have failed again in it. On a device that keeps the rules, those are blocks
+  that needed no fetch.
+- `marked_blocks()` lists just the marked blocks, in order. After any flush, they're exactly the blocks
+  that still have patches.
+- No more blocks are kept than the limit, and `kept_blocks()` lists just those, in order.
+- No fetch is started for a kept block. That's proved of the one function that starts fetches, though
+  nothing proves that it's the only one.
 
 ## What's only tested
 - That a block's memory is counted as the table of options says, and how real memory compares.
 - That a write waits only when there's no room, and that `poll`, `resize` and `ask` never wait.
-- That the block which a write or a flush waits for is the next in order. `File.settle` is proved to be
-  given only that one or a block that needs no fetch, but no claim makes every wait go through it.
-- That a flush fetches the fullest blocks first, when fetches start, and how many are open at once.
+- That a write or a flush waits for the fullest block, with marked ones last. The search for that block is
+  proved, but not that every wait uses it.
+- That a flush fetches the fullest blocks first, when fetches start, and how many are open at once, which
+  includes the count by which the queue is full.
+- That appends need no fetch, and nor does a short last block whose old bytes you've covered.
 - That `set_cap` takes blocks in a flush's order and with as many fetches, that it starts and waits for none
   once it's within the cap, that it grows the device only by storing, and that it passes on the first failure.
 - That each failure marks its block, that the mark lasts as long as the patches, and that a block which
