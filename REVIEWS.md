@@ -55,3 +55,79 @@ Each of these follows the rules as they're written, and could still hurt a user.
 
 Harmless: README.md says that a truncation's time grows at most with the blocks that it cuts off. On
 `SimulatedDisk`, a one-byte cut took 68 µs after a flush with a depth of 50,000, and 0.3 µs at the default.
+
+## 2027-01-09, at 9b2c9d6 (a second look)
+I found two more bugs: one of memory and speed, and one needless failure. I found no wrong bytes, lost write or
+panic on a device that keeps the rules. The code hasn't changed since the review above, whose findings aren't
+repeated. Blocks and options are the defaults unless they're given.
+
+### What I tried
+All of it was from separate programs that added the package.
+- 200,000 random runs of 300 steps, half with bad blocks, against a model written from NOTES.md. It checks rules
+  that are only tested: which blocks are kept and pushed out, which fetches an ask starts, that a read fetches
+  only what it needs, how many fetches are open, and that each wait is for the fullest block, with marked ones
+  last. Its writes were each within one block. It found only the two harmless cases at the end.
+- Long runs of reads with a fetch left open, calls after a failure that has since been repaired, a store that
+  fails halfway, a file that's dropped unflushed, and writes straight after lowering the cap.
+- Blocks of 2^32 - 1 bytes, fetches of no time and of the longest Duration, filling large blocks in three
+  orders, and growing and trimming a file of 65,536 kept blocks 10,000 times.
+- `stet release` of a caller with a device of its own, which passes. A device that gives the spec members is
+  proved from outside the package, as README.md says, and one that skips a store isn't.
+
+### Bug 1: with one fetch left open, reads use memory without limit, and a later call stalls
+**Input.** A 256 MiB file on `SimulatedDisk`. Write, poll once, and then read each count:
+
+    file.write(0, "abcd")
+    file.poll()
+    var count = [u8(0); 4]
+    for at in 4096..file.size by 4 { _ = file.read(at, edit count) }
+    file.write(100, "abcd")
+
+**Right answer.** What it does without the poll: the process peaks at 256 MiB, and the last write takes under a
+millisecond. The reads keep nothing, and the write has room for its patch.
+
+**What it did.** The process peaked at 1,283 MiB, and the last write took 7.3 s. It grows by 16 bytes for each
+block that a read fetches, whatever the cap and the limit. These do the same:
+- The ticket's own use, of loading, lowering the cap and then drawing. After case 6's `set_cap`, 20 million reads
+  at random block starts took that 8 MiB file to 165 MiB, and the next write took 0.9 s. With a flush before the
+  reads, it stayed at 8 MiB.
+- One ask for a block that's never read. With 64-byte blocks and a limit of 4, 10 million reads of other blocks
+  took 155 MiB, against 2 MiB without the ask, and the next ask took 0.9 s.
+
+### Bug 2: a failed background fetch fails a later write, on a device that works again
+**Input.** The cap is 1,000. Write 4 bytes at 0. Poll while block 0 can't be fetched, and let that failure arrive.
+Repair the device. Then write 737 bytes at 100, which is too much for the cap and so is written through.
+
+**Right answer.** The write fetches block 0 and succeeds. NOTES.md says that "a fetch that has arrived and fails is
+background work", and that such work "just marks its block". README.md says that a write "fails only if one of its
+own blocks has to be stored and can't be". A write of 736 bytes, which has no room either, does fetch and succeed.
+
+**What it did.** It failed with the old failure, and tried no fetch or store of its own. Nothing is lost. A read
+of that block, or a flush, fails in the same way after the repair, but the rules allow those.
+
+### For the owner to decide
+These follow the rules as they're written, and I saw each one happen. The numbers go on from the list above.
+
+8. **A store that fails halfway leaves stray bytes, and a flush then succeeds.** README.md rules such a device
+   out, but that's how an ordinary file fails on a full disk. Blocks are 8 bytes, the file is `01234567`, and my
+   device stops at 12 bytes. Appending `abcdefgh` fails. A flush succeeds with the size at 8, though the device
+   holds `01234567abcd`. After `resize(16)`, the new bytes read as `abcd` and four zeros, and not as eight zeros.
+9. **Lowering the cap below a threshold that you gave ends all background fetching by writes.** With
+   `fetch_above` at 8 MiB and `set_cap(1 << 20)`, 100,000 four-byte writes at random in 256 MiB, 1 ms apart, waited
+   450 s in all. With the default threshold they didn't wait. README.md says that the threshold stays, but not this.
+10. **Once bad blocks fill the cap, every small write waits twice,** which is worse than having no patches. With
+    100 bad blocks of 4 bytes each and a cap of 26,800, 1,000 writes to healthy blocks made 2,000 waits.
+11. **One small write can make tens of thousands of stores.** A 256 MiB file is all kept under a cap of 1 GiB, with
+    4 bytes written to each block. After `set_cap(16 << 20)`, the next four-byte write made 31,302 stores. A poll in
+    place of both made 65,536. That's 27 and 52 ms on `SimulatedDisk`, but half a minute and more if a store takes 1 ms.
+12. **A file that's dropped unflushed can leave contents that it never had,** with no warning. Blocks are 8 bytes
+    and the file is `0123456789abcdef`. Cut it to 2, write `new` at 2, and write `COVERED!` at 8. The device has
+    `01`, six zeros and `COVERED!`: the later write is there, and the earlier one isn't.
+13. **Filling large blocks backwards is 450 times slower than forwards.** With 1 MiB blocks, writing 4 MiB four
+    bytes at a time took 5 s from the end and 11 ms from the start, though each block has just one patch.
+
+Harmless, and not in NOTES.md:
+- An asked-for short block whose old bytes are then all patched is kept when it's settled, though its fetch is
+  canceled. So is one in the range of the ask that settles it.
+- If a write that's making room picks up an ask's failed fetch of its own block, and is then written through, that
+  block isn't kept.
