@@ -1,12 +1,7 @@
 # Notes
 
 ## Open questions about the spec
-- **What if the blocks that fail hold more than a new cap?** The ticket says that the call "sets the cap,
-  and then passes on the first failure". Here that would put patch memory over its cap (rule 4), unless
-  writes were dropped (rule 7). So it settles all the other blocks, **leaves the cap and the threshold as
-  they were**, and passes on the first failure. Reading the cap back tells the two outcomes apart.
-- **Does lowering the cap settle blocks that have arrived, once patch memory is within it?** It does, as a
-  flush would, since that takes no new fetch and no wait. If one of them fails, so does the call.
+There are none.
 
 ## Rules that must always hold
 1. Every read shows all my earlier writes and truncations, whatever order fetches finish in.
@@ -65,6 +60,10 @@
 - Setting a cap below patch memory settles blocks as a flush does, kept and asked-for ones too. Once patch
   memory is within the new cap, it starts no more fetches and waits for none, and the open ones carry on
   in the background. It passes over the blocks that fail, sets the cap, and passes on the first failure.
+- If the blocks that fail hold more than a new cap, all the others are settled, the cap and the threshold
+  stay as they were, and the first failure is passed on.
+- Lowering the cap settles the blocks that have arrived, even once patch memory is within it. If one of
+  them fails, so does the call.
 - A read that fails may have filled part of its buffer. It cancels the fetches that it started, and
   still counts as a use of all its blocks that are kept.
 - A patch that wouldn't fit under the cap even by itself is written through, so a cap of 0 gives plain
