@@ -23,6 +23,7 @@ There are none.
 13. If an ask answers *ready*, a read of that range straight afterwards succeeds with no fetch or wait.
 14. Setting a cap that patch memory is already within succeeds, and doesn't touch the device.
 15. A file whose cap is set before any other call behaves just like one that was opened with that cap.
+16. Apart from copies, memory and a call's time don't grow with the number of finished fetches.
 
 ## Other rules that a user would notice
 - Background fetches start only once patch memory passes a threshold, or when the caller polls,

@@ -18,6 +18,9 @@ pub data Timing { fastest: Duration = 2ms, slowest: Duration = 8ms, seed: Int = 
 // fetches.
 pub data Usage { fetches: Int = 0, stores: Int = 0, waited: Duration = 0s }
 
+// How many closed fetches may be left among the arrivals, besides one for each that's open.
+const spare_arrivals = 1024
+
 type Fetch { due: Duration, block: Size }
 type Arrival { due: Duration, ticket: Ticket }
 
@@ -35,7 +38,7 @@ pub type SimulatedDisk {
   now: Duration = 0s,
   open: Tickets<Fetch> = Tickets.new(Fetch { due: 0s, block: 0 }),
 
-  // A closed fetch stays in here until it comes to the front.
+  // A closed fetch stays in here until it comes to the front, or there are too many.
   arrivals: Heap<Arrival> = Heap(),
 
   // The block of each fetch that has been started.
@@ -110,7 +113,24 @@ inline fn SimulatedDisk.close(edit self, ticket: Ticket) -> Fetch {
     @arrivals.pop(is_sooner)
   }
 
+  if @arrivals.size > 2 * @open.size + spare_arrivals { @drop_closed_arrivals() }
   fetch
+}
+
+// A heap's order of ties depends on what else it holds. So the fetches that have arrived are given
+// different times in the past, to be reported in the order that they would have been.
+fn SimulatedDisk.drop_closed_arrivals(edit self) {
+  claim identical(self, SimulatedDisk { ..old self, arrivals: @arrivals })
+
+  var left = Heap<Arrival>()
+  while left.size < @open.size {
+    Arrival { due, ticket } = @arrivals.pop(is_sooner) else panic("an open fetch has an arrival")
+    if @open.get(ticket) is none { continue }
+    time = if due > @now { due } else { 1us * (left.size - @open.size) }
+    left.push(Arrival { due: time, ticket }, is_sooner)
+  }
+
+  @arrivals = left
 }
 
 // Closes a fetch once it's due, and returns its block. Its snapshot still has to be closed.

@@ -185,6 +185,38 @@ test "a file on a simulated disk does what the plain pair does" (seed: u64) {
   }
 }
 
+// The plain disk never forgets a closed fetch that's behind an open one.
+test "and does so after thousands of reads with fetches left open" (seed: u64) {
+  var rng = random.new(seed)
+  contents = rng.bytes(400)
+  var file = File.new(SimulatedDisk(contents, 4, close_timing(seed)), Options { queue_depth: 8 })
+  var plain = PlainFile.new(PlainDisk(contents, 4, close_timing(seed)), Options { queue_depth: 8 })
+  for _ in 0..3 {
+    for step in List.filled_by(20, _ => Step.write(rng.below(200), [0])) + [Step.poll] {
+      expect file.apply(step) == plain.apply(step)
+    }
+
+    for _ in 0..rng.below(2500) {
+      step = Step.look(rng.between(200, 399), rng.between(1, 8))
+      expect file.apply(step) == plain.apply(step)
+    }
+
+    expect file.device.usage == plain.device.usage
+    expect arrivals(file.device) == arrivals(plain.device)
+  }
+}
+
+// The fetches that have arrived, in the order that a disk reports them.
+fn arrivals<D: Device>(take disk: D) -> List<Ticket> {
+  var tickets = List<Ticket>()
+  while disk.arrived_fetch() is some(ticket) {
+    tickets.push(ticket)
+    disk.cancel_fetch(ticket)
+  }
+
+  tickets
+}
+
 type SmallBlock = Int where 1 <= it <= 6
 
 // Finishes a fetch in one of the three ways, and leaves what it saw in `found`.
