@@ -116,7 +116,8 @@ pub trait Device: Owned {
     edit window: [u8],
   ) fails Self.Failure {
     claim if (old self).can_finish(ticket, scratch.size) {
-      @is_as_before(old self, ticket) and (fails or (old self).shows(ticket, start, window))
+      @is_as_before(old self, ticket)
+        and if fails { (old self).may_fail_on(ticket) } else { (old self).shows(ticket, start, window) }
     }
 
     @finish_and_look(
@@ -170,4 +171,7 @@ pub trait Device: Owned {
   // Whether a fetch or a store of this block can ever fail. File is proved for any such set of bad
   // blocks, so there's no need to replace this.
   spec may_fail(_block: Size) -> Bool { true }
+
+  // The same for its fetches alone, which may work while its stores fail.
+  spec may_fail_to_fetch(_block: Size) -> Bool { true }
 }

@@ -20,7 +20,7 @@ pub spec fn Device.can_finish(self, ticket: Ticket, size: Int) -> Bool {
 }
 
 pub spec fn Device.may_fail_on(self, ticket: Ticket) -> Bool {
-  @fetched_block(ticket) is some(block) and Self.may_fail(block)
+  @fetched_block(ticket) is some(block) and Self.may_fail(block) and Self.may_fail_to_fetch(block)
 }
 
 pub spec fn Device.can_store(self, block: Size, size: Int) -> Bool {

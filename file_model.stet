@@ -190,6 +190,13 @@ spec fn File.touches_bad_block(self, offset: Int, count: Int) -> Bool {
   }
 }
 
+// Whether `count` bytes at `offset` touch a block that the device may fail to fetch.
+spec fn File.touches_unreadable_block(self, offset: Int, count: Int) -> Bool {
+  count > 0 and any block: Size {
+    -count < offset - block * @block_size < @block_size and D.may_fail_to_fetch(block)
+  }
+}
+
 // Whether a block isn't kept, and its part of a range has old bytes that no patch covers.
 spec fn File.lacks(self, block: Size, offset: Int, count: Int) -> Bool {
   start = max(offset - block * @block_size, 0)

@@ -304,6 +304,9 @@ pub fn File.read(edit self, offset: Size, edit into: [u8]) -> Size fails D.Failu
     succeeds and identical(@device, old @device)
   }
 
+  // However stores fail, what can be fetched can be read.
+  claim if (old self).is_sound() { succeeds or @touches_unreadable_block(offset, into.size) }
+
   count = min(into.size, @size - offset)
   if count <= 0 { return 0 }
 

@@ -3,7 +3,7 @@
 import random
 import ../device { Ticket }
 import ../patchwork { File, Options }
-import ./rig { Broken, Rig, open }
+import ./rig { Broken, Fetch, Rig, open }
 
 type Place = Int where 0 <= it <= 40
 type Few = Int where 1 <= it <= 3
@@ -116,7 +116,18 @@ fn Pair.peek(self) -> List<u8> {
 
 fn Pair.look(edit self, offset: Size, count: Size) {
   var found = List.filled(count, u8(255))
-  found.truncate(@file.read(offset, edit found))
+  var twin = copy @file
+  found.truncate(@file.read(offset, edit found) catch problem {
+    // It fails only on a fetch, which it can't do without even if the device works.
+    expect @file.device.failed_fetch is not none
+    block = problem.block else panic("a fetch has a block")
+    twin.device.repair()
+    twin.device.open = twin.device.open.map(fetch => Fetch { ..fetch, has_arrived: false })
+    _ = twin.read(offset, edit found)
+    expect twin.device.events.has(:waited(block))
+    fail problem
+  })
+
   expect found == @plain[min(offset, @plain.size)..].first_items(count)
 }
 

@@ -23,6 +23,9 @@ pub data Rig {
   // The blocks that can't be fetched, and those that can't be stored.
   unreadable: Set<Size> = Set(),
   unwritable: Set<Size> = Set(),
+
+  // The fetch that failed last, unless a store has failed since.
+  failed_fetch: Ticket? = none,
 }
 
 // It has no block if a resize failed.
@@ -89,6 +92,7 @@ pub Rig is Device {
     if @should_fail() or @unreadable.has(fetch.block) {
       into.fill(255)
       @events.push(:failed(fetch.block))
+      @failed_fetch = ticket
       fail Broken { block: fetch.block }
     }
 
@@ -107,6 +111,7 @@ pub Rig is Device {
 
     if @should_fail() or @unwritable.has(block) {
       @events.push(:failed(block))
+      @failed_fetch = none
       fail Broken { block }
     }
 
