@@ -1,7 +1,10 @@
 # Notes
 
 ## Open questions about the spec
-There are none.
+- **Is a block kept if a write that has no room picks up that block's own asked-for fetch, and the store
+  fails?** It is. The ticket says that it's kept "whichever call picks it up", and also that a write that's
+  written through makes no copy. I took picking up what has arrived as background work, as it is for failures.
+  So such a write can fail, when it's then written through, and leave its block kept.
 
 ## Rules that must always hold
 1. Every read shows all my earlier writes and truncations, whatever order fetches finish in.
@@ -24,6 +27,7 @@ There are none.
 14. Setting a cap that patch memory is already within succeeds, and doesn't touch the device.
 15. A file whose cap is set before any other call behaves just like one that was opened with that cap.
 16. Apart from copies, memory and a call's time don't grow with the number of finished fetches.
+17. A read fails only if a fetch that it needs fails.
 
 ## Other rules that a user would notice
 - Background fetches start only once patch memory passes a threshold, or when the caller polls,
@@ -76,7 +80,7 @@ There are none.
   a later one is stored, even by the same write, and so is a short last block that a poll has stored.
 - Blocks that hold the same amount are settled in no particular order.
 - A read of old bytes that aren't patched fetches their block unless it's kept, and then settles it if it
-  has patches.
+  has patches. If only the store fails, the block is marked and keeps its patches, and the read goes on.
 - A block becomes kept when it's fetched for a read or an ask, and not when it's fetched only to be settled
   or written through. Reading a kept block shows its patches, and neither fetches nor stores it.
 - A write to a kept block is a patch, counted and settled in the usual order, but with no fetch. The block
@@ -99,8 +103,10 @@ There are none.
   it first, the fetch is canceled and it isn't kept. A flush waits for no block that has no patches.
 - A block that the background is fetching counts as asked for once an ask needs its old bytes, or if it's
   in the range of the ask that picks it up.
-- A failed fetch or store makes no new copy and drops none. For a block with no patches, a failed fetch
-  fails only a read that takes it up, and a later ask tries again.
+- A block that's fetched for a read or an ask is kept as usual even if its store then fails, whichever call
+  picks it up. A failed fetch makes no new copy and drops none, and nor does a store that fails while a write
+  is written through.
+- For a block with no patches, a failed fetch fails only a read that takes it up, and a later ask tries again.
 - The ask that picks up a failed fetch may start it again if the block has no patches. A patched block is
   passed over until the next call.
 - If a write to a block with no patches is written through, and the ask's fetch that it shares fails, it

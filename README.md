@@ -54,7 +54,7 @@ order. It copies the contents that it's given, so for a large file, hand it the 
 `SimulatedDisk.holding(bytes)`.
 
 For other storage, implement the trait `Device` in device.stet. The members after `resize` are optional.
-Three of them let a device in memory be patched and read without copying whole blocks, and the spec
+Four of them let a device in memory be patched and read without copying whole blocks, and the spec
 members let you prove that yours keeps the trait's rules.
 
 ## Keeping blocks, and asking ahead
@@ -93,7 +93,7 @@ first of these answers that applies:
 | `:too_large` | The range spans more blocks than the limit. Nothing is started |
 | `:not_yet` | It has started the missing fetches, lowest block first, until asks have `queue_depth` open. Ask again later, or just read, which shares those fetches |
 
-An ask never fails, so **a bad block is never ready. Read it to learn why.** Don't ask in a loop that only
+An ask never fails, so **a block that can't be fetched is never ready. Read it to learn why.** Don't ask in a loop that only
 ends at `:ready`.
 
 ## Changing the cap
@@ -135,13 +135,16 @@ fails is also *passed over* for the rest of that call.
 | `poll` | Does the rest of its work, and then passes on the first failure |
 | `flush` | Tries every patched block once, gives the device the file's size, and then passes on the first failure |
 | `set_cap` | Goes on with the other blocks, sets the cap unless the failed ones hold more than that, and then passes on the first failure |
-| `read`, `resize` | Passes it on at once |
-| `ask` | Never fails. A patched block is marked, and a later ask tries again |
+| `read` | Fails at once if a fetch that it needs does. If only a store fails, the block is marked, and the read gives its bytes and goes on |
+| `resize` | Passes it on at once |
+| `ask` | Never fails. A patched block is marked. If it was the fetch that failed, a later ask tries again |
 
-A failed fetch or store makes no new copy and drops none. If an ask's fetch fails for a block with no
-patches, nothing is marked, and only a read that takes up that fetch fails.
+So you can read your results on a full disk, and a block that's fetched for a read or an ask is kept even if
+its store fails. A failed fetch makes no new copy and drops none, and nor does a write that's written through
+and fails. If an ask's fetch fails for a block with no patches, nothing is marked, and only a read that takes
+up that fetch fails.
 
-So a write that succeeds doesn't mean that the device is well. After a flush fails, `marked_blocks()`
+A write or a read that succeeds doesn't mean that the device is well. After a flush fails, `marked_blocks()`
 says which blocks aren't safe, and all the others are stored. If the device refused to grow, it's also
 short of the file's size, and then no block need be marked.
 
@@ -295,7 +298,7 @@ These hold on any device, except where one says otherwise.
 - That every call ends, that a flush tries each block once and gives the size even if it fails, that the
   first failure is the one passed on, and that a write waits for no other block after one has failed.
 - That a read fetches only what it needs, and that fetches which aren't needed are canceled.
-- Which blocks become kept and which lose their copies, and that a failure makes and drops none.
+- Which blocks become kept and which lose their copies, even when a fetch or a store fails.
 - When an ask is `:too_large`, which fetches it starts, that they're shared, and that a flush doesn't wait
   for them.
 - The simulated disk's timing, its counts of stores and waits, its `contents()`, and that its fetches are

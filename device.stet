@@ -65,7 +65,7 @@ pub trait Device: Owned {
     require contents.size <= @block_size()
     claim if (old self).can_store(block, contents.size) {
       if fails {
-        @is_as_before(old self, none) and Self.may_fail(block)
+        @is_as_before(old self, none) and Self.may_fail(block) and Self.can_stores_fail()
       } else {
         @has_stored(old self, block, contents)
       }
@@ -78,7 +78,11 @@ pub trait Device: Owned {
     }
 
   // The rest are optional. A device whose blocks are in memory can give its own versions of the
-  // next three, which do the same without copying a block. `scratch` is one block long.
+  // next four, so that the same is done without copying a block. `scratch` is one block long.
+
+  // A read has to tell a failed store from a failed fetch, so it only uses `finish_and_store` if
+  // this is false.
+  can_stores_fail() -> Bool { true }
 
   // A hint that a few bytes at `start` in a block that's being fetched will soon be changed.
   will_patch(edit self, _block: Size, _start: Size) {
@@ -117,7 +121,11 @@ pub trait Device: Owned {
   ) fails Self.Failure {
     claim if (old self).can_finish(ticket, scratch.size) {
       @is_as_before(old self, ticket)
-        and if fails { (old self).may_fail_on(ticket) } else { (old self).shows(ticket, start, window) }
+        and if fails {
+          (old self).may_fail_on(ticket)
+        } else {
+          (old self).shows(ticket, start, window)
+        }
     }
 
     @finish_and_look(
@@ -139,7 +147,9 @@ pub trait Device: Owned {
     claim if (old self).can_finish(ticket, scratch.size)
         and (old self).is_all_current(ticket, block, scratch.size) {
       if fails {
-        @is_as_before(old self, ticket) and Self.may_fail(block)
+        @is_as_before(old self, ticket)
+          and Self.may_fail(block)
+          and (Self.can_stores_fail() or Self.may_fail_to_fetch(block))
       } else {
         @has_patched(old self, ticket, block, patches) and every i in 0..window.size {
           start + i < scratch.size and window[i] == @stored_byte(block, start + i)

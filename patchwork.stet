@@ -92,6 +92,9 @@ type Span { start: Offset, end: Offset, at: Size }
 // ask's or the read's own fetch of a block that has no patches.
 type Source = memory | kept | background | settling | asked | fetch(Ticket)
 
+// What a block is being settled for. It's only for a write if that write can't be made otherwise.
+type Purpose = background | read | write
+
 // The device may come from a file that was dropped, and still have that file's fetches open.
 pub fn File.new(take device: D, options: Options = Options {}) -> File<D> {
   claim if device.is_modeled() {
@@ -291,6 +294,7 @@ fn File.write_blocks(edit self, offset: Size, bytes: [u8]) {
 // Fills `into` with the bytes from `offset` on, and returns how many there were. That's fewer than
 // `into.size` only at the end of the file. It fetches only blocks that aren't kept and whose
 // patches don't have the answer. It then keeps them, unless it spans more blocks than the limit.
+// It fails only if one of those fetches does. A patched block that can't be stored is just marked.
 pub fn File.read(edit self, offset: Size, edit into: [u8]) -> Size fails D.Failure {
   claim if (old self).is_sound() { @is_same_as(old self) }
   claim if succeeds { result == (old @size - offset).clamp(0, into.size) }
@@ -419,7 +423,7 @@ fn File.read_blocks(edit self, offset: Size, count: Size, edit into: [u8]) {
 // Picks up the fetches that have arrived, and says whether `count` bytes at `offset` could be read
 // with no fetch. If not, it starts the missing fetches, as far as the queue's depth allows, unless
 // the range spans more blocks than the limit. It ignores what lies past the file's end, and never
-// waits or fails. So a bad block is never ready: read it to learn why.
+// waits or fails. So a block that can't be fetched is never ready: read it to learn why.
 pub fn File.ask(edit self, offset: Size, count: Size) -> Readiness {
   claim if (old self).is_sound() { @is_same_as(old self) }
   claim if (old self).is_sound() { (result == :ready) == @can_read_at_once(offset, count) }
@@ -934,7 +938,7 @@ fn File.finish_reading(edit self, block: Size, span: Span, source: Source, edit 
     }
     :background | :settling => {
       slot = @backlog.find(block) else panic("nothing else settles a block during a read")
-      @settle_and_copy(slot, start, edit window)
+      @settle_and_copy(slot, :read, start, edit window)
     }
     :asked => {
       @pick_up(block)
@@ -1030,7 +1034,7 @@ fn File.store_if_covered(edit self, block: Size, offset: Size, bytes: [u8]) -> B
 
   Span { start, end, at } = @span(block, offset, bytes.size)
   if not @would_cover(block, @block_size, start, end) { return false }
-  @settle_with(block, start, bytes[at..at + end - start])
+  @settle_with(block, :write, start, bytes[at..at + end - start])
   true
 }
 
@@ -1072,7 +1076,7 @@ fn File.hold(edit self, block: Size, offset: Size, bytes: [u8]) {
         continue
       }
 
-      return @settle_with(block, start, piece) catch _ { continue }
+      return @settle_with(block, :background, start, piece) catch _ { continue }
     }
 
     victim = @backlog.next() else break
@@ -1081,7 +1085,7 @@ fn File.hold(edit self, block: Size, offset: Size, bytes: [u8]) {
     if failure is not none { break }
   }
 
-  @settle_with(block, start, piece)
+  @settle_with(block, :write, start, piece)
 }
 
 // Keeps a piece as a patch, if there's room.
@@ -1334,13 +1338,19 @@ inline fn File.store_patched(edit self, slot: Slot, edit failure: D.Failure?) {
   claim if (old self).reports(old failure) { @reports(failure) }
 
   var nothing = [u8(0); 0]
-  @settle_and_copy(slot, 0, edit nothing) catch problem {
+  @settle_and_copy(slot, :background, 0, edit nothing) catch problem {
     if failure is none { failure = problem }
   }
 }
 
 // Settles a patched block, and fills `window` with its new bytes from `start` on.
-inline fn File.settle_and_copy(edit self, slot: Slot, start: Offset, edit window: [u8]) {
+inline fn File.settle_and_copy(
+  edit self,
+  slot: Slot,
+  purpose: Purpose,
+  start: Offset,
+  edit window: [u8],
+) {
   proved require slot < @backlog.blocks.size
   claim if (old self).is_sound() {
     @only_settles(old self)
@@ -1351,7 +1361,7 @@ inline fn File.settle_and_copy(edit self, slot: Slot, start: Offset, edit window
   }
 
   claim @backlog.differs_only_in(old @backlog, old @backlog.blocks[slot].block)
-  claim if succeeds { @backlog.entry(old @backlog.blocks[slot].block) is none }
+  claim if succeeds and purpose != :read { @backlog.entry(old @backlog.blocks[slot].block) is none }
   claim @backlog.is_done_with(old @backlog.blocks[slot].block)
   claim @keeps_no_more(old self, old @backlog.blocks[slot].block)
 
@@ -1361,8 +1371,9 @@ inline fn File.settle_and_copy(edit self, slot: Slot, start: Offset, edit window
   prove not @is_sound() or @is_sound_at(block)
   if patched.kept != @block_size
       or not patched.needs_old(0, @block_size)
+      or (purpose == :read and D.can_stores_fail())
       or (@copies.limit > 0 and (@copies.wants(block) or @asks.has(block))) {
-    @settle_with(block, 0, [])
+    @settle_with(block, purpose, 0, [])
     proof if (old self).is_sound() { is_settling(self, old self, block) }
     return window.copy_from(@buffer[start..start + window.size])
   }
@@ -1398,10 +1409,13 @@ inline fn File.settle_and_copy(edit self, slot: Slot, start: Offset, edit window
 }
 
 // Settles a block with `piece` laid over its patches, and leaves its new contents in the buffer,
-// and in its copy if it's to have one. If the device fails, the patches and the copies stay as they
-// were, and the block is marked.
-fn File.settle_with(edit self, block: Size, start: Offset, piece: [u8]) {
+// and in its copy if it's to have one. If the device fails, the patches stay as they were, and the
+// block is marked. If only the store fails, that doesn't fail a read, and the block is still kept
+// as usual, unless it was for a write.
+fn File.settle_with(edit self, block: Size, purpose: Purpose, start: Offset, piece: [u8]) {
   proved require start + piece.size <= @block_size
+  proved require purpose == :write or @backlog.entry(block) is not none
+  proved require purpose != :read or piece.is_empty()
   proved require not piece.is_empty() or (start == 0 and @backlog.entry(block) is not none)
   claim if (old self).is_sound() {
     @changes_only(old self, block)
@@ -1420,7 +1434,7 @@ fn File.settle_with(edit self, block: Size, start: Offset, piece: [u8]) {
   }
 
   claim @backlog.differs_only_in(old @backlog, block)
-  claim if succeeds { @backlog.entry(block) is none }
+  claim if succeeds and purpose != :read { @backlog.entry(block) is none }
   claim @backlog.is_done_with(block)
   claim @keeps_no_more(old self, block)
   claim if (old self).is_sound() { succeeds or D.may_fail(block) }
@@ -1429,7 +1443,7 @@ fn File.settle_with(edit self, block: Size, start: Offset, piece: [u8]) {
   should_keep = @copies.wants(block)
     or (@asks.has(block) and not @would_cover(block, @block_size, start, start + piece.size))
   found = @backlog.find(block)
-  @assemble(block, found, start, piece)
+  @assemble(block, found, start, piece, should_keep_old: should_keep and purpose != :write)
 
   spec middle = self
   size = max(@size, block * @block_size + start + piece.size)
@@ -1448,6 +1462,7 @@ fn File.settle_with(edit self, block: Size, start: Offset, piece: [u8]) {
       changes_add_up(self, middle, old self, block)
     }
 
+    if purpose == :read { return }
     fail problem
   }
 
@@ -1462,9 +1477,19 @@ fn File.settle_with(edit self, block: Size, start: Offset, piece: [u8]) {
   }
 }
 
-// Fills the buffer with a block as it would be after a write of `piece`, and closes its fetch.
-inline fn File.assemble(edit self, block: Size, found: Slot?, start: Offset, piece: [u8]) {
+// Fills the buffer with a block as it would be after a write of `piece`, and closes its fetch. If
+// `should_keep_old`, what was fetched becomes the block's copy.
+inline fn File.assemble(
+  edit self,
+  block: Size,
+  found: Slot?,
+  start: Offset,
+  piece: [u8],
+  should_keep_old: Bool,
+) {
   proved require start + piece.size <= @block_size and @backlog.is_at(block, found)
+  proved require not should_keep_old
+    or (found is not none and (@copies.wants(block) or @asks.has(block)))
   claim @backlog.differs_only_in(old @backlog, block)
     and @backlog.is_at(block, found)
     and @size == old @size
@@ -1515,6 +1540,11 @@ inline fn File.assemble(edit self, block: Size, found: Slot?, start: Offset, pie
 
     prove if (old self).is_sound() {
       every at in 0..kept { @buffer[at] == @device.stored_byte(block, at) }
+    }
+
+    if should_keep_old {
+      @buffer[kept..].fill(0)
+      @copies.set(block, @buffer)
     }
   }
 

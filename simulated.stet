@@ -210,6 +210,8 @@ pub SimulatedDisk is Device {
     @copy_fetched(ticket, @wait_for(ticket), edit into)
   }
 
+  fn can_stores_fail() -> Bool { false }
+
   inline fn will_patch(edit self, block: Size, start: Size) { @blocks.prefetch(block, start) }
 
   fn finish_and_look(edit self, ticket: Ticket, edit scratch: [u8], look: fn([u8])) {

@@ -80,17 +80,28 @@ test "a bad block is never ready, and fails only a read" {
   expect take_fetched(edit file) == [7, 7]
 }
 
-test "a patched block that fails during an ask is marked, and is left for the next ask" {
+test "a patched block whose fetch fails during an ask is marked, and is left for the next ask" {
   var file = open("abcd", 4, Options { keep_limit: 1 })
   file.write(0, "X")
   expect file.ask(0, 4) == :not_yet
   file.device.deliver_all()
-  file.device.fails_after = each(0, 1)
+  file.device.fails_after = 0
   expect file.ask(0, 4) == :not_yet and file.device.open.is_empty()
   expect file.marked_blocks() == [0] and file.kept_blocks() == []
   expect file.ask(0, 4) == :not_yet
   file.device.deliver_all()
   expect file.ask(0, 4) == :ready and file.device.bytes == "Xbcd".bytes
+}
+
+test "if only its store fails, it's marked and ready" {
+  var file = open("abcd", 4, Options { keep_limit: 1 })
+  file.write(0, "X")
+  expect file.ask(0, 4) == :not_yet
+  file.device.deliver_all()
+  file.device.fails_after = 1
+  expect file.ask(0, 4) == :ready and file.device.open.is_empty()
+  expect file.marked_blocks() == [0] and file.kept_blocks() == [0]
+  expect text_at(edit file, 0, 4) == "Xbcd" and file.device.bytes == "abcd".bytes
 }
 
 test "a write that's written through shares an ask's fetch, but not its failure" {

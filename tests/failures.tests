@@ -23,9 +23,18 @@ test "nor those that it started for patched blocks, though it leaves the backgro
   file.write(4, "X")
   file.poll()
   for offset in [0, 2, 6] { file.write(offset, "Y") }
-  file.device.fails_after = each(0..4)
-  expect text_at(edit file, 0, 8) fails Broken { .. }
-  expect file.device.open.map(fetch => fetch.block) == [2]
+  calls = each(0..4)
+  file.device.fails_after = calls
+
+  // Fetches and stores take turns, and a store doesn't fail the read.
+  if calls % 2 == 0 {
+    expect text_at(edit file, 0, 8) fails Broken { .. }
+    expect file.device.open.map(fetch => fetch.block) == [2]
+  } else {
+    expect text_at(edit file, 0, 8) == "YbYdXfYh" and file.device.open.is_empty()
+  }
+
+  expect file.marked_blocks() == [calls / 2]
   expect text_at(edit file, 0, 8) == "YbYdXfYh"
 }
 

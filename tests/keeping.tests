@@ -110,11 +110,13 @@ test "a kept block that's marked can be read, and is stored with no fetch" {
   expect file.marked_blocks() == []
 }
 
-test "a read whose fetch or store fails makes no copy, and drops none" {
+test "a read whose fetch fails makes no copy and drops none, unlike one whose store does" {
   var file = open("abcdefgh", 4, Options { keep_limit: 1 })
   expect text_at(edit file, 0, 1) == "a"
   file.write(4, "X")
-  file.device.fails_after = each(0, 1)
+  file.device.fails_after = 0
   expect text_at(edit file, 4, 2) fails Broken { block: 1 }
   expect file.kept_blocks() == [0]
+  file.device.fails_after = 1
+  expect text_at(edit file, 4, 2) == "Xf" and file.kept_blocks() == [1]
 }

@@ -25,7 +25,12 @@ test "a patched block is marked when the device fails on it, in any call" {
   if call == :poll { file.device.deliver_all() }
   expect file.marked_blocks() == []
 
-  expect make(call, edit file) fails Broken { block: 1 }
+  if call == :read and not is_fetch_bad {
+    expect text_at(edit file, 4, 4) == "eXgh"
+  } else {
+    expect make(call, edit file) fails Broken { block: 1 }
+  }
+
   expect file.marked_blocks() == [1]
   expect file.patch_memory() == 265 and text_at(edit file, 5, 1) == "X"
 }

@@ -15,6 +15,9 @@ type Patched {
 // A block that has been asked for, while its fetch is open.
 type Asked { ticket: Ticket, kept: Int, is_own: Bool }
 
+// Why a block is being stored. A fetch that has arrived is background work, even for its own write.
+type Reason = background | read | write
+
 type Source = memory | kept | settling | asked | fetch(Ticket)
 
 pub type PlainFile<D: Device> {
@@ -80,7 +83,7 @@ pub fn PlainFile.write(edit self, offset: Size, bytes: [u8]) {
   var uncovered = List<Int>()
   for block in offset / @block_size..(offset + bytes.size).ceil_div(@block_size) {
     patched = @with_write(block, offset, bytes)
-    if patched.bytes.has(none) { uncovered.push(block) } else { @store(block, patched) }
+    if patched.bytes.has(none) { uncovered.push(block) } else { @store(block, patched, :write) }
   }
 
   for block in reverse uncovered { @hold(block, offset, bytes) }
@@ -301,7 +304,7 @@ fn PlainFile.finish_reading(edit self, block: Int, source: Source) -> List<u8> {
   match source {
     :memory => @get(block).bytes.map(byte => byte else 0)
     :kept => List.filled_by(@block_size, at => @get(block).bytes[at] else @copies[block][at])
-    :settling => @store(block, @get(block))
+    :settling => @store(block, @get(block), :read)
     :asked => @pick_up(block)
     :fetch(ticket) => {
       var contents = List.filled(@block_size, u8(0))
@@ -324,7 +327,8 @@ fn PlainFile.hold(edit self, block: Int, offset: Int, bytes: [u8]) {
     }
 
     if @arrived_block() is some(arrived) {
-      @store(arrived, if arrived == block { patched } else { @get(arrived) }) catch _ { continue }
+      stored = if arrived == block { patched } else { @get(arrived) }
+      @store(arrived, stored, :background) catch _ { continue }
       if arrived == block { return }
     } else {
       victim = @next(_ => true) else break
@@ -333,7 +337,7 @@ fn PlainFile.hold(edit self, block: Int, offset: Int, bytes: [u8]) {
     }
   }
 
-  @store(block, @with_write(block, offset, bytes))
+  @store(block, @with_write(block, offset, bytes), :write)
 }
 
 fn PlainFile.work_in_background(edit self, target: Int, is_write: Bool = false) fails D.Failure {
@@ -360,18 +364,22 @@ fn PlainFile.work_until_failure(edit self, target: Int, is_write: Bool) {
   }
 }
 
-fn PlainFile.settle(edit self, block: Int) { @store(block, @get(block)) }
+fn PlainFile.settle(edit self, block: Int) { @store(block, @get(block), :background) }
 
 // Returns the block's new contents.
-fn PlainFile.store(edit self, block: Int, patched: Patched) -> ignorable List<u8> {
-  @fetch_and_store(block, patched) catch problem {
-    if @blocks.has(block) { @blocks[block].is_marked = true }
-    @failed.add(block)
+fn PlainFile.store(edit self, block: Int, patched: Patched, reason: Reason) -> ignorable List<u8> {
+  @fetch_and_store(block, patched, reason) catch problem {
+    @mark(block)
     fail problem
   }
 }
 
-fn PlainFile.fetch_and_store(edit self, block: Int, patched: Patched) -> List<u8> {
+fn PlainFile.mark(edit self, block: Int) {
+  if @blocks.has(block) { @blocks[block].is_marked = true }
+  @failed.add(block)
+}
+
+fn PlainFile.fetch_and_store(edit self, block: Int, patched: Patched, reason: Reason) -> List<u8> {
   if @blocks.has(block) { @blocks[block].fetch = none }
   was_asked = @asked.swap_remove(block) is not none
 
@@ -391,12 +399,22 @@ fn PlainFile.fetch_and_store(edit self, block: Int, patched: Patched) -> List<u8
   }
 
   contents[patched.kept..].fill(0)
+  old_contents = copy contents
   for at, slot in patched.bytes {
     contents[at] = slot else continue
     size = max(size, block * @block_size + at + 1)
   }
 
-  @device.store(block, contents.first_items(size - block * @block_size))
+  @device.store(block, contents.first_items(size - block * @block_size)) catch problem {
+    if reason != :write and patched.needs_old(0, @block_size) and (was_asked or @own.has(block)) {
+      @keep(block, old_contents)
+    }
+
+    if reason != :read { fail problem }
+    @mark(block)
+    return contents
+  }
+
   @size = size
   @blocks.swap_remove(block)
   if @copies.has(block) or @own.has(block) or (was_asked and patched.bytes.has(none)) {
