@@ -33,7 +33,9 @@
 - Background fetches start only once patch memory passes a threshold, or when the caller polls,
   flushes or sets a cap below patch memory. If a block is covered after its fetch has started, the fetch
   is canceled.
-- A threshold that was left at its default is half of whichever cap is in force. One that was given stays.
+- A threshold that was left at its default is half of whichever cap is in force. So is one that was given,
+  while it's above that cap, even on opening. It applies again whenever the cap is at least as large, and one
+  that equals the cap means that writes start no background fetches.
 - A write's background work fills the queue, unless the bound on its retries (below) stops it.
 - "Settled first" is about the file's choices: the block that it fetches next, and the block that it
   waits for. One whose old contents have already arrived isn't held back for another.

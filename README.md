@@ -44,7 +44,7 @@ fn main() {
 | Option | Default | Meaning |
 |-|-|-|
 | `cap` | 16 MiB | The most patch memory. A patched block counts as 256 bytes, plus 8 for each separate range, plus its patched bytes |
-| `fetch_above` | half the cap in force | Writes start background fetches while patch memory is above this |
+| `fetch_above` | half the cap in force | Writes start background fetches while patch memory is above this. While it's above the cap in force, half the cap is used in its place |
 | `queue_depth` | 32 | The most background fetches in flight. Asks may have as many more open, and so may a read |
 | `keep_limit` | 0 | The most blocks that are kept |
 
@@ -101,7 +101,7 @@ ends at `:ready`.
 Otherwise it settles blocks as a flush does, until patch memory is within the new cap. From then on it starts
 no fetch and waits for none, and those that are open carry on in the background. Kept blocks stay as they
 would in a flush, and the device grows only with the blocks that are stored. A `fetch_above` that you gave
-stays as it is, even if it's above the new cap.
+is set aside while it's above the cap, and applies again whenever the cap is at least as large.
 
 ```stet
 import desk/patchwork { File, Options }
@@ -263,8 +263,9 @@ These hold on any device, except where one says otherwise.
 - Patch memory never exceeds the cap in force. That's the sum of what the patched blocks are counted as,
   and not the process's real memory.
 - Only `set_cap` changes the cap or the threshold (`fetch_above`). If it gets patch memory within the new
-  cap, it sets that cap, and the threshold is half of it unless you gave one. If it can't, it fails, both
-  stay as they were, and every block that still has patches is marked.
+  cap, it sets that cap, and the threshold is half of it unless you gave one that's within it. If it can't, it
+  fails, both stay as they were, and every block that still has patches is marked. The threshold is never
+  above the cap.
 - Setting a cap that patch memory is already within succeeds, and leaves the device exactly as it was.
 - Setting the cap straight after opening gives the same file as opening with that cap. To compare the two,
   this proof supposes a device that can be copied.

@@ -20,8 +20,9 @@ pub data Options {
   // range, plus the bytes in its ranges. `File.set_cap` changes it.
   cap: Size = 16 << 20,
 
-  // Writes start background fetches while patch memory is above this, which is half the cap in
-  // force if it's none. Until then a block has the chance to be covered, and to need no fetch.
+  // Writes start background fetches while patch memory is above this. Until then a block has the
+  // chance to be covered, and to need no fetch. While it's none or is above the cap in force, half
+  // that cap is used in its place.
   fetch_above: Size? = none,
 
   // The most background fetches that are in flight at once. Asks may have as many more open, and so
@@ -72,6 +73,8 @@ pub type File<D: Device> {
   // Scratch space for one block.
   buffer: List<u8>,
 }
+  // Writes would wait for room, with nothing on its way, under a threshold that's out of reach.
+  claim @fetch_above <= @backlog.cap
   claim every method {
     @block_size == old @block_size and @copies.limit == old @copies.limit
   }
@@ -108,8 +111,7 @@ pub fn File.new(take device: D, options: Options = Options {}) -> File<D> {
 
   claim result.copies.has_none_in_use()
   claim result.backlog.cap == options.cap and result.copies.limit == options.keep_limit
-  claim result.given_fetch_above == options.fetch_above
-    and result.fetch_above == (options.fetch_above else (options.cap / 2))
+  claim result.given_fetch_above == options.fetch_above and result.has_right_threshold()
 
   block_size = device.block_size()
   size = device.size()
@@ -126,7 +128,9 @@ pub fn File.new(take device: D, options: Options = Options {}) -> File<D> {
   }
 }
 
-fn threshold(given: Size?, cap: Size) -> Size { given else (cap / 2) }
+fn threshold(given: Size?, cap: Size) -> Size {
+  if given is some(size) and size <= cap { size } else { cap / 2 }
+}
 
 // The cap that's in force.
 pub fn File.cap(self) -> Size { @backlog.cap }
@@ -754,7 +758,7 @@ pub fn File.set_cap(edit self, cap: Size) fails D.Failure {
   }
 
   claim if @backlog.memory <= cap {
-    @cap() == cap and @fetch_above == (@given_fetch_above else (cap / 2))
+    @cap() == cap and @has_right_threshold()
   } else {
     fails and @cap() == (old self).cap() and @fetch_above == old @fetch_above
   }

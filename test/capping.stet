@@ -3,7 +3,7 @@
 
 import patchwork { File, Options }
 import random
-import patchwork/simulated { SimulatedDisk }
+import patchwork/simulated { SimulatedDisk, Usage }
 
 const block_size = 4096
 const block_count = 1 << 16
@@ -69,6 +69,24 @@ fn run(queue_depth: Int) {
   )
 }
 
+// Lowers the cap to 1 MiB, and then makes small writes a millisecond apart.
+fn usage_under_low_cap(fetch_above: Size?) -> Usage {
+  disk = SimulatedDisk.holding(List.filled(block_count * block_size, u8(0)))
+  var file = File.new(disk, Options { fetch_above }), rng = random.new(1)
+  file.set_cap(1 << 20)
+  for _ in 0..100_000 {
+    file.write(4 * rng.below(file.size / 4), "abcd")
+    file.device.pass_time(1ms)
+  }
+
+  file.device.usage
+}
+
 fn main() {
   for queue_depth in [1, 32, 2000] { run(queue_depth) }
+
+  usage = usage_under_low_cap(8 << 20)
+  if usage.waited > 0s or usage != usage_under_low_cap(none) {
+    fail Wrong { what: "a threshold that's above the cap" }
+  }
 }

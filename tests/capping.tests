@@ -82,7 +82,7 @@ test "if the blocks that have arrived are enough, it starts and waits for no oth
   expect file.device.events == [:stored(3)]
 }
 
-test "a default threshold is half of the cap in force, and one that was given stays" {
+test "a default threshold is half of the cap in force, and one that was given applies within it" {
   fetch_above: Size? = each(none, 600)
   var file = results(Options { cap: 0, fetch_above })
   file.set_cap(1000)
@@ -98,6 +98,24 @@ test "a threshold that was given stays, even if it was half of the cap" {
   file.set_cap(1 << 20)
   for block in [1, 2] { file.write(block * block_size, "xxxx") }
   expect take_fetched(edit file).sorted() == [1, 2]
+}
+
+test "while a threshold that was given is above the cap, half the cap is used" {
+  is_opened_so = each(false, true)
+  var file = results(Options { cap: if is_opened_so { 599 } else { 16 << 20 }, fetch_above: 600 })
+  if not is_opened_so { file.set_cap(599) }
+  file.write(block_size, "abcd")
+  expect file.device.events == []
+  file.write(2 * block_size, "abcd")
+  expect take_fetched(edit file).sorted() == [1, 2]
+}
+
+test "it applies again whenever the cap is at least as large" {
+  var file = results(Options { fetch_above: 600 })
+  if each(false, true) { file.set_cap(599) }
+  file.set_cap(each(600, 1000))
+  for block in [1, 2] { file.write(block * block_size, "abcd") }
+  expect file.device.events == []
 }
 
 test "a kept block is stored with no fetch, and stays kept" {

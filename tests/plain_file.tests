@@ -87,7 +87,9 @@ pub fn PlainFile.write(edit self, offset: Size, bytes: [u8]) {
   }
 
   for block in reverse uncovered { @hold(block, offset, bytes) }
-  @work_in_background(@options.fetch_above else (@options.cap / 2), is_write: true) catch _ {}
+  var threshold = @options.fetch_above else (@options.cap / 2)
+  if threshold > @options.cap { threshold = @options.cap / 2 }
+  @work_in_background(threshold, is_write: true) catch _ {}
 }
 
 pub fn PlainFile.read(edit self, offset: Size, edit into: [u8]) -> Size {

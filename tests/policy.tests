@@ -11,7 +11,13 @@ const block_size = 6
 type Cap = Int where 270 <= it <= 2400
 type Depth = Int where 1 <= it <= 4
 
-type Watcher { file: File<Rig>, cap: Cap, depth: Depth, written: List<List<Bool>> }
+type Watcher {
+  file: File<Rig>,
+  cap: Cap,
+  fetch_above: Cap,
+  depth: Depth,
+  written: List<List<Bool>>,
+}
 
 fn memory_of(flags: [Bool]) -> Int {
   if not flags.has(true) { return 0 }
@@ -23,10 +29,18 @@ fn Watcher.held(self) -> List<Int> { @written.map(flags => memory_of(flags)) }
 fn Watcher.write(edit self, block: Size, start: Size, end: Size) {
   var flags = copy @written[block], is_stored = false
   flags[start..end].fill(true)
+  var fetching = Set.of(@file.device.open.map(fetch => fetch.block))
   @file.write(block * block_size + start, List.filled(end - start, u8(1)))
-  for event in @file.device.events.take() {
-    held = @held()
+  events = @file.device.events.take()
+  for at, event in events {
+    var held = @held()
     match event {
+      :started(other) if events.get(at + 1) != :waited(other) => {
+        if not is_stored { held[block] = memory_of(flags) }
+        expect @fetch_above > @cap and held.sum() > @cap / 2
+        for rest in 0..block_count { expect fetching.has(rest) or held[rest] <= held[other] }
+        fetching.add(other)
+      }
       :started(other) | :waited(other) => {
         expect flags.has(false)
         expect held.sum() - held[block] + memory_of(flags) > @cap
@@ -34,6 +48,7 @@ fn Watcher.write(edit self, block: Size, start: Size, end: Size) {
       }
       :stored(other) => {
         @written[other].fill(false)
+        fetching.swap_remove(other)
         if other == block { is_stored = true }
       }
       :canceled(other) => expect other == block and not flags.has(false)
@@ -96,13 +111,14 @@ test "only a write with no room waits, and always for the fullest block" (
   depth: Depth,
   seed: u64,
 ) {
-  // With fetch_above at the highest cap, any fetch that a write starts is one that it needs for
-  // room.
+  // With fetch_above at the cap, any fetch that a write starts is one that it needs for room. Under
+  // a lower cap, it also starts background fetches once half of that is in use.
   does_set_cap = each(false, true)
-  options = Options { cap, fetch_above: if does_set_cap { 2400 } else { cap }, queue_depth: depth }
+  fetch_above: Cap = if does_set_cap { 2400 } else { cap }
+  options = Options { cap, fetch_above, queue_depth: depth }
   file = open(".".repeat(block_count * block_size), block_size, options)
   written = List.filled(block_count, List.filled(block_size, false))
-  var watcher = Watcher { file, cap, depth, written }, rng = random.new(seed)
+  var watcher = Watcher { file, cap, fetch_above, depth, written }, rng = random.new(seed)
   for _ in 0..200 {
     open_count = watcher.file.device.open.size
     match rng.below(10) {
