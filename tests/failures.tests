@@ -1,5 +1,6 @@
-import ../patchwork { Options }
-import ./rig { Broken, open, text_at }
+import ../patchwork { File, Options }
+import ./keeping { results, take_fetched }
+import ./rig { Broken, Rig, open, text_at }
 
 test "a flush that fails at any point can be repeated, and loses nothing" {
   var file = open("abcdefgh", 4)
@@ -67,6 +68,44 @@ test "a write with no room still makes some if a background fetch has failed, ev
   file.write(offset, "Z")
   expect file.device.events[..4] == [:failed(0), :started(1), :waited(1), :stored(1)]
   expect file.marked_blocks() == [0] and text_at(edit file, offset, 1) == "Z"
+}
+
+// A poll's fetch of block 0 has arrived, and will fail.
+fn with_old_failure() -> File<Rig> {
+  var file = results(Options { cap: 1000 })
+  file.write(0, "abcd")
+  file.poll()
+  file.device.deliver_all()
+  file.device.fails_after = 0
+  file
+}
+
+test "a write doesn't fail on an earlier call's fetch, whether or not it could fit under the cap" {
+  var file = with_old_failure()
+  text = "x".repeat(each(736, 737))
+  file.write(100, text)
+  expect file.device.events == [:started(0), :failed(0), :started(0), :waited(0), :stored(0)]
+  expect file.patch_memory() == 0 and file.marked_blocks() == []
+  expect file.device.bytes.starts_with("abcd" + ".".repeat(96) + text + ".")
+}
+
+test "it tries just once with a fetch of its own" {
+  var file = with_old_failure()
+  file.device.unreadable.add(0)
+  expect file.write(100, "x".repeat(737)) fails Broken { block: 0 }
+  expect file.device.events == [:started(0), :failed(0), :started(0), :waited(0), :failed(0)]
+  expect file.marked_blocks() == [0] and file.patch_memory() == 268
+}
+
+test "a read or a flush does fail on such a fetch" {
+  var file = with_old_failure()
+  if each(false, true) {
+    expect file.flush() fails Broken { block: 0 }
+  } else {
+    expect text_at(edit file, 0, 8) fails Broken { block: 0 }
+  }
+
+  expect take_fetched(edit file) == [0] and file.marked_blocks() == [0]
 }
 
 test "a truncation that fails changes nothing" {
