@@ -78,11 +78,15 @@ fn Pair.write(edit self, offset: Size, count: Size) {
   var is_done = true
   first = offset / @file.device.block_size
   last = (offset + count - 1) / @file.device.block_size
+  last_earlier = @file.device.next_ticket
   @file.write(offset, bytes) catch Broken(problem) {
     // It fails only on one of its own blocks, and as the last thing that it does.
     expect problem.block is some(block)
       and first <= block <= last
       and @file.device.events.last() == :failed(block)
+
+    // That was a store, or a fetch that it started itself.
+    expect @file.device.failed_fetch is not some(ticket) or ticket > last_earlier
     is_done = false
   }
 
