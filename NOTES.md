@@ -28,6 +28,8 @@
 15. A file whose cap is set before any other call behaves just like one that was opened with that cap.
 16. Apart from copies, memory and a call's time don't grow with the number of finished fetches.
 17. A read fails only if a fetch that it needs fails.
+18. A write fails only if it's too large, or if a fetch or store that it started itself fails on one of its
+    own blocks.
 
 ## Other rules that a user would notice
 - Background fetches start only once patch memory passes a threshold, or when the caller polls,
@@ -47,9 +49,10 @@
 - A patched block is *marked* when the device fails to fetch or store it, in any call. It keeps its
   patches and takes more as usual. The mark goes only when the block is stored or its patches are all
   cut off.
-- A write fails only if it's too large, or if the device fails on one of its own blocks so that it can't
-  be made. That's a part that has to be stored: one that covers its block, that's written through, or
-  that has no room while its own block is the next to wait for. It isn't held as a patch instead.
+- The part of a write that can fail is one that has to be stored: one that covers its block, that's written
+  through, or that has no room while its own block is the next to wait for. It isn't held as a patch instead.
+- If such a part takes up a fetch that an earlier call started, and that fails, it tries once with a fetch of
+  its own. An asked-for block is kept if that fetch and the store succeed. A read or a flush doesn't try again.
 - Background work that fails just marks its block. A fetch that has arrived and fails is background work,
   even if a write that needs room comes across it.
 - A block that fails isn't chosen again in the same call, even if it's the fullest of the marked ones.
@@ -111,8 +114,6 @@
 - For a block with no patches, a failed fetch fails only a read that takes it up, and a later ask tries again.
 - The ask that picks up a failed fetch may start it again if the block has no patches. A patched block is
   passed over until the next call.
-- If a write to a block with no patches is written through, and the ask's fetch that it shares fails, it
-  tries once with a fetch of its own. The block is kept if that fetch and the store succeed.
 - A truncation reaches the device at once. Growth reaches it with a stored block or a flush.
 - A new file can be opened on the device of one that was dropped. It holds what was stored there, and
   cancels the old file's fetches as it comes across them.

@@ -131,7 +131,7 @@ fails is also *passed over* for the rest of that call.
 
 | Call | What it does about a failure |
 |-|-|
-| `write` | Fails only if one of its own blocks has to be stored and can't be. If the block that it waits for to make room fails, that part of the write is written through. Background work that fails just marks its block |
+| `write` | Fails only if one of its own blocks has to be stored and can't be. If an earlier call's fetch of that block fails, it tries once with its own. If the block that it waits for to make room fails, that part of the write is written through. Background work that fails just marks its block |
 | `poll` | Does the rest of its work, and then passes on the first failure |
 | `flush` | Tries every patched block once, gives the device the file's size, and then passes on the first failure |
 | `set_cap` | Goes on with the other blocks, sets the cap unless the failed ones hold more than that, and then passes on the first failure |
@@ -295,6 +295,7 @@ These hold on any device, except where one says otherwise.
   once it's within the cap, that it grows the device only by storing, and that it passes on the first failure.
 - That each failure marks its block, that the mark lasts as long as the patches, and that a block which
   has failed before but works now is stored by a flush, can be written, and recovers by polls.
+- That a write fails only on a store or on a fetch that it started itself.
 - That a block is passed over only in the call in which it failed.
 - That every call ends, that a flush tries each block once and gives the size even if it fails, that the
   first failure is the one passed on, and that a write waits for no other block after one has failed.

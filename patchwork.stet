@@ -157,9 +157,9 @@ pub fn File.kept_blocks(self) -> List<Size> {
 }
 
 // Writes `bytes` at `offset`, and grows the file if they end past it. Any gap reads as zeros. It
-// waits for a fetch only if there's no room for a patch. It fails only if it's too large, or if the
-// device fails on one of its own blocks. Then each block has either all of its part of the write or
-// none of it.
+// waits for a fetch only if there's no room for a patch. It fails only if it's too large, or if a
+// fetch or a store that it started fails on one of its own blocks. Then each block has either all
+// of its part of the write or none of it.
 pub simd fn File.write(edit self, offset: Size, bytes: [u8]) fails D.Failure | TooLarge {
   claim if (old self).is_sound() {
     @is_sound()
@@ -1447,7 +1447,7 @@ fn File.settle_with(edit self, block: Size, purpose: Purpose, start: Offset, pie
   should_keep = @copies.wants(block)
     or (@asks.has(block) and not @would_cover(block, @block_size, start, start + piece.size))
   found = @backlog.find(block)
-  @assemble(block, found, start, piece, should_keep_old: should_keep and purpose != :write)
+  @assemble(block, found, purpose, start, piece, should_keep)
 
   spec middle = self
   size = max(@size, block * @block_size + start + piece.size)
@@ -1482,18 +1482,19 @@ fn File.settle_with(edit self, block: Size, purpose: Purpose, start: Offset, pie
 }
 
 // Fills the buffer with a block as it would be after a write of `piece`, and closes its fetch. If
-// `should_keep_old`, what was fetched becomes the block's copy.
+// `should_keep`, what was fetched becomes the block's copy, except for a write.
 inline fn File.assemble(
   edit self,
   block: Size,
   found: Slot?,
+  purpose: Purpose,
   start: Offset,
   piece: [u8],
-  should_keep_old: Bool,
+  should_keep: Bool,
 ) {
   proved require start + piece.size <= @block_size and @backlog.is_at(block, found)
-  proved require not should_keep_old
-    or (found is not none and (@copies.wants(block) or @asks.has(block)))
+  proved require purpose == :write or found is not none
+  proved require not should_keep or @copies.wants(block) or @asks.has(block)
   claim @backlog.differs_only_in(old @backlog, block)
     and @backlog.is_at(block, found)
     and @size == old @size
@@ -1531,7 +1532,7 @@ inline fn File.assemble(
   } else if @copies.get(block) is some(contents) {
     @buffer.copy_from(contents)
   } else {
-    @fetch_old(block, fetch, is_patched: found is not none) catch problem {
+    @fetch_old(block, fetch, purpose) catch problem {
       if found is some(slot) { @backlog.mark(slot) }
       proof if (old self).is_sound() {
         prove @device.changes_only(old @device, block)
@@ -1546,7 +1547,7 @@ inline fn File.assemble(
       every at in 0..kept { @buffer[at] == @device.stored_byte(block, at) }
     }
 
-    if should_keep_old {
+    if should_keep and purpose != :write {
       @buffer[kept..].fill(0)
       @copies.set(block, @buffer)
     }
@@ -1562,9 +1563,9 @@ inline fn File.assemble(
   }
 }
 
-// Fills the buffer with a block's old contents, from its open fetch if it has one. For a block with
-// no patches that's an ask's, whose failure mustn't fail a write.
-fn File.fetch_old(edit self, block: Size, fetch: Ticket?, is_patched: Bool) {
+// Fills the buffer with a block's old contents, from its open fetch if it has one. A write finds
+// only one that an earlier call started, whose failure mustn't be the write's.
+fn File.fetch_old(edit self, block: Size, fetch: Ticket?, purpose: Purpose) {
   spec can_fetch = (old @device).is_modeled()
     and (old @buffer).size == (old @device).shape().block_size
     and (fetch is not some(ticket) or (old @device).fetched_block(ticket) == block)
@@ -1587,7 +1588,7 @@ fn File.fetch_old(edit self, block: Size, fetch: Ticket?, is_patched: Bool) {
 
   if fetch is some(ticket) {
     return @device.finish_fetch(ticket, edit @buffer) catch problem {
-      if is_patched { fail problem }
+      if purpose != :write { fail problem }
       @device.finish_fetch(@fetch(block), edit @buffer)
     }
   }

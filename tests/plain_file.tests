@@ -393,7 +393,7 @@ fn PlainFile.fetch_and_store(edit self, block: Int, patched: Patched, reason: Re
       patched.fetch else @device.start_fetch(block),
       edit contents,
     ) catch problem {
-      if not was_asked or @blocks.has(block) { fail problem }
+      if reason != :write or patched.fetch is none { fail problem }
       @device.finish_fetch(@device.start_fetch(block), edit contents)
     }
   } else if patched.fetch is some(ticket) {
