@@ -1,20 +1,24 @@
 // The copies of the kept blocks, and which of them goes next. Nothing here touches a device.
 
-import lru { Lru }
 import ./block_maps { blocks_in }
+import ./uses { Uses }
+
+// A range of more blocks than this is handled as a whole. A shorter one is quicker a block at a
+// time.
+pub const short_range = 8
 
 pub type Copies {
   pub readonly limit: Size,
   bytes: Map<Size, List<u8>> = Map(),
 
-  // The kept blocks by when they were last used. It leaves out those that are *in use* by the
-  // current call, which are first..end, so that they aren't pushed out.
-  order: Lru<Size, ()>,
+  uses: Uses = Uses.new(),
+
+  // The blocks that are *in use* by the current call, and so aren't pushed out.
   first: Size = 0,
   end: Size = 0,
 }
   claim @bytes.size <= @limit and @end - @first <= @limit
-  claim lru.is_well_formed(@order) and every entry in @order.entries { @bytes.has(entry.key) }
+  claim every block: Size { not @uses.has_single(block) or @bytes.has(block) }
   claim every method { @limit == old @limit }
 
 // Whether a block's copy is as it was, or there's still none.
@@ -37,7 +41,7 @@ pub fn Copies.new(limit: Size) -> Copies {
   claim result.has_none_in_use()
   claim result.limit == limit and every block: Size { not result.has(block) }
 
-  Copies { limit, order: Lru.new(limit, 0) }
+  Copies { limit }
 }
 
 pub inline fn Copies.has(self, block: Size) -> Bool { not @bytes.is_empty() and @bytes.has(block) }
@@ -58,7 +62,7 @@ pub fn Copies.begin_use(edit self, first: Size, end: Size) {
 
   if end - first > @limit { return }
   (@first, @end) = (first, end)
-  for block in @blocks_in(first, end) { @order.remove(block) }
+  if end - first > short_range { @uses.cut_runs(first, end) }
 }
 
 pub inline fn Copies.is_in_use(self, block: Size) -> Bool { @first <= block < @end }
@@ -71,7 +75,14 @@ pub fn Copies.end_use(edit self) {
   claim @is_same_as(old self) and @has_none_in_use()
 
   if @first == @end { return }
-  for block in @blocks_in(@first, @end) { _ = @order.put(block, (), 0) }
+
+  // A run may have no kept block, so their number is bounded by that of the copies.
+  if @end - @first > short_range and @uses.run_count() < @bytes.size {
+    @uses.add_run(@first, @end)
+  } else {
+    for block in @blocks_in(@first, @end) { @uses.add(block) }
+  }
+
   (@first, @end) = (0, 0)
 }
 
@@ -87,22 +98,27 @@ pub fn Copies.set(edit self, block: Size, contents: [u8]) {
 
   if @bytes.size == @limit { @push_out() }
   @bytes[block] = contents
-  if not @is_in_use(block) { _ = @order.put(block, (), 0) }
+  if not @is_in_use(block) { @uses.add(block) }
 }
 
-// Drops the copy that has gone longest unused. If they're all in use, that's the lowest.
+// Drops the copy that has gone longest unused. If they're all in use, they fill their range, and
+// that's the lowest. One that's in use and is skipped gets its place back from `end_use`.
 fn Copies.push_out(edit self) {
   proved require not @bytes.is_empty()
   claim @bytes.size < old @bytes.size
   claim every block: Size { not @has(block) or @agrees_on(old self, block) }
 
-  oldest = @order.pop_oldest().map(((block, _)) => block) else @bytes.keys().min()
-  @drop(oldest else panic("there's a copy"))
+  while @uses.pop_oldest() is some(block) {
+    if @has(block) and not @is_in_use(block) { return @drop(block) }
+  }
+
+  if not @has(@first) { panic("every copy is in use") }
+  @drop(@first)
 }
 
 fn Copies.drop(edit self, block: Size) {
   @bytes.swap_remove(block)
-  @order.remove(block)
+  @uses.forget(block)
 }
 
 pub fn Copies.blocks_in(self, first: Size, end: Size) -> List<Size> {

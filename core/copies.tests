@@ -1,3 +1,5 @@
+import random
+
 fn with_blocks(limit: Size, blocks: [Size]) -> Copies {
   var copies = Copies.new(limit)
   for block in blocks { copies.set(block, "abcd") }
@@ -56,4 +58,47 @@ test "the largest limit takes no memory in advance, and the largest range takes 
   copies.begin_use(0, 1 << 56)
   copies.end_use()
   expect copies.blocks() == [1]
+}
+
+// The list has the kept blocks, with the one that was used last at the end.
+test "copies are pushed out as a list says, whatever ranges are used" (seed: u64) {
+  var rng = random.new(seed), used = List<Size>()
+  limit = rng.between(1, 40)
+  var copies = Copies.new(limit)
+  for _ in 0..200 {
+    first = rng.below(60)
+    end = first + rng.below([1, 3, limit + 1][rng.below(3)]).clamp(0, limit)
+    copies.begin_use(first, end)
+    for _ in 0..rng.below(6) {
+      block = if rng.chance(0.5) { first + rng.below(end - first + 1) } else { rng.below(80) }
+      copies.set(block, "abcd")
+      if used.has(block) { continue }
+      if used.size == limit {
+        oldest = used.first_where(other => not (first <= other < end)) else used.min()
+        used.retain(other => other != oldest)
+      }
+
+      used.push(block)
+      expect copies.blocks() == used.sorted()
+    }
+
+    copies.end_use()
+    used = used.filter(block => not (first <= block < end))
+      + used.filter(block => first <= block < end).sorted()
+    if rng.chance(0.2) {
+      cut = rng.below(80)
+      copies.truncate(cut, 0)
+      used.retain(block => block != cut)
+    }
+  }
+}
+
+test "ranges that have no copies take no memory" {
+  var copies = with_blocks(100, [0, 1])
+  for first in 0..10_000 by 10 {
+    copies.begin_use(first, first + 10)
+    copies.end_use()
+  }
+
+  expect copies.uses.run_count() == 2
 }

@@ -25,6 +25,9 @@ type Caller {
   options: Options,
   does_set_cap: Bool,
   cursor: Int = 0,
+
+  // The most blocks that an ask is for.
+  longest_ask: Int = 7,
 }
 
 fn any_cap(edit rng: random.Rng) -> Size {
@@ -45,6 +48,16 @@ fn Caller.new(seed: u64, does_set_cap: Bool) -> Caller {
   Caller { rng, block_size, size, options, does_set_cap }
 }
 
+// One with more blocks, whose asks are long enough to be handled as ranges.
+fn Caller.with_long_asks(seed: u64) -> Caller {
+  var caller = Caller(seed, true)
+  caller.block_size = [2, 5, 32][caller.rng.below(3)]
+  caller.size = caller.block_size * caller.rng.between(20, 60) + caller.rng.below(2)
+  caller.options.keep_limit = caller.rng.between(9, 50)
+  caller.longest_ask = caller.options.keep_limit + 1
+  caller
+}
+
 fn Caller.next(edit self) -> Step {
   if @does_set_cap and @rng.chance(0.06) { return :set_cap(any_cap(edit @rng)) }
   place = @rng.below(@size + 2 * @block_size)
@@ -57,7 +70,7 @@ fn Caller.next(edit self) -> Step {
     88..=91 => :resize(@size - @rng.below(@size) / @rng.between(1, 9))
     92..=98 => :poll
     99..=110 => :ask(place, @rng.below(20))
-    111..=118 => :ask(place, @rng.below(7 * @block_size))
+    111..=118 => :ask(place, @rng.below(@longest_ask * @block_size))
     else => :flush
   }
 }
@@ -109,7 +122,16 @@ fn PlainFile.apply(edit self, step: Step) -> List<u8>? {
 }
 
 test "a file makes the plain one's calls on a device that fails" (seed: u64) {
-  var caller = Caller(seed, each(false, true)), rng = random.stream(seed, 1)
+  compare_on_rig(Caller(seed, each(false, true)), seed, 0.0)
+}
+
+test "and does so while long asks are repeated" (seed: u64) {
+  compare_on_rig(Caller.with_long_asks(seed), seed, 0.4)
+}
+
+// `repeats` is the share of the steps that repeat the last ask.
+fn compare_on_rig(take caller: Caller, seed: u64, repeats: F64) {
+  var rng = random.stream(seed, 1), last_ask = Step.ask(0, caller.size)
   rig = Rig { block_size: caller.block_size, bytes: rng.bytes(caller.size) }
   var file = File.new(rig, caller.options), plain = PlainFile.new(rig, caller.options)
   for _ in 0..240 {
@@ -138,7 +160,8 @@ test "a file makes the plain one's calls on a device that fails" (seed: u64) {
     plain.device.unreadable = file.device.unreadable
     plain.device.unwritable = file.device.unwritable
 
-    step = caller.next()
+    step = if rng.chance(repeats) { last_ask } else { caller.next() }
+    if step is :ask(_, count) and count > 20 { last_ask = step }
     expect file.apply(step) == plain.apply(step)
     expect file.device.events.take() == plain.device.events.take()
     expect file.device.bytes == plain.device.bytes
