@@ -488,11 +488,10 @@ fn File.ask_for(edit self, first: Size, end: Size, offset: Size, count: Size) {
   proved require @copies.limit > 0
   claim if (old self).is_sound() { @only_asks(old self) }
 
-  for block in @backlog.blocks_in(first, end) {
+  for block in @backlog.fetching_in(first, end) {
     invariant if (old self).is_sound() { @only_asks(old self) }
 
     if @backlog.get(block) is some(patched)
-        and patched.is_fetching
         and not @asks.has(block)
         and @is_missing(block, @span(block, offset, count)) {
       ask = Ask { ticket: patched.ticket, kept: patched.kept, is_own: false, is_patched: true }

@@ -495,6 +495,25 @@ pub fn Backlog.blocks_in(self, first: Size, end: Size) -> List<Size> {
   found
 }
 
+// The blocks among first..end that have open fetches. It looks through that range, the backlog or
+// the fetches, whichever is smallest.
+pub fn Backlog.fetching_in(self, first: Size, end: Size) -> List<Size> {
+  claim every block in result { @entry(block) is some(patched) and patched.is_fetching }
+
+  if min(end - first, @blocks.size) <= @fetches.position_count() {
+    return @blocks_in(first, end)
+      .filter(block => @get(block) is some(patched) and patched.is_fetching)
+  }
+
+  var found = List<Size>()
+  for position in 0..@fetches.position_count() {
+    (_, slot) = @fetches.at(position) else continue
+    if first <= @blocks[slot].block < end { found.push(@blocks[slot].block) }
+  }
+
+  found
+}
+
 // The marked blocks, in rising order.
 pub fn Backlog.marked_blocks(self) -> List<Size> {
   claim result.is_sorted() and every block: Size { result.has(block) == @is_marked(block) }

@@ -79,6 +79,10 @@ test "the backlog agrees with a flag for each byte" (cap: Cap, steps: List<Step>
     expect backlog.marked_blocks() == marked.keys().sorted()
     expect backlog.memory == held.sum() and backlog.fetch_count() == tickets.size
     for block, ticket in tickets { expect backlog.fetched_slot(ticket) == backlog.find(block) }
+    for (first, end) in [(0, block_count), (1, 4), (2, 3)] {
+      expect backlog.fetching_in(first, end).sorted()
+        == tickets.keys().filter(block => first <= block < end).sorted()
+    }
 
     ranks = List.filled_by(block_count, block => (not marked.has(block), held[block]))
     patched = List
