@@ -22,7 +22,10 @@ pub spec fn File.is_sound(self) -> Bool {
 }
 
 spec fn File.is_sound_at(self, block: Size) -> Bool {
-  @has_sound_patches(block) and @has_sound_copy(block) and @has_sound_ask(block)
+  @has_sound_patches(block)
+    and @has_sound_copy(block)
+    and @has_sound_ask(block)
+    and @is_rightly_found(block)
 }
 
 // A block's patches lie within it and within the file. The device has zeros past the bytes that it
@@ -60,6 +63,23 @@ spec fn File.has_sound_ask(self, block: Size) -> Bool {
       and @device.is_all_current(ask.ticket, block, ask.kept)
       and ask.is_patched == (@backlog.entry(block) is not none)
       and (@backlog.entry(block) is not some(patched) or patched.fetch() == ask.ticket))
+}
+
+// Asks only skip a block that no read would fetch.
+spec fn File.is_rightly_found(self, block: Size) -> Bool {
+  not @copies.found.has(block) or @needs_no_fetch(block)
+}
+
+// Whether a block is kept, or has patches and no old bytes.
+spec fn File.needs_no_fetch(self, block: Size) -> Bool {
+  @copies.has(block) or (@backlog.entry(block) is some(patched) and patched.kept == 0)
+}
+
+// Whether all that has happened is that blocks were found to need no fetch.
+spec fn File.only_finds(self, before: File<D>) -> Bool {
+  identical(self, File { ..before, copies: @copies })
+    and @copies.is_same_as(before.copies)
+    and (@is_sound() or not before.is_sound())
 }
 
 // Whether a block holds what it did before.

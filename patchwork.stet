@@ -7,7 +7,7 @@ part file_model, proofs/file
 
 import ./core/asks { Ask, Asks }
 import ./core/backlog { Backlog, PatchedBlock, Slot, has_one_entry, is_empty_if_all_done }
-import ./core/copies { Copies }
+import ./core/copies { Copies, short_range }
 import ./core/patches { Offset }
 import ./device { BlockSize, Device, Ticket }
 
@@ -462,24 +462,51 @@ fn File.pick_up_arrived(edit self, first: Size, end: Size) {
 }
 
 // The lowest of first..end that a read of `count` bytes at `offset` would need a fetch for.
-fn File.first_missing(self, first: Size, end: Size, offset: Size, count: Size) -> Size? {
+fn File.first_missing(edit self, first: Size, end: Size, offset: Size, count: Size) -> Size? {
+  claim @only_finds(old self)
   claim result is not some(block) or (first <= block < end and not @copies.has(block))
-  claim if @is_sound() { result is not some(block) or block * @block_size < @size }
-  claim if @is_sound() {
+  claim if (old self).is_sound() { result is not some(block) or block * @block_size < @size }
+  claim if (old self).is_sound() {
     (result is not some(block) or @lacks(block, offset, count))
       and every block in first..(result else end) { not @lacks(block, offset, count) }
   }
 
   // Nothing past the device's end is fetched, however far the file goes on.
-  for block in first..min(end, @device.size().ceil_div(@block_size)) {
-    invariant if @is_sound() {
+  stop = min(end, @device.size().ceil_div(@block_size))
+  var block = first
+  while block < stop {
+    invariant @only_finds(old self) and first <= block
+    invariant if (old self).is_sound() {
       every other in first..block { not @lacks(other, offset, count) }
     }
 
     if @is_missing(block, @span(block, offset, count)) { return block }
+    block = if stop - block > short_range { @skip_found(block + 1, stop) } else { block + 1 }
   }
 
   none
+}
+
+// Skips the blocks from `first` on that are kept or have patches and no old bytes, as far as `end`
+// at least. A long run of them is noted, so that a repeated ask needn't go through it again.
+fn File.skip_found(edit self, first: Size, end: Size) -> Size {
+  claim @only_finds(old self) and result >= first
+  claim if (old self).is_sound() {
+    every block in first..result { @needs_no_fetch(block) }
+  }
+
+  var block = @copies.found.skip(first)
+  while block < end and (@copies.has(block) or @backlog.get(block)?.kept == 0) {
+    invariant first <= block
+    invariant if @is_sound() {
+      every other in first..block { @needs_no_fetch(other) }
+    }
+
+    block = @copies.found.skip(block + 1)
+  }
+
+  if block - first > short_range { @copies.found.add(first, block) }
+  block
 }
 
 // Asks for the blocks among first..end that a read of `count` bytes at `offset` would need a fetch
@@ -675,9 +702,19 @@ fn File.cut_copies(edit self, size: Size) {
   }
 
   claim every block: Size { (old @copies).has(block) or not @copies.has(block) }
+  claim every block: Size {
+    @copies.stays_found(old @copies, block)
+      and not (@copies.found.has(block) and block >= size / @block_size)
+  }
 
+  @copies.found.remove(size / @block_size, max_file_size)
   cut = @copies.blocks_in(size / @block_size, @size.ceil_div(@block_size))
   for done, block in cut {
+    invariant every other: Size {
+      @copies.stays_found(old @copies, other)
+        and not (@copies.found.has(other) and other >= size / @block_size)
+    }
+
     invariant every other: Size {
       if cut[..done].has(other) {
         @has_cut_copy(old self, other, size)
@@ -1471,7 +1508,7 @@ fn File.settle_with(edit self, block: Size, purpose: Purpose, start: Offset, pie
 
   @size = size
   if found is some(slot) { @backlog.remove(slot) }
-  if should_keep { @copies.set(block, @buffer) }
+  if should_keep { @copies.set(block, @buffer) } else { @copies.found.remove(block, block + 1) }
   proof if (old self).is_sound() {
     prove @device.changes_only(middle.device, block)
     prove @is_sound_at(block)

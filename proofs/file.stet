@@ -34,6 +34,7 @@ proof fn stays_same<D: Device>(file: File<D>, before: File<D>, block: Size) {
 proof fn outlasts_use<D: Device>(file: File<D>, before: File<D>) {
   require identical(file, File { ..before, copies: file.copies })
   require file.copies.is_same_as(before.copies), file.copies.limit == before.copies.limit
+  require identical(file.copies.found, before.copies.found)
   claim if before.is_sound() { file.is_same_as(before) }
 }
 
