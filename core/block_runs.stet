@@ -50,9 +50,8 @@ pub fn BlockRuns.remove(edit self, first: Size, end: Size) {
   while @run_past(first) is some((run_first, run_end)) and run_first < end {
     invariant every block: Size { first <= block < end or @has(block) == (old self).has(block) }
 
-    _ = @firsts.remove(run_end)
+    _ = if end < run_end { @firsts.put(run_end, end) } else { @firsts.remove(run_end) }
     if run_first < first { _ = @firsts.put(first, run_first) }
-    if end < run_end { _ = @firsts.put(run_end, end) }
   }
 }
 

@@ -14,11 +14,11 @@ pub type Uses {
   singles: Lru<Size, Int>,
 
   // The oldest of those, once it's been taken out to be compared with the runs.
-  front: Run? = none,
+  front: (Size, Int)? = none,
 
-  // The runs don't overlap. They're held by their ends, and again by their times and ends.
+  // The runs don't overlap. They're held by their ends, which are also listed by time.
   runs: SortedMap<Size, Run> = SortedMap.new(),
-  runs_by_time: SortedMap<(Int, Size), Run> = SortedMap.new(),
+  runs_by_time: SortedMap<(Int, Size), ()> = SortedMap.new(),
 }
   claim lru.is_well_formed(@singles)
 
@@ -74,26 +74,34 @@ pub fn Uses.pop_oldest(edit self) -> Size? {
 
   if @runs.is_empty() and @front is none { return (try @singles.pop_oldest()).0 }
   loop {
-    Run { first, time, .. } = try @pop_use()
-    if @front?.first == first or @singles.peek_index(first) is not none { continue }
-    if @run_past(first) is some(run) and run.first <= first and run.time > time { continue }
-    return first
+    if @front is none { @front = @singles.pop_oldest() }
+    if @runs_by_time.first()?.key is some((time, end))
+        and (@front is not some((_, single_time)) or time < single_time) {
+      block = @pop_first_of(end)
+      if not @has_later_single(block) { return block }
+    } else {
+      (block, time) = try @front.take()
+      if not @has_later_single(block) and not @has_later_run(block, time) { return block }
+    }
   }
 }
 
-// Takes out the oldest use of a block, which is the first of the result. It may not be its last.
-fn Uses.pop_use(edit self) -> Run? {
-  claim every block: Size { not @has_single(block) or (old self).has_single(block) }
+// Takes the first block off the run that has this end.
+fn Uses.pop_first_of(edit self, end: Size) -> Size {
+  edit run = @runs.get(end) else panic("a run that's listed is held")
+  block = run.first
+  run.first += 1
+  if run.first == end { @remove(copy run) }
+  block
+}
 
-  if @front is none and @singles.pop_oldest() is some((block, time)) {
-    @front = Run { first: block, end: block + 1, time }
-  }
+// Call this only for the oldest use, which any single use that's left comes after.
+fn Uses.has_later_single(self, block: Size) -> Bool {
+  @front?.0 == block or @singles.peek_index(block) is not none
+}
 
-  run = @runs_by_time.first()?.value else return @front.take()
-  if @front is some(single) and single.time < run.time { return @front.take() }
-  @remove(run)
-  @insert(Run { ..run, first: run.first + 1 })
-  run
+fn Uses.has_later_run(self, block: Size, time: Int) -> Bool {
+  @run_past(block) is some(run) and run.first <= block and run.time > time
 }
 
 // The lowest run that ends past a block.
@@ -102,7 +110,7 @@ fn Uses.run_past(self, block: Size) -> Run? { @runs.iter().greater_than(block).f
 fn Uses.insert(edit self, run: Run) {
   if run.first >= run.end { return }
   _ = @runs.put(run.end, run)
-  _ = @runs_by_time.put((run.time, run.end), run)
+  _ = @runs_by_time.put((run.time, run.end), ())
 }
 
 fn Uses.remove(edit self, run: Run) {
