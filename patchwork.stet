@@ -347,6 +347,8 @@ fn File.read_blocks(edit self, offset: Size, count: Size, edit into: [u8]) {
     succeeds and identical(self, old self)
   }
 
+  claim if (old self).is_sound() { succeeds or @touches_unreadable_block(offset, count) }
+
   // Fetches run ahead of the copying, so that a long read waits for many blocks at once.
   first = offset / @block_size
   end = (offset + count).ceil_div(@block_size)
@@ -410,6 +412,10 @@ fn File.read_blocks(edit self, offset: Size, count: Size, edit into: [u8]) {
     prove block * @block_size < offset + count
     @read_block(block, @span(block, offset, count), source, edit into) catch problem {
       prove not is_at_once
+      prove if (old self).is_sound() {
+        -count < offset - block * @block_size < @block_size and D.may_fail_to_fetch(block)
+      }
+
       for done, unread in sources {
         invariant if (old self).is_sound() {
           @is_same_as(old self)
@@ -913,6 +919,7 @@ fn File.read_block(edit self, block: Size, span: Span, source: Source, edit into
       and (old self).is_ready(block, span.start, span.end, source) {
     @is_same_as(old self)
       and @changes_only(old self, block)
+      and (succeeds or D.may_fail_to_fetch(block))
       and (fails or every i in 0..into.size {
         into[i]
           == if span.at <= i < span.at + span.end - span.start {
@@ -951,6 +958,7 @@ fn File.finish_reading(edit self, block: Size, span: Span, source: Source, edit 
       and (old self).is_ready(block, span.start, span.end, source) {
     @is_same_as(old self)
       and @changes_only(old self, block)
+      and (succeeds or D.may_fail_to_fetch(block))
       and (fails or every i in 0..into.size {
         into[i]
           == if span.at <= i < span.at + span.end - span.start {
@@ -1015,6 +1023,7 @@ fn File.pick_up(edit self, block: Size) {
   claim if (old self).is_sound() and (old @backlog).entry(block) is none {
     @only_settles(old self)
       and @changes_only(old self, block)
+      and (succeeds or D.may_fail_to_fetch(block))
       and (fails or every at in 0..@block_size { @buffer[at] == @byte_in(block, at) })
   }
 
@@ -1029,6 +1038,7 @@ fn File.keep_fetched(edit self, block: Size, ticket: Ticket, kept: Offset) {
   claim if (old self).can_keep(block, ticket, kept) {
     @only_settles(old self)
       and @changes_only(old self, block)
+      and (succeeds or D.may_fail_to_fetch(block))
       and (fails or every at in 0..@block_size { @buffer[at] == @byte_in(block, at) })
   }
 
@@ -1404,6 +1414,9 @@ inline fn File.settle_and_copy(
   claim if succeeds and purpose != :read { @backlog.entry(old @backlog.blocks[slot].block) is none }
   claim @backlog.is_done_with(old @backlog.blocks[slot].block)
   claim @keeps_no_more(old self, old @backlog.blocks[slot].block)
+  claim if (old self).is_sound() and purpose == :read {
+    succeeds or D.may_fail_to_fetch(old @backlog.blocks[slot].block)
+  }
 
   patched = @backlog.blocks[slot]
   block = patched.block
@@ -1478,6 +1491,7 @@ fn File.settle_with(edit self, block: Size, purpose: Purpose, start: Offset, pie
   claim @backlog.is_done_with(block)
   claim @keeps_no_more(old self, block)
   claim if (old self).is_sound() { succeeds or D.may_fail(block) }
+  claim if (old self).is_sound() and purpose == :read { succeeds or D.may_fail_to_fetch(block) }
 
   // A write that covers an asked-for block cancels its fetch, so that block isn't kept.
   should_keep = @copies.wants(block)
@@ -1535,8 +1549,12 @@ inline fn File.assemble(
     and @backlog.is_at(block, found)
     and @size == old @size
   claim succeeds or @backlog.is_done_with(block)
+  claim should_keep or identical(@copies, old @copies)
   claim @keeps_no_more(old self, block)
-  claim if (old self).is_sound() { succeeds or D.may_fail(block) }
+  claim if (old self).is_sound() {
+    succeeds or (D.may_fail(block) and D.may_fail_to_fetch(block))
+  }
+
   claim if (old self).is_sound() {
     @changes_only(old self, block)
       and @keeps(old self, block)
@@ -1613,7 +1631,7 @@ fn File.fetch_old(edit self, block: Size, fetch: Ticket?, purpose: Purpose) {
     @device.keeps_bytes(old @device)
       and @device.changes_only(old @device, block)
       and if fails {
-        D.may_fail(block)
+        D.may_fail(block) and D.may_fail_to_fetch(block)
       } else {
         every at in 0..@buffer.size {
           (fetch is some(ticket) and not (old @device).is_current(ticket, at))
