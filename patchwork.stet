@@ -95,7 +95,8 @@ type Span { start: Offset, end: Offset, at: Size }
 // ask's or the read's own fetch of a block that has no patches.
 type Source = memory | kept | background | settling | asked | fetch(Ticket)
 
-// What a block is being settled for. It's only for a write if that write can't be made otherwise.
+// What a block is being settled for: to give a read its bytes, or to make a write that covers it or
+// is written through. The rest is background work, even when a write picks up its own block.
 type Purpose = background | read | write
 
 // The device may come from a file that was dropped, and still have that file's fetches open.
@@ -230,6 +231,8 @@ pub simd fn File.write(edit self, offset: Size, bytes: [u8]) fails D.Failure | T
   // a full device every write would retry every marked block.
   var failure: D.Failure? = none
   @work_in_background(@fetch_above, @queue_depth, edit failure)
+
+  // What holds block by block holds at each offset.
   proof if (old self).is_sound() { is_written_throughout(self, old self, offset, bytes) }
 }
 
@@ -1527,6 +1530,8 @@ fn File.settle_with(edit self, block: Size, purpose: Purpose, start: Offset, pie
     prove @device.changes_only(middle.device, block)
     prove @is_sound_at(block)
     stays_sound(self, middle, block)
+
+    // Assembling the block and storing it have each changed only that block.
     changes_add_up(self, middle, old self, block)
   }
 }

@@ -11,7 +11,6 @@ pub const short_range = 8
 pub type Copies {
   pub readonly limit: Size,
   bytes: Map<Size, List<u8>> = Map(),
-
   uses: Uses = Uses.new(),
 
   // Blocks that asks have found to need no fetch, so that later asks can skip them. It's held here
@@ -88,7 +87,7 @@ pub fn Copies.end_use(edit self) {
 
   if @first == @end { return }
 
-  // A run may have no kept block, so their number is bounded by that of the copies.
+  // A run may have no kept block in it, so runs are only added while there are more copies.
   if @end - @first > short_range and @uses.run_count() < @bytes.size {
     @uses.add_run(@first, @end)
   } else {
