@@ -55,7 +55,8 @@ order. It copies the contents that it's given, so for a large file, hand it the 
 
 For other storage, implement the trait `Device` in device.stet. The members after `resize` are optional.
 Four of them let a device in memory be patched and read without copying whole blocks, and the spec
-members let you prove that yours keeps the trait's rules.
+members let you prove that yours keeps the trait's rules. A read that settles a block does copy it, unless
+your device's `can_stores_fail` returns false.
 
 ## Keeping blocks, and asking ahead
 With a `keep_limit`, a block that's fetched for a read or an ask is *kept*: the file has a copy of it, so
@@ -140,9 +141,9 @@ fails is also *passed over* for the rest of that call.
 | `ask` | Never fails. A patched block is marked. If it was the fetch that failed, a later ask tries again |
 
 So you can read your results on a full disk, and a block that's fetched for a read or an ask is kept even if
-its store fails. A failed fetch makes no new copy and drops none, and nor does a write that's written through
-and fails. If an ask's fetch fails for a block with no patches, nothing is marked, and only a read that takes
-up that fetch fails.
+its store fails. A failed fetch makes no new copy and drops none, and nor does a store that fails while a
+write is written through. If an ask's fetch fails for a block with no patches, nothing is marked, and only a
+read that takes up that fetch fails.
 
 A write or a read that succeeds doesn't mean that the device is well. After a flush fails, `marked_blocks()`
 says which blocks aren't safe, and all the others are stored. If the device refused to grow, it's also
@@ -181,9 +182,16 @@ and a flush that marked every block took under 0.1 s. During an outage the queue
 so a deep one costs more: with a `queue_depth` of 50,000, those writes took two minutes.
 
 test/reading.stet adds to two million counts at random in a 256 MiB file, which took 2.5 s with every block
-kept. It then draws 10,000 frames of 30 records that it asked for, in 0.3 s and with no waits. An ask's
-time grows with the kept and patched blocks in its range: asking for all 65,536 blocks until they were
-ready took about 2,000 asks and 4 s.
+kept. It then draws 10,000 frames of 30 records that it asked for, in 0.3 s and with no waits.
+
+Repeating an ask until it's ready takes time in proportion to its range. test/large_ask.stet does so for a
+1 GiB file, which took 8,193 asks and about 0.2 s, not counting the system's time in giving it memory. It
+also reads, writes, truncates and asks for other ranges between the asks. A long range counts as used in one
+step, so the first call that then pushes out a copy may go through that range once.
+
+Memory and a call's time don't grow with the fetches that have finished, even while another is left open.
+test/left_open.stet finishes 67 million of them after one poll. The process's peak grew by under 1 MiB, and
+the next write took under a millisecond.
 
 test/capping.stet patches every block of a 256 MiB file, and then halves the cap until nothing is left, which
 took under 0.3 s in all.
@@ -250,6 +258,7 @@ Given those:
 - If the device only ever fails on certain blocks, no other block is marked, so any flush stores all the
   others. A write that touches none of them succeeds, unless it's too large. Only their patches can keep a
   cap from being set.
+- If every block in a read's range can be fetched, the read succeeds, however stores fail.
 - A write that covers a full-sized block, by itself or with the block's patches, starts no fetch for it,
   and has stored it if it succeeds. A short last block isn't stored at once, even if you write all of it.
 - A `resize` starts no fetch.
@@ -295,7 +304,9 @@ These hold on any device, except where one says otherwise.
   once it's within the cap, that it grows the device only by storing, and that it passes on the first failure.
 - That each failure marks its block, that the mark lasts as long as the patches, and that a block which
   has failed before but works now is stored by a flush, can be written, and recovers by polls.
-- That a write fails only on a store or on a fetch that it started itself.
+- That a write fails only on a store or on a fetch that it started itself, and that a bad block in a read's
+  range fails it only if the read needs that block's fetch.
+- That memory and time don't grow with the fetches that have finished, and the time of a repeated ask.
 - That a block is passed over only in the call in which it failed.
 - That every call ends, that a flush tries each block once and gives the size even if it fails, that the
   first failure is the one passed on, and that a write waits for no other block after one has failed.
