@@ -33,6 +33,13 @@ test "a read whose fetch fails still fails" {
   expect text_at(edit file, 0, 3 * block_size) fails Broken { block: 1 }
 }
 
+test "a read that goes on past a failed store passes on a later fetch's failure" {
+  var file = on_full_disk()
+  file.device.unreadable.add(2)
+  expect text_at(edit file, 0, 3 * block_size) fails Broken { block: 2 }
+  expect file.marked_blocks() == [1] and file.device.open.is_empty()
+}
+
 test "a block that's fetched for a read or an ask is kept though its store fails" {
   var file = on_full_disk(Options { keep_limit: 4 })
   for _ in 0..2 { expect text_at(edit file, block_size, 8) == "abcd...." }

@@ -284,12 +284,14 @@ fn Pair.apply(edit self, step: Step) {
 fn Pair.take_step(edit self, step: Step) {
   was_breaking = @file.device.fails_after is not none
   @file.device.most_open = 0
+  @file.device.failed_stores.clear()
   @file.device.events.clear()
   inherited = @file.device.open.size - @open_count()
   was_kept = @file.kept_blocks()
   @apply(step) catch Broken(problem) {
     if problem.block is some(block) {
-      expect @failed_blocks() == [block]
+      // A read goes on past the stores that fail, and stops at the first fetch that does.
+      expect @failed_blocks() == @file.device.failed_stores + [block]
     } else {
       expect was_breaking and @file.device.fails_after is none
     }

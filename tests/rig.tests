@@ -26,6 +26,9 @@ pub data Rig {
 
   // The fetch that failed last, unless a store has failed since.
   failed_fetch: Ticket? = none,
+
+  // The blocks whose stores have failed, in order.
+  failed_stores: List<Size> = [],
 }
 
 // It has no block if a resize failed.
@@ -112,6 +115,7 @@ pub Rig is Device {
     if @should_fail() or @unwritable.has(block) {
       @events.push(:failed(block))
       @failed_fetch = none
+      @failed_stores.push(block)
       fail Broken { block }
     }
 
