@@ -1,11 +1,5 @@
 # Notes
 
-## Open questions about the spec
-- **Is a block kept if a write that has no room picks up that block's own asked-for fetch, and the store
-  fails?** It is. The ticket says that it's kept "whichever call picks it up", and also that a write that's
-  written through makes no copy. I took picking up what has arrived as background work, as it is for failures.
-  So such a write can fail, when it's then written through, and leave its block kept.
-
 ## Rules that must always hold
 1. Every read shows all my earlier writes and truncations, whatever order fetches finish in.
 2. Bytes that I cut off never come back. If the file grows again, they read as zeros.
@@ -111,6 +105,11 @@
 - A block that's fetched for a read or an ask is kept as usual even if its store then fails, whichever call
   picks it up. A failed fetch makes no new copy and drops none, and nor does a store that fails while a write
   is written through.
+- A write with no room may pick up its own block's asked-for fetch, which is background work. If the store
+  then fails, the block is kept, even if the write is then written through and fails.
+- If it's that fetch which has failed, the ask is over. So the block isn't kept when the write then fetches it.
+- An asked-for short block whose old bytes are then all patched is kept once it's stored, though its fetch is
+  canceled. So is such a block in the range of the ask that settles it.
 - For a block with no patches, a failed fetch fails only a read that takes it up, and a later ask tries again.
 - The ask that picks up a failed fetch may start it again if the block has no patches. A patched block is
   passed over until the next call.
