@@ -3,7 +3,7 @@
 import ../patchwork { File, Options, max_file_size }
 import ../simulated { SimulatedDisk }
 import ./keeping { block_size, look_at, results, take_fetched }
-import ./rig { Broken, open, text_at }
+import ./rig { Broken, Rig, open, text_at }
 
 fn simulated(options: Options) -> File<SimulatedDisk> {
   File.new(SimulatedDisk(".".repeat(2000 * block_size)), options)
@@ -182,4 +182,37 @@ test "an ask for all of the largest file takes no time" {
   expect file.ask(0, max_file_size) == :not_yet
   file.device.deliver_all()
   expect file.ask(1, max_file_size) == :ready
+}
+
+test "an asked-for short block whose old bytes are all patched is kept, with its fetch canceled" {
+  var file = open("0123456789", 8, Options { keep_limit: 4 })
+  expect file.ask(8, 2) == :not_yet
+  file.write(8, "ab")
+  file.flush()
+  expect file.kept_blocks() == [1] and text_at(edit file, 8, 2) == "ab"
+  expect file.device.events == [:started(1), :canceled(1), :stored(1)]
+}
+
+// The block has a patch that fills the cap. Its ask's fetch has arrived, and will fail.
+fn with_failed_ask() -> File<Rig> {
+  var file = open("0123456789abcdef", 8, Options { cap: 265, fetch_above: 265, keep_limit: 4 })
+  file.write(0, "X")
+  expect file.ask(0, 8) == :not_yet
+  file.device.deliver_all()
+  file.device.fails_after = 0
+  file
+}
+
+test "a block isn't kept if a write that's making room picks up its ask's failed fetch" {
+  var file = with_failed_ask()
+  file.write(4, "Y")
+  expect take_fetched(edit file) == [0, 0] and file.device.bytes.starts_with("X123Y567")
+  expect file.kept_blocks() == [] and file.marked_blocks() == []
+}
+
+test "it is kept if the write could never fit, and so takes up that fetch as its own" {
+  var file = with_failed_ask()
+  file.write(4, "YZ")
+  expect take_fetched(edit file) == [0, 0] and file.device.bytes.starts_with("X123YZ67")
+  expect file.kept_blocks() == [0] and file.marked_blocks() == []
 }
