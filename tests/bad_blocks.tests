@@ -102,11 +102,11 @@ test "a poll or a flush tries a block that needs no fetch once, and goes on to t
   for block, text in ["aaa", "bb", "c"] { file.write(8 * block, text) }
   is_flush = each(false, true)
   expect poll_or_flush(edit file, is_flush) fails Broken { block: 0 }
-  expect file.device.events.take() == [:failed(0), :failed(1), :failed(2)]
+  expect file.device.events.take() == [:store_failed(0), :store_failed(1), :store_failed(2)]
 
   file.device.unwritable = Set.of([0])
   expect poll_or_flush(edit file, is_flush) fails Broken { block: 0 }
-  expect file.device.events == [:failed(0), :stored(1), :stored(2)]
+  expect file.device.events == [:store_failed(0), :stored(1), :stored(2)]
 }
 
 test "after an outage, polls get past a block that stays bad, even one fetch at a time" {
@@ -134,7 +134,7 @@ test "a write that waits for a bad block is written through, and later ones pass
   file.device.unreadable.add(7)
   file.write(100 * block_size, "1234")
   expect file.device.events
-    == [:started(7), :waited(7), :failed(7), :started(100), :waited(100), :stored(100)]
+    == [:started(7), :waited(7), :fetch_failed(7), :started(100), :waited(100), :stored(100)]
   for block in 101..200 { file.write(block * block_size, "1234") }
   expect file.device.events.count(event => event == :started(7)) == 1
   expect file.device.events.count(event => event is :stored(_)) == 100

@@ -149,9 +149,15 @@ test "growth reaches the device only with the blocks that are stored" {
 
 test "a bad block is passed over, and its failure is passed on once the cap is set" {
   var file = with_three_writes(Options { queue_depth: 1 })
-  if each(false, true) { file.device.unreadable.add(2) } else { file.device.unwritable.add(2) }
+  failure = each(Event.fetch_failed(2), :store_failed(2))
+  if failure is :fetch_failed(_) {
+    file.device.unreadable.add(2)
+  } else {
+    file.device.unwritable.add(2)
+  }
+
   expect file.set_cap(600) fails Broken { block: 2 }
-  expect file.device.events == [Event.started(2), :waited(2), :failed(2)] + settled(3)
+  expect file.device.events == [Event.started(2), :waited(2), failure] + settled(3)
   expect file.marked_blocks() == [2] and file.patch_memory() == 568 and file.cap() == 600
 }
 

@@ -98,7 +98,9 @@ fn Crowd.follow(edit self, is_read: Bool = false) {
         expect is_read or not @all.has_more_than(patched.rank())
       }
       :canceled(block) => @set_fetching(block, false)
-      :failed(block) => if @forget(block) is some(patched) { failed.push((block, patched.flags)) }
+      :fetch_failed(block) | :store_failed(block) => if @forget(block) is some(patched) {
+        failed.push((block, patched.flags))
+      }
       :stored(block) => @forget(block)
     }
   }
@@ -131,7 +133,7 @@ fn Crowd.write(edit self, block: Size, start: Size, piece: [u8]) {
     expect has_failed or flags.has(false) or events.has(:stored(block))
     for event in events {
       if event == :started(block) { is_fetching = true }
-      if event == :failed(block) {
+      if event.failed_block() == block {
         (is_fetching, is_marked) = (false, not has_failed or before is not none)
       }
 

@@ -66,7 +66,7 @@ test "a write with no room still makes some if a background fetch has failed, ev
   file.device.events.clear()
   offset = each(1, 8)
   file.write(offset, "Z")
-  expect file.device.events[..4] == [:failed(0), :started(1), :waited(1), :stored(1)]
+  expect file.device.events[..4] == [:fetch_failed(0), :started(1), :waited(1), :stored(1)]
   expect file.marked_blocks() == [0] and text_at(edit file, offset, 1) == "Z"
 }
 
@@ -84,7 +84,7 @@ test "a write doesn't fail on an earlier call's fetch, whether or not it could f
   var file = with_old_failure()
   text = "x".repeat(each(736, 737))
   file.write(100, text)
-  expect file.device.events == [:started(0), :failed(0), :started(0), :waited(0), :stored(0)]
+  expect file.device.events == [:started(0), :fetch_failed(0), :started(0), :waited(0), :stored(0)]
   expect file.patch_memory() == 0 and file.marked_blocks() == []
   expect file.device.bytes.starts_with("abcd" + ".".repeat(96) + text + ".")
 }
@@ -93,7 +93,8 @@ test "it tries just once with a fetch of its own" {
   var file = with_old_failure()
   file.device.unreadable.add(0)
   expect file.write(100, "x".repeat(737)) fails Broken { block: 0 }
-  expect file.device.events == [:started(0), :failed(0), :started(0), :waited(0), :failed(0)]
+  expect file.device.events
+    == [:started(0), :fetch_failed(0), :started(0), :waited(0), :fetch_failed(0)]
   expect file.marked_blocks() == [0] and file.patch_memory() == 268
 }
 

@@ -3,7 +3,7 @@
 import random
 import ../device { Ticket }
 import ../patchwork { File, Options }
-import ./rig { Broken, Fetch, Rig, open }
+import ./rig { Broken, Event, Fetch, Rig, open }
 
 type Place = Int where 0 <= it <= 40
 type Few = Int where 1 <= it <= 3
@@ -81,19 +81,21 @@ fn Pair.write(edit self, offset: Size, count: Size) {
   last_earlier = @file.device.next_ticket
   @file.write(offset, bytes) catch Broken(problem) {
     // It fails only on one of its own blocks, and as the last thing that it does.
-    expect problem.block is some(block)
-      and first <= block <= last
-      and @file.device.events.last() == :failed(block)
+    block = problem.block else panic("a write doesn't resize the device")
+    Rig { events, open: still_open, .. } = @file.device
+    expect first <= block <= last and events.last()?.failed_block() == block
 
-    // That was a store, or a fetch that it started itself.
-    expect @file.device.failed_fetch is not some(ticket) or ticket > last_earlier
+    // That was a store, or a fetch that it started itself, and so isn't still open.
+    expect events.last() == :store_failed(block)
+      or (events.last_items(3) == [:started(block), :waited(block), :fetch_failed(block)]
+        and still_open.all(fetch => fetch.block != block or fetch.ticket <= last_earlier))
     is_done = false
   }
 
   // Once a wait for another block has failed, a write to one block waits for no more.
   events = @file.device.events
   for at, event in events {
-    if first == last and event is :waited(block) and events.get(at + 1) == :failed(block) {
+    if first == last and event is :waited(block) and events.get(at + 1)?.failed_block() == block {
       expect events[at + 1..].all(later => later is not :waited(other) or other == first)
     }
   }
@@ -123,8 +125,8 @@ fn Pair.look(edit self, offset: Size, count: Size) {
   var twin = copy @file
   found.truncate(@file.read(offset, edit found) catch problem {
     // It fails only on a fetch, which it can't do without even if the device works.
-    expect @file.device.failed_fetch is not none
     block = problem.block else panic("a fetch has a block")
+    expect @failures().last() == :fetch_failed(block)
     twin.device.repair()
     twin.device.open = twin.device.open.map(fetch => Fetch { ..fetch, has_arrived: false })
     _ = twin.read(offset, edit found)
@@ -179,9 +181,14 @@ fn Pair.spoil(edit self, offset: Size, fault: Fault) {
   }
 }
 
-// The blocks on which the device has failed during this step, in order.
+// The fetches and stores that have failed during this step, in order.
+fn Pair.failures(self) -> List<Event> {
+  @file.device.events.filter(event => event.failed_block() is not none)
+}
+
+// Their blocks.
 fn Pair.failed_blocks(self) -> List<Size> {
-  @file.device.events.filter_map(event => if event is :failed(block) { Size(block) } else { none })
+  @file.device.events.filter_map(event => event.failed_block())
 }
 
 fn Pair.poll(edit self) {
@@ -284,14 +291,14 @@ fn Pair.apply(edit self, step: Step) {
 fn Pair.take_step(edit self, step: Step) {
   was_breaking = @file.device.fails_after is not none
   @file.device.most_open = 0
-  @file.device.failed_stores.clear()
   @file.device.events.clear()
   inherited = @file.device.open.size - @open_count()
   was_kept = @file.kept_blocks()
   @apply(step) catch Broken(problem) {
     if problem.block is some(block) {
       // A read goes on past the stores that fail, and stops at the first fetch that does.
-      expect @failed_blocks() == @file.device.failed_stores + [block]
+      expect @failures().filter(event => event is not :store_failed(_)) == [:fetch_failed(block)]
+      expect @failures().last() == :fetch_failed(block)
     } else {
       expect was_breaking and @file.device.fails_after is none
     }

@@ -52,7 +52,7 @@ fn Watcher.write(edit self, block: Size, start: Size, end: Size) {
         if other == block { is_stored = true }
       }
       :canceled(other) => expect other == block and not flags.has(false)
-      :failed(_) => panic("this device doesn't fail")
+      :fetch_failed(_) | :store_failed(_) => panic("this device doesn't fail")
     }
   }
 
@@ -99,7 +99,8 @@ fn Watcher.set_cap(edit self, cap: Cap) {
         @written[block].fill(false)
         fetching.swap_remove(block)
       }
-      :canceled(_) | :failed(_) => panic("every fetch is still needed, and none fails")
+      :canceled(_) | :fetch_failed(_) | :store_failed(_) =>
+        panic("every fetch is still needed, and none fails")
     }
   }
 

@@ -3,7 +3,19 @@
 import ../device { BlockSize, Device, Ticket }
 import ../patchwork { File, Options }
 
-pub type Event = started(Int) | waited(Int) | canceled(Int) | stored(Int) | failed(Int)
+// Each has the number of its block.
+pub type Event =
+  | started(Int)
+  | waited(Int)
+  | canceled(Int)
+  | stored(Int)
+  | fetch_failed(Int)
+  | store_failed(Int)
+
+// The block that the device failed to fetch or store, if that's what happened.
+pub fn Event.failed_block(self) -> Size? {
+  if self is :fetch_failed(block) | :store_failed(block) { Size(block) } else { none }
+}
 
 pub data Fetch { ticket: Ticket, block: Size, contents: List<u8>, has_arrived: Bool = false }
 
@@ -23,12 +35,6 @@ pub data Rig {
   // The blocks that can't be fetched, and those that can't be stored.
   unreadable: Set<Size> = Set(),
   unwritable: Set<Size> = Set(),
-
-  // The fetch that failed last, unless a store has failed since.
-  failed_fetch: Ticket? = none,
-
-  // The blocks whose stores have failed, in order.
-  failed_stores: List<Size> = [],
 }
 
 // It has no block if a resize failed.
@@ -94,8 +100,7 @@ pub Rig is Device {
     if not fetch.has_arrived { @events.push(:waited(fetch.block)) }
     if @should_fail() or @unreadable.has(fetch.block) {
       into.fill(255)
-      @events.push(:failed(fetch.block))
-      @failed_fetch = ticket
+      @events.push(:fetch_failed(fetch.block))
       fail Broken { block: fetch.block }
     }
 
@@ -113,9 +118,7 @@ pub Rig is Device {
     }
 
     if @should_fail() or @unwritable.has(block) {
-      @events.push(:failed(block))
-      @failed_fetch = none
-      @failed_stores.push(block)
+      @events.push(:store_failed(block))
       fail Broken { block }
     }
 

@@ -56,12 +56,13 @@ pub fn SparseRig.deliver(edit self, position: Size, is_fresh: Bool) {
   @arrived.add(ticket)
 }
 
-fn SparseRig.may_fail(edit self, block: Size?) {
+// `event` is what to log if the call fails. A resize has none.
+fn SparseRig.may_fail(edit self, event: Event?) {
   left = @fails_after else return
   @fails_after = Size.of(left - 1)
   if left > 0 { return }
-  if block is some(number) { @events.push(:failed(number)) }
-  fail Broken { block }
+  if event is some(failure) { @events.push(failure) }
+  fail Broken { block: event?.failed_block() }
 }
 
 fn SparseRig.close(edit self, ticket: Ticket) -> Fetch {
@@ -90,7 +91,7 @@ pub SparseRig is Device {
     fetch = @close(ticket)
     if not fetch.has_arrived { @events.push(:waited(fetch.block)) }
     into.fill(255)
-    @may_fail(fetch.block)
+    @may_fail(:fetch_failed(fetch.block))
     into.copy_from(fetch.contents)
   }
 
@@ -101,7 +102,7 @@ pub SparseRig is Device {
       panic("only the last block may be short")
     }
 
-    @may_fail(block)
+    @may_fail(:store_failed(block))
     @events.push(:stored(block))
     @bytes.write(block, 0, contents)
   }

@@ -55,8 +55,14 @@ test "once bad blocks fill the cap, each small write waits twice" {
   for block in [1, 2] {
     file.device.events.clear()
     file.write(8 * block, "abcd")
-    expect file.device.events
-      == [:started(0), :waited(0), :failed(0), :started(block), :waited(block), :stored(block)]
+    expect file.device.events == [
+      :started(0),
+      :waited(0),
+      :fetch_failed(0),
+      :started(block),
+      :waited(block),
+      :stored(block),
+    ]
     expect file.marked_blocks() == [0] and file.patch_memory() == 268
   }
 }
