@@ -1,16 +1,11 @@
 // A desk that asks for blocks before it reads them.
 
 import ../patchwork { File, Options, max_file_size }
-import ../simulated { SimulatedDisk }
-import ./keeping { block_size, look_at, results, take_fetched }
-import ./rig { Broken, Rig, open, text_at }
-
-fn simulated(options: Options) -> File<SimulatedDisk> {
-  File.new(SimulatedDisk(".".repeat(2000 * block_size)), options)
-}
+import ./results { block_size, look_at, results, results_disk }
+import ./rig { Broken, Rig, open, take_fetched, text_at }
 
 test "thirty scattered records that were asked for are read in the time of one" {
-  var file = simulated(Options { keep_limit: 64 }), record = [u8(0); 4]
+  var file = File.new(results_disk(), Options { keep_limit: 64 }), record = [u8(0); 4]
   for block in 0..300 by 10 { expect file.ask(block * block_size, 4) == :not_yet }
   expect file.device.usage.waited == 0s
   for block in 0..300 by 10 {
@@ -29,7 +24,7 @@ test "an ask starts the lowest blocks, up to the queue's depth, unless it's too 
 }
 
 test "a repeated ask becomes ready" {
-  var file = simulated(Options { keep_limit: 8, queue_depth: 2 })
+  var file = File.new(results_disk(), Options { keep_limit: 8, queue_depth: 2 })
   for _ in 0..3 {
     expect file.ask(0, 5 * block_size) == :not_yet
     file.device.pass_time(10ms)
@@ -47,7 +42,7 @@ test "with a limit of 0, only patches and what lies past the end are ready" {
 }
 
 test "an asked-for block can be written, covered or cut before its fetch arrives" {
-  var file = simulated(Options { keep_limit: 4 }), found = [u8(1); 8]
+  var file = File.new(results_disk(), Options { keep_limit: 4 }), found = [u8(1); 8]
   expect file.ask(block_size, 4) == :not_yet
   expected = each("1234....", "xxxxxxxx", "....\0\0\0\0")
   match expected[0] {

@@ -4,13 +4,8 @@ import random
 import ../patchwork { File, Options }
 import ../simulated { SimulatedDisk }
 import ./faulty_disk { FaultyDisk }
+import ./results { block_size, holds, results, results_disk }
 import ./rig { Broken, Rig, open, text_at }
-
-const block_size = 4096
-
-fn results(options: Options = Options {}) -> File<Rig> {
-  open(".".repeat(2000 * block_size), block_size, options)
-}
 
 // Block 7 gets 8 bytes, and the other blocks from 0 to 99 get 4.
 fn with_100_patches(options: Options = Options {}) -> File<Rig> {
@@ -22,10 +17,6 @@ fn with_100_patches(options: Options = Options {}) -> File<Rig> {
   file
 }
 
-fn holds(device: Rig, block: Size, text: Str) -> Bool {
-  device.bytes[block * block_size..].starts_with(text)
-}
-
 test "a flush stores the other blocks, and keeps the bad one until the device is repaired" {
   var file = with_100_patches()
   if each(false, true) { file.device.unreadable.add(7) } else { file.device.unwritable.add(7) }
@@ -34,7 +25,7 @@ test "a flush stores the other blocks, and keeps the bad one until the device is
   expect file.device.events.count(event => event is :stored(_)) == 99
   expect file.device.events.count(event => event == :started(7)) == 1
   for block in 0..100 {
-    expect holds(file.device, block, if block == 7 { "...." } else { "1234." })
+    expect holds(file.device.bytes, block, if block == 7 { "...." } else { "1234." })
   }
 
   expect file.patch_memory() == 272 and file.marked_blocks() == [7]
@@ -42,7 +33,7 @@ test "a flush stores the other blocks, and keeps the bad one until the device is
 
   file.device.repair()
   file.flush()
-  expect file.marked_blocks() == [] and holds(file.device, 7, "12345678.")
+  expect file.marked_blocks() == [] and holds(file.device.bytes, 7, "12345678.")
 }
 
 test "a flush that fails still gives the device the file's size" {
@@ -68,7 +59,7 @@ fn with_three_arrivals() -> File<Rig> {
 test "a poll stores the other blocks that have arrived, and then fails" {
   var file = with_three_arrivals()
   expect file.poll() fails Broken { block: 7 }
-  expect holds(file.device, 8, "1234.") and holds(file.device, 9, "1234.")
+  expect holds(file.device.bytes, 8, "1234.") and holds(file.device.bytes, 9, "1234.")
   expect file.marked_blocks() == [7]
 }
 
@@ -84,7 +75,7 @@ test "covering a bad block or cutting it off clears its mark, with no fetch" {
       file.resize(28_676)
       expect file.marked_blocks() == [7]
       file.flush()
-      expect holds(file.device, 7, "1234")
+      expect holds(file.device.bytes, 7, "1234")
     }
   }
 
@@ -125,7 +116,7 @@ test "after an outage, polls get past a block that stays bad, even one fetch at 
 test "a write stores the blocks that have arrived, and only marks the one that failed" {
   var file = with_three_arrivals()
   file.write(20 * block_size, "1234")
-  expect holds(file.device, 8, "1234.") and holds(file.device, 9, "1234.")
+  expect holds(file.device.bytes, 8, "1234.") and holds(file.device.bytes, 9, "1234.")
   expect file.marked_blocks() == [7]
 }
 
@@ -142,7 +133,7 @@ test "a write that waits for a bad block is written through, and later ones pass
 }
 
 test "a dead device costs a write two fetches and a flush one a block, and polls then recover" {
-  device = FaultyDisk { disk: SimulatedDisk(".".repeat(2000 * block_size)) }
+  device = FaultyDisk { disk: results_disk() }
   var file = File.new(device, Options { cap: 268_000, fetch_above: 268_000 })
   var plain = List.filled(2000 * block_size, u8('.'))
   for block in 0..1000 {

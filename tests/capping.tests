@@ -2,9 +2,8 @@
 
 import ../device { Device }
 import ../patchwork { File, Options }
-import ../simulated { SimulatedDisk }
-import ./keeping { block_size, look_at, results, take_fetched }
-import ./rig { Broken, Event, Rig, text_at }
+import ./results { block_size, holds, look_at, results, results_disk }
+import ./rig { Broken, Event, Rig, take_fetched, text_at }
 
 fn make_three_writes<D: Device>(edit file: File<D>) {
   for (block, size) in [(1, 10), (2, 30), (3, 20)] {
@@ -19,9 +18,8 @@ fn with_three_writes(options: Options = Options {}) -> File<Rig> {
   file
 }
 
-fn holds(contents: [u8], block: Size, size: Size) -> Bool {
-  contents[block * block_size..].starts_with("x".repeat(size) + ".")
-}
+// How a block begins once a write of `size` bytes has been stored.
+fn written(size: Size) -> Text { "x".repeat(size) + "." }
 
 fn settled(block: Size) -> List<Event> { [:started(block), :waited(block), :stored(block)] }
 
@@ -56,10 +54,12 @@ test "a lower cap settles the fullest blocks, until patch memory is within it" {
   }
 
   bytes = file.device.bytes
-  expect holds(bytes, 1, 10) and holds(bytes, 2, 30) and holds(bytes, 3, 20)
+  expect holds(bytes, 1, written(10))
+    and holds(bytes, 2, written(30))
+    and holds(bytes, 3, written(20))
 
   file.write(4 * block_size, "xxxx")
-  expect file.device.events == settled(4) and holds(file.device.bytes, 4, 4)
+  expect file.device.events == settled(4) and holds(file.device.bytes, 4, written(4))
   expect file.patch_memory() == 0
 }
 
@@ -166,7 +166,7 @@ test "if the blocks that fail hold more than the new cap, the old cap and thresh
   file.device.unreadable.extend([2, 3])
   expect file.set_cap(577) fails Broken { block: 2 }
   expect file.cap() == 16 << 20 and file.patch_memory() == 578
-  expect file.marked_blocks() == [2, 3] and holds(file.device.bytes, 1, 10)
+  expect file.marked_blocks() == [2, 3] and holds(file.device.bytes, 1, written(10))
 
   file.device.events.clear()
   file.write(4 * block_size, "xxxx")
@@ -175,12 +175,12 @@ test "if the blocks that fail hold more than the new cap, the old cap and thresh
   // The call can be repeated, and gives the marked blocks their turn after the others.
   file.device.repair()
   file.set_cap(577)
-  expect file.device.events == settled(4) + settled(2) and holds(file.device.bytes, 2, 30)
+  expect file.device.events == settled(4) + settled(2) and holds(file.device.bytes, 2, written(30))
   expect file.cap() == 577 and file.marked_blocks() == [3]
 }
 
 test "halving the cap of 2,000 blocks waits for many at once, and wastes no fetch" {
-  var file = File.new(SimulatedDisk(".".repeat(2000 * block_size)))
+  var file = File.new(results_disk())
   for block in 0..2000 { file.write(block * block_size, "xxxx") }
   expect file.patch_memory() == 536_000
   file.set_cap(268_000)
@@ -190,5 +190,5 @@ test "halving the cap of 2,000 blocks waits for many at once, and wastes no fetc
   file.flush()
   expect file.device.usage.fetches == 2000 and file.device.usage.stores == 2000
   contents = file.device.contents()
-  for block in 0..2000 { expect holds(contents, block, 4) }
+  for block in 0..2000 { expect holds(contents, block, written(4)) }
 }

@@ -1,6 +1,6 @@
 import ../patchwork { File, Options }
-import ./keeping { results, take_fetched }
-import ./rig { Broken, Rig, open, text_at }
+import ./results { results }
+import ./rig { Broken, Rig, open, take_fetched, text_at }
 
 test "a flush that fails at any point can be repeated, and loses nothing" {
   var file = open("abcdefgh", 4)

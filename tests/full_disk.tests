@@ -2,8 +2,8 @@
 
 import ../device { BlockSize, Device, Ticket }
 import ../patchwork { File, Options }
-import ./keeping { block_size, results, take_fetched }
-import ./rig { Broken, Rig, text_at }
+import ./results { block_size, holds, results }
+import ./rig { Broken, Rig, take_fetched, text_at }
 
 // Block 1 has been written to.
 fn on_full_disk(options: Options = Options {}) -> File<Rig> {
@@ -55,9 +55,7 @@ test "a block that's fetched for a read or an ask is kept though its store fails
 
   file.device.repair()
   file.flush()
-  for block in [1, 2] {
-    expect file.device.bytes[block * block_size..].starts_with("abcd.")
-  }
+  for block in [1, 2] { expect holds(file.device.bytes, block, "abcd.") }
 
   expect take_fetched(edit file) == [2]
 }

@@ -3,20 +3,8 @@
 import random
 import ../patchwork { File, Options }
 import ../simulated { SimulatedDisk }
-import ./rig { Broken, Rig, open, text_at }
-
-pub const block_size = 4096
-
-pub fn results(options: Options) -> File<Rig> {
-  open(".".repeat(2000 * block_size), block_size, options)
-}
-
-pub fn look_at(edit file: File<Rig>, block: Size) { _ = text_at(edit file, block * block_size, 4) }
-
-// The blocks whose fetches were started since this was last called. It forgets the other events.
-pub fn take_fetched(edit file: File<Rig>) -> List<Int> {
-  file.device.events.take().filter_map(event => if event is :started(block) { block } else { none })
-}
+import ./results { block_size, look_at, results }
+import ./rig { Broken, open, take_fetched, text_at }
 
 test "adding to 100,000 counts fetches and stores each block once" {
   set_time_limit(120s)

@@ -1,6 +1,7 @@
 // When a block is marked, and what that changes.
 
 import ../patchwork { File, Options }
+import ./results { block_size, results }
 import ./rig { Broken, Rig, open, text_at }
 
 type Call = read | flush | poll | write_through | cover
@@ -63,10 +64,10 @@ test "marks are listed in rising order, and last as long as their blocks have pa
 }
 
 test "a marked block is settled after the others, though it's the fullest" {
-  var file = open(".".repeat(2000 * 4096), 4096, Options { queue_depth: 1 })
-  for i, size in [12, 8, 4] { file.write(4096 * (i + 1), "X".repeat(size)) }
+  var file = results(Options { queue_depth: 1 })
+  for i, size in [12, 8, 4] { file.write(block_size * (i + 1), "X".repeat(size)) }
   file.device.fails_after = 0
-  expect text_at(edit file, 4096, 4096) fails Broken { block: 1 }
+  expect text_at(edit file, block_size, block_size) fails Broken { block: 1 }
   expect file.marked_blocks() == [1]
   file.flush()
   expect file.device.events.filter(event => event is :stored(_))

@@ -51,6 +51,11 @@ pub fn text_at(edit file: File<Rig>, offset: Size, count: Size) -> Text {
   bytes.map(byte => if byte == 0 { '_' } else { byte }).utf8_lossy()
 }
 
+// The blocks whose fetches were started since this was last called. It forgets the other events.
+pub fn take_fetched(edit file: File<Rig>) -> List<Int> {
+  file.device.events.take().filter_map(event => if event is :started(block) { block } else { none })
+}
+
 // Lets an open fetch arrive. A fresh one sees its block as it is now, and not as it was at the
 // start.
 pub fn Rig.deliver(edit self, position: Size, is_fresh: Bool = false) {
