@@ -4,32 +4,25 @@
 import patchwork { File, Options }
 import random
 import patchwork/simulated { SimulatedDisk, Usage }
+import ./support/desk { Desk, Wrong, block_count, block_size }
 
-const block_size = 4096
-const block_count = 1 << 16
 const update_count = 2_000_000
 const round_count = 100_000
 
-type Desk { file: File<SimulatedDisk>, plain: List<u8>, rng: random.Rng = random.new(1) }
-
-data Wrong { what: Text }
-
-fn Desk.update(edit self) {
-  offset = 4 * @rng.below(@plain.size / 4)
-  count = @plain.load_le32(offset) + 1
-  @file.write(offset, count.le_bytes())
-  @plain.store_le32(offset, count)
+fn update(edit desk: Desk) {
+  offset = desk.pick_count()
+  desk.set_count(offset, desk.plain.load_le32(offset) + 1)
 }
 
-fn Desk.set_cap(edit self, cap: Size) {
-  @file.set_cap(cap)
-  if @file.cap() != cap or @file.patch_memory() > cap { fail Wrong { what: "the cap" } }
+fn set_cap(edit desk: Desk, cap: Size) {
+  desk.file.set_cap(cap)
+  if desk.file.cap() != cap or desk.file.patch_memory() > cap { fail Wrong { what: "the cap" } }
 }
 
 // However many steps it takes, each block is fetched once, and a whole queue shares each wait.
-fn Desk.halve_down_to_nothing(edit self, queue_depth: Int) {
-  while @file.patch_memory() > 0 { @set_cap(@file.patch_memory() / 2) }
-  usage = @file.device.usage
+fn halve_down_to_nothing(edit desk: Desk, queue_depth: Int) {
+  while desk.file.patch_memory() > 0 { set_cap(edit desk, desk.file.patch_memory() / 2) }
+  usage = desk.file.device.usage
   if usage.fetches != block_count or usage.stores != block_count {
     fail Wrong { what: "the number of fetches or stores" }
   }
@@ -38,27 +31,26 @@ fn Desk.halve_down_to_nothing(edit self, queue_depth: Int) {
 }
 
 // Loads a little under the highest cap, and then comes down to a low one, again and again.
-fn Desk.alternate(edit self) {
+fn alternate(edit desk: Desk) {
   for _ in 0..round_count {
-    @set_cap(1 << 56)
-    for _ in 0..10 { @update() }
-    @set_cap(1 << 20)
+    set_cap(edit desk, 1 << 56)
+    for _ in 0..10 { update(edit desk) }
+    set_cap(edit desk, 1 << 20)
   }
 }
 
 fn run(queue_depth: Int) {
-  plain = List.filled(block_count * block_size, u8(0))
-  var desk = Desk { file: File.new(SimulatedDisk(plain), Options { queue_depth }), plain }
-  desk.set_cap(1 << 30)
-  for _ in 0..update_count { desk.update() }
+  var desk = Desk(Options { queue_depth })
+  set_cap(edit desk, 1 << 30)
+  for _ in 0..update_count { update(edit desk) }
 
   start = Clock.monotonic()
-  desk.halve_down_to_nothing(queue_depth)
+  halve_down_to_nothing(edit desk, queue_depth)
   halved = Clock.monotonic()
   if desk.file.device.contents() != desk.plain { fail Wrong { what: "the settled file" } }
 
   checked = Clock.monotonic()
-  desk.alternate()
+  alternate(edit desk)
   alternated = Clock.monotonic()
   desk.file.flush()
   if desk.file.device.contents() != desk.plain { fail Wrong { what: "the flushed file" } }

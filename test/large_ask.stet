@@ -4,10 +4,9 @@ import patchwork { File, Options }
 import random
 import unix { Process }
 import patchwork/simulated { SimulatedDisk }
+import ./support/desk { Wrong }
 
 const block_count = 1 << 18
-
-data Wrong { what: Text }
 
 // The processor's time that the process has used, apart from the system's in giving it memory.
 fn time_used() -> Duration {

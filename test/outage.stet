@@ -3,46 +3,17 @@
 
 import patchwork { File, Options }
 import random
-import patchwork/device { BlockSize, Device, Ticket }
 import patchwork/simulated { SimulatedDisk }
+import ./support/faulty_disk { Broken, FaultyDisk }
 
 const block_size = 4096
 const block_count = 60_000
 const update_count = 100_000
 
-data Down {}
-
-// While it's down, every fetch and every store fails.
-type Flaky { disk: SimulatedDisk, is_down: Bool = true }
-
-Flaky is Device {
-  fn block_size(self) -> BlockSize { block_size }
-
-  fn size(self) -> Size { @disk.size }
-
-  fn start_fetch(edit self, block: Size) -> Ticket { @disk.start_fetch(block) }
-
-  fn arrived_fetch(edit self) -> Ticket? { @disk.arrived_fetch() }
-
-  fn finish_fetch(edit self, ticket: Ticket, edit into: [u8]) fails Down {
-    @disk.finish_fetch(ticket, edit into)
-    if @is_down { fail Down {} }
-  }
-
-  fn cancel_fetch(edit self, ticket: Ticket) { @disk.cancel_fetch(ticket) }
-
-  fn store(edit self, block: Size, contents: [u8]) fails Down {
-    if @is_down { fail Down {} }
-    @disk.store(block, contents)
-  }
-
-  fn resize(edit self, size: Size) { @disk.resize(size) }
-}
-
 fn run(needs_fetches: Bool, queue_depth: Int) -> Bool {
   var plain = List.filled(block_count * block_size, u8(0)), rng = random.new(1)
   disk = SimulatedDisk(if needs_fetches { plain[..] } else { [] })
-  var file = File.new(Flaky { disk }, Options { queue_depth })
+  var file = File.new(FaultyDisk { disk, is_dead: true }, Options { queue_depth })
   file.resize(plain.size)
 
   // The patches nearly fill the cap, so no write has a reason to fail.
@@ -55,11 +26,11 @@ fn run(needs_fetches: Bool, queue_depth: Int) -> Bool {
   }
 
   written = Clock.monotonic()
-  file.flush() catch Down(_) {}
+  file.flush() catch Broken(_) {}
   if file.marked_blocks().size != block_count { return false }
 
   flushed = Clock.monotonic()
-  file.device.is_down = false
+  file.device.is_dead = false
   for _ in 0..=block_count.ceil_div(queue_depth) {
     file.poll()
     file.device.disk.pass_time(10ms)

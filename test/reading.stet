@@ -2,76 +2,66 @@
 // sixteenth, and checks every answer against a plain list of bytes.
 
 import patchwork { File, Options }
-import random
-import patchwork/simulated { SimulatedDisk }
+import ./support/desk { Desk, Wrong, block_count, block_size }
 
-const block_size = 4096
-const block_count = 1 << 16
 const update_count = 2_000_000
 const frame_count = 10_000
 const records_in_frame = 30
 
-type Desk { file: File<SimulatedDisk>, plain: List<u8>, rng: random.Rng = random.new(1) }
-
-data Wrong { what: Text }
-
-fn Desk.count_at(edit self, offset: Size) -> u32 {
+fn count_at(edit desk: Desk, offset: Size) -> u32 {
   var count = [u8(0); 4]
-  _ = @file.read(offset, edit count)
-  if count.load_le32(0) != @plain.load_le32(offset) { fail Wrong { what: "a count" } }
+  _ = desk.file.read(offset, edit count)
+  if count.load_le32(0) != desk.plain.load_le32(offset) { fail Wrong { what: "a count" } }
   count.load_le32(0)
 }
 
-fn Desk.add_to_counts(edit self) {
+fn add_to_counts(edit desk: Desk) {
   for _ in 0..update_count {
-    offset = 4 * @rng.below(@plain.size / 4)
-    count = @count_at(offset) + 1
-    @file.write(offset, count.le_bytes())
-    @plain.store_le32(offset, count)
-    @file.device.pass_time(100us)
+    offset = desk.pick_count()
+    desk.set_count(offset, count_at(edit desk, offset) + 1)
+    desk.file.device.pass_time(100us)
   }
 }
 
 // Each frame asks for scattered records, and reads them once they've had time to arrive.
-fn Desk.draw(edit self) {
-  waited = @file.device.usage.waited
+fn draw(edit desk: Desk) {
+  waited = desk.file.device.usage.waited
   for _ in 0..frame_count {
-    offsets = List.filled_by(records_in_frame, _ => Size(4 * @rng.below(@plain.size / 4)))
-    for offset in offsets { _ = @file.ask(offset, 4) }
-    @file.device.pass_time(10ms)
-    for offset in offsets { _ = @count_at(offset) }
+    offsets = List.filled_by(records_in_frame, _ => desk.pick_count())
+    for offset in offsets { _ = desk.file.ask(offset, 4) }
+    desk.file.device.pass_time(10ms)
+    for offset in offsets { _ = count_at(edit desk, offset) }
   }
 
-  if @file.device.usage.waited != waited { fail Wrong { what: "a frame's wait" } }
+  if desk.file.device.usage.waited != waited { fail Wrong { what: "a frame's wait" } }
 }
 
 // Asks for as many blocks as the limit, again and again until they're ready, and then reads them.
-fn Desk.ask_for_all(edit self, limit: Size) {
+fn ask_for_all(edit desk: Desk, limit: Size) {
   var found = List.filled(limit * block_size, u8(1))
-  while @file.ask(0, found.size) != :ready { @file.device.pass_time(10ms) }
-  usage = @file.device.usage
-  _ = @file.read(0, edit found)
-  if found != @plain[..found.size] or @file.device.usage != usage {
+  while desk.file.ask(0, found.size) != :ready { desk.file.device.pass_time(10ms) }
+  usage = desk.file.device.usage
+  _ = desk.file.read(0, edit found)
+  if found != desk.plain[..found.size] or desk.file.device.usage != usage {
     fail Wrong { what: "a range that was ready" }
   }
 }
 
 fn run(limit: Size) {
-  plain = List.filled(block_count * block_size, u8(0))
   options = Options { keep_limit: limit }
-  var desk = Desk { file: File.new(SimulatedDisk(plain), options), plain }
+  var desk = Desk(options)
   start = Clock.monotonic()
-  desk.add_to_counts()
+  add_to_counts(edit desk)
   desk.file.flush()
   added = Clock.monotonic()
   if limit == block_count and desk.file.device.usage.fetches > block_count {
     fail Wrong { what: "the number of fetches" }
   }
 
-  desk.draw()
+  draw(edit desk)
   drawn = Clock.monotonic()
   desk.file = File.new(desk.file.device, options)
-  desk.ask_for_all(limit)
+  ask_for_all(edit desk, limit)
   asked = Clock.monotonic()
   if desk.file.kept_blocks().size != limit or desk.file.device.contents() != desk.plain {
     fail Wrong { what: "the file" }

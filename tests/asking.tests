@@ -1,8 +1,9 @@
 // A desk that asks for blocks before it reads them.
 
 import ../patchwork { File, Options, max_file_size }
+import ../test/support/faulty_disk { Broken }
 import ./results { block_size, look_at, results, results_disk }
-import ./rig { Broken, Rig, open, take_fetched, text_at }
+import ./rig { Rig, open, take_fetched, text_at }
 
 test "thirty scattered records that were asked for are read in the time of one" {
   var file = File.new(results_disk(), Options { keep_limit: 64 }), record = [u8(0); 4]

@@ -3,9 +3,9 @@
 import random
 import ../patchwork { File, Options }
 import ../simulated { SimulatedDisk }
-import ./faulty_disk { FaultyDisk }
+import ../test/support/faulty_disk { Broken, FaultyDisk }
 import ./results { block_size, holds, results, results_disk }
-import ./rig { Broken, Rig, open, text_at }
+import ./rig { Rig, open, text_at }
 
 // Block 7 gets 8 bytes, and the other blocks from 0 to 99 get 4.
 fn with_100_patches(options: Options = Options {}) -> File<Rig> {

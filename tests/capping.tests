@@ -2,8 +2,9 @@
 
 import ../device { Device }
 import ../patchwork { File, Options }
+import ../test/support/faulty_disk { Broken }
 import ./results { block_size, holds, look_at, results, results_disk }
-import ./rig { Broken, Event, Rig, take_fetched, text_at }
+import ./rig { Event, Rig, take_fetched, text_at }
 
 fn make_three_writes<D: Device>(edit file: File<D>) {
   for (block, size) in [(1, 10), (2, 30), (3, 20)] {

@@ -4,7 +4,7 @@
 
 import random
 import ../patchwork { File, Options }
-import ./rig { Broken }
+import ../test/support/faulty_disk { Broken }
 import ./sparse_rig { Sparse, SparseRig }
 
 type Layout = adjacent | scattered | colliding

@@ -1,6 +1,7 @@
 import ../patchwork { File, Options }
+import ../test/support/faulty_disk { Broken }
 import ./results { results }
-import ./rig { Broken, Rig, open, take_fetched, text_at }
+import ./rig { Rig, open, take_fetched, text_at }
 
 test "a flush that fails at any point can be repeated, and loses nothing" {
   var file = open("abcdefgh", 4)

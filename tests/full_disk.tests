@@ -2,8 +2,9 @@
 
 import ../device { BlockSize, Device, Ticket }
 import ../patchwork { File, Options }
+import ../test/support/faulty_disk { Broken }
 import ./results { block_size, holds, results }
-import ./rig { Broken, Rig, take_fetched, text_at }
+import ./rig { Rig, take_fetched, text_at }
 
 // Block 1 has been written to.
 fn on_full_disk(options: Options = Options {}) -> File<Rig> {

@@ -3,8 +3,9 @@
 import random
 import ../patchwork { File, Options }
 import ../simulated { SimulatedDisk }
+import ../test/support/faulty_disk { Broken }
 import ./results { block_size, look_at, results }
-import ./rig { Broken, open, take_fetched, text_at }
+import ./rig { open, take_fetched, text_at }
 
 test "adding to 100,000 counts fetches and stores each block once" {
   set_time_limit(120s)

@@ -1,8 +1,9 @@
 // When a block is marked, and what that changes.
 
 import ../patchwork { File, Options }
+import ../test/support/faulty_disk { Broken }
 import ./results { block_size, results }
-import ./rig { Broken, Rig, open, text_at }
+import ./rig { Rig, open, text_at }
 
 type Call = read | flush | poll | write_through | cover
 

@@ -3,7 +3,8 @@
 import random
 import ../device { Ticket }
 import ../patchwork { File, Options }
-import ./rig { Broken, Event, Fetch, Rig, open }
+import ../test/support/faulty_disk { Broken }
+import ./rig { Event, Fetch, Rig, open }
 
 type Place = Int where 0 <= it <= 40
 type Few = Int where 1 <= it <= 3

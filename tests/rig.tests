@@ -2,6 +2,7 @@
 
 import ../device { BlockSize, Device, Ticket }
 import ../patchwork { File, Options }
+import ../test/support/faulty_disk { Broken }
 
 // Each has the number of its block.
 pub type Event =
@@ -36,9 +37,6 @@ pub data Rig {
   unreadable: Set<Size> = Set(),
   unwritable: Set<Size> = Set(),
 }
-
-// It has no block if a resize failed.
-pub data Broken { block: Size? = none }
 
 pub fn open(contents: [u8], block_size: BlockSize, options: Options = Options {}) -> File<Rig> {
   File.new(Rig { block_size, bytes: copy contents }, options)

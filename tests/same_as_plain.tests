@@ -4,9 +4,10 @@ import random
 import ../device { Device, Ticket }
 import ../patchwork { File, Options }
 import ../simulated { SimulatedDisk, Timing }
+import ../test/support/faulty_disk { Broken }
 import ./plain_disk { PlainDisk }
 import ./plain_file { PlainFile }
-import ./rig { Broken, Rig }
+import ./rig { Rig }
 
 type Step =
   | write(Size, List<u8>)

@@ -1,7 +1,8 @@
 // A device like Rig, for huge files and for thousands of open fetches.
 
 import ../device { BlockSize, Device, Ticket }
-import ./rig { Broken, Event }
+import ../test/support/faulty_disk { Broken }
+import ./rig { Event }
 
 // A file's bytes. Those of a block that isn't in `blocks` follow a pattern, up to `pattern_end`.
 pub data Sparse {

@@ -1,7 +1,8 @@
 // What can surprise a user, though it follows the rules. README.md warns of each of these.
 
 import ../patchwork { File, Options }
-import ./rig { Broken, Rig, open, text_at }
+import ../test/support/faulty_disk { Broken }
+import ./rig { Rig, open, text_at }
 
 test "a failed append can leave a hole, which the same write fills" {
   var file = open("0123456789", 8, Options { cap: 0 })

@@ -1,8 +1,10 @@
-// A simulated disk, with its timing, that can also fail.
+// A simulated disk, with its timing, that can also fail. Both scripts and tests use it.
 
-import ../device { BlockSize, Device, Ticket }
-import ../simulated { SimulatedDisk }
-import ./rig { Broken }
+import patchwork/device { BlockSize, Device, Ticket }
+import patchwork/simulated { SimulatedDisk }
+
+// How the tests' devices fail. It has no block if a resize failed.
+pub data Broken { block: Size? = none }
 
 pub data FaultyDisk {
   disk: SimulatedDisk,
