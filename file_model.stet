@@ -25,22 +25,23 @@ spec fn File.is_sound_at(self, block: Size) -> Bool {
   @has_sound_patches(block)
     and @has_sound_copy(block)
     and @has_sound_ask(block)
-    and @is_rightly_found(block)
+    and @is_rightly_skippable(block)
 }
 
-// A block's patches lie within it and within the file. The device has zeros past the bytes that it
-// keeps, and its fetch will get those bytes right. It's only marked if it's a bad block.
+// A block's patches lie within it and within the file. The device has zeros past its old size,
+// and its fetch will get the bytes before that right. It's only marked if it's a bad block.
 spec fn File.has_sound_patches(self, block: Size) -> Bool {
   @backlog.entry(block) is not some(patched)
-    or (patched.kept <= @block_size
-      and block * @block_size + max(Int(patched.kept), 1) <= @size
+    or (patched.old_size <= @block_size
+      and block * @block_size + max(Int(patched.old_size), 1) <= @size
       and (every at: Int {
         patched.patches.byte(at) is none
           or (0 <= at < @block_size and block * @block_size + at < @size)
       })
-      and (every at in Int(patched.kept)..@block_size { @device.stored_byte(block, at) == 0 })
+      and (every at in Int(patched.old_size)..@block_size { @device.stored_byte(block, at) == 0 })
       and (not patched.is_marked() or D.may_fail(block))
-      and (not patched.is_fetching or @device.is_all_current(patched.ticket, block, patched.kept)))
+      and (not patched.is_fetching
+        or @device.is_all_current(patched.ticket, block, patched.old_size)))
 }
 
 // A kept block is in the file, has no open fetch, and its copy is just what the device holds.
@@ -57,33 +58,33 @@ spec fn File.has_sound_copy(self, block: Size) -> Bool {
 spec fn File.has_sound_ask(self, block: Size) -> Bool {
   @asks.get(block) is not some(ask)
     or (@copies.limit > 0
-      and ask.kept <= @block_size
-      and block * @block_size + max(ask.kept, 1) <= @size
-      and (every at in ask.kept..@block_size { @device.stored_byte(block, at) == 0 })
-      and @device.is_all_current(ask.ticket, block, ask.kept)
+      and ask.old_size <= @block_size
+      and block * @block_size + max(ask.old_size, 1) <= @size
+      and (every at in ask.old_size..@block_size { @device.stored_byte(block, at) == 0 })
+      and @device.is_all_current(ask.ticket, block, ask.old_size)
       and ask.is_patched == (@backlog.entry(block) is not none)
       and (@backlog.entry(block) is not some(patched) or patched.fetch() == ask.ticket))
 }
 
 // Asks only skip a block that no read would fetch.
-spec fn File.is_rightly_found(self, block: Size) -> Bool {
-  not @copies.found.has(block) or @needs_no_fetch(block)
+spec fn File.is_rightly_skippable(self, block: Size) -> Bool {
+  not @copies.skippable.has(block) or @needs_no_fetch(block)
 }
 
 // Whether a block is kept, or has patches and no old bytes.
 spec fn File.needs_no_fetch(self, block: Size) -> Bool {
-  @copies.has(block) or (@backlog.entry(block) is some(patched) and patched.kept == 0)
+  @copies.has(block) or (@backlog.entry(block) is some(patched) and patched.old_size == 0)
 }
 
 // Whether all that has happened is that blocks were found to need no fetch.
-spec fn File.only_finds(self, before: File<D>) -> Bool {
+spec fn File.only_notes_skips(self, before: File<D>) -> Bool {
   identical(self, File { ..before, copies: @copies })
     and @copies.is_same_as(before.copies)
     and (@is_sound() or not before.is_sound())
 }
 
 // Whether a block holds what it did before.
-spec fn File.keeps(self, before: File<D>, block: Size) -> Bool {
+spec fn File.has_same_bytes(self, before: File<D>, block: Size) -> Bool {
   every at in 0..@block_size { @byte_in(block, at) == before.byte_in(block, at) }
 }
 
@@ -97,7 +98,7 @@ spec fn File.has_write(self, before: File<D>, block: Size, offset: Int, bytes: [
 
 // Whether the file is sound, and has the size and the bytes that it had before.
 pub spec fn File.is_same_as(self, before: File<D>) -> Bool {
-  @is_sound() and @size == before.size and every block: Size { @keeps(before, block) }
+  @is_sound() and @size == before.size and every block: Size { @has_same_bytes(before, block) }
 }
 
 // Whether a block that had no patches still has none, and hasn't been fetched.
@@ -120,7 +121,7 @@ spec fn File.only_asks(self, before: File<D>) -> Bool {
     and every block: Size {
       before.backlog.entry(block) is not some(was)
         or (@backlog.entry(block) is some(patched)
-          and patched.kept == was.kept
+          and patched.old_size == was.old_size
           and identical(patched.patches, was.patches))
     }
 }
@@ -151,7 +152,7 @@ spec fn File.has_filled_queue(self, target: Size) -> Bool {
 spec fn File.lists_failures(self, retried: [Size], is_idle: Bool) -> Bool {
   every at, block in retried {
     @backlog.is_passed_over(block)
-      and (not is_idle or @has_old_bytes(block))
+      and (not is_idle or @can_settle_at_once(block))
       and every earlier in 0..at { retried[earlier] != block }
   }
 }
@@ -168,10 +169,10 @@ spec fn File.has_given_up(self, before: Backlog, patience: Int, is_idle: Bool) -
 
 spec data Blocks { numbers: List<Size> }
 
-spec fn File.has_old_bytes(self, block: Size) -> Bool {
+spec fn File.can_settle_at_once(self, block: Size) -> Bool {
   @copies.has(block)
     or (@backlog.entry(block) is some(patched)
-      and every at in 0..min(@block_size, Int(patched.kept)) {
+      and every at in 0..min(@block_size, Int(patched.old_size)) {
         patched.patches.byte(at) is not none
       })
 }
@@ -181,13 +182,13 @@ pub spec fn File.is_idle(self) -> Bool { @is_sound() and @copies.has_none_in_use
 
 // Whether settling a block has left the same blocks kept, unless a read or an ask was after it. If
 // it has failed, the block's patches are as they were.
-spec fn File.keeps_no_more(self, before: File<D>, block: Size) -> Bool {
+spec fn File.makes_only_wanted_copy(self, before: File<D>, block: Size) -> Bool {
   (before.copies.is_in_use(block)
       or before.asks.has(block)
       or every other: Size { @copies.has(other) == before.copies.has(other) })
     and (@backlog.entry(block) is not some(patched)
       or (before.backlog.entry(block) is some(was)
-        and patched.kept == was.kept
+        and patched.old_size == was.old_size
         and identical(patched.patches, was.patches)))
 }
 
@@ -199,7 +200,7 @@ spec fn File.changes_only(self, before: File<D>, block: Size) -> Bool {
     and @copies.sets_only(before.copies, block)
     and @asks.differs_only_in(before.asks, block)
     and @device.changes_only(before.device, block)
-    and every other: Size { other == block or @keeps(before, other) }
+    and every other: Size { other == block or @has_same_bytes(before, other) }
 }
 
 // Whether a write of `count` bytes at `offset` touches a block, and covers it with the help of the
@@ -232,7 +233,7 @@ spec fn File.lacks(self, block: Size, offset: Int, count: Int) -> Bool {
   not @copies.has(block)
     and start < min(@device.shape().size - block * @block_size, @block_size)
     and (@backlog.entry(block) is not some(patched)
-      or any at in start..min(end, Int(patched.kept)) { patched.patches.byte(at) is none })
+      or any at in start..min(end, Int(patched.old_size)) { patched.patches.byte(at) is none })
 }
 
 // Whether a read of `count` bytes at `offset` would need no fetch.
@@ -249,12 +250,12 @@ spec fn File.is_at_hand(self, block: Size, source: Source) -> Bool {
 }
 
 // Whether a read can get its part of a block from `source`.
-spec fn File.is_ready(self, block: Size, start: Int, end: Int, source: Source) -> Bool {
+spec fn File.can_read_from(self, block: Size, start: Int, end: Int, source: Source) -> Bool {
   match source {
     :memory => every at in max(start, 0)..min(end, @block_size) {
       @backlog.byte(block, at) is not none or @device.stored_byte(block, at) == 0
     }
-    :kept | :background => true
+    :kept | :already_fetching => true
     :settling => @asks.get(block) is none
     :asked => @backlog.entry(block) is none
     :fetch(ticket) => @is_bare(block) and @device.is_all_current(ticket, block, @block_size)
@@ -266,19 +267,20 @@ spec fn File.is_bare(self, block: Size) -> Bool {
   @backlog.entry(block) is none and not @copies.has(block) and @asks.get(block) is none
 }
 
-// Whether a fetch will give all that a bare block's copy needs, which is its first `kept` bytes.
-spec fn File.can_keep(self, block: Size, ticket: Ticket, kept: Int) -> Bool {
+// Whether a fetch will give all that a bare block's copy needs, which is its first `old_size`
+// bytes.
+spec fn File.can_keep(self, block: Size, ticket: Ticket, old_size: Int) -> Bool {
   @is_sound()
     and @is_bare(block)
     and block * @block_size < @size
-    and @device.is_all_current(ticket, block, kept)
-    and every at in kept..@block_size { @device.stored_byte(block, at) == 0 }
+    and @device.is_all_current(ticket, block, old_size)
+    and every at in old_size..@block_size { @device.stored_byte(block, at) == 0 }
 }
 
 // Whether a read's own fetch of a block, if that's its source, is still open and is no ask's.
 spec fn File.can_abandon(self, block: Size, source: Source) -> Bool {
   match source {
-    :memory | :kept | :background | :asked => true
+    :memory | :kept | :already_fetching | :asked => true
     :settling => @asks.get(block) is none
     :fetch(ticket) => @is_bare(block) and @device.fetched_block(ticket) == block
   }
@@ -296,24 +298,25 @@ spec fn File.is_cut(self, before: File<D>, block: Size, size: Int, is_done: Bool
         and (left > 0 or not is_done)
         and patched.standing == was.standing
         and patched.fetch() == was.fetch()
-        and patched.kept == (if is_done { min(Int(was.kept), left) } else { Int(was.kept) })
+        and patched.old_size
+          == (if is_done { min(Int(was.old_size), left) } else { Int(was.old_size) })
         and (not patched.is_fetching
-          or @device.is_all_current(patched.ticket, block, min(Int(was.kept), left)))))
+          or @device.is_all_current(patched.ticket, block, min(Int(was.old_size), left)))))
 }
 
 // Whether a block's ask, if it has one, will get right the bytes that a truncation to `size`
 // leaves.
 spec fn File.has_open_ask(self, block: Size, size: Int) -> Bool {
   @asks.get(block) is not some(ask)
-    or @device.is_all_current(ask.ticket, block, min(ask.kept, size - block * @block_size))
+    or @device.is_all_current(ask.ticket, block, min(ask.old_size, size - block * @block_size))
 }
 
-// Whether a block's ask is ready to be cut, now that its patches have been.
+// Whether a block's ask can be cut, now that its patches have been.
 spec fn File.can_cut_ask(self, block: Size, size: Int) -> Bool {
   @has_open_ask(block, size)
     and (@asks.get(block) is not some(ask)
       or (block * @block_size < @size
-        and ask.kept <= @block_size
+        and ask.old_size <= @block_size
         and (block >= size / @block_size or ask.is_patched == (@backlog.entry(block) is not none))))
 }
 
@@ -324,7 +327,7 @@ spec fn File.has_cut_ask(self, before: File<D>, block: Size, size: Int, is_done:
   (if before.asks.get(block) is some(was) and not (is_done and left <= 0) {
     @asks.get(block) is some(ask)
       and ask.ticket == was.ticket
-      and ask.kept == (if is_done { min(was.kept, left) } else { was.kept })
+      and ask.old_size == (if is_done { min(was.old_size, left) } else { was.old_size })
       and ask.is_patched == if is_done { @backlog.entry(block) is not none } else { was.is_patched }
   } else {
     @asks.get(block) is none

@@ -47,7 +47,7 @@ pub type SimulatedDisk {
   claim @blocks.block_size == @block_size and @blocks.ends_by(@size)
   claim @fetched.size == @usage.fetches
   claim every ticket: Ticket {
-    ticket < @usage.fetches or (@open.get(ticket) is none and not @snapshots.copies.has(ticket))
+    ticket < @usage.fetches or (@open.get(ticket) is none and not @snapshots.by_ticket.has(ticket))
   }
 
 fn is_sooner(a: Arrival, b: Arrival) -> Bool { a.due < b.due }

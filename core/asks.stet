@@ -8,7 +8,7 @@ pub data Ask {
   ticket: Ticket,
 
   // How many of the block's old bytes still count, as in a PatchedBlock.
-  kept: Offset,
+  old_size: Offset,
 
   // Whether an ask started the fetch, and didn't just find that the background had.
   is_own: Bool,

@@ -27,7 +27,7 @@ pub data PatchedBlock {
 
   // How many of the block's old bytes still count. Past them, an unpatched byte is zero, though a
   // fetch that began before a truncation may say otherwise.
-  kept: u32,
+  old_size: u32,
 
   standing: Standing = :unmarked,
 
@@ -106,10 +106,10 @@ pub spec fn Backlog.entry(self, block: Size) -> PatchedBlock? {
   @blocks[try @index.slot(block)]
 }
 
-// Whether `found` is the block's slot, or is none because it has no patches.
-pub spec fn Backlog.is_at(self, block: Size, found: Slot?) -> Bool {
-  if found is some(slot) {
-    slot < @blocks.size and identical(@entry(block), @blocks[slot])
+// Whether `slot` is the block's, or is none because it has no patches.
+pub spec fn Backlog.is_at(self, block: Size, slot: Slot?) -> Bool {
+  if slot is some(at) {
+    at < @blocks.size and identical(@entry(block), @blocks[at])
   } else {
     @entry(block) is none
   }
@@ -143,18 +143,19 @@ pub spec fn Backlog.differs_only_in(self, before: Backlog, block: Size) -> Bool 
   }
 }
 
-// Whether this is `before` with one more patch. `kept` only counts if it's the block's first.
+// Whether this is `before` with one more patch. `old_size` only counts if it's the block's first.
 pub spec fn Backlog.is_patched(
   self,
   before: Backlog,
   block: Size,
-  kept: Int,
+  old_size: Int,
   start: Int,
   piece: [u8],
 ) -> Bool {
   @differs_only_in(before, block)
     and @entry(block) is some(patched)
-    and patched.kept == (if before.entry(block) is some(was) { Int(was.kept) } else { kept })
+    and patched.old_size
+      == (if before.entry(block) is some(was) { Int(was.old_size) } else { old_size })
     and patched.fetch() == (if before.entry(block) is some(was) { was.fetch() } else { none })
     and patched.standing == (before.entry(block)?.standing else :unmarked)
     and every at: Int {
@@ -290,9 +291,9 @@ inline fn PatchedBlock.group(self) -> Group {
 
 // Whether any of start..end can only be learned from the block's old contents.
 pub inline fn PatchedBlock.needs_old(self, start: Int, end: Int) -> Bool {
-  claim result == any at in start..min(end, Int(@kept)) { @patches.byte(at) is none }
+  claim result == any at in start..min(end, Int(@old_size)) { @patches.byte(at) is none }
 
-  not @patches.covers(start, min(end, Int(@kept)))
+  not @patches.covers(start, min(end, Int(@old_size)))
 }
 
 // `queue_depth` is about how many fetches will be open at once. It only affects speed.
@@ -326,15 +327,22 @@ pub fn Backlog.get(self, block: Size) -> read PatchedBlock? {
 // Whether a patch of this size could be held, if nothing else were.
 pub fn Backlog.could_hold(self, size: Size) -> Bool { block_cost + range_cost + size <= @cap }
 
-// Adds a patch, unless that would exceed the cap. `kept` is only used if it's the block's first.
-pub fn Backlog.try_add(edit self, block: Size, kept: Offset, start: Offset, piece: [u8]) -> Bool {
+// Adds a patch, unless that would exceed the cap. `old_size` is only used if it's the block's
+// first.
+pub fn Backlog.try_add(
+  edit self,
+  block: Size,
+  old_size: Offset,
+  start: Offset,
+  piece: [u8],
+) -> Bool {
   require not piece.is_empty(), start + piece.size < 1 << 32
 
   // A refusal may change the form that the block's patches are in, but not their bytes.
   claim if result {
-    @is_patched(old self, block, kept, start, piece)
+    @is_patched(old self, block, old_size, start, piece)
   } else {
-    @is_patched(old self, block, kept, start, []) or identical(self, old self)
+    @is_patched(old self, block, old_size, start, []) or identical(self, old self)
   }
 
   claim if (old self).entry(block) is none { result or identical(self, old self) }
@@ -343,7 +351,7 @@ pub fn Backlog.try_add(edit self, block: Size, kept: Offset, start: Offset, piec
   room = @cap - @memory
   slot = @find(block) else {
     if block_cost + range_cost + piece.size > room { return false }
-    @insert(PatchedBlock { block, patches: Held(start, piece), kept: u32(kept) })
+    @insert(PatchedBlock { block, patches: Held(start, piece), old_size: u32(old_size) })
     return true
   }
 
@@ -355,18 +363,18 @@ pub fn Backlog.try_add(edit self, block: Size, kept: Offset, start: Offset, piec
 }
 
 // Adds a patch only in the common cases, where it plainly has room and can't cover its block.
-// `kept` is only used if it's the block's first.
+// `old_size` is only used if it's the block's first.
 pub inline fn Backlog.try_add_quickly(
   edit self,
   block: Size,
   block_size: Offset,
   start: Offset,
   piece: [u8],
-  kept: Offset,
+  old_size: Offset,
 ) -> Bool {
   require not piece.is_empty(), start + piece.size <= block_size
   claim if result {
-    @is_patched(old self, block, kept, start, piece)
+    @is_patched(old self, block, old_size, start, piece)
   } else {
     identical(self, old self)
   }
@@ -382,7 +390,7 @@ pub inline fn Backlog.try_add_quickly(
       return false
     }
 
-    @insert(PatchedBlock { block, patches: :pair(Pair(start, piece)), kept: u32(kept) })
+    @insert(PatchedBlock { block, patches: :pair(Pair(start, piece)), old_size: u32(old_size) })
     prove @byte(block, if start > 0 { 0 } else { piece.size }) is none
     return true
   }
@@ -453,7 +461,7 @@ pub fn Backlog.truncate(edit self, block: Size, size: Offset) -> Ticket? {
     result is none
       and size > 0
       and (old self).entry(block) is some(was)
-      and patched.kept == min(Int(was.kept), size)
+      and patched.old_size == min(Int(was.old_size), size)
       and patched.fetch() == was.fetch()
       and patched.standing == was.standing
   } else {
@@ -470,7 +478,7 @@ pub fn Backlog.truncate(edit self, block: Size, size: Offset) -> Ticket? {
   edit patched = @blocks[slot]
   before = patched.patches.memory()
   patched.patches.truncate(size)
-  patched.kept = min(patched.kept, u32(size))
+  patched.old_size = min(patched.old_size, u32(size))
   @memory -= before - patched.patches.memory()
   @orders.update(slot, @blocks[slot], before)
   none

@@ -94,8 +94,8 @@ test "the backlog agrees with a flag for each byte" (cap: Cap, steps: List<Step>
   }
 }
 
-fn expect_best(backlog: Backlog, found: Slot?, ranks: [(Bool, Int)], candidates: [Int]) {
-  chosen = found.map(slot => backlog.blocks[slot].block)
+fn expect_best(backlog: Backlog, answer: Slot?, ranks: [(Bool, Int)], candidates: [Int]) {
+  chosen = answer.map(slot => backlog.blocks[slot].block)
   expect chosen is not some(block) or candidates.has(block)
   expect chosen.map(block => ranks[block]) == candidates.map(block => ranks[block]).sorted().last()
 }

@@ -5,7 +5,7 @@ import ../device { BlockSize }
 const batch_size = 16
 
 // The first `run_blocks` blocks lie end to end in `run`, so finding one takes no search. Blocks
-// past a gap are kept apart, so that a huge file can be sparse. A block that's short or missing is
+// past a gap are held apart, so that a huge file can be sparse. A block that's short or missing is
 // followed by zeros.
 pub type Contents {
   pub readonly block_size: BlockSize,
@@ -141,14 +141,14 @@ pub fn Contents.truncate(edit self, size: Size, end: Size) {
   @drop_apart(last, end / @block_size)
   if edit @apart.get(last) is some(bytes) { bytes.truncate(size % @block_size) }
 
-  // After a small cut, the room is kept for the file to grow into.
+  // After a small cut, the room is left for the file to grow into.
   is_large_cut = size < @run.size / 2
   @run.truncate(size)
   @run_blocks = @run.size.ceil_div(@block_size)
   if is_large_cut { @run.shrink_to_fit() }
 }
 
-// Drops the blocks after `last` that are kept apart, none of which is past `highest`. It looks
+// Drops the blocks after `last` that are held apart, none of which is past `highest`. It looks
 // through that range or all of those blocks, whichever is smaller.
 fn Contents.drop_apart(edit self, last: Size, highest: Size) {
   proved require every block, _ in @apart { block <= highest }

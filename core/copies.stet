@@ -15,7 +15,7 @@ pub type Copies {
 
   // Blocks that asks have found to need no fetch, so that later asks can skip them. It's held here
   // because a block has to leave it when it loses its copy.
-  pub found: BlockRuns = BlockRuns.new(),
+  pub skippable: BlockRuns = BlockRuns.new(),
 
   // The blocks that are *in use* by the current call, and so aren't pushed out.
   first: Size = 0,
@@ -32,16 +32,17 @@ pub spec fn Copies.agrees_on(self, before: Copies, block: Size) -> Bool {
 
 pub spec fn Copies.is_same_as(self, before: Copies) -> Bool { identical(@bytes, before.bytes) }
 
-// Whether a block that counts as found did so before, and hasn't lost a copy since.
-pub spec fn Copies.stays_found(self, before: Copies, block: Size) -> Bool {
-  not @found.has(block) or (before.found.has(block) and (@has(block) or not before.has(block)))
+// Whether a block that's skippable was so before, and hasn't lost a copy since.
+pub spec fn Copies.stays_skippable(self, before: Copies, block: Size) -> Bool {
+  not @skippable.has(block)
+    or (before.skippable.has(block) and (@has(block) or not before.has(block)))
 }
 
 // Whether every other block's copy is as it was, or has gone.
 pub spec fn Copies.sets_only(self, before: Copies, block: Size) -> Bool {
   every other: Size {
     other == block
-      or ((not @has(other) or @agrees_on(before, other)) and @stays_found(before, other))
+      or ((not @has(other) or @agrees_on(before, other)) and @stays_skippable(before, other))
   }
 }
 
@@ -50,7 +51,7 @@ pub spec fn Copies.has_none_in_use(self) -> Bool { @first == @end }
 pub fn Copies.new(limit: Size) -> Copies {
   claim result.has_none_in_use()
   claim result.limit == limit
-    and every block: Size { not result.has(block) and not result.found.has(block) }
+    and every block: Size { not result.has(block) and not result.skippable.has(block) }
 
   Copies { limit }
 }
@@ -118,7 +119,7 @@ fn Copies.push_out(edit self) {
   proved require not @bytes.is_empty()
   claim @bytes.size < old @bytes.size
   claim every block: Size { not @has(block) or @agrees_on(old self, block) }
-  claim every block: Size { @stays_found(old self, block) }
+  claim every block: Size { @stays_skippable(old self, block) }
 
   while @uses.pop_oldest() is some(block) {
     if @has(block) and not @is_in_use(block) { return @drop(block) }
@@ -131,7 +132,7 @@ fn Copies.push_out(edit self) {
 fn Copies.drop(edit self, block: Size) {
   @bytes.swap_remove(block)
   @uses.forget(block)
-  @found.remove(block, block + 1)
+  @skippable.remove(block, block + 1)
 }
 
 pub fn Copies.blocks_in(self, first: Size, end: Size) -> List<Size> {
@@ -143,7 +144,7 @@ pub fn Copies.blocks_in(self, first: Size, end: Size) -> List<Size> {
 // Fills a block's copy with zeros from `size` on, or drops it if that's all of it.
 pub fn Copies.truncate(edit self, block: Size, size: Size) {
   claim every other: Size { other == block or @agrees_on(old self, other) }
-  claim every other: Size { @stays_found(old self, other) }
+  claim every other: Size { @stays_skippable(old self, other) }
   claim @get(block) is not some(held)
     or (size > 0
       and (old self).get(block) is some(was)

@@ -42,7 +42,7 @@ pub inline fn Held.visit_starts(self, visitor: fn(Offset)) {
 pub fn Held.starts_before(self, offset: Offset) -> Bool {
   claim result == any at in 0..offset { @byte(at) is not none }
 
-  @ask(patches => patches.starts_before(offset))
+  @inspect(patches => patches.starts_before(offset))
 }
 
 // Whether every byte of start..end is patched.
@@ -63,7 +63,7 @@ pub fn Held.would_cover(self, size: Offset, start: Offset, end: Offset) -> Bool 
   proof too_few_to_cover(self, size, start, end)
 
   if @memory() + end - start < size { return false }
-  @ask(patches => patches.would_cover(size, start, end))
+  @inspect(patches => patches.would_cover(size, start, end))
 }
 
 pub inline fn Held.add(edit self, start: Offset, piece: [u8]) {
@@ -147,7 +147,7 @@ pub Held is Overlay {
   inline fn lay_over(self, edit block: [u8]) { @paint_block(edit block) }
 }
 
-fn Held.ask<R: Plain>(self, question: fn(Patches) -> R) -> R {
+fn Held.inspect<R: Plain>(self, question: fn(Patches) -> R) -> R {
   match self {
     :pair(pair) => question(pair.to_patches())
     :many(patches) => question(patches.value)

@@ -16,7 +16,7 @@ pub type Order {
   branches: List<u64> = [],
   leaves: List<u64> = [],
 
-  // The latest of the heavy slots is kept out of the ranking. A block that's written in order would
+  // The latest of the heavy slots is left out of the ranking. A block that's written in order would
   // otherwise climb the whole tournament at every write.
   heavy_count: Size = 0,
   latest: Entry? = none,

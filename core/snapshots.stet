@@ -4,7 +4,8 @@
 import ../device { Ticket }
 import ./contents { Contents }
 
-// A block is *lent* to the first fetch that's open on it. Any other fetch of it gets a copy.
+// A block is *lent* to the first fetch that's open on it. Any other fetch of it gets its own
+// snapshot.
 pub type Snapshots {
   // A bit for each block.
   lent: List<u64> = [],
@@ -12,7 +13,8 @@ pub type Snapshots {
   // What lent blocks held before they changed.
   saved: Map<Size, List<u8>> = Map(),
 
-  pub readonly copies: Map<Ticket, List<u8>> = Map(),
+  // The snapshots of the fetches that their blocks aren't lent to.
+  pub readonly by_ticket: Map<Ticket, List<u8>> = Map(),
 }
   claim every block, _ in @saved {
     block / 64 < @lent.size and has_bit(@lent[block / 64], block % 64)
@@ -20,7 +22,7 @@ pub type Snapshots {
 
 // A fetch's snapshot, or none if it will see what its block holds when it finishes.
 pub spec fn Snapshots.of(self, ticket: Ticket, block: Size) -> [u8]? {
-  if @copies.get(ticket) is some(bytes) { return bytes }
+  if @by_ticket.get(ticket) is some(bytes) { return bytes }
   if @saved.get(block) is some(bytes) { bytes } else { none }
 }
 
@@ -45,7 +47,7 @@ inline fn Snapshots.try_lend(edit self, block: Size) -> Bool {
 fn Snapshots.open_slowly(edit self, ticket: Ticket, block: Size, contents: Contents) {
   // A block that's far out in a sparse file is copied, since the bits would outgrow the file.
   if block / 64 <= contents.block_count() { @lent.grow_to(block / 64 + 1, 0) }
-  if not @try_lend(block) { @copies[ticket] = contents.get(block) }
+  if not @try_lend(block) { @by_ticket[ticket] = contents.get(block) }
 }
 
 // Call this before a block changes.
@@ -55,7 +57,7 @@ pub fn Snapshots.save(edit self, block: Size, contents: Contents) {
 
 // Returns the fetch's snapshot, or none if that's what the block holds now.
 pub fn Snapshots.close(edit self, ticket: Ticket, block: Size) -> List<u8>? {
-  if @copies.swap_remove(ticket) is some(bytes) { return bytes }
+  if @by_ticket.swap_remove(ticket) is some(bytes) { return bytes }
   @lent[block / 64] &= ~bit_of(block)
   @saved.swap_remove(block)
 }
@@ -63,11 +65,11 @@ pub fn Snapshots.close(edit self, ticket: Ticket, block: Size) -> List<u8>? {
 // Closes a fetch only if its block is lent to it and hasn't changed. No other fetch depends on that
 // block then, so it may be changed without a call of `save`.
 pub inline fn Snapshots.try_close_unchanged(edit self, ticket: Ticket, block: Size) -> Bool {
-  if @copies.size + @saved.size > 0 and @has_copy(ticket, block) { return false }
+  if @by_ticket.size + @saved.size > 0 and @has_snapshot(ticket, block) { return false }
   @lent[block / 64] &= ~bit_of(block)
   true
 }
 
-fn Snapshots.has_copy(self, ticket: Ticket, block: Size) -> Bool {
-  @copies.has(ticket) or @saved.has(block)
+fn Snapshots.has_snapshot(self, ticket: Ticket, block: Size) -> Bool {
+  @by_ticket.has(ticket) or @saved.has(block)
 }

@@ -41,7 +41,7 @@ fn File.pick_up_arrived(edit self, first: Size, end: Size) {
 
 // The lowest of first..end that a read of `count` bytes at `offset` would need a fetch for.
 fn File.first_missing(edit self, first: Size, end: Size, offset: Size, count: Size) -> Size? {
-  claim @only_finds(old self)
+  claim @only_notes_skips(old self)
   claim result is not some(block) or (first <= block < end and not @copies.has(block))
   claim if (old self).is_sound() { result is not some(block) or block * @block_size < @size }
   claim if (old self).is_sound() {
@@ -53,13 +53,13 @@ fn File.first_missing(edit self, first: Size, end: Size, offset: Size, count: Si
   stop = min(end, @device.size().ceil_div(@block_size))
   var block = first
   while block < stop {
-    invariant @only_finds(old self) and first <= block
+    invariant @only_notes_skips(old self) and first <= block
     invariant if (old self).is_sound() {
       every other in first..block { not @lacks(other, offset, count) }
     }
 
     if @is_missing(block, @span(block, offset, count)) { return block }
-    block = if stop - block > short_range { @skip_found(block + 1, stop) } else { block + 1 }
+    block = if stop - block > short_range { @skip_at_hand(block + 1, stop) } else { block + 1 }
   }
 
   none
@@ -67,23 +67,23 @@ fn File.first_missing(edit self, first: Size, end: Size, offset: Size, count: Si
 
 // Skips the blocks from `first` on that are kept or have patches and no old bytes, as far as `end`
 // at least. A long run of them is noted, so that a repeated ask needn't go through it again.
-fn File.skip_found(edit self, first: Size, end: Size) -> Size {
-  claim @only_finds(old self) and result >= first
+fn File.skip_at_hand(edit self, first: Size, end: Size) -> Size {
+  claim @only_notes_skips(old self) and result >= first
   claim if (old self).is_sound() {
     every block in first..result { @needs_no_fetch(block) }
   }
 
-  var block = @copies.found.skip(first)
-  while block < end and (@copies.has(block) or @backlog.get(block)?.kept == 0) {
+  var block = @copies.skippable.skip(first)
+  while block < end and (@copies.has(block) or @backlog.get(block)?.old_size == 0) {
     invariant first <= block
     invariant if @is_sound() {
       every other in first..block { @needs_no_fetch(other) }
     }
 
-    block = @copies.found.skip(block + 1)
+    block = @copies.skippable.skip(block + 1)
   }
 
-  if block - first > short_range { @copies.found.add(first, block) }
+  if block - first > short_range { @copies.skippable.add(first, block) }
   block
 }
 
@@ -99,7 +99,13 @@ fn File.ask_for(edit self, first: Size, end: Size, offset: Size, count: Size) {
     if @backlog.get(block) is some(patched)
         and not @asks.has(block)
         and @is_missing(block, @span(block, offset, count)) {
-      ask = Ask { ticket: patched.ticket, kept: patched.kept, is_own: false, is_patched: true }
+      ask = Ask {
+        ticket: patched.ticket,
+        old_size: patched.old_size,
+        is_own: false,
+        is_patched: true,
+      }
+
       @asks.add(block, ask)
     }
   }
@@ -120,9 +126,9 @@ fn File.start_asking(edit self, block: Size) {
   claim if (old self).is_sound() and block * @block_size < old @size { @only_asks(old self) }
 
   slot = @backlog.find(block) else {
-    kept = @stored_size(block)
+    old_size = @stored_size(block)
     ticket = @fetch(block)
-    @asks.add(block, Ask { ticket, kept, is_own: true, is_patched: false })
+    @asks.add(block, Ask { ticket, old_size, is_own: true, is_patched: false })
     proof if (old self).is_sound() and block * @block_size < old @size {
       prove @device.changes_only(old @device, block)
       prove @is_sound_at(block)
@@ -134,10 +140,10 @@ fn File.start_asking(edit self, block: Size) {
 
   if not @backlog.blocks[slot].is_waiting() { return }
   @start_fetch(slot)
-  PatchedBlock { ticket, kept, .. } = @backlog.blocks[slot]
+  PatchedBlock { ticket, old_size, .. } = @backlog.blocks[slot]
   spec started = self
   prove not @is_sound() or @is_sound_at(block)
-  @asks.add(block, Ask { ticket, kept, is_own: true, is_patched: true })
+  @asks.add(block, Ask { ticket, old_size, is_own: true, is_patched: true })
   proof if (old self).is_sound() {
     prove @device.changes_only(started.device, block)
     prove @is_sound_at(block)
@@ -156,14 +162,14 @@ fn File.pick_up(edit self, block: Size) {
   }
 
   ask = @asks.remove(block) else panic("the block has been asked for")
-  @keep_fetched(block, ask.ticket, ask.kept)
+  @keep_fetched(block, ask.ticket, ask.old_size)
 }
 
-// Finishes a fetch of a block that has no patches, of which `kept` bytes still count. It leaves the
-// block in the buffer, and keeps it.
-fn File.keep_fetched(edit self, block: Size, ticket: Ticket, kept: Offset) {
+// Finishes a fetch of a block that has no patches, of which `old_size` bytes still count. It leaves
+// the block in the buffer, and keeps it.
+fn File.keep_fetched(edit self, block: Size, ticket: Ticket, old_size: Offset) {
   claim identical(@backlog, old @backlog) and @size == old @size
-  claim if (old self).can_keep(block, ticket, kept) {
+  claim if (old self).can_keep(block, ticket, old_size) {
     @only_settles(old self)
       and @changes_only(old self, block)
       and (succeeds or D.may_fail_to_fetch(block))
@@ -171,7 +177,7 @@ fn File.keep_fetched(edit self, block: Size, ticket: Ticket, kept: Offset) {
   }
 
   @device.finish_fetch(ticket, edit @buffer) catch problem {
-    proof if (old self).can_keep(block, ticket, kept) {
+    proof if (old self).can_keep(block, ticket, old_size) {
       prove @device.changes_only(old @device, block)
       prove @is_sound_at(block)
       stays_same(self, old self, block)
@@ -180,9 +186,9 @@ fn File.keep_fetched(edit self, block: Size, ticket: Ticket, kept: Offset) {
     fail problem
   }
 
-  @buffer[kept..].fill(0)
+  @buffer[old_size..].fill(0)
   @copies.set(block, @buffer)
-  proof if (old self).can_keep(block, ticket, kept) {
+  proof if (old self).can_keep(block, ticket, old_size) {
     prove @device.changes_only(old @device, block)
     prove @is_sound_at(block)
     stays_sound(self, old self, block)

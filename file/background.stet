@@ -200,7 +200,7 @@ simd fn File.start_fetches(edit self, target: Size, patience: Int?, edit failure
     PatchedBlock { block, standing, .. } = @backlog.blocks[slot]
     proof has_one_entry(@backlog, slot)
     prove not @is_sound() or @is_sound_at(block)
-    prove @has_old_bytes(block)
+    prove @can_settle_at_once(block)
     @settle(slot, edit failure)
     prove @backlog.took_in_order(old @backlog, 0, 0)
     prove if (old self).is_sound() { @only_settles(old self) }

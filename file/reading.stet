@@ -2,10 +2,21 @@
 
 part of patchwork
 
-// Where a read gets a span's bytes: from patches and zeros alone, from patches and a copy, by
-// settling a patched block that was being fetched already or that the read fetches, or from an
-// ask's or the read's own fetch of a block that has no patches.
-type Source = memory | kept | background | settling | asked | fetch(Ticket)
+// Where a read gets a span's bytes.
+type Source =
+  // From patches and zeros alone.
+  | memory
+
+  // From patches and a copy.
+  | kept
+
+  // By settling a patched block, whose fetch an earlier call started, or the read did.
+  | already_fetching
+  | settling
+
+  // From a fetch of a block that has no patches, which is an ask's or the read's own.
+  | asked
+  | fetch(Ticket)
 
 // Fills `into` with the bytes from `offset` on, and returns how many there were. That's fewer than
 // `into.size` only at the end of the file. It fetches only blocks that aren't kept and whose
@@ -75,7 +86,7 @@ fn File.read_blocks(edit self, offset: Size, count: Size, edit into: [u8]) {
 
     invariant if (old self).is_sound() {
       @is_same_as(old self) and every i, source in sources.items() {
-        @is_ready(
+        @can_read_from(
           block + i,
           offset - (block + i) * @block_size,
           offset + count - (block + i) * @block_size,
@@ -104,7 +115,7 @@ fn File.read_blocks(edit self, offset: Size, count: Size, edit into: [u8]) {
 
       invariant if (old self).is_sound() {
         @is_same_as(old self) and every i, source in sources.items() {
-          @is_ready(
+          @can_read_from(
             block + i,
             offset - (block + i) * @block_size,
             offset + count - (block + i) * @block_size,
@@ -147,7 +158,7 @@ fn File.start_reading(edit self, block: Size, span: Span) -> Source {
   claim if (old self).is_sound() {
     @is_same_as(old self)
       and @changes_only(old self, block)
-      and @is_ready(block, span.start, span.end, result)
+      and @can_read_from(block, span.start, span.end, result)
   }
 
   claim if not (old self).is_missing(block, span) {
@@ -168,7 +179,7 @@ fn File.start_reading(edit self, block: Size, span: Span) -> Source {
     return :fetch(ticket)
   }
 
-  if @backlog.blocks[slot].is_fetching { return :background }
+  if @backlog.blocks[slot].is_fetching { return :already_fetching }
   prove not @is_sound() or @is_sound_at(block)
   @start_fetch(slot)
   :settling
@@ -180,7 +191,7 @@ fn File.read_block(edit self, block: Size, span: Span, source: Source, edit into
   proved require span.end <= @block_size
   claim if (old self).is_sound()
       and block * @block_size < old @size
-      and (old self).is_ready(block, span.start, span.end, source) {
+      and (old self).can_read_from(block, span.start, span.end, source) {
     @is_same_as(old self)
       and @changes_only(old self, block)
       and (succeeds or D.may_fail_to_fetch(block))
@@ -219,7 +230,7 @@ fn File.finish_reading(edit self, block: Size, span: Span, source: Source, edit 
   proved require span.end <= @block_size
   claim if (old self).is_sound()
       and block * @block_size < old @size
-      and (old self).is_ready(block, span.start, span.end, source) {
+      and (old self).can_read_from(block, span.start, span.end, source) {
     @is_same_as(old self)
       and @changes_only(old self, block)
       and (succeeds or D.may_fail_to_fetch(block))
@@ -244,11 +255,11 @@ fn File.finish_reading(edit self, block: Size, span: Span, source: Source, edit 
       if @backlog.get(block) is some(patched) { patched.patches.paint(start, edit window) }
     }
     :kept => {
-      contents = @copies.get(block) else panic("the block is still kept")
+      contents = @copies.get(block) else panic("the block is still old_size")
       window.copy_from(contents[start..end])
       if @backlog.get(block) is some(patched) { patched.patches.paint(start, edit window) }
     }
-    :background | :settling => {
+    :already_fetching | :settling => {
       slot = @backlog.find(block) else panic("nothing else settles a block during a read")
       @settle_and_copy(slot, :read, start, edit window)
     }
@@ -261,9 +272,9 @@ fn File.finish_reading(edit self, block: Size, span: Span, source: Source, edit 
       window.copy_from(@buffer[start..end])
     }
     :fetch(ticket) => {
-      spec is_ready = @is_sound() and @is_ready(block, start, end, source)
+      spec can_read = @is_sound() and @can_read_from(block, start, end, source)
       @device.finish_and_copy(ticket, edit @buffer, start, edit window) catch problem {
-        proof if is_ready {
+        proof if can_read {
           prove @device.changes_only(old @device, block)
           prove @is_sound_at(block)
           stays_same(self, old self, block)
@@ -272,7 +283,7 @@ fn File.finish_reading(edit self, block: Size, span: Span, source: Source, edit 
         fail problem
       }
 
-      proof if is_ready {
+      proof if can_read {
         prove @device.changes_only(old @device, block)
         prove @is_sound_at(block)
         stays_same(self, old self, block)
@@ -289,7 +300,7 @@ fn File.abandon_reading(edit self, block: Size, source: Source) {
 
   prove not @is_sound() or @is_sound_at(block)
   match source {
-    :memory | :kept | :background | :asked => {}
+    :memory | :kept | :already_fetching | :asked => {}
     :settling => {
       slot = @backlog.find(block) else panic("nothing else settles a block during a read")
       @device.cancel_fetch(@backlog.take_fetch(slot) else panic("the read's fetch is still open"))

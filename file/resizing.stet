@@ -124,7 +124,7 @@ fn File.cut_asks(edit self, size: Size) {
       @device.cancel_fetch(ask.ticket)
     } else {
       is_patched = @backlog.find(block) is not none
-      @asks.add(block, Ask { ..ask, kept: min(ask.kept, left), is_patched })
+      @asks.add(block, Ask { ..ask, old_size: min(ask.old_size, left), is_patched })
     }
   }
 }
@@ -138,16 +138,16 @@ fn File.cut_copies(edit self, size: Size) {
 
   claim every block: Size { (old @copies).has(block) or not @copies.has(block) }
   claim every block: Size {
-    @copies.stays_found(old @copies, block)
-      and not (@copies.found.has(block) and block >= size / @block_size)
+    @copies.stays_skippable(old @copies, block)
+      and not (@copies.skippable.has(block) and block >= size / @block_size)
   }
 
-  @copies.found.remove(size / @block_size, max_file_size)
+  @copies.skippable.remove(size / @block_size, max_file_size)
   cut = @copies.blocks_in(size / @block_size, @size.ceil_div(@block_size))
   for done, block in cut {
     invariant every other: Size {
-      @copies.stays_found(old @copies, other)
-        and not (@copies.found.has(other) and other >= size / @block_size)
+      @copies.stays_skippable(old @copies, other)
+        and not (@copies.skippable.has(other) and other >= size / @block_size)
     }
 
     invariant every other: Size {

@@ -13,7 +13,7 @@ fn File.settle(edit self, slot: Slot, edit failure: D.Failure?) {
   claim if (old self).is_sound() { @only_settles(old self) }
   claim @backlog.differs_only_in(old @backlog, old @backlog.blocks[slot].block)
   claim @backlog.is_done_with(old @backlog.blocks[slot].block)
-  claim @keeps_no_more(old self, old @backlog.blocks[slot].block)
+  claim @makes_only_wanted_copy(old self, old @backlog.blocks[slot].block)
   claim if (old self).reports(old failure) { @reports(failure) }
 
   @store_patched(slot, edit failure)
@@ -26,7 +26,7 @@ inline fn File.store_patched(edit self, slot: Slot, edit failure: D.Failure?) {
   claim if (old self).is_sound() { @only_settles(old self) }
   claim @backlog.differs_only_in(old @backlog, old @backlog.blocks[slot].block)
   claim @backlog.is_done_with(old @backlog.blocks[slot].block)
-  claim @keeps_no_more(old self, old @backlog.blocks[slot].block)
+  claim @makes_only_wanted_copy(old self, old @backlog.blocks[slot].block)
   claim if (old self).reports(old failure) { @reports(failure) }
 
   var nothing = [u8(0); 0]
@@ -55,7 +55,7 @@ inline fn File.settle_and_copy(
   claim @backlog.differs_only_in(old @backlog, old @backlog.blocks[slot].block)
   claim if succeeds and purpose != :read { @backlog.entry(old @backlog.blocks[slot].block) is none }
   claim @backlog.is_done_with(old @backlog.blocks[slot].block)
-  claim @keeps_no_more(old self, old @backlog.blocks[slot].block)
+  claim @makes_only_wanted_copy(old self, old @backlog.blocks[slot].block)
   claim if (old self).is_sound() and purpose == :read {
     succeeds or D.may_fail_to_fetch(old @backlog.blocks[slot].block)
   }
@@ -64,7 +64,7 @@ inline fn File.settle_and_copy(
   block = patched.block
   proof has_one_entry(@backlog, slot)
   prove not @is_sound() or @is_sound_at(block)
-  if patched.kept != @block_size
+  if patched.old_size != @block_size
       or not patched.needs_old(0, @block_size)
       or (purpose == :read and D.can_stores_fail())
       or (@copies.limit > 0 and (@copies.wants(block) or @asks.has(block))) {
@@ -119,7 +119,7 @@ fn File.settle_with(edit self, block: Size, purpose: Purpose, start: Offset, pie
           and @size == max(old @size, block * @block_size + start + piece.size)
           and every at in 0..@block_size { @buffer[at] == @byte_in(block, at) }
       } else {
-        @keeps(old self, block) and @size == old @size
+        @has_same_bytes(old self, block) and @size == old @size
       }
   }
 
@@ -131,15 +131,15 @@ fn File.settle_with(edit self, block: Size, purpose: Purpose, start: Offset, pie
   claim @backlog.differs_only_in(old @backlog, block)
   claim if succeeds and purpose != :read { @backlog.entry(block) is none }
   claim @backlog.is_done_with(block)
-  claim @keeps_no_more(old self, block)
+  claim @makes_only_wanted_copy(old self, block)
   claim if (old self).is_sound() { succeeds or D.may_fail(block) }
   claim if (old self).is_sound() and purpose == :read { succeeds or D.may_fail_to_fetch(block) }
 
   // A write that covers an asked-for block cancels its fetch, so that block isn't kept.
   should_keep = @copies.wants(block)
     or (@asks.has(block) and not @would_cover(block, @block_size, start, start + piece.size))
-  found = @backlog.find(block)
-  @assemble(block, found, purpose, start, piece, should_keep)
+  slot = @backlog.find(block)
+  @assemble(block, slot, purpose, start, piece, should_keep)
 
   spec middle = self
   size = max(@size, block * @block_size + start + piece.size)
@@ -150,7 +150,7 @@ fn File.settle_with(edit self, block: Size, purpose: Purpose, start: Offset, pie
   }
 
   @device.store(block, contents) catch problem {
-    if found is some(slot) { @backlog.mark(slot) }
+    if slot is some(own) { @backlog.mark(own) }
     proof if (old self).is_sound() {
       prove @device.changes_only(middle.device, block)
       prove @is_sound_at(block)
@@ -163,8 +163,8 @@ fn File.settle_with(edit self, block: Size, purpose: Purpose, start: Offset, pie
   }
 
   @size = size
-  if found is some(slot) { @backlog.remove(slot) }
-  if should_keep { @copies.set(block, @buffer) } else { @copies.found.remove(block, block + 1) }
+  if slot is some(own) { @backlog.remove(own) }
+  if should_keep { @copies.set(block, @buffer) } else { @copies.skippable.remove(block, block + 1) }
   proof if (old self).is_sound() {
     prove @device.changes_only(middle.device, block)
     prove @is_sound_at(block)
@@ -180,28 +180,28 @@ fn File.settle_with(edit self, block: Size, purpose: Purpose, start: Offset, pie
 inline fn File.assemble(
   edit self,
   block: Size,
-  found: Slot?,
+  slot: Slot?,
   purpose: Purpose,
   start: Offset,
   piece: [u8],
   should_keep: Bool,
 ) {
-  proved require start + piece.size <= @block_size and @backlog.is_at(block, found)
-  proved require purpose == :write or found is not none
+  proved require start + piece.size <= @block_size and @backlog.is_at(block, slot)
+  proved require purpose == :write or slot is not none
   proved require not should_keep or @copies.wants(block) or @asks.has(block)
   claim @backlog.differs_only_in(old @backlog, block)
-    and @backlog.is_at(block, found)
+    and @backlog.is_at(block, slot)
     and @size == old @size
   claim succeeds or @backlog.is_done_with(block)
   claim should_keep or identical(@copies, old @copies)
-  claim @keeps_no_more(old self, block)
+  claim @makes_only_wanted_copy(old self, block)
   claim if (old self).is_sound() {
     succeeds or (D.may_fail(block) and D.may_fail_to_fetch(block))
   }
 
   claim if (old self).is_sound() {
     @changes_only(old self, block)
-      and @keeps(old self, block)
+      and @has_same_bytes(old self, block)
       and (@backlog.entry(block) is not some(patched) or not patched.is_fetching)
       and @asks.get(block) is none
   }
@@ -218,20 +218,20 @@ inline fn File.assemble(
   }
 
   end = start + piece.size
-  var kept = @stored_size(block), fetch: Ticket? = none
+  var old_size = @stored_size(block), fetch: Ticket? = none
   prove not @is_sound() or @is_sound_at(block)
-  if @asks.remove(block) is some(ask) { (kept, fetch) = (ask.kept, ask.ticket) }
-  if found is some(slot) {
-    (kept, fetch) = (@backlog.blocks[slot].kept, @backlog.take_fetch(slot))
+  if @asks.remove(block) is some(ask) { (old_size, fetch) = (ask.old_size, ask.ticket) }
+  if slot is some(own) {
+    (old_size, fetch) = (@backlog.blocks[own].old_size, @backlog.take_fetch(own))
   }
 
-  if @would_cover(block, kept, start, end) {
+  if @would_cover(block, old_size, start, end) {
     if fetch is some(ticket) { @device.cancel_fetch(ticket) }
   } else if @copies.get(block) is some(contents) {
     @buffer.copy_from(contents)
   } else {
     @fetch_old(block, fetch, purpose) catch problem {
-      if found is some(slot) { @backlog.mark(slot) }
+      if slot is some(own) { @backlog.mark(own) }
       proof if (old self).is_sound() {
         prove @device.changes_only(old @device, block)
         prove @is_sound_at(block)
@@ -242,17 +242,17 @@ inline fn File.assemble(
     }
 
     prove if (old self).is_sound() {
-      every at in 0..kept { @buffer[at] == @device.stored_byte(block, at) }
+      every at in 0..old_size { @buffer[at] == @device.stored_byte(block, at) }
     }
 
     if should_keep and purpose != :write {
-      @buffer[kept..].fill(0)
+      @buffer[old_size..].fill(0)
       @copies.set(block, @buffer)
     }
   }
 
-  @buffer[kept..].fill(0)
-  if found is some(slot) { @backlog.blocks[slot].patches.paint_block(edit @buffer) }
+  @buffer[old_size..].fill(0)
+  if slot is some(own) { @backlog.blocks[own].patches.paint_block(edit @buffer) }
   @buffer[start..end].copy_from(piece)
   proof if (old self).is_sound() {
     prove @device.changes_only(old @device, block)

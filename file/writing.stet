@@ -16,7 +16,7 @@ pub simd fn File.write(edit self, offset: Size, bytes: [u8]) fails D.Failure | T
           }
       } else {
         old @size <= @size <= max(old @size, offset + bytes.size) and every block: Size {
-          @keeps(old self, block) or @has_write(old self, block, offset, bytes)
+          @has_same_bytes(old self, block) or @has_write(old self, block, offset, bytes)
         }
       }
   }
@@ -91,7 +91,7 @@ fn File.write_blocks(edit self, offset: Size, bytes: [u8]) {
           and every block: Size { @has_write(old self, block, offset, bytes) }
       } else {
         old @size <= @size <= max(old @size, offset + bytes.size) and every block: Size {
-          @keeps(old self, block) or @has_write(old self, block, offset, bytes)
+          @has_same_bytes(old self, block) or @has_write(old self, block, offset, bytes)
         }
       }
   }
@@ -130,7 +130,7 @@ fn File.write_blocks(edit self, offset: Size, bytes: [u8]) {
           if first < other < block or (other == first and is_first_stored) {
             @has_write(old self, other, offset, bytes) and @backlog.entry(other) is none
           } else {
-            @keeps(old self, other)
+            @has_same_bytes(old self, other)
               and identical(@backlog.entry(other), (old @backlog).entry(other))
           }
         }
@@ -155,7 +155,7 @@ fn File.store_if_covered(edit self, block: Size, offset: Size, bytes: [u8]) -> B
           and @backlog.entry(block) is none
           and @size == max(old @size, min(offset + bytes.size, (block + 1) * @block_size))
       } else {
-        @keeps(old self, block) and @size == old @size
+        @has_same_bytes(old self, block) and @size == old @size
       }
   }
 
@@ -170,20 +170,20 @@ fn File.store_if_covered(edit self, block: Size, offset: Size, bytes: [u8]) -> B
   true
 }
 
-// Keeps a write's part of one block as a patch, after making room for it. It's written through if
+// Holds a write's part of one block as a patch, after making room for it. It's written through if
 // it could never fit, or if the block that it waits for is its own or fails.
 fn File.hold(edit self, block: Size, offset: Size, bytes: [u8]) {
   proved require not bytes.is_empty() and -bytes.size < offset - block * @block_size < @block_size
   claim if (old self).is_sound() {
     @is_sound()
       and (every other: Size {
-        other == block or (@keeps(old self, other) and @leaves_alone(old self, other))
+        other == block or (@has_same_bytes(old self, other) and @leaves_alone(old self, other))
       })
       and if succeeds {
         @has_write(old self, block, offset, bytes)
           and @size == max(old @size, min(offset + bytes.size, (block + 1) * @block_size))
       } else {
-        @keeps(old self, block) and @size == old @size
+        @has_same_bytes(old self, block) and @size == old @size
       }
   }
 
@@ -220,7 +220,7 @@ fn File.hold(edit self, block: Size, offset: Size, bytes: [u8]) {
   @settle_with(block, :write, start, piece)
 }
 
-// Keeps a piece as a patch, if there's room.
+// Holds a piece as a patch, if there's room.
 inline fn File.try_hold(edit self, block: Size, start: Offset, piece: [u8]) -> Bool {
   proved require not piece.is_empty() and start + piece.size <= @block_size
   claim @backlog.readmits_none(old @backlog)
@@ -237,7 +237,7 @@ inline fn File.try_hold(edit self, block: Size, start: Offset, piece: [u8]) -> B
   }
 
   ask = @asks.get(block)
-  is_held = @backlog.try_add(block, ask?.kept else @stored_size(block), start, piece)
+  is_held = @backlog.try_add(block, ask?.old_size else @stored_size(block), start, piece)
   if is_held { @size = max(@size, block * @block_size + start + piece.size) }
   if is_held and ask is some(shared) and not shared.is_patched { @share_fetch(block) }
   is_held

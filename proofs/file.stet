@@ -23,7 +23,7 @@ proof fn stays_same<D: Device>(file: File<D>, before: File<D>, block: Size) {
   require file.copies.sets_only(before.copies, block), file.copies.limit == before.copies.limit
   require file.asks.differs_only_in(before.asks, block)
   require file.device.changes_only(before.device, block), file.is_sound_at(block)
-  require file.keeps(before, block)
+  require file.has_same_bytes(before, block)
   claim file.changes_only(before, block) and file.is_same_as(before)
   claim if file.leaves_alone(before, block) { file.only_settles(before) }
 
@@ -34,13 +34,15 @@ proof fn stays_same<D: Device>(file: File<D>, before: File<D>, block: Size) {
 proof fn outlasts_use<D: Device>(file: File<D>, before: File<D>) {
   require identical(file, File { ..before, copies: file.copies })
   require file.copies.is_same_as(before.copies), file.copies.limit == before.copies.limit
-  require identical(file.copies.found, before.copies.found)
+  require identical(file.copies.skippable, before.copies.skippable)
   claim if before.is_sound() { file.is_same_as(before) }
 }
 
 // Fetching or settling a patched block changes none of the file's bytes.
 proof fn is_settling<D: Device>(file: File<D>, before: File<D>, block: Size) {
-  require file.changes_only(before, block), file.keeps(before, block), file.size == before.size
+  require file.changes_only(before, block),
+    file.has_same_bytes(before, block),
+    file.size == before.size
   require before.backlog.entry(block) is not none
   claim file.only_settles(before)
 }

@@ -6,14 +6,14 @@ import ../patchwork { Options, Readiness }
 
 type Patched {
   bytes: List<u8?>,
-  kept: Int,
+  old_size: Int,
   fetch: Ticket? = none,
   memory: Int = 0,
   is_marked: Bool = false,
 }
 
 // A block that has been asked for, while its fetch is open.
-type Asked { ticket: Ticket, kept: Int, is_own: Bool }
+type Asked { ticket: Ticket, old_size: Int, is_own: Bool }
 
 // Why a block is being stored. A fetch that has arrived is background work, even for its own write.
 type Reason = background | read | write
@@ -56,7 +56,7 @@ fn memory_of(bytes: [u8?]) -> Int {
 }
 
 fn Patched.needs_old(self, start: Int, end: Int) -> Bool {
-  start < @kept and @bytes[start..min(end, @kept)].has(none)
+  start < @old_size and @bytes[start..min(end, @old_size)].has(none)
 }
 
 pub fn PlainFile.new(take device: D, options: Options) -> PlainFile<D> {
@@ -150,12 +150,12 @@ pub fn PlainFile.ask(edit self, offset: Size, count: Size) -> Readiness {
   if end - first > @options.keep_limit { return :too_large }
   for block in missing {
     if @asked.has(block) or @failed.has(block) { continue }
-    Patched { fetch, kept, .. } = @get(block)
+    Patched { fetch, old_size, .. } = @get(block)
     if fetch is some(ticket) {
-      @asked[block] = Asked { ticket, kept, is_own: false }
+      @asked[block] = Asked { ticket, old_size, is_own: false }
     } else if @asked.count((_, asked) => asked.is_own) < @options.queue_depth {
       ticket = @device.start_fetch(block)
-      @asked[block] = Asked { ticket, kept, is_own: true }
+      @asked[block] = Asked { ticket, old_size, is_own: true }
       if @blocks.has(block) { @blocks[block].fetch = ticket }
     }
   }
@@ -173,7 +173,7 @@ pub fn PlainFile.resize(edit self, size: Size) {
       edit patched = @blocks[block]
       left = max(size - block * @block_size, 0)
       patched.bytes[left..].fill(none)
-      patched.kept = min(patched.kept, left)
+      patched.old_size = min(patched.old_size, left)
       patched.memory = memory_of(patched.bytes)
       if patched.memory > 0 { continue }
       if patched.fetch is some(ticket) and not @asked.has(block) { @device.cancel_fetch(ticket) }
@@ -181,8 +181,8 @@ pub fn PlainFile.resize(edit self, size: Size) {
     }
 
     for block in @asked.keys().sorted() {
-      @asked[block].kept = min(@asked[block].kept, size - block * @block_size)
-      if @asked[block].kept > 0 { continue }
+      @asked[block].old_size = min(@asked[block].old_size, size - block * @block_size)
+      if @asked[block].old_size > 0 { continue }
       @device.cancel_fetch(@asked[block].ticket)
       @asked.swap_remove(block)
     }
@@ -288,7 +288,7 @@ fn PlainFile.pick_up(edit self, block: Int) -> ignorable List<u8> {
   asked = @asked.swap_remove(block) else panic("it was asked for")
   var contents = List.filled(@block_size, u8(0))
   @device.finish_fetch(asked.ticket, edit contents)
-  contents[asked.kept..].fill(0)
+  contents[asked.old_size..].fill(0)
   @keep(block, contents)
   contents
 }
@@ -400,7 +400,7 @@ fn PlainFile.fetch_and_store(edit self, block: Int, patched: Patched, reason: Re
     @device.cancel_fetch(ticket)
   }
 
-  contents[patched.kept..].fill(0)
+  contents[patched.old_size..].fill(0)
   old_contents = copy contents
   for at, slot in patched.bytes {
     contents[at] = slot else continue
@@ -429,8 +429,8 @@ fn PlainFile.fetch_and_store(edit self, block: Int, patched: Patched, reason: Re
 fn PlainFile.get(self, block: Int) -> Patched {
   if @blocks.get(block) is some(patched) { return patched }
   asked = @asked.get(block)
-  kept = asked?.kept else (@device.size() - block * @block_size).clamp(0, @block_size)
-  Patched { bytes: List<u8?>.filled(@block_size, none), kept, fetch: asked?.ticket }
+  old_size = asked?.old_size else (@device.size() - block * @block_size).clamp(0, @block_size)
+  Patched { bytes: List<u8?>.filled(@block_size, none), old_size, fetch: asked?.ticket }
 }
 
 fn PlainFile.with_write(self, block: Int, offset: Int, bytes: [u8]) -> Patched {
