@@ -126,12 +126,11 @@ spec fn File.only_asks(self, before: File<D>) -> Bool {
     }
 }
 
-// Whether the threshold is the one that was given, or half the cap if none was or it's above the
-// cap.
-spec fn File.has_right_threshold(self) -> Bool {
-  half = @backlog.cap / 2
-  given = @given_fetch_above else return @fetch_above == half
-  @fetch_above == if given > @backlog.cap { half } else { given }
+// Whether a threshold is the one that was given, or half the cap if none was or it's above the cap.
+spec fn is_right_threshold(threshold: Size, fetch_above: Size?, cap: Size) -> Bool {
+  half = cap / 2
+  given = fetch_above else return threshold == half
+  threshold == if given > cap { half } else { given }
 }
 
 // Whether there's a failure to pass on, if any block has been passed over.

@@ -64,10 +64,13 @@ pub type File<D: Device> {
 
   pub readonly size: Size,
   block_size: BlockSize,
-  fetch_above: Size,
 
-  // The option that `fetch_above` came from, which is needed again when the cap changes.
-  given_fetch_above: Size?,
+  // The option as it was given, which never changes.
+  fetch_above: Size?,
+
+  // What that comes to under the cap in force. It's stored only for speed, since every write needs
+  // it, and the claim below keeps it from going stale.
+  threshold: Size,
 
   queue_depth: QueueDepth,
   backlog: Backlog,
@@ -77,15 +80,17 @@ pub type File<D: Device> {
   // Scratch space for one block.
   buffer: List<u8>,
 }
+  claim is_right_threshold(@threshold, @fetch_above, @backlog.cap)
+
   // Writes would wait for room, with nothing on its way, under a threshold that's out of reach.
-  claim @fetch_above <= @backlog.cap
+  claim @threshold <= @backlog.cap
   claim every method {
     @block_size == old @block_size and @copies.limit == old @copies.limit
   }
   claim every method except [set_cap] {
-    @backlog.cap == old @backlog.cap and @fetch_above == old @fetch_above
+    @backlog.cap == old @backlog.cap and @threshold == old @threshold
   }
-  claim every method { @given_fetch_above == old @given_fetch_above }
+  claim every method { @fetch_above == old @fetch_above }
   claim every pub method {
     if (old @copies).has_none_in_use() { @copies.has_none_in_use() }
   }
@@ -103,7 +108,7 @@ pub fn File.new(take device: D, options: Options = Options {}) -> File<D> {
 
   claim result.copies.has_none_in_use()
   claim result.backlog.cap == options.cap and result.copies.limit == options.keep_limit
-  claim result.given_fetch_above == options.fetch_above and result.has_right_threshold()
+  claim result.fetch_above == options.fetch_above
 
   block_size = device.block_size()
   size = device.size()
@@ -111,8 +116,8 @@ pub fn File.new(take device: D, options: Options = Options {}) -> File<D> {
     device,
     size,
     block_size,
-    fetch_above: threshold(options.fetch_above, options.cap),
-    given_fetch_above: options.fetch_above,
+    fetch_above: options.fetch_above,
+    threshold: threshold_under(options.cap, options.fetch_above),
     queue_depth: options.queue_depth,
     backlog: Backlog.new(options.cap, options.queue_depth),
     copies: Copies.new(options.keep_limit),
@@ -120,8 +125,8 @@ pub fn File.new(take device: D, options: Options = Options {}) -> File<D> {
   }
 }
 
-fn threshold(given: Size?, cap: Size) -> Size {
-  if given is some(size) and size <= cap { size } else { cap / 2 }
+fn threshold_under(cap: Size, fetch_above: Size?) -> Size {
+  if fetch_above is some(size) and size <= cap { size } else { cap / 2 }
 }
 
 // The cap that's in force.

@@ -70,9 +70,9 @@ pub fn File.set_cap(edit self, cap: Size) fails D.Failure {
   }
 
   claim if @backlog.memory <= cap {
-    @cap() == cap and @has_right_threshold()
+    @cap() == cap
   } else {
-    fails and @cap() == (old self).cap() and @fetch_above == old @fetch_above
+    fails and @cap() == (old self).cap() and @threshold == old @threshold
   }
 
   // Nothing but bad blocks can keep the cap from being set.
@@ -86,7 +86,7 @@ pub fn File.set_cap(edit self, cap: Size) fails D.Failure {
   proof if failure is none and @backlog.memory > cap { is_empty_if_all_done(@backlog) }
   if @backlog.memory <= cap {
     @backlog.set_cap(cap)
-    @fetch_above = threshold(@given_fetch_above, cap)
+    @threshold = threshold_under(cap, @fetch_above)
   }
 
   if take failure is some(problem) { fail problem }

@@ -48,7 +48,7 @@ pub simd fn File.write(edit self, offset: Size, bytes: [u8]) fails D.Failure | T
 
   // Its background work fills the queue, unless the bound on its retries stops it.
   claim if succeeds and not bytes.is_empty() {
-    @has_filled_queue(@fetch_above) or any retried: Blocks {
+    @has_filled_queue(@threshold) or any retried: Blocks {
       retried.numbers.size > @queue_depth
         and @lists_failures(retried.numbers, (old self).is_idle())
         and every block in retried.numbers { (old @backlog).is_marked(block) }
@@ -75,7 +75,7 @@ pub simd fn File.write(edit self, offset: Size, bytes: [u8]) fails D.Failure | T
   // The write has been made, so a failure now only marks its block. Its patience is limited, or on
   // a full device every write would retry every marked block.
   var failure: D.Failure? = none
-  @work_in_background(@fetch_above, @queue_depth, edit failure)
+  @work_in_background(@threshold, @queue_depth, edit failure)
 
   // What holds block by block holds at each offset.
   proof if (old self).is_sound() { is_written_throughout(self, old self, offset, bytes) }
