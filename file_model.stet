@@ -68,7 +68,7 @@ spec fn File.has_sound_ask(self, block: Size) -> Bool {
 
 // Asks only skip a block that no read would fetch.
 spec fn File.is_rightly_skippable(self, block: Size) -> Bool {
-  not @copies.skippable.has(block) or @needs_no_fetch(block)
+  not @copies.is_skippable(block) or @needs_no_fetch(block)
 }
 
 // Whether a block is kept, or has patches and no old bytes.
@@ -337,18 +337,6 @@ spec fn File.has_cut_ask(self, before: File<D>, block: Size, size: Int, is_done:
           @device.is_current(ticket, at) or not before.device.is_current(ticket, at)
         })
     })
-}
-
-// Whether a block's copy, if it still has one, is as a truncation to `size` should leave it.
-spec fn File.has_cut_copy(self, before: File<D>, block: Size, size: Int) -> Bool {
-  left = size - block * @block_size
-  @copies.get(block) is not some(contents)
-    or (left > 0
-      and before.copies.get(block) is some(was)
-      and contents.size == was.size
-      and every at in 0..min(was.size, @block_size) {
-        contents[at] == if at < left { was[at] } else { 0 }
-      })
 }
 
 // A caller may do anything to the device that leaves it as it was, such as letting time pass.

@@ -1,5 +1,6 @@
 // The copies of the kept blocks, and which of them goes next. Nothing here touches a device.
 
+import ../device { BlockSize }
 import ./block_maps { blocks_in }
 import ./block_runs { BlockRuns }
 import ./uses { Uses }
@@ -13,9 +14,9 @@ pub type Copies {
   bytes: Map<Size, List<u8>> = Map(),
   uses: Uses = Uses.new(),
 
-  // Blocks that asks have found to need no fetch, so that later asks can skip them. It's held here
-  // because a block has to leave it when it loses its copy.
-  pub skippable: BlockRuns = BlockRuns.new(),
+  // Blocks that are known to be kept, or to have patches and no old bytes. It's there only for
+  // speed, so that a repeated ask needn't go through its whole range again.
+  skippable: BlockRuns = BlockRuns.new(),
 
   // The blocks that are *in use* by the current call, and so aren't pushed out.
   first: Size = 0,
@@ -32,6 +33,8 @@ pub spec fn Copies.agrees_on(self, before: Copies, block: Size) -> Bool {
 
 pub spec fn Copies.is_same_as(self, before: Copies) -> Bool { identical(@bytes, before.bytes) }
 
+pub spec fn Copies.is_skippable(self, block: Size) -> Bool { @skippable.has(block) }
+
 // Whether a block that's skippable was so before, and hasn't lost a copy since.
 pub spec fn Copies.stays_skippable(self, before: Copies, block: Size) -> Bool {
   not @skippable.has(block)
@@ -44,6 +47,18 @@ pub spec fn Copies.sets_only(self, before: Copies, block: Size) -> Bool {
     other == block
       or ((not @has(other) or @agrees_on(before, other)) and @stays_skippable(before, other))
   }
+}
+
+// Whether a block's copy, if it still has one, is as a cut that leaves `left` of its bytes should
+// leave it.
+pub spec fn Copies.is_cut(self, before: Copies, block: Size, left: Int) -> Bool {
+  @get(block) is not some(held)
+    or (left > 0
+      and before.get(block) is some(was)
+      and held.size == was.size
+      and every at in 0..held.size {
+        held[at] == if at < left { was[at] } else { 0 }
+      })
 }
 
 pub spec fn Copies.has_none_in_use(self) -> Bool { @first == @end }
@@ -113,6 +128,42 @@ pub fn Copies.set(edit self, block: Size, contents: [u8]) {
   if not @is_in_use(block) { @uses.add(block) }
 }
 
+// Call this once a block's patches have been stored as `contents`. If the block is kept, that's its
+// copy. If not, it now has old bytes, and so can't be skipped.
+pub inline fn Copies.note_stored(edit self, block: Size, contents: [u8]) {
+  claim @sets_only(old self, block)
+  claim every other: Size { @has(other) == (old self).has(other) }
+  claim if @has(block) { @get(block) == contents } else { not @is_skippable(block) }
+
+  if @has(block) { @set(block, contents) } else { @skippable.remove(block, block + 1) }
+}
+
+// Goes past the blocks from `first` on that are kept or that have patches and no old bytes, as far
+// as `end` at least. A long run of them becomes skippable.
+pub fn Copies.skip(edit self, first: Size, end: Size, has_no_old_bytes: fn(Size) -> Bool) -> Size {
+  claim identical(self, Copies { ..old self, skippable: @skippable }) and result >= first
+  claim every block in first..result {
+    (old self).is_skippable(block) or @has(block) or has_no_old_bytes(block)
+  }
+
+  claim every block: Size {
+    not @is_skippable(block) or (old self).is_skippable(block) or first <= block < result
+  }
+
+  var block = @skippable.skip(first)
+  while block < end and (@has(block) or has_no_old_bytes(block)) {
+    invariant first <= block
+    invariant every other in first..block {
+      @is_skippable(other) or @has(other) or has_no_old_bytes(other)
+    }
+
+    block = @skippable.skip(block + 1)
+  }
+
+  if block - first > short_range { @skippable.add(first, block) }
+  block
+}
+
 // Drops the copy that has gone longest unused. If they're all in use, they fill their range, and
 // that's the lowest. One that's in use and is skipped gets its place back from `end_use`.
 fn Copies.push_out(edit self) {
@@ -135,23 +186,49 @@ fn Copies.drop(edit self, block: Size) {
   @skippable.remove(block, block + 1)
 }
 
-pub fn Copies.blocks_in(self, first: Size, end: Size) -> List<Size> {
+fn Copies.blocks_in(self, first: Size, end: Size) -> List<Size> {
   claim every block: Size { result.has(block) == (first <= block < end and @has(block)) }
 
   blocks_in(@bytes, first, end)
 }
 
+// Follows a cut of the file from `file_size` to `size`.
+pub fn Copies.cut(edit self, size: Size, file_size: Size, block_size: BlockSize) {
+  proved require size < file_size
+  claim every block: Size {
+    block * block_size >= file_size or @is_cut(old self, block, size - block * block_size)
+  }
+
+  claim every block: Size { (old self).has(block) or not @has(block) }
+  claim every block: Size {
+    @stays_skippable(old self, block) and not (@is_skippable(block) and block >= size / block_size)
+  }
+
+  @skippable.remove(size / block_size, 1 << 56)
+  cut = @blocks_in(size / block_size, file_size.ceil_div(block_size))
+  for done, block in cut {
+    invariant every other: Size {
+      @stays_skippable(old self, other)
+        and not (@is_skippable(other) and other >= size / block_size)
+    }
+
+    invariant every other: Size {
+      if cut[..done].has(other) {
+        @is_cut(old self, other, size - other * block_size)
+      } else {
+        @agrees_on(old self, other)
+      }
+    }
+
+    @truncate(block, max(size - block * block_size, 0))
+  }
+}
+
 // Fills a block's copy with zeros from `size` on, or drops it if that's all of it.
-pub fn Copies.truncate(edit self, block: Size, size: Size) {
+fn Copies.truncate(edit self, block: Size, size: Size) {
   claim every other: Size { other == block or @agrees_on(old self, other) }
   claim every other: Size { @stays_skippable(old self, other) }
-  claim @get(block) is not some(held)
-    or (size > 0
-      and (old self).get(block) is some(was)
-      and held.size == was.size
-      and every at in 0..held.size {
-        held[at] == if at < size { was[at] } else { 0 }
-      })
+  claim @is_cut(old self, block, size)
 
   if size == 0 { return @drop(block) }
   if edit @bytes.get(block) is some(held) { held[size..].fill(0) }

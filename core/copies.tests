@@ -102,3 +102,17 @@ test "ranges that have no copies take no memory" {
 
   expect copies.uses.run_count() == 2
 }
+
+test "a long run is skipped at once, until a block loses its copy, is stored or is cut" {
+  var copies = with_blocks(10, [5, 0, 1, 2, 3, 4, 6, 7, 8, 9])
+  expect copies.skip(0, 99, block => block < 20) == 20
+  expect copies.skip(0, 1, _ => false) == 20
+
+  copies.note_stored(3, "wxyz")
+  copies.note_stored(15, "wxyz")
+  expect copies.skip(0, 1, _ => false) == 15 and copies.get(3) == "wxyz".bytes
+  copies.cut(50, 80, 4)
+  expect copies.skip(0, 1, _ => false) == 12
+  copies.set(11, "abcd")
+  expect copies.skip(0, 1, _ => false) == 5
+}

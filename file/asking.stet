@@ -66,25 +66,14 @@ fn File.first_missing(edit self, first: Size, end: Size, offset: Size, count: Si
 }
 
 // Skips the blocks from `first` on that are kept or have patches and no old bytes, as far as `end`
-// at least. A long run of them is noted, so that a repeated ask needn't go through it again.
+// at least.
 fn File.skip_at_hand(edit self, first: Size, end: Size) -> Size {
   claim @only_notes_skips(old self) and result >= first
   claim if (old self).is_sound() {
     every block in first..result { @needs_no_fetch(block) }
   }
 
-  var block = @copies.skippable.skip(first)
-  while block < end and (@copies.has(block) or @backlog.get(block)?.old_size == 0) {
-    invariant first <= block
-    invariant if @is_sound() {
-      every other in first..block { @needs_no_fetch(other) }
-    }
-
-    block = @copies.skippable.skip(block + 1)
-  }
-
-  if block - first > short_range { @copies.skippable.add(first, block) }
-  block
+  @copies.skip(first, end, block => @backlog.get(block)?.old_size == 0)
 }
 
 // Asks for the blocks among first..end that a read of `count` bytes at `offset` would need a fetch

@@ -56,7 +56,7 @@ pub fn File.resize(edit self, size: Size) fails D.Failure {
     spec without_patches = self
     @cut_asks(size)
     spec without_asks = self
-    @cut_copies(size)
+    @copies.cut(size, @size, @block_size)
     @size = size
     proof if (old self).is_sound() {
       prove every block: Size { @is_sound_at(block) } by {
@@ -126,38 +126,5 @@ fn File.cut_asks(edit self, size: Size) {
       is_patched = @backlog.find(block) is not none
       @asks.add(block, Ask { ..ask, old_size: min(ask.old_size, left), is_patched })
     }
-  }
-}
-
-fn File.cut_copies(edit self, size: Size) {
-  proved require size < @size
-  claim identical(self, File { ..old self, copies: @copies })
-  claim every block: Size {
-    block * @block_size >= @size or @has_cut_copy(old self, block, size)
-  }
-
-  claim every block: Size { (old @copies).has(block) or not @copies.has(block) }
-  claim every block: Size {
-    @copies.stays_skippable(old @copies, block)
-      and not (@copies.skippable.has(block) and block >= size / @block_size)
-  }
-
-  @copies.skippable.remove(size / @block_size, max_file_size)
-  cut = @copies.blocks_in(size / @block_size, @size.ceil_div(@block_size))
-  for done, block in cut {
-    invariant every other: Size {
-      @copies.stays_skippable(old @copies, other)
-        and not (@copies.skippable.has(other) and other >= size / @block_size)
-    }
-
-    invariant every other: Size {
-      if cut[..done].has(other) {
-        @has_cut_copy(old self, other, size)
-      } else {
-        @copies.agrees_on(old @copies, other)
-      }
-    }
-
-    @copies.truncate(block, max(size - block * @block_size, 0))
   }
 }

@@ -164,7 +164,7 @@ fn File.settle_with(edit self, block: Size, purpose: Purpose, start: Offset, pie
 
   @size = size
   if slot is some(own) { @backlog.remove(own) }
-  if should_keep { @copies.set(block, @buffer) } else { @copies.skippable.remove(block, block + 1) }
+  if should_keep { @copies.set(block, @buffer) } else { @copies.note_stored(block, @buffer) }
   proof if (old self).is_sound() {
     prove @device.changes_only(middle.device, block)
     prove @is_sound_at(block)

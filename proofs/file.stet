@@ -34,7 +34,10 @@ proof fn stays_same<D: Device>(file: File<D>, before: File<D>, block: Size) {
 proof fn outlasts_use<D: Device>(file: File<D>, before: File<D>) {
   require identical(file, File { ..before, copies: file.copies })
   require file.copies.is_same_as(before.copies), file.copies.limit == before.copies.limit
-  require identical(file.copies.skippable, before.copies.skippable)
+  require every block: Size {
+    file.copies.is_skippable(block) == before.copies.is_skippable(block)
+  }
+
   claim if before.is_sound() { file.is_same_as(before) }
 }
 
