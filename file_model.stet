@@ -54,16 +54,20 @@ spec fn File.has_sound_copy(self, block: Size) -> Bool {
       and every at in 0..@block_size { contents[at] == @device.stored_byte(block, at) })
 }
 
-// An ask's fetch will get right the bytes that still count, and the block's patches share it.
+// An asked-for block's fetch is held by the backlog if the block has patches, or else by its ask.
+// There it will get right the bytes that still count.
 spec fn File.has_sound_ask(self, block: Size) -> Bool {
   @asks.get(block) is not some(ask)
     or (@copies.limit > 0
-      and ask.old_size <= @block_size
-      and block * @block_size + max(ask.old_size, 1) <= @size
-      and (every at in ask.old_size..@block_size { @device.stored_byte(block, at) == 0 })
-      and @device.is_all_current(ask.ticket, block, ask.old_size)
-      and ask.is_patched == (@backlog.entry(block) is not none)
-      and (@backlog.entry(block) is not some(patched) or patched.fetch() == ask.ticket))
+      and if ask.fetch is some(fetch) {
+        @backlog.entry(block) is none
+          and fetch.old_size <= @block_size
+          and block * @block_size + max(fetch.old_size, 1) <= @size
+          and (every at in fetch.old_size..@block_size { @device.stored_byte(block, at) == 0 })
+          and @device.is_all_current(fetch.ticket, block, fetch.old_size)
+      } else {
+        @backlog.entry(block) is some(patched) and patched.is_fetching
+      })
 }
 
 // Asks only skip a block that no read would fetch.
@@ -285,6 +289,22 @@ spec fn File.can_abandon(self, block: Size, source: Source) -> Bool {
   }
 }
 
+// Whether a block is in the file if it has patches, and its fetch will get right the bytes that a
+// cut to `size` leaves.
+spec fn File.can_cut_patches(self, block: Size, size: Int) -> Bool {
+  @has_open_ask(block, size)
+    and (@backlog.entry(block) is not some(patched)
+      or (block * @block_size < @size
+        and (every at: Int { patched.patches.byte(at) is none or 0 <= at < @block_size })
+        and patched.old_size <= @block_size
+        and (not patched.is_fetching
+          or @device.is_all_current(
+            patched.ticket,
+            block,
+            min(Int(patched.old_size), size - block * @block_size),
+          ))))
+}
+
 // Whether a block is as it should be partway through a truncation to `size`.
 spec fn File.is_cut(self, before: File<D>, block: Size, size: Int, is_done: Bool) -> Bool {
   left = max(size - block * @block_size, 0)
@@ -303,11 +323,24 @@ spec fn File.is_cut(self, before: File<D>, block: Size, size: Int, is_done: Bool
           or @device.is_all_current(patched.ticket, block, min(Int(was.old_size), left)))))
 }
 
-// Whether a block's ask, if it has one, will get right the bytes that a truncation to `size`
+// Whether a block's ask is as it was, except that it holds the fetch if the patches have all gone.
+spec fn File.has_handed_back(self, before: File<D>, block: Size, size: Int) -> Bool {
+  @has_open_ask(block, size)
+    and if before.asks.has(block)
+        and before.backlog.entry(block) is some(was)
+        and was.is_fetching
+        and @backlog.entry(block) is none {
+          @asks.get(block)?.fetch == Fetch { ticket: was.ticket, old_size: was.old_size }
+        } else {
+          @asks.get(block) == before.asks.get(block)
+        }
+}
+
+// Whether the fetch that a block's ask holds, if any, will get right the bytes that a cut to `size`
 // leaves.
 spec fn File.has_open_ask(self, block: Size, size: Int) -> Bool {
-  @asks.get(block) is not some(ask)
-    or @device.is_all_current(ask.ticket, block, min(ask.old_size, size - block * @block_size))
+  @asks.get(block)?.fetch is not some(fetch)
+    or @device.is_all_current(fetch.ticket, block, min(fetch.old_size, size - block * @block_size))
 }
 
 // Whether a block's ask can be cut, now that its patches have been.
@@ -315,8 +348,7 @@ spec fn File.can_cut_ask(self, block: Size, size: Int) -> Bool {
   @has_open_ask(block, size)
     and (@asks.get(block) is not some(ask)
       or (block * @block_size < @size
-        and ask.old_size <= @block_size
-        and (block >= size / @block_size or ask.is_patched == (@backlog.entry(block) is not none))))
+        and (ask.fetch is not some(fetch) or fetch.old_size <= @block_size)))
 }
 
 // Whether a block's ask is as it should be partway through a truncation to `size`, and its other
@@ -325,9 +357,13 @@ spec fn File.has_cut_ask(self, before: File<D>, block: Size, size: Int, is_done:
   left = size - block * @block_size
   (if before.asks.get(block) is some(was) and not (is_done and left <= 0) {
     @asks.get(block) is some(ask)
-      and ask.ticket == was.ticket
-      and ask.old_size == (if is_done { min(was.old_size, left) } else { was.old_size })
-      and ask.is_patched == if is_done { @backlog.entry(block) is not none } else { was.is_patched }
+      and if was.fetch is some(held) {
+        ask.fetch is some(fetch)
+          and fetch.ticket == held.ticket
+          and fetch.old_size == if is_done { min(held.old_size, left) } else { held.old_size }
+      } else {
+        ask.fetch is none
+      }
   } else {
     @asks.get(block) is none
   })

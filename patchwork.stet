@@ -10,7 +10,7 @@ part file/background, file/settling, file/blocks
 part file_model, proofs/file
 
 import ./core/asks { Ask, Asks }
-import ./core/backlog { Backlog, PatchedBlock, Slot, has_one_entry, is_empty_if_all_done }
+import ./core/backlog { Backlog, Fetch, PatchedBlock, Slot, has_one_entry, is_empty_if_all_done }
 import ./core/copies { Copies, short_range }
 import ./core/patches { Offset }
 import ./device { BlockSize, Device, Ticket }

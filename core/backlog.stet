@@ -21,6 +21,9 @@ pub type Slot = Size
 // over, so that it isn't chosen again until `readmit` is called.
 pub type Standing = unmarked | marked | passed_over
 
+// An open fetch of a block that has no patches. The fields are as in a PatchedBlock.
+pub data Fetch { ticket: Ticket, old_size: Offset }
+
 pub data PatchedBlock {
   block: Size,
   patches: Held,
@@ -450,8 +453,8 @@ pub inline fn Backlog.remove(edit self, slot: Slot) {
 }
 
 // Drops a block's patches and old bytes from `size` on, and forgets the block if no patch is left.
-// Then it returns the block's fetch, if it had one, for the caller to cancel.
-pub fn Backlog.truncate(edit self, block: Size, size: Offset) -> Ticket? {
+// Then it returns the block's fetch, if it had one, for the caller to cancel or hand on.
+pub fn Backlog.truncate(edit self, block: Size, size: Offset) -> Fetch? {
   claim @differs_only_in(old self, block)
   claim every at: Int {
     @byte(block, at) == if at < size { (old self).byte(block, at) } else { none }
@@ -464,15 +467,18 @@ pub fn Backlog.truncate(edit self, block: Size, size: Offset) -> Ticket? {
       and patched.old_size == min(Int(was.old_size), size)
       and patched.fetch() == was.fetch()
       and patched.standing == was.standing
+  } else if (old self).entry(block) is some(was) and was.is_fetching {
+    result == Fetch { ticket: was.ticket, old_size: was.old_size }
   } else {
-    result == if (old self).entry(block) is some(was) { was.fetch() } else { none }
+    result is none
   }
 
   slot = try @find(block)
   if not @blocks[slot].patches.starts_before(size) {
+    old_size = @blocks[slot].old_size
     ticket = @take_fetch(slot)
     @remove(slot)
-    return ticket
+    return Fetch { ticket: try ticket, old_size }
   }
 
   edit patched = @blocks[slot]

@@ -47,7 +47,7 @@ test "the backlog agrees with a flag for each byte" (cap: Cap, steps: List<Step>
       :truncate(block, size) => {
         model[block][size..].fill(false)
         unneeded = if model[block].has(true) { none } else { tickets.swap_remove(block) }
-        expect backlog.truncate(block, size) == unneeded
+        expect backlog.truncate(block, size)?.ticket == unneeded
       }
       :remove(block) => {
         if backlog.find(block) is some(slot) { backlog.remove(slot) }

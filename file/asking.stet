@@ -88,14 +88,7 @@ fn File.ask_for(edit self, first: Size, end: Size, offset: Size, count: Size) {
     if @backlog.get(block) is some(patched)
         and not @asks.has(block)
         and @is_missing(block, @span(block, offset, count)) {
-      ask = Ask {
-        ticket: patched.ticket,
-        old_size: patched.old_size,
-        is_own: false,
-        is_patched: true,
-      }
-
-      @asks.add(block, ask)
+      @share_fetch(block, patched.ticket, is_own: false)
     }
   }
 
@@ -117,7 +110,8 @@ fn File.start_asking(edit self, block: Size) {
   slot = @backlog.find(block) else {
     old_size = @stored_size(block)
     ticket = @fetch(block)
-    @asks.add(block, Ask { ticket, old_size, is_own: true, is_patched: false })
+    if @backlog.fetched_slot(ticket) is not none { panic("two open fetches have the same ticket") }
+    @asks.add(block, Ask { is_own: true, fetch: Fetch { ticket, old_size } })
     proof if (old self).is_sound() and block * @block_size < old @size {
       prove @device.changes_only(old @device, block)
       prove @is_sound_at(block)
@@ -129,15 +123,20 @@ fn File.start_asking(edit self, block: Size) {
 
   if not @backlog.blocks[slot].is_waiting() { return }
   @start_fetch(slot)
-  PatchedBlock { ticket, old_size, .. } = @backlog.blocks[slot]
   spec started = self
   prove not @is_sound() or @is_sound_at(block)
-  @asks.add(block, Ask { ticket, old_size, is_own: true, is_patched: true })
+  @share_fetch(block, @backlog.blocks[slot].ticket, is_own: true)
   proof if (old self).is_sound() {
     prove @device.changes_only(started.device, block)
     prove @is_sound_at(block)
     stays_same(self, started, block)
   }
+}
+
+// Lets the fetch that the backlog holds for a block serve an ask too.
+fn File.share_fetch(edit self, block: Size, ticket: Ticket, is_own: Bool) {
+  if @asks.fetched_block(ticket) is not none { panic("two open fetches have the same ticket") }
+  @asks.add(block, Ask { is_own, fetch: none })
 }
 
 // Finishes the fetch of an asked-for block that has no patches.
@@ -150,8 +149,8 @@ fn File.pick_up(edit self, block: Size) {
       and (fails or every at in 0..@block_size { @buffer[at] == @byte_in(block, at) })
   }
 
-  ask = @asks.remove(block) else panic("the block has been asked for")
-  @keep_fetched(block, ask.ticket, ask.old_size)
+  fetch = @asks.remove(block)?.fetch else panic("the block's ask holds its fetch")
+  @keep_fetched(block, fetch.ticket, fetch.old_size)
 }
 
 // Finishes a fetch of a block that has no patches, of which `old_size` bytes still count. It leaves

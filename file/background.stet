@@ -147,10 +147,11 @@ fn File.should_fetch(self, target: Size) -> Bool {
   @backlog.memory > target and @background_count() < @queue_depth
 }
 
-// How many fetches are open, apart from those that asks started.
-fn File.background_count(self) -> Int {
-  @backlog.fetch_count() + @asks.unpatched_count - @asks.own_count
-}
+// How many fetches are open. Each is held by the backlog or by the asks, and never by both.
+fn File.open_count(self) -> Int { @backlog.fetch_count() + @asks.fetch_count() }
+
+// How many of those are in the background's queue. The ones that asks started have their own.
+fn File.background_count(self) -> Int { @open_count() - @asks.own_count }
 
 // Settles the blocks that have arrived, of which `first` is one.
 simd fn File.settle_arrived(edit self, first: Slot, edit failure: D.Failure?) {

@@ -220,7 +220,7 @@ inline fn File.assemble(
   end = start + piece.size
   var old_size = @stored_size(block), fetch: Ticket? = none
   prove not @is_sound() or @is_sound_at(block)
-  if @asks.remove(block) is some(ask) { (old_size, fetch) = (ask.old_size, ask.ticket) }
+  if @asks.remove(block)?.fetch is some(held) { (old_size, fetch) = (held.old_size, held.ticket) }
   if slot is some(own) {
     (old_size, fetch) = (@backlog.blocks[own].old_size, @backlog.take_fetch(own))
   }

@@ -236,27 +236,18 @@ inline fn File.try_hold(edit self, block: Size, start: Offset, piece: [u8]) -> B
       }
   }
 
-  ask = @asks.get(block)
-  is_held = @backlog.try_add(block, ask?.old_size else @stored_size(block), start, piece)
-  if is_held { @size = max(@size, block * @block_size + start + piece.size) }
-  if is_held and ask is some(shared) and not shared.is_patched { @share_fetch(block) }
-  is_held
-}
+  fetch = @asks.get(block)?.fetch
+  if not @backlog.try_add(block, fetch?.old_size else @stored_size(block), start, piece) {
+    return false
+  }
 
-// Lets an ask's fetch serve to settle its block, which has just been given its first patch.
-fn File.share_fetch(edit self, block: Size) {
-  claim identical(self, File { ..old self, backlog: @backlog, asks: @asks })
-  claim @backlog.differs_only_in(old @backlog, block) and @asks.differs_only_in(old @asks, block)
-  claim (old @asks).get(block) is some(ask)
-    and @asks.get(block) == Ask { ..ask, is_patched: true }
-    and (old @backlog).entry(block) is some(was)
-    and identical(@backlog.entry(block), PatchedBlock {
-      ..was,
-      is_fetching: true,
-      ticket: ask.ticket,
-    })
+  @size = max(@size, block * @block_size + start + piece.size)
 
-  ask = @asks.remove(block) else panic("the block has been asked for")
-  @backlog.set_fetch(@backlog.find(block) else panic("the block has a patch"), ask.ticket)
-  @asks.add(block, Ask { ..ask, is_patched: true })
+  // This is an asked-for block's first patch, so the backlog takes over its fetch.
+  if fetch is some(Fetch { ticket, .. }) {
+    @asks.set_fetch(block, none)
+    @backlog.set_fetch(@backlog.find(block) else panic("the block has a patch"), ticket)
+  }
+
+  true
 }

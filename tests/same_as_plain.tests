@@ -4,7 +4,6 @@ import random
 import ../device { Device, Ticket }
 import ../patchwork { File, Options }
 import ../simulated { SimulatedDisk, Timing }
-import ../test/support/faulty_disk { Broken }
 import ./plain_disk { PlainDisk }
 import ./plain_file { PlainFile }
 import ./rig { Rig }
