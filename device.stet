@@ -97,7 +97,7 @@ pub trait Device: Owned {
   }
 
   // Finishes a fetch of `block`, and stores the whole block as `change` leaves it.
-  finish_and_store(
+  inline finish_and_store(
     edit self,
     ticket: Ticket,
     block: Size,

@@ -183,16 +183,90 @@ spec fn File.can_settle_at_once(self, block: Size) -> Bool {
 // Whether the file is sound, and no read or ask is under way.
 pub spec fn File.is_idle(self) -> Bool { @is_sound() and @copies.has_none_in_use() }
 
-// Whether settling a block has left the same blocks kept, unless a read or an ask was after it. If
-// it has failed, the block's patches are as they were.
-spec fn File.makes_only_wanted_copy(self, before: File<D>, block: Size) -> Bool {
-  (before.copies.is_in_use(block)
+// Whether a piece, if there is one, has some bytes and lies within a block.
+spec fn File.fits(self, piece: Piece?) -> Bool {
+  piece is not some(Piece { start, bytes }) or start < start + bytes.size <= @block_size
+}
+
+// What a piece, if there is one, writes at `at` in its block.
+spec fn piece_byte(piece: Piece?, at: Int) -> u8? {
+  Piece { start, bytes } = try piece
+  bytes.get(at - start)
+}
+
+// Whether a block's patches and a piece leave none of its first `size` bytes uncovered.
+spec fn File.is_covered_by(self, block: Size, size: Int, piece: Piece?) -> Bool {
+  if piece is some(Piece { start, bytes }) {
+    @backlog.covers_with(block, size, start, start + bytes.size)
+  } else {
+    @backlog.covers_with(block, size, 0, 0)
+  }
+}
+
+// Whether neither an ask nor the backlog has a fetch of a block.
+spec fn File.has_no_fetch(self, block: Size) -> Bool {
+  @asks.get(block) is none
+    and (@backlog.entry(block) is not some(patched) or not patched.is_fetching)
+}
+
+// Whether a block has the patches and the old size that it had before.
+spec fn File.has_same_patches(self, before: File<D>, block: Size) -> Bool {
+  was = before.backlog.entry(block) else return @backlog.entry(block) is none
+  @backlog.entry(block) is some(patched)
+    and patched.old_size == was.old_size
+    and identical(patched.patches, was.patches)
+}
+
+// Whether the buffer has just what the device holds for a block, which is in the file.
+spec fn File.has_block_in_buffer(self, block: Size) -> Bool {
+  block * @block_size < @size
+    and every at in 0..@block_size { @buffer[at] == @device.stored_byte(block, at) }
+}
+
+// Whether it has those of them that the block's patches and a piece don't cover.
+spec fn File.has_old_bytes_in_buffer(self, block: Size, piece: Piece?) -> Bool {
+  every at in 0..@block_size {
+    piece_byte(piece, at) is not none
+      or @backlog.byte(block, at) is not none
+      or @buffer[at] == @device.stored_byte(block, at)
+  }
+}
+
+// Whether it has what the file held in a block before, with a piece laid over that.
+spec fn File.has_new_bytes_in_buffer(self, before: File<D>, block: Size, piece: Piece?) -> Bool {
+  every at in 0..@block_size {
+    @buffer[at] == (piece_byte(piece, at) else before.byte_in(block, at))
+  }
+}
+
+// Whether a block has been stored, or is passed over with its patches as they were, and no other
+// block's patches have changed. The same blocks are kept, unless a read or an ask was after it.
+spec fn File.has_tried(self, before: File<D>, block: Size) -> Bool {
+  @backlog.differs_only_in(before.backlog, block)
+    and @backlog.is_done_with(block)
+    and (@backlog.entry(block) is none or @has_same_patches(before, block))
+    and (before.copies.is_in_use(block)
       or before.asks.has(block)
       or every other: Size { @copies.has(other) == before.copies.has(other) })
-    and (@backlog.entry(block) is not some(patched)
-      or (before.backlog.entry(block) is some(was)
-        and patched.old_size == was.old_size
-        and identical(patched.patches, was.patches)))
+}
+
+// Whether the file is as it should be after settling a block. Its bytes and size have only changed
+// by the piece, and only if the block was stored. If it wasn't, it's a bad block.
+spec fn File.has_settled(
+  self,
+  before: File<D>,
+  block: Size,
+  piece: Piece?,
+  is_stored: Bool,
+) -> Bool {
+  @changes_only(before, block)
+    and (is_stored or D.may_fail(block))
+    and if is_stored and piece is some(Piece { start, bytes }) {
+      @has_write(before, block, block * @block_size + start, bytes)
+        and @size == max(before.size, block * @block_size + start + bytes.size)
+    } else {
+      @has_same_bytes(before, block) and @size == before.size
+    }
 }
 
 // Whether the file is sound, and nothing has changed for any other block, except that it may have

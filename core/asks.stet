@@ -77,10 +77,11 @@ pub fn Asks.add(edit self, block: Size, ask: Ask) {
 }
 
 // Forgets a block's ask, and hands it over for the caller to close its fetch.
-pub fn Asks.remove(edit self, block: Size) -> Ask? {
+pub inline fn Asks.remove(edit self, block: Size) -> Ask? {
   claim result == (old self).get(block)
   claim @get(block) is none and @differs_only_in(old self, block)
 
+  if @is_empty() { return none }
   ask = try @by_block.swap_remove(block)
   if ask.fetch is some(fetch) { @by_ticket.swap_remove(fetch.ticket) }
   @own_count -= Int(ask.is_own)

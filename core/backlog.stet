@@ -327,6 +327,16 @@ pub fn Backlog.get(self, block: Size) -> read PatchedBlock? {
   @blocks[try @find(block)]
 }
 
+// Whether a block's patches and a write to start..end leave none of its first `size` bytes
+// uncovered.
+pub fn Backlog.would_cover(self, block: Size, size: Offset, start: Offset, end: Offset) -> Bool {
+  require start <= end
+  claim result == @covers_with(block, size, start, end)
+
+  if size == 0 or (start == 0 and end >= size) { return true }
+  @get(block) is some(patched) and patched.patches.would_cover(size, start, end)
+}
+
 // Whether a patch of this size could be held, if nothing else were.
 pub fn Backlog.could_hold(self, size: Size) -> Bool { block_cost + range_cost + size <= @cap }
 

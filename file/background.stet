@@ -107,7 +107,7 @@ fn File.settle_down_to(edit self, target: Size, edit failure: D.Failure?) {
 
     @work_in_background(target, none, edit failure)
     if @backlog.memory <= target { break }
-    @settle(@backlog.next() else break, edit failure)
+    @settle_in_turn(@backlog.next() else break, edit failure)
   }
 }
 
@@ -169,7 +169,7 @@ simd fn File.settle_arrived(edit self, first: Slot, edit failure: D.Failure?) {
     invariant every block: Size { @backlog.waiting(block) == (old @backlog).waiting(block) }
     invariant @backlog.readmits_none(old @backlog)
 
-    @store_patched(slot, edit failure)
+    @settle(slot, edit failure)
     slot = @arrived_slot() else break
   }
 }
@@ -202,7 +202,7 @@ simd fn File.start_fetches(edit self, target: Size, patience: Int?, edit failure
     proof has_one_entry(@backlog, slot)
     prove not @is_sound() or @is_sound_at(block)
     prove @can_settle_at_once(block)
-    @settle(slot, edit failure)
+    @settle_in_turn(slot, edit failure)
     prove @backlog.took_in_order(old @backlog, 0, 0)
     prove if (old self).is_sound() { @only_settles(old self) }
     prove @lists_failures(retried.numbers, (old self).is_idle())

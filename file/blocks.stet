@@ -32,14 +32,15 @@ fn File.stored_size(self, block: Size) -> Offset {
   (@device.size() - block * @block_size).clamp(0, @block_size)
 }
 
-// Whether a block's patches and a write to start..end leave none of its first `size` bytes
-// uncovered.
-fn File.would_cover(self, block: Size, size: Offset, start: Offset, end: Offset) -> Bool {
-  require start <= end
-  claim result == @backlog.covers_with(block, size, start, end)
+// Whether a block's patches, with a piece if there is one, cover its first `size` bytes.
+inline fn File.would_cover(self, block: Size, size: Offset, piece: Piece?) -> Bool {
+  claim result == @is_covered_by(block, size, piece)
 
-  if size == 0 or (start == 0 and end >= size) { return true }
-  @backlog.get(block) is some(patched) and patched.patches.would_cover(size, start, end)
+  if piece is some(written) {
+    @backlog.would_cover(block, size, written.start, written.end())
+  } else {
+    @backlog.would_cover(block, size, 0, 0)
+  }
 }
 
 // Whether any of start..end of a block can only be learned from the device.

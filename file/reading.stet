@@ -261,7 +261,7 @@ fn File.finish_reading(edit self, block: Size, span: Span, source: Source, edit 
     }
     :already_fetching | :settling => {
       slot = @backlog.find(block) else panic("nothing else settles a block during a read")
-      @settle_and_copy(slot, :read, start, edit window)
+      @settle_for_read(slot, start, edit window)
     }
     :asked => {
       @pick_up(block)

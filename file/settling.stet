@@ -1,79 +1,181 @@
-// Settling one block.
+// Settling a block: getting its old bytes, laying its patches over them, and storing it.
+//
+// `is_wanted` says whether the block is to become kept. One that's kept already stays so. If the
+// device fails, the block's patches stay as they were, and it's marked if it has any. The rest
+// depends on who is settling it:
+//
+//                    If the fetch fails                 If the store fails
+//   settle           the caller is told                 the same, but a wanted block is kept
+//   settle_for_read  the read fails                     it goes on, and a wanted block is kept
+//   store_write      the write fails, but first tries   the write fails, and no copy is made
+//                    again if the fetch wasn't its own
+//
+// A write that's making room and finds that its own block has arrived counts as the first of those.
 
 part of patchwork
 
-// What a block is being settled for: to give a read its bytes, or to make a write that covers it or
-// is written through. The rest is background work, even when a write picks up its own block.
-type Purpose = background | read | write
+// A write's bytes for one block, and where they start in it.
+type Piece { start: Offset, bytes: [u8] }
+
+fn Piece.end(self) -> Offset { @start + @bytes.size }
+
+type Outcome<Failure> = stored | fetch_failed(Failure) | store_failed(Failure)
+
+// Whether a read or an ask is after a block that's about to be settled, which then becomes kept. A
+// write that covers an asked-for block cancels the ask.
+inline fn File.is_wanted(self, block: Size, piece: Piece?) -> Bool {
+  @copies.is_in_use(block) or (@asks.has(block) and not @would_cover(block, @block_size, piece))
+}
 
 // Settles a block that may not have arrived. Only the next in order is ever waited for.
-fn File.settle(edit self, slot: Slot, edit failure: D.Failure?) {
+fn File.settle_in_turn(edit self, slot: Slot, edit failure: D.Failure?) {
   proved require slot < @backlog.blocks.size
   proved require @backlog.is_next(slot) or not @needs_fetch(slot)
   claim if (old self).is_sound() { @only_settles(old self) }
-  claim @backlog.differs_only_in(old @backlog, old @backlog.blocks[slot].block)
-  claim @backlog.is_done_with(old @backlog.blocks[slot].block)
-  claim @makes_only_wanted_copy(old self, old @backlog.blocks[slot].block)
+  claim @has_tried(old self, old @backlog.blocks[slot].block)
   claim if (old self).reports(old failure) { @reports(failure) }
 
-  @store_patched(slot, edit failure)
+  @settle(slot, edit failure)
 }
 
-// Settles a block whose new contents nobody has to see. If the device fails, the block is marked,
-// and the failure is left in `failure` unless that already has one.
-inline fn File.store_patched(edit self, slot: Slot, edit failure: D.Failure?) {
+// Settles a block as background work. If the device fails, the failure is left in `failure`, unless
+// that already has one.
+inline fn File.settle(edit self, slot: Slot, edit failure: D.Failure?) {
   proved require slot < @backlog.blocks.size
   claim if (old self).is_sound() { @only_settles(old self) }
-  claim @backlog.differs_only_in(old @backlog, old @backlog.blocks[slot].block)
-  claim @backlog.is_done_with(old @backlog.blocks[slot].block)
-  claim @makes_only_wanted_copy(old self, old @backlog.blocks[slot].block)
+  claim @has_tried(old self, old @backlog.blocks[slot].block)
   claim if (old self).reports(old failure) { @reports(failure) }
 
-  var nothing = [u8(0); 0]
-  @settle_and_copy(slot, :background, 0, edit nothing) catch problem {
-    if failure is none { failure = problem }
+  spec block = @backlog.blocks[slot].block
+  proof has_one_entry(@backlog, slot)
+  if @can_settle_in_place(slot) {
+    var unread = [u8(0); 0]
+    return @settle_in_place(slot, 0, edit unread) catch problem {
+      if failure is none { failure = problem }
+    }
   }
+
+  match @settle_in_buffer(slot, none) {
+    :stored => {}
+    :fetch_failed(problem) | :store_failed(problem) => if failure is none { failure = problem }
+  }
+
+  proof if (old self).is_sound() { is_settling(self, old self, block) }
 }
 
-// Settles a patched block, and fills `window` with its new bytes from `start` on.
-inline fn File.settle_and_copy(
-  edit self,
-  slot: Slot,
-  purpose: Purpose,
-  start: Offset,
-  edit window: [u8],
-) {
+// Settles a block, and fills `window` with its new bytes from `start` on. It fails only if the
+// fetch does.
+inline fn File.settle_for_read(edit self, slot: Slot, start: Offset, edit window: [u8]) {
+  spec block = old @backlog.blocks[slot].block
+
   proved require slot < @backlog.blocks.size
+  claim @has_tried(old self, block)
   claim if (old self).is_sound() {
     @only_settles(old self)
-      and @changes_only(old self, old @backlog.blocks[slot].block)
-      and (fails or every i in 0..window.size {
-        window[i] == (old self).byte_in(old @backlog.blocks[slot].block, start + i)
-      })
+      and @changes_only(old self, block)
+      and (succeeds or D.may_fail_to_fetch(block))
+      and (fails or every i in 0..window.size { window[i] == (old self).byte_in(block, start + i) })
   }
 
-  claim @backlog.differs_only_in(old @backlog, old @backlog.blocks[slot].block)
-  claim if succeeds and purpose != :read { @backlog.entry(old @backlog.blocks[slot].block) is none }
-  claim @backlog.is_done_with(old @backlog.blocks[slot].block)
-  claim @makes_only_wanted_copy(old self, old @backlog.blocks[slot].block)
-  claim if (old self).is_sound() and purpose == :read {
-    succeeds or D.may_fail_to_fetch(old @backlog.blocks[slot].block)
+  // In place, a failed store would look like a failed fetch, and might leave the window unfilled.
+  if not D.can_stores_fail() and @can_settle_in_place(slot) {
+    return @settle_in_place(slot, start, edit window)
+  }
+
+  proof has_one_entry(@backlog, slot)
+  outcome = @settle_in_buffer(slot, none)
+  proof if (old self).is_sound() { is_settling(self, old self, block) }
+  if take outcome is :fetch_failed(problem) { fail problem }
+  window.copy_from(@buffer[start..start + window.size])
+}
+
+// Settles a block at once with a piece that covers it or is written through. The block needn't have
+// patches.
+fn File.store_write(edit self, block: Size, piece: Piece) {
+  proved require @fits(piece)
+  claim @has_tried(old self, block)
+  claim fails or @backlog.entry(block) is none
+  claim if (old self).is_sound() { @has_settled(old self, block, piece, succeeds) }
+  claim if (old self).is_sound() and (old self).is_covered_by(block, @block_size, piece) {
+    @device.starts_no_fetch(old @device)
+  }
+
+  slot = @backlog.find(block)
+  is_wanted = @is_wanted(block, piece)
+  is_fetching = @asks.has(block) or (slot is some(own) and @backlog.blocks[own].is_fetching)
+  _ = @load_old_bytes(block, slot, piece) catch problem {
+    // An open fetch is an earlier call's, whose failure mustn't be this write's.
+    if not is_fetching { fail problem }
+    @load_old_bytes(block, slot, piece)
+  }
+
+  @store_new_bytes(block, slot, piece)
+  if is_wanted { @keep_buffer(block) }
+}
+
+// Settles a patched block, with any piece laid over its patches. Unless the fetch fails, it leaves
+// the new contents in the buffer.
+fn File.settle_in_buffer(edit self, slot: Slot, piece: Piece?) -> Outcome<D.Failure> {
+  spec own = old @backlog.blocks[slot].block
+
+  proved require slot < @backlog.blocks.size and @fits(piece)
+  claim @has_tried(old self, own)
+  claim result is not :stored or @backlog.entry(own) is none
+  claim if (old self).is_sound() {
+    @has_settled(old self, own, piece, result is :stored)
+      and if result is :fetch_failed(_) {
+        D.may_fail_to_fetch(own)
+      } else {
+        @has_new_bytes_in_buffer(old self, own, piece)
+      }
+  }
+
+  block = @backlog.blocks[slot].block
+  proof has_one_entry(@backlog, slot)
+  is_wanted = @is_wanted(block, piece)
+  was_fetched = @load_old_bytes(block, slot, piece) catch problem { return :fetch_failed(problem) }
+
+  // What was fetched is kept at once, in case the store fails. If the old bytes were all patched,
+  // there's nothing to keep until the store has worked.
+  if is_wanted and was_fetched { @keep_buffer(block) }
+  @store_new_bytes(block, slot, piece) catch problem { return :store_failed(problem) }
+  if is_wanted and not was_fetched { @keep_buffer(block) }
+  :stored
+}
+
+// Whether a block can be settled without going through the buffer, which saves copying it.
+inline fn File.can_settle_in_place(self, slot: Slot) -> Bool {
+  patched = @backlog.blocks[slot]
+
+  // The device stores all that it fetched, so the block mustn't be short or have been cut.
+  if patched.old_size != @block_size { return false }
+
+  // It starts from a fetch, which a block mustn't have if its patches cover its old bytes.
+  if not patched.needs_old(0, @block_size) { return false }
+
+  // Copies are only used and made through the buffer. Testing the limit first is only quicker.
+  @copies.limit == 0 or not (@is_wanted(patched.block, none) or @copies.has(patched.block))
+}
+
+// Has the device finish a block's fetch, patch it and store it, all in one call, so that a device
+// in memory can leave the other bytes where they are. It fills `window` with those from `start` on.
+inline fn File.settle_in_place(edit self, slot: Slot, start: Offset, edit window: [u8]) {
+  spec own = old @backlog.blocks[slot].block
+
+  proved require slot < @backlog.blocks.size and @can_settle_in_place(slot)
+  claim @has_tried(old self, own)
+  claim fails or @backlog.entry(own) is none
+  claim if (old self).is_sound() {
+    @only_settles(old self)
+      and @changes_only(old self, own)
+      and (succeeds or D.can_stores_fail() or D.may_fail_to_fetch(own))
+      and (fails or every i in 0..window.size { window[i] == (old self).byte_in(own, start + i) })
   }
 
   patched = @backlog.blocks[slot]
   block = patched.block
   proof has_one_entry(@backlog, slot)
   prove not @is_sound() or @is_sound_at(block)
-  if patched.old_size != @block_size
-      or not patched.needs_old(0, @block_size)
-      or (purpose == :read and D.can_stores_fail())
-      or (@copies.limit > 0 and (@copies.wants(block) or @asks.has(block))) {
-    @settle_with(block, purpose, 0, [])
-    proof if (old self).is_sound() { is_settling(self, old self, block) }
-    return window.copy_from(@buffer[start..start + window.size])
-  }
-
-  // Only the patched bytes change, so the device may be able to leave the rest where they are.
   ticket = if patched.is_fetching { patched.ticket } else { @fetch(block) }
   @device.finish_and_patch(
     ticket,
@@ -84,212 +186,121 @@ inline fn File.settle_and_copy(
     edit window,
   ) catch problem {
     @backlog.mark(slot)
-    proof if (old self).is_sound() {
-      prove @device.changes_only(old @device, block)
-      prove @is_sound_at(block)
-      stays_sound(self, old self, block)
-      is_settling(self, old self, block)
-    }
-
+    proof if (old self).is_sound() { stays_same(self, old self, block) }
     fail problem
   }
 
   @backlog.remove(slot)
-  proof if (old self).is_sound() {
-    prove @device.changes_only(old @device, block)
-    prove @is_sound_at(block)
-    stays_sound(self, old self, block)
-    is_settling(self, old self, block)
-  }
+  proof if (old self).is_sound() { stays_same(self, old self, block) }
 }
 
-// Settles a block with `piece` laid over its patches, and leaves its new contents in the buffer,
-// and in its copy if it's to have one. If the device fails, the patches stay as they were, and the
-// block is marked. If only the store fails, that doesn't fail a read, and the block is still kept
-// as usual, unless it was for a write.
-fn File.settle_with(edit self, block: Size, purpose: Purpose, start: Offset, piece: [u8]) {
-  proved require start + piece.size <= @block_size
-  proved require purpose == :write or @backlog.entry(block) is not none
-  proved require purpose != :read or piece.is_empty()
-  proved require not piece.is_empty() or (start == 0 and @backlog.entry(block) is not none)
+// Fills the buffer with a block's old bytes, unless its patches and the piece cover them, and with
+// zeros past those. It ends the block's ask and closes its fetch, and returns whether it used one.
+inline fn File.load_old_bytes(edit self, block: Size, slot: Slot?, piece: Piece?) -> Bool {
+  proved require @backlog.is_at(block, slot) and @fits(piece)
+  claim @backlog.is_at(block, slot) and @backlog.differs_only_in(old @backlog, block)
+  claim identical(@copies, old @copies) and @size == old @size
+  claim @has_same_patches(old self, block) and (succeeds or @backlog.is_done_with(block))
   claim if (old self).is_sound() {
     @changes_only(old self, block)
-      and if succeeds {
-        @has_write(old self, block, block * @block_size + start, piece)
-          and @size == max(old @size, block * @block_size + start + piece.size)
-          and every at in 0..@block_size { @buffer[at] == @byte_in(block, at) }
+      and @has_same_bytes(old self, block)
+      and @has_no_fetch(block)
+      and if fails {
+        D.may_fail(block) and D.may_fail_to_fetch(block)
       } else {
-        @has_same_bytes(old self, block) and @size == old @size
+        @has_old_bytes_in_buffer(block, piece) and (not result or @has_block_in_buffer(block))
       }
   }
 
-  claim if (old self).is_sound()
-      and (old @backlog).covers_with(block, @block_size, start, start + piece.size) {
-    @device.starts_no_fetch(old @device)
+  claim if (old self).is_sound() and (old self).is_covered_by(block, @block_size, piece) {
+    succeeds and @device.starts_no_fetch(old @device)
   }
 
-  claim @backlog.differs_only_in(old @backlog, block)
-  claim if succeeds and purpose != :read { @backlog.entry(block) is none }
-  claim @backlog.is_done_with(block)
-  claim @makes_only_wanted_copy(old self, block)
-  claim if (old self).is_sound() { succeeds or D.may_fail(block) }
-  claim if (old self).is_sound() and purpose == :read { succeeds or D.may_fail_to_fetch(block) }
+  prove not @is_sound() or @is_sound_at(block)
+  var old_size = @stored_size(block), ticket: Ticket? = none, was_fetched = false
+  if @asks.remove(block)?.fetch is some(fetch) {
+    (old_size, ticket) = (fetch.old_size, fetch.ticket)
+  }
 
-  // A write that covers an asked-for block cancels its fetch, so that block isn't kept.
-  should_keep = @copies.wants(block)
-    or (@asks.has(block) and not @would_cover(block, @block_size, start, start + piece.size))
-  slot = @backlog.find(block)
-  @assemble(block, slot, purpose, start, piece, should_keep)
+  if slot is some(own) {
+    (old_size, ticket) = (@backlog.blocks[own].old_size, @backlog.take_fetch(own))
+  }
 
-  spec middle = self
-  size = max(@size, block * @block_size + start + piece.size)
+  if @would_cover(block, old_size, piece) {
+    if ticket is some(unneeded) { @device.cancel_fetch(unneeded) }
+  } else if @copies.get(block) is some(contents) {
+    @buffer.copy_from(contents)
+  } else {
+    @device.finish_fetch(ticket else @fetch(block), edit @buffer) catch problem {
+      if slot is some(own) { @backlog.mark(own) }
+      proof if (old self).is_sound() { stays_sound(self, old self, block) }
+      fail problem
+    }
+
+    was_fetched = true
+  }
+
+  @buffer[old_size..].fill(0)
+  proof if (old self).is_sound() { stays_sound(self, old self, block) }
+  was_fetched
+}
+
+// Lays a block's patches and the piece over the old bytes in the buffer, and stores it. If that
+// works, the patches are forgotten, and any copy is brought up to date.
+inline fn File.store_new_bytes(edit self, block: Size, slot: Slot?, piece: Piece?) {
+  spec can_store = (old self).is_sound()
+    and (old self).has_no_fetch(block)
+    and (old self).has_old_bytes_in_buffer(block, piece)
+
+  proved require @backlog.is_at(block, slot) and @fits(piece)
+  proved require slot is not none or piece is not none
+  claim @backlog.differs_only_in(old @backlog, block) and @backlog.is_done_with(block)
+  claim if fails { @has_same_patches(old self, block) } else { @backlog.entry(block) is none }
+  claim every other: Size { @copies.has(other) == (old @copies).has(other) }
+  claim if can_store {
+    @has_settled(old self, block, piece, succeeds)
+      and @has_new_bytes_in_buffer(old self, block, piece)
+      and @device.starts_no_fetch(old @device)
+      and (fails or (@has_no_fetch(block) and @has_block_in_buffer(block)))
+  }
+
+  prove not @is_sound() or @is_sound_at(block)
+  var size = @size
+  if slot is some(own) { @backlog.blocks[own].patches.paint_block(edit @buffer) }
+  if piece is some(written) {
+    @buffer[written.start..written.end()].copy_from(written.bytes)
+    size = max(size, block * @block_size + written.end())
+  }
+
   contents = @buffer.first_items(size - block * @block_size)
-  proof if (old self).is_sound() {
-    prove @is_sound_at(block) and @device.can_store(block, contents.size)
+  proof if can_store {
+    prove @has_new_bytes_in_buffer(old self, block, piece)
+      and @device.can_store(block, contents.size)
     prove every at in 0..@block_size { (contents.get(at) else 0) == @buffer[at] }
   }
 
   @device.store(block, contents) catch problem {
     if slot is some(own) { @backlog.mark(own) }
-    proof if (old self).is_sound() {
-      prove @device.changes_only(middle.device, block)
-      prove @is_sound_at(block)
-      stays_sound(self, middle, block)
-      changes_add_up(self, middle, old self, block)
-    }
-
-    if purpose == :read { return }
+    proof if can_store { stays_sound(self, old self, block) }
     fail problem
   }
 
   @size = size
   if slot is some(own) { @backlog.remove(own) }
-  if should_keep { @copies.set(block, @buffer) } else { @copies.note_stored(block, @buffer) }
-  proof if (old self).is_sound() {
-    prove @device.changes_only(middle.device, block)
-    prove @is_sound_at(block)
-    stays_sound(self, middle, block)
-
-    // Assembling the block and storing it have each changed only that block.
-    changes_add_up(self, middle, old self, block)
-  }
+  @copies.note_stored(block, @buffer)
+  proof if can_store { stays_sound(self, old self, block) }
 }
 
-// Fills the buffer with a block as it would be after a write of `piece`, and closes its fetch. If
-// `should_keep`, what was fetched becomes the block's copy, except for a write.
-inline fn File.assemble(
-  edit self,
-  block: Size,
-  slot: Slot?,
-  purpose: Purpose,
-  start: Offset,
-  piece: [u8],
-  should_keep: Bool,
-) {
-  proved require start + piece.size <= @block_size and @backlog.is_at(block, slot)
-  proved require purpose == :write or slot is not none
-  proved require not should_keep or @copies.wants(block) or @asks.has(block)
-  claim @backlog.differs_only_in(old @backlog, block)
-    and @backlog.is_at(block, slot)
-    and @size == old @size
-  claim succeeds or @backlog.is_done_with(block)
-  claim should_keep or identical(@copies, old @copies)
-  claim @makes_only_wanted_copy(old self, block)
-  claim if (old self).is_sound() {
-    succeeds or (D.may_fail(block) and D.may_fail_to_fetch(block))
-  }
+// Keeps a block, whose stored bytes are in the buffer.
+inline fn File.keep_buffer(edit self, block: Size) {
+  spec can_keep = (old self).is_sound()
+    and (old self).has_no_fetch(block)
+    and (old self).has_block_in_buffer(block)
 
-  claim if (old self).is_sound() {
-    @changes_only(old self, block)
-      and @has_same_bytes(old self, block)
-      and (@backlog.entry(block) is not some(patched) or not patched.is_fetching)
-      and @asks.get(block) is none
-  }
+  claim identical(self, File { ..old self, copies: @copies })
+  claim if can_keep { @changes_only(old self, block) }
 
-  claim if (old self).is_sound() and succeeds {
-    every at in 0..@block_size {
-      @buffer[at] == (piece.get(at - start) else @byte_in(block, at))
-    }
-  }
-
-  claim if (old self).is_sound()
-      and (old @backlog).covers_with(block, @block_size, start, start + piece.size) {
-    @device.starts_no_fetch(old @device)
-  }
-
-  end = start + piece.size
-  var old_size = @stored_size(block), fetch: Ticket? = none
   prove not @is_sound() or @is_sound_at(block)
-  if @asks.remove(block)?.fetch is some(held) { (old_size, fetch) = (held.old_size, held.ticket) }
-  if slot is some(own) {
-    (old_size, fetch) = (@backlog.blocks[own].old_size, @backlog.take_fetch(own))
-  }
-
-  if @would_cover(block, old_size, start, end) {
-    if fetch is some(ticket) { @device.cancel_fetch(ticket) }
-  } else if @copies.get(block) is some(contents) {
-    @buffer.copy_from(contents)
-  } else {
-    @fetch_old(block, fetch, purpose) catch problem {
-      if slot is some(own) { @backlog.mark(own) }
-      proof if (old self).is_sound() {
-        prove @device.changes_only(old @device, block)
-        prove @is_sound_at(block)
-        stays_sound(self, old self, block)
-      }
-
-      fail problem
-    }
-
-    prove if (old self).is_sound() {
-      every at in 0..old_size { @buffer[at] == @device.stored_byte(block, at) }
-    }
-
-    if should_keep and purpose != :write {
-      @buffer[old_size..].fill(0)
-      @copies.set(block, @buffer)
-    }
-  }
-
-  @buffer[old_size..].fill(0)
-  if slot is some(own) { @backlog.blocks[own].patches.paint_block(edit @buffer) }
-  @buffer[start..end].copy_from(piece)
-  proof if (old self).is_sound() {
-    prove @device.changes_only(old @device, block)
-    prove @is_sound_at(block)
-    stays_sound(self, old self, block)
-  }
-}
-
-// Fills the buffer with a block's old contents, from its open fetch if it has one. A write finds
-// only one that an earlier call started, whose failure mustn't be the write's.
-fn File.fetch_old(edit self, block: Size, fetch: Ticket?, purpose: Purpose) {
-  spec can_fetch = (old @device).is_modeled()
-    and (old @buffer).size == (old @device).shape().block_size
-    and (fetch is not some(ticket) or (old @device).fetched_block(ticket) == block)
-
-  proved require not @copies.has(block)
-  claim identical(self, File { ..old self, device: @device, buffer: @buffer })
-  claim @buffer.size == old @buffer.size
-  claim if can_fetch {
-    @device.keeps_bytes(old @device)
-      and @device.changes_only(old @device, block)
-      and if fails {
-        D.may_fail(block) and D.may_fail_to_fetch(block)
-      } else {
-        every at in 0..@buffer.size {
-          (fetch is some(ticket) and not (old @device).is_current(ticket, at))
-            or @buffer[at] == @device.stored_byte(block, at)
-        }
-      }
-  }
-
-  if fetch is some(ticket) {
-    return @device.finish_fetch(ticket, edit @buffer) catch problem {
-      if purpose != :write { fail problem }
-      @device.finish_fetch(@fetch(block), edit @buffer)
-    }
-  }
-
-  @device.finish_fetch(@fetch(block), edit @buffer)
+  @copies.set(block, @buffer)
+  proof if can_keep { stays_sound(self, old self, block) }
 }

@@ -165,8 +165,8 @@ fn File.store_if_covered(edit self, block: Size, offset: Size, bytes: [u8]) -> B
   claim @backlog.differs_only_in(old @backlog, block)
 
   Span { start, end, at } = @span(block, offset, bytes.size)
-  if not @would_cover(block, @block_size, start, end) { return false }
-  @settle_with(block, :write, start, bytes[at..at + end - start])
+  if not @backlog.would_cover(block, @block_size, start, end) { return false }
+  @store_write(block, Piece { start, bytes: bytes[at..at + end - start] })
   true
 }
 
@@ -192,56 +192,57 @@ fn File.hold(edit self, block: Size, offset: Size, bytes: [u8]) {
   claim @backlog.readmits_none(old @backlog)
 
   Span { start, end, at } = @span(block, offset, bytes.size)
-  piece = bytes[at..at + end - start]
-  while @backlog.could_hold(piece.size) {
+  piece = Piece { start, bytes: bytes[at..at + end - start] }
+  while @backlog.could_hold(piece.bytes.size) {
     invariant @backlog.took_in_order(old @backlog, block, block + 1)
     invariant @backlog.readmits_none(old @backlog)
     invariant if (old self).is_sound() { @only_settles(old self) }
 
-    if @try_hold(block, start, piece) { return }
+    if @try_hold(block, start, piece.bytes) { return }
 
     // A block that has arrived is background work, so if it fails, there may still be room.
     var failure: D.Failure? = none
     if @arrived_slot() is some(slot) {
       if @backlog.blocks[slot].block != block {
-        @store_patched(slot, edit failure)
-        continue
+        @settle(slot, edit failure)
+      } else if @settle_in_buffer(slot, piece) is :stored {
+        return
       }
 
-      return @settle_with(block, :background, start, piece) catch _ { continue }
+      continue
     }
 
     victim = @backlog.next() else break
     if @backlog.blocks[victim].block == block { break }
-    @settle(victim, edit failure)
+    @settle_in_turn(victim, edit failure)
     if failure is not none { break }
   }
 
-  @settle_with(block, :write, start, piece)
+  @store_write(block, piece)
 }
 
-// Holds a piece as a patch, if there's room.
-inline fn File.try_hold(edit self, block: Size, start: Offset, piece: [u8]) -> Bool {
-  proved require not piece.is_empty() and start + piece.size <= @block_size
+// Holds some bytes as a patch, if there's room.
+inline fn File.try_hold(edit self, block: Size, start: Offset, bytes: [u8]) -> Bool {
+  proved require not bytes.is_empty() and start + bytes.size <= @block_size
   claim @backlog.readmits_none(old @backlog)
   claim @backlog.differs_only_in(old @backlog, block)
   claim @size
-    == if result { max(old @size, block * @block_size + start + piece.size) } else { old @size }
+    == if result { max(old @size, block * @block_size + start + bytes.size) } else { old @size }
   claim if (old self).is_sound() {
     @changes_only(old self, block)
       and if result {
-        @has_write(old self, block, block * @block_size + start, piece)
+        @has_write(old self, block, block * @block_size + start, bytes)
       } else {
         @only_settles(old self)
       }
   }
 
   fetch = @asks.get(block)?.fetch
-  if not @backlog.try_add(block, fetch?.old_size else @stored_size(block), start, piece) {
+  if not @backlog.try_add(block, fetch?.old_size else @stored_size(block), start, bytes) {
     return false
   }
 
-  @size = max(@size, block * @block_size + start + piece.size)
+  @size = max(@size, block * @block_size + start + bytes.size)
 
   // This is an asked-for block's first patch, so the backlog takes over its fetch.
   if fetch is some(Fetch { ticket, .. }) {
