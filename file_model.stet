@@ -339,6 +339,37 @@ spec fn File.can_read_from(self, block: Size, start: Int, end: Int, source: Sour
   }
 }
 
+// Whether the file is sound, and a read can get a span of one of its blocks from `source`.
+spec fn File.can_read_span(self, block: Size, span: Span, source: Source) -> Bool {
+  @is_sound()
+    and block * @block_size < @size
+    and @can_read_from(block, span.start, span.end, source)
+}
+
+// Whether reading a span has changed none of the file's bytes, and has only failed on a block that
+// can't be fetched. If it's done, `into` has the span's bytes, and is otherwise as it `was`.
+spec fn File.has_read_span(
+  self,
+  before: File<D>,
+  block: Size,
+  span: Span,
+  was: [u8],
+  into: [u8],
+  is_done: Bool,
+) -> Bool {
+  @is_same_as(before)
+    and @changes_only(before, block)
+    and (is_done or D.may_fail_to_fetch(block))
+    and (not is_done or every i in 0..min(was.size, into.size) {
+      into[i]
+        == if span.at <= i < span.at + span.end - span.start {
+          before.byte_in(block, span.start + i - span.at)
+        } else {
+          was[i]
+        }
+    })
+}
+
 // Whether a block has no patches, no copy and no ask.
 spec fn File.is_bare(self, block: Size) -> Bool {
   @backlog.entry(block) is none and not @copies.has(block) and @asks.get(block) is none

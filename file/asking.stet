@@ -113,8 +113,6 @@ fn File.start_asking(edit self, block: Size) {
     if @backlog.fetched_slot(ticket) is not none { panic("two open fetches have the same ticket") }
     @asks.add(block, Ask { is_own: true, fetch: Fetch { ticket, old_size } })
     proof if (old self).is_sound() and block * @block_size < old @size {
-      prove @device.changes_only(old @device, block)
-      prove @is_sound_at(block)
       stays_same(self, old self, block)
     }
 
@@ -126,11 +124,7 @@ fn File.start_asking(edit self, block: Size) {
   spec started = self
   prove not @is_sound() or @is_sound_at(block)
   @share_fetch(block, @backlog.blocks[slot].ticket, is_own: true)
-  proof if (old self).is_sound() {
-    prove @device.changes_only(started.device, block)
-    prove @is_sound_at(block)
-    stays_same(self, started, block)
-  }
+  proof if (old self).is_sound() { stays_same(self, started, block) }
 }
 
 // Lets the fetch that the backlog holds for a block serve an ask too.
@@ -165,20 +159,11 @@ fn File.keep_fetched(edit self, block: Size, ticket: Ticket, old_size: Offset) {
   }
 
   @device.finish_fetch(ticket, edit @buffer) catch problem {
-    proof if (old self).can_keep(block, ticket, old_size) {
-      prove @device.changes_only(old @device, block)
-      prove @is_sound_at(block)
-      stays_same(self, old self, block)
-    }
-
+    proof if (old self).can_keep(block, ticket, old_size) { stays_same(self, old self, block) }
     fail problem
   }
 
   @buffer[old_size..].fill(0)
   @copies.set(block, @buffer)
-  proof if (old self).can_keep(block, ticket, old_size) {
-    prove @device.changes_only(old @device, block)
-    prove @is_sound_at(block)
-    stays_sound(self, old self, block)
-  }
+  proof if (old self).can_keep(block, ticket, old_size) { stays_sound(self, old self, block) }
 }

@@ -67,15 +67,15 @@ inline fn File.fetch(edit self, block: Size) -> Ticket {
   @device.start_fetch(block)
 }
 
+// Starts a patched block's fetch, for the backlog to hold.
 inline fn File.start_fetch(edit self, slot: Slot) {
+  spec block = old @backlog.blocks[slot].block
+
   proved require slot < @backlog.blocks.size and not @copies.has(@backlog.blocks[slot].block)
-  claim @backlog.differs_only_in(old @backlog, old @backlog.blocks[slot].block)
-    and @backlog.waiting(old @backlog.blocks[slot].block) == 0
+  claim @backlog.differs_only_in(old @backlog, block) and @backlog.waiting(block) == 0
   claim if (old @backlog).passes_over_none() { @backlog.passes_over_none() }
   claim if (old self).is_sound() { @only_asks(old self) }
-  claim if (old self).is_sound() {
-    @only_settles(old self) and @changes_only(old self, old @backlog.blocks[slot].block)
-  }
+  claim if (old self).is_sound() { @only_settles(old self) and @changes_only(old self, block) }
 
   patched = @backlog.blocks[slot]
   proof has_one_entry(@backlog, slot)
@@ -90,11 +90,8 @@ inline fn File.start_fetch(edit self, slot: Slot) {
   @backlog.set_fetch(slot, @fetch(patched.block))
   proof if (old self).is_sound() {
     // The hints changed nothing, so only the fetch did.
-    prove hinted.changes_only(old @device, old @backlog.blocks[slot].block)
-    prove @device.changes_only(hinted, old @backlog.blocks[slot].block)
-    prove @device.changes_only(old @device, old @backlog.blocks[slot].block)
-    prove @is_sound_at(old @backlog.blocks[slot].block)
-    stays_sound(self, old self, old @backlog.blocks[slot].block)
-    is_settling(self, old self, old @backlog.blocks[slot].block)
+    prove hinted.changes_only(old @device, block)
+    prove @device.changes_only(hinted, block)
+    stays_same(self, old self, block)
   }
 }

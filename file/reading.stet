@@ -43,7 +43,6 @@ pub fn File.read(edit self, offset: Size, edit into: [u8]) -> Size fails D.Failu
 
   @copies.begin_use(offset / @block_size, (offset + count).ceil_div(@block_size))
   proof outlasts_use(self, old self)
-  spec begun = self
   @read_blocks(offset, count, edit into) catch problem {
     spec ended = self
     @copies.end_use()
@@ -170,12 +169,7 @@ fn File.start_reading(edit self, block: Size, span: Span) -> Source {
   slot = @backlog.find(block) else {
     if @asks.has(block) { return :asked }
     ticket = @fetch(block)
-    proof if (old self).is_sound() {
-      prove @device.changes_only(old @device, block)
-      prove @is_sound_at(block)
-      stays_same(self, old self, block)
-    }
-
+    proof if (old self).is_sound() { stays_same(self, old self, block) }
     return :fetch(ticket)
   }
 
@@ -189,20 +183,8 @@ fn File.start_reading(edit self, block: Size, span: Span) -> Source {
 // was chosen as a source. Then that block's read starts again.
 fn File.read_block(edit self, block: Size, span: Span, source: Source, edit into: [u8]) {
   proved require span.end <= @block_size
-  claim if (old self).is_sound()
-      and block * @block_size < old @size
-      and (old self).can_read_from(block, span.start, span.end, source) {
-    @is_same_as(old self)
-      and @changes_only(old self, block)
-      and (succeeds or D.may_fail_to_fetch(block))
-      and (fails or every i in 0..into.size {
-        into[i]
-          == if span.at <= i < span.at + span.end - span.start {
-            (old self).byte_in(block, span.start + i - span.at)
-          } else {
-            (old into)[i]
-          }
-      })
+  claim if (old self).can_read_span(block, span, source) {
+    @has_read_span(old self, block, span, old into, into, succeeds)
   }
 
   claim if (old self).is_at_hand(block, source) { succeeds and identical(self, old self) }
@@ -228,20 +210,8 @@ fn File.read_block(edit self, block: Size, span: Span, source: Source, edit into
 
 fn File.finish_reading(edit self, block: Size, span: Span, source: Source, edit into: [u8]) {
   proved require span.end <= @block_size
-  claim if (old self).is_sound()
-      and block * @block_size < old @size
-      and (old self).can_read_from(block, span.start, span.end, source) {
-    @is_same_as(old self)
-      and @changes_only(old self, block)
-      and (succeeds or D.may_fail_to_fetch(block))
-      and (fails or every i in 0..into.size {
-        into[i]
-          == if span.at <= i < span.at + span.end - span.start {
-            (old self).byte_in(block, span.start + i - span.at)
-          } else {
-            (old into)[i]
-          }
-      })
+  claim if (old self).can_read_span(block, span, source) {
+    @has_read_span(old self, block, span, old into, into, succeeds)
   }
 
   claim if (old self).is_at_hand(block, source) { succeeds and identical(self, old self) }
@@ -255,7 +225,7 @@ fn File.finish_reading(edit self, block: Size, span: Span, source: Source, edit 
       if @backlog.get(block) is some(patched) { patched.patches.paint(start, edit window) }
     }
     :kept => {
-      contents = @copies.get(block) else panic("the block is still old_size")
+      contents = @copies.get(block) else panic("the block is still kept")
       window.copy_from(contents[start..end])
       if @backlog.get(block) is some(patched) { patched.patches.paint(start, edit window) }
     }
@@ -272,22 +242,13 @@ fn File.finish_reading(edit self, block: Size, span: Span, source: Source, edit 
       window.copy_from(@buffer[start..end])
     }
     :fetch(ticket) => {
-      spec can_read = @is_sound() and @can_read_from(block, start, end, source)
+      spec can_read = @can_read_span(block, span, source)
       @device.finish_and_copy(ticket, edit @buffer, start, edit window) catch problem {
-        proof if can_read {
-          prove @device.changes_only(old @device, block)
-          prove @is_sound_at(block)
-          stays_same(self, old self, block)
-        }
-
+        proof if can_read { stays_same(self, old self, block) }
         fail problem
       }
 
-      proof if can_read {
-        prove @device.changes_only(old @device, block)
-        prove @is_sound_at(block)
-        stays_same(self, old self, block)
-      }
+      proof if can_read { stays_same(self, old self, block) }
     }
   }
 }
@@ -309,8 +270,6 @@ fn File.abandon_reading(edit self, block: Size, source: Source) {
   }
 
   proof if (old self).is_sound() and (old self).can_abandon(block, source) {
-    prove @device.changes_only(old @device, block)
-    prove @is_sound_at(block)
     stays_same(self, old self, block)
   }
 }
