@@ -1,6 +1,9 @@
-// The words that File's claims use.
+// The words that File's claims use. The first three groups serve every job, and each of the rest
+// goes with a part in file/.
 
 part of patchwork
+
+// ---- The file's bytes, and what callers' proofs use ----
 
 // The byte that the file holds at an offset.
 pub spec fn File.byte(self, offset: Size) -> u8 {
@@ -10,6 +13,31 @@ pub spec fn File.byte(self, offset: Size) -> u8 {
 spec fn File.byte_in(self, block: Size, at: Int) -> u8 {
   @backlog.byte(block, at) else @device.stored_byte(block, at)
 }
+
+// Whether the file is sound, and has the size and the bytes that it had before.
+pub spec fn File.is_same_as(self, before: File<D>) -> Bool {
+  @is_sound() and @size == before.size and every block: Size { @has_same_bytes(before, block) }
+}
+
+// Whether a read of `count` bytes at `offset` would need no fetch.
+pub spec fn File.can_read_at_once(self, offset: Size, count: Size) -> Bool {
+  size = min(count, @size - offset)
+  size <= 0 or every block in offset / @block_size..(offset + size).ceil_div(@block_size) {
+    not @lacks(block, offset, size)
+  }
+}
+
+// Whether the file is sound, and no read or ask is under way.
+pub spec fn File.is_idle(self) -> Bool { @is_sound() and @copies.has_none_in_use() }
+
+// A caller may do anything to the device that leaves it as it was, such as letting time pass.
+pub proof fn outlasts_waiting<D: Device>(file: File<D>, before: File<D>) {
+  require before.is_sound(), file.device.is_as_before(before.device, none)
+  require identical(file, File { ..before, device: file.device })
+  claim file.is_same_as(before)
+}
+
+// ---- Soundness, which every call preserves ----
 
 // Whether the file agrees with its device. A new file on a modeled device does, and each call keeps
 // it so. It isn't a claim on the type, since a caller can reach `device`.
@@ -80,29 +108,37 @@ spec fn File.needs_no_fetch(self, block: Size) -> Bool {
   @copies.has(block) or (@backlog.entry(block) is some(patched) and patched.old_size == 0)
 }
 
-// Whether all that has happened is that blocks were found to need no fetch.
-spec fn File.only_notes_skips(self, before: File<D>) -> Bool {
-  identical(self, File { ..before, copies: @copies })
-    and @copies.is_same_as(before.copies)
-    and (@is_sound() or not before.is_sound())
+// Whether a threshold is the one that was given, or half the cap if none was or it's above the cap.
+spec fn is_right_threshold(threshold: Size, fetch_above: Size?, cap: Size) -> Bool {
+  half = cap / 2
+  given = fetch_above else return threshold == half
+  threshold == if given > cap { half } else { given }
 }
+
+// ---- What a step changes, and what it leaves alone ----
 
 // Whether a block holds what it did before.
 spec fn File.has_same_bytes(self, before: File<D>, block: Size) -> Bool {
   every at in 0..@block_size { @byte_in(block, at) == before.byte_in(block, at) }
 }
 
-// Whether a block holds what it did before, except for its part of a write at `offset` in the file.
-spec fn File.has_write(self, before: File<D>, block: Size, offset: Int, bytes: [u8]) -> Bool {
-  every at in 0..@block_size {
-    @byte_in(block, at)
-      == (bytes.get(block * @block_size + at - offset) else before.byte_in(block, at))
-  }
+// Whether a block has the patches and the old size that it had before.
+spec fn File.has_same_patches(self, before: File<D>, block: Size) -> Bool {
+  was = before.backlog.entry(block) else return @backlog.entry(block) is none
+  @backlog.entry(block) is some(patched)
+    and patched.old_size == was.old_size
+    and identical(patched.patches, was.patches)
 }
 
-// Whether the file is sound, and has the size and the bytes that it had before.
-pub spec fn File.is_same_as(self, before: File<D>) -> Bool {
-  @is_sound() and @size == before.size and every block: Size { @has_same_bytes(before, block) }
+// Whether the file is sound, and nothing has changed for any other block, except that it may have
+// lost its copy.
+spec fn File.changes_only(self, before: File<D>, block: Size) -> Bool {
+  @is_sound()
+    and @backlog.differs_only_in(before.backlog, block)
+    and @copies.sets_only(before.copies, block)
+    and @asks.differs_only_in(before.asks, block)
+    and @device.changes_only(before.device, block)
+    and every other: Size { other == block or @has_same_bytes(before, other) }
 }
 
 // Whether a block that had no patches still has none, and hasn't been fetched.
@@ -130,154 +166,21 @@ spec fn File.only_asks(self, before: File<D>) -> Bool {
     }
 }
 
-// Whether a threshold is the one that was given, or half the cap if none was or it's above the cap.
-spec fn is_right_threshold(threshold: Size, fetch_above: Size?, cap: Size) -> Bool {
-  half = cap / 2
-  given = fetch_above else return threshold == half
-  threshold == if given > cap { half } else { given }
+// Whether all that has happened is that blocks were found to need no fetch.
+spec fn File.only_notes_skips(self, before: File<D>) -> Bool {
+  identical(self, File { ..before, copies: @copies })
+    and @copies.is_same_as(before.copies)
+    and (@is_sound() or not before.is_sound())
 }
 
-// Whether there's a failure to pass on, if any block has been passed over.
-spec fn File.reports(self, failure: D.Failure?) -> Bool {
-  failure is not none or @backlog.passes_over_none()
-}
+// ---- Writing ----
 
-// Whether background work has no more to start: memory is down to `target`, the queue is full, or
-// no block is waiting.
-spec fn File.has_filled_queue(self, target: Size) -> Bool {
-  @backlog.memory <= target
-    or @background_count() >= @queue_depth
-    or every block: Size { @backlog.waiting(block) == 0 }
-}
-
-// Whether `retried` lists different blocks, each of which has failed in this call. If `is_idle`,
-// none of them needs a fetch, so it was their stores that failed.
-spec fn File.lists_failures(self, retried: [Size], is_idle: Bool) -> Bool {
-  every at, block in retried {
-    @backlog.is_passed_over(block)
-      and (not is_idle or @can_settle_at_once(block))
-      and every earlier in 0..at { retried[earlier] != block }
-  }
-}
-
-// Whether more than `patience` blocks that were marked in `before`, and not passed over, have been
-// retried in vain.
-spec fn File.has_given_up(self, before: Backlog, patience: Int, is_idle: Bool) -> Bool {
-  any retried: Blocks {
-    retried.numbers.size > patience
-      and @lists_failures(retried.numbers, is_idle)
-      and every block in retried.numbers { before.entry(block)?.standing == :marked }
-  }
-}
-
-spec data Blocks { numbers: List<Size> }
-
-spec fn File.can_settle_at_once(self, block: Size) -> Bool {
-  @copies.has(block)
-    or (@backlog.entry(block) is some(patched)
-      and every at in 0..min(@block_size, Int(patched.old_size)) {
-        patched.patches.byte(at) is not none
-      })
-}
-
-// Whether the file is sound, and no read or ask is under way.
-pub spec fn File.is_idle(self) -> Bool { @is_sound() and @copies.has_none_in_use() }
-
-// Whether a piece, if there is one, has some bytes and lies within a block.
-spec fn File.fits(self, piece: Piece?) -> Bool {
-  piece is not some(Piece { start, bytes }) or start < start + bytes.size <= @block_size
-}
-
-// What a piece, if there is one, writes at `at` in its block.
-spec fn piece_byte(piece: Piece?, at: Int) -> u8? {
-  Piece { start, bytes } = try piece
-  bytes.get(at - start)
-}
-
-// Whether a block's patches and a piece leave none of its first `size` bytes uncovered.
-spec fn File.is_covered_by(self, block: Size, size: Int, piece: Piece?) -> Bool {
-  if piece is some(Piece { start, bytes }) {
-    @backlog.covers_with(block, size, start, start + bytes.size)
-  } else {
-    @backlog.covers_with(block, size, 0, 0)
-  }
-}
-
-// Whether neither an ask nor the backlog has a fetch of a block.
-spec fn File.has_no_fetch(self, block: Size) -> Bool {
-  @asks.get(block) is none
-    and (@backlog.entry(block) is not some(patched) or not patched.is_fetching)
-}
-
-// Whether a block has the patches and the old size that it had before.
-spec fn File.has_same_patches(self, before: File<D>, block: Size) -> Bool {
-  was = before.backlog.entry(block) else return @backlog.entry(block) is none
-  @backlog.entry(block) is some(patched)
-    and patched.old_size == was.old_size
-    and identical(patched.patches, was.patches)
-}
-
-// Whether the buffer has just what the device holds for a block, which is in the file.
-spec fn File.has_block_in_buffer(self, block: Size) -> Bool {
-  block * @block_size < @size
-    and every at in 0..@block_size { @buffer[at] == @device.stored_byte(block, at) }
-}
-
-// Whether it has those of them that the block's patches and a piece don't cover.
-spec fn File.has_old_bytes_in_buffer(self, block: Size, piece: Piece?) -> Bool {
+// Whether a block holds what it did before, except for its part of a write at `offset` in the file.
+spec fn File.has_write(self, before: File<D>, block: Size, offset: Int, bytes: [u8]) -> Bool {
   every at in 0..@block_size {
-    piece_byte(piece, at) is not none
-      or @backlog.byte(block, at) is not none
-      or @buffer[at] == @device.stored_byte(block, at)
+    @byte_in(block, at)
+      == (bytes.get(block * @block_size + at - offset) else before.byte_in(block, at))
   }
-}
-
-// Whether it has what the file held in a block before, with a piece laid over that.
-spec fn File.has_new_bytes_in_buffer(self, before: File<D>, block: Size, piece: Piece?) -> Bool {
-  every at in 0..@block_size {
-    @buffer[at] == (piece_byte(piece, at) else before.byte_in(block, at))
-  }
-}
-
-// Whether a block has been stored, or is passed over with its patches as they were, and no other
-// block's patches have changed. The same blocks are kept, unless a read or an ask was after it.
-spec fn File.has_tried(self, before: File<D>, block: Size) -> Bool {
-  @backlog.differs_only_in(before.backlog, block)
-    and @backlog.is_done_with(block)
-    and (@backlog.entry(block) is none or @has_same_patches(before, block))
-    and (before.copies.is_in_use(block)
-      or before.asks.has(block)
-      or every other: Size { @copies.has(other) == before.copies.has(other) })
-}
-
-// Whether the file is as it should be after settling a block. Its bytes and size have only changed
-// by the piece, and only if the block was stored. If it wasn't, it's a bad block.
-spec fn File.has_settled(
-  self,
-  before: File<D>,
-  block: Size,
-  piece: Piece?,
-  is_stored: Bool,
-) -> Bool {
-  @changes_only(before, block)
-    and (is_stored or D.may_fail(block))
-    and if is_stored and piece is some(Piece { start, bytes }) {
-      @has_write(before, block, block * @block_size + start, bytes)
-        and @size == max(before.size, block * @block_size + start + bytes.size)
-    } else {
-      @has_same_bytes(before, block) and @size == before.size
-    }
-}
-
-// Whether the file is sound, and nothing has changed for any other block, except that it may have
-// lost its copy.
-spec fn File.changes_only(self, before: File<D>, block: Size) -> Bool {
-  @is_sound()
-    and @backlog.differs_only_in(before.backlog, block)
-    and @copies.sets_only(before.copies, block)
-    and @asks.differs_only_in(before.asks, block)
-    and @device.changes_only(before.device, block)
-    and every other: Size { other == block or @has_same_bytes(before, other) }
 }
 
 // Whether a write of `count` bytes at `offset` touches a block, and covers it with the help of the
@@ -296,6 +199,8 @@ spec fn File.touches_bad_block(self, offset: Int, count: Int) -> Bool {
   }
 }
 
+// ---- Reading and asking ----
+
 // Whether `count` bytes at `offset` touch a block that the device may fail to fetch.
 spec fn File.touches_unreadable_block(self, offset: Int, count: Int) -> Bool {
   count > 0 and any block: Size {
@@ -311,14 +216,6 @@ spec fn File.lacks(self, block: Size, offset: Int, count: Int) -> Bool {
     and start < min(@device.shape().size - block * @block_size, @block_size)
     and (@backlog.entry(block) is not some(patched)
       or any at in start..min(end, Int(patched.old_size)) { patched.patches.byte(at) is none })
-}
-
-// Whether a read of `count` bytes at `offset` would need no fetch.
-pub spec fn File.can_read_at_once(self, offset: Size, count: Size) -> Bool {
-  size = min(count, @size - offset)
-  size <= 0 or every block in offset / @block_size..(offset + size).ceil_div(@block_size) {
-    not @lacks(block, offset, size)
-  }
 }
 
 // Whether a read can get its part of a block from `source` without the device.
@@ -370,6 +267,15 @@ spec fn File.has_read_span(
     })
 }
 
+// Whether a read's own fetch of a block, if that's its source, is still open and is no ask's.
+spec fn File.can_abandon(self, block: Size, source: Source) -> Bool {
+  match source {
+    :memory | :kept | :already_fetching | :asked => true
+    :settling => @asks.get(block) is none
+    :fetch(ticket) => @is_bare(block) and @device.fetched_block(ticket) == block
+  }
+}
+
 // Whether a block has no patches, no copy and no ask.
 spec fn File.is_bare(self, block: Size) -> Bool {
   @backlog.entry(block) is none and not @copies.has(block) and @asks.get(block) is none
@@ -385,14 +291,7 @@ spec fn File.can_keep(self, block: Size, ticket: Ticket, old_size: Int) -> Bool 
     and every at in old_size..@block_size { @device.stored_byte(block, at) == 0 }
 }
 
-// Whether a read's own fetch of a block, if that's its source, is still open and is no ask's.
-spec fn File.can_abandon(self, block: Size, source: Source) -> Bool {
-  match source {
-    :memory | :kept | :already_fetching | :asked => true
-    :settling => @asks.get(block) is none
-    :fetch(ticket) => @is_bare(block) and @device.fetched_block(ticket) == block
-  }
-}
+// ---- Resizing ----
 
 // Whether a block is in the file if it has patches, and its fetch will get right the bytes that a
 // cut to `size` leaves.
@@ -480,9 +379,127 @@ spec fn File.has_cut_ask(self, before: File<D>, block: Size, size: Int, is_done:
     })
 }
 
-// A caller may do anything to the device that leaves it as it was, such as letting time pass.
-pub proof fn outlasts_waiting<D: Device>(file: File<D>, before: File<D>) {
-  require before.is_sound(), file.device.is_as_before(before.device, none)
-  require identical(file, File { ..before, device: file.device })
-  claim file.is_same_as(before)
+// ---- Background work ----
+
+// Whether there's a failure to pass on, if any block has been passed over.
+spec fn File.reports(self, failure: D.Failure?) -> Bool {
+  failure is not none or @backlog.passes_over_none()
+}
+
+// Whether background work has no more to start: memory is down to `target`, the queue is full, or
+// no block is waiting.
+spec fn File.has_filled_queue(self, target: Size) -> Bool {
+  @backlog.memory <= target
+    or @background_count() >= @queue_depth
+    or every block: Size { @backlog.waiting(block) == 0 }
+}
+
+spec data Blocks { numbers: List<Size> }
+
+// Whether `retried` lists different blocks, each of which has failed in this call. If `is_idle`,
+// none of them needs a fetch, so it was their stores that failed.
+spec fn File.lists_failures(self, retried: [Size], is_idle: Bool) -> Bool {
+  every at, block in retried {
+    @backlog.is_passed_over(block)
+      and (not is_idle or @can_settle_at_once(block))
+      and every earlier in 0..at { retried[earlier] != block }
+  }
+}
+
+// Whether more than `patience` blocks that were marked in `before`, and not passed over, have been
+// retried in vain.
+spec fn File.has_given_up(self, before: Backlog, patience: Int, is_idle: Bool) -> Bool {
+  any retried: Blocks {
+    retried.numbers.size > patience
+      and @lists_failures(retried.numbers, is_idle)
+      and every block in retried.numbers { before.entry(block)?.standing == :marked }
+  }
+}
+
+spec fn File.can_settle_at_once(self, block: Size) -> Bool {
+  @copies.has(block)
+    or (@backlog.entry(block) is some(patched)
+      and every at in 0..min(@block_size, Int(patched.old_size)) {
+        patched.patches.byte(at) is not none
+      })
+}
+
+// ---- Settling a block ----
+
+// Whether a piece, if there is one, has some bytes and lies within a block.
+spec fn File.fits(self, piece: Piece?) -> Bool {
+  piece is not some(Piece { start, bytes }) or start < start + bytes.size <= @block_size
+}
+
+// What a piece, if there is one, writes at `at` in its block.
+spec fn piece_byte(piece: Piece?, at: Int) -> u8? {
+  Piece { start, bytes } = try piece
+  bytes.get(at - start)
+}
+
+// Whether a block's patches and a piece leave none of its first `size` bytes uncovered.
+spec fn File.is_covered_by(self, block: Size, size: Int, piece: Piece?) -> Bool {
+  if piece is some(Piece { start, bytes }) {
+    @backlog.covers_with(block, size, start, start + bytes.size)
+  } else {
+    @backlog.covers_with(block, size, 0, 0)
+  }
+}
+
+// Whether neither an ask nor the backlog has a fetch of a block.
+spec fn File.has_no_fetch(self, block: Size) -> Bool {
+  @asks.get(block) is none
+    and (@backlog.entry(block) is not some(patched) or not patched.is_fetching)
+}
+
+// Whether the buffer has just what the device holds for a block, which is in the file.
+spec fn File.has_block_in_buffer(self, block: Size) -> Bool {
+  block * @block_size < @size
+    and every at in 0..@block_size { @buffer[at] == @device.stored_byte(block, at) }
+}
+
+// Whether it has those of them that the block's patches and a piece don't cover.
+spec fn File.has_old_bytes_in_buffer(self, block: Size, piece: Piece?) -> Bool {
+  every at in 0..@block_size {
+    piece_byte(piece, at) is not none
+      or @backlog.byte(block, at) is not none
+      or @buffer[at] == @device.stored_byte(block, at)
+  }
+}
+
+// Whether it has what the file held in a block before, with a piece laid over that.
+spec fn File.has_new_bytes_in_buffer(self, before: File<D>, block: Size, piece: Piece?) -> Bool {
+  every at in 0..@block_size {
+    @buffer[at] == (piece_byte(piece, at) else before.byte_in(block, at))
+  }
+}
+
+// Whether a block has been stored, or is passed over with its patches as they were, and no other
+// block's patches have changed. The same blocks are kept, unless a read or an ask was after it.
+spec fn File.has_tried(self, before: File<D>, block: Size) -> Bool {
+  @backlog.differs_only_in(before.backlog, block)
+    and @backlog.is_done_with(block)
+    and (@backlog.entry(block) is none or @has_same_patches(before, block))
+    and (before.copies.is_in_use(block)
+      or before.asks.has(block)
+      or every other: Size { @copies.has(other) == before.copies.has(other) })
+}
+
+// Whether the file is as it should be after settling a block. Its bytes and size have only changed
+// by the piece, and only if the block was stored. If it wasn't, it's a bad block.
+spec fn File.has_settled(
+  self,
+  before: File<D>,
+  block: Size,
+  piece: Piece?,
+  is_stored: Bool,
+) -> Bool {
+  @changes_only(before, block)
+    and (is_stored or D.may_fail(block))
+    and if is_stored and piece is some(Piece { start, bytes }) {
+      @has_write(before, block, block * @block_size + start, bytes)
+        and @size == max(before.size, block * @block_size + start + bytes.size)
+    } else {
+      @has_same_bytes(before, block) and @size == before.size
+    }
 }
