@@ -293,23 +293,17 @@ spec fn File.can_keep(self, block: Size, ticket: Ticket, old_size: Int) -> Bool 
 
 // ---- Resizing ----
 
-// Whether a block is in the file if it has patches, and its fetch will get right the bytes that a
-// cut to `size` leaves.
+// Whether a block's patches can be cut, now that the device has been.
 spec fn File.can_cut_patches(self, block: Size, size: Int) -> Bool {
-  @has_open_ask(block, size)
+  @has_open_fetch(block, size)
+    and @has_open_ask(block, size)
     and (@backlog.entry(block) is not some(patched)
       or (block * @block_size < @size
-        and (every at: Int { patched.patches.byte(at) is none or 0 <= at < @block_size })
         and patched.old_size <= @block_size
-        and (not patched.is_fetching
-          or @device.is_all_current(
-            patched.ticket,
-            block,
-            min(Int(patched.old_size), size - block * @block_size),
-          ))))
+        and every at: Int { patched.patches.byte(at) is none or 0 <= at < @block_size }))
 }
 
-// Whether a block is as it should be partway through a truncation to `size`.
+// Whether a block's patches are as they should be partway through a cut to `size`.
 spec fn File.is_cut(self, before: File<D>, block: Size, size: Int, is_done: Bool) -> Bool {
   left = max(size - block * @block_size, 0)
   (every at: Int {
@@ -322,37 +316,45 @@ spec fn File.is_cut(self, before: File<D>, block: Size, size: Int, is_done: Bool
         and patched.standing == was.standing
         and patched.fetch() == was.fetch()
         and patched.old_size
-          == (if is_done { min(Int(was.old_size), left) } else { Int(was.old_size) })
-        and (not patched.is_fetching
-          or @device.is_all_current(patched.ticket, block, min(Int(was.old_size), left)))))
+          == (if is_done { min(Int(was.old_size), left) } else { Int(was.old_size) })))
 }
 
 // Whether a block's ask is as it was, except that it holds the fetch if the patches have all gone.
 spec fn File.has_handed_back(self, before: File<D>, block: Size, size: Int) -> Bool {
-  @has_open_ask(block, size)
-    and if before.asks.has(block)
-        and before.backlog.entry(block) is some(was)
-        and was.is_fetching
-        and @backlog.entry(block) is none {
-          @asks.get(block)?.fetch == Fetch { ticket: was.ticket, old_size: was.old_size }
-        } else {
-          @asks.get(block) == before.asks.get(block)
-        }
+  left = max(size - block * @block_size, 0)
+  if before.asks.has(block)
+      and before.backlog.entry(block) is some(was)
+      and was.is_fetching
+      and @backlog.entry(block) is none {
+    @asks.get(block)?.fetch is some(fetch)
+      and fetch.ticket == was.ticket
+      and fetch.old_size == min(Int(was.old_size), left)
+  } else {
+    @asks.get(block) == before.asks.get(block)
+  }
 }
 
-// Whether the fetch that a block's ask holds, if any, will get right the bytes that a cut to `size`
-// leaves.
+// Whether the fetch that the backlog holds for a block, if any, will get right the bytes that a cut
+// to `size` leaves.
+spec fn File.has_open_fetch(self, block: Size, size: Int) -> Bool {
+  left = size - block * @block_size
+  @backlog.entry(block) is not some(patched)
+    or not patched.is_fetching
+    or (patched.old_size <= @block_size
+      and @device.is_all_current(patched.ticket, block, min(Int(patched.old_size), left)))
+}
+
+// The same, for the fetch that its ask holds.
 spec fn File.has_open_ask(self, block: Size, size: Int) -> Bool {
+  left = size - block * @block_size
   @asks.get(block)?.fetch is not some(fetch)
-    or @device.is_all_current(fetch.ticket, block, min(fetch.old_size, size - block * @block_size))
+    or (fetch.old_size <= @block_size
+      and @device.is_all_current(fetch.ticket, block, min(fetch.old_size, left)))
 }
 
 // Whether a block's ask can be cut, now that its patches have been.
 spec fn File.can_cut_ask(self, block: Size, size: Int) -> Bool {
-  @has_open_ask(block, size)
-    and (@asks.get(block) is not some(ask)
-      or (block * @block_size < @size
-        and (ask.fetch is not some(fetch) or fetch.old_size <= @block_size)))
+  @has_open_ask(block, size) and (@asks.get(block) is none or block * @block_size < @size)
 }
 
 // Whether a block's ask is as it should be partway through a truncation to `size`, and its other

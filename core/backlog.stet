@@ -478,14 +478,14 @@ pub fn Backlog.truncate(edit self, block: Size, size: Offset) -> Fetch? {
       and patched.fetch() == was.fetch()
       and patched.standing == was.standing
   } else if (old self).entry(block) is some(was) and was.is_fetching {
-    result == Fetch { ticket: was.ticket, old_size: was.old_size }
+    result == Fetch { ticket: was.ticket, old_size: min(Int(was.old_size), size) }
   } else {
     result is none
   }
 
   slot = try @find(block)
   if not @blocks[slot].patches.starts_before(size) {
-    old_size = @blocks[slot].old_size
+    old_size = min(Int(@blocks[slot].old_size), size)
     ticket = @take_fetch(slot)
     @remove(slot)
     return Fetch { ticket: try ticket, old_size }

@@ -49,14 +49,14 @@ pub spec fn Copies.sets_only(self, before: Copies, block: Size) -> Bool {
   }
 }
 
-// Whether a block's copy, if it still has one, is as a cut that leaves `left` of its bytes should
-// leave it.
-pub spec fn Copies.is_cut(self, before: Copies, block: Size, left: Int) -> Bool {
+// Whether a block's copy, if it still has one, is as a cut of the file to `size` should leave it.
+pub spec fn Copies.is_cut(self, before: Copies, block: Size, size: Int, block_size: Int) -> Bool {
+  left = size - block * block_size
   @get(block) is not some(held)
     or (left > 0
       and before.get(block) is some(was)
       and held.size == was.size
-      and every at in 0..held.size {
+      and every at in 0..min(was.size, block_size) {
         held[at] == if at < left { was[at] } else { 0 }
       })
 }
@@ -196,7 +196,7 @@ fn Copies.blocks_in(self, first: Size, end: Size) -> List<Size> {
 pub fn Copies.cut(edit self, size: Size, file_size: Size, block_size: BlockSize) {
   proved require size < file_size
   claim every block: Size {
-    block * block_size >= file_size or @is_cut(old self, block, size - block * block_size)
+    block * block_size >= file_size or @is_cut(old self, block, size, block_size)
   }
 
   claim every block: Size { (old self).has(block) or not @has(block) }
@@ -214,7 +214,7 @@ pub fn Copies.cut(edit self, size: Size, file_size: Size, block_size: BlockSize)
 
     invariant every other: Size {
       if cut[..done].has(other) {
-        @is_cut(old self, other, size - other * block_size)
+        @is_cut(old self, other, size, block_size)
       } else {
         @agrees_on(old self, other)
       }
@@ -228,7 +228,13 @@ pub fn Copies.cut(edit self, size: Size, file_size: Size, block_size: BlockSize)
 fn Copies.truncate(edit self, block: Size, size: Size) {
   claim every other: Size { other == block or @agrees_on(old self, other) }
   claim every other: Size { @stays_skippable(old self, other) }
-  claim @is_cut(old self, block, size)
+  claim @get(block) is not some(held)
+    or (size > 0
+      and (old self).get(block) is some(was)
+      and held.size == was.size
+      and every at in 0..held.size {
+        held[at] == if at < size { was[at] } else { 0 }
+      })
 
   if size == 0 { return @drop(block) }
   if edit @bytes.get(block) is some(held) { held[size..].fill(0) }

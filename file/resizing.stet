@@ -51,6 +51,7 @@ pub fn File.resize(edit self, size: Size) fails D.Failure {
       prove (old self).is_sound_at(block)
       prove without_patches.is_cut(cut_device, block, size, true)
       prove without_patches.has_handed_back(cut_device, block, size)
+      prove without_patches.has_open_fetch(block, size)
       prove without_asks.has_cut_ask(without_patches, block, size, true)
       prove every at in 0..@block_size {
         @device.stored_byte(block, at)
@@ -60,6 +61,7 @@ pub fn File.resize(edit self, size: Size) fails D.Failure {
       prove @has_sound_patches(block)
       prove @has_sound_copy(block)
       prove @has_sound_ask(block)
+      prove @is_rightly_skippable(block)
     }
 
     prove every at: Size {
@@ -80,6 +82,7 @@ pub fn File.resize(edit self, size: Size) fails D.Failure {
 // or else is canceled.
 fn File.cut_patches(edit self, size: Size) {
   spec can_cut = (old @device).is_modeled()
+    and (old @device).shape().block_size == old @block_size
     and every block: Size { (old self).can_cut_patches(block, size) }
 
   proved require size < @size
@@ -88,7 +91,12 @@ fn File.cut_patches(edit self, size: Size) {
     @device.keeps_bytes(old @device)
       and @device.starts_no_fetch(old @device)
       and (every block: Size { @is_cut(old self, block, size, true) })
-      and every block: Size { @has_handed_back(old self, block, size) }
+      and (every block: Size { @has_handed_back(old self, block, size) })
+      and every block: Size { @has_open_fetch(block, size) and @has_open_ask(block, size) }
+  }
+
+  claim every block in 0..size / @block_size {
+    identical(@backlog.entry(block), (old @backlog).entry(block))
   }
 
   cut = @backlog.blocks_in(size / @block_size, @size.ceil_div(@block_size))
@@ -103,11 +111,21 @@ fn File.cut_patches(edit self, size: Size) {
       every other: Size { @has_handed_back(old self, other, size) }
     }
 
+    invariant if can_cut {
+      every other: Size { @has_open_fetch(other, size) }
+    }
+
+    invariant if can_cut {
+      every other: Size { @has_open_ask(other, size) }
+    }
+
     invariant every other in 0..size / @block_size {
       identical(@backlog.entry(other), (old @backlog).entry(other))
     }
 
+    prove if can_cut { @has_open_fetch(block, size) and @has_open_ask(block, size) }
     fetch = @backlog.truncate(block, max(size - block * @block_size, 0)) else continue
+    prove if can_cut { @device.is_all_current(fetch.ticket, block, fetch.old_size) }
     if @asks.has(block) {
       @asks.set_fetch(block, fetch)
     } else {

@@ -177,6 +177,8 @@ inline fn File.settle_in_place(edit self, slot: Slot, start: Offset, edit window
   proof has_one_entry(@backlog, slot)
   prove not @is_sound() or @is_sound_at(block)
   ticket = if patched.is_fetching { patched.ticket } else { @fetch(block) }
+  spec started = @device
+  prove if (old self).is_sound() { started.changes_only(old @device, block) }
   @device.finish_and_patch(
     ticket,
     block,
@@ -191,7 +193,10 @@ inline fn File.settle_in_place(edit self, slot: Slot, start: Offset, edit window
   }
 
   @backlog.remove(slot)
-  proof if (old self).is_sound() { stays_same(self, old self, block) }
+  proof if (old self).is_sound() {
+    prove @device.changes_only(started, block)
+    stays_same(self, old self, block)
+  }
 }
 
 // Fills the buffer with a block's old bytes, unless its patches and the piece cover them, and with
