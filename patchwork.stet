@@ -2,6 +2,7 @@
 // patches until the block's old contents arrive or become unnecessary.
 //
 // This file has the types, and opens a File. The rest of its methods are in file/, by job.
+// file_model.stet defines the words that their claims use.
 
 pub module
 

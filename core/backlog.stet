@@ -111,8 +111,8 @@ pub spec fn Backlog.entry(self, block: Size) -> PatchedBlock? {
 
 // Whether `slot` is the block's, or is none because it has no patches.
 pub spec fn Backlog.is_at(self, block: Size, slot: Slot?) -> Bool {
-  if slot is some(at) {
-    at < @blocks.size and identical(@entry(block), @blocks[at])
+  if slot is some(position) {
+    position < @blocks.size and identical(@entry(block), @blocks[position])
   } else {
     @entry(block) is none
   }

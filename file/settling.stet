@@ -1,16 +1,15 @@
 // Settling a block: getting its old bytes, laying its patches over them, and storing it.
 //
-// `is_wanted` says whether the block is to become kept. One that's kept already stays so. If the
-// device fails, the block's patches stay as they were, and it's marked if it has any. The rest
-// depends on who is settling it:
+// A block that's kept stays so, and one that `is_wanted` becomes kept. If the device fails, the
+// block's patches stay as they were, and it's marked if it has any. The rest depends on the way in:
 //
-//                    If the fetch fails                 If the store fails
-//   settle           the caller is told                 the same, but a wanted block is kept
-//   settle_for_read  the read fails                     it goes on, and a wanted block is kept
-//   store_write      the write fails, but first tries   the write fails, and no copy is made
-//                    again if the fetch wasn't its own
+// - `settle` is background work, which notes a failed fetch or store for its caller.
+// - `settle_for_read` fails if the fetch does, but goes on if only the store does.
+// - `store_write` fails if either does. But if the fetch was an earlier call's, it tries its own.
 //
-// A write that's making room and finds that its own block has arrived counts as the first of those.
+// The first two keep a wanted block that they've fetched even if its store fails, and the last only
+// keeps one that it has stored. The functions after `settle_in_buffer` are steps, which don't know
+// why a block is being settled, and never decide to keep it.
 
 part of patchwork
 
@@ -49,7 +48,7 @@ inline fn File.settle(edit self, slot: Slot, edit failure: D.Failure?) {
   spec block = @backlog.blocks[slot].block
   proof has_one_entry(@backlog, slot)
   if @can_settle_in_place(slot) {
-    var unread = [u8(0); 0]
+    var unread = [u8(0); 0]  // The device's call has to be given a window.
     return @settle_in_place(slot, 0, edit unread) catch problem {
       if failure is none { failure = problem }
     }
@@ -102,7 +101,8 @@ fn File.store_write(edit self, block: Size, piece: Piece) {
 
   slot = @backlog.find(block)
   is_wanted = @is_wanted(block, piece)
-  is_fetching = @asks.has(block) or (slot is some(own) and @backlog.blocks[own].is_fetching)
+  is_fetching =
+    @asks.has(block) or (slot is some(position) and @backlog.blocks[position].is_fetching)
   _ = @load_old_bytes(block, slot, piece) catch problem {
     // An open fetch is an earlier call's, whose failure mustn't be this write's.
     if not is_fetching { fail problem }
@@ -113,20 +113,21 @@ fn File.store_write(edit self, block: Size, piece: Piece) {
   if is_wanted { @keep_buffer(block) }
 }
 
-// Settles a patched block, with any piece laid over its patches. Unless the fetch fails, it leaves
-// the new contents in the buffer.
+// Settles a patched block. Unless the fetch fails, it leaves the new contents in the buffer.
+// There's only a piece if a write that's making room finds that its own block has arrived, which is
+// background work too.
 fn File.settle_in_buffer(edit self, slot: Slot, piece: Piece?) -> Outcome<D.Failure> {
-  spec own = old @backlog.blocks[slot].block
+  spec settled = old @backlog.blocks[slot].block
 
   proved require slot < @backlog.blocks.size and @fits(piece)
-  claim @has_tried(old self, own)
-  claim result is not :stored or @backlog.entry(own) is none
+  claim @has_tried(old self, settled)
+  claim result is not :stored or @backlog.entry(settled) is none
   claim if (old self).is_sound() {
-    @has_settled(old self, own, piece, result is :stored)
+    @has_settled(old self, settled, piece, result is :stored)
       and if result is :fetch_failed(_) {
-        D.may_fail_to_fetch(own)
+        D.may_fail_to_fetch(settled)
       } else {
-        @has_new_bytes_in_buffer(old self, own, piece)
+        @has_new_bytes_in_buffer(old self, settled, piece)
       }
   }
 
@@ -160,16 +161,17 @@ inline fn File.can_settle_in_place(self, slot: Slot) -> Bool {
 // Has the device finish a block's fetch, patch it and store it, all in one call, so that a device
 // in memory can leave the other bytes where they are. It fills `window` with those from `start` on.
 inline fn File.settle_in_place(edit self, slot: Slot, start: Offset, edit window: [u8]) {
-  spec own = old @backlog.blocks[slot].block
+  spec settled = old @backlog.blocks[slot].block
 
   proved require slot < @backlog.blocks.size and @can_settle_in_place(slot)
-  claim @has_tried(old self, own)
-  claim fails or @backlog.entry(own) is none
+  claim @has_tried(old self, settled)
+  claim fails or @backlog.entry(settled) is none
   claim if (old self).is_sound() {
     @only_settles(old self)
-      and @changes_only(old self, own)
-      and (succeeds or D.can_stores_fail() or D.may_fail_to_fetch(own))
-      and (fails or every i in 0..window.size { window[i] == (old self).byte_in(own, start + i) })
+      and @changes_only(old self, settled)
+      and (succeeds or D.can_stores_fail() or D.may_fail_to_fetch(settled))
+      and (fails
+        or every i in 0..window.size { window[i] == (old self).byte_in(settled, start + i) })
   }
 
   patched = @backlog.blocks[slot]
@@ -227,8 +229,8 @@ inline fn File.load_old_bytes(edit self, block: Size, slot: Slot?, piece: Piece?
     (old_size, ticket) = (fetch.old_size, fetch.ticket)
   }
 
-  if slot is some(own) {
-    (old_size, ticket) = (@backlog.blocks[own].old_size, @backlog.take_fetch(own))
+  if slot is some(position) {
+    (old_size, ticket) = (@backlog.blocks[position].old_size, @backlog.take_fetch(position))
   }
 
   if @would_cover(block, old_size, piece) {
@@ -237,7 +239,7 @@ inline fn File.load_old_bytes(edit self, block: Size, slot: Slot?, piece: Piece?
     @buffer.copy_from(contents)
   } else {
     @device.finish_fetch(ticket else @fetch(block), edit @buffer) catch problem {
-      if slot is some(own) { @backlog.mark(own) }
+      if slot is some(position) { @backlog.mark(position) }
       proof if (old self).is_sound() { stays_sound(self, old self, block) }
       fail problem
     }
@@ -271,7 +273,7 @@ inline fn File.store_new_bytes(edit self, block: Size, slot: Slot?, piece: Piece
 
   prove not @is_sound() or @is_sound_at(block)
   var size = @size
-  if slot is some(own) { @backlog.blocks[own].patches.paint_block(edit @buffer) }
+  if slot is some(position) { @backlog.blocks[position].patches.paint_block(edit @buffer) }
   if piece is some(written) {
     @buffer[written.start..written.end()].copy_from(written.bytes)
     size = max(size, block * @block_size + written.end())
@@ -285,13 +287,13 @@ inline fn File.store_new_bytes(edit self, block: Size, slot: Slot?, piece: Piece
   }
 
   @device.store(block, contents) catch problem {
-    if slot is some(own) { @backlog.mark(own) }
+    if slot is some(position) { @backlog.mark(position) }
     proof if can_store { stays_sound(self, old self, block) }
     fail problem
   }
 
   @size = size
-  if slot is some(own) { @backlog.remove(own) }
+  if slot is some(position) { @backlog.remove(position) }
   @copies.note_stored(block, @buffer)
   proof if can_store { stays_sound(self, old self, block) }
 }
