@@ -22,7 +22,7 @@ type Outcome<Failure> = stored | fetch_failed(Failure) | store_failed(Failure)
 
 // Whether a read or an ask is after a block that's about to be settled, which then becomes kept. A
 // write that covers an asked-for block cancels the ask.
-inline fn File.is_wanted(self, block: Size, piece: Piece?) -> Bool {
+fn File.is_wanted(self, block: Size, piece: Piece?) -> Bool {
   @copies.is_in_use(block) or (@asks.has(block) and not @would_cover(block, @block_size, piece))
 }
 
