@@ -45,8 +45,6 @@ inline fn File.settle(edit self, slot: Slot, edit failure: D.Failure?) {
   claim @has_tried(old self, old @backlog.blocks[slot].block)
   claim if (old self).reports(old failure) { @reports(failure) }
 
-  spec block = @backlog.blocks[slot].block
-  proof has_one_entry(@backlog, slot)
   if @can_settle_in_place(slot) {
     var unread = [u8(0); 0]  // The device's call has to be given a window.
     return @settle_in_place(slot, 0, edit unread) catch problem {
@@ -58,8 +56,6 @@ inline fn File.settle(edit self, slot: Slot, edit failure: D.Failure?) {
     :stored => {}
     :fetch_failed(problem) | :store_failed(problem) => if failure is none { failure = problem }
   }
-
-  proof if (old self).is_sound() { is_settling(self, old self, block) }
 }
 
 // Settles a block, and fills `window` with its new bytes from `start` on. It fails only if the
@@ -132,7 +128,6 @@ fn File.settle_in_buffer(edit self, slot: Slot, piece: Piece?) -> Outcome<D.Fail
   }
 
   block = @backlog.blocks[slot].block
-  proof has_one_entry(@backlog, slot)
   is_wanted = @is_wanted(block, piece)
   was_fetched = @load_old_bytes(block, slot, piece) catch problem { return :fetch_failed(problem) }
 
@@ -307,7 +302,5 @@ inline fn File.keep_buffer(edit self, block: Size) {
   claim identical(self, File { ..old self, copies: @copies })
   claim if can_keep { @changes_only(old self, block) }
 
-  prove not @is_sound() or @is_sound_at(block)
   @copies.set(block, @buffer)
-  proof if can_keep { stays_sound(self, old self, block) }
 }
