@@ -214,10 +214,9 @@ trait's rules. A read that settles a block does copy it, unless your `can_stores
 To try a large file first, use `SimulatedDisk.holding(bytes)`, which takes your list without copying it.
 
 ## Speed
-On a 256 MiB file of 4 KiB blocks, a four-byte write took about 13 ns in order and 450 ns at random, including the
-simulated disk's work. Ten million small updates among reads, polls and truncations took 1 to 2 s. Repeating an ask
-until 1 GiB was ready took about 0.2 s. Times vary by a third on a shared machine, and the scripts in test/ print
-their own.
+On a 256 MiB file of 4 KiB blocks, a four-byte write took 13 to 27 ns in order and about 400 ns at random, including
+the simulated disk's work. Ten million small updates among reads, polls and truncations took about 2 s, and repeating
+an ask until 1 GiB was ready took about 0.2 s. The scripts in test/ print the times for your own machine.
 
 The demo, which `stet run demo/main.stet` runs, makes 50,000 updates. Its writes wait 250 s of simulated time with
 no patches, and not at all with a cap of 64 KiB.
