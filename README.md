@@ -216,7 +216,7 @@ To try a large file first, use `SimulatedDisk.holding(bytes)`, which takes your 
 ## Speed
 On a 256 MiB file of 4 KiB blocks, a four-byte write took 13 to 27 ns in order and about 400 ns at random, including
 the simulated disk's work. Ten million small updates among reads, polls and truncations took about 2 s, and repeating
-an ask until 1 GiB was ready took about 0.2 s. The scripts in test/ print the times for your own machine.
+an ask until 1 GiB was ready took about 0.3 s. The scripts in test/ print the times for your own machine.
 
 The demo, which `stet run demo/main.stet` runs, makes 50,000 updates. Its writes wait 250 s of simulated time with
 no patches, and not at all with a cap of 64 KiB.
